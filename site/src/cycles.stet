@@ -1,0 +1,89 @@
+// Folds recursion. However the cycles are chosen, unfolding them gives back the same stack.
+import ./frames { Entry }
+
+// The search for a cycle stops at this many frames a turn, which keeps it quick on a deep stack.
+const longest_turn = 200
+
+// One turn of entries, repeated. An entry that isn't in a cycle is a run by itself, of one turn.
+pub data Run { key start: Int, turn: List<Entry>, times: Size }
+
+pub fn Run.is_cycle(self) -> Bool { @times > 1 }
+
+pub fn Run.size(self) -> Int { @turn.size * @times }
+
+spec fn repeated(turn: [Entry], times: Int) -> [Entry] {
+  if times <= 0 { [] } else { repeated(turn, times - 1) + turn }
+}
+
+spec fn unfolded(runs: [Run]) -> [Entry] { runs.flat_map(run => repeated(run.turn, run.times)) }
+
+pub fn Run.unfold(self) -> List<Entry> {
+  claim result == repeated(@turn, @times)
+
+  var entries = List<Entry>()
+  for done in 0..@times {
+    invariant entries == repeated(@turn, done)
+
+    entries.extend(@turn)
+  }
+
+  entries
+}
+
+pub fn fold(stack: [Entry]) -> List<Run> {
+  claim unfolded(result) == stack
+
+  var runs = List<Run>(), start = 0
+  while start < stack.size {
+    invariant 0 <= start <= stack.size and unfolded(runs) == stack[..start]
+
+    rest = stack[start..]
+    length = best_turn_length(rest)
+    (times, covered) = count_turns(rest, length)
+    runs.push(Run { start, turn: rest[..length], times })
+    start += covered
+  }
+
+  runs
+}
+
+// Returns how often the first `length` entries come in a row, and how many entries that covers.
+fn count_turns(stack: [Entry], length: Int) -> (Size, Size) {
+  require 1 <= length <= stack.size
+  claim length <= result.1 <= stack.size
+  claim repeated(stack[..length], result.0) == stack[..result.1]
+
+  var times = 1, covered = length
+  while covered + length <= stack.size {
+    invariant 1 <= times <= covered and length <= covered <= stack.size
+    invariant repeated(stack[..length], times) == stack[..covered]
+
+    if not are_same_calls(stack[..length], stack[covered..covered + length]) { break }
+    times += 1
+    covered += length
+  }
+
+  (times, covered)
+}
+
+// Two gaps may hide different frames, however alike they look.
+fn are_same_calls(a: [Entry], b: [Entry]) -> Bool { a == b and a.all(entry => entry.is_call()) }
+
+// Returns the shortest turn of those that fold the most entries, or 1 if nothing repeats.
+fn best_turn_length(stack: [Entry]) -> Int {
+  require stack.size > 0
+  claim 1 <= result <= stack.size
+
+  var best = 1, most_covered = 0
+  for length in 1..=min(longest_turn, stack.size / 2) {
+    // A turn that fits twice in the best cycle so far would only find that cycle again.
+    if length * 2 <= most_covered { continue }
+    (times, covered) = count_turns(stack, length)
+    if times > 1 and covered > most_covered {
+      best = length
+      most_covered = covered
+    }
+  }
+
+  best
+}

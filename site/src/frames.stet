@@ -1,0 +1,29 @@
+// What a stack is made of, in every layout.
+
+pub data Frame {
+  name: Text,
+  // The file and line, or whatever the runtime printed in their place.
+  place: Text = "",
+  // What a team's prefixes are compared with: a qualified name, or the path of a file.
+  address: Text = "",
+  // The line of source, which only Python prints.
+  code: Text = "",
+}
+
+// A stretch of a stack whose frames aren't known.
+pub type Gap =
+  // "... 12 more", where the enclosing error can't supply those frames.
+  | unrestored(count: Size)
+  // Node's "... 12 lines matching cause stack trace ...".
+  | shared_with_cause(count: Size)
+  // Frames that a logger left out on purpose, with the line that says so.
+  | filtered(note: Text)
+  // A line that breaks off, or that says that text was removed.
+  | cut(note: Text)
+
+// A stack is a list of entries, with the innermost call first.
+pub type Entry = call(Frame) | gap(Gap)
+
+pub fn Entry.is_call(self) -> Bool { self is :call(_) }
+
+pub fn Entry.is_cut(self) -> Bool { self is :gap(:cut(_)) }
