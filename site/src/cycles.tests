@@ -1,10 +1,6 @@
-import ./frames { Frame }
+import ./helpers { stack_of }
 
 type Letter = a | b | c
-
-fn stack_of(letters: Str) -> List<Entry> {
-  letters.char_list().map(letter => Entry.call(Frame { name: "{letter}" }))
-}
 
 // Returns each run's start, the length of its turn, and how many turns it has.
 fn shape(letters: Str) -> List<(Int, Int, Int)> {

@@ -1,0 +1,38 @@
+// One error of a trace, as it was printed.
+import ./frames { Entry }
+
+// How an error is related to the one that encloses it.
+pub type Link =
+  | outermost
+  | cause
+  // It was being handled when the enclosing error was thrown.
+  | context
+  // It was thrown while cleaning up after the enclosing error.
+  | suppressed
+
+pub data Thrown {
+  // The error's type, or "" if the text doesn't give it.
+  kind: Text = "",
+  message: Text = "",
+  // The line of the pasted text that names it, counting from 1.
+  line: Int = 1,
+  link: Link = :outermost,
+  // The position of the enclosing error in the trace, if the text shows which one that is.
+  enclosing: Size? = none,
+  // A suppressed error and its own causes are beside the chain of causes, and no part of it.
+  is_aside: Bool = false,
+  printed: List<Entry> = [],
+  // The count in "... 12 more".
+  omitted: Size = 0,
+}
+
+pub fn Thrown.is_cut(self) -> Bool { @printed.any(entry => entry.is_cut()) }
+
+// The error's type without its package.
+pub fn Thrown.title(self) -> Str {
+  if @kind.is_empty() { return "Unnamed error" }
+  @kind.cut_last('.').1 else @kind
+}
+
+expect Thrown { kind: "java.io.IOException" }.title() == "IOException"
+expect Thrown { kind: "KeyError" }.title() == "KeyError"
