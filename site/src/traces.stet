@@ -1,0 +1,100 @@
+// A trace, and how much it can be trusted to say about the original cause.
+import ./errors { Thrown }
+import ./frames { Entry }
+import ./restoring
+
+pub table Layout | label: Str {
+  jvm            | "Java"
+  python         | "Python"
+  node           | "Node.js"
+  dotnet         | ".NET"
+}
+
+// A sign that the text may not have the original cause in it.
+pub table Doubt   | reason: Str {
+  no_start        | "The start of the trace is missing."
+  no_end          | "The trace stops with no sign of a proper ending."
+  cut             | "A line breaks off, or says that text was removed."
+  unrestored      | "Some omitted frames couldn't be restored from an enclosing error."
+  flattened       | "The indentation is lost, so a cause may belong to a suppressed error."
+  unprinted_cause | "The deepest error is only named, so any cause of its own is hidden."
+  grouped         | "A group of several errors is involved, and any of them could have come first."
+}
+
+// There is no case for certainty, on purpose. A trace that's cut between two of its errors is, to
+// the letter, a whole trace of fewer errors, so no text can show that it wasn't cut.
+pub type Verdict = likely | doubtful(List<Doubt>)
+
+// What a reader found in the text. The outermost error comes first.
+pub data Reading {
+  layout: Layout,
+  errors: List<Thrown> = [],
+  doubts: List<Doubt> = [],
+  // The position of the first line after the trace.
+  end: Int = 0,
+}
+
+pub type Trace {
+  pub readonly layout: Layout,
+  pub readonly errors: List<Thrown>,
+  pub readonly stacks: List<List<Entry>>,
+  doubts: List<Doubt>,
+}
+  claim @errors.size > 0 and not @errors[0].is_aside
+  claim @stacks.size == @errors.size
+  claim every at in 0..@errors.size { restoring.is_faithful(@errors, @stacks, at) }
+
+pub fn Trace.of(take reading: Reading) -> Trace? {
+  claim (result is none) == (reading.errors.is_empty() or reading.errors[0].is_aside)
+  claim if result is some(made) {
+    made.errors == reading.errors and made.doubts == reading.doubts
+  }
+
+  if (try reading.errors.first()).is_aside { return none }
+  stacks = restoring.whole_stacks(reading.errors)
+  Trace { layout: reading.layout, errors: reading.errors, stacks, doubts: reading.doubts }
+}
+
+// The positions of the errors in the chain of causes, from the deepest to the outermost.
+pub fn Trace.chain(self) -> List<Int> { @positions(is_aside: false).reversed() }
+
+pub fn Trace.asides(self) -> List<Int> { @positions(is_aside: true) }
+
+fn Trace.positions(self, is_aside: Bool) -> List<Int> {
+  List.filled_by(@errors.size, at => Int(at)).filter(at => @errors[at].is_aside == is_aside)
+}
+
+// The position of the deepest cause that the text shows.
+pub fn Trace.deepest(self) -> Int {
+  claim 0 <= result < @errors.size and not @errors[result].is_aside
+  claim every later in result + 1..@errors.size { @errors[later].is_aside }
+
+  @errors.find_last_where(error => not error.is_aside) else panic("the first error is in the chain")
+}
+
+pub fn Trace.verdict(self) -> Verdict {
+  spec has_cut = any error in @errors {
+    any entry in error.printed { entry is :gap(:cut(_)) }
+  }
+
+  spec lacks_frames = any stack in @stacks {
+    any entry in stack { entry is :gap(:unrestored(_)) }
+  }
+
+  claim (result is :likely) == (@doubts.is_empty() and not has_cut and not lacks_frames)
+
+  var doubts = copy @doubts
+  if @errors.any(error => error.is_cut()) { doubts.push(:cut) }
+  if @stacks.any(stack => stack.any(entry => entry is :gap(:unrestored(_)))) {
+    doubts.push(:unrestored)
+  }
+
+  if doubts.is_empty() { :likely } else { :doubtful(doubts) }
+}
+
+// What stands in place of an error's "... 12 more": those frames, or else a gap.
+pub fn Trace.left_out(self, at: Int) -> [Entry] { @stacks[at][@errors[at].printed.size..] }
+
+pub fn Trace.frame_count(self, at: Int) -> Int { @stacks[at].count(entry => entry.is_call()) }
+
+pub fn Trace.restored_count(self, at: Int) -> Int { @left_out(at).count(entry => entry.is_call()) }
