@@ -1,0 +1,30 @@
+import ./errors { Thrown }
+import ./helpers { stack_of, trace_of }
+
+expect tidy_prefix(" com.acme.* ") == "com.acme"
+expect tidy_prefix(`C:\shop\src\`) == "C:/shop/src"
+expect tidy_prefix("./src") == "./src"
+
+test "a prefix covers whole parts of a name or a path" {
+  expect covers("com.acme", "com.acme.Shop.buy")
+  expect covers("com.acme.Shop", "com.acme.Shop$1.run")
+  expect covers("/srv/app", "/srv/app/main.py")
+  expect covers("main.py", "main.py")
+  expect not covers("com.acme", "com.acmetools.Saw.cut")
+  expect not covers("acme", "com.acme.Shop.buy")
+  expect not covers("/srv/app", "/srv/app.old/main.py")
+  expect not covers("", "/srv/app/main.py")
+}
+
+test "the nearest frame is the innermost of the deepest cause that has one" {
+  found = trace_of([
+    Thrown { printed: stack_of("abcd") },
+    Thrown { link: :cause, enclosing: 0, printed: stack_of("xyz"), omitted: 1 },
+    Thrown { link: :suppressed, is_aside: true, printed: stack_of("s") },
+  ])
+  expect nearest(found, ["a", "z", "y"]) == Spot { error: 1, depth: 1 }
+  expect nearest(found, ["a", "d"]) == Spot { error: 1, depth: 3 }
+  expect nearest(found, ["c", "b", "s"]) == Spot { error: 0, depth: 1 }
+  expect nearest(found, ["s"]) is none
+  expect nearest(found, []) is none
+}
