@@ -1,0 +1,79 @@
+// Reads the line that names an error, such as "java.io.IOException: Broken pipe".
+import ../errors { Thrown }
+import ./lines { Line }
+
+// A message may run to this many lines before its frames begin.
+pub const longest_message = 200
+
+const name_bytes =
+  ascii_set_where(c => c is 'a'..='z' | 'A'..='Z' | '0'..='9' | '_' | '.' | '$' | '+' | '`')
+
+const error_endings: List<Text> = ["Exception", "Error", "Throwable"]
+
+// Reads a line that's known to be a heading. If it names no type, all of it is the message.
+pub fn read(text: Str, line: Int) -> Thrown {
+  (before, message) = text.cut_text(": ")
+  (kind, code) = before.trim_suffix(":").cut(' ')
+
+  // Node and .NET may put a code after the type, as in "Error [ERR_HTTP_HEADERS_SENT]: …".
+  has_other_words = code is some(words) and not is_bracketed(words)
+  if not is_name(kind) or has_other_words { return Thrown { message: text, line } }
+  Thrown { kind, message: "{code else ""} {(message else "").trim()}".trim(), line }
+}
+
+// Whether a line, which may be anything, begins by naming an error.
+pub fn names_error(text: Str) -> Bool {
+  kind = read(text, 0).kind
+  is_class = kind.cut_last('.').1 is some(last) and is_capitalized(last)
+  is_class or has_error_ending(kind)
+}
+
+// Finds the heading of the frames that begin at `first_frame`, looking back as far as `from`.
+pub fn above(lines: [Line], from: Int, first_frame: Int) -> Thrown? {
+  for at in reverse max(from, first_frame - longest_message)..first_frame {
+    var error = find_in(lines[at]) else continue
+    for line in lines[at + 1..first_frame] { add_to_message(edit error, line) }
+    return error
+  }
+
+  // Right above the frames, a type may have any name, such as "AccessDenied".
+  if first_frame == from { return none }
+  error = read(lines[first_frame - 1].text, lines[first_frame - 1].number)
+  if is_capitalized(error.kind) { error } else { none }
+}
+
+pub fn add_to_message(edit error: Thrown, line: Line) {
+  if not error.message.is_empty() { error.message.add("\n") }
+  error.message.add(line.text)
+}
+
+// Finds a heading that may follow other words, such as `Exception in thread "main"`.
+fn find_in(line: Line) -> Thrown? {
+  if names_error(line.text) { return read(line.text, line.number) }
+  if line.text.starts_with("Exception in thread \"") and line.text.cut_text("\" ").1 is some(rest) {
+    return read(rest, line.number)
+  }
+
+  var rest: Str = line.text
+  loop {
+    rest = try rest.cut(' ').1
+    word = rest.cut(' ').0.trim_suffix(":")
+
+    // A message's last line may well end in the plain word, as in "Internal Server Error".
+    if has_error_ending(word) and not error_endings.has(rest) and names_error(rest) {
+      return read(rest, line.number)
+    }
+  }
+}
+
+fn is_name(text: Str) -> Bool {
+  not text.is_empty() and text.bytes.all(byte => byte >= 128 or name_bytes.has(byte))
+}
+
+fn is_capitalized(name: Str) -> Bool {
+  name.get(0) is some('A'..='Z') and name.upper_ascii() != name
+}
+
+fn has_error_ending(name: Str) -> Bool { error_endings.any(ending => name.ends_with(ending)) }
+
+fn is_bracketed(text: Str) -> Bool { text.bytes is ['[', .., ']'] | ['(', .., ')'] }

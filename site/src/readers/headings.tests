@@ -1,0 +1,28 @@
+import ./lines { split }
+
+// Returns the heading of frames that would follow the text.
+fn heading_of(text: Str) -> (Text, Text)? {
+  all = split(text)
+  above(all, 0, all.size).map(error => (error.kind, error.message))
+}
+
+test "a heading has a type, and may have a code and a message" {
+  expect heading_of("java.lang.StackOverflowError") == some(("java.lang.StackOverflowError", ""))
+  expect heading_of("a.Declined: no: funds") == some(("a.Declined", "no: funds"))
+  expect heading_of("Error [ERR_X]: late") == some(("Error", "[ERR_X] late"))
+  expect heading_of("AccessDenied: go away") == some(("AccessDenied", "go away"))
+}
+
+test "a heading is found after a logger's words" {
+  expect heading_of(`Exception in thread "pool 1" a.Declined: no`) == some(("a.Declined", "no"))
+  expect heading_of("03:12:44 ERROR Uncaught TypeError: x is 1") == some(("TypeError", "x is 1"))
+}
+
+test "a message may have several lines" {
+  expect heading_of("INFO up\na.SqlError: bad\n  Detail: key\n500 Server Error")
+    == some(("a.SqlError", "bad\nDetail: key\n500 Server Error"))
+}
+
+test "other lines aren't headings" {
+  expect heading_of(each("", "ERROR: it broke", "INFO see com.acme.Shop", "Main.java:12)")) is none
+}

@@ -1,0 +1,53 @@
+// Pasted text as the readers see it, with no blank lines.
+
+const tab_width = 4
+const cut_lines: List<Text> = ["...", "…", "[...]", "[…]", "(...)", "truncated"]
+
+// The bare word won't do, since a message may say "Data truncated for column".
+const cut_phrases: List<Text> = [
+  "[truncated", "(truncated", "<truncated", "...truncated", "... truncated", "…truncated",
+  "truncated]", "truncated)", "truncated>", "truncated...", "truncated ...", "truncated --",
+  "<snip>", "[snip]",
+]
+
+// `number` counts the lines of the pasted text from 1, and `text` is trimmed.
+pub data Line { number: Int, indent: Int, text: Text }
+
+pub fn Line.of(number: Int, raw: Str) -> Line {
+  margin = raw.bytes[..raw.size - raw.trim_start().size]
+  Line {
+    number,
+    indent: margin.sum(byte => if byte == '\t' { tab_width } else { 1 }),
+    text: raw.trim(),
+  }
+}
+
+pub fn split(text: Str) -> List<Line> {
+  var lines = List<Line>()
+  for index, raw in text.lines() {
+    if not raw.is_blank() { lines.push(Line.of(index + 1, raw)) }
+  }
+
+  lines
+}
+
+// Whether a logger or a person has marked that text was removed here.
+pub fn Line.marks_cut(self) -> Bool {
+  lower = @text.lower_ascii()
+  cut_lines.has(lower) or cut_phrases.any(phrase => lower.contains(phrase))
+}
+
+// Whether the line is a fixed phrase with its end missing.
+pub fn Line.breaks_off(self, phrase: Str) -> Bool {
+  @text.size < phrase.size and phrase.starts_with(@text)
+}
+
+// Reads the count from a line such as "... 12 more".
+pub fn Line.count_between(self, before: Str, after: Str) -> Size? {
+  digits = try (try @text.strip_prefix(before)).strip_suffix(after)
+  Size.of(try digits.parse_digits(10))
+}
+
+pub fn is_number(text: Str) -> Bool {
+  not text.is_empty() and text.bytes.all(byte => byte.is_digit())
+}
