@@ -1,3 +1,4 @@
+import ./finding { find_traces }
 import ./errors { Thrown }
 import ./traces { Doubt, Reading, Trace }
 import ./frames { Entry, Frame }
@@ -9,4 +10,23 @@ pub fn stack_of(letters: Str) -> List<Entry> {
 
 pub fn trace_of(errors: [Thrown], doubts: [Doubt] = []) -> Trace {
   Trace.of(Reading { layout: :jvm, errors, doubts }) else panic("that's no trace")
+}
+
+pub fn only_trace(text: Str) -> Trace {
+  found = find_traces(text)
+  expect found.size == 1
+  found[0]
+}
+
+// Returns a line for each error, with the last part of each frame's name, and "?" for a gap.
+pub fn outline(found: Trace) -> List<Text> {
+  List.filled_by(found.errors.size, at => {
+    names = found.stacks[at].map(short_name).join(" ")
+    "{found.errors[at].link.name} {found.errors[at].title()}: {names}"
+  })
+}
+
+fn short_name(entry: Entry) -> Text {
+  :call(frame) = entry else return "?"
+  frame.name.cut_last('.').1 else frame.name
 }

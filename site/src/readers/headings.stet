@@ -8,6 +8,7 @@ pub const longest_message = 200
 const name_bytes =
   ascii_set_where(c => c is 'a'..='z' | 'A'..='Z' | '0'..='9' | '_' | '.' | '$' | '+' | '`')
 
+const uncaught = "Exception in thread \""
 const error_endings: List<Text> = ["Exception", "Error", "Throwable"]
 
 // Reads a line that's known to be a heading. If it names no type, all of it is the message.
@@ -22,7 +23,7 @@ pub fn read(text: Str, line: Int) -> Thrown {
 }
 
 // Whether a line, which may be anything, begins by naming an error.
-pub fn names_error(text: Str) -> Bool {
+fn names_error(text: Str) -> Bool {
   kind = read(text, 0).kind
   is_class = kind.cut_last('.').1 is some(last) and is_capitalized(last)
   is_class or has_error_ending(kind)
@@ -30,9 +31,15 @@ pub fn names_error(text: Str) -> Bool {
 
 // Finds the heading of the frames that begin at `first_frame`, looking back as far as `from`.
 pub fn above(lines: [Line], from: Int, first_frame: Int) -> Thrown? {
-  for at in reverse max(from, first_frame - longest_message)..first_frame {
-    var error = find_in(lines[at]) else continue
-    for line in lines[at + 1..first_frame] { add_to_message(edit error, line) }
+  nearby = lines[max(from, first_frame - longest_message)..first_frame]
+  entry = nearby[(nearby.find_last_where(line => line.is_log_entry()) else 0)..]
+
+  // A message may quote other errors, so a line that begins with one is the better guess.
+  position =
+    entry.find_last_where(is_heading) else entry.find_last_where(line => find_in(line) is not none)
+  if position is some(at) {
+    var error = try find_in(entry[at])
+    for line in entry[at + 1..] { add_to_message(edit error, line) }
     return error
   }
 
@@ -40,6 +47,18 @@ pub fn above(lines: [Line], from: Int, first_frame: Int) -> Thrown? {
   if first_frame == from { return none }
   error = read(lines[first_frame - 1].text, lines[first_frame - 1].number)
   if is_capitalized(error.kind) { error } else { none }
+}
+
+pub fn is_heading(line: Line) -> Bool { names_error(line.text) or line.text.starts_with(uncaught) }
+
+// Whether these lines are the rest of a message: a stack follows them before anything else begins.
+pub fn is_message(lines: [Line], is_stack: fn(Line) -> Bool) -> Bool {
+  for line in lines[..min(lines.size, longest_message)] {
+    if is_stack(line) { return true }
+    if is_heading(line) or line.is_log_entry() { break }
+  }
+
+  false
 }
 
 pub fn add_to_message(edit error: Thrown, line: Line) {
@@ -50,7 +69,7 @@ pub fn add_to_message(edit error: Thrown, line: Line) {
 // Finds a heading that may follow other words, such as `Exception in thread "main"`.
 fn find_in(line: Line) -> Thrown? {
   if names_error(line.text) { return read(line.text, line.number) }
-  if line.text.starts_with("Exception in thread \"") and line.text.cut_text("\" ").1 is some(rest) {
+  if line.text.starts_with(uncaught) and line.text.cut_text("\" ").1 is some(rest) {
     return read(rest, line.number)
   }
 

@@ -26,3 +26,9 @@ test "a message may have several lines" {
 test "other lines aren't headings" {
   expect heading_of(each("", "ERROR: it broke", "INFO see com.acme.Shop", "Main.java:12)")) is none
 }
+
+test "an error that a message quotes, or that an earlier entry names, isn't the heading" {
+  expect heading_of("a.BadSql:\n### Cause: a.SqlError: x")
+    == some(("a.BadSql", "### Cause: a.SqlError: x"))
+  expect heading_of("WARN retrying after a.TimeoutException: slow\nINFO done") is none
+}

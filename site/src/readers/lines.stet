@@ -1,6 +1,11 @@
 // Pasted text as the readers see it, with no blank lines.
 
 const tab_width = 4
+
+const log_levels: List<Text> = [
+  "TRACE", "DEBUG", "INFO", "WARN", "WARNING", "ERROR", "SEVERE", "FATAL", "CRITICAL",
+]
+
 const cut_lines: List<Text> = ["...", "…", "[...]", "[…]", "(...)", "truncated"]
 
 // The bare word won't do, since a message may say "Data truncated for column".
@@ -35,6 +40,11 @@ pub fn split(text: Str) -> List<Line> {
 pub fn Line.marks_cut(self) -> Bool {
   lower = @text.lower_ascii()
   cut_lines.has(lower) or cut_phrases.any(phrase => lower.contains(phrase))
+}
+
+// Whether the line begins an entry of a log, which has its level near the start.
+pub fn Line.is_log_entry(self) -> Bool {
+  @text.first_bytes(60).split_in(ascii_set(" []:|")).any(word => log_levels.has(word))
 }
 
 // Whether the line is a fixed phrase with its end missing.

@@ -1,0 +1,134 @@
+// Reads a trace from Java, Kotlin or Scala, as the JVM, Logback or Log4j prints it.
+import ../errors { Link, Thrown }
+import ../traces { Doubt, Reading }
+import ./headings
+import ./jvm_frames { read_entry, read_frame }
+import ./lines { Line }
+
+// The JVM keeps no more frames than this, so a deeper stack never shows its thread's start.
+const frame_limit = 1024
+const thread_starts: List<Text> = [".main", "Thread.run", "CoroutineScheduler$Worker.run"]
+
+// An error, with the indentation that shows which other error encloses it.
+type Block { error: Thrown, heading_indent: Int, frame_indent: Int? = none }
+
+pub fn recognizes(line: Line) -> Bool {
+  read_frame(line.text) is not none or omitted_count(line) is not none or is_java_link(line)
+}
+
+// Reads the trace that was recognized at `first`. Its heading may be as far back as `from`.
+pub fn read(lines: [Line], from: Int, first: Int) -> Reading {
+  opening = headings.above(lines, from, first)
+  error = opening else Thrown { line: lines[first].number }
+  var blocks: List<Block> = [Block { error, heading_indent: -1 }], end = first
+  while end < lines.size and read_line(edit blocks, lines[end..]) { end += 1 }
+
+  var doubts = List<Doubt>()
+
+  // Logback's "Wrapped by:" comes after its cause, so the start of that chain is elsewhere.
+  if opening is none or lines[from..first].any(line => line.text.starts_with("Wrapped by:")) {
+    doubts.push(:no_start)
+    forget_unaligned(edit blocks)
+  }
+
+  if blocks.find_where(is_flattened) is some(flattened) {
+    doubts.push(:flattened)
+    for at in flattened..blocks.size { blocks[at].error.enclosing = none }
+  }
+
+  if not is_complete(blocks[blocks.size - 1].error) { doubts.push(:no_end) }
+  Reading { layout: :jvm, errors: blocks.map(block => block.error), doubts, end }
+}
+
+// Reads the first of the lines, and returns false if it's no part of the trace.
+fn read_line(edit blocks: List<Block>, lines: [Line]) -> Bool {
+  line = lines[0]
+  if line.text.contains("[CIRCULAR REFERENCE:") { return true }
+  if read_link(line.text) is some((link, heading)) {
+    blocks.push(open_block(blocks, link, heading, line))
+    return true
+  }
+
+  edit block = blocks[blocks.size - 1]
+  if add_to_stack(edit block.error, line) {
+    if block.frame_indent is none { block.frame_indent = line.indent }
+    return true
+  }
+
+  is_message = block.frame_indent is none and headings.is_message(lines, recognizes)
+  if is_message { headings.add_to_message(edit block.error, line) }
+  is_message
+}
+
+fn open_block(blocks: [Block], link: Link, heading: Str, line: Line) -> Block {
+  // A cause is level with the error that it caused, and a suppressed error is further in.
+  deepest_indent = if link == :cause { line.indent } else { line.indent - 1 }
+  enclosing = blocks.find_last_where(block => block.heading_indent <= deepest_indent)
+    else panic("the first block encloses every other")
+  is_aside = link == :suppressed or (blocks[enclosing].error.is_aside and line.indent > 0)
+  error = Thrown { ..headings.read(heading, line.number), link, enclosing, is_aside }
+  Block { error, heading_indent: line.indent }
+}
+
+fn add_to_stack(edit error: Thrown, line: Line) -> Bool {
+  // "... 12 more" ends a stack, so any frames after it have lost their heading.
+  if error.omitted > 0 and recognizes(line) { return false }
+  if omitted_count(line) is some(count) {
+    error.omitted = count
+  } else if read_entry(line) is some(entry) {
+    error.printed.push(entry)
+  } else if is_broken(line) {
+    error.printed.push(:gap(:cut(line.text)))
+  } else {
+    return false
+  }
+
+  true
+}
+
+fn read_link(text: Str) -> (Link, Str)? {
+  if text.strip_prefix("Caused by:") is some(heading) { return (Link.cause, heading.trim()) }
+  (Link.suppressed, (try text.strip_prefix("Suppressed:")).trim())
+}
+
+// Other runtimes' loggers say "Caused by:" too, but not before a qualified name.
+fn is_java_link(line: Line) -> Bool {
+  read_link(line.text) is some((_, heading)) and headings.read(heading, 0).kind.has('.')
+}
+
+fn omitted_count(line: Line) -> Size? {
+  line.count_between("... ", " more") else line.count_between("... ", " common frames omitted")
+}
+
+fn is_broken(line: Line) -> Bool {
+  begins_like_frame = line.text.starts_with("at ") or line.text.starts_with("...")
+  begins_like_frame
+    or ["at ", "...", "Caused by:", "Suppressed:"].any(start => line.breaks_off(start))
+}
+
+// A whole stack ends with a count, at the bottom of its thread, or at the JVM's limit.
+fn is_complete(error: Thrown) -> Bool {
+  if error.omitted > 0 or error.printed.size == frame_limit { return true }
+  error.printed.last() is some(:call(frame))
+    and thread_starts.any(start => frame.name.ends_with(start))
+}
+
+fn is_flattened(block: Block) -> Bool {
+  block.error.link == :suppressed
+    and block.frame_indent is some(indent)
+    and indent <= block.heading_indent
+}
+
+// Frames with no heading may be a suppressed error's. They only enclose what's lined up with them.
+fn forget_unaligned(edit blocks: List<Block>) {
+  first_indent = copy blocks[0].frame_indent
+  for edit block in blocks {
+    indent = if block.error.link == :suppressed {
+      some(block.heading_indent)
+    } else {
+      block.frame_indent
+    }
+
+    if block.error.enclosing == 0 and indent != first_indent { block.error.enclosing = none }
+  }
+}

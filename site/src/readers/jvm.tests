@@ -1,0 +1,133 @@
+import ../finding { find_traces }
+import ../helpers { only_trace, outline }
+
+// OpenJDK 17 printed this.
+const sale = """
+  Exception in thread "main" java.lang.RuntimeException: sale failed
+  \tat com.acme.Shop.serve(Shop.java:9)
+  \tat com.acme.Shop.main(Shop.java:10)
+  Caused by: java.lang.IllegalArgumentException: no price
+  \tat com.acme.Shop.load(Shop.java:6)
+  \tat com.acme.Shop.buy(Shop.java:7)
+  \tat com.acme.Shop.serve(Shop.java:8)
+  \t... 1 more
+  \tSuppressed: java.lang.IllegalStateException: till stuck
+  \t\tat com.acme.Shop$Till.close(Shop.java:3)
+  \t\t... 3 more
+  \tCaused by: java.lang.ArithmeticException: jam
+  \t\tat com.acme.Shop.jam(Shop.java:4)
+  \t\t... 4 more
+  Caused by: java.io.IOException: disk
+  full
+  \tat com.acme.Shop.read(Shop.java:5)
+  \t... 4 more
+  """
+
+const start = "a.Top: x\n\tat a.A.top(A.java:1)\n\tat a.A.main(A.java:2)\n"
+
+fn sale_from_line(number: Int) -> Text { sale.lines()[number - 1..].join("\n") }
+
+test "the restored stacks are those that getStackTrace gave in the same run" {
+  found = only_trace(
+    each(
+      sale,
+      sale.replace("\t", "  "),
+      sale.replace("\n", "\r\n\r\n"),
+      sale.replace(" more", " common frames omitted"),
+    )
+  )
+  expect outline(found) == [
+    "outermost RuntimeException: serve main",
+    "cause IllegalArgumentException: load buy serve main",
+    "suppressed IllegalStateException: close buy serve main",
+    "cause ArithmeticException: jam close buy serve main",
+    "cause IOException: read load buy serve main",
+  ]
+  expect found.chain() == [4, 1, 0]
+  expect found.errors[4].message == "disk\nfull"
+  expect found.verdict() == :likely
+}
+
+test "a cut end is noticed, unless it falls just where a stack ends" {
+  kept = sale.first_bytes(each(0..sale.size)).trim_end()
+  ends_a_stack = kept.ends_with(" more") or kept.ends_with("main(Shop.java:10)")
+  for found in find_traces(kept) { expect (found.verdict() == :likely) == ends_a_stack }
+}
+
+test "a cut start is always noticed" {
+  found = only_trace(sale_from_line(each(2..=18)))
+  expect found.verdict() is :doubtful(doubts) and doubts.has(:no_start)
+}
+
+test "frames with no heading are restored from only if they line up with the cause" {
+  expect outline(only_trace(sale_from_line(3)))[1]
+    == "cause IllegalArgumentException: load buy serve main"
+
+  of_suppressed =
+    "\t\tat a.A.close(A.java:1)\nCaused by: a.Low\n\tat a.A.low(A.java:2)\n\t... 1 more"
+  expect outline(only_trace(of_suppressed))[1] == "cause Low: low ?"
+}
+
+test "without indentation, nothing is restored after a suppressed error" {
+  found = only_trace(sale.replace("\t", ""))
+  expect [1, 2, 3, 4].map(at => found.restored_count(at)) == [1, 0, 0, 0]
+  expect found.verdict() == :doubtful([:flattened, :unrestored])
+}
+
+test "a cause whose frames were cut off doesn't take those of the next trace" {
+  found = find_traces("{start}Caused by: a.Low: y\n{each("", "12:00 ERROR again\n")}{start}")
+  expect found.map(one => one.verdict()) == [:doubtful([:no_end]), :likely]
+}
+
+test "frames that a logger filtered out are a gap, and no reason for doubt" {
+  found = only_trace(start.replace("\tat a.A.main", "\t... suppressed 9 lines\n\tat a.A.main"))
+  expect outline(found) == ["outermost Top: top ? main"]
+  expect found.verdict() == :likely
+}
+
+test "a circular reference isn't another cause" {
+  expect only_trace("{start}Caused by: [CIRCULAR REFERENCE: a.Top: x]").errors.size == 1
+}
+
+test "a stack that stops at the JVM's limit isn't taken to be cut" {
+  depth = each(1023, 1024)
+  found = only_trace("java.lang.StackOverflowError" + "\n\tat a.A.f(A.java:1)".repeat(depth))
+  expect (found.verdict() == :likely) == (depth == 1024)
+}
+
+type Method = f | g
+type Throwable { stack: List<Method>, suppressed: List<Throwable>, causes: List<Throwable> }
+
+// This follows Throwable.printEnclosedStackTrace, and also lists each stack in full.
+fn print(
+  error: Throwable,
+  caption: Str,
+  margin: Str,
+  enclosing: [Method],
+  edit text: Text,
+  edit stacks: List<Text>,
+) {
+  var own = error.stack.size, other = enclosing.size
+  while own > 0 and other > 0 and error.stack[own - 1] == enclosing[other - 1] {
+    own -= 1
+    other -= 1
+  }
+
+  text.add("{margin}{caption}a.E\n")
+  for method in error.stack[..own] { text.add("{margin}\tat a.A.{method.name}(A.java:1)\n") }
+  if own < error.stack.size { text.add("{margin}\t... {error.stack.size - own} more\n") }
+  stacks.push(error.stack.map(method => method.name).join(" "))
+  for inner in error.suppressed {
+    print(inner, "Suppressed: ", "{margin}\t", error.stack, edit text, edit stacks)
+  }
+
+  if error.causes.first() is some(cause) {
+    print(cause, "Caused by: ", margin, error.stack, edit text, edit stacks)
+  }
+}
+
+test "any tree of errors that the JVM prints is read back in full" (error: Throwable) {
+  var text = "", stacks = List<Text>()
+  print(Throwable { ..error, stack: error.stack + [Method.f] }, "", "", [], edit text, edit stacks)
+  expect outline(only_trace(text)).map(line => "{line.cut_text(": ").1 else ""}") == stacks
+}

@@ -1,0 +1,14 @@
+fn name_in(text: Str) -> Text? { read_frame(text).map(frame => frame.name) }
+
+test "a frame loses its module, its class loader and its jar" {
+  expect read_frame("at a.Shop.buy(Shop.kt:12) ~[shop.jar!/:1.0]")
+    == Frame { name: "a.Shop.buy", place: "Shop.kt:12", address: "a.Shop.buy" }
+  expect name_in("at java.base/java.lang.Object.wait(Native Method)") == "java.lang.Object.wait"
+  expect name_in("at app//a.Shop.<init>(Unknown Source)") == "a.Shop.<init>"
+  expect name_in("at shop@1.2/a.Shop$$Lambda/0x01.run(Unknown Source)") == "a.Shop$$Lambda/0x01.run"
+}
+
+test "other runtimes' frames aren't taken for the JVM's" {
+  expect read_frame(each("at buy (shop.js:1:2)", "at Acme.Shop.Buy(Int32 id)", "at noon (UTC:1)"))
+    is none
+}
