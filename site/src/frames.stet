@@ -27,3 +27,18 @@ pub type Entry = call(Frame) | gap(Gap)
 pub fn Entry.is_call(self) -> Bool { self is :call(_) }
 
 pub fn Entry.is_cut(self) -> Bool { self is :gap(:cut(_)) }
+
+// The class and the method, without the package before them.
+pub fn Frame.short_name(self) -> Str {
+  class = @name.cut_last('.').0.trim_suffix(".")
+  (package, some(_)) = class.cut_last('.') else return @name
+  @name.trim_prefix("{package}.")
+}
+
+pub fn Entry.frame(self) -> Frame? {
+  if self is :call(frame) { frame } else { none }
+}
+
+expect Frame { name: "com.acme.Shop.buy" }.short_name() == "Shop.buy"
+expect Frame { name: "Acme.Shop..ctor" }.short_name() == "Shop..ctor"
+expect Frame { name: "buy" }.short_name() == "buy"

@@ -1,0 +1,35 @@
+// The first screen, which is also where the text is edited.
+import icons { Icon }
+import ../session
+
+pub view PasteBox() {
+  var draft = session.text
+  live is_refused = @draft == session.text and session.traces.is_empty() and not @draft.is_blank()
+
+  <main>
+    <hgroup>
+      <h2>"Four hundred lines. " <mark>"One of them is yours."</mark></h2>
+      <p>"Paste a stack trace to see what failed first, and where your team's code comes in."</p>
+    </hgroup>
+    <form class="panel" on.submit={session.read(@draft)}>
+      <textarea
+        class="mono"
+        aria-label="Stack trace"
+        placeholder="Paste a stack trace here."
+        autofocus
+        spellcheck="false"
+        wrap="off"
+        value={edit @draft}
+      ></textarea>
+      <div class="actions">
+        <small class="muted"><Icon name={icons.lock}/>"The trace stays in this tab."</small>
+        <button class="primary" disabled={@draft.is_blank()}>"Untangle"</button>
+      </div>
+    </form>
+    if @is_refused {
+      <p class="alert warning" role="alert">
+        "No stack trace was found in that text. Include the lines that list the calls, which begin with “at” or “File”."
+      </p>
+    }
+  </main>
+}

@@ -1,0 +1,31 @@
+.frame, .fold, .gap { display: flex; gap: 0.75rem; margin: 0; padding: 0.25rem 1rem 0.25rem 0 }
+
+.gutter { display: flex; flex: none; justify-content: end; min-width: 2.75rem; color: var(--muted-foreground); user-select: none }
+
+.call { display: flex; flex: 1; flex-wrap: wrap; align-items: baseline; gap: 0 0.75rem; min-width: 0 }
+.package, .place, .source { color: var(--muted-foreground) }
+.place { margin-left: auto }
+.source { flex-basis: 100%; padding-left: 0.75rem; border-left: 2px solid var(--border) }
+
+.gap {
+  align-items: center;
+  padding-block: 0.5rem;
+  background: repeating-linear-gradient(-45deg, var(--desk) 0 6px, transparent 6px 12px);
+  font-size: 0.8125rem;
+  overflow-wrap: anywhere;
+}
+
+.fold { align-items: center; width: 100%; min-height: 2rem; border-radius: 0; font-size: 0.8125rem; text-align: start; white-space: nowrap; outline-offset: -2px }
+.fold:hover .names { text-decoration: underline }
+.fold[aria-expanded="true"] .gutter :global(svg) { rotate: 90deg }
+.names { flex: 1; min-width: 0; overflow: hidden; text-overflow: ellipsis }
+
+/* The row stays in reach, so that a thousand frames can be folded again from anywhere among them. */
+.cycle > .fold { position: sticky; top: 0; z-index: 1; min-height: 2.5rem; background: var(--cycle-wash); color: var(--cycle) }
+.cycle .gutter { color: var(--cycle) }
+
+@media (width < 40rem) {
+  .gutter { min-width: 1.75rem }
+  .place { flex-basis: 100% }
+  .fold small { display: none }
+}

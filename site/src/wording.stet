@@ -1,0 +1,35 @@
+// The sentences that say what was found.
+import ./errors { Link }
+import ./frames { Gap }
+import ./traces { Verdict }
+
+pub const missing_warning = "The original cause may be missing."
+
+pub const likely_caveat =
+  "Nothing looks cut off, though a cut between two errors would leave no mark."
+
+pub table cause_label(verdict: Verdict) -> Str {
+  :likely      => "Likely original cause"
+  :doubtful(_) => "Deepest cause shown"
+}
+
+// Leads from an error to the one that encloses it.
+pub table link_phrase(link: Link) -> Str {
+  :outermost  => "was reported"
+  :cause      => "which caused"
+  :context    => "and handling that raised"
+  :suppressed => "suppressed by"
+}
+
+pub fn gap_note(gap: Gap) -> Text {
+  match gap {
+    :unrestored(count) =>
+      "{frames(count)} omitted, and not restored: the text doesn't show which they were."
+    :shared_with_cause(count) =>
+      "{frames(count)} omitted, which Node says are also in this error's cause."
+    :filtered(note) => "Left out by the logger: {note}"
+    :cut(note) => "Cut here: {note}"
+  }
+}
+
+pub fn frames(count: Int) -> Text { count.with_noun("frame", "frames") }
