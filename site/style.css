@@ -41,3 +41,5 @@ body { background: var(--desk) }
 .mono { font-family: var(--code); font-size: 0.8125rem; overflow-wrap: anywhere }
 
 .message { max-height: 12rem; overflow: auto; white-space: pre-wrap }
+
+.panel p { margin-block: 0 }

@@ -94,3 +94,16 @@ test "the text can be edited, or put aside for a new trace" {
   tab.click("New trace")
   expect tab.value("Stack trace") == ""
 }
+
+test "the Java example has the frames that it was made from" {
+  tab = open_tab("/")
+  tab.click("Java example")
+  expect tab.texts(css("#cause h2, #cause .answer"))
+    == ["Likely original cause", "SocketTimeoutException"]
+  expect tab.texts(css("article .count"))
+    == ["377 frames", "364 frames", "360 frames", "98 frames", "102 frames"]
+  expect tab.texts(css("#error-4 .cycle strong")) == ["3 frames × 84"]
+  tab.click("New trace")
+  tab.click("Cut short example")
+  expect tab.texts(css("#cause h2")) == ["Deepest cause shown"]
+}

@@ -23,3 +23,8 @@ textarea {
 
 .actions { display: flex; flex-wrap: wrap; align-items: center; gap: 0.5rem; padding: 0.75rem 1rem; border-top: 1px solid var(--border) }
 .actions small { display: flex; align-items: center; gap: 0.4rem; margin-right: auto }
+
+section { --gap: 0.75rem }
+.samples { display: grid; grid-template-columns: repeat(auto-fit, minmax(9.5rem, 1fr)); gap: 0.75rem }
+.samples button { display: flex; flex-direction: column; align-items: start; justify-content: start; gap: 0.125rem; padding: 0.75rem 1rem; text-align: start; white-space: normal }
+.samples button:hover { border-color: var(--primary) }

@@ -1,5 +1,6 @@
 // The first screen, which is also where the text is edited.
 import icons { Icon }
+import ../samples { Sample }
 import ../session
 
 pub view PasteBox() {
@@ -31,5 +32,24 @@ pub view PasteBox() {
         "No stack trace was found in that text. Include the lines that list the calls, which begin with “at” or “File”."
       </p>
     }
+    <Samples/>
   </main>
+}
+
+view Samples() {
+  <section class="stack">
+    <h3 class="eyebrow">"Or try an example"</h3>
+    <div class="samples">
+      for sample in Sample.all {
+        <button
+          class="plain panel"
+          aria-label="{sample.title} example"
+          on.click={session.read(sample.text)}
+        >
+          <strong>{sample.title}</strong>
+          <small class="muted">{sample.detail}</small>
+        </button>
+      }
+    </div>
+  </section>
 }
