@@ -1,11 +1,13 @@
 // Traces to try the page with. The programs in them are made up.
 
 const checkout: Str = embed "samples/java.txt"
+const reports: Str = embed "samples/python.txt"
 
 // Many log shippers keep only the first 16 KB of an entry.
 const clipped: Text = checkout.first_bytes(16_384)
 
 pub table Sample | title: Str  | detail: Str                           | text: Str {
   java           | "Java"      | "A timeout, wrapped three times"      | checkout
+  python         | "Python"    | "Bad JSON, deep in a recursion"       | reports
   cut            | "Cut short" | "The Java trace, clipped by a logger" | clipped
 }

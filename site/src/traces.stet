@@ -12,7 +12,7 @@ pub table Layout | label: Str {
 
 // A sign that the text may not have the original cause in it.
 pub table Doubt   | reason: Str {
-  no_start        | "The start of the trace is missing."
+  no_start        | "The start of the trace seems to be missing."
   no_end          | "The trace stops with no sign of a proper ending."
   cut             | "A line breaks off, or says that text was removed."
   unrestored      | "Some omitted frames couldn't be restored from an enclosing error."

@@ -1,0 +1,131 @@
+// Reads a Python traceback, which has the deepest cause first and the innermost call last.
+import ../errors { Link, Thrown }
+import ../frames { Entry, Frame }
+import ../traces { Doubt, Reading }
+import ./headings
+import ./lines { Line, is_number }
+import ./paths
+
+// A count of repeats that would make a stack deeper than this is left as a note.
+const deepest_stack = 100_000
+
+pub fn recognizes(line: Line) -> Bool {
+  is_banner(line) or is_link(line) or read_frame(line.text) is not none
+}
+
+pub fn read(lines: [Line], from: Int, first: Int) -> Reading {
+  var errors = List<Thrown>(), doubts = List<Doubt>(), end = first
+  if not is_banner(lines[first]) { doubts.push(:no_start) }
+
+  var error = read_error(lines, edit end)
+  if is_link(lines[first]) and headings.above(lines, from, first) is some(above) { error = above }
+  while end < lines.size and read_link(lines[end].text) is some(link) {
+    errors.push(Thrown { ..error, link })
+    end += 1
+    error = read_error(lines, edit end)
+  }
+
+  errors.push(error)
+  if errors.any(one => one.kind.is_empty()) { doubts.push(:no_end) }
+  errors.reverse()
+  for at in 1..errors.size { errors[at].enclosing = at - 1 }
+  Reading { layout: :python, errors, doubts, end }
+}
+
+fn read_error(lines: [Line], edit at: Int) -> Thrown {
+  if at < lines.size and is_banner(lines[at]) { at += 1 }
+  printed = read_stack(lines, edit at).reversed()
+  if at == lines.size or not is_last_line(lines[at]) {
+    return Thrown { printed, line: lines[max(at - 1, 0)].number }
+  }
+
+  var error = Thrown { ..headings.read(lines[at].text, lines[at].number), printed }
+  at += 1
+  while at < lines.size and continues_message(lines, at) {
+    headings.add_to_message(edit error, lines[at])
+    at += 1
+  }
+
+  error
+}
+
+fn read_stack(lines: [Line], edit at: Int) -> List<Entry> {
+  var stack = List<Entry>()
+  while lines.get(at) is some(line) {
+    if read_frame(line.text) is some(frame) {
+      source = source_under(line, lines[at + 1..])
+      stack.push(:call(Frame { ..frame, code: source.first()?.text else "" }))
+      at += source.size
+    } else if repeat_count(line) is some(count) {
+      repeat_last(edit stack, count, line)
+    } else if line.marks_cut() and not is_last_line(line) or line.text.starts_with("File \"") {
+      stack.push(:gap(:cut(line.text)))
+    } else {
+      break
+    }
+
+    at += 1
+  }
+
+  stack
+}
+
+// Reads `File "shop.py", line 12, in buy`. A syntax error's place has no function.
+fn read_frame(text: Str) -> Frame? {
+  (path, rest) = (try text.strip_prefix("File \"")).cut_text("\", line ")
+  (number, name) = (try rest).cut_text(", in ")
+  if not is_number(number) { return none }
+  Frame { name: name else "<source>", place: "{path}:{number}", address: paths.address_of(path) }
+}
+
+// Returns the lines of source under a frame, and the carets that point into them.
+fn source_under(frame: Line, below: [Line]) -> [Line] {
+  for at, line in below {
+    // Where the indentation is lost, only the look of a line tells it from the error's heading.
+    looks_like_source = if at == 0 { not headings.is_heading(line) } else { is_carets(line) }
+    is_under = line.indent > frame.indent or (line.indent == frame.indent and looks_like_source)
+    if not is_under or recognizes(line) or repeat_count(line) is not none { return below[..at] }
+  }
+
+  below
+}
+
+fn repeat_count(line: Line) -> Size? {
+  before = "[Previous line repeated "
+  line.count_between(before, " more times]") else line.count_between(before, " more time]")
+}
+
+// Python has folded this recursion itself. It's written out, to be folded like any other.
+fn repeat_last(edit stack: List<Entry>, count: Size, line: Line) {
+  last = copy stack.last()
+  if last is some(:call(frame)) and count <= deepest_stack - stack.size {
+    stack.grow_by(count, :call(frame))
+  } else {
+    stack.push(:gap(:filtered(line.text)))
+  }
+}
+
+// A traceback's last line names the error.
+fn is_last_line(line: Line) -> Bool {
+  has_name = line.text.get(0) != '.' and not headings.read(line.text, 0).kind.is_empty()
+  headings.is_heading(line) or (has_name and not line.is_log_entry())
+}
+
+// Nothing marks the end of the last message, so a blank line is taken to end it.
+fn continues_message(lines: [Line], at: Int) -> Bool {
+  line = lines[at]
+  if recognizes(line) or headings.is_heading(line) or line.is_log_entry() { return false }
+  line.number <= lines[at - 1].number + 1 or headings.is_message(lines[at..], is_link)
+}
+
+fn is_banner(line: Line) -> Bool { line.text.ends_with("Traceback (most recent call last):") }
+
+fn is_carets(line: Line) -> Bool { line.text.bytes.all(byte => byte is '^' | '~') }
+
+fn is_link(line: Line) -> Bool { read_link(line.text) is not none }
+
+table read_link(text: Str) -> Link? {
+  "The above exception was the direct cause of the following exception:" => some(:cause)
+  "During handling of the above exception, another exception occurred:" => some(:context)
+  else => none
+}

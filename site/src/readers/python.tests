@@ -1,0 +1,77 @@
+import ../finding { find_traces }
+import ../helpers { only_trace, outline }
+
+const chained = """
+  Traceback (most recent call last):
+    File "/srv/a.py", line 9, in load
+      price(sku)
+    File "/srv/a.py", line 4, in price
+      prices[sku]
+      ~~~~~~^^^^^
+  KeyError: 'a'
+
+  The above exception was the direct cause of the following exception:
+
+  Traceback (most recent call last):
+    File "<frozen runpy>", line 7, in run
+    File "/srv/a.py", line 11, in load
+      raise ValueError(reason) from e
+  ValueError: two
+
+  lines
+
+  During handling of the above exception, another exception occurred:
+
+  Traceback (most recent call last):
+    File "/srv/a.py", line 20, in <module>
+      sleep(9)
+  KeyboardInterrupt
+  """
+
+fn recursion(count: Str) -> Text {
+  frames = "  File \"a.py\", line 2, in f\n    f()\n".repeat(3)
+  "Traceback (most recent call last):\n{frames}  [Previous line repeated {count}]\nRecursionError"
+}
+
+test "the errors and their frames are put in the same order as the JVM's" {
+  unindented = chained.lines().map(line => line.trim()).join("\n")
+  found = only_trace(each(chained, unindented, "ERROR:root:failed\n{chained}\nINFO: going on"))
+  expect outline(found) == [
+    "outermost KeyboardInterrupt: <module>",
+    "context ValueError: load run",
+    "cause KeyError: price load",
+  ]
+  expect found.errors.map(error => error.message) == ["", "two\nlines", "'a'"]
+  expect found.stacks[2][0] == :call(Frame {
+    name: "price",
+    place: "/srv/a.py:4",
+    address: "/srv/a.py",
+    code: "prices[sku]",
+  })
+
+  expect found.verdict() == :likely
+}
+
+test "a cut start is noticed, unless it falls just before a traceback" {
+  kept = chained.lines()[each(1..24)..].join("\n").trim()
+  for found in find_traces(kept) {
+    expect (found.verdict() == :likely) == kept.starts_with("Traceback")
+  }
+}
+
+test "a traceback that stops before it names its error is cut short" {
+  kept = chained.lines()[..each(1, 2, 3, 6, 9, 11, 14, 23)].join("\n")
+  expect only_trace(kept + each("", "\nINFO: going on")).verdict() == :doubtful([:no_end])
+}
+
+test "a marked cut among the frames is noticed" {
+  found = only_trace(chained.replace("  File \"<frozen runpy>\", line 7, in run", "  ..."))
+  expect found.verdict() == :doubtful([:cut])
+}
+
+test "a repeated line stands for that many more frames" {
+  expect only_trace(recursion("1 more time")).frame_count(0) == 4
+  expect only_trace(recursion("996 more times")).frame_count(0) == 999
+  expect outline(only_trace(recursion("9999999999 more times")))
+    == ["outermost RecursionError: ? f f f"]
+}
