@@ -9,6 +9,8 @@ pub type Link =
   | context
   // It was thrown while cleaning up after the enclosing error.
   | suppressed
+  // The enclosing error holds it, as one of a group or in a property.
+  | member
 
 pub data Thrown {
   // The error's type, or "" if the text doesn't give it.
@@ -19,7 +21,7 @@ pub data Thrown {
   link: Link = :outermost,
   // The position of the enclosing error in the trace, if the text shows which one that is.
   enclosing: Size? = none,
-  // A suppressed error and its own causes are beside the chain of causes, and no part of it.
+  // Suppressed errors, members and their own causes are no part of the chain of causes.
   is_aside: Bool = false,
   printed: List<Entry> = [],
   // The count in "... 12 more".

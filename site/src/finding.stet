@@ -1,6 +1,7 @@
 // Finds the traces in pasted text, and hands each to the reader for its layout.
 import ./readers/jvm
 import ./readers/lines { Line, split }
+import ./readers/node
 import ./readers/python
 import ./traces { Reading, Trace }
 
@@ -18,6 +19,7 @@ pub fn find_traces(text: Str) -> List<Trace> {
 fn read_next(all: [Line], from: Int) -> Reading? {
   for at in from..all.size {
     if jvm.recognizes(all[at]) { return jvm.read(all, from, at) }
+    if node.recognizes(all[at]) { return node.read(all, from, at) }
     if python.recognizes(all[at]) { return python.read(all, from, at) }
   }
 

@@ -2,6 +2,7 @@
 
 const checkout: Str = embed "samples/java.txt"
 const reports: Str = embed "samples/python.txt"
+const shipping: Str = embed "samples/node.txt"
 
 // Many log shippers keep only the first 16 KB of an entry.
 const clipped: Text = checkout.first_bytes(16_384)
@@ -9,5 +10,6 @@ const clipped: Text = checkout.first_bytes(16_384)
 pub table Sample | title: Str  | detail: Str                           | text: Str {
   java           | "Java"      | "A timeout, wrapped three times"      | checkout
   python         | "Python"    | "Bad JSON, deep in a recursion"       | reports
+  node           | "Node.js"   | "A price with a comma in it"          | shipping
   cut            | "Cut short" | "The Java trace, clipped by a logger" | clipped
 }

@@ -17,7 +17,7 @@ pub table Doubt   | reason: Str {
   cut             | "A line breaks off, or says that text was removed."
   unrestored      | "Some omitted frames couldn't be restored from an enclosing error."
   flattened       | "The indentation is lost, so a cause may belong to a suppressed error."
-  unprinted_cause | "The deepest error is only named, so any cause of its own is hidden."
+  unprinted_cause | "The deepest error has no stack, and any cause of its own may be hidden."
   grouped         | "A group of several errors is involved, and any of them could have come first."
 }
 

@@ -19,6 +19,7 @@ pub table link_phrase(link: Link) -> Str {
   :cause      => "which caused"
   :context    => "and handling that raised"
   :suppressed => "suppressed by"
+  :member     => "held by"
 }
 
 pub fn gap_note(gap: Gap) -> Text {

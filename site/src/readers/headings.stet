@@ -67,7 +67,7 @@ pub fn add_to_message(edit error: Thrown, line: Line) {
 }
 
 // Finds a heading that may follow other words, such as `Exception in thread "main"`.
-fn find_in(line: Line) -> Thrown? {
+pub fn find_in(line: Line) -> Thrown? {
   if names_error(line.text) { return read(line.text, line.number) }
   if line.text.starts_with(uncaught) and line.text.cut_text("\" ").1 is some(rest) {
     return read(rest, line.number)

@@ -101,9 +101,7 @@ fn omitted_count(line: Line) -> Size? {
 }
 
 fn is_broken(line: Line) -> Bool {
-  begins_like_frame = line.text.starts_with("at ") or line.text.starts_with("...")
-  begins_like_frame
-    or ["at ", "...", "Caused by:", "Suppressed:"].any(start => line.breaks_off(start))
+  line.begins_like_frame() or line.breaks_off("Caused by:") or line.breaks_off("Suppressed:")
 }
 
 // A whole stack ends with a count, at the bottom of its thread, or at the JVM's limit.

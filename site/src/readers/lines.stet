@@ -52,6 +52,10 @@ pub fn Line.breaks_off(self, phrase: Str) -> Bool {
   @text.size < phrase.size and phrase.starts_with(@text)
 }
 
+pub fn Line.begins_like_frame(self) -> Bool {
+  ["at ", "..."].any(start => @text.starts_with(start) or @breaks_off(start))
+}
+
 // Reads the count from a line such as "... 12 more".
 pub fn Line.count_between(self, before: Str, after: Str) -> Size? {
   digits = try (try @text.strip_prefix(before)).strip_suffix(after)

@@ -1,0 +1,127 @@
+// Reads an error as Node prints it, where a cause is one of the properties in braces after a stack.
+import ../errors { Link, Thrown }
+import ../traces { Reading }
+import ./headings
+import ./lines { Line }
+import ./node_frames { read_entry, read_frame }
+
+// By default, V8 keeps no more frames than this.
+const frame_limit = 10
+
+const cause_labels: List<Text> = ["[cause]: ", "cause: "]
+
+// Loggers such as pino print a cause after the stack, with no braces.
+const flat_cause_labels: List<Text> = ["Caused by: ", "caused by: "]
+
+// An open bracket, in the error at this position. It's that error's own, or a property's value.
+type Bracket { error: Size, is_own: Bool }
+
+type Reader { errors: List<Thrown> = [], open: List<Bracket> = [], at: Int }
+
+pub fn recognizes(line: Line) -> Bool { read_frame(line.text) is not none }
+
+pub fn read(lines: [Line], from: Int, first: Int) -> Reading {
+  opening = headings.above(lines, from, first)
+  var reader = Reader { at: first }
+  reader.read_stack(lines, opening else Thrown { line: lines[first].number })
+  while reader.at < lines.size and reader.goes_on_to(lines[reader.at]) {
+    reader.read_property(lines)
+  }
+
+  var reading = Reading { layout: :node, errors: reader.errors, end: reader.at }
+  deepest = reader.errors[reader.deepest()]
+  has_braces = lines[reader.at - 1].text.starts_with("}")
+  if opening is none { reading.doubts.push(:no_start) }
+  if not reader.open.is_empty() or not (has_braces or is_complete(deepest)) {
+    reading.doubts.push(:no_end)
+  }
+
+  if deepest.printed.is_empty() { reading.doubts.push(:unprinted_cause) }
+  reading
+}
+
+// Adds the error, with the stack that comes next.
+fn Reader.read_stack(edit self, lines: [Line], take error: Thrown) {
+  while @at < lines.size and read_entry(lines[@at]) is some(entry) {
+    error.printed.push(entry)
+    @at += 1
+  }
+
+  if opens(lines[@at - 1]) { @open.push(Bracket { error: @errors.size, is_own: true }) }
+  @errors.push(error)
+}
+
+fn Reader.goes_on_to(self, line: Line) -> Bool {
+  if @open.is_empty() { return has_label(line, flat_cause_labels) }
+  line.indent > 0 or not (line.is_log_entry() or headings.is_heading(line))
+}
+
+fn Reader.read_property(edit self, lines: [Line]) {
+  line = lines[@at]
+  bracket = copy (@open.last() else Bracket { error: @deepest(), is_own: true })
+  if @open.is_empty() or (bracket.is_own and is_cause(line)) {
+    @read_inner(lines, :cause, bracket.error)
+  } else if lines.get(@at + 1) is some(next) and recognizes(next) {
+    @read_inner(lines, :member, bracket.error)
+  } else {
+    if line.text is "}" | "}," | "]" | "]," { _ = @open.pop() }
+    if opens(line) { @open.push(Bracket { ..bracket, is_own: false }) }
+    @at += 1
+  }
+}
+
+fn Reader.read_inner(edit self, lines: [Line], link: Link, enclosing: Size) {
+  is_aside = link == :member or @errors[enclosing].is_aside
+  var error = Thrown { ..read_heading(lines[@at]), link, enclosing, is_aside }
+  @at += 1
+  for line in lines[@at..][..message_size(lines[@at..])] {
+    headings.add_to_message(edit error, line)
+    @at += 1
+  }
+
+  @read_stack(lines, error)
+}
+
+fn Reader.deepest(self) -> Size {
+  @errors.find_last_where(error => not error.is_aside) else panic("the first error is in the chain")
+}
+
+// Reads what follows a property's name. Node puts an error that has no stack in square brackets.
+fn read_heading(line: Line) -> Thrown {
+  var value: Str = line.text
+  if not headings.is_heading(line) { value = value.cut_text(": ").1 else value }
+  if value.strip_prefix("[") is some(inside) { value = inside.cut_last(']').0 }
+  headings.read(value, line.number)
+}
+
+// Returns how many of the lines after a heading are the rest of its message.
+fn message_size(lines: [Line]) -> Int {
+  for at, line in lines[..min(lines.size, headings.longest_message)] {
+    if recognizes(line) { return at }
+    if line.is_log_entry() or is_cause(line) or headings.find_in(line) is not none { break }
+  }
+
+  0
+}
+
+fn is_cause(line: Line) -> Bool {
+  value = (line.text.cut_text(": ").1 else "").trim_suffix(",")
+  has_label(line, cause_labels)
+    and value is not "undefined" | "null"
+    and not value.starts_with("[Circular")
+}
+
+fn has_label(line: Line, labels: [Text]) -> Bool {
+  labels.any(label => line.text.starts_with(label))
+}
+
+fn opens(line: Line) -> Bool { line.text.ends_with("\{") or line.text.ends_with("[") }
+
+// With no brace to close it, a whole stack ends at V8's limit, in Node itself, or at an await.
+fn is_complete(error: Thrown) -> Bool {
+  if error.printed.any(entry => entry is :gap(:shared_with_cause(_))) { return false }
+  some(:call(last)) = error.printed.last() else return false
+  error.printed.size == frame_limit
+    or last.place.starts_with("node:")
+    or last.name.starts_with("async ")
+}

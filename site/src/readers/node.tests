@@ -1,0 +1,76 @@
+import ../finding { find_traces }
+import ../helpers { only_trace, outline }
+
+const nested = """
+  TypeError: top
+      at serve (/srv/a.js:2:40)
+      ... 5 lines matching cause stack trace ...
+      at run (node:internal/main/run_main_module:36:49) \{
+    request: \{
+      cause: 'a property of something else'
+    },
+    [cause]: RangeError: mid
+        at load (/srv/a.js:2:40) \{
+      [cause]: Error: connect ECONNREFUSED
+      second line
+          at connect (/srv/a.js:1:22)
+          at load (/srv/a.js:2:21) \{
+        code: 'X',
+        meta: [Object]
+      }
+    }
+  }
+  """
+
+fn with_properties(properties: Str) -> Text {
+  "Error: top\n    at serve (/srv/a.js:1:1) \{\n  {properties}\n}"
+}
+
+test "causes are read from among the properties, and no frames are taken from them" {
+  found = only_trace("/srv/a.js:2\n  throw new TypeError(m)\n  ^\n\n{nested}\n\nNode.js v22.1.0")
+  expect outline(found)
+    == ["outermost TypeError: serve ? run", "cause RangeError: load", "cause Error: connect load"]
+  expect found.errors[2].message == "connect ECONNREFUSED\nsecond line"
+  expect found.verdict() == :likely
+}
+
+test "a cut end is noticed, wherever it falls" {
+  for found in find_traces(nested.first_bytes(each(0..nested.size))) {
+    expect found.verdict() != :likely
+  }
+}
+
+test "a cut start is noticed" {
+  expect only_trace(nested.lines()[1..].join("\n")).verdict() == :doubtful([:no_start])
+}
+
+test "a brace that's never closed doesn't swallow the next trace" {
+  found = find_traces("{nested.lines()[..9].join("\n")}\n{nested}")
+  expect found.map(one => one.verdict()) == [:doubtful([:no_end]), :likely]
+}
+
+test "a cause that Node has abbreviated may hide others" {
+  found = only_trace(with_properties("[cause]: [TypeError]"))
+  expect found.errors[1].kind == "TypeError"
+  expect found.verdict() == :doubtful([:unprinted_cause])
+}
+
+test "an empty or circular cause is no cause" {
+  expect only_trace(
+    with_properties(each("cause: undefined,", "[cause]: [Circular *1]"))
+  ).errors.size == 1
+}
+
+test "errors in other properties are beside the chain" {
+  members = "[errors]: [\n    URIError: a\n        at a (/a.js:1:1),\n    EvalError: b\n        at b (/a.js:1:1)\n  ],"
+  found = only_trace(with_properties("{members}\n  cause: RangeError: c\n      at c (/a.js:1:1)"))
+  expect outline(found)[1..] == ["member URIError: a", "member EvalError: b", "cause RangeError: c"]
+  expect found.chain() == [3, 0]
+}
+
+test "a logger's flat causes are read too" {
+  found =
+    only_trace("Error: a\n    at a (/a.js:1:1)\ncaused by: URIError: b\n    at async b (/a.js:1:1)")
+  expect outline(found) == ["outermost Error: a", "cause URIError: async b"]
+  expect found.verdict() == :likely
+}

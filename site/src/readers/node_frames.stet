@@ -1,0 +1,50 @@
+// Reads the lines of a V8 stack, such as "at async Shop.buy (/srv/shop.js:12:3)".
+import ../frames { Entry, Frame }
+import ./lines { Line, is_number }
+import ./paths
+
+pub fn read_frame(text: Str) -> Frame? {
+  call = (try text.strip_prefix("at ")).trim_suffix(" \{").trim_suffix(",")
+  if call.ends_with(")") and call.trim_suffix(")").cut_text(" (") is (name, some(place)) {
+    return frame_at(name, place)
+  }
+
+  if call.strip_prefix("async ") is some(place) { return frame_at("async <anonymous>", place) }
+
+  // This is a named frame that has lost its closing bracket.
+  if call.contains(" (") { return none }
+  frame_at("<anonymous>", call)
+}
+
+// Reads a frame, or a line that stands for missing ones.
+pub fn read_entry(line: Line) -> Entry? {
+  if read_frame(line.text) is some(frame) { return :call(frame) }
+  if line.count_between("... ", " lines matching cause stack trace ...") is some(count) {
+    return :gap(:shared_with_cause(count))
+  }
+
+  if line.text.starts_with("... collapsed ") { return :gap(:filtered(line.text)) }
+  if line.marks_cut() or line.begins_like_frame() { return :gap(:cut(line.text)) }
+  none
+}
+
+fn frame_at(name: Str, place: Str) -> Frame? {
+  if place is "<anonymous>" | "native" or place.starts_with("index ") {
+    return Frame { name, place }
+  }
+
+  (rest, column) = place.cut_last(':')
+  (path, line) = rest.cut_last(':')
+
+  // A time of day ends in two numbers as well.
+  is_path = path.has('.') or path.has('/') or path.get(0) is not some('0'..='9')
+  if not is_path or not is_number(try line) or not is_number(try column) { return none }
+  Frame { name, place, address: paths.address_of(path) }
+}
+
+expect read_frame("at async /srv/a.js:1:2,")
+  == Frame { name: "async <anonymous>", place: "/srv/a.js:1:2", address: "/srv/a.js" }
+
+expect read_frame(`at new A (C:\a (old)\a.js:1:2) {`)?.address == "C:/a (old)/a.js"
+expect read_frame("at async Promise.all (index 0)")?.name == "async Promise.all"
+expect read_frame("at 03:12:44") is none
