@@ -1,4 +1,5 @@
 // Finds the traces in pasted text, and hands each to the reader for its layout.
+import ./readers/dotnet
 import ./readers/jvm
 import ./readers/lines { Line, split }
 import ./readers/node
@@ -20,6 +21,7 @@ fn read_next(all: [Line], from: Int) -> Reading? {
   for at in from..all.size {
     if jvm.recognizes(all[at]) { return jvm.read(all, from, at) }
     if node.recognizes(all[at]) { return node.read(all, from, at) }
+    if dotnet.recognizes(all[at]) { return dotnet.read(all, from, at) }
     if python.recognizes(all[at]) { return python.read(all, from, at) }
   }
 

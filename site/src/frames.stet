@@ -2,6 +2,8 @@
 
 pub data Frame {
   name: Text,
+  // Only .NET prints these, and they tell one overload from another.
+  parameters: Text = "",
   // The file and line, or whatever the runtime printed in their place.
   place: Text = "",
   // What a team's prefixes are compared with: a qualified name, or the path of a file.

@@ -75,6 +75,8 @@ pub fn find_in(line: Line) -> Thrown? {
 
   var rest: Str = line.text
   loop {
+    // An arrow marks one of .NET's inner errors, which never opens a trace.
+    if rest.starts_with("--->") { return none }
     rest = try rest.cut(' ').1
     word = rest.cut(' ').0.trim_suffix(":")
 

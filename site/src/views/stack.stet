@@ -54,6 +54,7 @@ view Row(entry: Entry, depth: Int) {
         <span class="name">
           <span class="package">{frame.name.trim_suffix(frame.short_name())}</span>
           {frame.short_name()}
+          <span class="package">{frame.parameters}</span>
         </span>
         <span class="place">{frame.place}</span>
         if not frame.code.is_empty() { <span class="source">{frame.code}</span> }

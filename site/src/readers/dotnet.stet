@@ -1,0 +1,76 @@
+// Reads a .NET exception. All the headings come first, from the outermost in, and then all the
+// stacks, from the innermost out.
+import ../errors { Thrown }
+import ../frames { Entry, Frame }
+import ../traces { Doubt, Reading }
+import ./headings
+import ./lines { Line }
+
+const arrow = "---> "
+const end_of_inner = "--- End of inner exception stack trace ---"
+
+pub fn recognizes(line: Line) -> Bool {
+  line.text == end_of_inner or read_frame(line.text) is not none
+}
+
+pub fn read(lines: [Line], from: Int, first: Int) -> Reading {
+  var errors = read_headings(lines, from, first), end = first
+  stacks = read_stacks(lines, edit end)
+  while errors.size < stacks.size { errors.insert(0, Thrown { line: errors[0].line }) }
+  for at, stack in stacks { errors[errors.size - 1 - at].printed = stack }
+  for at in 1..errors.size {
+    errors[at].link = :cause
+    errors[at].enclosing = at - 1
+  }
+
+  var doubts = List<Doubt>()
+  if errors[0].kind.is_empty() { doubts.push(:no_start) }
+  if errors[0].printed.is_empty() { doubts.push(:no_end) }
+  Reading { layout: :dotnet, errors, doubts, end }
+}
+
+// An arrow comes before each inner heading, on a new line or, in .NET Framework, on the same one.
+fn read_headings(lines: [Line], from: Int, first: Int) -> List<Thrown> {
+  opening = headings.above(lines, from, first)
+  var errors: List<Thrown> = [opening else Thrown { line: lines[first].number }]
+  errors[0].message = errors[0].message.cut_text(arrow).0.trim()
+  for line in lines[from..first] {
+    if line.number < (opening?.line else 0) { continue }
+    parts = line.text.split_text(arrow)
+    if errors.size > 1 and not parts[0].is_empty() {
+      headings.add_to_message(edit errors[errors.size - 1], Line.of(line.number, parts[0]))
+    }
+
+    for heading in parts[1..] { errors.push(headings.read(heading.trim(), line.number)) }
+  }
+
+  errors
+}
+
+fn read_stacks(lines: [Line], edit at: Int) -> List<List<Entry>> {
+  var stacks = List<List<Entry>>(), stack = List<Entry>()
+  while lines.get(at) is some(line) {
+    if line.text == end_of_inner {
+      stacks.push(replace(edit stack, []))
+    } else if read_frame(line.text) is some(frame) {
+      stack.push(:call(frame))
+    } else if line.marks_cut() or line.begins_like_frame() {
+      stack.push(:gap(:cut(line.text)))
+    } else if not line.text.starts_with("--- End of stack trace from previous location") {
+      break
+    }
+
+    at += 1
+  }
+
+  stacks + [stack]
+}
+
+// Reads "at Acme.Shop.Buy(Int32 id) in /src/Shop.cs:line 12".
+fn read_frame(text: Str) -> Frame? {
+  (name, rest) = (try text.strip_prefix("at ")).trim_suffix("<---").cut('(')
+  (parameters, some(after)) = (try rest).cut(')') else return none
+  if name.has(' ') or not (parameters.is_empty() or parameters.has(' ')) { return none }
+  place = after.trim_prefix(" in ").replace(":line ", ":")
+  Frame { name, parameters: "({parameters})", place, address: name }
+}
