@@ -18,6 +18,7 @@ pub table Doubt   | reason: Str {
   unrestored      | "Some omitted frames couldn't be restored from an enclosing error."
   flattened       | "The indentation is lost, so a cause may belong to a suppressed error."
   unprinted_cause | "The deepest error has no stack, and any cause of its own may be hidden."
+  interrupted     | "Another line interrupts the trace, which may go on in the next one."
   grouped         | "A group of several errors is involved, and any of them could have come first."
 }
 
@@ -30,7 +31,8 @@ pub data Reading {
   layout: Layout,
   errors: List<Thrown> = [],
   doubts: List<Doubt> = [],
-  // The position of the first line after the trace.
+  // The positions of the line by which the trace was recognized, and of the first line after it.
+  start: Int = 0,
   end: Int = 0,
 }
 
@@ -84,7 +86,7 @@ pub fn Trace.verdict(self) -> Verdict {
   claim (result is :likely) == (@doubts.is_empty() and not has_cut and not lacks_frames)
 
   var doubts = copy @doubts
-  if @errors.any(error => error.is_cut()) { doubts.push(:cut) }
+  if not doubts.has(:cut) and @errors.any(error => error.is_cut()) { doubts.push(:cut) }
   if @stacks.any(stack => stack.any(entry => entry is :gap(:unrestored(_)))) {
     doubts.push(:unrestored)
   }

@@ -26,7 +26,7 @@ pub fn read(lines: [Line], from: Int, first: Int) -> Reading {
   var doubts = List<Doubt>()
   if errors[0].kind.is_empty() { doubts.push(:no_start) }
   if errors[0].printed.is_empty() { doubts.push(:no_end) }
-  Reading { layout: :dotnet, errors, doubts, end }
+  Reading { layout: :dotnet, errors, doubts, start: first, end }
 }
 
 // An arrow comes before each inner heading, on a new line or, in .NET Framework, on the same one.

@@ -1,8 +1,8 @@
-import ./lines { split }
+import ./logs { read_lines }
 
 // Returns the heading of frames that would follow the text.
 fn heading_of(text: Str) -> (Text, Text)? {
-  all = split(text)
+  all = read_lines(text)
   above(all, 0, all.size).map(error => (error.kind, error.message))
 }
 

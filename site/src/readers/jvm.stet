@@ -37,7 +37,7 @@ pub fn read(lines: [Line], from: Int, first: Int) -> Reading {
   }
 
   if not is_complete(blocks[blocks.size - 1].error) { doubts.push(:no_end) }
-  Reading { layout: :jvm, errors: blocks.map(block => block.error), doubts, end }
+  Reading { layout: :jvm, errors: blocks.map(block => block.error), doubts, start: first, end }
 }
 
 // Reads the first of the lines, and returns false if it's no part of the trace.

@@ -27,15 +27,6 @@ pub fn Line.of(number: Int, raw: Str) -> Line {
   }
 }
 
-pub fn split(text: Str) -> List<Line> {
-  var lines = List<Line>()
-  for index, raw in text.lines() {
-    if not raw.is_blank() { lines.push(Line.of(index + 1, raw)) }
-  }
-
-  lines
-}
-
 // Whether a logger or a person has marked that text was removed here.
 pub fn Line.marks_cut(self) -> Bool {
   lower = @text.lower_ascii()

@@ -1,8 +1,3 @@
-test "lines keep their numbers and their indentation" {
-  expect split("a\r\n\r\n\t  b \n")
-    == [Line { number: 1, indent: 0, text: "a" }, Line { number: 3, indent: 6, text: "b" }]
-}
-
 expect Line.of(1, "\t...").marks_cut()
 expect Line.of(1, "at com.ac...[TRUNCATED]").marks_cut()
 expect not Line.of(1, "SQLException: Data truncated for column 'name'").marks_cut()

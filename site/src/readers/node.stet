@@ -28,7 +28,7 @@ pub fn read(lines: [Line], from: Int, first: Int) -> Reading {
     reader.read_property(lines)
   }
 
-  var reading = Reading { layout: :node, errors: reader.errors, end: reader.at }
+  var reading = Reading { layout: :node, errors: reader.errors, start: first, end: reader.at }
   deepest = reader.errors[reader.deepest()]
   has_braces = lines[reader.at - 1].text.starts_with("}")
   if opening is none { reading.doubts.push(:no_start) }

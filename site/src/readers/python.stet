@@ -29,7 +29,7 @@ pub fn read(lines: [Line], from: Int, first: Int) -> Reading {
   if errors.any(one => one.kind.is_empty()) { doubts.push(:no_end) }
   errors.reverse()
   for at in 1..errors.size { errors[at].enclosing = at - 1 }
-  Reading { layout: :python, errors, doubts, end }
+  Reading { layout: :python, errors, doubts, start: first, end }
 }
 
 fn read_error(lines: [Line], edit at: Int) -> Thrown {

@@ -1,0 +1,88 @@
+// Takes off what a log has put around a trace, so that the readers see it as it was printed.
+import ./headings
+import ./lines { Line }
+
+const escaped_frames: List<Text> = [`\n\tat `, `\n    at `, `\n   at `, `\n  File `]
+const service_bytes = ascii_set_where(c => c is 'a'..='z' | 'A'..='Z' | '0'..='9' | '_' | '-' | '.')
+const color_bytes = ascii_set("0123456789;")
+
+// The last two are where `unquoted` sets escaped quotes and backslashes aside.
+const escapes: List<(Text, Text)> = [
+  (`\n`, "\n"), (`\r`, ""), (`\t`, "\t"), (`\/`, "/"), (`\u003c`, "<"), (`\u003C`, "<"),
+  (`\u003e`, ">"), (`\u003E`, ">"), (`\u0027`, "'"), ("\u{2}", "\""), ("\u{1}", "\\"),
+]
+
+// A trace in a quoted string gives several lines that have the same number.
+pub fn read_lines(text: Str) -> List<Line> {
+  var lines = List<Line>()
+  for index, raw in text.lines() {
+    for part in unquoted(raw).lines() {
+      plain = without_colors(part).replace("\u{a0}", " ")
+      line = Line.of(index + 1, without_gutter(without_stamp(without_service(plain))))
+      if not line.text.is_empty() { lines.push(line) }
+    }
+  }
+
+  lines
+}
+
+// Returns the traces that are in the line's strings, as in a JSON log, or else the line itself.
+fn unquoted(line: Str) -> Text {
+  if not has_escaped_frame(line) { return line }
+
+  // Escaped backslashes and quotes are set aside, so that the quotes that remain are the real ones.
+  marked = line.replace(`\\`, "\u{1}").replace(`\"`, "\u{2}")
+  pieces = marked.split_text("\"")
+
+  // An error's message may quote another service's trace, and is still just a message.
+  is_message =
+    not has_escaped_frame(pieces[0]) and headings.find_in(Line.of(0, pieces[0])) is not none
+  if is_message { return line }
+  var traces = pieces.filter(piece => has_escaped_frame(piece))
+  is_left_open = pieces.size % 2 == 0 and has_escaped_frame(pieces[pieces.size - 1])
+  if is_left_open { traces.push("[truncated]") }
+  unescaped(traces.join("\n"))
+}
+
+fn has_escaped_frame(text: Str) -> Bool { escaped_frames.any(frame => text.contains(frame)) }
+
+fn unescaped(text: Str) -> Text {
+  var plain: Text = text
+  for (escape, meaning) in escapes { plain = plain.replace(escape, meaning) }
+  plain
+}
+
+fn without_colors(line: Str) -> Text {
+  parts = line.split_text("\u{1b}[")
+  var plain: Text = parts[0]
+  for part in parts[1..] {
+    plain.add(part.trim_start_chars(color_bytes).trim_prefix("m"))
+  }
+
+  plain
+}
+
+// Docker Compose writes "api-1  | ".
+fn without_service(line: Str) -> Str {
+  (before, some(rest)) = line.cut_text(" |") else return line
+  service = before.trim_end()
+  if service.is_empty() or not service.bytes.all(byte => service_bytes.has(byte)) { return line }
+  rest.trim_prefix(" ")
+}
+
+// Kubernetes writes "2027-01-08T03:12:44Z stderr F ", and syslog "Jan 08 03:12:44 web api[71]: ".
+fn without_stamp(line: Str) -> Str {
+  is_syslog = line.bytes is [_, _, _, ' ', _, _, ' ', _, _, ':', _, _, ':', ..]
+  if is_syslog and line.cut_text("]:").1 is some(entry) { return entry.trim_prefix(" ") }
+  if line.bytes is not [_, _, _, _, '-', _, _, '-', _, _, 'T', ..] { return line }
+  rest = line.cut_in(ascii_set(" \t")).1 else ""
+  logged = rest.strip_prefix("stdout F") else rest.strip_prefix("stderr F") else return rest
+  logged.trim_prefix(" ")
+}
+
+// Python draws a box around a group of errors, and a rule between its members.
+fn without_gutter(line: Str) -> Str {
+  inside = line.trim_start()
+  if inside.starts_with("+-") { return "" }
+  inside.strip_prefix("|") else line
+}

@@ -1,0 +1,35 @@
+fn indents_and_texts(text: Str) -> List<(Int, Text)> {
+  read_lines(text).map(line => (line.indent, line.text))
+}
+
+test "lines keep their numbers and their indentation" {
+  expect read_lines("a\r\n\r\n\t\u{a0} b \n")
+    == [Line { number: 1, indent: 0, text: "a" }, Line { number: 3, indent: 6, text: "b" }]
+}
+
+test "what a log puts before every line is taken off" {
+  prefix = each(
+    "api-1  | ",
+    "\u{1b}[36mapi_1 |\u{1b}[0m ",
+    "2027-01-08T03:12:44.1Z ",
+    "2027-01-08T03:12:44Z stderr F ",
+    "api | 2027-01-08T03:12:44Z ",
+    "Jan 08 03:12:44 web api[71]: ",
+  )
+  expect indents_and_texts("{prefix}E: a | b\n{prefix.trim()}\n{prefix}\tat f")
+    == [(0, "E: a | b"), (4, "at f")]
+}
+
+test "a trace is taken out of a JSON entry" {
+  entry = `{"level":"ERROR","stack":"E: \"C:\\new\"\n\tat f","thread":"main"}`
+  expect indents_and_texts(entry) == [(0, `E: "C:\new"`), (4, "at f")]
+}
+
+test "a string that's never closed was cut" {
+  expect read_lines(`{"stack":"E\n\tat f`)[2].marks_cut()
+}
+
+test "a trace that's quoted in an error's message is left there" {
+  heading = `Caused by: feign.FeignException: 500 {"trace":"E\n\tat f"}`
+  expect indents_and_texts(heading) == [(0, heading)]
+}
