@@ -1,28 +1,7 @@
-import test_tabs { BrowserTab, css, open_tab, role }
+import test_tabs { css, open_tab, role }
+import ./page_helpers { java_stack, order, untangled }
 
 with test_tabs
-
-const order = """
-  a.web.ServletException: request failed
-  \tat com.acme.Orders.place(Orders.java:7)
-  \tat org.web.Server.serve(Server.java:8)
-  \tat java.lang.Thread.run(Thread.java:9)
-  Caused by: java.io.IOException: Broken pipe
-  \tat org.db.Socket.write(Socket.java:1)
-  \tat com.acme.Store.save(Store.java:2)
-  \t... 2 more
-  """
-
-fn untangled(text: Str) -> BrowserTab {
-  tab = open_tab("/")
-  tab.type("Stack trace", text)
-  tab.click("Untangle")
-  tab
-}
-
-fn java_stack(methods: Str) -> Text {
-  "a.DeepError" + methods.words().list().map(name => "\n\tat {name}(A.java:1)").join("")
-}
 
 test "the errors are shown deepest first, with their omitted frames restored" {
   tab = untangled(order)

@@ -1,9 +1,11 @@
 // Which frames are the team's, and which of those is nearest to the original failure.
-import ./frames { Entry }
+import ./frames { Entry, Frame }
 import ./traces { Trace }
 
 // A place in a trace: the position of an error, and a depth in its stack, where 0 is the throw.
 pub data Spot { error: Int, depth: Int }
+
+pub fn Spot.frame_in(self, found: Trace) -> Frame? { found.stacks[@error][@depth].frame() }
 
 // Tidies a prefix as someone might type it, so that "com.acme.*" is "com.acme".
 pub fn tidy_prefix(typed: Str) -> Text {

@@ -1,7 +1,8 @@
 // The sentences that say what was found.
 import ./errors { Link }
 import ./frames { Gap }
-import ./traces { Verdict }
+import ./ownership { Spot }
+import ./traces { Trace, Verdict }
 
 pub const missing_warning = "The original cause may be missing."
 
@@ -34,3 +35,20 @@ pub fn gap_note(gap: Gap) -> Text {
 }
 
 pub fn frames(count: Int) -> Text { count.with_noun("frame", "frames") }
+
+// Says where the team's nearest frame is.
+pub fn whereabouts(spot: Spot, found: Trace) -> Text {
+  error = found.errors[spot.error]
+  restored = if spot.depth >= error.printed.size {
+    ", restored from the enclosing error"
+  } else {
+    ""
+  }
+
+  sentence = "Frame {spot.depth + 1} of {error.title()}{restored}."
+  if spot.error == found.deepest() {
+    sentence
+  } else {
+    "{sentence} No deeper cause shows a frame of yours."
+  }
+}

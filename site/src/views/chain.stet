@@ -1,13 +1,14 @@
 // The errors of a trace, in the order in which they happened.
 import icons { Icon }
+import ../ownership { Spot }
 import ../traces { Trace }
 import ../wording
 import ./stack { Stack }
 
-pub view Chain(found: Trace) {
+pub view Chain(found: Trace, nearest: Spot?) {
   <div>
     for at in found.chain() {
-      <ErrorCard found={found} at={at}/>
+      <ErrorCard found={found} at={at} nearest={nearest}/>
       if at > 0 {
         <p class="connector">
           <Icon name={icons.arrow_down}/>{wording.link_phrase(found.errors[at].link)}
@@ -17,14 +18,15 @@ pub view Chain(found: Trace) {
     if not found.asides().is_empty() {
       <h2 class="eyebrow asides">"Also thrown, outside the chain of causes"</h2>
       <div class="stack">
-        for at in found.asides() { <ErrorCard found={found} at={at}/> }
+        for at in found.asides() { <ErrorCard found={found} at={at} nearest={nearest}/> }
       </div>
     }
   </div>
 }
 
-view ErrorCard(found: Trace, at: Int) {
+view ErrorCard(found: Trace, at: Int, nearest: Spot?) {
   error = found.errors[at]
+  depth = if nearest?.error == at { nearest?.depth } else { none }
   restored = found.restored_count(at)
   enclosing = if error.enclosing is some(outer) {
     found.errors[outer].title()
@@ -44,12 +46,12 @@ view ErrorCard(found: Trace, at: Int) {
       if error.kind.has('.') { <p class="mono muted">{error.kind}</p> }
       if not error.message.is_empty() { <p class="mono message">{error.message}</p> }
     </header>
-    <Stack entries={error.printed} first_depth={0}/>
+    <Stack entries={error.printed} first_depth={0} nearest={depth}/>
     <div class.restored={restored > 0}>
       if restored > 0 {
         <h4><Icon name={icons.history}/>"{wording.frames(restored)} restored from {enclosing}"</h4>
       }
-      <Stack entries={found.left_out(at)} first_depth={error.printed.size}/>
+      <Stack entries={found.left_out(at)} first_depth={error.printed.size} nearest={depth}/>
     </div>
   </article>
 }

@@ -1,5 +1,8 @@
 // The answers at the top of the screen.
 import icons { Icon }
+import ../ownership { Spot }
+import ../packages { Suggestion }
+import ../team
 import ../traces { Trace }
 import ../wording
 
@@ -24,4 +27,46 @@ pub view Cause(found: Trace) {
       </div>
     }
   </section>
+}
+
+pub view Nearest(found: Trace, nearest: Spot?, suggestions: [Suggestion], on.show) {
+  <section
+    id="nearest"
+    class="panel finding"
+    class.found={nearest is not none}
+    tabindex="-1"
+    aria-live="polite"
+  >
+    <h2 class="eyebrow"><Icon name={icons.crosshair}/>"Your nearest frame"</h2>
+    if nearest is some(spot) and spot.frame_in(found) is some(frame) {
+      <p class="answer">{frame.short_name()}</p>
+      <p class="mono">{frame.place}</p>
+      if not frame.code.is_empty() { <p class="mono muted">{frame.code}</p> }
+      <div class="foot">
+        <small class="muted">{wording.whereabouts(spot, found)}</small>
+        <button class="primary" on.click={on.show()}>
+          <Icon name={icons.arrow_down}/>"Show in stack"
+        </button>
+      </div>
+    } else {
+      <Unmarked suggestions={suggestions}/>
+    }
+  </section>
+}
+
+view Unmarked(suggestions: [Suggestion]) {
+  <p class="answer">"Which code is yours?"</p>
+  <p class="muted">
+    if team.prefixes.is_empty() {
+      "Mark your team's prefixes to see your frame that's nearest to the failure."
+    } else {
+      "None of your prefixes matches a frame in the chain of causes."
+    }
+  </p>
+  if suggestions.first_where(one => not one.is_library and not team.prefixes.has(one.prefix))
+      is some(guess) {
+    <div class="foot">
+      <button class="primary" on.click={team.mark(guess.prefix)}>"{guess.prefix} is ours"</button>
+    </div>
+  }
 }

@@ -24,6 +24,14 @@
 .cycle > .fold { position: sticky; top: 0; z-index: 1; min-height: 2.5rem; background: var(--cycle-wash); color: var(--cycle) }
 .cycle .gutter { color: var(--cycle) }
 
+.ours { box-shadow: inset 3px 0 var(--ours-edge) }
+.frame.ours { background: var(--ours-wash) }
+.frame.nearest, .fold.nearest { padding-block: 0.5rem; background: var(--ours-marker) }
+.nearest .name { font-weight: 700 }
+.nearest :is(.package, .place, .gutter, .source) { color: var(--ours); font-weight: 400 }
+.pointer { padding: 0 0.5rem; border-radius: 1rem; background: var(--ours); color: var(--sheet); font: 700 0.75rem / 1.6 var(--font-sans) }
+#nearest-frame { scroll-margin-top: 35vh; outline-offset: -2px }
+
 @media (width < 40rem) {
   .gutter { min-width: 1.75rem }
   .place { flex-basis: 100% }

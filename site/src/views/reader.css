@@ -1,0 +1,10 @@
+main { display: grid; grid-template-columns: minmax(0, 1fr); gap: 1.5rem 2rem; align-items: start }
+
+.findings { display: grid; grid-column: 1 / -1; grid-template-columns: repeat(auto-fit, minmax(min(22rem, 100%), 1fr)); gap: 1rem }
+
+aside { display: grid; grid-template-columns: minmax(0, 1fr); gap: 1.75rem; padding: 0.75rem 0.25rem }
+
+@media (width >= 60rem) {
+  main { grid-template-columns: 19rem minmax(0, 1fr) }
+  aside { position: sticky; top: 0; max-height: 100dvh; overflow-y: auto }
+}

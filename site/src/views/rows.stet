@@ -1,0 +1,83 @@
+// The rows of a stack. `nearest` is the depth of the team's nearest frame, if it's in this stack.
+import icons { Icon }
+import ../cycles { Run }
+import ../frames { Entry, Frame }
+import ../ownership { is_ours }
+import ../team
+import ../wording
+
+pub view RunRow(run: Run, depth: Int, nearest: Int?) {
+  has_nearest = nearest is some(at) and depth <= at < depth + run.size()
+
+  <div
+    id={if has_nearest { "nearest-frame" } else { none }}
+    tabindex={if has_nearest { -1 } else { none }}
+  >
+    if run.is_cycle() {
+      <Cycle run={run} depth={depth} nearest={if has_nearest { nearest } else { none }}/>
+    } else {
+      for i, entry in run.unfold() key i {
+        <Row entry={entry} depth={depth + i} nearest={nearest}/>
+      }
+    }
+  </div>
+}
+
+view Cycle(run: Run, depth: Int, nearest: Int?) {
+  var is_open = false
+  live frames = run.turn.filter_map(entry => entry.frame())
+  live hides_nearest = nearest is not none and not @is_open
+
+  <div class="cycle">
+    <button
+      class="plain fold"
+      class.ours={run.turn.any(entry => is_ours(entry, team.prefixes))}
+      class.nearest={@hides_nearest}
+      aria-expanded={@is_open}
+      on.click={@is_open = not @is_open}
+    >
+      <span class="gutter"><Icon name={icons.chevron_right}/></span>
+      <Icon name={icons.repeat}/>
+      <strong>"{wording.frames(run.turn.size)} × {run.times.with_commas()}"</strong>
+      <span class="mono names">{@frames.map(frame => "{frame.short_name()}").join(" ← ")}</span>
+      if @hides_nearest { <span class="pointer">"Nearest inside"</span> }
+      <small>"{if @is_open { "Fold" } else { "Unfold" }} {wording.frames(run.size())}"</small>
+    </button>
+    if @is_open {
+      <div>
+        for i, entry in run.unfold() key i row_height 28 {
+          <Row entry={entry} depth={depth + i} nearest={nearest}/>
+        }
+      </div>
+    }
+  </div>
+}
+
+view Row(entry: Entry, depth: Int, nearest: Int?) {
+  match entry {
+    :gap(gap) => <p class="gap">
+      <span class="gutter"><Icon name={icons.scissors}/></span>{wording.gap_note(gap)}
+    </p>
+    :call(frame) => <div
+      class="frame mono"
+      class.ours={is_ours(entry, team.prefixes)}
+      class.nearest={nearest == depth}
+    >
+      <span class="gutter">"{depth + 1}"</span>
+      <Call frame={frame} is_nearest={nearest == depth}/>
+    </div>
+  }
+}
+
+view Call(frame: Frame, is_nearest: Bool) {
+  <div class="call">
+    <span class="name">
+      <span class="package">{frame.name.trim_suffix(frame.short_name())}</span>
+      {frame.short_name()}
+      <span class="package">{frame.parameters}</span>
+    </span>
+    if is_nearest { <span class="pointer">"Nearest"</span> }
+    <span class="place">{frame.place}</span>
+    if not frame.code.is_empty() { <span class="source">{frame.code}</span> }
+  </div>
+}
