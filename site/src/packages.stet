@@ -63,6 +63,12 @@ pub fn prefixes_of(frame: Frame) -> List<Text> {
   if found.is_empty() { [home] } else { found }
 }
 
+// A short name for where a frame is from, such as "org.apache", "express" or "asyncio".
+pub fn home_of(frame: Frame) -> Text? {
+  if not frame.address.starts_with("/") { return prefixes_of(frame).first() }
+  frame.address.cut_last('/').0.cut_last('/').1
+}
+
 fn parents(address: Str, separator: Str) -> List<Text> {
   parts = address.split_text(separator)
   all = List.filled_by(parts.size, count => parts[..count].join(separator))

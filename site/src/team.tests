@@ -65,3 +65,18 @@ test "prefixes outlast a reload and are shared by tabs, but the trace isn't kept
   expect first.value("Stack trace") == ""
   expect untangled(order).texts(css("#nearest .answer")) == ["Store.save"]
 }
+
+test "libraries are tucked away at first, and all other code once the team's is known" {
+  tab = untangled(java_stack("java.A.a java.A.b org.apache.A.c x.X.d b.B.e b.B.main"))
+  expect tab.texts(css(".tuck .size, .tuck .names")) == ["2 frames", "java, org.apache"]
+  tab.click("Mark b")
+  expect tab.texts(css(".name, .tuck .size")) == ["java.A.a", "3 frames", "b.B.e", "b.B.main"]
+}
+
+test "tucked frames come back by a click, or by the switch" {
+  methods = "java.A.a java.A.b java.A.c b.B.main"
+  tab = untangled(java_stack(methods))
+  if each(true, false) { tab.click(css(".tuck")) } else { tab.click("Show other people's frames") }
+  expect tab.texts(css(".name")).join(" ") == methods
+  expect tab.texts(css(".frame .gutter")) == ["1", "2", "3", "4"]
+}

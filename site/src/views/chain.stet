@@ -2,13 +2,14 @@
 import icons { Icon }
 import ../ownership { Spot }
 import ../traces { Trace }
+import ../tucking { Tucking }
 import ../wording
 import ./stack { Stack }
 
-pub view Chain(found: Trace, nearest: Spot?) {
+pub view Chain(found: Trace, nearest: Spot?, tucked: Tucking) {
   <div>
     for at in found.chain() {
-      <ErrorCard found={found} at={at} nearest={nearest}/>
+      <ErrorCard found={found} at={at} nearest={nearest} tucked={tucked}/>
       if at > 0 {
         <p class="connector">
           <Icon name={icons.arrow_down}/>{wording.link_phrase(found.errors[at].link)}
@@ -18,13 +19,15 @@ pub view Chain(found: Trace, nearest: Spot?) {
     if not found.asides().is_empty() {
       <h2 class="eyebrow asides">"Also thrown, outside the chain of causes"</h2>
       <div class="stack">
-        for at in found.asides() { <ErrorCard found={found} at={at} nearest={nearest}/> }
+        for at in found.asides() {
+          <ErrorCard found={found} at={at} nearest={nearest} tucked={tucked}/>
+        }
       </div>
     }
   </div>
 }
 
-view ErrorCard(found: Trace, at: Int, nearest: Spot?) {
+view ErrorCard(found: Trace, at: Int, nearest: Spot?, tucked: Tucking) {
   error = found.errors[at]
   depth = if nearest?.error == at { nearest?.depth } else { none }
   restored = found.restored_count(at)
@@ -46,12 +49,17 @@ view ErrorCard(found: Trace, at: Int, nearest: Spot?) {
       if error.kind.has('.') { <p class="mono muted">{error.kind}</p> }
       if not error.message.is_empty() { <p class="mono message">{error.message}</p> }
     </header>
-    <Stack entries={error.printed} first_depth={0} nearest={depth}/>
+    <Stack entries={error.printed} first_depth={0} nearest={depth} tucked={tucked}/>
     <div class.restored={restored > 0}>
       if restored > 0 {
         <h4><Icon name={icons.history}/>"{wording.frames(restored)} restored from {enclosing}"</h4>
       }
-      <Stack entries={found.left_out(at)} first_depth={error.printed.size} nearest={depth}/>
+      <Stack
+        entries={found.left_out(at)}
+        first_depth={error.printed.size}
+        nearest={depth}
+        tucked={tucked}
+      />
     </div>
   </article>
 }

@@ -3,13 +3,22 @@ import ../ownership
 import ../packages
 import ../team
 import ../traces { Trace }
+import ../tucking { Tucking }
 import ./chain { Chain }
 import ./findings { Cause, Nearest }
 import ./team_panel { TeamPanel }
 
 pub view Reader(found: Trace) {
+  var shows_all = false
   live suggestions = packages.suggestions(found)
   live nearest = ownership.nearest(found, team.prefixes)
+  live tucked: Tucking = if @shows_all {
+    :nothing
+  } else if @nearest is none {
+    :libraries
+  } else {
+    :all_others
+  }
 
   <main>
     <div class="findings">
@@ -22,7 +31,12 @@ pub view Reader(found: Trace) {
       />
     </div>
     <aside><TeamPanel suggestions={@suggestions}/></aside>
-    <div class="details"><Chain found={found} nearest={@nearest}/></div>
+    <div class="details stack">
+      <label>
+        <input type="checkbox" role="switch" checked={edit @shows_all}/>"Show other people's frames"
+      </label>
+      <Chain found={found} nearest={@nearest} tucked={@tucked}/>
+    </div>
   </main>
 }
 

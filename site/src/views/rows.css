@@ -20,6 +20,9 @@
 .fold[aria-expanded="true"] .gutter :global(svg) { rotate: 90deg }
 .names { flex: 1; min-width: 0; overflow: hidden; text-overflow: ellipsis }
 
+.tuck { color: var(--muted-foreground) }
+.size { font-weight: 600 }
+
 /* The row stays in reach, so that a thousand frames can be folded again from anywhere among them. */
 .cycle > .fold { position: sticky; top: 0; z-index: 1; min-height: 2.5rem; background: var(--cycle-wash); color: var(--cycle) }
 .cycle .gutter { color: var(--cycle) }

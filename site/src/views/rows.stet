@@ -4,6 +4,7 @@ import ../cycles { Run }
 import ../frames { Entry, Frame }
 import ../ownership { is_ours }
 import ../team
+import ../tucking { Stretch }
 import ../wording
 
 pub view RunRow(run: Run, depth: Int, nearest: Int?) {
@@ -21,6 +22,14 @@ pub view RunRow(run: Run, depth: Int, nearest: Int?) {
       }
     }
   </div>
+}
+
+pub view TuckRow(stretch: Stretch, edit is_open: Bool) {
+  <button class="plain fold tuck" aria-expanded={@is_open} on.click={@is_open = not @is_open}>
+    <span class="gutter"><Icon name={icons.chevron_right}/></span>
+    <span class="size">{wording.frames(stretch.runs.size)}</span>
+    <span class="names">{stretch.packages().join(", ")}</span>
+  </button>
 }
 
 view Cycle(run: Run, depth: Int, nearest: Int?) {
