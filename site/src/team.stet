@@ -1,10 +1,14 @@
 // The prefixes that belong to the reader's team, which this browser remembers.
+import json { Json }
 import storage
 import ./ownership { tidy_prefix }
 
-live saved = storage.slot("team-prefixes", List<Text>())
+data Team { prefixes: List<Text> = [] }
+Team is Json
 
-pub live prefixes = @saved.value
+live saved = storage.slot("team", Team {})
+
+pub live prefixes = @saved.value.prefixes
 
 pub fn set_prefixes(typed: [Text]) {
   var tidy = List<Text>()
@@ -12,7 +16,7 @@ pub fn set_prefixes(typed: [Text]) {
     if not prefix.is_empty() and not tidy.has(prefix) { tidy.push(prefix) }
   }
 
-  @saved.set(tidy)
+  @saved.set(Team { prefixes: tidy })
 }
 
 pub fn mark(prefix: Text) { set_prefixes(@prefixes + [prefix]) }
