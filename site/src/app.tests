@@ -1,4 +1,4 @@
-import test_tabs { css, open_tab, role }
+import test_tabs { becomes_true, css, open_tab, role, wait }
 import ./page_helpers { java_stack, order, untangled }
 
 with test_tabs
@@ -26,6 +26,7 @@ test "a trace that's cut short isn't said to show the original cause" {
     "A line breaks off, or says that text was removed.",
   ]
   expect tab.texts(css(".gap")) == ["Cut here: at com.acme.Store.save("]
+  expect tab.texts(css("nav .unknown")) == ["A deeper cause may be missing"]
 }
 
 test "a count that the enclosing error can't meet restores nothing" {
@@ -85,4 +86,23 @@ test "the Java example has the frames that it was made from" {
   tab.click("New trace")
   tab.click("Cut short example")
   expect tab.texts(css("#cause h2")) == ["Deepest cause shown"]
+}
+
+test "the outline lists the chain, and leads to each error from either tab" {
+  tab = untangled(order)
+  expect tab.texts(css("nav strong, nav .unknown")) == ["IOException", "ServletException"]
+  tab.click("As pasted")
+  tab.click(css("nav li:last-child button"))
+  expect becomes_true(1s, () => tab.is_focused(css("#error-0")))
+}
+
+test "an error leads to its line in the pasted text" {
+  tab = open_tab("/")
+  tab.click("Java example")
+  expect tab.texts(css("article .line"))
+    == ["Line 383", "Line 373", "Line 101", "Line 2", "Line 366"]
+  tab.click("Line 383")
+  wait(1s)
+  expect tab.is_visible("Caused by: java.net.SocketTimeoutException: Read timed out")
+  expect not tab.is_visible(css("#error-0"))
 }

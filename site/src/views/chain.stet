@@ -6,10 +6,16 @@ import ../tucking { Tucking }
 import ../wording
 import ./stack { Stack }
 
-pub view Chain(found: Trace, nearest: Spot?, tucked: Tucking) {
+pub view Chain(found: Trace, nearest: Spot?, tucked: Tucking, on.show_line: Int) {
   <div>
     for at in found.chain() {
-      <ErrorCard found={found} at={at} nearest={nearest} tucked={tucked}/>
+      <ErrorCard
+        found={found}
+        at={at}
+        nearest={nearest}
+        tucked={tucked}
+        on.show_line={on.show_line(value)}
+      />
       if at > 0 {
         <p class="connector">
           <Icon name={icons.arrow_down}/>{wording.link_phrase(found.errors[at].link)}
@@ -20,14 +26,20 @@ pub view Chain(found: Trace, nearest: Spot?, tucked: Tucking) {
       <h2 class="eyebrow asides">"Also thrown, outside the chain of causes"</h2>
       <div class="stack">
         for at in found.asides() {
-          <ErrorCard found={found} at={at} nearest={nearest} tucked={tucked}/>
+          <ErrorCard
+            found={found}
+            at={at}
+            nearest={nearest}
+            tucked={tucked}
+            on.show_line={on.show_line(value)}
+          />
         }
       </div>
     }
   </div>
 }
 
-view ErrorCard(found: Trace, at: Int, nearest: Spot?, tucked: Tucking) {
+view ErrorCard(found: Trace, at: Int, nearest: Spot?, tucked: Tucking, on.show_line: Int) {
   error = found.errors[at]
   depth = if nearest?.error == at { nearest?.depth } else { none }
   restored = found.restored_count(at)
@@ -45,6 +57,7 @@ view ErrorCard(found: Trace, at: Int, nearest: Spot?, tucked: Tucking) {
           <span class="badge">"{wording.link_phrase(error.link)} {enclosing}"</span>
         }
         <small class="muted count">{wording.frames(found.frame_count(at))}</small>
+        <button class="link line" on.click={on.show_line(error.line)}>"Line {error.line}"</button>
       </div>
       if error.kind.has('.') { <p class="mono muted">{error.kind}</p> }
       if not error.message.is_empty() { <p class="mono message">{error.message}</p> }

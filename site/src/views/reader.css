@@ -8,3 +8,9 @@ aside { display: grid; grid-template-columns: minmax(0, 1fr); gap: 1.75rem; padd
   main { grid-template-columns: 19rem minmax(0, 1fr) }
   aside { position: sticky; top: 0; max-height: 100dvh; overflow-y: auto }
 }
+
+#details { outline: 0; --code-max-height: calc(100dvh - 9rem) }
+#details :global([role="tabpanel"]) { margin: 0; padding: 0 }
+
+.tools { display: flex; flex-wrap: wrap; align-items: center; gap: 0.5rem 1.25rem; margin-bottom: 0.875rem }
+.tools > small { margin-right: auto }
