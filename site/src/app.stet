@@ -1,25 +1,45 @@
 import icons { Icon }
+import uploads
+import widgets/toasts
 import ./session
 import ./views/paste_box { PasteBox }
 import ./views/reader { Reader }
 
 view Page() {
-  <div class="page">
-    <header class="bar">
-      <h1><Icon name={icons.layers}/>"Stack Trace Reader"</h1>
-      if not session.is_editing {
-        <div class="row">
-          <button class="ghost" on.click={session.edit_text()}>
-            <Icon name={icons.pencil}/>"Edit text"
-          </button>
-          <button on.click={session.read("")}><Icon name={icons.plus}/>"New trace"</button>
-        </div>
+  <div on.paste={take_paste(event)}>
+    <uploads.DropZone
+      class="page"
+      on.files={if value.first() is some(file) { session.open_file(file) }}
+    >
+      <Bar/>
+      if not session.is_editing and session.traces.first() is some(found) {
+        <Reader found={found} key={session.text}/>
+      } else {
+        <PasteBox/>
       }
-    </header>
-    if not session.is_editing and session.traces.first() is some(found) {
-      <Reader found={found} key={session.text}/>
-    } else {
-      <PasteBox key={session.text}/>
-    }
+    </uploads.DropZone>
+    <toasts.ToastList/>
   </div>
+}
+
+view Bar() {
+  <header class="bar">
+    <h1><Icon name={icons.layers}/>"Stack Trace Reader"</h1>
+    if not session.is_editing {
+      <div class="row">
+        <button class="ghost" on.click={session.edit_text()}>
+          <Icon name={icons.pencil}/>"Edit text"
+        </button>
+        <button on.click={session.start_over("")}><Icon name={icons.plus}/>"New trace"</button>
+      </div>
+    }
+  </header>
+}
+
+// A paste is read at once, unless it adds to some text or goes to the field for prefixes.
+fn take_paste(event: TextEvent) {
+  is_box_empty = session.is_editing and session.draft.is_blank()
+  if event.text.is_blank() or (event.in_text_field and not is_box_empty) { return }
+  event.prevent_default()
+  session.offer(event.text)
 }

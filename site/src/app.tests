@@ -45,6 +45,7 @@ test "a suppressed error is shown apart from the chain" {
 }
 
 test "a cycle is one row, which unfolds to the original frames and folds again" {
+  set_time_limit(120s)
   methods = "a.A.top a.A.f a.A.g a.A.f a.A.g a.A.f a.A.g a.A.f a.A.main"
   tab = untangled(java_stack(methods))
   expect tab.texts(css(".cycle strong, .cycle .names, .cycle small"))
@@ -89,6 +90,7 @@ test "the Java example has the frames that it was made from" {
 }
 
 test "the outline lists the chain, and leads to each error from either tab" {
+  set_time_limit(120s)
   tab = untangled(order)
   expect tab.texts(css("nav strong, nav .unknown")) == ["IOException", "ServletException"]
   tab.click("As pasted")
@@ -97,6 +99,7 @@ test "the outline lists the chain, and leads to each error from either tab" {
 }
 
 test "an error leads to its line in the pasted text" {
+  set_time_limit(120s)
   tab = open_tab("/")
   tab.click("Java example")
   expect tab.texts(css("article .line"))

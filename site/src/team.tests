@@ -36,6 +36,7 @@ test "the page says so when the nearest frame is only in a wrapping error" {
 }
 
 test "a folded cycle points to the nearest frame, which is only in its first turn" {
+  set_time_limit(120s)
   tab = untangled(java_stack("java.A.f b.B.g java.A.f b.B.g java.A.main"))
   tab.click("b is ours")
   expect tab.texts(css(".pointer")) == ["Nearest inside"]

@@ -1,6 +1,6 @@
 nav { --gap: 0.5rem }
 
-ol { margin: 0; padding: 0; list-style: none }
+ol { display: block; width: 100%; margin: 0; padding: 0; list-style: none }
 li { position: relative; margin: 0; padding-left: 1.125rem }
 
 /* Each error is a dot, with a line down to the next. */
@@ -12,6 +12,6 @@ li:first-child::before { border-color: var(--failure); background: var(--failure
 li.unknown { padding: 0.375rem 0 0.625rem 1.625rem; color: var(--failure) }
 li.unknown::before { border-style: dotted; background: none }
 
-button { display: block; width: 100%; padding: 0.375rem 0.5rem; text-align: start }
+button { display: block; width: 100%; padding: 0.375rem 0.5rem; color: var(--foreground); text-align: start }
 button:hover { background: var(--sheet) }
 strong, small { display: block; overflow: hidden; text-overflow: ellipsis; white-space: nowrap }

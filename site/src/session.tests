@@ -1,0 +1,69 @@
+import test_tabs { BrowserTab, css, open_tab }
+import ./page_helpers { java_stack, order, untangled }
+
+with test_tabs
+
+fn cause(tab: BrowserTab) -> List<Text> { tab.texts(css("#cause .answer")) }
+
+test "a paste into the empty box is read at once" {
+  tab = open_tab("/")
+  tab.paste("Stack trace", order)
+  expect cause(tab) == ["IOException"]
+  expect not tab.is_visible("Undo")
+}
+
+test "the rest of a cut trace can be pasted after it" {
+  tab = untangled(order.first_bytes(100))
+  tab.click("Edit text")
+  tab.type("Stack trace", order.first_bytes(100))
+  tab.paste("Stack trace", order.last_bytes(order.size - 100))
+  expect tab.value("Stack trace") == order
+}
+
+test "a paste anywhere replaces the trace, and Undo brings it back" {
+  tab = untangled(order)
+  tab.paste("Edit text", java_stack("a.A.main"))
+  expect cause(tab) == ["DeepError"]
+  tab.click("Undo")
+  expect cause(tab) == ["IOException"]
+}
+
+test "after two pastes, Undo goes back just one" {
+  tab = untangled(java_stack("a.A.main"))
+  tab.paste("Edit text", order)
+  tab.paste("Edit text", java_stack("b.B.main"))
+  tab.click("Undo")
+  expect cause(tab) == ["IOException"]
+}
+
+test "a paste that has no trace leaves the screen as it is" {
+  tab = untangled(order)
+  tab.paste("Edit text", "lunch?")
+  expect cause(tab) == ["IOException"]
+  expect tab.has_text(css(".toast"), "No stack trace was found")
+}
+
+test "half-typed text can be had back after trying an example" {
+  tab = open_tab("/")
+  tab.type("Stack trace", "my notes")
+  tab.click("Python example")
+  tab.click("Undo")
+  expect tab.value("Stack trace") == "my notes"
+}
+
+test "a dropped file is read, even if it isn't all UTF-8" {
+  set_time_limit(120s)
+  tab = open_tab("/")
+  tab.add_file("app.log", "text/plain", concat([[255, 10], order]))
+  tab.drop_files(css(".drop-zone"), ["app.log"])
+  expect cause(tab) == ["IOException"]
+}
+
+test "an empty file leaves the screen as it is" {
+  set_time_limit(120s)
+  tab = untangled(order)
+  tab.add_file("app.log", "text/plain", [])
+  tab.drop_files(css(".drop-zone"), ["app.log"])
+  expect cause(tab) == ["IOException"]
+  expect tab.has_text(css(".toast"), "Nothing could be read")
+}
