@@ -3,6 +3,7 @@ import uploads
 import widgets/toasts
 import ./session
 import ./views/paste_box { PasteBox }
+import ./views/picker { Picker }
 import ./views/reader { Reader }
 
 view Page() {
@@ -12,8 +13,9 @@ view Page() {
       on.files={if value.first() is some(file) { session.open_file(file) }}
     >
       <Bar/>
-      if not session.is_editing and session.traces.first() is some(found) {
-        <Reader found={found} key={session.text}/>
+      if not session.is_editing and session.traces.get(session.chosen) is some(found) {
+        if session.traces.size > 1 { <Picker/> }
+        <Reader found={found} key={(session.chosen, session.text)}/>
       } else {
         <PasteBox/>
       }

@@ -36,5 +36,10 @@ pub fn Thrown.title(self) -> Str {
   @kind.cut_last('.').1 else @kind
 }
 
+// The error's type and the first line of its message.
+pub fn Thrown.headline(self) -> Text {
+  if @message.is_empty() { @title() } else { "{@title()}: {@message.cut('\n').0}" }
+}
+
 expect Thrown { kind: "java.io.IOException" }.title() == "IOException"
 expect Thrown { kind: "KeyError" }.title() == "KeyError"

@@ -10,15 +10,21 @@ pub var text = ""
 
 pub var is_editing = true
 
+// The position of the trace that's shown.
+pub var chosen = 0
+
 pub live traces = find_traces(@text)
 pub live is_refused = @draft == @text and @traces.is_empty() and not @text.is_blank()
 
 pub fn set_draft(typed: Str) { @draft = typed }
 
 pub fn read_draft() {
+  if @text != @draft { @chosen = 0 }
   @text = @draft
   @is_editing = @traces.is_empty()
 }
+
+pub fn choose(at: Int) { @chosen = at }
 
 pub fn edit_text() { @is_editing = true }
 

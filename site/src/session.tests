@@ -67,3 +67,19 @@ test "an empty file leaves the screen as it is" {
   expect cause(tab) == ["IOException"]
   expect tab.has_text(css(".toast"), "Nothing could be read")
 }
+
+test "each trace of a log can be chosen, and new text starts from its first" {
+  tab = untangled("{order}\n12:00 ERROR again\n{java_stack("a.A.main")}")
+  expect tab.texts(css("#picker option"))
+    == ["Line 5 · IOException: Broken pipe", "Line 10 · DeepError"]
+  expect cause(tab) == ["IOException"] and tab.is_disabled("Previous trace")
+  if each(true, false) {
+    tab.click("Next trace")
+  } else {
+    tab.type("This text has 2 traces", "Line 10 · DeepError")
+  }
+
+  expect cause(tab) == ["DeepError"] and tab.is_disabled("Next trace")
+  tab.paste("Edit text", order)
+  expect cause(tab) == ["IOException"] and tab.count(css("#picker")) == 0
+}
