@@ -2,6 +2,8 @@ import icons { Icon }
 import uploads
 import widgets/toasts
 import ./session
+import ./summary { summarize }
+import ./team
 import ./views/paste_box { PasteBox }
 import ./views/picker { Picker }
 import ./views/reader { Reader }
@@ -13,7 +15,7 @@ view Page() {
       on.files={if value.first() is some(file) { session.open_file(file) }}
     >
       <Bar/>
-      if not session.is_editing and session.traces.get(session.chosen) is some(found) {
+      if session.shown is some(found) {
         if session.traces.size > 1 { <Picker/> }
         <Reader found={found} key={(session.chosen, session.text)}/>
       } else {
@@ -27,8 +29,11 @@ view Page() {
 view Bar() {
   <header class="bar">
     <h1><Icon name={icons.layers}/>"Stack Trace Reader"</h1>
-    if not session.is_editing {
+    if session.shown is some(found) {
       <div class="row">
+        <button class="ghost" on.click={copy_summary(summarize(found, team.prefixes))}>
+          <Icon name={icons.clipboard_copy}/>"Copy summary"
+        </button>
         <button class="ghost" on.click={session.edit_text()}>
           <Icon name={icons.pencil}/>"Edit text"
         </button>
@@ -36,6 +41,16 @@ view Bar() {
       </div>
     }
   </header>
+}
+
+action copy_summary(summary: Text) {
+  skip if running
+
+  if await Clipboard.write(summary) {
+    toasts.show("The summary was copied.", kind: :success)
+  } else {
+    toasts.show("This browser wouldn't copy the summary.", kind: :error)
+  }
 }
 
 // A paste is read at once, unless it adds to some text or goes to the field for prefixes.

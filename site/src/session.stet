@@ -1,6 +1,7 @@
 // The text that's being read. It's never saved, since a trace may have secrets in it.
 import widgets/toasts
 import ./finding { find_traces }
+import ./traces { Trace }
 
 const largest_file_mb = 10
 
@@ -14,6 +15,7 @@ pub var is_editing = true
 pub var chosen = 0
 
 pub live traces = find_traces(@text)
+pub live shown: Trace? = if @is_editing { none } else { @traces.get(@chosen) }
 pub live is_refused = @draft == @text and @traces.is_empty() and not @text.is_blank()
 
 pub fn set_draft(typed: Str) { @draft = typed }
