@@ -9,6 +9,12 @@ const name_bytes =
   ascii_set_where(c => c is 'a'..='z' | 'A'..='Z' | '0'..='9' | '_' | '.' | '$' | '+' | '`')
 
 const uncaught = "Exception in thread \""
+
+// Logback's "Wrapped by:" comes after its cause, and the others after the error that encloses them.
+const link_labels: List<Text> = [
+  "Caused by:", "caused by:", "[cause]:", "cause:", "Suppressed:", "Wrapped by:",
+]
+
 const error_endings: List<Text> = ["Exception", "Error", "Throwable"]
 
 // Reads a line that's known to be a heading. If it names no type, all of it is the message.
@@ -47,6 +53,12 @@ pub fn above(lines: [Line], from: Int, first_frame: Int) -> Thrown? {
   if first_frame == from { return none }
   error = read(lines[first_frame - 1].text, lines[first_frame - 1].number)
   if is_capitalized(error.kind) { error } else { none }
+}
+
+// Whether the heading that was found in these lines is missing, or follows on from another error.
+pub fn lacks_start(opening: Thrown?, lines: [Line]) -> Bool {
+  number = opening?.line else return true
+  lines.any(line => line.number == number and line.has_label(link_labels))
 }
 
 pub fn is_heading(line: Line) -> Bool { names_error(line.text) or line.text.starts_with(uncaught) }

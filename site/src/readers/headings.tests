@@ -32,3 +32,8 @@ test "an error that a message quotes, or that an earlier entry names, isn't the 
     == some(("a.BadSql", "### Cause: a.SqlError: x"))
   expect heading_of("WARN retrying after a.TimeoutException: slow\nINFO done") is none
 }
+
+test "a database's ERROR in a message doesn't begin another entry of the log" {
+  expect heading_of("a.DuplicateKey:\n; ERROR: taken; nested exception is a.SqlError: x")?.0
+    == "a.DuplicateKey"
+}

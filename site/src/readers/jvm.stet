@@ -25,8 +25,7 @@ pub fn read(lines: [Line], from: Int, first: Int) -> Reading {
 
   var doubts = List<Doubt>()
 
-  // Logback's "Wrapped by:" comes after its cause, so the start of that chain is elsewhere.
-  if opening is none or lines[from..first].any(line => line.text.starts_with("Wrapped by:")) {
+  if headings.lacks_start(opening, lines[from..first]) {
     doubts.push(:no_start)
     forget_unaligned(edit blocks)
   }

@@ -1,17 +1,11 @@
 // Reads the lines of a JVM stack, such as "at com.acme.Shop.buy(Shop.java:12) ~[shop.jar:1.0]".
 import ../frames { Entry, Frame }
-import ./lines { Line, is_number }
-
-const unnumbered_places: List<Text> = [
-  "Native Method", "Unknown Source", "<generated>", "SourceFile",
-]
-
-const source_endings: List<Text> = [".java", ".kt", ".scala", ".groovy"]
+import ./lines { Line }
 
 pub fn read_frame(text: Str) -> Frame? {
   (qualified, some(rest)) = (try text.strip_prefix("at ")).cut('(') else return none
   (place, some(jar)) = rest.cut(')') else return none
-  if qualified.ends_with(" ") or not is_place(place) { return none }
+  if qualified.ends_with(" ") or not qualified.has('.') or not is_place(place) { return none }
   if not jar.is_empty() and not jar.ends_with("]") { return none }
   name = without_module(qualified)
   Frame { name, place, address: name.cut('/').0 }
@@ -25,9 +19,10 @@ pub fn read_entry(line: Line) -> Entry? {
   none
 }
 
+// What .NET has in the brackets is parameters, which are empty or have a space in them.
 fn is_place(text: Str) -> Bool {
-  if text.cut(':').1 is some(line) { return is_number(line) }
-  unnumbered_places.has(text) or source_endings.any(ending => text.ends_with(ending))
+  file = text.cut(':').0
+  not text.is_empty() and (not file.has(' ') or file is "Native Method" | "Unknown Source")
 }
 
 // Drops "java.base/" or "app//", but not the end of a lambda's class, as in "A$$Lambda/0x01.run".

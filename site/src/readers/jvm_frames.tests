@@ -12,3 +12,8 @@ test "other runtimes' frames aren't taken for the JVM's" {
   expect read_frame(each("at buy (shop.js:1:2)", "at Acme.Shop.Buy(Int32 id)", "at noon (UTC:1)"))
     is none
 }
+
+test "any JVM language's file is a place, with or without a line" {
+  place = each("core.clj", "Shop.java:-1", "<generated>", "Unknown Source:2", ":7")
+  expect read_frame("at a.Shop.buy({place})")?.place == place
+}

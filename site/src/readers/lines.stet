@@ -35,7 +35,12 @@ pub fn Line.marks_cut(self) -> Bool {
 
 // Whether the line begins an entry of a log, which has its level near the start.
 pub fn Line.is_log_entry(self) -> Bool {
+  if @text.get(0) is not some('0'..='9' | 'A'..='Z' | 'a'..='z' | '[') { return false }
   @text.first_bytes(60).split_in(ascii_set(" []:|")).any(word => log_levels.has(word))
+}
+
+pub fn Line.has_label(self, labels: [Text]) -> Bool {
+  labels.any(label => @text.starts_with(label))
 }
 
 // Whether the line is a fixed phrase with its end missing.

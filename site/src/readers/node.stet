@@ -31,7 +31,7 @@ pub fn read(lines: [Line], from: Int, first: Int) -> Reading {
   var reading = Reading { layout: :node, errors: reader.errors, start: first, end: reader.at }
   deepest = reader.errors[reader.deepest()]
   has_braces = lines[reader.at - 1].text.starts_with("}")
-  if opening is none { reading.doubts.push(:no_start) }
+  if headings.lacks_start(opening, lines[from..first]) { reading.doubts.push(:no_start) }
   if not reader.open.is_empty() or not (has_braces or is_complete(deepest)) {
     reading.doubts.push(:no_end)
   }
@@ -52,7 +52,7 @@ fn Reader.read_stack(edit self, lines: [Line], take error: Thrown) {
 }
 
 fn Reader.goes_on_to(self, line: Line) -> Bool {
-  if @open.is_empty() { return has_label(line, flat_cause_labels) }
+  if @open.is_empty() { return line.has_label(flat_cause_labels) }
   line.indent > 0 or not (line.is_log_entry() or headings.is_heading(line))
 }
 
@@ -106,13 +106,9 @@ fn message_size(lines: [Line]) -> Int {
 
 fn is_cause(line: Line) -> Bool {
   value = (line.text.cut_text(": ").1 else "").trim_suffix(",")
-  has_label(line, cause_labels)
+  line.has_label(cause_labels)
     and value is not "undefined" | "null"
     and not value.starts_with("[Circular")
-}
-
-fn has_label(line: Line, labels: [Text]) -> Bool {
-  labels.any(label => line.text.starts_with(label))
 }
 
 fn opens(line: Line) -> Bool { line.text.ends_with("\{") or line.text.ends_with("[") }

@@ -41,7 +41,7 @@ test "a cut end is noticed, wherever it falls" {
 }
 
 test "a cut start is noticed" {
-  expect only_trace(nested.lines()[1..].join("\n")).verdict() == :doubtful([:no_start])
+  expect only_trace(nested.lines()[each(1, 7)..].join("\n")).verdict() == :doubtful([:no_start])
 }
 
 test "a brace that's never closed doesn't swallow the next trace" {
