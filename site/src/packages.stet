@@ -19,6 +19,10 @@ const library_folders: List<Text> = [
 // `frames` is how many different frames the prefix covers.
 pub data Suggestion { key prefix: Text, frames: Int = 0, is_library: Bool = true }
 
+pub fn Suggestion.is_worth_offering(self, marked: [Text]) -> Bool {
+  not @is_library and not marked.any(prefix => covers(prefix, @prefix))
+}
+
 pub fn is_library(frame: Frame) -> Bool {
   frame.address.is_empty()
     or library_packages.any(package => covers(package, frame.address))

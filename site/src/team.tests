@@ -1,5 +1,6 @@
 import test_tabs { css }
 import ./page_helpers { java_stack, order, untangled }
+import ./samples { Sample }
 
 with test_tabs
 
@@ -80,4 +81,20 @@ test "tucked frames come back by a click, or by the switch" {
   if each(true, false) { tab.click(css(".tuck")) } else { tab.click("Show other people's frames") }
   expect tab.texts(css(".name")).join(" ") == methods
   expect tab.texts(css(".frame .gutter")) == ["1", "2", "3", "4"]
+}
+
+test "in a cut trace, a nearer frame may be missing" {
+  tab = untangled(order.first_bytes(100))
+  tab.click("Mark com.acme")
+  expect tab.texts(css("#nearest small"))
+    == ["Frame 1 of ServletException. A nearer one may be missing."]
+}
+
+test "a folder covers those inside it, but not its installed packages" {
+  tab = untangled(Sample.node.text)
+  expect tab.count(css(".offer")) == 3
+  tab.type(field, "/srv/shop/")
+  tab.press("enter")
+  expect tab.texts(css("#nearest p")) == ["prices.js", "/srv/shop/src/shipping/prices.js:14:43"]
+  expect tab.count(css(".offer")) == 0
 }

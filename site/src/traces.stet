@@ -18,7 +18,7 @@ pub table Doubt   | reason: Str {
   unrestored      | "Some omitted frames couldn't be restored from an enclosing error."
   flattened       | "The indentation is lost, so a cause may belong to a suppressed error."
   unprinted_cause | "The deepest error has no stack, and any cause of its own may be hidden."
-  interrupted     | "Another line interrupts the trace, which may go on in the next one."
+  interrupted     | "The next trace has no start, so it may be the rest of this one."
   grouped         | "A group of several errors is involved, and any of them could have come first."
 }
 

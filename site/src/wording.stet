@@ -1,13 +1,12 @@
 // The sentences that say what was found.
 import ./errors { Link }
-import ./frames { Gap }
+import ./frames { Frame, Gap }
 import ./ownership { Spot }
 import ./traces { Trace, Verdict }
 
 pub const missing_warning = "The original cause may be missing."
 
-pub const likely_caveat =
-  "Nothing looks cut off, though a cut between two errors would leave no mark."
+pub const likely_caveat = "Nothing looks cut off, though some cuts leave no mark."
 
 pub table cause_label(verdict: Verdict) -> Str {
   :likely      => "Likely original cause"
@@ -36,19 +35,20 @@ pub fn gap_note(gap: Gap) -> Text {
 
 pub fn frames(count: Int) -> Text { count.with_noun("frame", "frames") }
 
+// An anonymous function is better known by its file.
+pub fn frame_title(frame: Frame) -> Str {
+  if not frame.name.ends_with("<anonymous>") { return frame.short_name() }
+  frame.address.cut_last('/').1 else frame.address
+}
+
 // Says where the team's nearest frame is.
 pub fn whereabouts(spot: Spot, found: Trace) -> Text {
   error = found.errors[spot.error]
-  restored = if spot.depth >= error.printed.size {
-    ", restored from the enclosing error"
-  } else {
-    ""
-  }
-
-  sentence = "Frame {spot.depth + 1} of {error.title()}{restored}."
-  if spot.error == found.deepest() {
-    sentence
-  } else {
-    "{sentence} No deeper cause shows a frame of yours."
-  }
+  var words = "Frame {spot.depth + 1} of {error.title()}"
+  words.add(
+    if spot.depth < error.printed.size { "." } else { ", restored from the enclosing error." }
+  )
+  if spot.error != found.deepest() { words.add(" No deeper cause shows a frame of yours.") }
+  if found.verdict() is :doubtful(_) { words.add(" A nearer one may be missing.") }
+  words
 }

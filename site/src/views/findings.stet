@@ -39,7 +39,7 @@ pub view Nearest(found: Trace, nearest: Spot?, suggestions: [Suggestion], on.sho
   >
     <h2 class="eyebrow"><Icon name={icons.crosshair}/>"Your nearest frame"</h2>
     if nearest is some(spot) and spot.frame_in(found) is some(frame) {
-      <p class="answer">{frame.short_name()}</p>
+      <p class="answer">{wording.frame_title(frame)}</p>
       <p class="mono">{frame.place}</p>
       if not frame.code.is_empty() { <p class="mono muted">{frame.code}</p> }
       <div class="foot">
@@ -63,8 +63,7 @@ view Unmarked(suggestions: [Suggestion]) {
       "None of your prefixes matches a frame in the chain of causes."
     }
   </p>
-  if suggestions.first_where(one => not one.is_library and not team.prefixes.has(one.prefix))
-      is some(guess) {
+  if suggestions.first_where(one => one.is_worth_offering(team.prefixes)) is some(guess) {
     <div class="foot">
       <button class="primary" on.click={team.mark(guess.prefix)}>"{guess.prefix} is ours"</button>
     </div>

@@ -6,6 +6,7 @@ aside { display: grid; grid-template-columns: minmax(0, 1fr); gap: 1.75rem; padd
 
 @media (width >= 60rem) {
   main { grid-template-columns: 19rem minmax(0, 1fr) }
+  .tools > small { text-align: end }
   aside { position: sticky; top: 0; max-height: 100dvh; overflow-y: auto }
 }
 
@@ -13,4 +14,4 @@ aside { display: grid; grid-template-columns: minmax(0, 1fr); gap: 1.75rem; padd
 #details :global([role="tabpanel"]) { margin: 0; padding: 0 }
 
 .tools { display: flex; flex-wrap: wrap; align-items: center; gap: 0.5rem 1.25rem; margin-bottom: 0.875rem }
-.tools > small { margin-right: auto }
+.tools > small { flex: 1 1 auto }

@@ -10,7 +10,7 @@ pub view TeamPanel(suggestions: [Suggestion]) {
   var search = ""
   live chosen = team.prefixes.map(prefix => option(prefix))
   live options = choices(@search, suggestions).map(prefix => option(prefix))
-  live offered = suggestions.filter(one => not one.is_library and not team.prefixes.has(one.prefix))
+  live offered = suggestions.filter(one => one.is_worth_offering(team.prefixes))
 
   <section class="stack" tabindex="-1">
     <h2 class="eyebrow"><Icon name={icons.users}/>"Your team's code"</h2>
