@@ -1,5 +1,6 @@
 import test_tabs { becomes_true, css, open_tab, role, wait }
 import ./page_helpers { java_stack, order, untangled }
+import ./samples { Sample }
 
 with test_tabs
 
@@ -108,4 +109,34 @@ test "an error leads to its line in the pasted text" {
   wait(1s)
   expect tab.is_visible("Caused by: java.net.SocketTimeoutException: Read timed out")
   expect not tab.is_visible(css("#error-0"))
+}
+
+test "every example fits a phone, with all its frames shown" {
+  set_time_limit(120s)
+  tab = open_tab("/")
+  tab.resize(360, 740)
+  for sample in Sample.all {
+    expect not tab.overflows_horizontally(css("html"))
+    tab.click("{sample.title} example")
+    tab.click(css("#nearest button"))
+    tab.click("Show other people's frames")
+    expect not tab.overflows_horizontally(css("html"))
+    tab.reload()
+  }
+}
+
+test "a recursion of 100,000 frames is one row" {
+  set_time_limit(120s)
+  tab = untangled("""
+    Traceback (most recent call last):
+      File "a.py", line 2, in f
+      [Previous line repeated 99999 more times]
+    RecursionError
+    """)
+  expect tab.texts(css(".cycle strong")) == ["1 frame × 100,000"]
+}
+
+test "nothing that's done at random breaks the page" {
+  set_time_limit(120s)
+  untangled("{order}\n{java_stack("a.A.f a.A.f a.A.main")}").run_random_steps(60)
 }

@@ -83,3 +83,11 @@ test "each trace of a log can be chosen, and new text starts from its first" {
   tab.paste("Edit text", order)
   expect cause(tab) == ["IOException"] and tab.count(css("#picker")) == 0
 }
+
+test "a file that's too large is refused" {
+  set_time_limit(120s)
+  tab = open_tab("/")
+  tab.add_file("app.log", "text/plain", List.filled(10_000_001, u8('a')))
+  tab.drop_files(css(".drop-zone"), ["app.log"])
+  expect tab.has_text(css(".toast"), "That file is over 10 MB")
+}
