@@ -140,3 +140,11 @@ test "nothing that's done at random breaks the page" {
   set_time_limit(120s)
   untangled("{order}\n{java_stack("a.A.f a.A.f a.A.main")}").run_random_steps(60)
 }
+
+test "Python's two kinds of link read differently, and its source is shown" {
+  tab = untangled(Sample.python.text)
+  expect tab.texts(css("article h3, .connector"))
+    == ["JSONDecodeError", "which caused", "SettingsError", "and handling that raised", "KeyError"]
+  expect tab.texts(css("#error-0 .source"))[0] == `print(folder["owner"])`
+  expect tab.texts(css(".cycle strong")) == ["1 frame × 40"]
+}

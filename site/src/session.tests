@@ -91,3 +91,10 @@ test "a file that's too large is refused" {
   tab.drop_files(css(".drop-zone"), ["app.log"])
   expect tab.has_text(css(".toast"), "That file is over 10 MB")
 }
+
+test "what was opened in one trace isn't open in the next" {
+  tab = untangled(java_stack("java.A.a java.A.b java.A.main"))
+  tab.click(css(".tuck"))
+  tab.paste("Edit text", java_stack("java.B.a java.B.b java.B.main"))
+  expect tab.texts(css(".name")) == ["java.B.a"]
+}
