@@ -27,7 +27,7 @@ view Page() {
 }
 
 view Bar() {
-  <header class="bar">
+  <header id="top" class="bar">
     <h1><Icon name={icons.layers}/>"Stack Trace Reader"</h1>
     if session.shown is some(found) {
       <div class="row">

@@ -142,7 +142,8 @@ test "nothing that's done at random breaks the page" {
 }
 
 test "Python's two kinds of link read differently, and its source is shown" {
-  tab = untangled(Sample.python.text)
+  tab = open_tab("/")
+  tab.click("Python example")
   expect tab.texts(css("article h3, .connector"))
     == ["JSONDecodeError", "which caused", "SettingsError", "and handling that raised", "KeyError"]
   expect tab.texts(css("#error-0 .source"))[0] == `print(folder["owner"])`

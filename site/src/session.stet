@@ -24,6 +24,7 @@ pub fn read_draft() {
   if @text != @draft { @chosen = 0 }
   @text = @draft
   @is_editing = @traces.is_empty()
+  Window.scroll_to("top")
 }
 
 pub fn choose(at: Int) { @chosen = at }

@@ -1,5 +1,6 @@
-import test_tabs { BrowserTab, css, open_tab }
+import test_tabs { BrowserTab, css, open_tab, wait }
 import ./page_helpers { java_stack, order, untangled }
+import ./samples { Sample }
 
 with test_tabs
 
@@ -97,4 +98,14 @@ test "what was opened in one trace isn't open in the next" {
   tab.click(css(".tuck"))
   tab.paste("Edit text", java_stack("java.B.a java.B.b java.B.main"))
   expect tab.texts(css(".name")) == ["java.B.a"]
+}
+
+test "a new trace is shown from the top, however far down the last was read" {
+  set_time_limit(120s)
+  tab = open_tab("/")
+  tab.click("Java example")
+  tab.click(css("nav li:last-child button"))
+  tab.paste("Line 2", Sample.python.text)
+  wait(1s)
+  expect tab.bounding_box(css("#cause")).y > 0.0
 }

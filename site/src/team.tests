@@ -1,6 +1,5 @@
-import test_tabs { css }
+import test_tabs { css, open_tab }
 import ./page_helpers { java_stack, order, untangled }
-import ./samples { Sample }
 
 with test_tabs
 
@@ -91,7 +90,8 @@ test "in a cut trace, a nearer frame may be missing" {
 }
 
 test "a folder covers those inside it, but not its installed packages" {
-  tab = untangled(Sample.node.text)
+  tab = open_tab("/")
+  tab.click("Node.js example")
   expect tab.count(css(".offer")) == 3
   tab.type(field, "/srv/shop/")
   tab.press("enter")
