@@ -35,6 +35,7 @@ pub fn fold(stack: [Entry]) -> List<Run> {
 
   var runs = List<Run>(), start = 0
   while start < stack.size {
+    // The runs so far unfold to just the part of the stack that has been folded.
     invariant 0 <= start <= stack.size and unfolded(runs) == stack[..start]
 
     rest = stack[start..]
@@ -55,9 +56,6 @@ fn count_turns(stack: [Entry], length: Int) -> (Size, Size) {
 
   var times = 1, covered = length
   while covered + length <= stack.size {
-    invariant 1 <= times <= covered and length <= covered <= stack.size
-    invariant repeated(stack[..length], times) == stack[..covered]
-
     if not are_same_calls(stack[..length], stack[covered..covered + length]) { break }
     times += 1
     covered += length

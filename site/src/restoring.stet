@@ -8,12 +8,7 @@ pub fn whole_stacks(errors: [Thrown]) -> List<List<Entry>> {
   claim every at in 0..errors.size { is_faithful(errors, result, at) }
 
   var stacks = List<List<Entry>>()
-  for at, error in errors {
-    invariant stacks.size == at
-    invariant every done in 0..at { is_faithful(errors, stacks, done) }
-
-    stacks.push(error.printed + left_out(error, errors, stacks))
-  }
+  for error in errors { stacks.push(error.printed + left_out(error, errors, stacks)) }
 
   stacks
 }

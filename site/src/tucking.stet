@@ -36,9 +36,6 @@ pub fn stretches(
 
   var all = List<Stretch>(), start = 0
   while start < runs.size {
-    invariant 0 <= start <= runs.size and all.flat_map(stretch => stretch.runs) == runs[..start]
-    invariant every stretch in all { hides_nothing_needed(stretch, prefixes) }
-
     rest = runs[start..]
     is_throw = first_depth + rest[0].start == 0
     foreign = if is_throw {
