@@ -2,6 +2,8 @@ import ./finding { find_traces }
 import ./errors { Thrown }
 import ./traces { Doubt, Reading, Trace }
 import ./frames { Entry, Frame }
+import ./ownership
+import ./wording
 
 // Returns a stack with a frame for each letter.
 pub fn stack_of(letters: Str) -> List<Entry> {
@@ -24,6 +26,13 @@ pub fn outline(found: Trace) -> List<Text> {
     names = found.stacks[at].map(short_name).join(" ")
     "{found.errors[at].link.name} {found.errors[at].title()}: {names}"
   })
+}
+
+// Returns what the page says of the team's nearest frame.
+pub fn nearest_in(found: Trace) -> Text? {
+  spot = try ownership.nearest(found, ["com.acme", "Acme", "/srv/app"])
+  frame = try spot.frame_in(found)
+  "{wording.frame_title(frame)}: {wording.whereabouts(spot, found)}"
 }
 
 fn short_name(entry: Entry) -> Text {
