@@ -1,3 +1,4 @@
+import ../errors { Thrown }
 import ../finding { find_traces }
 import ../helpers { nearest_in, only_trace, outline }
 
@@ -45,4 +46,53 @@ test "another service's entry doesn't interrupt a trace" {
   found = only_trace(api_around(checkpoint))
   expect outline(found) == api_outline and found.verdict() == :likely
   expect found.errors[1].line == 5
+}
+
+table Story | text: Str {
+  java      | "a.Top: x\nid | name\n\tat a.A.main(A.java:2)\nCaused by: a.Low\n\tat a.A.f(A.java:1)\n\t... 1 more"
+  python    | "Traceback (most recent call last):\n  File \"a.py\", line 1, in f\nKeyError: two\nlines\n\ndone"
+  node      | "Error: top\n    at f (/a.js:1:1) \{\n  [cause]: URIError: low\n      at g (/a.js:2:1)\n}"
+  dotnet    | "A.TopException: x\n ---> A.LowException: y\n   at A.F()\n   --- End of inner exception stack trace ---\n   at A.Main()"
+  json      | `{"stack":"b.Quoted: x\n\tat b.B.main(B.java:1)"}`
+  cut       | "c.Short: x\n\tat c.C.main(C.java:1)\n[truncated]"
+  headless  | "Caused by: d.Low\n\tat d.D.f(D.java:1)\n\t... 1 more"
+  chatter   | "12:00 INFO tick\n\n...\ne.QuietException: no stack"
+}
+
+type Service = one | two | three
+type Labeling = compose | colored | by_host | by_program | by_process
+
+fn label(labeling: Labeling, service: Service, number: Int) -> Text {
+  time = "Jan  8 03:12:{(number % 60).zero_pad(2)}"
+  match labeling {
+    :compose => "{"{service.name}-1".pad_end(8)}| "
+    :colored => "\u{1b}[36mapi-{Int(service)} |\u{1b}[0m "
+    :by_host => "{time} {service.name} api[71]: "
+    :by_program => "{time} web {service.name}[71]: "
+    :by_process => "{time} web api[{Int(service)}]: "
+  }
+}
+
+test "however services are mixed, each reads as it does alone, and in the order they begin" (
+  chosen: (Story, Story, Story),
+  labeling: Labeling,
+  turns: List<Service>,
+) {
+  stories = [chosen.0, chosen.1, chosen.2]
+  var mixed = List<Text>(), numbers = List.filled(3, List<Int>())
+  for service in turns + Service.all.repeat(6) {
+    row = stories[Int(service)].text.lines().get(numbers[Int(service)].size) else continue
+    mixed.push(label(labeling, service, mixed.size) + row)
+    numbers[Int(service)].push(mixed.size)
+  }
+
+  order = [0, 1, 2].filter(at => stories[at] != :chatter).sorted_by(at => numbers[at][0])
+  found = find_traces(mixed.join("\n"))
+  expect found.size == order.size
+  for place, at in order {
+    alone = only_trace(stories[at].text)
+    expect found[place].stacks == alone.stacks and found[place].verdict() == alone.verdict()
+    expect found[place].errors
+      == alone.errors.map(error => Thrown { ..error, line: numbers[at][error.line - 1] })
+  }
 }
