@@ -21,6 +21,8 @@ The files named here are in site/src.
 
 **A trace that was cut short is never said to show the original cause for certain** (traces.stet). A trace that's cut between two errors looks just like a whole one, so the page is never certain, and its verdict has no such case. At best it says "Likely original cause". It's proved that it reaches that verdict exactly when the reader has reported no doubt and no cut, and no `... 42 more` is left unrestored. Otherwise it says "Deepest cause shown", and why. Noticing the signs of a cut is only tested, in part by cutting traces at every byte or line.
 
+**Each service's lines are read as if the others' weren't there** (readers/services.stet), so frames are never restored from another service. A service is the label in a Compose log, or the host, program and process number in a syslog. This is only tested, in part on generated mixes of logs.
+
 Two more things are proved, taking it as given which frames a prefix covers. That matching is only tested.
 
 - The highlighted frame is the team's innermost one, in the deepest error of the chain that has any. If the chain has a frame of the team's, one is found (ownership.stet).
@@ -31,6 +33,10 @@ Reading the text (readers/), and all that the page draws and says (views/), are 
 ## What you might notice
 
 - Every stack has its innermost call first, even Python's.
+- Traces are listed in the order in which they begin, with their line numbers as pasted.
+- Lines that are mixed under one label, or under none, can't be told apart.
+- In a labelled log, lines with no label go with the line above, unless they make a trace of their own. A mark of a cut that has no label counts against every service.
+- A first line that has lost its label goes with the service whose trace carries on from it. If two services lack a start and it fits both, neither gets it.
 - A prefix covers whole parts of a name, so `com.acme` doesn't cover `com.acmetools`. A folder doesn't cover the packages installed in it. Mark one of those by its own name, such as `@acme`.
 - Suppressed errors are shown after the chain, and are never the original cause or the home of the nearest frame.
 - Node's `... 5 lines matching cause stack trace ...` stays a gap, since those frames are in the cause and not in the enclosing error.

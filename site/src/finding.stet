@@ -1,18 +1,33 @@
-// Finds the traces in pasted text, and hands each to the reader for its layout.
-import ./readers/dotnet
-import ./readers/jvm
+// Finds the traces in pasted text.
+import ./readers/labels { lines_in }
+import ./readers/layouts
 import ./readers/lines { Line }
-import ./readers/logs
-import ./readers/node
-import ./readers/python
+import ./readers/services
 import ./traces { Doubt, Reading, Trace }
 
 const group_kinds: List<Text> = ["ExceptionGroup", "AggregateError", "AggregateException"]
 
+// Returns the traces in the order in which they begin.
 pub fn find_traces(text: Str) -> List<Trace> {
-  lines = logs.read_lines(text)
+  var found = List<(Int, Reading)>()
+  for rows in services.separate(text) {
+    // The readers count just this service's lines, so the pasted numbers are put back afterward.
+    lines = lines_in(rows)
+    var readings = read_all(lines)
+    for edit reading in readings {
+      beginning = rows[layouts.first_number(reading, lines) - 1].number
+      for edit error in reading.errors { error.line = rows[error.line - 1].number }
+      found.push((beginning, reading))
+    }
+  }
+
+  found.sort_by(((beginning, _)) => beginning)
+  found.filter_map(((_, reading)) => Trace.of(reading))
+}
+
+fn read_all(lines: [Line]) -> List<Reading> {
   var readings = List<Reading>(), from = 0
-  while read_next(lines, from) is some(reading) {
+  while layouts.read_next(lines, from) is some(reading) {
     if readings.size > 0 and may_continue(reading, readings[readings.size - 1]) {
       readings[readings.size - 1].doubts.push(:interrupted)
     }
@@ -21,18 +36,7 @@ pub fn find_traces(text: Str) -> List<Trace> {
     from = reading.end
   }
 
-  readings.filter_map(reading => Trace.of(reading))
-}
-
-fn read_next(lines: [Line], from: Int) -> Reading? {
-  for at in from..lines.size {
-    if jvm.recognizes(lines[at]) { return jvm.read(lines, from, at) }
-    if node.recognizes(lines[at]) { return node.read(lines, from, at) }
-    if dotnet.recognizes(lines[at]) { return dotnet.read(lines, from, at) }
-    if python.recognizes(lines[at]) { return python.read(lines, from, at) }
-  }
-
-  none
+  readings
 }
 
 // A trace that has no start may be the rest of the one before it.

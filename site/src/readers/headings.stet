@@ -49,10 +49,13 @@ pub fn above(lines: [Line], from: Int, first_frame: Int) -> Thrown? {
     return error
   }
 
-  // Right above the frames, a type may have any name, such as "AccessDenied".
-  if first_frame == from { return none }
-  error = read(lines[first_frame - 1].text, lines[first_frame - 1].number)
-  if is_capitalized(error.kind) { error } else { none }
+  // Right above the frames, a type may have any name, such as "AccessDenied", and follow "ERROR |
+  // ".
+  last = try nearby.last()
+  (before, after) = last.text.cut_text(" | ")
+  text = if before.has(':') { last.text[..] } else { after else before }
+  error = read(text, last.number)
+  if is_capitalized(error.kind) or names_error(text) { error } else { none }
 }
 
 // Whether the heading that was found in these lines is missing, or follows on from another error.

@@ -3,7 +3,6 @@ import ./headings
 import ./lines { Line }
 
 const escaped_frames: List<Text> = [`\n\tat `, `\n    at `, `\n   at `, `\n  File `]
-const service_bytes = ascii_set_where(c => c is 'a'..='z' | 'A'..='Z' | '0'..='9' | '_' | '-' | '.')
 const color_bytes = ascii_set("0123456789;")
 
 // The last two are where `unquoted` sets escaped quotes and backslashes aside.
@@ -17,8 +16,7 @@ pub fn read_lines(text: Str) -> List<Line> {
   var lines = List<Line>()
   for index, raw in text.lines() {
     for part in unquoted(raw).lines() {
-      plain = without_colors(part).replace("\u{a0}", " ")
-      line = Line.of(index + 1, without_gutter(without_stamp(without_service(plain))))
+      line = Line.of(index + 1, without_gutter(without_stamp(part)))
       if not line.text.is_empty() { lines.push(line) }
     }
   }
@@ -52,32 +50,28 @@ fn unescaped(text: Str) -> Text {
   plain
 }
 
-fn without_colors(line: Str) -> Text {
+// Takes out a terminal's colors, and a web page's hard spaces.
+pub fn without_styling(line: Str) -> Text {
   parts = line.split_text("\u{1b}[")
   var plain: Text = parts[0]
   for part in parts[1..] {
     plain.add(part.trim_start_chars(color_bytes).trim_prefix("m"))
   }
 
-  plain
-}
-
-// Docker Compose writes "api-1  | ".
-fn without_service(line: Str) -> Str {
-  (before, some(rest)) = line.cut_text(" |") else return line
-  service = before.trim_end()
-  if service.is_empty() or not service.bytes.all(byte => service_bytes.has(byte)) { return line }
-  rest.trim_prefix(" ")
+  plain.replace("\u{a0}", " ")
 }
 
 // Kubernetes writes "2027-01-08T03:12:44Z stderr F ", and syslog "Jan 08 03:12:44 web api[71]: ".
 fn without_stamp(line: Str) -> Str {
-  is_syslog = line.bytes is [_, _, _, ' ', _, _, ' ', _, _, ':', _, _, ':', ..]
-  if is_syslog and line.cut_text("]:").1 is some(entry) { return entry.trim_prefix(" ") }
+  if is_syslog(line) and line.cut_text("]:").1 is some(entry) { return entry.trim_prefix(" ") }
   if line.bytes is not [_, _, _, _, '-', _, _, '-', _, _, 'T', ..] { return line }
   rest = line.cut_in(ascii_set(" \t")).1 else ""
   logged = rest.strip_prefix("stdout F") else rest.strip_prefix("stderr F") else return rest
   logged.trim_prefix(" ")
+}
+
+pub fn is_syslog(line: Str) -> Bool {
+  line.bytes is [_, _, _, ' ', _, _, ' ', _, _, ':', _, _, ':', ..]
 }
 
 // Python draws a box around a group of errors, and a rule between its members.

@@ -1,9 +1,11 @@
+import ./labels { lines_in, read_rows }
+
 fn indents_and_texts(text: Str) -> List<(Int, Text)> {
-  read_lines(text).map(line => (line.indent, line.text))
+  lines_in(read_rows(text)).map(line => (line.indent, line.text))
 }
 
 test "lines keep their numbers and their indentation" {
-  expect read_lines("a\r\n\r\n\t\u{a0} b \n")
+  expect lines_in(read_rows("a\r\n\r\n\t\u{a0} b \n"))
     == [Line { number: 1, indent: 0, text: "a" }, Line { number: 3, indent: 6, text: "b" }]
 }
 
@@ -16,8 +18,8 @@ test "what a log puts before every line is taken off" {
     "api | 2027-01-08T03:12:44Z ",
     "Jan 08 03:12:44 web api[71]: ",
   )
-  expect indents_and_texts("{prefix}E: a | b\n{prefix.trim()}\n{prefix}\tat f")
-    == [(0, "E: a | b"), (4, "at f")]
+  expect indents_and_texts("{prefix}E: a | b\n{prefix.trim()}\n{prefix}\tat a.f(A.java:1)")
+    == [(0, "E: a | b"), (4, "at a.f(A.java:1)")]
 }
 
 test "a trace is taken out of a JSON entry" {

@@ -96,3 +96,78 @@ test "however services are mixed, each reads as it does alone, and in the order 
       == alone.errors.map(error => Thrown { ..error, line: numbers[at][error.line - 1] })
   }
 }
+
+test "a first line may lose any part of its label, whoever writes next" {
+  rows = together.lines()
+  jobs = rows[3..6].join("\n")
+  first = rows[0].last_bytes(rows[0].size - each(1..=12))
+  found = find_traces(api_around(checkpoint).replace(rows[0], "{first}\n{each(checkpoint, jobs)}"))
+  expect outline(found[0]) == api_outline and found[0].errors[0].message == "failed"
+  expect found.all(one => one.verdict() == :likely)
+}
+
+test "a trace in any layout may lose its first label" {
+  (story, labeling) =
+    (each(Story.java, :python, :node, :dotnet, :json), each(Labeling.compose, :by_host))
+  found = only_trace(story.text.replace("\n", "\n{label(labeling, :one, 0)}"))
+  expect found.errors == only_trace(story.text).errors and found.verdict() == :likely
+}
+
+test "a first line that could be either of two services' gives its frame to neither" {
+  causes = ["api", "jobs"].map(name => "{name} | Caused by: a.Low\n{name} | \t... 1 more")
+  found = find_traces("\tat a.A.main(A.java:1)\n{causes.join("\n")}")
+  expect found[1..].map(one => outline(one)[1]) == ["cause Low: ?", "cause Low: ?"]
+}
+
+test "a table in a plain trace's message isn't a log" {
+  rows = "id | name\n7  | a.Quoted\nab | ann"
+  text = each(
+    "a.Top: x\n{rows}\n\tat a.A.main(A.java:1)",
+    "a.Top\n\tat a.A.main(A.java:1)\nCaused by: a.Low: x\n{rows}\n\t... 1 more",
+    "Traceback (most recent call last):\n  File \"a.py\", line 1, in f\nKeyError: x\n{rows}",
+  )
+  found = find_traces(each("", "{together}\n") + text).reversed()[0]
+  expect found.errors[found.deepest()].message == "x\n{rows}" and found.verdict() == :likely
+}
+
+test "an entry may have a label on its first line alone" {
+  prefix = each("Jan 08 03:12:44 web api[71]: ", "api-1 | ", "ERROR | ")
+  found = only_trace("{prefix}a.Declined: no\n\tat a.A.main(A.java:1)")
+  expect outline(found) == ["outermost Declined: main"] and found.verdict() == :likely
+}
+
+test "numbered lines aren't services" {
+  expect outline(only_trace("1 | a.Top\n2 | \tat a.A.f(A.java:1)\n3 | \tat a.A.main(A.java:2)"))
+    == ["outermost Top: f main"]
+}
+
+test "another service's exit, the kernel and a plain trace leave a trace alone" {
+  text = each(
+    api_around("jobs-1 exited with code 1"),
+    as_syslog(api_around("kernel: eth0 is up")),
+    api_around("a.Plain: x\n\tat a.A.f(A.java:1)\n\tat a.A.main(A.java:2)"),
+  )
+  found = find_traces(text)[0]
+  expect outline(found) == api_outline and found.verdict() == :likely
+}
+
+test "a plain trace takes no frames from a labeled one that's mixed into it" {
+  found = find_traces(together.replace("api-1     | ", ""))
+  expect found.map(one => outline(one)) == [api_outline, ["outermost JobException: go main"]]
+}
+
+test "a logger that only writes the time as syslog does is one service" {
+  found = find_traces("""
+    Jan 08 03:12:44 ERROR a.TopError: x
+    \tat a.A.main(A.java:1)
+    Jan 08 03:12:45 INFO tick: 1
+    Caused by: a.Low
+    """)
+  expect found[0].verdict() == :doubtful([:interrupted])
+}
+
+test "a cut that has no label counts against every service" {
+  found = find_traces(api_around("{together.lines()[3..6].join("\n")}\n[...]"))
+  expect found.map(one => one.verdict())
+    == [:doubtful([:cut, :unrestored]), :doubtful([:no_end, :cut])]
+}

@@ -1,0 +1,30 @@
+// Hands a trace to the reader for its layout.
+import ../traces { Reading }
+import ./dotnet
+import ./jvm
+import ./lines { Line }
+import ./node
+import ./python
+
+pub fn recognizes(line: Line) -> Bool {
+  jvm.recognizes(line)
+    or node.recognizes(line)
+    or dotnet.recognizes(line)
+    or python.recognizes(line)
+}
+
+pub fn read_next(lines: [Line], from: Int) -> Reading? {
+  for at in from..lines.size {
+    if jvm.recognizes(lines[at]) { return jvm.read(lines, from, at) }
+    if node.recognizes(lines[at]) { return node.read(lines, from, at) }
+    if dotnet.recognizes(lines[at]) { return dotnet.read(lines, from, at) }
+    if python.recognizes(lines[at]) { return python.read(lines, from, at) }
+  }
+
+  none
+}
+
+// The number of the line where the trace begins, which in Python isn't that of a heading.
+pub fn first_number(reading: Reading, lines: [Line]) -> Int {
+  (reading.errors.map(error => error.line) + [lines[reading.start].number]).sorted()[0]
+}
