@@ -1,0 +1,82 @@
+// Messages of several lines, in every layout.
+import ../helpers { nearest_in, only_trace, outline }
+
+const unparsed = """
+  com.acme.orders.OrderException: Could not read order
+  \tat com.acme.orders.OrderService.load(OrderService.java:44)
+  \tat com.acme.orders.OrderController.get(OrderController.java:20)
+  \tat java.base/java.lang.Thread.run(Thread.java:840)
+  Caused by: com.fasterxml.jackson.core.JsonParseException: Unexpected character ('<' (code 60))
+   at [Source: (String)"<html>"; line: 1, column: 2]
+  \tat com.fasterxml.jackson.core.JsonParser._constructError(JsonParser.java:2477)
+  \tat com.fasterxml.jackson.databind.ObjectMapper.readValue(ObjectMapper.java:3740)
+  \tat com.acme.orders.OrderService.load(OrderService.java:42)
+  \t... 2 more
+  """
+
+const bad_date = """
+  org.springframework.http.converter.HttpMessageNotReadableException: JSON parse error
+  \tat org.springframework.http.converter.json.Converter.read(Converter.java:406)
+  \tat com.acme.orders.BillingClient.fetch(BillingClient.java:31)
+  \tat java.base/java.lang.Thread.run(Thread.java:840)
+  Caused by: com.fasterxml.jackson.databind.exc.InvalidFormatException: Cannot deserialize value of type `java.time.LocalDate` from String "x"
+   at [Source: (String)"\{"due":"x","notes":"aaaa"[truncated 812 chars]; line: 1, column: 8] (through reference chain: com.acme.orders.Invoice["due"])
+  \tat com.fasterxml.jackson.databind.ObjectMapper.readValue(ObjectMapper.java:3740)
+  \tat org.springframework.http.converter.json.Converter.read(Converter.java:395)
+  \t... 2 more
+  Caused by: java.time.format.DateTimeParseException: Text 'x' could not be parsed at index 0
+  \tat java.base/java.time.LocalDate.parse(LocalDate.java:430)
+  \t... 4 more
+  """
+
+test "a parser's position is part of its message" {
+  found = only_trace(unparsed)
+  expect outline(found)[1] == "cause JsonParseException: _constructError readValue load get run"
+  expect found.errors[1].message.lines()
+    == ["Unexpected character ('<' (code 60))", `at [Source: (String)"<html>"; line: 1, column: 2]`]
+  expect found.restored_count(1) == 2 and found.verdict() == :likely
+  expect nearest_in(found) == "OrderService.load: Frame 3 of JsonParseException."
+}
+
+test "a real cut after a parser's position is the only cut" {
+  found = only_trace(unparsed.cut_text("lue(ObjectMapper").0)
+  expect found.verdict() == :doubtful([:no_end, :cut])
+  expect found.stacks[1].filter(entry => entry.is_cut())
+    == [:gap(:cut("at com.fasterxml.jackson.databind.ObjectMapper.readVa"))]
+}
+
+test "input that a parser has truncated is no cut in the trace" {
+  found = only_trace(bad_date)
+  expect outline(found)[1..] == [
+    "cause InvalidFormatException: readValue read fetch run",
+    "cause DateTimeParseException: parse readValue read fetch run",
+  ]
+  expect [1, 2].map(at => found.restored_count(at)) == [2, 4] and found.verdict() == :likely
+  expect nearest_in(found)
+    == "BillingClient.fetch: Frame 4 of DateTimeParseException, restored from the enclosing error."
+}
+
+const refusal = """
+  FATAL:  password authentication failed for user "shop"
+  FATAL:  no pg_hba.conf entry for user "shop", no encryption
+  """
+
+const link = "\n\nThe above exception was the direct cause of the following exception:\n\n"
+
+test "a database's FATAL: doesn't part an error from its link" {
+  found = only_trace("""
+    Traceback (most recent call last):
+      File "/srv/app/venv/lib/python3.11/site-packages/psycopg2/__init__.py", line 122, in connect
+        conn = _connect(dsn)
+    psycopg2.OperationalError: {refusal}
+    {link}Traceback (most recent call last):
+      File "/srv/app/orders.py", line 9, in save
+        order.save()
+    django.db.utils.OperationalError: {refusal}
+    """)
+  expect outline(found) == ["outermost OperationalError: save", "cause OperationalError: connect"]
+  expect found.errors.map(error => error.message) == [refusal, refusal]
+  expect found.errors[1].kind == "psycopg2.OperationalError" and found.verdict() == :likely
+  expect nearest_in(found)
+    == "save: Frame 1 of OperationalError. No deeper cause shows a frame of yours."
+}
