@@ -80,3 +80,40 @@ test "a database's FATAL: doesn't part an error from its link" {
   expect nearest_in(found)
     == "save: Frame 1 of OperationalError. No deeper cause shows a frame of yours."
 }
+
+const traceback = "Traceback (most recent call last):\n  File \"a.py\", line 1, in f\n"
+
+// Each of these has its messages at a "#".
+const chains: List<Text> = [
+  "a.Top: #\n\tat a.A.main(A.java:2)\nCaused by: a.Low: #\n\tat a.A.f(A.java:1)\n\t... 1 more",
+  "12:00 ERROR a.TopError: #\n\tat a.A.main(A.java:2)\n\tSuppressed: a.Low: #\n\t\t... 1 more",
+  "Error: #\n    at f (/a.js:1:1) \{\n  [cause]: URIError: #\n      at g (/a.js:2:1)\n}",
+  "A.TopException: #\n ---> A.LowException: #\n   at A.F()\n   --- End of inner exception stack trace ---\n   at A.Main()",
+  "{traceback}KeyError: #{link}{traceback}OSError",
+  "KeyError: #{link}{traceback}OSError",
+]
+
+table Remark   | text: Str {
+  plain        | "and more"
+  detail       | "  Detail: the key is taken"
+  position     | ` at [Source: (String)"<html>"; line: 1, column: 2]`
+  shortened    | ` at [Source: (String)"aaaa"[truncated 812 chars]; line: 1, column: 8]`
+  quotes_call  | ` at [Source: a.f(b); line: 1, column: 2]`
+  quotes_error | ` at [Source: (String)"500 ERROR TypeError: x"; line: 1, column: 5]`
+  quotes_trace | ` at [Source: (String)"E\n\tat f"; line: 1, column: 2]`
+  fatal        | "FATAL:  no entry"
+  error        | "ERROR: deadlock"
+  warning      | "WARNING: slow"
+}
+
+test "more lines in a message change nothing but that message" (remarks: List<Remark>) {
+  more = remarks.first_items(20)
+  printed = "x" + more.map(remark => "\n{remark.text}").join("")
+  shown = "x" + more.map(remark => "\n{remark.text.trim()}").join("")
+  for chain in chains {
+    (short, long) = (only_trace(chain), only_trace(chain.replace("#", printed)))
+    expect outline(long) == outline(short) and long.verdict() == short.verdict()
+    expect long.errors.map(error => error.message)
+      == short.errors.map(error => error.message.replace("#", shown))
+  }
+}
