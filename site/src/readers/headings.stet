@@ -15,6 +15,8 @@ const link_labels: List<Text> = [
   "Caused by:", "caused by:", "[cause]:", "cause:", "Suppressed:", "Wrapped by:",
 ]
 
+const routine_levels: List<Text> = ["TRACE:", "DEBUG:", "INFO:"]
+
 const error_endings: List<Text> = ["Exception", "Error", "Throwable"]
 
 // Reads a line that's known to be a heading. If it names no type, all of it is the message.
@@ -38,23 +40,35 @@ fn names_error(text: Str) -> Bool {
 // Finds the heading of the frames that begin at `first_frame`, looking back as far as `from`.
 pub fn above(lines: [Line], from: Int, first_frame: Int) -> Thrown? {
   nearby = lines[max(from, first_frame - longest_message)..first_frame]
+  last = try nearby.last()
   entry = nearby[(nearby.find_last_where(line => line.is_log_entry()) else 0)..]
+  if find_in_entry(entry) is some(error) { return error }
 
+  // What looked like an entry may be a message's "ERROR: …", with an indented "Detail: …" under it.
+  longer = nearby[(nearby.find_last_where(ends_message) else 0)..]
+  earlier = if longer[0].begins_with_level() { none } else { find_in_entry(longer) }
+  if last.indent > entry[0].indent {
+    earlier else read_any_name(last)
+  } else {
+    read_any_name(last) else earlier
+  }
+}
+
+fn find_in_entry(entry: [Line]) -> Thrown? {
   // A message may quote other errors, so a line that begins with one is the better guess.
   position =
     entry.find_last_where(is_heading) else entry.find_last_where(line => find_in(line) is not none)
-  if position is some(at) {
-    var error = try find_in(entry[at])
-    for line in entry[at + 1..] { add_to_message(edit error, line) }
-    return error
-  }
+  at = try position
+  var error = try find_in(entry[at])
+  for line in entry[at + 1..] { add_to_message(edit error, line) }
+  error
+}
 
-  // Right above the frames, a type may have any name, such as "AccessDenied", and follow "ERROR |
-  // ".
-  last = try nearby.last()
-  (before, after) = last.text.cut_text(" | ")
-  text = if before.has(':') { last.text[..] } else { after else before }
-  error = read(text, last.number)
+// Right above the frames, a type may have any name, such as "AccessDenied", even after "ERROR | ".
+fn read_any_name(line: Line) -> Thrown? {
+  (before, after) = line.text.cut_text(" | ")
+  text: Str = if before.has(':') { line.text } else { after else before }
+  error = read(text, line.number)
   if is_capitalized(error.kind) or names_error(text) { error } else { none }
 }
 
@@ -70,10 +84,16 @@ pub fn is_heading(line: Line) -> Bool { names_error(line.text) or line.text.star
 pub fn is_message(lines: [Line], is_stack: fn(Line) -> Bool) -> Bool {
   for line in lines[..min(lines.size, longest_message)] {
     if is_stack(line) { return true }
-    if is_heading(line) or line.is_log_entry() { break }
+    if is_heading(line) or ends_message(line) { break }
   }
 
   false
+}
+
+// Whether the line begins an entry of the log, and couldn't be a database's words in a message.
+pub fn ends_message(line: Line) -> Bool {
+  if not line.begins_with_level() { return line.is_log_entry() }
+  line.has_label(routine_levels) or find_in(line) is not none
 }
 
 pub fn add_to_message(edit error: Thrown, line: Line) {
@@ -83,6 +103,7 @@ pub fn add_to_message(edit error: Thrown, line: Line) {
 
 // Finds a heading that may follow other words, such as `Exception in thread "main"`.
 pub fn find_in(line: Line) -> Thrown? {
+  if line.quotes_input() { return none }
   if names_error(line.text) { return read(line.text, line.number) }
   if line.text.starts_with(uncaught) and line.text.cut_text("\" ").1 is some(rest) {
     return read(rest, line.number)

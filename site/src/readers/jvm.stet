@@ -49,12 +49,12 @@ fn read_line(edit blocks: List<Block>, lines: [Line]) -> Bool {
   }
 
   edit block = blocks[blocks.size - 1]
-  if add_to_stack(edit block.error, line) {
+  is_message = block.frame_indent is none and headings.is_message(lines, recognizes)
+  if not (is_message and line.quotes_input()) and add_to_stack(edit block.error, line) {
     if block.frame_indent is none { block.frame_indent = line.indent }
     return true
   }
 
-  is_message = block.frame_indent is none and headings.is_message(lines, recognizes)
   if is_message { headings.add_to_message(edit block.error, line) }
   is_message
 }

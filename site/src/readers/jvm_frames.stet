@@ -5,7 +5,8 @@ import ./lines { Line }
 pub fn read_frame(text: Str) -> Frame? {
   (qualified, some(rest)) = (try text.strip_prefix("at ")).cut('(') else return none
   (place, some(jar)) = rest.cut(')') else return none
-  if qualified.ends_with(" ") or not qualified.has('.') or not is_place(place) { return none }
+  if qualified.starts_with("[") or qualified.ends_with(" ") { return none }
+  if not qualified.has('.') or not is_place(place) { return none }
   if not jar.is_empty() and not jar.ends_with("]") { return none }
   name = without_module(qualified)
   Frame { name, place, address: name.cut('/').0 }

@@ -29,14 +29,26 @@ pub fn Line.of(number: Int, raw: Str) -> Line {
 
 // Whether a logger or a person has marked that text was removed here.
 pub fn Line.marks_cut(self) -> Bool {
+  if @quotes_input() { return false }
   lower = @text.lower_ascii()
   cut_lines.has(lower) or cut_phrases.any(phrase => lower.contains(phrase))
 }
 
+// A parser's message goes on with "at [Source: …]". That quotes its input, which may be anything.
+pub fn Line.quotes_input(self) -> Bool { @text.starts_with("at [") }
+
 // Whether the line begins an entry of a log, which has its level near the start.
 pub fn Line.is_log_entry(self) -> Bool {
   if @text.get(0) is not some('0'..='9' | 'A'..='Z' | 'a'..='z' | '[') { return false }
+  if @quotes_input() { return false }
   @text.first_bytes(60).split_in(ascii_set(" []:|")).any(word => log_levels.has(word))
+}
+
+// A database begins a line of a message with "FATAL:", just as some logs begin an entry. But
+// "ERROR:root:" is always Python's logger.
+pub fn Line.begins_with_level(self) -> Bool {
+  (level, some(rest)) = @text.cut(' ').0.cut(':') else return false
+  log_levels.has(level) and not rest.has(':')
 }
 
 pub fn Line.has_label(self, labels: [Text]) -> Bool {

@@ -26,7 +26,7 @@ pub fn read_lines(text: Str) -> List<Line> {
 
 // Returns the traces that are in the line's strings, as in a JSON log, or else the line itself.
 fn unquoted(line: Str) -> Text {
-  if not has_escaped_frame(line) { return line }
+  if not has_escaped_frame(line) or Line.of(0, without_stamp(line)).quotes_input() { return line }
 
   // Escaped backslashes and quotes are set aside, so that the quotes that remain are the real ones.
   marked = line.replace(`\\`, "\u{1}").replace(`\"`, "\u{2}")

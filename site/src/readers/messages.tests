@@ -1,4 +1,5 @@
 // Messages of several lines, in every layout.
+import ../finding { find_traces }
 import ../helpers { nearest_in, only_trace, outline }
 
 const unparsed = """
@@ -116,4 +117,34 @@ test "more lines in a message change nothing but that message" (remarks: List<Re
     expect long.errors.map(error => error.message)
       == short.errors.map(error => error.message.replace("#", shown))
   }
+}
+
+test "a parser's position is a cut if it comes among the frames, or if none follows" {
+  text = each("{unparsed.lines()[..7].join("\n")}\n at [Sou", unparsed.cut_text("rce:").0)
+  expect only_trace(text).verdict() == :doubtful([:no_end, :cut])
+}
+
+test "a frame of Node's may begin with a bracket" {
+  expect outline(only_trace("Error: x\n    at [eval]:1:7\n    at [kRun] (node:vm:1:1)"))
+    == ["outermost Error: <anonymous> [kRun]"]
+}
+
+test "Python's last message takes a database's line, but not the log's next entry" {
+  chain = "{traceback}KeyError: x\nERROR: deadlock{link}{traceback}OSError: x"
+  for line in ["FATAL:  no entry", "ERROR: deadlock"] {
+    expect only_trace("{chain}\n{line}").errors[0].message == "x\n{line}"
+  }
+
+  for line in ["ERROR: next", "ERROR:    Exception in ASGI application", "ERROR:root:next"] {
+    expect only_trace("{chain}\n{line}").errors[0].message == "x"
+  }
+}
+
+test "an entry that begins with its level doesn't join two traces" {
+  text = each(
+    "{traceback}KeyError: x\nERROR: again\n{traceback}StopIteration{link}{traceback}OSError",
+    "a.Top: x\n\tat a.A.main(A.java:1)\nCaused by: a.Low\nERROR: got a.NextError: y\n\tat a.A.main(A.java:1)",
+  )
+  found = find_traces(text)
+  expect found.size == 2 and found[0].errors[0].message == "x"
 }

@@ -98,7 +98,7 @@ fn read_heading(line: Line) -> Thrown {
 fn message_size(lines: [Line]) -> Int {
   for at, line in lines[..min(lines.size, headings.longest_message)] {
     if recognizes(line) { return at }
-    if line.is_log_entry() or is_cause(line) or headings.find_in(line) is not none { break }
+    if headings.ends_message(line) or is_cause(line) or headings.find_in(line) is not none { break }
   }
 
   0

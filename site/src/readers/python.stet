@@ -17,12 +17,12 @@ pub fn read(lines: [Line], from: Int, first: Int) -> Reading {
   var errors = List<Thrown>(), doubts = List<Doubt>(), end = first
   if not is_banner(lines[first]) { doubts.push(:no_start) }
 
-  var error = read_error(lines, edit end)
+  var error = read_error(lines, edit end, cause_message: "")
   if is_link(lines[first]) and headings.above(lines, from, first) is some(above) { error = above }
   while end < lines.size and read_link(lines[end].text) is some(link) {
     errors.push(Thrown { ..error, link })
     end += 1
-    error = read_error(lines, edit end)
+    error = read_error(lines, edit end, cause_message: error.message)
   }
 
   errors.push(error)
@@ -32,7 +32,7 @@ pub fn read(lines: [Line], from: Int, first: Int) -> Reading {
   Reading { layout: :python, errors, doubts, start: first, end }
 }
 
-fn read_error(lines: [Line], edit at: Int) -> Thrown {
+fn read_error(lines: [Line], edit at: Int, cause_message: Str) -> Thrown {
   if at < lines.size and is_banner(lines[at]) { at += 1 }
   printed = read_stack(lines, edit at).reversed()
   if at == lines.size or not is_last_line(lines[at]) {
@@ -41,7 +41,7 @@ fn read_error(lines: [Line], edit at: Int) -> Thrown {
 
   var error = Thrown { ..headings.read(lines[at].text, lines[at].number), printed }
   at += 1
-  while at < lines.size and continues_message(lines, at) {
+  while at < lines.size and continues_message(lines, at, cause_message) {
     headings.add_to_message(edit error, lines[at])
     at += 1
   }
@@ -112,10 +112,28 @@ fn is_last_line(line: Line) -> Bool {
 }
 
 // Nothing marks the end of the last message, so a blank line is taken to end it.
-fn continues_message(lines: [Line], at: Int) -> Bool {
+fn continues_message(lines: [Line], at: Int, cause_message: Str) -> Bool {
   line = lines[at]
-  if recognizes(line) or headings.is_heading(line) or line.is_log_entry() { return false }
-  line.number <= lines[at - 1].number + 1 or headings.is_message(lines[at..], is_link)
+  if recognizes(line) or headings.is_heading(line) { return false }
+  is_entry = line.is_log_entry() and not is_from_database(line, cause_message)
+  (line.number <= lines[at - 1].number + 1 and not is_entry) or leads_to_link(lines[at..])
+}
+
+// Postgres puts just two spaces after its level, and a wrapper often repeats its cause's words.
+fn is_from_database(line: Line, cause_message: Str) -> Bool {
+  (level, words) = line.text.cut_text(":  ")
+  is_postgres = level is "FATAL" | "ERROR" and words is some(rest) and not rest.starts_with(" ")
+  is_postgres or (line.begins_with_level() and cause_message.contains("\n{line.text}"))
+}
+
+// Whether these lines are the rest of a message, since a link follows before anything else begins.
+fn leads_to_link(lines: [Line]) -> Bool {
+  for line in lines.first_items(headings.longest_message) {
+    if recognizes(line) { return is_link(line) }
+    if headings.is_heading(line) or (line.is_log_entry() and not line.begins_with_level()) { break }
+  }
+
+  false
 }
 
 fn is_banner(line: Line) -> Bool { line.text.ends_with("Traceback (most recent call last):") }
