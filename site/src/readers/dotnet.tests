@@ -1,4 +1,4 @@
-import ../helpers { only_trace, outline }
+import ../helpers { nearest_in, only_trace, outline }
 
 const wrapped = """
   Unhandled exception. Acme.TopException: top
@@ -37,4 +37,45 @@ test "a cut end is noticed if it takes the outermost stack" {
 
 test "a cut start is noticed" {
   expect only_trace(wrapped.lines()[each(1..=10)..].join("\n")).verdict() == :doubtful([:no_start])
+}
+
+const sql_server = """
+  fail: Microsoft.AspNetCore.Diagnostics.ExceptionHandlerMiddleware[1]
+        An unhandled exception has occurred while executing the request.
+        Microsoft.EntityFrameworkCore.DbUpdateException: An error occurred while saving the entity changes. See the inner exception for details.
+         ---> Microsoft.Data.SqlClient.SqlException (0x80131904): Violation of PRIMARY KEY constraint 'PK_Orders'.
+        The statement has been terminated.
+           at Microsoft.Data.SqlClient.SqlConnection.OnError(SqlException exception, Boolean breakConnection, Action`1 wrapCloseInAction)
+           at Microsoft.EntityFrameworkCore.Update.ReaderModificationCommandBatch.Execute(IRelationalConnection connection)
+        ClientConnectionId:5f1c0c1e-0000-4a5b-9c1d-0123456789ab
+        Error Number:2627,State:1,Class:14
+           --- End of inner exception stack trace ---
+           at Microsoft.EntityFrameworkCore.DbContext.SaveChanges()
+           at Acme.Orders.Store.Save(Order order) in /src/Store.cs:line 41
+  """
+
+const postgres = """
+  Microsoft.EntityFrameworkCore.DbUpdateException: An error occurred while saving the entity changes. See the inner exception for details.
+   ---> Npgsql.PostgresException (0x80004005): 23505: duplicate key value violates unique constraint "PK_Orders"
+     at Npgsql.NpgsqlDataReader.NextResult(Boolean async)
+    Exception data:
+      Severity: ERROR
+      SqlState: 23505
+      MessageText: duplicate key value violates unique constraint "PK_Orders"
+      Routine: _bt_check_unique
+     --- End of inner exception stack trace ---
+     at Microsoft.EntityFrameworkCore.DbContext.SaveChanges()
+     at Acme.Orders.Store.Save(Order order) in /src/Store.cs:line 41
+  """
+
+test "a driver's details end the inner error's message" {
+  (text, cause, ending) = each(
+    (sql_server, "cause SqlException: OnError Execute", "\nError Number:2627,State:1,Class:14"),
+    (postgres, "cause PostgresException: NextResult", "\nRoutine: _bt_check_unique"),
+  )
+  found = only_trace(text)
+  expect outline(found) == ["outermost DbUpdateException: SaveChanges Save", cause]
+  expect found.errors[1].message.ends_with(ending) and found.verdict() == :likely
+  expect nearest_in(found)
+    == "Store.Save: Frame 2 of DbUpdateException. No deeper cause shows a frame of yours."
 }
