@@ -79,3 +79,25 @@ test "a driver's details end the inner error's message" {
   expect nearest_in(found)
     == "Store.Save: Frame 2 of DbUpdateException. No deeper cause shows a frame of yours."
 }
+
+table Detail | text: Str {
+  words      | "Exception data:"
+  level      | "Severity: ERROR"
+  entry      | "ERROR [23000] duplicate key"
+  name       | "Routine: _bt_check_unique"
+  heading    | "Acme.QuotedException: x"
+  row        | "id | name"
+}
+
+test "any details after an inner error's frames only lengthen its message" (
+  low: List<Detail>,
+  mid: List<Detail>,
+) {
+  extra =
+    [List<Detail>(), mid, low].map(details => details.map(detail => "\n{detail.text}").join(""))
+  found =
+    only_trace(wrapped.replace("Buy()", "Buy(){extra[1]}").replace("Load()", "Load(){extra[2]}"))
+  bare = only_trace(wrapped)
+  expect found.stacks == bare.stacks and found.verdict() == :likely
+  for at, error in found.errors { expect error.message == bare.errors[at].message + extra[at] }
+}
