@@ -4,6 +4,7 @@ import ../errors { Thrown }
 import ../frames { Entry, Frame }
 import ../traces { Doubt, Reading }
 import ./headings
+import ./layouts
 import ./lines { Line }
 
 const arrow = "---> "
@@ -15,7 +16,7 @@ pub fn recognizes(line: Line) -> Bool {
 
 pub fn read(lines: [Line], from: Int, first: Int) -> Reading {
   var errors = read_headings(lines, from, first), end = first
-  stacks = read_stacks(lines, edit end)
+  stacks = read_stacks(lines, edit end, edit errors)
   while errors.size < stacks.size { errors.insert(0, Thrown { line: errors[0].line }) }
   for at, stack in stacks { errors[errors.size - 1 - at].printed = stack }
   for at in 1..errors.size {
@@ -47,7 +48,8 @@ fn read_headings(lines: [Line], from: Int, first: Int) -> List<Thrown> {
   errors
 }
 
-fn read_stacks(lines: [Line], edit at: Int) -> List<List<Entry>> {
+// Any details after an inner error's frames are added to its message.
+fn read_stacks(lines: [Line], edit at: Int, edit errors: List<Thrown>) -> List<List<Entry>> {
   var stacks = List<List<Entry>>(), stack = List<Entry>()
   while lines.get(at) is some(line) {
     if line.text == end_of_inner {
@@ -57,13 +59,35 @@ fn read_stacks(lines: [Line], edit at: Int) -> List<List<Entry>> {
     } else if line.marks_cut() or line.begins_like_frame() {
       stack.push(:gap(:cut(line.text)))
     } else if not line.text.starts_with("--- End of stack trace from previous location") {
-      break
+      inner = errors.size - 1 - stacks.size
+      if inner <= 0 { break }
+      details = details_in(lines[at..]) else break
+      for detail in details {
+        if detail.marks_cut() {
+          stack.push(:gap(:cut(detail.text)))
+        } else {
+          headings.add_to_message(edit errors[inner], detail)
+        }
+      }
+
+      at += details.size
+      continue
     }
 
     at += 1
   }
 
   stacks + [stack]
+}
+
+// Returns the lines before the inner error's end, unless another trace begins first.
+fn details_in(lines: [Line]) -> [Line]? {
+  end = try lines.find_where(line => layouts.recognizes(line) or opens_inner(line))
+  if lines[end].text == end_of_inner { lines[..end] } else { none }
+}
+
+fn opens_inner(line: Line) -> Bool {
+  line.text.cut_text(arrow).1 is some(rest) and headings.is_heading(Line.of(line.number, rest))
 }
 
 // Reads "at Acme.Shop.Buy(Int32 id) in /src/Shop.cs:line 12".

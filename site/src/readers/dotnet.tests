@@ -1,3 +1,4 @@
+import ../finding { find_traces }
 import ../helpers { nearest_in, only_trace, outline }
 
 const wrapped = """
@@ -100,4 +101,22 @@ test "any details after an inner error's frames only lengthen its message" (
   bare = only_trace(wrapped)
   expect found.stacks == bare.stacks and found.verdict() == :likely
   for at, error in found.errors { expect error.message == bare.errors[at].message + extra[at] }
+}
+
+test "a cut among the details is still a cut" {
+  found = only_trace(postgres.replace("SqlState: 23505", each("...", "SqlState: 2[truncated]")))
+  expect outline(found)
+    == ["outermost DbUpdateException: SaveChanges Save", "cause PostgresException: NextResult ?"]
+  expect found.verdict() == :doubtful([:cut])
+}
+
+test "details that break off don't swallow the next trace" {
+  next = each(
+    wrapped,
+    "A.NextException: x\n ---> A.BareException: y\n   {end_of_inner}\n   at A.Main()",
+    "a.NextError: x\n\tat a.A.main(A.java:1)\n   {end_of_inner}",
+  )
+  found = find_traces("{postgres.lines()[..6].join("\n")}\n{next}")
+  expect found[0].verdict() == :doubtful([:no_end])
+  expect outline(found[1]) == outline(find_traces(next)[0]) and found[1].verdict() == :likely
 }
