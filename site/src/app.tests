@@ -149,3 +149,27 @@ test "Python's two kinds of link read differently, and its source is shown" {
   expect tab.texts(css("#error-0 .source"))[0] == `print(folder["owner"])`
   expect tab.texts(css(".cycle strong")) == ["1 frame × 40"]
 }
+
+const address_in_use = """
+  Error: listen EADDRINUSE: address already in use :::3000
+      at Server.setupListenHandle [as _listen2] (node:net:1941:16)
+      at start (/srv/app/server.js:9:8)
+      at node:internal/main/run_main_module:36:49
+  Emitted 'error' event on Server instance at:
+      at emitErrorNT (node:net:1977:8)
+      at process.processTicksAndRejections (node:internal/process/task_queues:89:21) \{
+    code: 'EADDRINUSE'
+  }
+  """
+
+test "the frames where an error was emitted follow its own, after a row that says so" {
+  tab = untangled(address_in_use)
+  expect tab.count(css("#picker")) == 0
+  expect tab.texts(css("#cause h2, #cause .answer")) == ["Likely original cause", "Error"]
+  tab.click("Mark /srv/app")
+  tab.click("Show other people's frames")
+  expect tab.texts(css("#nearest .answer, #nearest small")) == ["start", "Frame 2 of Error."]
+  expect tab.texts(css("article .count")) == ["5 frames"] and tab.count(css(".gap")) == 0
+  expect tab.texts(css(".frame .gutter, .emitted"))
+    == ["1", "2", "3", "Emitted 'error' event on Server instance at:", "4", "5"]
+}
