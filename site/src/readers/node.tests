@@ -1,5 +1,5 @@
 import ../finding { find_traces }
-import ../helpers { only_trace, outline }
+import ../helpers { nearest_in, only_trace, outline }
 
 const nested = """
   TypeError: top
@@ -73,4 +73,33 @@ test "a logger's flat causes are read too" {
     only_trace("Error: a\n    at a (/a.js:1:1)\ncaused by: URIError: b\n    at async b (/a.js:1:1)")
   expect outline(found) == ["outermost Error: a", "cause URIError: async b"]
   expect found.verdict() == :likely
+}
+
+type Depth = Int where 1 <= it <= frame_limit
+
+test "an emitted error is one error with both its stacks, whatever their sizes" (
+  own: Depth?,
+  later: Depth,
+  has_cause: Bool,
+) {
+  before = own else 0
+  text = "Error: x"
+    + "\n    at made (/lib/a.js:1:1)".repeat(before)
+    + "\nEmitted 'error' event {each("", "on Socket instance ")}at:"
+    + "\n    at emit (/srv/app/a.js:2:1)"
+    + "\n    at run (/lib/a.js:3:1)".repeat(later - 1)
+    + if has_cause {
+      " \{\n  [cause]: URIError: y\n      at low (/lib/a.js:4:1)\n}"
+    } else {
+      ""
+    }
+
+  found = only_trace(text)
+  expect found.errors[0].message == "x" and found.frame_count(0) == before + later
+  expect outline(found)[1..].join("") == if has_cause { "cause URIError: low" } else { "" }
+  expect nearest_in(found) is some(words)
+    and words.starts_with("emit: Frame {before + 1} of Error.")
+
+  // With neither a brace nor a full stack, the text may have been cut.
+  expect (found.verdict() == :likely) == (has_cause or later == frame_limit)
 }
