@@ -40,6 +40,7 @@ Reading the text (readers/), and all that the page draws and says (views/), are 
 - A prefix covers whole parts of a name, so `com.acme` doesn't cover `com.acmetools`. A folder doesn't cover the packages installed in it. Mark one of those by its own name, such as `@acme`.
 - Suppressed errors are shown after the chain, and are never the original cause or the home of the nearest frame.
 - Node's `... 5 lines matching cause stack trace ...` stays a gap, since those frames are in the cause and not in the enclosing error.
+- The frames after Node's `Emitted 'error' event at:` follow the error's own, under a row with those words. They count as its frames, and may hold the nearest.
 - Nothing is restored from or to an error that has a cut in it. But if someone has deleted whole frames and left no mark, the page can't tell.
 - Between a heading and its first frame, a line that begins `at [` is part of the message, and no sign of a cut.
 - A message line may begin with a level, such as `FATAL:` or `ERROR:`. After Python's last error, such a line is taken for the log's next entry, unless the cause's message has it too, or it has Postgres's two spaces after the colon.

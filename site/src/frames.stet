@@ -24,7 +24,11 @@ pub type Gap =
   | cut(note: Text)
 
 // A stack is a list of entries, with the innermost call first.
-pub type Entry = call(Frame) | gap(Gap)
+pub type Entry =
+  | call(Frame)
+  | gap(Gap)
+  // Node's "Emitted 'error' event at:", which leads to the calls that passed the error on.
+  | emitted(note: Text)
 
 pub fn Entry.is_call(self) -> Bool { self is :call(_) }
 

@@ -20,7 +20,7 @@ pub fn only_trace(text: Str) -> Trace {
   found[0]
 }
 
-// Returns a line for each error, with the last part of each frame's name, and "?" for a gap.
+// Returns a line for each error, with the last part of each frame's name, and "?" for other rows.
 pub fn outline(found: Trace) -> List<Text> {
   List.filled_by(found.errors.size, at => {
     names = found.stacks[at].map(short_name).join(" ")

@@ -99,4 +99,15 @@ pub fn Trace.left_out(self, at: Int) -> [Entry] { @stacks[at][@errors[at].printe
 
 pub fn Trace.frame_count(self, at: Int) -> Int { @stacks[at].count(entry => entry.is_call()) }
 
+// The number that's shown for each depth of a stack. An "Emitted" row stands for no frames.
+pub fn Trace.frame_numbers(self, at: Int) -> List<Int> {
+  var numbers = List<Int>(), number = 0
+  for entry in @stacks[at] {
+    if entry is not :emitted(_) { number += 1 }
+    numbers.push(number)
+  }
+
+  numbers
+}
+
 pub fn Trace.restored_count(self, at: Int) -> Int { @left_out(at).count(entry => entry.is_call()) }

@@ -44,7 +44,7 @@ pub fn frame_title(frame: Frame) -> Str {
 // Says where the team's nearest frame is.
 pub fn whereabouts(spot: Spot, found: Trace) -> Text {
   error = found.errors[spot.error]
-  var words = "Frame {spot.depth + 1} of {error.title()}"
+  var words = "Frame {found.frame_numbers(spot.error)[spot.depth]} of {error.title()}"
   words.add(
     if spot.depth < error.printed.size { "." } else { ", restored from the enclosing error." }
   )

@@ -3,7 +3,7 @@ import ../errors { Link, Thrown }
 import ../traces { Reading }
 import ./headings
 import ./lines { Line }
-import ./node_frames { read_entry, read_frame }
+import ./node_frames { is_emitted, read_entry, read_frame }
 
 // By default, V8 keeps no more frames than this.
 const frame_limit = 10
@@ -16,14 +16,14 @@ const flat_cause_labels: List<Text> = ["Caused by: ", "caused by: "]
 // An open bracket, in the error at this position. It's that error's own, or a property's value.
 type Bracket { error: Size, is_own: Bool }
 
-type Reader { errors: List<Thrown> = [], open: List<Bracket> = [], at: Int }
+type Reader { errors: List<Thrown>, open: List<Bracket> = [], at: Int }
 
-pub fn recognizes(line: Line) -> Bool { read_frame(line.text) is not none }
+pub fn recognizes(line: Line) -> Bool { read_frame(line.text) is not none or is_emitted(line) }
 
 pub fn read(lines: [Line], from: Int, first: Int) -> Reading {
   opening = headings.above(lines, from, first)
-  var reader = Reader { at: first }
-  reader.read_stack(lines, opening else Thrown { line: lines[first].number })
+  var reader = Reader { errors: [opening else Thrown { line: lines[first].number }], at: first }
+  reader.read_stack(lines, 0)
   while reader.at < lines.size and reader.goes_on_to(lines[reader.at]) {
     reader.read_property(lines)
   }
@@ -40,15 +40,17 @@ pub fn read(lines: [Line], from: Int, first: Int) -> Reading {
   reading
 }
 
-// Adds the error, with the stack that comes next.
-fn Reader.read_stack(edit self, lines: [Line], take error: Thrown) {
+// Adds the entries that come next to the error at this position.
+fn Reader.read_stack(edit self, lines: [Line], position: Size) {
+  var error = position
   while @at < lines.size and read_entry(lines[@at]) is some(entry) {
-    error.printed.push(entry)
+    // It's the outermost error that was emitted, even if a flat cause was printed first.
+    if entry is :emitted(_) and @open.is_empty() { error = 0 }
+    @errors[error].printed.push(entry)
     @at += 1
   }
 
-  if opens(lines[@at - 1]) { @open.push(Bracket { error: @errors.size, is_own: true }) }
-  @errors.push(error)
+  if opens(lines[@at - 1]) { @open.push(Bracket { error, is_own: true }) }
 }
 
 fn Reader.goes_on_to(self, line: Line) -> Bool {
@@ -79,7 +81,8 @@ fn Reader.read_inner(edit self, lines: [Line], link: Link, enclosing: Size) {
     @at += 1
   }
 
-  @read_stack(lines, error)
+  @errors.push(error)
+  @read_stack(lines, @errors.size - 1)
 }
 
 fn Reader.deepest(self) -> Size {
@@ -117,7 +120,8 @@ fn opens(line: Line) -> Bool { line.text.ends_with("\{") or line.text.ends_with(
 fn is_complete(error: Thrown) -> Bool {
   if error.printed.any(entry => entry is :gap(:shared_with_cause(_))) { return false }
   some(:call(last)) = error.printed.last() else return false
-  error.printed.size == frame_limit
+  start = (error.printed.find_last_where(entry => entry is :emitted(_)) else -1) + 1
+  error.printed.size - start == frame_limit
     or last.place.starts_with("node:")
     or last.name.starts_with("async ")
 }

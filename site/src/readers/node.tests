@@ -103,3 +103,22 @@ test "an emitted error is one error with both its stacks, whatever their sizes" 
   // With neither a brace nor a full stack, the text may have been cut.
   expect (found.verdict() == :likely) == (has_cause or later == frame_limit)
 }
+
+const thrown = "Error: x\n    at made (node:net:1:1)\n"
+const emission = "Emitted 'error' event on Server instance at:\n    at emit (node:net:2:1)"
+
+test "a cut in or just after an Emitted line is noticed" {
+  expect only_trace(thrown + emission.first_bytes(each(1..emission.size))).verdict() != :likely
+}
+
+test "frames that Node abbreviates after an Emitted line are a gap" {
+  found = only_trace(
+    "{thrown}{emission}\n    [... lines matching original stack trace ...]\n    at run (node:main:1:1)"
+  )
+  expect outline(found) == ["outermost Error: made ? emit ? run"] and found.verdict() == :likely
+}
+
+test "it's the outermost error that was emitted, and not its flat cause" {
+  expect outline(only_trace("{thrown}caused by: URI{thrown}{emission}"))
+    == ["outermost Error: made ? emit", "cause URIError: made"]
+}

@@ -3,6 +3,9 @@ import ../frames { Entry, Frame }
 import ./lines { Line, is_number }
 import ./paths
 
+const emitted = "Emitted 'error' event "
+const filter_notes: List<Text> = ["... collapsed ", "[... lines matching original stack trace ...]"]
+
 pub fn read_frame(text: Str) -> Frame? {
   call = (try text.strip_prefix("at ")).trim_suffix(" \{").trim_suffix(",")
   if call.ends_with(")") and call.trim_suffix(")").cut_text(" (") is (name, some(place)) {
@@ -16,14 +19,20 @@ pub fn read_frame(text: Str) -> Frame? {
   frame_at("<anonymous>", call)
 }
 
-// Reads a frame, or a line that stands for missing ones.
+pub fn is_emitted(line: Line) -> Bool {
+  line.text.starts_with(emitted) and line.text.ends_with(" at:")
+}
+
+// Reads a frame, an "Emitted" line, or a line that stands for missing frames.
 pub fn read_entry(line: Line) -> Entry? {
   if read_frame(line.text) is some(frame) { return :call(frame) }
   if line.count_between("... ", " lines matching cause stack trace ...") is some(count) {
     return :gap(:shared_with_cause(count))
   }
 
-  if line.text.starts_with("... collapsed ") { return :gap(:filtered(line.text)) }
+  if line.has_label(filter_notes) { return :gap(:filtered(line.text)) }
+  if is_emitted(line) { return :emitted(line.text) }
+  if line.text.starts_with(emitted) or line.breaks_off(emitted) { return :gap(:cut(line.text)) }
   if line.marks_cut() or line.begins_like_frame() { return :gap(:cut(line.text)) }
   none
 }

@@ -42,6 +42,7 @@ pub view Chain(found: Trace, nearest: Spot?, tucked: Tucking, on.show_line: Int)
 view ErrorCard(found: Trace, at: Int, nearest: Spot?, tucked: Tucking, on.show_line: Int) {
   error = found.errors[at]
   depth = if nearest?.error == at { nearest?.depth } else { none }
+  numbers = found.frame_numbers(at)
   restored = found.restored_count(at)
   enclosing = if error.enclosing is some(outer) {
     found.errors[outer].title()
@@ -62,7 +63,13 @@ view ErrorCard(found: Trace, at: Int, nearest: Spot?, tucked: Tucking, on.show_l
       if error.kind.has('.') { <p class="mono muted">{error.kind}</p> }
       if not error.message.is_empty() { <p class="mono message">{error.message}</p> }
     </header>
-    <Stack entries={error.printed} first_depth={0} nearest={depth} tucked={tucked}/>
+    <Stack
+      entries={error.printed}
+      first_depth={0}
+      numbers={numbers}
+      nearest={depth}
+      tucked={tucked}
+    />
     <div class.restored={restored > 0}>
       if restored > 0 {
         <h4><Icon name={icons.history}/>"{wording.frames(restored)} restored from {enclosing}"</h4>
@@ -70,6 +77,7 @@ view ErrorCard(found: Trace, at: Int, nearest: Spot?, tucked: Tucking, on.show_l
       <Stack
         entries={found.left_out(at)}
         first_depth={error.printed.size}
+        numbers={numbers}
         nearest={depth}
         tucked={tucked}
       />

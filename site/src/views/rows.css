@@ -1,4 +1,4 @@
-.frame, .fold, .gap { display: flex; gap: 0.75rem; margin: 0; padding: 0.25rem 1rem 0.25rem 0 }
+.frame, .fold, .gap, .emitted { display: flex; gap: 0.75rem; margin: 0; padding: 0.25rem 1rem 0.25rem 0 }
 
 .gutter { display: flex; flex: none; justify-content: end; min-width: 2.75rem; color: var(--muted-foreground); user-select: none }
 
@@ -14,6 +14,8 @@
   font-size: 0.8125rem;
   overflow-wrap: anywhere;
 }
+
+.emitted { align-items: center; padding-block: 0.5rem; background: var(--desk); font-size: 0.8125rem; font-weight: 600; overflow-wrap: anywhere }
 
 .fold { align-items: center; width: 100%; min-height: 2rem; border-radius: 0; font-size: 0.8125rem; text-align: start; white-space: nowrap; outline-offset: -2px }
 .fold:hover .names { text-decoration: underline }

@@ -1,4 +1,5 @@
 // The rows of a stack. `nearest` is the depth of the team's nearest frame, if it's in this stack.
+// `numbers` has the number to show for each depth.
 import icons { Icon }
 import ../cycles { Run }
 import ../frames { Entry, Frame }
@@ -7,7 +8,7 @@ import ../team
 import ../tucking { Stretch }
 import ../wording
 
-pub view RunRow(run: Run, depth: Int, nearest: Int?) {
+pub view RunRow(run: Run, depth: Int, numbers: [Int], nearest: Int?) {
   has_nearest = nearest is some(at) and depth <= at < depth + run.size()
 
   <div
@@ -15,10 +16,15 @@ pub view RunRow(run: Run, depth: Int, nearest: Int?) {
     tabindex={if has_nearest { -1 } else { none }}
   >
     if run.is_cycle() {
-      <Cycle run={run} depth={depth} nearest={if has_nearest { nearest } else { none }}/>
+      <Cycle
+        run={run}
+        depth={depth}
+        numbers={numbers}
+        nearest={if has_nearest { nearest } else { none }}
+      />
     } else {
       for i, entry in run.unfold() key i {
-        <Row entry={entry} depth={depth + i} nearest={nearest}/>
+        <Row entry={entry} number={numbers[depth + i]} is_nearest={nearest == depth + i}/>
       }
     }
   </div>
@@ -32,7 +38,7 @@ pub view TuckRow(stretch: Stretch, edit is_open: Bool) {
   </button>
 }
 
-view Cycle(run: Run, depth: Int, nearest: Int?) {
+view Cycle(run: Run, depth: Int, numbers: [Int], nearest: Int?) {
   var is_open = false
   live frames = run.turn.filter_map(entry => entry.frame())
   live hides_nearest = nearest is not none and not @is_open
@@ -55,25 +61,28 @@ view Cycle(run: Run, depth: Int, nearest: Int?) {
     if @is_open {
       <div>
         for i, entry in run.unfold() key i row_height 28 {
-          <Row entry={entry} depth={depth + i} nearest={nearest}/>
+          <Row entry={entry} number={numbers[depth + i]} is_nearest={nearest == depth + i}/>
         }
       </div>
     }
   </div>
 }
 
-view Row(entry: Entry, depth: Int, nearest: Int?) {
+view Row(entry: Entry, number: Int, is_nearest: Bool) {
   match entry {
     :gap(gap) => <p class="gap">
       <span class="gutter"><Icon name={icons.scissors}/></span>{wording.gap_note(gap)}
     </p>
+    :emitted(note) => <p class="emitted">
+      <span class="gutter"><Icon name={icons.corner_down_right}/></span>{note}
+    </p>
     :call(frame) => <div
       class="frame mono"
       class.ours={is_ours(entry, team.prefixes)}
-      class.nearest={nearest == depth}
+      class.nearest={is_nearest}
     >
-      <span class="gutter">"{depth + 1}"</span>
-      <Call frame={frame} is_nearest={nearest == depth}/>
+      <span class="gutter">"{number}"</span>
+      <Call frame={frame} is_nearest={is_nearest}/>
     </div>
   }
 }

@@ -5,22 +5,22 @@ import ../team
 import ../tucking { Stretch, Tucking, stretches }
 import ./rows { RunRow, TuckRow }
 
-pub view Stack(entries: [Entry], first_depth: Int, nearest: Int?, tucked: Tucking) {
+pub view Stack(entries: [Entry], first_depth: Int, numbers: [Int], nearest: Int?, tucked: Tucking) {
   live runs = fold(entries)
   live all = stretches(@runs, first_depth, team.prefixes, tucked)
 
   for stretch in @all {
-    <StretchRows stretch={stretch} first_depth={first_depth} nearest={nearest}/>
+    <StretchRows stretch={stretch} first_depth={first_depth} numbers={numbers} nearest={nearest}/>
   }
 }
 
-view StretchRows(stretch: Stretch, first_depth: Int, nearest: Int?) {
+view StretchRows(stretch: Stretch, first_depth: Int, numbers: [Int], nearest: Int?) {
   var is_open = false
 
   if stretch.is_tucked() { <TuckRow stretch={stretch} is_open={edit @is_open}/> }
   if @is_open or not stretch.is_tucked() {
     for run in stretch.runs {
-      <RunRow run={run} depth={first_depth + run.start} nearest={nearest}/>
+      <RunRow run={run} depth={first_depth + run.start} numbers={numbers} nearest={nearest}/>
     }
   }
 }
