@@ -1,4 +1,4 @@
-import test_tabs
+import test_tabs { css }
 import ./page_helpers { order, untangled }
 
 with test_tabs
@@ -21,4 +21,27 @@ test "the summary of a cut trace says that the cause may be missing" {
     Deepest cause shown: ServletException: request failed
     The original cause may be missing. The trace stops with no sign of a proper ending.
     """
+}
+
+test "each member of a group is doubted, on the page and in the summary" {
+  tab = untangled("""
+    [AggregateError: All promises were rejected] \{
+      [errors]: [
+        Error: a
+            at ask (/srv/app/a.js:7:41)
+            at node:internal/main/run_main_module:36:49,
+        TypeError: b
+            at ask (/srv/app/a.js:7:72)
+            at node:internal/main/run_main_module:36:49
+      ]
+    }
+    """)
+  reason = "A group of several errors is involved, and any of them could have come first."
+  for at, headline in ["Error: a", "TypeError: b"] {
+    if at > 0 { tab.click("Next trace") }
+    expect tab.texts(css("#cause h2, #cause li")) == ["Deepest cause shown", reason]
+    tab.click("Copy summary")
+    expect tab.copied()
+      == "Deepest cause shown: {headline}\nThe original cause may be missing. {reason}"
+  }
 }
