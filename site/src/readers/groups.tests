@@ -31,3 +31,82 @@ const task_group = """
 test "each member of Python's group is doubted, and the trace after it isn't" {
   expect causes_in(task_group) == ["ExceptionGroup?", "ValueError?", "KeyError?", "OSError"]
 }
+
+type Member = plain | caused | group(List<Member>)
+
+const traceback = "Traceback (most recent call last):\n  File \"a.py\", line 1, in f\n"
+const link = "\n\nThe above exception was the direct cause of the following exception:\n\n"
+const node_stack = "\n    at node:main:1:1"
+const dotnet_end = "\n   --- End of inner exception stack trace ---\n   at A.G()"
+
+fn with_margin(margin: Str, text: Str) -> Text { "{margin}{text.replace("\n", "\n{margin}")}" }
+
+// The groups that these print have no stacks, so only their members are traces.
+fn in_python(member: Member) -> Text {
+  match member {
+    :plain => with_margin("| ", "{traceback}PlainError: x")
+    :caused => with_margin("| ", "{traceback}LowError: x{link}{traceback}TopError: y")
+    :group(members) => {
+      var text = "| ExceptionGroup: many"
+      for at, inner in members {
+        text.add("\n{if at == 0 { "+-" } else { "  " }}+---------------- {at + 1} ----------------")
+        text.add("\n{with_margin("  ", in_python(inner))}")
+      }
+
+      "{text}\n  +------------------------------------"
+    }
+  }
+}
+
+fn in_node(member: Member) -> Text {
+  match member {
+    :plain => "PlainError: x{node_stack}"
+    :caused =>
+      "TopError: y{node_stack} \{\n  ids: [\n    1\n  ],\n  [cause]: LowError: x{node_stack}\n}"
+    :group(members) => {
+      list = with_margin("    ", members.map(in_node).join(",\n"))
+      "[AggregateError: many] \{\n  [errors]: [\n{list}\n  ]\n}"
+    }
+  }
+}
+
+fn doubted_causes(member: Member) -> List<Text> {
+  match member {
+    :plain => ["PlainError?"]
+    :caused => ["LowError?"]
+    :group(members) => members.flat_map(doubted_causes)
+  }
+}
+
+test "in any tree of groups every member is doubted, and no trace around it" (
+  members: List<Member>,
+) {
+  group = Member.group(members)
+  (text, other) = each(
+    (in_python(group), in_python(:plain).replace("| ", "")),
+    (in_node(group), in_node(:plain)),
+    (in_node(group).replace("  ", ""), in_node(:plain)),
+  )
+  found = causes_in("{other}\n{text}\n{other}")
+  expect found.join(" ")
+    == "PlainError {doubted_causes(group).map(cause => "{cause} ").join("")}PlainError"
+}
+
+test "every member that .NET prints after its group is doubted" (are_caused: List<Bool>) {
+  var text = "System.AggregateException: many\n ---> A.FirstError: x\n   at A.F(){dotnet_end}"
+  for at, is_caused in are_caused {
+    rest = if is_caused {
+      "\n ---> A.LowError: y\n   at A.F(){dotnet_end}"
+    } else {
+      "\n   at A.F()"
+    }
+
+    text.add("\n ---> (Inner Exception #{at + 1}) A.NextError: x{rest}<---\n")
+  }
+
+  found = find_traces("{text}\nA.OtherError: z\n   at A.Main()").map(one => one.verdict())
+  expect found.size == are_caused.size + 2 and found.last() == some(:likely)
+  expect found[..found.size - 1].all(
+    verdict => verdict is :doubtful(doubts) and doubts.has(:grouped)
+  )
+}
