@@ -46,7 +46,7 @@ Reading the text (readers/), and all that the page draws and says (views/), are 
 - A message line may begin with a level, such as `FATAL:` or `ERROR:`. After Python's last error, such a line is taken for the log's next entry, unless the cause's message has it too, or it has Postgres's two spaces after the colon.
 - What a .NET driver prints between an inner error's last frame and its `--- End of inner exception stack trace ---` goes at the end of that error's message, unless it marks a cut.
 - A whole trace may be doubted, as when its thread starts somewhere unusual or its deepest error has no stack.
-- A group of errors, such as an `ExceptionGroup`, and Logback's `Wrapped by:` aren't joined into one chain. Their parts are shown separately, and the page says that the cause may be missing.
+- A group of errors, such as an `ExceptionGroup`, and Logback's `Wrapped by:` aren't joined into one chain. Their parts are shown separately, and the page says that the cause may be missing. That goes for every member of a group, but not for an unrelated trace after it.
 - A cycle isn't folded if one turn has over 200 frames. Printed and restored frames are folded separately.
 
 ## Stet's parts

@@ -50,9 +50,15 @@ fn common_doubts(reading: Reading, lines: [Line]) -> List<Doubt> {
   heading = lines.partition_point(line => line.number < reading.errors[0].line)
   with_neighbors = lines[max(min(heading, reading.start) - 1, 0)..min(reading.end + 1, lines.size)]
   if with_neighbors.any(line => line.marks_cut()) { doubts.push(:cut) }
-  if reading.errors.any(error => group_kinds.any(kind => error.kind.ends_with(kind))) {
-    doubts.push(:grouped)
-  }
-
+  if involves_group(reading, lines) { doubts.push(:grouped) }
   doubts
+}
+
+fn involves_group(reading: Reading, lines: [Line]) -> Bool {
+  // Python's trace may start outside the box, if it follows on from a member that has no traceback.
+  cause = reading.errors.last_where(error => not error.is_aside) else return false
+  heading = lines.partition_point(line => line.number < cause.line)
+  lines[reading.start].is_in_group
+    or lines[heading].is_in_group
+    or reading.errors.any(error => group_kinds.any(kind => error.kind.ends_with(kind)))
 }

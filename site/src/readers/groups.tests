@@ -110,3 +110,20 @@ test "every member that .NET prints after its group is doubted" (are_caused: Lis
     verdict => verdict is :doubtful(doubts) and doubts.has(:grouped)
   )
 }
+
+test "a group that's cut short doesn't doubt the next trace" {
+  text = each(in_python(:group([:plain, :plain])), in_node(:group([:plain, :plain])))
+  found = find_traces("{text.lines()[..5].join("\n")}\n{traceback}OSError")
+  expect found.map(one => one.verdict()) == [:doubtful([:grouped]), :likely]
+}
+
+test "a member is doubted when the paste begins at it, or an error follows on from it" {
+  expect causes_in(task_group.lines()[8..].join("\n")) == ["KeyError?", "OSError"]
+  bare = "| KeyError: x\n+------------------------------------"
+  expect causes_in("{bare}{link}{traceback}OSError") == ["KeyError?"]
+}
+
+test "neither a bar down the side nor a table makes a group" {
+  border = "+--------------------+"
+  expect causes_in(in_python(:plain) + each("", "\n{border}\n| name |\n{border}")) == ["PlainError"]
+}

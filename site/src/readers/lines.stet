@@ -16,7 +16,7 @@ const cut_phrases: List<Text> = [
 ]
 
 // `number` counts the lines of the pasted text from 1, and `text` is trimmed.
-pub data Line { number: Int, indent: Int, text: Text }
+pub data Line { number: Int, indent: Int, text: Text, is_in_group: Bool = false }
 
 pub fn Line.of(number: Int, raw: Str) -> Line {
   margin = raw.bytes[..raw.size - raw.trim_start().size]

@@ -1,4 +1,5 @@
 // Takes off what a log has put around a trace, so that the readers see it as it was printed.
+import ./groups
 import ./headings
 import ./lines { Line }
 
@@ -16,11 +17,14 @@ pub fn read_lines(text: Str) -> List<Line> {
   var lines = List<Line>()
   for index, raw in text.lines() {
     for part in unquoted(raw).lines() {
-      line = Line.of(index + 1, without_gutter(without_stamp(part)))
+      line = Line.of(index + 1, without_stamp(part))
       if not line.text.is_empty() { lines.push(line) }
     }
   }
 
+  groups.mark(edit lines)
+  for edit line in lines { remove_gutter(edit line) }
+  lines.retain(line => not line.text.is_empty())
   lines
 }
 
@@ -75,8 +79,10 @@ pub fn is_syslog(line: Str) -> Bool {
 }
 
 // Python draws a box around a group of errors, and a rule between its members.
-fn without_gutter(line: Str) -> Str {
-  inside = line.trim_start()
-  if inside.starts_with("+-") { return "" }
-  inside.strip_prefix("|") else line
+fn remove_gutter(edit line: Line) {
+  if line.text.starts_with("+-") {
+    line.text = ""
+  } else if line.text.strip_prefix("|") is some(inside) {
+    line = Line { ..Line.of(line.number, inside), is_in_group: line.is_in_group }
+  }
 }
