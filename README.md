@@ -35,7 +35,7 @@ Reading the text (readers/), and all that the page draws and says (views/), are 
 - Every stack has its innermost call first, even Python's.
 - Traces are listed in the order in which they begin, with their line numbers as pasted.
 - Lines that are mixed under one label, or under none, can't be told apart.
-- In a labelled log, lines with no label go with the line above, unless they make a trace of their own. A mark of a cut that has no label counts against every service.
+- In a labeled log, lines with no label go with the line above, unless they make a trace of their own. A mark of a cut that has no label counts against every service.
 - A first line that has lost its label goes with the service whose trace carries on from it. If two services lack a start and it fits both, neither gets it.
 - A prefix covers whole parts of a name, so `com.acme` doesn't cover `com.acmetools`. A folder doesn't cover the packages installed in it. Mark one of those by its own name, such as `@acme`.
 - Suppressed errors are shown after the chain, and are never the original cause or the home of the nearest frame.

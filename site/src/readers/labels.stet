@@ -70,8 +70,7 @@ fn begins_inside_label(pasted: [Text]) -> Bool {
   is_ending
 }
 
-// Returns the label and the entry. Docker Compose writes "api-1  | ", or "api-1 exited with code
-// 1".
+// Returns the label and the entry. Compose writes "api-1  | ", or "api-1 exited with code 1".
 fn cut_compose(line: Str) -> (Str, Str)? {
   (before, entry) = line.cut_text(" |")
   (padded, code) = before.cut_text(" exited with code ")

@@ -44,11 +44,18 @@ pub fn Line.is_log_entry(self) -> Bool {
   @text.first_bytes(60).split_in(ascii_set(" []:|")).any(word => log_levels.has(word))
 }
 
-// A database begins a line of a message with "FATAL:", just as some logs begin an entry. But
+// A line of a message may begin with "FATAL:" or "ERROR |", just as some logs begin an entry. But
 // "ERROR:root:" is always Python's logger.
 pub fn Line.begins_with_level(self) -> Bool {
+  if @first_cell() is some(cell) and log_levels.has(cell) { return true }
   (level, some(rest)) = @text.cut(' ').0.cut(':') else return false
   log_levels.has(level) and not rest.has(':')
+}
+
+// If the line could be a row of a table, returns what's before its first bar.
+fn Line.first_cell(self) -> Str? {
+  (cell, some(_)) = @text.cut_text(" |") else return none
+  cell.trim_end()
 }
 
 pub fn Line.has_label(self, labels: [Text]) -> Bool {
@@ -61,6 +68,7 @@ pub fn Line.breaks_off(self, phrase: Str) -> Bool {
 }
 
 pub fn Line.begins_like_frame(self) -> Bool {
+  if @first_cell() == "at" { return false }
   ["at ", "..."].any(start => @text.starts_with(start) or @breaks_off(start))
 }
 

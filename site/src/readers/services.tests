@@ -171,3 +171,10 @@ test "a cut that has no label counts against every service" {
   expect found.map(one => one.verdict())
     == [:doubtful([:cut, :unrestored]), :doubtful([:no_end, :cut])]
 }
+
+test "a table's first column isn't taken for a frame or a log's level" {
+  row = "{each("at", "ERROR")}  | 5"
+  (story, last) = each((Story.java, "a.Low"), (Story.node, "low"))
+  found = only_trace(story.text.replace("{last}\n", "{last}\n{row}\n"))
+  expect found.stacks == only_trace(story.text).stacks and found.verdict() == :likely
+}
