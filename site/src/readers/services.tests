@@ -178,3 +178,18 @@ test "a table's first column isn't taken for a frame or a log's level" {
   found = only_trace(story.text.replace("{last}\n", "{last}\n{row}\n"))
   expect found.stacks == only_trace(story.text).stacks and found.verdict() == :likely
 }
+
+test "any lines can be read, whichever have lost their labels" (
+  picks: List<(Service?, Story, u8)>,
+  labeling: Labeling,
+) {
+  rows = picks.map(((service, story, at)) => {
+    pool = story.text.lines()
+    prefix = service.map(one => label(labeling, one, 0)) else ""
+    "{prefix}{pool[Int(at) % pool.size]}"
+  })
+
+  for found in find_traces(rows.join("\n")) {
+    for error in found.errors { expect rows[error.line - 1].contains(error.kind) }
+  }
+}
