@@ -56,20 +56,33 @@ table Story | text: Str {
   json      | `{"stack":"b.Quoted: x\n\tat b.B.main(B.java:1)"}`
   cut       | "c.Short: x\n\tat c.C.main(C.java:1)\n[truncated]"
   headless  | "Caused by: d.Low\n\tat d.D.f(D.java:1)\n\t... 1 more"
+  lookalike | "f.Bad: items[0]: x\nbad input: y\n\tat f.F.main(F.java:1)\nCaused by: f.Low\n\t... 1 more"
   chatter   | "12:00 INFO tick\n\n...\ne.QuietException: no stack"
 }
 
 type Service = one | two | three
-type Labeling = compose | colored | by_host | by_program | by_process
+type Time = older | utc | fraction | offset
+type Sender = by_host | by_program | by_process | unnumbered
+type Labeling = compose | colored | syslog(Time, Sender)
+
+fn stamp(time: Time, number: Int) -> Text {
+  clock = "03:12:{(number % 60).zero_pad(2)}"
+  match time {
+    :older => "Jan  8 {clock}"
+    :utc => "2027-01-08T{clock}Z"
+    :fraction => "2027-01-08T{clock}.120000+01:00"
+    :offset => "2027-01-08T{clock}-0500"
+  }
+}
 
 fn label(labeling: Labeling, service: Service, number: Int) -> Text {
-  time = "Jan  8 03:12:{(number % 60).zero_pad(2)}"
   match labeling {
     :compose => "{"{service.name}-1".pad_end(8)}| "
     :colored => "\u{1b}[36mapi-{Int(service)} |\u{1b}[0m "
-    :by_host => "{time} {service.name} api[71]: "
-    :by_program => "{time} web {service.name}[71]: "
-    :by_process => "{time} web api[{Int(service)}]: "
+    :syslog(time, :by_host) => "{stamp(time, number)} {service.name} api[71]: "
+    :syslog(time, :by_program) => "{stamp(time, number)} web {service.name}[71]: "
+    :syslog(time, :by_process) => "{stamp(time, number)} web api[{Int(service)}]: "
+    :syslog(time, :unnumbered) => "{stamp(time, number)} {service.name} api: "
   }
 }
 
@@ -107,8 +120,8 @@ test "a first line may lose any part of its label, whoever writes next" {
 }
 
 test "a trace in any layout may lose its first label" {
-  (story, labeling) =
-    (each(Story.java, :python, :node, :dotnet, :json), each(Labeling.compose, :by_host))
+  story = each(Story.java, :python, :node, :dotnet, :json)
+  labeling = each(Labeling.compose, :syslog(:older, :by_host), :syslog(:utc, :by_host))
   found = only_trace(story.text.replace("\n", "\n{label(labeling, :one, 0)}"))
   expect found.errors == only_trace(story.text).errors and found.verdict() == :likely
 }
@@ -191,5 +204,30 @@ test "any lines can be read, whichever have lost their labels" (
 
   for found in find_traces(rows.join("\n")) {
     for error in found.errors { expect rows[error.line - 1].contains(error.kind) }
+  }
+}
+
+test "a time alone doesn't make a service of the words that follow it" {
+  prefix = "{each("", "api-1 | ")}{stamp(:utc, 0)} {each("", "stderr F ")}"
+  story = each(Story.java, :python, :node, :dotnet, :lookalike)
+  other = each("", "{label(:syslog(:utc, :by_host), :one, 0)}tick")
+  found = find_traces(story.text.lines().map(line => "{prefix}{line}\n").join("") + other)
+  expect found == find_traces(story.text)
+}
+
+test "a log that stops at any byte reads as its trace does when it stops there" (
+  labeling: Labeling,
+) {
+  prefix = label(labeling, :one, 0)
+  for story in [Story.python, :lookalike] {
+    rows = story.text.lines()
+    for at in (if story == :python { 2 } else { 3 })..rows.size {
+      logged = rows[..at].map(row => "{prefix}{row}\n").join("")
+      last = label(labeling, :one, 1) + rows[at]
+      for size in 0..=last.size {
+        alone = "{rows[..at].join("\n")}\n{rows[at].first_bytes(max(size - prefix.size, 0))}"
+        expect find_traces(logged + last.first_bytes(size)) == find_traces(alone)
+      }
+    }
   }
 }
