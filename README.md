@@ -37,6 +37,9 @@ Reading the text (readers/), and all that the page draws and says (views/), are 
 - Lines that are mixed under one label, or under none, can't be told apart.
 - In a labeled log, lines with no label go with the line above, unless they make a trace of their own. A mark of a cut that has no label counts against every service.
 - A first line that has lost its label goes with the service whose trace carries on from it. If two services lack a start and it fits both, neither gets it.
+- A last line that stops inside its label is left out.
+- A syslog's time may be ISO, with `Z` or an offset. A level in the host's place, as in `ERROR worker[3]:`, doesn't make a syslog line.
+- After an ISO time, `web kernel:` looks just like `request failed:`. So a line with no process number is a syslog's only if its host has a number or a frame somewhere in the paste, or it's among lines of such a host.
 - A prefix covers whole parts of a name, so `com.acme` doesn't cover `com.acmetools`. A folder doesn't cover the packages installed in it. Mark one of those by its own name, such as `@acme`.
 - Suppressed errors are shown after the chain, and are never the original cause or the home of the nearest frame.
 - Node's `... 5 lines matching cause stack trace ...` stays a gap, since those frames are in the cause and not in the enclosing error.

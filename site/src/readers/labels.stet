@@ -2,30 +2,20 @@
 import ./layouts
 import ./lines { Line, is_number }
 import ./logs
+import ./syslog
+import ./times
 
 const service_bytes = ascii_set_where(c => c is 'a'..='z' | 'A'..='Z' | '0'..='9' | '_' | '-' | '.')
 
-// A line of the pasted text, without its colors or Compose's label. `number` counts from 1.
+// A line of the pasted text, without its colors or its labels. `number` counts from 1.
 pub data Row { number: Int, text: Text, service: Text? = none }
 
 pub fn lines_in(rows: [Row]) -> List<Line> { logs.read_lines(rows.map(row => row.text).join("\n")) }
 
 pub fn read_rows(text: Str) -> List<Row> {
-  pasted = text.lines().map(line => logs.without_styling(line))
-  tracing = labels_of_traces(pasted)
-  var rows = List<Row>()
-  for block in pasted.chunks_by(line => line.is_blank() or looks_labeled(line)) {
-    // A table in a message, with lines such as "id | name", has no trace under any of its "labels".
-    is_log = block.any(
-      line => syslog_sender(line) is not none
-        or (cut_compose(line) is some((label, _)) and tracing.has(label))
-    )
-    for line in block {
-      number = rows.size + 1
-      rows.push(if is_log { read_row(number, line) } else { Row { number, text: line } })
-    }
-  }
-
+  var pasted = text.trim_end().lines().map(line => logs.without_styling(line))
+  if ends_inside_label(pasted) { _ = pasted.pop() }
+  var rows = read_senders(read_containers(pasted))
   if pasted.find_where(line => not line.is_blank()) is some(first)
       and begins_inside_label(pasted[first..]) {
     rows[first].service = none
@@ -34,27 +24,73 @@ pub fn read_rows(text: Str) -> List<Row> {
   rows
 }
 
-fn read_row(number: Int, line: Str) -> Row {
-  (label, text) = cut_compose(line) else ("", line)
+fn read_containers(pasted: [Text]) -> List<Row> {
+  has_bars = pasted.any(line => cut_compose(line) is not none)
+  tracing = if has_bars { labels_of_traces(pasted) } else { Set<Text>() }
+  var rows = List<Row>()
+  for block in pasted.chunks_by(line => has_bars and (line.is_blank() or cut_label(line) is not none)) {
+    // A table in a message, with lines such as "id | name", has no trace under any of its "labels".
+    is_log = has_bars and block.any(line => cut_label(line) is some((label, _)) and tracing.has(label))
+    for line in block {
+      number = rows.size + 1
+      rows.push(if is_log { read_row(number, line) } else { Row { number, text: line } })
+    }
+  }
 
-  // A number before the bar is only a viewer's count of the lines.
-  container = if is_number(label) { "" } else { label }
-  service = "{container} {syslog_sender(text) else ""}"
-  Row { number, text, service: if service.is_blank() { none } else { some(service) } }
+  rows
 }
 
-fn looks_labeled(line: Str) -> Bool {
-  cut_compose(line) is not none or syslog_sender(line) is not none
+fn read_row(number: Int, line: Str) -> Row {
+  (label, text) = cut_compose(line) else return Row { number, text: line }
+
+  // A number before the bar is only a viewer's count of the lines.
+  Row { number, text, service: if is_number(label) { none } else { some(label) } }
+}
+
+// Takes off a syslog's labels, which may be inside a container's.
+fn read_senders(rows: [Row]) -> List<Row> {
+  entries = rows.map(row => syslog.read(row.text))
+  var hosts = Set<Text>()
+  for found in entries {
+    entry = found else continue
+    if not hosts.has(entry.host()) and entry.is_certain() { hosts.add(entry.host()) }
+  }
+
+  var read = List<Row>()
+  for block in rows.chunks_by(row => (row.service, entries[row.number - 1] is none)) {
+    is_syslog = block.any(row => entries[row.number - 1] is some(entry) and hosts.has(entry.host()))
+    for row in block {
+      if is_syslog and entries[row.number - 1] is some(entry) {
+        service = "{row.service else ""} {entry.sender}"
+        read.push(Row { number: row.number, text: entry.message, service })
+      } else {
+        read.push(row)
+      }
+    }
+  }
+
+  read
 }
 
 fn labels_of_traces(pasted: [Text]) -> Set<Text> {
   var labels = Set<Text>()
   for line in pasted {
-    (label, text) = cut_compose(line) else continue
+    (label, text) = cut_label(line) else continue
     if not labels.has(label) and logs.read_lines(text).any(layouts.recognizes) { labels.add(label) }
   }
 
   labels
+}
+
+// Whether the last line has only the start of a label, such as "Jan", which isn't an error's name.
+fn ends_inside_label(pasted: [Text]) -> Bool {
+  last = pasted.last() else return false
+  pasted.any(line => times.begins_like(line, last) and last.size < labels_size(line))
+}
+
+fn labels_size(line: Str) -> Int {
+  (_, text) = cut_compose(line) else ("", line)
+  line.size - (syslog.read(text)?.message else text).size
 }
 
 // Whether the first line has only the end of a label, such as "pi-1  | ".
@@ -70,6 +106,11 @@ fn begins_inside_label(pasted: [Text]) -> Bool {
   is_ending
 }
 
+// Returns the line's first label, of any kind, and what follows it.
+fn cut_label(line: Str) -> (Str, Str)? {
+  cut_compose(line) else syslog.read(line).map(entry => (entry.sender, entry.message))
+}
+
 // Returns the label and the entry. Compose writes "api-1  | ", or "api-1 exited with code 1".
 fn cut_compose(line: Str) -> (Str, Str)? {
   (before, entry) = line.cut_text(" |")
@@ -78,16 +119,4 @@ fn cut_compose(line: Str) -> (Str, Str)? {
   label = padded.trim_end()
   if label.is_empty() or not label.bytes.all(byte => service_bytes.has(byte)) { return none }
   (label, (entry else line).trim_prefix(" "))
-}
-
-// Returns "web api[71]", or "web kernel", which has no process number.
-fn syslog_sender(line: Str) -> Text? {
-  if not logs.is_syslog(line) { return none }
-  after_time = try (try line.cut(':').1).cut(' ').1
-  (program, process) = after_time.cut_text("]:").0.cut('[')
-  if process is some(number) and is_number(number) { return "{program}[{number}]" }
-
-  // Other loggers write the time this way too, and go on with "ERROR a.Declined: no".
-  (sender, some(_)) = after_time.cut(':') else return none
-  if sender.count(" ") == 1 and not Line.of(0, sender).is_log_entry() { sender } else { none }
 }

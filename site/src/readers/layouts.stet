@@ -6,12 +6,17 @@ import ./lines { Line }
 import ./node
 import ./python
 
+const frame_starts: List<Text> = ["at ", "File ", "... "]
+
 pub fn recognizes(line: Line) -> Bool {
   jvm.recognizes(line)
     or node.recognizes(line)
     or dotnet.recognizes(line)
     or python.recognizes(line)
 }
+
+// Whether the line is a frame in any layout, or a count that stands for frames.
+pub fn is_frame(line: Line) -> Bool { line.has_label(frame_starts) and recognizes(line) }
 
 pub fn read_next(lines: [Line], from: Int) -> Reading? {
   for at in from..lines.size {

@@ -78,6 +78,8 @@ pub fn Line.count_between(self, before: Str, after: Str) -> Size? {
   Size.of(try digits.parse_digits(10))
 }
 
+pub fn is_level(word: Str) -> Bool { log_levels.has(word) }
+
 pub fn is_number(text: Str) -> Bool {
   not text.is_empty() and text.bytes.all(byte => byte.is_digit())
 }

@@ -2,6 +2,7 @@
 import ./groups
 import ./headings
 import ./lines { Line }
+import ./times
 
 const escaped_frames: List<Text> = [`\n\tat `, `\n    at `, `\n   at `, `\n  File `]
 const color_bytes = ascii_set("0123456789;")
@@ -56,7 +57,7 @@ fn unescaped(text: Str) -> Text {
 
 // Takes out a terminal's colors, and a web page's hard spaces.
 pub fn without_styling(line: Str) -> Text {
-  parts = line.split_text("\u{1b}[")
+  parts = line.trim_suffix("\u{1b}").split_text("\u{1b}[")
   var plain: Text = parts[0]
   for part in parts[1..] {
     plain.add(part.trim_start_chars(color_bytes).trim_prefix("m"))
@@ -65,17 +66,16 @@ pub fn without_styling(line: Str) -> Text {
   plain.replace("\u{a0}", " ")
 }
 
-// Kubernetes writes "2027-01-08T03:12:44Z stderr F ", and syslog "Jan 08 03:12:44 web api[71]: ".
+// Kubernetes writes "2027-01-08T03:12:44Z stderr F ", and some loggers "Jan 08 03:12:44 [main]: ".
 fn without_stamp(line: Str) -> Str {
-  if is_syslog(line) and line.cut_text("]:").1 is some(entry) { return entry.trim_prefix(" ") }
+  if times.after_older(line) is not none and line.cut_text("]:").1 is some(entry) {
+    return entry.trim_prefix(" ")
+  }
+
   if line.bytes is not [_, _, _, _, '-', _, _, '-', _, _, 'T', ..] { return line }
   rest = line.cut_in(ascii_set(" \t")).1 else ""
   logged = rest.strip_prefix("stdout F") else rest.strip_prefix("stderr F") else return rest
   logged.trim_prefix(" ")
-}
-
-pub fn is_syslog(line: Str) -> Bool {
-  line.bytes is [_, _, _, ' ', _, _, ' ', _, _, ':', _, _, ':', ..]
 }
 
 // Python draws a box around a group of errors, and a rule between its members.

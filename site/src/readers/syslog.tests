@@ -35,3 +35,23 @@ test "a level in the host's place doesn't make a syslog line" {
   expect find_traces("2027-01-08T03:12:44.120Z ERROR worker[3]: {broken_pipe}")
     == find_traces(broken_pipe)
 }
+
+test "a line with no process number leaves a trace alone, whichever host wrote it" {
+  time = each("Jan  8 03:12:44", "2027-01-08T03:12:44Z")
+  var rows: List<Text> = broken_pipe.lines().map(line => "{time} web java[71]: {line}")
+  rows.insert(3, "{time} {each("web", "db")} kernel: java[72]: segfault")
+  found = only_trace(rows.join("\n"))
+  expect found.stacks == only_trace(broken_pipe).stacks and found.verdict() == :likely
+}
+
+test "an error's name isn't taken for a program" {
+  time = each("Jan  8 03:12:44", "2027-01-08T03:12:44Z")
+  expect outline(only_trace("{time} Uncaught TypeError: x\n    at f (/a.js:1:1)"))
+    == ["outermost TypeError: f"]
+}
+
+test "a table may follow an entry's first line" {
+  text = broken_pipe.replace("failed", "failed\nid | name")
+  expect find_traces("{each("Jan  8 03:12:44", "2027-01-08T03:12:44Z")} web java[71]: {text}")
+    == find_traces(text)
+}

@@ -1,0 +1,58 @@
+// Reads a line of a syslog, such as "Jan  8 03:12:44 web api[71]: up", whose time may also be ISO.
+import ./headings
+import ./layouts
+import ./lines { Line, is_number }
+import ./logs
+import ./times
+
+const host_bytes =
+  ascii_set_where(c => c is 'a'..='z' | 'A'..='Z' | '0'..='9' | '_' | '-' | '.' | ':')
+
+pub data Entry {
+  // This is "web api[71]", or "web kernel", which has no process number.
+  sender: Str,
+  message: Str,
+  // Other logs put an ISO time before any words at all, such as "request failed: no route".
+  may_be_prose: Bool = false,
+}
+
+pub fn read(line: Str) -> Entry? {
+  if times.after_older(line) is some(rest) { return read_numbered(rest) else read_unnumbered(rest) }
+  rest = try times.after_iso(line)
+  if not begins_with_sender(rest) { return none }
+  if read_numbered(rest) is some(entry) { return entry }
+  Entry { ..try read_unnumbered(rest), may_be_prose: true }
+}
+
+pub fn Entry.host(self) -> Str { @sender.cut(' ').0 }
+
+// Whether the line can only be a syslog's. Prose isn't followed by a frame.
+pub fn Entry.is_certain(self) -> Bool {
+  not @may_be_prose or logs.read_lines(@message).any(layouts.is_frame)
+}
+
+fn read_numbered(text: Str) -> Entry? {
+  (tag, some(message)) = text.cut_text("]:") else return none
+  (program, process) = tag.cut('[')
+  if not is_number(try process) or program.contains(": ") { return none }
+  entry = Entry { sender: text.first_bytes(tag.size + 1), message: message.trim_prefix(" ") }
+  if lines.is_level(entry.host()) { none } else { entry }
+}
+
+fn read_unnumbered(text: Str) -> Entry? {
+  (sender, some(message)) = text.cut(':') else return none
+  if sender.count(" ") != 1 or sender is "Caused by" | "caused by" { return none }
+
+  // Other loggers follow their time with "ERROR a.Declined: no" or "Uncaught TypeError: no".
+  words = Line.of(0, "{sender}:")
+  if words.is_log_entry() or headings.find_in(words) is not none { return none }
+  Entry { sender, message: message.trim_prefix(" ") }
+}
+
+// Whether the first word could be a host, and the second a program with its colon.
+fn begins_with_sender(text: Str) -> Bool {
+  (host, some(rest)) = text.cut(' ') else return false
+  is_host =
+    not host.is_empty() and not host.ends_with(":") and host.bytes.all(byte => host_bytes.has(byte))
+  is_host and not rest.starts_with("[") and rest.cut(' ').0.has(':')
+}
