@@ -55,3 +55,71 @@ test "a table may follow an entry's first line" {
   expect find_traces("{each("Jan  8 03:12:44", "2027-01-08T03:12:44Z")} web java[71]: {text}")
     == find_traces(text)
 }
+
+const java = "Jan  8 03:12:44 web java[71]: "
+
+const api_outline: List<Text> = [
+  "outermost ApiException: get run",
+  "cause IOException: write get run",
+]
+
+test "#011 in the indentation is a tab, and #015 at the end is dropped" {
+  end = each("", "#015")
+  found = only_trace(under(java, broken_pipe.replace("\t", "#011").replace("\n", "{end}\n") + end))
+  expect outline(found) == api_outline and found.verdict() == :likely
+  expect found.errors.map(error => error.line) == [1, 4]
+  expect found.errors[1].message == "Broken pipe" and found.restored_count(1) == 2
+  expect nearest_in(found) == "Api.get: Frame 2 of IOException, restored from the enclosing error."
+}
+
+test "two processes that failed together each keep their own frames" {
+  found = find_traces("""
+    2027-01-08T03:12:44.120000+00:00 web java[71]: com.acme.ApiException: failed
+    2027-01-08T03:12:44.120001+00:00 web java[71]: #011at com.acme.Api.get(Api.java:4)
+    2027-01-08T03:12:44.120002+00:00 web java[71]: #011at java.lang.Thread.run(Thread.java:840)
+    2027-01-08T03:12:44.120003+00:00 web java[72]: com.acme.JobException: late
+    2027-01-08T03:12:44.120004+00:00 web java[72]: #011at com.acme.Job.go(Job.java:9)
+    2027-01-08T03:12:44.120005+00:00 web java[72]: #011at com.acme.Job.main(Job.java:2)
+    2027-01-08T03:12:44.120006+00:00 web java[71]: Caused by: java.io.IOException: Broken pipe
+    2027-01-08T03:12:44.120007+00:00 web java[71]: #011at org.db.Socket.write(Socket.java:1)
+    2027-01-08T03:12:44.120008+00:00 web java[71]: #011... 2 more
+    """)
+  expect found.map(one => outline(one)) == [api_outline, ["outermost JobException: go main"]]
+  expect found.map(one => one.errors.map(error => error.line)) == [[1, 7], [4]]
+  expect found.all(one => one.verdict() == :likely)
+  expect nearest_in(found[1]) == "Job.go: Frame 1 of JobException."
+}
+
+const disk_full = `Jan  8 03:12:44 web shop[71]: save failed#012Traceback (most recent call last):#012  File "/srv/app/orders.py", line 9, in save#012    order.save()#012OSError: disk full`
+
+test "#012 before an indented frame is a line break" {
+  found = only_trace(disk_full)
+  expect outline(found) == ["outermost OSError: save"] and found.verdict() == :likely
+  expect found.errors[0].line == 1 and found.errors[0].message == "disk full"
+  expect nearest_in(found) == "save: Frame 1 of OSError."
+  expect found.stacks[0][0].frame()?.place == "/srv/app/orders.py:9"
+  expect only_trace(disk_full.cut_text("ve()").0).verdict() == :doubtful([:no_end])
+}
+
+test "a message ends with the line that was split" {
+  errors = find_traces("{disk_full}\n{disk_full}").map(one => one.errors[0])
+  expect errors.map(error => "{error.line} {error.message}") == ["1 disk full", "2 disk full"]
+}
+
+test "elsewhere those characters stay as written" {
+  message = each("no order #0123 or #0117", "bay #015 is shut", "order #012 at noon")
+  found = only_trace(under(java, """
+    com.acme.OrderException: {message}
+    \tat com.acme.Api.get(Api.java:4)
+    \tat java.lang.Thread.run(Thread.java:840)
+    """))
+  expect outline(found) == ["outermost OrderException: get run"] and found.verdict() == :likely
+  expect found.errors[0].message == message
+}
+
+test "a line that's no syslog's isn't split" {
+  prefix = each("", "api-1 | ", "2027-01-08T03:12:44Z ", "2027-01-08T03:12:44Z ERROR worker[3]: ")
+  message = "x#012#011at a.A.f(A.java:1)#015"
+  expect only_trace("{prefix}a.TopError: {message}\n\tat a.A.main(A.java:2)").errors[0].message
+    == message
+}
