@@ -1,5 +1,7 @@
+import ../errors { Thrown }
 import ../finding { find_traces }
 import ../helpers { nearest_in, only_trace, outline }
+import ../samples { Sample }
 
 const refused = """
   Traceback (most recent call last):
@@ -122,4 +124,52 @@ test "a line that's no syslog's isn't split" {
   message = "x#012#011at a.A.f(A.java:1)#015"
   expect only_trace("{prefix}a.TopError: {message}\n\tat a.A.main(A.java:2)").errors[0].message
     == message
+}
+
+table Label  | text: Str {
+  older      | java
+  iso        | "2027-01-08T03:12:44.1+01:00 web java[71]: "
+  unnumbered | "2027-01-08T03:12:44Z web java: "
+}
+
+const printed: List<Text> = [
+  "{broken_pipe}\n\tSuppressed: a.Aside\n\t\tat a.A.close(A.java:1)\n\t\t... 2 more",
+  "a.Top: x\n\tat a.A.main(A.java:1)\nCaused by: a.Low: #0117\n  \t... 1 more",
+  "{refused}\n\nstopping",
+  Sample.python.text,
+  Sample.node.text,
+  Sample.dotnet.text,
+]
+
+fn has_indented_frame(rows: [Str]) -> Bool {
+  rows.any(row => ["\tat ", "  at ", "  File \"", "\t... "].any(start => row.contains(start)))
+}
+
+// A program may send its trace to the syslog whole, a line at a time, or anything in between.
+test "however a trace is sent to a syslog, whole or cut, it reads as it does alone" (
+  label: Label,
+  has_returns: Bool,
+  sizes: List<u8>,
+  lost: u8,
+) {
+  end = if has_returns { "#015" } else { "" }
+  for text in printed {
+    whole = text.lines()
+    rows = whole[..whole.size - Int(lost) % whole.size]
+    var logged = List<Text>(), numbers = List<Int>()
+    while numbers.size < rows.size {
+      var sent = rows[numbers.size..].first_items(Int(sizes.get(logged.size) else 255) + 1)
+      if not has_indented_frame(sent[1..]) { sent = sent[..1] }
+      logged.push(label.text + sent.map(row => row.replace("\t", "#011") + end).join("#012"))
+      numbers.grow_by(sent.size, logged.size)
+    }
+
+    (found, alone) = (find_traces(logged.join("\n")), find_traces(rows.join("\n")))
+    expect found.size == alone.size
+    for at, one in alone {
+      expect found[at].stacks == one.stacks and found[at].verdict() == one.verdict()
+      expect found[at].errors
+        == one.errors.map(error => Thrown { ..error, line: numbers[error.line - 1] })
+    }
+  }
 }
