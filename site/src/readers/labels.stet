@@ -8,6 +8,7 @@ import ./times
 const service_bytes = ascii_set_where(c => c is 'a'..='z' | 'A'..='Z' | '0'..='9' | '_' | '-' | '.')
 
 // A line of the pasted text, without its colors or its labels. `number` counts from 1.
+// A syslog's line that has breaks in it gives several rows with the same number.
 pub data Row { number: Int, text: Text, service: Text? = none }
 
 pub fn lines_in(rows: [Row]) -> List<Line> { logs.read_lines(rows.map(row => row.text).join("\n")) }
@@ -18,7 +19,7 @@ pub fn read_rows(text: Str) -> List<Row> {
   var rows = read_senders(read_containers(pasted))
   if pasted.find_where(line => not line.is_blank()) is some(first)
       and begins_inside_label(pasted[first..]) {
-    rows[first].service = none
+    for edit row in rows { if row.number == first + 1 { row.service = none } }
   }
 
   rows
@@ -62,7 +63,8 @@ fn read_senders(rows: [Row]) -> List<Row> {
     for row in block {
       if is_syslog and entries[row.number - 1] is some(entry) {
         service = "{row.service else ""} {entry.sender}"
-        read.push(Row { number: row.number, text: entry.message, service })
+        printed = entry.printed()
+        for text in printed.split('\n') { read.push(Row { number: row.number, text, service }) }
       } else {
         read.push(row)
       }
@@ -107,8 +109,10 @@ fn begins_inside_label(pasted: [Text]) -> Bool {
 }
 
 // Returns the line's first label, of any kind, and what follows it.
-fn cut_label(line: Str) -> (Str, Str)? {
-  cut_compose(line) else syslog.read(line).map(entry => (entry.sender, entry.message))
+fn cut_label(line: Str) -> (Str, Text)? {
+  if cut_compose(line) is some((label, text)) { return (label, text) }
+  entry = try syslog.read(line)
+  (entry.sender, entry.printed())
 }
 
 // Returns the label and the entry. Compose writes "api-1  | ", or "api-1 exited with code 1".

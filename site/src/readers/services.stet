@@ -11,14 +11,16 @@ pub fn separate(text: Str) -> List<List<Row>> {
 
   var by_service = Map<Text, List<Row>>()
   var plain = List<Row>(), cuts = List<Row>(), opening = List<Row>()
+  var passed = 0
   for stretch in rows.chunks_by(row => row.service) {
+    above = rows[..passed].last_items(1)
+    passed += stretch.size
     if stretch[0].service is some(service) {
       by_service.get_or_insert(service, []).extend(stretch)
       continue
     }
 
     lines = lines_in(stretch)
-    above = rows[..stretch[0].number - 1].last_items(1)
     if begins_plain_trace(lines) {
       plain.extend(stretch)
     } else if only_marks_cut(lines) {

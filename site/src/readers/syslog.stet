@@ -26,9 +26,35 @@ pub fn read(line: Str) -> Entry? {
 
 pub fn Entry.host(self) -> Str { @sender.cut(' ').0 }
 
-// Whether the line can only be a syslog's. Prose isn't followed by a frame.
+// Whether the line can only be a syslog's. Prose has no escapes, and isn't followed by a frame.
 pub fn Entry.is_certain(self) -> Bool {
-  not @may_be_prose or logs.read_lines(@message).any(layouts.is_frame)
+  not @may_be_prose or @printed() != @message or logs.read_lines(@message).any(layouts.is_frame)
+}
+
+// Returns the message as its program printed it. If that's several lines, the last is ended too,
+// since the next entry is no part of an error's message.
+pub fn Entry.printed(self) -> Text {
+  if not @message.has('#') { return @message }
+  parts = @message.split_text("#012").map(part => unescaped(part))
+  if parts[1..].any(part => is_indented_frame(part)) {
+    parts.join("\n") + "\n"
+  } else {
+    unescaped(@message)
+  }
+}
+
+// A syslog file has "#011" for a tab, and "#015" for a carriage return.
+fn unescaped(line: Str) -> Text {
+  text = line.trim_end().strip_suffix("#015") else line
+  var words = text
+  while words.trim_start().strip_prefix("#011") is some(rest) { words = rest }
+  text.first_bytes(text.size - words.size).replace("#011", "\t") + words
+}
+
+fn is_indented_frame(text: Str) -> Bool {
+  // In a group of errors, Python's frames are behind a bar.
+  line = Line.of(0, text.trim_start().strip_prefix("|") else text)
+  line.indent > 0 and layouts.is_frame(line)
 }
 
 fn read_numbered(text: Str) -> Entry? {

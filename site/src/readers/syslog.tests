@@ -173,3 +173,14 @@ test "however a trace is sent to a syslog, whole or cut, it reads as it does alo
     }
   }
 }
+
+test "lines with no label go with the line above, even after a line that was split" {
+  found = find_traces("{disk_full}\n{java}{broken_pipe}")
+  expect found.size == 2 and outline(found[1]) == api_outline
+  expect found[1].errors.map(error => error.line) == [2, 5]
+}
+
+test "an escape shows that a line with no process number is a syslog's" {
+  banner = refused.lines()[0]
+  expect only_trace("2027-01-08T03:12:44Z web shop: {banner}#015") == only_trace(banner)
+}
