@@ -42,6 +42,14 @@ test "two services that failed together each keep their own frames" {
   expect nearest_in(found[1]) == "Job.go: Frame 1 of JobException."
 }
 
+test "two pods that failed together are read as two services are" {
+  time = each("", " 2027-01-08T03:12:44.123456789Z")
+  text = together
+    .replace("api-1     |", "[pod/api-7d9f-x2k4q/api]{time}")
+    .replace("jobs-1    |", "[pod/{each("jobs-5c8b-m7n2p/jobs", "api-7d9f-m7n2p/api")}]{time}")
+  expect find_traces(text) == find_traces(together)
+}
+
 test "another service's entry doesn't interrupt a trace" {
   found = only_trace(api_around(checkpoint))
   expect outline(found) == api_outline and found.verdict() == :likely
