@@ -71,7 +71,7 @@ table Story | text: Str {
 type Service = one | two | three
 type Time = older | utc | fraction | offset
 type Sender = by_host | by_program | by_process | unnumbered
-type Labeling = compose | colored | syslog(Time, Sender)
+type Labeling = compose | colored | by_pod | by_container | timed_pod | syslog(Time, Sender)
 
 fn stamp(time: Time, number: Int) -> Text {
   clock = "03:12:{(number % 60).zero_pad(2)}"
@@ -87,6 +87,9 @@ fn label(labeling: Labeling, service: Service, number: Int) -> Text {
   match labeling {
     :compose => "{"{service.name}-1".pad_end(8)}| "
     :colored => "\u{1b}[36mapi-{Int(service)} |\u{1b}[0m "
+    :by_pod => "[pod/api-7d9f-{service.name}/api] "
+    :by_container => "[pod/api-0/{service.name}] "
+    :timed_pod => "[pod/api-{Int(service)}/api] {stamp(:fraction, number)} "
     :syslog(time, :by_host) => "{stamp(time, number)} {service.name} api[71]: "
     :syslog(time, :by_program) => "{stamp(time, number)} web {service.name}[71]: "
     :syslog(time, :by_process) => "{stamp(time, number)} web api[{Int(service)}]: "
@@ -129,7 +132,8 @@ test "a first line may lose any part of its label, whoever writes next" {
 
 test "a trace in any layout may lose its first label" {
   story = each(Story.java, :python, :node, :dotnet, :json)
-  labeling = each(Labeling.compose, :syslog(:older, :by_host), :syslog(:utc, :by_host))
+  labeling =
+    each(Labeling.compose, :by_pod, :timed_pod, :syslog(:older, :by_host), :syslog(:utc, :by_host))
   found = only_trace(story.text.replace("\n", "\n{label(labeling, :one, 0)}"))
   expect found.errors == only_trace(story.text).errors and found.verdict() == :likely
 }
@@ -152,7 +156,7 @@ test "a table in a plain trace's message isn't a log" {
 }
 
 test "an entry may have a label on its first line alone" {
-  prefix = each("Jan 08 03:12:44 web api[71]: ", "api-1 | ", "ERROR | ")
+  prefix = each("Jan 08 03:12:44 web api[71]: ", "api-1 | ", "ERROR | ", "[pod/api-0/api] ")
   found = only_trace("{prefix}a.Declined: no\n\tat a.A.main(A.java:1)")
   expect outline(found) == ["outermost Declined: main"] and found.verdict() == :likely
 }
@@ -238,4 +242,51 @@ test "a log that stops at any byte reads as its trace does when it stops there" 
       }
     }
   }
+}
+
+test "pods are read as Compose's services are, whichever lines have lost their labels" (
+  picks: List<(Service, Bool)>,
+  is_cut: Bool,
+) {
+  var compose = "", pods = "", written = [0, 0, 0]
+  story = together.lines().filter_map(line => line.strip_prefix("api-1     | "))
+  labeling = each(Labeling.by_pod, :timed_pod)
+  for at, (service, is_lost) in picks {
+    // Lines come in twos, since a label of Compose's only counts near one that has a trace under
+    // it.
+    for part in 0..2 {
+      row = story[(written[Int(service)] + part) % story.size]
+      has_label = not is_lost or part == 1
+      compose.add("{if has_label { label(:compose, service, at) } else { "" }}{row}\n")
+      pods.add("{if has_label { label(labeling, service, at) } else { "" }}{row}\n")
+    }
+
+    written[Int(service)] += 2
+    if is_cut and at == 2 {
+      compose.add("[...]\n")
+      pods.add("[...]\n")
+    }
+  }
+
+  expect find_traces(pods) == find_traces(compose)
+}
+
+test "a pod's first line may lose any part of its label and its time" {
+  prefix = label(each(Labeling.by_pod, :timed_pod), :one, 0)
+  story = each(Story.java, :python, :node, :dotnet, :headless)
+  for size in 0..prefix.size {
+    text = prefix.last_bytes(size) + story.text.replace("\n", "\n{prefix}")
+    expect find_traces(text) == find_traces(story.text)
+  }
+}
+
+test "a frame that has the end of one pod's label isn't restored to another pod" {
+  found = find_traces("""
+    {each("s/main", "k/main")}] \tat a.Jobs.main(Jobs.java:1)
+    [pod/api/main] Caused by: a.Low
+    [pod/api/main] \tat a.A.f(A.java:1)
+    [pod/api/main] \t... 1 more
+    [pod/jobs/main] done
+    """)
+  expect outline(found[1])[1] == "cause Low: f ?"
 }
