@@ -11,6 +11,19 @@ It's written in Stet, whose pages are experimental. These need Node 22.15 or lat
     stet prove          # proves the claims
     stet release        # writes the site to site/dist
 
+## Logs that it reads
+
+| Log | A line of it |
+|-|-|
+| Docker Compose | `api-1  \| java.io.IOException: Broken pipe` |
+| Several pods | `[pod/api-7d9f-x2k4q/api] java.io.IOException: Broken pipe` |
+| Several pods, with times | `[pod/api-7d9f-x2k4q/api] 2027-01-08T03:12:44.123456789Z java.io.IOException: Broken pipe` |
+| One container, with times | `2027-01-08T03:12:44.123456789Z java.io.IOException: Broken pipe` |
+| A container's log file | `2027-01-08T03:12:44.123456789Z stderr F java.io.IOException: Broken pipe` |
+| Syslog | `Jan  8 03:12:44 web java[71]: java.io.IOException: Broken pipe` |
+| Syslog, with ISO times | `2027-01-08T03:12:44.120000+00:00 web java[71]: #011at com.acme.Api.get(Api.java:4)` |
+| JSON | `{"stack":"java.io.IOException: Broken pipe\n\tat com.acme.Api.get(Api.java:4)"}` |
+
 ## The rules
 
 The files named here are in site/src.
@@ -21,7 +34,7 @@ The files named here are in site/src.
 
 **A trace that was cut short is never said to show the original cause for certain** (traces.stet). A trace that's cut between two errors looks just like a whole one, so the page is never certain, and its verdict has no such case. At best it says "Likely original cause". It's proved that it reaches that verdict exactly when the reader has reported no doubt and no cut, and no `... 42 more` is left unrestored. Otherwise it says "Deepest cause shown", and why. Noticing the signs of a cut is only tested, in part by cutting traces at every byte or line.
 
-**Each service's lines are read as if the others' weren't there** (readers/services.stet), so frames are never restored from another service. A service is the label in a Compose log, or the host, program and process number in a syslog. This is only tested, in part on generated mixes of logs.
+**Each service's lines are read as if the others' weren't there** (readers/services.stet), so frames are never restored from another service. A service is the label in a Compose log, the pod and container in a log of several pods, or the host, program and process number in a syslog. This is only tested, in part on generated mixes of logs.
 
 Two more things are proved, taking it as given which frames a prefix covers. That matching is only tested.
 
@@ -36,7 +49,7 @@ Reading the text (readers/), and all that the page draws and says (views/), are 
 - Traces are listed in the order in which they begin, with their line numbers as pasted.
 - Lines that are mixed under one label, or under none, can't be told apart.
 - In a labeled log, lines with no label go with the line above, unless they make a trace of their own. A mark of a cut that has no label counts against every service.
-- A first line that has lost its label goes with the service whose trace carries on from it. If two services lack a start and it fits both, neither gets it.
+- A first line that has lost its label goes with the service whose trace carries on from it, and whose label has whatever is left of a Compose or pod label there. If two services lack a start and it fits both, neither gets it.
 - A last line that stops inside its label is left out.
 - A syslog's time may be ISO, with `Z` or an offset. A level in the host's place, as in `ERROR worker[3]:`, doesn't make a syslog line.
 - After an ISO time, `web kernel:` looks just like `request failed:`. So a line with no process number is a syslog's only if its host has a number, a frame or an escape such as `#011` somewhere in the paste, or it's among lines of such a host.

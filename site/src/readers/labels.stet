@@ -1,7 +1,8 @@
-// Reads the labels by which a Compose log or a syslog says which service wrote each line.
+// Reads the labels by which Compose, kubectl or a syslog says which service wrote each line.
 import ./layouts
 import ./lines { Line, is_number }
 import ./logs
+import ./pods
 import ./syslog
 import ./times
 
@@ -9,7 +10,13 @@ const service_bytes = ascii_set_where(c => c is 'a'..='z' | 'A'..='Z' | '0'..='9
 
 // A line of the pasted text, without its colors or its labels. `number` counts from 1.
 // A syslog's line that has breaks in it gives several rows with the same number.
-pub data Row { number: Int, text: Text, service: Text? = none }
+pub data Row {
+  number: Int,
+  text: Text,
+  service: Text? = none,
+  // What's left of the label, if the paste begins inside it.
+  label_end: Text = "",
+}
 
 pub fn lines_in(rows: [Row]) -> List<Line> { logs.read_lines(rows.map(row => row.text).join("\n")) }
 
@@ -17,9 +24,13 @@ pub fn read_rows(text: Str) -> List<Row> {
   var pasted = text.trim_end().lines().map(line => logs.without_styling(line))
   if ends_inside_label(pasted) { _ = pasted.pop() }
   var rows = read_senders(read_containers(pasted))
-  if pasted.find_where(line => not line.is_blank()) is some(first)
-      and begins_inside_label(pasted[first..]) {
-    for edit row in rows { if row.number == first + 1 { row.service = none } }
+  first = pasted.find_where(line => not line.is_blank()) else return rows
+  if pods.cut_broken_label(pasted[first..]) is some((label_end, entry)) {
+    rows[first] = Row { number: first + 1, text: entry, label_end }
+  } else if broken_compose_label(pasted[first..]) is some(label_end) {
+    for edit row in rows {
+      if row.number == first + 1 { row = Row { ..row, service: none, label_end } }
+    }
   }
 
   rows
@@ -32,17 +43,15 @@ fn read_containers(pasted: [Text]) -> List<Row> {
   for block in pasted.chunks_by(line => has_bars and (line.is_blank() or cut_label(line) is not none)) {
     // A table in a message, with lines such as "id | name", has no trace under any of its "labels".
     is_log = has_bars and block.any(line => cut_label(line) is some((label, _)) and tracing.has(label))
-    for line in block {
-      number = rows.size + 1
-      rows.push(if is_log { read_row(number, line) } else { Row { number, text: line } })
-    }
+    for line in block { rows.push(read_row(rows.size + 1, line, is_log)) }
   }
 
   rows
 }
 
-fn read_row(number: Int, line: Str) -> Row {
-  (label, text) = cut_compose(line) else return Row { number, text: line }
+fn read_row(number: Int, line: Str, is_log: Bool) -> Row {
+  parts = if is_log { cut_container(line) } else { pods.cut_label(line) }
+  (label, text) = parts else return Row { number, text: line }
 
   // A number before the bar is only a viewer's count of the lines.
   Row { number, text, service: if is_number(label) { none } else { some(label) } }
@@ -91,29 +100,31 @@ fn ends_inside_label(pasted: [Text]) -> Bool {
 }
 
 fn labels_size(line: Str) -> Int {
-  (_, text) = cut_compose(line) else ("", line)
+  (_, text) = cut_container(line) else ("", line)
   line.size - (syslog.read(text)?.message else text).size
 }
 
-// Whether the first line has only the end of a label, such as "pi-1  | ".
-fn begins_inside_label(pasted: [Text]) -> Bool {
-  (first, _) = cut_compose(pasted[0]) else return false
+// Returns what's left of the first line's label, if that's only the end of one, such as "pi-1  | ".
+fn broken_compose_label(pasted: [Text]) -> Str? {
+  (first, _) = try cut_compose(pasted[0])
   var is_ending = false
   for line in pasted[1..] {
     (label, _) = cut_compose(line) else continue
-    if label == first { return false }
+    if label == first { return none }
     if line.cut('|').0.ends_with(pasted[0].cut('|').0) { is_ending = true }
   }
 
-  is_ending
+  if is_ending { first } else { none }
 }
 
 // Returns the line's first label, of any kind, and what follows it.
 fn cut_label(line: Str) -> (Str, Text)? {
-  if cut_compose(line) is some((label, text)) { return (label, text) }
+  if cut_container(line) is some((label, text)) { return (label, text) }
   entry = try syslog.read(line)
   (entry.sender, entry.printed())
 }
+
+fn cut_container(line: Str) -> (Str, Str)? { pods.cut_label(line) else cut_compose(line) }
 
 // Returns the label and the entry. Compose writes "api-1  | ", or "api-1 exited with code 1".
 fn cut_compose(line: Str) -> (Str, Str)? {

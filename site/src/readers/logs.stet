@@ -67,7 +67,7 @@ pub fn without_styling(line: Str) -> Text {
 }
 
 // Kubernetes writes "2027-01-08T03:12:44Z stderr F ", and some loggers "Jan 08 03:12:44 [main]: ".
-fn without_stamp(line: Str) -> Str {
+pub fn without_stamp(line: Str) -> Str {
   if times.after_older(line) is not none and line.cut_text("]:").1 is some(entry) {
     return entry.trim_prefix(" ")
   }

@@ -74,10 +74,14 @@ fn with_cuts(rows: [Row], cuts: [Row]) -> List<Row> {
 // The paste's opening has lost its label, so it goes to the service whose trace carries on from it.
 // If that could be either of two, a guess might blame the wrong team.
 fn owner_of(opening: [Row], services: [List<Row>]) -> Int? {
-  if opening.is_empty() { return none }
+  first = try opening.first_where(row => not row.text.is_blank())
   above = opening.last_items(headings.longest_message)
   var able = List<Int>(), in_need = List<Int>()
   for at, rows in services {
+    if not rows.any(row => row.service is some(name) and name.contains(first.label_end)) {
+      continue
+    }
+
     below = rows.first_items(headings.longest_message)
     alone = lines_in(below)
     if not alone.any(layouts.recognizes) or not is_one_trace(above, below) { continue }

@@ -290,3 +290,10 @@ test "a frame that has the end of one pod's label isn't restored to another pod"
     """)
   expect outline(found[1])[1] == "cause Low: f ?"
 }
+
+test "a frame that has the end of one service's label isn't restored to another service" {
+  found = find_traces(
+    "bs | \tat a.Jobs.main(Jobs.java:1)\napi  | Caused by: a.Low\napi  | \t... 1 more\njobs | done"
+  )
+  expect outline(found[1])[1] == "cause Low: ?"
+}
