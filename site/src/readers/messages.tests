@@ -148,3 +148,35 @@ test "an entry that begins with its level doesn't join two traces" {
   found = find_traces(text)
   expect found.size == 2 and found[0].errors[0].message == "x"
 }
+
+table Quoted | text: Str {
+  markup     | "<p>"
+  blank      | ""
+  dots       | "..."
+  cut        | "[truncated]"
+  entry      | "12:00 INFO tick"
+  heading    | "b.OtherError: y"
+  cause      | "Caused by: b.Other"
+  circular   | "[CIRCULAR REFERENCE: b.Other]"
+  banner     | "Traceback (most recent call last):"
+  near_frame | "at noon"
+  escaped    | `"trace": "b.Other\n\tat b.B.f(B.java:1)",`
+  gutter     | "| y |"
+  rule       | "+--------------------"
+  members    | "[errors]: ["
+  near_end   | "line: 1, column: 2"
+}
+
+test "whatever a parser quotes changes nothing but that message" (input: List<Quoted>) {
+  quoted = input.first_items(20).map(line => "{line.text}\n").join("")
+  quotation = "at [Source: \"<html>\n{quoted}\"[truncated 8 chars]; line: 1, column: 2]"
+  for printed in ["x\n{quotation}", "x (start marker {quotation})\n{quotation}\nand more"] {
+    shown = printed.lines().filter(line => not line.is_empty()).join("\n")
+    for chain in chains + ["{traceback}KeyError: #"] {
+      (short, long) = (only_trace(chain), only_trace(chain.replace("#", printed)))
+      expect long.stacks == short.stacks and long.verdict() == short.verdict()
+      expect long.errors.map(error => error.message)
+        == short.errors.map(error => error.message.replace("#", shown))
+    }
+  }
+}
