@@ -61,6 +61,7 @@ Reading the text (readers/), and all that the page draws and says (views/), are 
 - The frames after Node's `Emitted 'error' event at:` follow the error's own, under a row with those words. They count as its frames, and may hold the nearest.
 - Nothing is restored from or to an error that has a cut in it. But if someone has deleted whole frames and left no mark, the page can't tell.
 - Between a heading and its first frame, a line that begins `at [` is part of the message, and no sign of a cut.
+- A parser's quotation is all message, and none of it is a sign of a cut. It runs from `at [Source:`, anywhere in a line, to the end of the first line that has `line: N, column: N]`. That has to come before the error's first frame, its count of more, or another `at [Source:`, or else the lines are read like any others. So a JVM error's quotation may show another runtime's frames, but not a JVM's.
 - A message line may begin with a level, such as `FATAL:` or `ERROR:`. After Python's last error, such a line is taken for the log's next entry, unless the cause's message has it too, or it has Postgres's two spaces after the colon.
 - What a .NET driver prints between an inner error's last frame and its `--- End of inner exception stack trace ---` goes at the end of that error's message, unless it marks a cut.
 - A whole trace may be doubted, as when its thread starts somewhere unusual or its deepest error has no stack.

@@ -114,6 +114,7 @@ pub fn find_in(line: Line) -> Thrown? {
     // An arrow marks one of .NET's inner errors, which never opens a trace.
     if rest.starts_with("--->") { return none }
     rest = try rest.cut(' ').1
+    if rest.size < line.quoted_size { return none }
     word = rest.cut(' ').0.trim_suffix(":")
 
     // A message's last line may well end in the plain word, as in "Internal Server Error".

@@ -42,14 +42,16 @@ pub fn read(lines: [Line], from: Int, first: Int) -> Reading {
 // Reads the first of the lines, and returns false if it's no part of the trace.
 fn read_line(edit blocks: List<Block>, lines: [Line]) -> Bool {
   line = lines[0]
-  if line.text.contains("[CIRCULAR REFERENCE:") { return true }
+  if line.own_words().contains("[CIRCULAR REFERENCE:") { return true }
   if read_link(line.text) is some((link, heading)) {
     blocks.push(open_block(blocks, link, heading, line))
     return true
   }
 
   edit block = blocks[blocks.size - 1]
-  is_message = block.frame_indent is none and headings.is_message(lines, recognizes)
+  is_quotation = line.own_words().is_empty()
+  is_message =
+    block.frame_indent is none and (is_quotation or headings.is_message(lines, recognizes))
   if not (is_message and line.quotes_input()) and add_to_stack(edit block.error, line) {
     if block.frame_indent is none { block.frame_indent = line.indent }
     return true

@@ -16,7 +16,15 @@ const cut_phrases: List<Text> = [
 ]
 
 // `number` counts the lines of the pasted text from 1, and `text` is trimmed.
-pub data Line { number: Int, indent: Int, text: Text, is_in_group: Bool = false }
+pub data Line {
+  number: Int,
+  indent: Int,
+  text: Text,
+  is_in_group: Bool = false,
+  // If the text ends in a parser's quotation, these are its size and how many lines it runs on for.
+  quoted_size: Int = 0,
+  more_lines: Int = 0,
+}
 
 pub fn Line.of(number: Int, raw: Str) -> Line {
   margin = raw.bytes[..raw.size - raw.trim_start().size]
@@ -27,10 +35,15 @@ pub fn Line.of(number: Int, raw: Str) -> Line {
   }
 }
 
+pub fn Line.last_number(self) -> Int { @number + @more_lines }
+
+// The text before any quotation.
+pub fn Line.own_words(self) -> Str { @text.first_bytes(@text.size - @quoted_size) }
+
 // Whether a logger or a person has marked that text was removed here.
 pub fn Line.marks_cut(self) -> Bool {
   if @quotes_input() { return false }
-  lower = @text.lower_ascii()
+  lower = @own_words().lower_ascii()
   cut_lines.has(lower) or cut_phrases.any(phrase => lower.contains(phrase))
 }
 
@@ -41,7 +54,7 @@ pub fn Line.quotes_input(self) -> Bool { @text.starts_with("at [") }
 pub fn Line.is_log_entry(self) -> Bool {
   if @text.get(0) is not some('0'..='9' | 'A'..='Z' | 'a'..='z' | '[') { return false }
   if @quotes_input() { return false }
-  @text.first_bytes(60).split_in(ascii_set(" []:|")).any(word => log_levels.has(word))
+  @own_words().first_bytes(60).split_in(ascii_set(" []:|")).any(word => log_levels.has(word))
 }
 
 // A line of a message may begin with "FATAL:" or "ERROR |", just as some logs begin an entry. But

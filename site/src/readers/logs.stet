@@ -2,6 +2,7 @@
 import ./groups
 import ./headings
 import ./lines { Line }
+import ./quotations
 import ./times
 
 const escaped_frames: List<Text> = [`\n\tat `, `\n    at `, `\n   at `, `\n  File `]
@@ -15,23 +16,42 @@ const escapes: List<(Text, Text)> = [
 
 // A trace in a quoted string gives several lines that have the same number.
 pub fn read_lines(text: Str) -> List<Line> {
+  raws = text.lines()
   var lines = List<Line>()
-  for index, raw in text.lines() {
-    for part in unquoted(raw).lines() {
-      line = Line.of(index + 1, without_stamp(part))
-      if not line.text.is_empty() { lines.push(line) }
+  for line in plain_lines(raws) {
+    // A trace that's only in the later lines of a quotation is left there.
+    raw = raws[line.number - 1]
+    entry: Str = if line.more_lines > 0 and has_escaped_frame(raw) { line.text } else { raw }
+    if unquoted(entry) is some(traces) {
+      for part in plain_lines(traces.lines()) {
+        lines.push(Line { ..part, number: line.number, more_lines: line.more_lines })
+      }
+    } else {
+      lines.push(line)
     }
   }
 
   groups.mark(edit lines)
   for edit line in lines { remove_gutter(edit line) }
   lines.retain(line => not line.text.is_empty())
-  lines
+
+  // A quotation in a box can only be found now that the box is gone.
+  quotations.join(lines)
 }
 
-// Returns the traces that are in the line's strings, as in a JSON log, or else the line itself.
-fn unquoted(line: Str) -> Text {
-  if not has_escaped_frame(line) or Line.of(0, without_stamp(line)).quotes_input() { return line }
+fn plain_lines(raws: [Str]) -> List<Line> {
+  var lines = List<Line>()
+  for index, raw in raws {
+    line = Line.of(index + 1, without_stamp(raw))
+    if not line.text.is_empty() { lines.push(line) }
+  }
+
+  quotations.join(lines)
+}
+
+// Returns any traces that are in the line's strings, as in a JSON log.
+fn unquoted(line: Str) -> Text? {
+  if not has_escaped_frame(line) or Line.of(0, without_stamp(line)).quotes_input() { return none }
 
   // Escaped backslashes and quotes are set aside, so that the quotes that remain are the real ones.
   marked = line.replace(`\\`, "\u{1}").replace(`\"`, "\u{2}")
@@ -40,7 +60,7 @@ fn unquoted(line: Str) -> Text {
   // An error's message may quote another service's trace, and is still just a message.
   is_message =
     not has_escaped_frame(pieces[0]) and headings.find_in(Line.of(0, pieces[0])) is not none
-  if is_message { return line }
+  if is_message { return none }
   var traces = pieces.filter(piece => has_escaped_frame(piece))
   is_left_open = pieces.size % 2 == 0 and has_escaped_frame(pieces[pieces.size - 1])
   if is_left_open { traces.push("[truncated]") }

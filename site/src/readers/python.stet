@@ -116,7 +116,7 @@ fn continues_message(lines: [Line], at: Int, cause_message: Str) -> Bool {
   line = lines[at]
   if recognizes(line) or headings.is_heading(line) { return false }
   is_entry = line.is_log_entry() and not is_from_database(line, cause_message)
-  (line.number <= lines[at - 1].number + 1 and not is_entry) or leads_to_link(lines[at..])
+  (line.number <= lines[at - 1].last_number() + 1 and not is_entry) or leads_to_link(lines[at..])
 }
 
 // Postgres puts just two spaces after its level, and a wrapper often repeats its cause's words.

@@ -45,3 +45,59 @@ test "a quotation doesn't close after the error's stack has begun, or on other w
   found = find_traces(bad_gateway.replace("line: 1, column: 2]", ending))[0]
   expect found.errors[1].message.lines().size == 3 and found.errors[1].is_cut()
 }
+
+test "a quotation may be of any length, and may show another runtime's frames" {
+  page = each(
+    "<br>\n".repeat(300),
+    "Error: x\n    at f (/a.js:1:1)\n",
+    "  File \"a.py\", line 1, in f\n",
+  )
+  found = only_trace(bad_gateway.replace("<body>", "{page}<body>"))
+  expect found.stacks == only_trace(bad_gateway).stacks and found.verdict() == :likely
+}
+
+test "a quotation doesn't take the frames of a Node error" {
+  found = find_traces("Error: x\nat [Source: y\n    at f (/a.js:1:1)\nline: 1, column: 2]")
+  expect found.map(one => outline(one)) == [["outermost Error: f"]]
+}
+
+test "a trace that stops just after a quotation is doubted for that alone" {
+  found = only_trace(bad_gateway.lines()[..7].join("\n"))
+  expect found.errors[1].message.lines().size == 4 and found.verdict() == :doubtful([:no_end])
+}
+
+test "a cut at any byte of an error that has a quotation is noticed" {
+  start = bad_gateway.cut_text("Caused by").0.size + 1
+  expect only_trace(bad_gateway.first_bytes(each(start..bad_gateway.size))).verdict() != :likely
+}
+
+test "a quotation reads the same in any log, even if its last line has lost its label" {
+  label = each(
+    "| ",
+    "api-1 | ",
+    "[pod/api-0/api] 2027-01-08T03:12:44Z ",
+    "2027-01-08T03:12:44Z web java[71]: ",
+  )
+  text = label + bad_gateway.replace("\n", "\n{label}")
+  expect find_traces(each(text, text.replace("{label}<body>", "<body>")))
+    == find_traces(bad_gateway)
+}
+
+test "a quotation's last line is no cut in another service, if it has lost its label" {
+  api = "api | {bad_gateway.replace("\n", "\napi | ")}".replace("api | <body>", "<body>")
+  found = find_traces("jobs | a.Late\n{api}\njobs | \tat a.A.main(A.java:1)")
+  expect found.map(one => one.verdict()) == [:likely, :likely]
+}
+
+test "a quotation reads the same in an entry of one line" {
+  escaped = bad_gateway.replace("\"", `\"`).replace("\n", `\n`).replace("\t", `\t`)
+  found = only_trace(
+    each(
+      "\{\"stack\":\"{escaped}\"}",
+      "Jan  8 03:12:44 web java[71]: {bad_gateway.replace("\n", "#012")}",
+    )
+  )
+  alone = only_trace(bad_gateway)
+  expect found.stacks == alone.stacks and found.verdict() == :likely
+  expect found.errors[1].message == alone.errors[1].message
+}

@@ -3,6 +3,7 @@ import ./headings
 import ./labels { Row, lines_in, read_rows }
 import ./layouts
 import ./lines { Line }
+import ./quotations
 
 // Returns the rows of each service, and those that belong to none.
 pub fn separate(text: Str) -> List<List<Row>> {
@@ -53,6 +54,7 @@ fn has_start(lines: [Line]) -> Bool {
 
 fn only_marks_cut(lines: [Line]) -> Bool {
   not lines.is_empty()
+    and not quotations.closes(lines[lines.size - 1].text)
     and lines.all(
       line => line.marks_cut() and headings.find_in(line) is none and not layouts.recognizes(line)
     )
