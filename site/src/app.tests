@@ -173,3 +173,20 @@ test "the frames where an error was emitted follow its own, after a row that say
   expect tab.texts(css(".frame .gutter, .emitted"))
     == ["1", "2", "3", "Emitted 'error' event on Server instance at:", "4", "5"]
 }
+
+test "a trace in a syslog or a pod's log is shown as it is alone" {
+  set_time_limit(120s)
+  quoting =
+    order.replace("pipe", "pipe\n at [Source: \"<html>\n\"[truncated 8 chars]; line: 1, column: 2]")
+  (label, tab_mark) =
+    each(("2027-01-08T03:12:44+01:00 web java[71]: ", "#011"), ("[pod/api-0/api] ", "\t"))
+  tab = untangled(label + quoting.replace("\n", "\n{label}").replace("\t", tab_mark))
+  tab.click("Mark com.acme")
+  expect tab.texts(css("#cause h2, #cause .answer")) == ["Likely original cause", "IOException"]
+  expect tab.has_text(css("#error-1 .message"), "[truncated 8 chars]; line: 1, column: 2]")
+  expect tab.texts(css("article .count, article .line"))
+    == ["4 frames", "Line 5", "3 frames", "Line 1"]
+  expect tab.texts(css(".restored h4, .gap")) == ["2 frames restored from ServletException"]
+  expect tab.texts(css("#nearest p, #nearest small"))
+    == ["Store.save", "Store.java:2", "Frame 2 of IOException."]
+}

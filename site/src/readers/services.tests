@@ -297,3 +297,11 @@ test "a frame that has the end of one service's label isn't restored to another 
   )
   expect outline(found[1])[1] == "cause Low: ?"
 }
+
+test "a first line that has a pod's whole label keeps it" {
+  found = find_traces(
+    "[pod/a/b] a.Top: x\n[pod/a/c] \tat a.C.main(C.java:1)\n[pod/a/b] \tat a.B.f(B.java:1)"
+  )
+  expect found.flat_map(one => outline(one))
+    == ["outermost Top: f", "outermost Unnamed error: main"]
+}
