@@ -64,7 +64,7 @@ table Story | text: Str {
   json      | `{"stack":"b.Quoted: x\n\tat b.B.main(B.java:1)"}`
   cut       | "c.Short: x\n\tat c.C.main(C.java:1)\n[truncated]"
   headless  | "Caused by: d.Low\n\tat d.D.f(D.java:1)\n\t... 1 more"
-  lookalike | "f.Bad: items[0]: x\nbad input: y\n\tat f.F.main(F.java:1)\nCaused by: f.Low\n\t... 1 more"
+  lookalike | "f.Bad: items[0]: x\nbad items[1]: y\n\tat f.F.main(F.java:1)\nCaused by: f.Low\nbad input: z\n\t... 1 more"
   chatter   | "12:00 INFO tick\n\n...\ne.QuietException: no stack"
 }
 
@@ -104,7 +104,7 @@ test "however services are mixed, each reads as it does alone, and in the order 
 ) {
   stories = [chosen.0, chosen.1, chosen.2]
   var mixed = List<Text>(), numbers = List.filled(3, List<Int>())
-  for service in turns + Service.all.repeat(6) {
+  for service in turns + Service.all.repeat(7) {
     row = stories[Int(service)].text.lines().get(numbers[Int(service)].size) else continue
     mixed.push(label(labeling, service, mixed.size) + row)
     numbers[Int(service)].push(mixed.size)

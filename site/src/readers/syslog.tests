@@ -184,3 +184,9 @@ test "an escape shows that a line with no process number is a syslog's" {
   banner = refused.lines()[0]
   expect only_trace("2027-01-08T03:12:44Z web shop: {banner}#015") == only_trace(banner)
 }
+
+test "a syslog of either form may be inside a Compose log" {
+  label = each(Label.all)
+  expect find_traces(under("relay | {label.text}", broken_pipe.replace("\t", each("\t", "#011"))))
+    == find_traces(broken_pipe)
+}
