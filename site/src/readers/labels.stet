@@ -60,10 +60,11 @@ fn read_row(number: Int, line: Str, is_log: Bool) -> Row {
 // Takes off a syslog's labels, which may be inside a container's.
 fn read_senders(rows: [Row]) -> List<Row> {
   entries = rows.map(row => syslog.read(row.text))
+  has_timed_frames = rows.any(row => entries[row.number - 1] is none and is_timed_frame(row.text))
   var hosts = Set<Text>()
   for found in entries {
     entry = found else continue
-    if not hosts.has(entry.host()) and entry.is_certain() { hosts.add(entry.host()) }
+    if not hosts.has(entry.host()) and entry.is_certain(has_timed_frames) { hosts.add(entry.host()) }
   }
 
   var read = List<Row>()
@@ -81,6 +82,10 @@ fn read_senders(rows: [Row]) -> List<Row> {
   }
 
   read
+}
+
+fn is_timed_frame(line: Str) -> Bool {
+  times.after_iso(line) is not none and layouts.is_frame(Line.of(0, logs.without_stamp(line)))
 }
 
 fn labels_of_traces(pasted: [Text]) -> Set<Text> {
@@ -117,9 +122,12 @@ fn broken_compose_label(pasted: [Text]) -> Str? {
   if is_ending { first } else { none }
 }
 
-// Returns the line's first label, of any kind, and what follows it.
+// Returns the line's first label, of any kind, and what the program printed.
 fn cut_label(line: Str) -> (Str, Text)? {
-  if cut_container(line) is some((label, text)) { return (label, text) }
+  if cut_container(line) is some((label, text)) {
+    return (label, syslog.read(text).map(entry => entry.printed()) else text)
+  }
+
   entry = try syslog.read(line)
   (entry.sender, entry.printed())
 }

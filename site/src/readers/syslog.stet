@@ -12,23 +12,25 @@ pub data Entry {
   // This is "web api[71]", or "web kernel", which has no process number.
   sender: Str,
   message: Str,
-  // Other logs put an ISO time before any words at all, such as "request failed: no route".
-  may_be_prose: Bool = false,
+  has_number: Bool = false,
+  has_iso_time: Bool = false,
 }
 
 pub fn read(line: Str) -> Entry? {
   if times.after_older(line) is some(rest) { return read_numbered(rest) else read_unnumbered(rest) }
   rest = try times.after_iso(line)
   if not begins_with_sender(rest) { return none }
-  if read_numbered(rest) is some(entry) { return entry }
-  Entry { ..try read_unnumbered(rest), may_be_prose: true }
+  entry = read_numbered(rest) else try read_unnumbered(rest)
+  Entry { ..entry, has_iso_time: true }
 }
 
 pub fn Entry.host(self) -> Str { @sender.cut(' ').0 }
 
-// Whether the line can only be a syslog's. Prose has no escapes, and isn't followed by a frame.
-pub fn Entry.is_certain(self) -> Bool {
-  not @may_be_prose or @printed() != @message or logs.read_lines(@message).any(layouts.is_frame)
+// Whether the line can only be a syslog's. Other logs put an ISO time before words such as
+// "request failed: no route". One that puts it before frames may even have "bad items[1]: no".
+pub fn Entry.is_certain(self, has_timed_frames: Bool) -> Bool {
+  if not @has_iso_time or (@has_number and not has_timed_frames) { return true }
+  @printed() != @message or logs.read_lines(@message).any(layouts.is_frame)
 }
 
 // Returns the message as its program printed it. If that's several lines, the last is ended too,
@@ -61,7 +63,8 @@ fn read_numbered(text: Str) -> Entry? {
   (tag, some(message)) = text.cut_text("]:") else return none
   (program, process) = tag.cut('[')
   if not is_number(try process) or program.contains(": ") { return none }
-  entry = Entry { sender: text.first_bytes(tag.size + 1), message: message.trim_prefix(" ") }
+  sender = text.first_bytes(tag.size + 1)
+  entry = Entry { sender, message: message.trim_prefix(" "), has_number: true }
   if lines.is_level(entry.host()) { none } else { entry }
 }
 
