@@ -30,7 +30,9 @@ pub fn Entry.host(self) -> Str { @sender.cut(' ').0 }
 // "request failed: no route". One that puts it before frames may even have "bad items[1]: no".
 pub fn Entry.is_certain(self, has_timed_frames: Bool) -> Bool {
   if not @has_iso_time or (@has_number and not has_timed_frames) { return true }
-  @printed() != @message or logs.read_lines(@message).any(layouts.is_frame)
+  @printed() != @message
+    or layouts.is_frame(Line.of(0, @message))
+    or (@message.contains(`\n`) and logs.read_lines(@message).any(layouts.is_frame))
 }
 
 // Returns the message as its program printed it. If that's several lines, the last is ended too,
