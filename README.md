@@ -51,7 +51,8 @@ Reading the text (readers/), and all that the page draws and says (views/), are 
 - In a labeled log, lines with no label go with the line above, unless they make a trace of their own. A mark of a cut that has no label counts against every service.
 - A first line that has lost its label goes with the service whose trace carries on from it, and whose label has whatever is left of a Compose or pod label there. If two services lack a start and it fits both, neither gets it.
 - A last line that stops inside its label is left out.
-- A syslog's time may be ISO, with `Z` or an offset. A level in the host's place, as in `ERROR worker[3]:`, doesn't make a syslog line.
+- A syslog's time may be ISO, with `Z` or an offset. A level in the host's place, as in `ERROR worker[3]:`, doesn't make a syslog line, though after the older time its processes are still kept apart.
+- If a syslog's program has no process number, a first word such as `api[71]:` is taken for a process that it relays.
 - After an ISO time, `web kernel:` looks just like `request failed:`. So a line with no process number is a syslog's only if its host has a number, a frame or an escape such as `#011` somewhere in the paste, or it's among lines of such a host. A number isn't enough if the paste also has frames straight after an ISO time, as a container's log does.
 - In a syslog line, `#011` in the indentation is a tab, and `#015` at the end is dropped. If a `#012` is followed by an indented frame or `... 42 more`, every `#012` in that line is a line break. The parts all have that line's number, and Python's last message ends with them. Elsewhere these characters stay as written.
 - In a line that's split, a message's own `#012` can't be told from a break, so `order #0123` becomes the lines `order` and `3`.

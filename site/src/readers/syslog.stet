@@ -14,6 +14,7 @@ pub data Entry {
   message: Str,
   has_number: Bool = false,
   has_iso_time: Bool = false,
+  has_escapes: Bool = true,
 }
 
 pub fn read(line: Str) -> Entry? {
@@ -38,7 +39,7 @@ pub fn Entry.is_certain(self, has_timed_frames: Bool) -> Bool {
 // Returns the message as its program printed it. If that's several lines, the last is ended too,
 // since the next entry is no part of an error's message.
 pub fn Entry.printed(self) -> Text {
-  if not @message.has('#') { return @message }
+  if not @has_escapes or not @message.has('#') { return @message }
   parts = @message.split_text("#012").map(part => unescaped(part))
   if parts[1..].any(part => is_indented_frame(part)) {
     parts.join("\n") + "\n"
@@ -64,10 +65,16 @@ fn is_indented_frame(text: Str) -> Bool {
 fn read_numbered(text: Str) -> Entry? {
   (tag, some(message)) = text.cut_text("]:") else return none
   (program, process) = tag.cut('[')
-  if not is_number(try process) or program.contains(": ") { return none }
+
+  // The number is the message's in "web java: a.Bad: items[1]", but not in "web relay: api[71]".
+  is_in_message = program.cut_text(": ").1 is some(words) and words.has(' ')
+  if not is_number(try process) or is_in_message { return none }
   sender = text.first_bytes(tag.size + 1)
   entry = Entry { sender, message: message.trim_prefix(" "), has_number: true }
-  if lines.is_level(entry.host()) { none } else { entry }
+  if not lines.is_level(entry.host()) { return entry }
+
+  // This logger only writes the older time as syslog does, but its processes are still kept apart.
+  Entry { ..entry, sender: try sender.cut(' ').1, has_escapes: false }
 }
 
 fn read_unnumbered(text: Str) -> Entry? {
@@ -85,5 +92,5 @@ fn begins_with_sender(text: Str) -> Bool {
   (host, some(rest)) = text.cut(' ') else return false
   is_host =
     not host.is_empty() and not host.ends_with(":") and host.bytes.all(byte => host_bytes.has(byte))
-  is_host and not rest.starts_with("[") and rest.cut(' ').0.has(':')
+  is_host and not lines.is_level(host) and not rest.starts_with("[") and rest.cut(' ').0.has(':')
 }

@@ -120,7 +120,13 @@ test "elsewhere those characters stay as written" {
 }
 
 test "a line that's no syslog's isn't split" {
-  prefix = each("", "api-1 | ", "2027-01-08T03:12:44Z ", "2027-01-08T03:12:44Z ERROR worker[3]: ")
+  prefix = each(
+    "",
+    "api-1 | ",
+    "2027-01-08T03:12:44Z ",
+    "2027-01-08T03:12:44Z ERROR worker[3]: ",
+    "Jan  8 03:12:44 ERROR worker[3]: ",
+  )
   message = "x#012#011at a.A.f(A.java:1)#015"
   expect only_trace("{prefix}a.TopError: {message}\n\tat a.A.main(A.java:2)").errors[0].message
     == message
@@ -189,4 +195,15 @@ test "a syslog of either form may be inside a Compose log" {
   label = each(Label.all)
   expect find_traces(under("relay | {label.text}", broken_pipe.replace("\t", each("\t", "#011"))))
     == find_traces(broken_pipe)
+}
+
+test "with the older time, processes are kept apart after a relay's name or a level" {
+  before = "Jan  8 03:12:44 {each("web relay:", "ERROR")}"
+  var rows: List<Text> = broken_pipe.lines().map(line => "{before} api[71]: {line}")
+  rows.insert(
+    3,
+    under("{before} api[72]: ", "a.Late\n\tat a.A.f(A.java:1)\n\tat a.A.main(A.java:2)"),
+  )
+  expect find_traces(rows.join("\n")).map(one => outline(one))
+    == [api_outline, ["outermost Late: f main"]]
 }
