@@ -40,9 +40,12 @@ fn read_containers(pasted: [Text]) -> List<Row> {
   has_bars = pasted.any(line => cut_compose(line) is not none)
   tracing = if has_bars { labels_of_traces(pasted) } else { Set<Text>() }
   var rows = List<Row>()
-  for block in pasted.chunks_by(line => has_bars and (line.is_blank() or cut_label(line) is not none)) {
+  for block in pasted.chunks_by(
+    line => has_bars and (line.is_blank() or cut_label(line) is not none)
+  ) {
     // A table in a message, with lines such as "id | name", has no trace under any of its "labels".
-    is_log = has_bars and block.any(line => cut_label(line) is some((label, _)) and tracing.has(label))
+    is_log =
+      has_bars and block.any(line => cut_label(line) is some((label, _)) and tracing.has(label))
     for line in block { rows.push(read_row(rows.size + 1, line, is_log)) }
   }
 
@@ -64,7 +67,9 @@ fn read_senders(rows: [Row]) -> List<Row> {
   var hosts = Set<Text>()
   for found in entries {
     entry = found else continue
-    if not hosts.has(entry.host()) and entry.is_certain(has_timed_frames) { hosts.add(entry.host()) }
+    if not hosts.has(entry.host()) and entry.is_certain(has_timed_frames) {
+      hosts.add(entry.host())
+    }
   }
 
   var read = List<Row>()
