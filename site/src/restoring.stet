@@ -7,22 +7,40 @@ pub fn whole_stacks(errors: [Thrown]) -> List<List<Entry>> {
   claim result.size == errors.size
   claim every at in 0..errors.size { is_faithful(errors, result, at) }
 
+  // No frame is ever made up: some error printed it.
+  claim every stack in result {
+    every entry in stack {
+      entry is :gap(_) or any error in errors { error.printed.has(entry) }
+    }
+  }
+
   var stacks = List<List<Entry>>()
   for error in errors { stacks.push(error.printed + left_out(error, errors, stacks)) }
 
   stacks
 }
 
-// After the printed entries comes either one gap that says how many frames are missing, or exactly
-// that many frames, which are the last of the enclosing error's stack.
+// After the printed entries come the last frames of the enclosing error's stack, just as many as
+// were omitted. If the text doesn't show those, there's one gap that says how many are missing.
 pub spec fn is_faithful(errors: [Thrown], stacks: [List<Entry>], at: Int) -> Bool {
   error = errors[at]
   if error.omitted == 0 { return stacks[at] == error.printed }
-  if stacks[at] == error.printed + [Entry.gap(:unrestored(error.omitted))] { return true }
-  enclosing = error.enclosing else return false
-  if enclosing >= at or error.omitted > stacks[enclosing].size { return false }
-  tail = stacks[enclosing][stacks[enclosing].size - error.omitted..]
-  stacks[at] == error.printed + tail and tail.all(entry => entry is :call(_))
+  if error.enclosing is some(enclosing) and can_supply(errors, stacks, enclosing, at) {
+    stacks[at] == error.printed + stacks[enclosing][stacks[enclosing].size - error.omitted..]
+  } else {
+    stacks[at] == error.printed + [Entry.gap(:unrestored(error.omitted))]
+  }
+}
+
+// The enclosing error comes first, its stack ends in enough frames, and neither error has a cut.
+spec fn can_supply(errors: [Thrown], stacks: [List<Entry>], enclosing: Size, at: Int) -> Bool {
+  if enclosing >= at or has_cut(errors[enclosing]) or has_cut(errors[at]) { return false }
+  (stack, count) = (stacks[enclosing], errors[at].omitted)
+  count <= stack.size and every entry in stack[stack.size - count..] { entry is :call(_) }
+}
+
+pub spec fn has_cut(error: Thrown) -> Bool {
+  any entry in error.printed { entry is :gap(:cut(_)) }
 }
 
 // `stacks` has the whole stacks of the errors before this one.
