@@ -58,9 +58,27 @@ pub fn Trace.of(take reading: Reading) -> Trace? {
 }
 
 // The positions of the errors in the chain of causes, from the deepest to the outermost.
-pub fn Trace.chain(self) -> List<Int> { @positions(is_aside: false).reversed() }
+pub fn Trace.chain(self) -> List<Int> {
+  claim every at: Int {
+    result.has(at) == (0 <= at < @errors.size and not @errors[at].is_aside)
+  }
 
-pub fn Trace.asides(self) -> List<Int> { @positions(is_aside: true) }
+  claim every i in 1..result.size { result[i - 1] > result[i] }
+  claim result.first() == @deepest() and result.last() == 0
+
+  @positions(is_aside: false).reversed()
+}
+
+// The positions of all the other errors, in the order in which they were printed.
+pub fn Trace.asides(self) -> List<Int> {
+  claim every at: Int {
+    result.has(at) == (0 <= at < @errors.size and @errors[at].is_aside)
+  }
+
+  claim every i in 1..result.size { result[i - 1] < result[i] }
+
+  @positions(is_aside: true)
+}
 
 fn Trace.positions(self, is_aside: Bool) -> List<Int> {
   List.filled_by(@errors.size, at => Int(at)).filter(at => @errors[at].is_aside == is_aside)
@@ -95,12 +113,26 @@ pub fn Trace.verdict(self) -> Verdict {
 }
 
 // What stands in place of an error's "... 12 more": those frames, or else a gap.
-pub fn Trace.left_out(self, at: Int) -> [Entry] { @stacks[at][@errors[at].printed.size..] }
+pub fn Trace.left_out(self, at: Int) -> [Entry] {
+  claim @errors[at].printed + result == @stacks[at]
 
-pub fn Trace.frame_count(self, at: Int) -> Int { @stacks[at].count(entry => entry.is_call()) }
+  @stacks[at][@errors[at].printed.size..]
+}
 
-// The number that's shown for each depth of a stack. An "Emitted" row stands for no frames.
+pub fn Trace.frame_count(self, at: Int) -> Int {
+  claim result == @stacks[at].count(entry => entry is :call(_))
+
+  @stacks[at].count(entry => entry.is_call())
+}
+
+// The number that's shown for each depth of a stack. A gap takes one number, and an "Emitted" row
+// takes none, since it stands for no frames.
 pub fn Trace.frame_numbers(self, at: Int) -> List<Int> {
+  claim result.size == @stacks[at].size
+  claim every depth, shown in result {
+    shown == @stacks[at][..depth + 1].count(entry => entry is :call(_) | :gap(_))
+  }
+
   var numbers = List<Int>(), number = 0
   for entry in @stacks[at] {
     if entry is not :emitted(_) { number += 1 }
@@ -110,4 +142,11 @@ pub fn Trace.frame_numbers(self, at: Int) -> List<Int> {
   numbers
 }
 
-pub fn Trace.restored_count(self, at: Int) -> Int { @left_out(at).count(entry => entry.is_call()) }
+// This is the count that the text stated, or 0 if a gap stands in place of those frames.
+pub fn Trace.restored_count(self, at: Int) -> Int {
+  spec error = @errors[at]
+  spec has_gap = @stacks[at] == error.printed + [Entry.gap(:unrestored(error.omitted))]
+  claim result == if has_gap { 0 } else { error.omitted }
+
+  @left_out(at).count(entry => entry.is_call())
+}

@@ -1,6 +1,7 @@
 import ./helpers { stack_of, trace_of }
 
 expect Trace.of(Reading { layout: :jvm }) is none
+expect Trace.of(Reading { layout: :jvm, errors: [Thrown { is_aside: true }] }) is none
 
 test "a suppressed error isn't the deepest cause, even if it's printed last" {
   aside = Thrown { link: :suppressed, is_aside: true }
@@ -19,6 +20,16 @@ test "gaps aren't counted as frames" {
   ])
   expect [0, 1, 2].map(at => found.frame_count(at)) == [3, 3, 0]
   expect [0, 1, 2].map(at => found.restored_count(at)) == [0, 2, 0]
+}
+
+test "a gap takes one number, an Emitted row takes none, and restored frames count on" {
+  rows: List<Entry> = [:gap(:shared_with_cause(5)), :emitted("at:")]
+  found = trace_of([
+    Thrown { printed: stack_of("abc") },
+    Thrown { enclosing: 0, printed: stack_of("x") + rows + stack_of("y"), omitted: 2 },
+  ])
+  expect found.frame_numbers(1) == [1, 2, 2, 3, 4, 5]
+  expect found.left_out(0) == [] and found.left_out(1) == stack_of("bc")
 }
 
 test "the verdict gives every reason for doubt" {
