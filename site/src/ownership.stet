@@ -5,7 +5,11 @@ import ./traces { Trace }
 // A place in a trace: the position of an error, and a depth in its stack, where 0 is the throw.
 pub data Spot { error: Int, depth: Int }
 
-pub fn Spot.frame_in(self, found: Trace) -> Frame? { found.stacks[@error][@depth].frame() }
+pub fn Spot.frame_in(self, found: Trace) -> Frame? {
+  claim result == if found.stacks[@error][@depth] is :call(frame) { some(frame) } else { none }
+
+  found.stacks[@error][@depth].frame()
+}
 
 // Tidies a prefix as someone might type it, so that "com.acme.*" is "com.acme".
 pub fn tidy_prefix(typed: Str) -> Text {
@@ -14,6 +18,15 @@ pub fn tidy_prefix(typed: Str) -> Text {
 
 // A prefix covers whole parts of a name, so "com.acme" doesn't cover "com.acmetools.Saw".
 pub fn covers(prefix: Str, address: Str) -> Bool {
+  // The parts of a path are folders. Those of a name are packages, classes and methods.
+  spec has_more_parts = if address.has('/') {
+    address.starts_with("{prefix}/")
+  } else {
+    any mark in [".", "$", "+", "`"] { address.starts_with("{prefix}{mark}") }
+  }
+
+  claim result == (prefix != "" and (address == prefix or has_more_parts))
+
   rest = address.strip_prefix(prefix) else return false
   if prefix.is_empty() { return false }
   next = rest.get(0) else return true
@@ -21,6 +34,11 @@ pub fn covers(prefix: Str, address: Str) -> Bool {
 }
 
 pub fn is_ours(entry: Entry, prefixes: [Text]) -> Bool {
+  claim result == match entry {
+    :call(frame) => any prefix in prefixes { covers(prefix, frame.address) }
+    :gap(_) | :emitted(_) => false
+  }
+
   entry is :call(frame) and prefixes.any(prefix => covers(prefix, frame.address))
 }
 

@@ -8,6 +8,7 @@ expect tidy_prefix("./src") == "./src"
 test "a prefix covers whole parts of a name or a path" {
   expect covers("com.acme", "com.acme.Shop.buy")
   expect covers("com.acme.Shop", "com.acme.Shop$1.run")
+  expect covers("Acme.Shop", "Acme.Shop{each("+Till", "`1")}.Buy")
   expect covers("/srv/app", "/srv/app/main.py")
   expect covers("main.py", "main.py")
   expect not covers("com.acme", "com.acmetools.Saw.cut")
