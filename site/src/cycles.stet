@@ -9,13 +9,24 @@ pub data Run { key start: Int, turn: List<Entry>, times: Size }
 
 pub fn Run.is_cycle(self) -> Bool { @times > 1 }
 
-pub fn Run.size(self) -> Int { @turn.size * @times }
+pub fn Run.size(self) -> Int {
+  claim result == repeated(@turn, @times).size
+
+  @turn.size * @times
+}
 
 spec fn repeated(turn: [Entry], times: Int) -> [Entry] {
   if times <= 0 { [] } else { repeated(turn, times - 1) + turn }
 }
 
 spec fn unfolded(runs: [Run]) -> [Entry] { runs.flat_map(run => repeated(run.turn, run.times)) }
+
+// The first `length` entries are all frames, and come again straight away.
+spec fn comes_twice(stack: [Entry], length: Int) -> Bool {
+  if length < 1 or 2 * length > stack.size { return false }
+  stack[..length] == stack[length..2 * length]
+    and every entry in stack[..length] { entry is :call(_) }
+}
 
 pub fn Run.unfold(self) -> List<Entry> {
   claim result == repeated(@turn, @times)
@@ -32,6 +43,18 @@ pub fn Run.unfold(self) -> List<Entry> {
 
 pub fn fold(stack: [Entry]) -> List<Run> {
   claim unfolded(result) == stack
+
+  // The page numbers a run's frames, and finds the nearest among them, by where it says it starts.
+  claim every at, run in result { run.start == unfolded(result[..at]).size }
+
+  // No row is empty, and no gap is folded out of sight.
+  claim every run in result {
+    if run.times > 1 {
+      run.turn.size > 0 and every entry in run.turn { entry is :call(_) }
+    } else {
+      run.times == 1 and run.turn.size == 1
+    }
+  }
 
   var runs = List<Run>(), start = 0
   while start < stack.size {
@@ -53,6 +76,7 @@ fn count_turns(stack: [Entry], length: Int) -> (Size, Size) {
   require 1 <= length <= stack.size
   claim length <= result.1 <= stack.size
   claim repeated(stack[..length], result.0) == stack[..result.1]
+  claim (result.0 > 1) == comes_twice(stack, length)
 
   var times = 1, covered = length
   while covered + length <= stack.size {
@@ -71,6 +95,7 @@ fn are_same_calls(a: [Entry], b: [Entry]) -> Bool { a == b and a.all(entry => en
 fn best_turn_length(stack: [Entry]) -> Int {
   require stack.size > 0
   claim 1 <= result <= stack.size
+  claim result == 1 or comes_twice(stack, result)
 
   var best = 1, most_covered = 0
   for length in 1..=min(longest_turn, stack.size / 2) {
