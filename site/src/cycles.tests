@@ -1,3 +1,4 @@
+import ./frames { Frame }
 import ./helpers { stack_of }
 
 type Letter = a | b | c
@@ -40,4 +41,10 @@ test "a gap is never part of a cycle, since its frames may differ each time" {
   gap = Entry.gap(:filtered("... 3 frames skipped"))
   expect fold([gap, gap]).size == 2
   expect fold(stack_of("a") + [gap] + stack_of("a") + [gap]).size == 4
+}
+
+test "a turn of 200 frames is folded, and one of 201 isn't" {
+  (length, rows) = each((200, 1), (201, 402))
+  turn = List.filled_by(length, at => Entry.call(Frame { name: "f{at}" }))
+  expect fold(turn + turn).size == rows
 }

@@ -1,0 +1,99 @@
+// Why the search for a cycle loses nothing by skipping the turns that fit twice in its best so far.
+part of cycles
+
+// Any cycle of such a turn is also a cycle of a shorter turn, which has already been tried.
+proof fn may_skip(stack: [Entry], best: Int, covered: Int, length: Int) {
+  require begins_cycle(stack, best, covered) and is_unbeaten(stack, best, covered, length - 1)
+  require best < length and 2 * length <= covered
+  claim is_unbeaten(stack, best, covered, length)
+
+  prove every size in 0..=stack.size {
+    if begins_cycle(stack, length, size) { size <= covered }
+  } by {
+    has_shorter_turn(stack, best, covered, length, size)
+  }
+}
+
+proof fn has_shorter_turn(stack: [Entry], best: Int, covered: Int, length: Int, size: Int) {
+  require begins_cycle(stack, best, covered) and begins_cycle(stack, length, size)
+  require best < length and 2 * length <= covered
+
+  spec root = common_turn(stack[..best], stack[..length])
+  claim root.size <= best and begins_cycle(stack, root.size, size)
+
+  (short, long) = (stack[..best], stack[..length])
+
+  // The stack begins with both turns, in either order.
+  turn_commutes(stack[..covered], short)
+  turn_commutes(stack[..size], long)
+  prove size >= 2 * length
+  prove (short + stack[..covered])[..best + length] == short + long
+  prove (stack[..covered] + short)[..best + length] == stack[..best + length]
+  prove (long + stack[..size])[..best + length] == long + short
+  prove (stack[..size] + long)[..best + length] == stack[..best + length]
+
+  // So both are made of one shorter turn, and so is the whole cycle.
+  share_a_turn(short, long)
+  turns_nest(stack[..size], long, root)
+  prove root == stack[..root.size]
+}
+
+// This is Euclid's algorithm, on lists.
+spec fn common_turn(a: [Entry], b: [Entry]) -> [Entry] {
+  decreases a.size + b.size
+
+  if a.is_empty() { return b }
+  if b.is_empty() { return a }
+  if a.size <= b.size { common_turn(a, b[a.size..]) } else { common_turn(a[b.size..], b) }
+}
+
+proof fn share_a_turn(a: [Entry], b: [Entry]) {
+  require a + b == b + a
+  decreases a.size + b.size
+  claim is_made_of(a, common_turn(a, b)) and is_made_of(b, common_turn(a, b))
+
+  if a.is_empty() or b.is_empty() { return }
+  if a.size <= b.size {
+    rest_commutes(a, b)
+    share_a_turn(a, b[a.size..])
+    turns_join(a, b[a.size..], common_turn(a, b))
+  } else {
+    rest_commutes(b, a)
+    share_a_turn(a[b.size..], b)
+    turns_join(b, a[b.size..], common_turn(a, b))
+  }
+}
+
+proof fn rest_commutes(short: [Entry], long: [Entry]) {
+  require short + long == long + short and short.size <= long.size
+  claim short + long[short.size..] == long and long[short.size..] + short == long
+
+  prove (short + long)[..short.size] == short and (long + short)[..short.size] == long[..short.size]
+  prove (short + long)[short.size..] == long
+  prove (long + short)[short.size..] == long[short.size..] + short
+}
+
+proof fn turn_commutes(entries: [Entry], turn: [Entry]) {
+  require is_made_of(entries, turn)
+  claim turn + entries == entries + turn
+
+  if not entries.is_empty() { turn_commutes(entries[turn.size..], turn) }
+}
+
+proof fn turns_nest(entries: [Entry], turn: [Entry], shorter: [Entry]) {
+  require is_made_of(entries, turn) and is_made_of(turn, shorter)
+  claim is_made_of(entries, shorter)
+
+  if entries.is_empty() { return }
+  turns_nest(entries[turn.size..], turn, shorter)
+  turns_join(turn, entries[turn.size..], shorter)
+}
+
+proof fn turns_join(first: [Entry], rest: [Entry], turn: [Entry]) {
+  require is_made_of(first, turn)
+  claim is_made_of(first + rest, turn) == is_made_of(rest, turn)
+
+  if first.is_empty() { return }
+  turns_join(first[turn.size..], rest, turn)
+  prove (first + rest)[turn.size..] == first[turn.size..] + rest
+}
