@@ -1,5 +1,5 @@
 // Finds the traces in pasted text.
-import ./readers/labels { lines_in }
+import ./readers/labels { lines_in, read_rows }
 import ./readers/layouts
 import ./readers/lines { Line }
 import ./readers/services
@@ -10,7 +10,7 @@ const group_kinds: List<Text> = ["ExceptionGroup", "AggregateError", "AggregateE
 // Returns the traces in the order in which they begin.
 pub fn find_traces(text: Str) -> List<Trace> {
   var found = List<(Int, Reading)>()
-  for rows in services.separate(text) {
+  for rows in services.separate(read_rows(text)) {
     // The readers count just this service's lines, so the pasted numbers are put back afterward.
     lines = lines_in(rows)
     var readings = read_all(lines)

@@ -1,22 +1,69 @@
 // Sorts a paste's lines by the service that wrote them, so that no reader sees two at once.
 import ./headings
-import ./labels { Row, lines_in, read_rows }
+import ./labels { Row, lines_in }
 import ./layouts
 import ./lines { Line }
 import ./quotations
 
+part proofs/services
+
+// Each service's rows, and the unlabeled ones that don't go with the row above them.
+type Sorted {
+  by_service: Map<Text, List<Row>>,
+  opening: List<Row>,
+  plain: List<Row>,
+  cuts: List<Row>,
+}
+  claim has_no_label(@opening) and has_no_label(@plain) and has_no_label(@cuts)
+
 // Returns the rows of each service, and those that belong to none.
-pub fn separate(text: Str) -> List<List<Row>> {
-  rows = read_rows(text)
+pub fn separate(rows: [Row]) -> List<List<Row>> {
+  // Every labeled row is in some part, and in only one.
+  claim every row in rows {
+    row.service is none or any part in result { part.has(row) }
+  }
+
+  claim share_no_labeled_row(result)
+
+  // A part that has one of a service's rows has them all, once and in order, and no other
+  // service's.
+  claim every part in result { keeps_to_one_service(part, rows) }
+
   if rows.all(row => row.service is none) { return [rows] }
+
+  Sorted { by_service, opening, plain, cuts } = take sort_rows(rows)
+  var labeled = by_service.values().map(own => with_cuts(own, cuts))
+  prove every at, part in labeled { labeled_in(part) == written_by(by_service.keys()[at], rows) }
+  proof are_separate(labeled, by_service.keys(), rows)
+  var first = opening
+  if owner_of(first, labeled) is some(owner) { first.append(labeled.remove(owner)) }
+  labeled + [first, plain]
+}
+
+fn sort_rows(rows: [Row]) -> Sorted {
+  claim is_sorted(result.by_service, rows)
 
   var by_service = Map<Text, List<Row>>()
   var plain = List<Row>(), cuts = List<Row>(), opening = List<Row>()
   var passed = 0
-  for stretch in rows.chunks_by(row => row.service) {
+  stretches = rows.chunks_by(row => row.service)
+  for at, stretch in stretches {
+    invariant 0 <= passed <= rows.size and rows[passed..] == stretches[at..].flat_map(one => one)
+    invariant is_sorted(by_service, rows[..passed])
+    invariant has_no_label(opening) and has_no_label(plain) and has_no_label(cuts)
+
+    proof is_one_services(stretch, stretch[0].service)
+    spec done = rows[..passed]
+    prove rows[..passed + stretch.size] == done + stretch
+    prove every name: Text {
+      written_by(name, rows[..passed + stretch.size])
+        == written_by(name, done) + written_by(name, stretch)
+    }
+
     above = rows[..passed].last_items(1)
     passed += stretch.size
     if stretch[0].service is some(service) {
+      prove by_service.has(service) or written_by(service, done).is_empty()
       by_service.get_or_insert(service, []).extend(stretch)
       continue
     }
@@ -39,9 +86,39 @@ pub fn separate(text: Str) -> List<List<Row>> {
     }
   }
 
-  var labeled = by_service.values().map(own => with_cuts(own, cuts))
-  if owner_of(opening, labeled) is some(owner) { opening.append(labeled.remove(owner)) }
-  labeled + [opening, plain]
+  Sorted { by_service, opening, plain, cuts }
+}
+
+spec fn has_no_label(rows: [Row]) -> Bool {
+  every row in rows { row.service is none }
+}
+
+spec fn is_sorted(by_service: Map<Text, List<Row>>, rows: [Row]) -> Bool {
+  has_all = every row in rows {
+    if row.service is some(service) { by_service.has(service) }
+  }
+
+  has_all and every service, own in by_service { labeled_in(own) == written_by(service, rows) }
+}
+
+spec fn share_no_labeled_row(parts: [List<Row>]) -> Bool {
+  every at, part in parts {
+    every other in 0..parts.size {
+      at == other or every row in part { row.service is none or not parts[other].has(row) }
+    }
+  }
+}
+
+spec fn written_by(service: Str, rows: [Row]) -> [Row] {
+  rows.filter(row => row.service == service)
+}
+
+spec fn labeled_in(rows: [Row]) -> [Row] { rows.filter(row => row.service is not none) }
+
+pub spec fn keeps_to_one_service(part: [Row], rows: [Row]) -> Bool {
+  every row in part {
+    if row.service is some(service) { labeled_in(part) == written_by(service, rows) }
+  }
 }
 
 fn begins_plain_trace(lines: [Line]) -> Bool {
@@ -62,8 +139,13 @@ fn only_marks_cut(lines: [Line]) -> Bool {
 
 // A cut that has no label may have taken any service's lines. One mark between two rows is enough.
 fn with_cuts(rows: [Row], cuts: [Row]) -> List<Row> {
+  proved require has_no_label(cuts)
+  claim labeled_in(result) == labeled_in(rows)
+
   var marked = List<Row>(), later = cuts
-  for row in rows {
+  for at, row in rows {
+    invariant has_no_label(later) and labeled_in(marked) == labeled_in(rows[..at])
+
     passed = later.partition_point(cut => cut.number < row.number)
     marked.extend(later[..passed].first_items(1))
     marked.push(row)
@@ -76,6 +158,8 @@ fn with_cuts(rows: [Row], cuts: [Row]) -> List<Row> {
 // The paste's opening has lost its label, so it goes to the service whose trace carries on from it.
 // If that could be either of two, a guess might blame the wrong team.
 fn owner_of(opening: [Row], services: [List<Row>]) -> Int? {
+  claim if result is some(owner) { 0 <= owner < services.size }
+
   first = try opening.first_where(row => not row.text.is_blank())
   above = opening.last_items(headings.longest_message)
   var able = List<Int>(), in_need = List<Int>()

@@ -219,6 +219,23 @@ test "any lines can be read, whichever have lost their labels" (
   }
 }
 
+test "a line with no label is read just once, unless it's blank or marks a cut" (
+  picks: List<(Service?, Story, u8)>,
+) {
+  var rows = List<Row>()
+  for (service, story, skipped) in picks {
+    pool = story.text.lines()
+    for text in pool[Int(skipped) % pool.size..] {
+      rows.push(Row { number: rows.size + 1, text, service: service.map(one => "{one.name}") })
+    }
+  }
+
+  read = separate(rows).flat_map(part => part)
+  for row in rows {
+    if row.text is not "" | "..." | "[truncated]" { expect read.count(one => one == row) == 1 }
+  }
+}
+
 test "a time alone doesn't make a service of the words that follow it" {
   prefix = "{each("", "api-1 | ")}{stamp(:utc, 0)} {each("", "stderr F ")}"
   story = each(Story.java, :python, :node, :dotnet, :lookalike)
