@@ -1,5 +1,5 @@
 // Finds the traces in pasted text.
-import ./readers/labels { lines_in, read_rows }
+import ./readers/labels { Row, has_one_service, lines_in, read_rows }
 import ./readers/layouts
 import ./readers/lines { Line }
 import ./readers/services
@@ -8,21 +8,34 @@ import ./traces { Doubt, Reading, Trace }
 const group_kinds: List<Text> = ["ExceptionGroup", "AggregateError", "AggregateException"]
 
 // Returns the traces in the order in which they begin.
-pub fn find_traces(text: Str) -> List<Trace> {
-  var found = List<(Int, Reading)>()
-  for rows in services.separate(read_rows(text)) {
-    // The readers count just this service's lines, so the pasted numbers are put back afterward.
-    lines = lines_in(rows)
-    var readings = read_all(lines)
-    for edit reading in readings {
-      beginning = rows[layouts.first_number(reading, lines) - 1].number
-      for edit error in reading.errors { error.line = rows[error.line - 1].number }
-      found.push((beginning, reading))
-    }
+pub fn find_traces(text: Str) -> List<Trace> { read_apart(services.separate(read_rows(text))) }
+
+fn read_apart(parts: [List<Row>]) -> List<Trace> {
+  proved require every rows in parts { has_one_service(rows) }
+
+  // The traces are just those that the services give when each is read by itself.
+  claim is_permutation(result, parts.flat_map(read_service).map(one => one.1))
+
+  var found = parts.flat_map(read_service)
+  found.sort_by(((beginning, _)) => beginning)
+  found.map(one => one.1)
+}
+
+// Returns one service's traces, each with the number of the pasted line where it begins.
+fn read_service(rows: [Row]) -> List<(Int, Trace)> {
+  proved require has_one_service(rows)
+
+  // The readers count just this service's lines, so the pasted numbers are put back afterward.
+  lines = lines_in(rows)
+  var found = List<(Int, Trace)>()
+  for unnumbered in take read_all(lines) {
+    var reading = unnumbered
+    beginning = rows[layouts.first_number(reading, lines) - 1].number
+    for edit error in reading.errors { error.line = rows[error.line - 1].number }
+    if Trace.of(reading) is some(made) { found.push((beginning, made)) }
   }
 
-  found.sort_by(((beginning, _)) => beginning)
-  found.filter_map(((_, reading)) => Trace.of(reading))
+  found
 }
 
 fn read_all(lines: [Line]) -> List<Reading> {

@@ -18,7 +18,21 @@ pub data Row {
   label_end: Text = "",
 }
 
-pub fn lines_in(rows: [Row]) -> List<Line> { logs.read_lines(rows.map(row => row.text).join("\n")) }
+// Every row that has a label has the same one.
+pub spec fn has_one_service(rows: [Row]) -> Bool {
+  every row in rows {
+    every other in rows {
+      row.service is none or other.service is none or row.service == other.service
+    }
+  }
+}
+
+pub fn lines_in(rows: [Row]) -> List<Line> {
+  // This is how rows reach the readers, so no reader ever sees two services at once.
+  proved require has_one_service(rows)
+
+  logs.read_lines(rows.map(row => row.text).join("\n"))
+}
 
 pub fn read_rows(text: Str) -> List<Row> {
   var pasted = text.trim_end().lines().map(line => logs.without_styling(line))

@@ -1,6 +1,6 @@
 // Sorts a paste's lines by the service that wrote them, so that no reader sees two at once.
 import ./headings
-import ./labels { Row, lines_in }
+import ./labels { Row, has_one_service, lines_in }
 import ./layouts
 import ./lines { Line }
 import ./quotations
@@ -27,7 +27,7 @@ pub fn separate(rows: [Row]) -> List<List<Row>> {
 
   // A part that has one of a service's rows has them all, once and in order, and no other
   // service's.
-  claim every part in result { keeps_to_one_service(part, rows) }
+  claim every part in result { has_one_service(part) and has_whole_service(part, rows) }
 
   if rows.all(row => row.service is none) { return [rows] }
 
@@ -115,7 +115,7 @@ spec fn written_by(service: Str, rows: [Row]) -> [Row] {
 
 spec fn labeled_in(rows: [Row]) -> [Row] { rows.filter(row => row.service is not none) }
 
-pub spec fn keeps_to_one_service(part: [Row], rows: [Row]) -> Bool {
+spec fn has_whole_service(part: [Row], rows: [Row]) -> Bool {
   every row in part {
     if row.service is some(service) { labeled_in(part) == written_by(service, rows) }
   }
@@ -158,6 +158,7 @@ fn with_cuts(rows: [Row], cuts: [Row]) -> List<Row> {
 // The paste's opening has lost its label, so it goes to the service whose trace carries on from it.
 // If that could be either of two, a guess might blame the wrong team.
 fn owner_of(opening: [Row], services: [List<Row>]) -> Int? {
+  proved require has_no_label(opening) and every rows in services { has_one_service(rows) }
   claim if result is some(owner) { 0 <= owner < services.size }
 
   first = try opening.first_where(row => not row.text.is_blank())
@@ -180,6 +181,8 @@ fn owner_of(opening: [Row], services: [List<Row>]) -> Int? {
 }
 
 fn is_one_trace(above: [Row], below: [Row]) -> Bool {
+  proved require has_no_label(above) and has_one_service(below)
+
   lines = lines_in(above + below)
   reading = layouts.read_next(lines, 0) else return false
   layouts.first_number(reading, lines) <= above.size < lines[reading.end - 1].number

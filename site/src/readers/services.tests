@@ -219,6 +219,27 @@ test "any lines can be read, whichever have lost their labels" (
   }
 }
 
+test "no trace has two services' frames, however it's broken up or loses its labels" (
+  picks: List<(Service?, Story, u8)>,
+  labeling: Labeling,
+) {
+  var text = ""
+  for (service, story, at) in picks {
+    // Each frame's name or file says which service wrote it.
+    mark = "by_{service?.name else "nobody"}"
+    signed = story.text.replace("a.", "{mark}.").replace("at A.", "at {mark}.")
+    prefix = service.map(one => label(labeling, one, 0)) else ""
+    pool = signed.lines()
+    for row in pool[Int(at) % pool.size..].first_items(3) { text.add("{prefix}{row}\n") }
+  }
+
+  for found in find_traces(text) {
+    frames = found.stacks.flat_map(stack => stack.filter_map(entry => entry.frame()))
+    expect Service.all.count(one => frames.any(frame => frame.address.contains("by_{one.name}")))
+      <= 1
+  }
+}
+
 test "a line with no label is read just once, unless it's blank or marks a cut" (
   picks: List<(Service?, Story, u8)>,
 ) {

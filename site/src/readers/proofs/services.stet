@@ -14,7 +14,7 @@ proof fn are_separate(parts: [List<Row>], services: [Text], rows: [Row]) {
   }
 
   claim share_no_labeled_row(parts)
-  claim every part in parts { keeps_to_one_service(part, rows) }
+  claim every part in parts { has_one_service(part) and has_whole_service(part, rows) }
 
   prove every at, part in parts {
     every row in part { row.service is none or row.service == services[at] }
