@@ -49,7 +49,9 @@ pub type Trace {
 pub fn Trace.of(take reading: Reading) -> Trace? {
   claim (result is none) == (reading.errors.is_empty() or reading.errors[0].is_aside)
   claim if result is some(made) {
-    made.errors == reading.errors and made.doubts == reading.doubts
+    made.layout == reading.layout
+      and made.errors == reading.errors
+      and made.doubts == reading.doubts
   }
 
   if (try reading.errors.first()).is_aside { return none }
@@ -93,15 +95,22 @@ pub fn Trace.deepest(self) -> Int {
 }
 
 pub fn Trace.verdict(self) -> Verdict {
-  spec has_cut = any error in @errors {
-    any entry in error.printed { entry is :gap(:cut(_)) }
-  }
-
+  spec has_cut = any error in @errors { restoring.has_cut(error) }
   spec lacks_frames = any stack in @stacks {
     any entry in stack { entry is :gap(:unrestored(_)) }
   }
 
   claim (result is :likely) == (@doubts.is_empty() and not has_cut and not lacks_frames)
+
+  // It gives every reason that there is, and no other.
+  claim if result is :doubtful(reasons) {
+    every reason: Doubt {
+      reasons.has(reason)
+        == (@doubts.has(reason)
+          or (reason == :cut and has_cut)
+          or (reason == :unrestored and lacks_frames))
+    }
+  }
 
   var doubts = copy @doubts
   if not doubts.has(:cut) and @errors.any(error => error.is_cut()) { doubts.push(:cut) }
