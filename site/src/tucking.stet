@@ -34,8 +34,33 @@ pub fn stretches(
   claim result.flat_map(stretch => stretch.runs) == runs
   claim every stretch in result { hides_nothing_needed(stretch, prefixes) }
 
+  // Nor is the throw hidden, or anything that the reader has asked to see.
+  claim every stretch in result {
+    not stretch.is_foreign
+      or (first_depth + stretch.start != 0
+        and every run in stretch.runs { may_hide(run, prefixes, tucking) })
+  }
+
+  // All the rest is tucked away, and neighbors go in one stretch.
+  claim every stretch in result {
+    stretch.runs.size > 0
+      and stretch.start == stretch.runs[0].start
+      and (stretch.is_foreign or every run in stretch.runs {
+        first_depth + run.start == 0 or not may_hide(run, prefixes, tucking)
+      })
+  }
+
+  claim every at in 1..result.size { not (result[at - 1].is_foreign and result[at].is_foreign) }
+
   var all = List<Stretch>(), start = 0
   while start < runs.size {
+    // A foreign stretch only stops at a run that has to stay in sight.
+    invariant if all.size > 0 and all[all.size - 1].is_foreign and start < runs.size {
+      not may_hide(runs[start], prefixes, tucking)
+    }
+
+    invariant every at in 1..all.size { not (all[at - 1].is_foreign and all[at].is_foreign) }
+
     rest = runs[start..]
     is_throw = first_depth + rest[0].start == 0
     foreign = if is_throw {
@@ -57,6 +82,14 @@ spec fn hides_nothing_needed(stretch: Stretch, prefixes: [Text]) -> Bool {
   not stretch.is_tucked() or every run in stretch.runs {
     run.times <= 1
       and every entry in run.turn { entry is :call(_) and not is_ours(entry, prefixes) }
+  }
+}
+
+spec fn may_hide(run: Run, prefixes: [Text], tucking: Tucking) -> Bool {
+  run.times <= 1 and every entry in run.turn {
+    entry is :call(frame)
+      and not is_ours(entry, prefixes)
+      and (tucking == :all_others or (tucking == :libraries and packages.is_library(frame)))
   }
 }
 
