@@ -30,9 +30,11 @@ pub fn read(lines: [Line], from: Int, first: Int) -> Reading {
     forget_unaligned(edit blocks)
   }
 
-  if blocks.find_where(is_flattened) is some(flattened) {
+  // Until an error is suppressed, each encloses the next, however they're indented.
+  branch = blocks.find_where(block => block.error.link == :suppressed)
+  if branch is some(suppressed) and blocks.any(is_flattened) {
     doubts.push(:flattened)
-    for at in flattened..blocks.size { blocks[at].error.enclosing = none }
+    for at in suppressed..blocks.size { blocks[at].error.enclosing = none }
   }
 
   if not is_complete(blocks[blocks.size - 1].error) { doubts.push(:no_end) }
@@ -112,10 +114,13 @@ fn is_complete(error: Thrown) -> Bool {
     and thread_starts.any(start => frame.name.ends_with(start))
 }
 
+// As it's printed, a suppressed error is indented, and any error's frames are further in than it.
 fn is_flattened(block: Block) -> Bool {
-  block.error.link == :suppressed
-    and block.frame_indent is some(indent)
-    and indent <= block.heading_indent
+  is_level = block.frame_indent is some(indent) and indent <= block.heading_indent
+  if block.error.link == :suppressed { return is_level or block.heading_indent <= 0 }
+
+  // What's level with this heading may only be the mark of a cut.
+  is_level and not block.error.is_cut()
 }
 
 // Frames with no heading may be a suppressed error's. They only enclose what's lined up with them.

@@ -74,6 +74,30 @@ test "without indentation, nothing is restored after a suppressed error" {
   expect found.verdict() == :doubtful([:flattened, :unrestored])
 }
 
+test "nor is it if an editor has taken off just one tab" {
+  outdented = sale.replace("\n\t", "\n").replace("3 more", "2 more")
+  found = only_trace(each(outdented, outdented.replace("\n", "\n\t")))
+  expect [1, 2, 3, 4].map(at => found.restored_count(at)) == [1, 0, 0, 0]
+  expect found.verdict() == :doubtful([:flattened, :unrestored])
+}
+
+test "a cut mark at the margin isn't taken for lost indentation" {
+  found = only_trace(sale.replace("full\n", "full\n[...]\n"))
+  expect [1, 2, 3, 4].map(at => found.restored_count(at)) == [1, 3, 4, 0]
+  expect found.verdict() == :doubtful([:cut, :unrestored])
+}
+
+test "a paste that begins at the word Suppressed gives none of that error's frames to the cause" {
+  found = only_trace("""
+    Suppressed: a.Other
+    \t\tat java.lang.Thread.run(Thread.java:1)
+    Caused by: a.Low
+    \tat a.A.low(A.java:2)
+    \t... 1 more
+    """)
+  expect outline(found)[2] == "cause Low: low ?"
+}
+
 test "a cause whose frames were cut off doesn't take those of the next trace" {
   found = find_traces("{start}Caused by: a.Low: y\n{each("", "12:00 ERROR again\n")}{start}")
   expect found.map(one => one.verdict()) == [:doubtful([:no_end]), :likely]
@@ -113,7 +137,7 @@ fn print(
     other -= 1
   }
 
-  text.add("{margin}{caption}a.E\n")
+  text.add("{margin}{caption}a.E: {stacks.size}\n")
   for method in error.stack[..own] { text.add("{margin}\tat a.A.{method.name}(A.java:1)\n") }
   if own < error.stack.size { text.add("{margin}\t... {error.stack.size - own} more\n") }
   stacks.push(error.stack.map(method => method.name).join(" "))
@@ -127,7 +151,45 @@ fn print(
 }
 
 test "any tree of errors that the JVM prints is read back in full" (error: Throwable) {
+  (text, stacks) = printed(error)
+  expect outline(only_trace(text)).map(line => "{line.cut_text(": ").1 else ""}") == stacks
+}
+
+// Returns what the JVM prints, where each error's message is its position among the stacks.
+fn printed(error: Throwable) -> (Text, List<Text>) {
   var text = "", stacks = List<Text>()
   print(Throwable { ..error, stack: error.stack + [Method.f] }, "", "", [], edit text, edit stacks)
-  expect outline(only_trace(text)).map(line => "{line.cut_text(": ").1 else ""}") == stacks
+  (text, stacks)
+}
+
+fn expect_true_restoring(text: Str, stacks: [Text]) {
+  for found in find_traces(text) {
+    for at, line in outline(found) {
+      if found.restored_count(at) == 0 { continue }
+      position = found.errors[at].message.to_int() else panic("that error has no heading")
+      expect line.cut_text(": ").1 == stacks[position]
+    }
+  }
+}
+
+type Shift = outdented | indented | flattened | squeezed
+
+fn shifted(text: Str, shift: Shift) -> Text {
+  match shift {
+    :outdented => text.replace("\n\t", "\n")
+    :indented => text.replace("\n", "\n\t")
+    :flattened => text.replace("\t", "")
+    :squeezed => text.replace("\n\t", "\n ").replace("\t", "")
+  }
+}
+
+test "whatever happens to a paste's margin or its end, what's restored is what the error had" (
+  error: Throwable,
+  shifts: List<Shift>,
+  lost: u8,
+) {
+  (whole, stacks) = printed(error)
+  var text: Text = whole.first_bytes(max(whole.size - lost, 0))
+  for shift in shifts { text = shifted(text, shift) }
+  expect_true_restoring(text, stacks)
 }
