@@ -10,7 +10,13 @@ const frame_limit = 1024
 const thread_starts: List<Text> = [".main", "Thread.run", "CoroutineScheduler$Worker.run"]
 
 // An error, with the indentation that shows which other error encloses it.
-type Block { error: Thrown, heading_indent: Int, frame_indent: Int? = none }
+type Block {
+  error: Thrown,
+  heading_indent: Int,
+  // That of the stack's first line, and the greatest that any of its lines has.
+  frame_indent: Int? = none,
+  widest_indent: Int = 0,
+}
 
 pub fn recognizes(line: Line) -> Bool {
   read_frame(line.text) is not none or omitted_count(line) is not none or is_java_link(line)
@@ -29,6 +35,8 @@ pub fn read(lines: [Line], from: Int, first: Int) -> Reading {
     doubts.push(:no_start)
     forget_unaligned(edit blocks)
   }
+
+  forget_further_out(edit blocks, first_line: lines[0].number)
 
   // Until an error is suppressed, each encloses the next, however they're indented.
   branch = blocks.find_where(block => block.error.link == :suppressed)
@@ -56,6 +64,7 @@ fn read_line(edit blocks: List<Block>, lines: [Line]) -> Bool {
     block.frame_indent is none and (is_quotation or headings.is_message(lines, recognizes))
   if not (is_message and line.quotes_input()) and add_to_stack(edit block.error, line) {
     if block.frame_indent is none { block.frame_indent = line.indent }
+    block.widest_indent = max(block.widest_indent, line.indent)
     return true
   }
 
@@ -127,12 +136,25 @@ fn is_flattened(block: Block) -> Bool {
 fn forget_unaligned(edit blocks: List<Block>) {
   first_indent = copy blocks[0].frame_indent
   for edit block in blocks {
-    indent = if block.error.link == :suppressed {
-      some(block.heading_indent)
-    } else {
-      block.frame_indent
+    if block.error.enclosing == 0 and block.aligned_indent() != first_indent {
+      block.error.enclosing = none
     }
-
-    if block.error.enclosing == 0 and indent != first_indent { block.error.enclosing = none }
   }
+}
+
+// The first line may have lost its margin, and even the word "Suppressed". So its error doesn't
+// enclose what's further out than its frames.
+fn forget_further_out(edit blocks: List<Block>, first_line: Int) {
+  for at in 0..blocks.size {
+    outer = blocks[at].error.enclosing else continue
+    indent = blocks[at].aligned_indent() else continue
+    if blocks[outer].error.line == first_line and indent < blocks[outer].widest_indent {
+      blocks[at].error.enclosing = none
+    }
+  }
+}
+
+// The indentation that lines up with the enclosing error's frames.
+fn Block.aligned_indent(self) -> Int? {
+  if @error.link == :suppressed { some(@heading_indent) } else { @frame_indent }
 }

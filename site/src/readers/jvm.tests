@@ -98,6 +98,18 @@ test "a paste that begins at the word Suppressed gives none of that error's fram
   expect outline(found)[2] == "cause Low: low ?"
 }
 
+test "nor does one that begins after that word, or inside the margin" {
+  first = each("a.Other", "Caused by: a.Other", "\tat a.A.close(A.java:3)")
+  found = only_trace("""
+    {first}
+    \t\tat java.lang.Thread.run(Thread.java:1)
+    Caused by: a.Low
+    \tat a.A.low(A.java:2)
+    \t... 1 more
+    """)
+  expect outline(found).last() == "cause Low: low ?" and found.verdict() != :likely
+}
+
 test "a cause whose frames were cut off doesn't take those of the next trace" {
   found = find_traces("{start}Caused by: a.Low: y\n{each("", "12:00 ERROR again\n")}{start}")
   expect found.map(one => one.verdict()) == [:doubtful([:no_end]), :likely]
@@ -192,4 +204,23 @@ test "whatever happens to a paste's margin or its end, what's restored is what t
   var text: Text = whole.first_bytes(max(whole.size - lost, 0))
   for shift in shifts { text = shifted(text, shift) }
   expect_true_restoring(text, stacks)
+}
+
+test "wherever a paste begins, what's restored is what the error had" (
+  error: Throwable,
+  is_indented: Bool,
+  lost: u16,
+) {
+  (plain, stacks) = printed(error)
+  whole = if is_indented { shifted(plain, :indented) } else { plain }
+  from = Int(lost) % whole.size
+  for at in from..min(from + 40, whole.size) {
+    text = whole.last_bytes(whole.size - at)
+
+    // A stack's last frame that has lost some of its tabs is, to the letter, an outer error's.
+    is_in_margin = at > 0 and whole[at - 1] == '\t' and whole[at] == '\t'
+    is_last_frame =
+      text.lines() is [first, second, ..] and first.contains("\tat ") and second.contains("a.E")
+    if not (is_in_margin and is_last_frame) { expect_true_restoring(text, stacks) }
+  }
 }
