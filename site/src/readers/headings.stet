@@ -19,8 +19,13 @@ const routine_levels: List<Text> = ["TRACE:", "DEBUG:", "INFO:"]
 
 const error_endings: List<Text> = ["Exception", "Error", "Throwable"]
 
+// A heading doesn't say what encloses its error. That's for each layout's reader to work out.
+pub spec fn stands_alone(error: Thrown) -> Bool { error.enclosing is none and not error.is_aside }
+
 // Reads a line that's known to be a heading. If it names no type, all of it is the message.
 pub fn read(text: Str, line: Int) -> Thrown {
+  claim stands_alone(result)
+
   (before, message) = text.cut_text(": ")
   (kind, code) = before.trim_suffix(":").cut(' ')
 
@@ -39,6 +44,8 @@ fn names_error(text: Str) -> Bool {
 
 // Finds the heading of the frames that begin at `first_frame`, looking back as far as `from`.
 pub fn above(lines: [Line], from: Int, first_frame: Int) -> Thrown? {
+  claim if result is some(error) { stands_alone(error) }
+
   nearby = lines[max(from, first_frame - longest_message)..first_frame]
   last = try nearby.last()
   entry = nearby[(nearby.find_last_where(line => line.is_log_entry()) else 0)..]
@@ -55,6 +62,8 @@ pub fn above(lines: [Line], from: Int, first_frame: Int) -> Thrown? {
 }
 
 fn find_in_entry(entry: [Line]) -> Thrown? {
+  claim if result is some(found) { stands_alone(found) }
+
   // A message may quote other errors, so a line that begins with one is the better guess.
   position =
     entry.find_last_where(is_heading) else entry.find_last_where(line => find_in(line) is not none)
@@ -103,6 +112,8 @@ pub fn add_to_message(edit error: Thrown, line: Line) {
 
 // Finds a heading that may follow other words, such as `Exception in thread "main"`.
 pub fn find_in(line: Line) -> Thrown? {
+  claim if result is some(error) { stands_alone(error) }
+
   if line.quotes_input() { return none }
   if names_error(line.text) { return read(line.text, line.number) }
   if line.text.starts_with(uncaught) and line.text.cut_text("\" ").1 is some(rest) {

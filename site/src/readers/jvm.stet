@@ -24,10 +24,22 @@ pub fn recognizes(line: Line) -> Bool {
 
 // Reads the trace that was recognized at `first`. Its heading may be as far back as `from`.
 pub fn read(lines: [Line], from: Int, first: Int) -> Reading {
+  // An error comes after the one that encloses it, and no error in the chain of causes is enclosed
+  // by a suppressed one. So none can be given a suppressed error's frames.
+  claim every at, inner in result.errors {
+    if inner.enclosing is some(outer) {
+      outer < at and (inner.is_aside or not result.errors[outer].is_aside)
+    }
+  }
+
   opening = headings.above(lines, from, first)
   error = opening else Thrown { line: lines[first].number }
   var blocks: List<Block> = [Block { error, heading_indent: -1 }], end = first
-  while end < lines.size and read_line(edit blocks, lines[end..]) { end += 1 }
+  while end < lines.size and read_line(edit blocks, lines[end..]) {
+    invariant are_nested(blocks)
+
+    end += 1
+  }
 
   var doubts = List<Doubt>()
 
@@ -42,15 +54,31 @@ pub fn read(lines: [Line], from: Int, first: Int) -> Reading {
   branch = blocks.find_where(block => block.error.link == :suppressed)
   if branch is some(suppressed) and blocks.any(is_flattened) {
     doubts.push(:flattened)
-    for at in suppressed..blocks.size { blocks[at].error.enclosing = none }
+    forget_from(edit blocks, suppressed)
   }
 
   if not is_complete(blocks[blocks.size - 1].error) { doubts.push(:no_end) }
   Reading { layout: :jvm, errors: blocks.map(block => block.error), doubts, start: first, end }
 }
 
+// While it's being read, a cause may be under an aside, but only one that has lost its indentation.
+spec fn are_nested(blocks: [Block]) -> Bool {
+  every at, block in blocks {
+    (not block.error.is_aside or block.error.link == :suppressed or block.heading_indent > 0)
+      and if block.error.enclosing is some(outer) {
+        outer < at
+          and (block.error.is_aside
+            or not blocks[outer].error.is_aside
+            or blocks[outer].heading_indent <= 0)
+      }
+  }
+}
+
 // Reads the first of the lines, and returns false if it's no part of the trace.
 fn read_line(edit blocks: List<Block>, lines: [Line]) -> Bool {
+  proved require are_nested(blocks)
+  claim are_nested(blocks)
+
   line = lines[0]
   if line.own_words().contains("[CIRCULAR REFERENCE:") { return true }
   if read_link(line.text) is some((link, heading)) {
@@ -132,12 +160,27 @@ fn is_flattened(block: Block) -> Bool {
   is_level and not block.error.is_cut()
 }
 
+fn forget_from(edit blocks: List<Block>, first: Size) {
+  proved require are_nested(blocks)
+  claim are_nested(blocks)
+  claim every at, block in blocks {
+    if at < first { block == (old blocks)[at] } else { block.error.enclosing is none }
+  }
+
+  for at in first..blocks.size { blocks[at].error.enclosing = none }
+}
+
 // Frames with no heading may be a suppressed error's. They only enclose what's lined up with them.
 fn forget_unaligned(edit blocks: List<Block>) {
+  proved require are_nested(blocks)
+  claim are_nested(blocks)
+
   first_indent = copy blocks[0].frame_indent
-  for edit block in blocks {
-    if block.error.enclosing == 0 and block.aligned_indent() != first_indent {
-      block.error.enclosing = none
+  for at in 0..blocks.size {
+    invariant are_nested(blocks)
+
+    if blocks[at].error.enclosing == 0 and blocks[at].aligned_indent() != first_indent {
+      blocks[at].error.enclosing = none
     }
   }
 }
@@ -145,7 +188,12 @@ fn forget_unaligned(edit blocks: List<Block>) {
 // The first line may have lost its margin, and even the word "Suppressed". So its error doesn't
 // enclose what's further out than its frames.
 fn forget_further_out(edit blocks: List<Block>, first_line: Int) {
+  proved require are_nested(blocks)
+  claim are_nested(blocks)
+
   for at in 0..blocks.size {
+    invariant are_nested(blocks)
+
     outer = blocks[at].error.enclosing else continue
     indent = blocks[at].aligned_indent() else continue
     if blocks[outer].error.line == first_line and indent < blocks[outer].widest_indent {
