@@ -67,6 +67,17 @@ test "prefixes outlast a reload and are shared by tabs, but the trace isn't kept
   expect untangled(order).texts(css("#nearest .answer")) == ["Store.save"]
 }
 
+test "all that the browser keeps is the prefixes" {
+  tab = untangled(order)
+  tab.click("Mark com.acme")
+  tab.click("Edit text")
+  tab.type("Stack trace", "{order}\nhalf typed")
+  tab.reload()
+  expect tab.stored_keys(:local).filter_map(key => tab.stored(:local, key))
+    == [`{"prefixes":["com.acme"]}`]
+  expect tab.stored_keys(:session).is_empty() and tab.stored_keys(:unsent).is_empty()
+}
+
 test "libraries are tucked away at first, and all other code once the team's is known" {
   tab = untangled(java_stack("java.A.a java.A.b org.apache.A.c x.X.d b.B.e b.B.main"))
   expect tab.texts(css(".tuck .size, .tuck .names")) == ["2 frames", "java, org.apache"]
