@@ -1,4 +1,4 @@
-import test_tabs { becomes_true, css, open_tab, role, wait }
+import test_tabs { BrowserTab, becomes_true, css, open_tab, role, wait }
 import ./page_helpers { java_stack, order, untangled }
 import ./samples { Sample }
 
@@ -189,4 +189,56 @@ test "a trace in a syslog or a pod's log is shown as it is alone" {
   expect tab.texts(css(".restored h4, .gap")) == ["2 frames restored from ServletException"]
   expect tab.texts(css("#nearest p, #nearest small"))
     == ["Store.save", "Store.java:2", "Frame 2 of IOException."]
+}
+
+// Checks that the cause's rows account for each of the methods once, under its own number.
+fn expect_rows(tab: BrowserTab, methods: [Text]) {
+  var depth = 0, names = List<Text>()
+  for row in tab.texts(css("#error-1 .frame .gutter, #error-1 .cycle small, #error-1 .size")) {
+    if row.to_int() is some(number) {
+      names.push(methods[depth])
+      depth += 1
+      expect number == depth
+    } else {
+      depth += row.trim_prefix("Unfold ").cut(' ').0.to_int() else panic("a fold gives its count")
+    }
+  }
+
+  expect depth == methods.size and tab.texts(css("#error-1 .name")) == names
+}
+
+test "in any short stack, each frame has its own number, or is counted in a fold" {
+  set_time_limit(120s)
+  tab = untangled(java_stack("b.B.f"))
+  tab.click("Mark b")
+  for choice in 0..32 {
+    var methods = List<Text>()
+    for at in 0..5 {
+      methods.push(if ((choice >> at) & 1) == 1 { "b.B.f" } else { "x.X.g{at % 2}" })
+    }
+
+    methods.push("b.B.f")
+    (own, common) = (methods[..choice % 3], methods[choice % 3..])
+    cause = "Caused by: {java_stack(own.join(" "))}\n\t... {common.size} more"
+    tab.paste("Edit text", "{java_stack(common.join(" "))}\n{cause}")
+    expect_rows(tab, methods)
+
+    nearest = methods.find("b.B.f") else panic("the last call is ours")
+    expect tab.has_text(css("#nearest"), "Frame {nearest + 1} of")
+    expect tab.count(css(".nearest")) == 1 and tab.count(css("#error-1 .ours.nearest")) == 1
+  }
+}
+
+test "restored frames that are folded or tucked open to their own names and numbers" {
+  set_time_limit(120s)
+  common = "x.X.a x.X.b x.X.f b.B.g x.X.f b.B.g x.X.main"
+  tab = untangled(
+    "{java_stack("x.X.wrap {common}")}\nCaused by: {java_stack("x.X.low x.X.mid")}\n\t... 7 more"
+  )
+  tab.click("Mark b")
+  tab.click(css(".restored .tuck"))
+  tab.click(css(".restored .cycle button"))
+  expect tab.texts(css(".restored .name")).join(" ") == common
+  expect tab.texts(css(".restored .frame .gutter")).join("") == "3456789"
+  expect tab.texts(css(".nearest .gutter")) == ["6"]
 }
