@@ -242,3 +242,21 @@ test "restored frames that are folded or tucked open to their own names and numb
   expect tab.texts(css(".restored .frame .gutter")).join("") == "3456789"
   expect tab.texts(css(".nearest .gutter")) == ["6"]
 }
+
+test "Node's matching lines stay a gap, and an error in a property is shown apart" {
+  tab = untangled("""
+    TypeError: top
+        at serve (/srv/a.js:2:40)
+        ... 1 lines matching cause stack trace ...
+        at run (node:internal/main:36:49) \{
+      original: URIError: held
+          at decode (/srv/a.js:3:1),
+      [cause]: RangeError: low
+          at load (/srv/a.js:4:1)
+    }
+    """)
+  expect tab.texts(css("article h3, article .badge"))
+    == ["RangeError", "TypeError", "URIError", "held by TypeError"]
+  expect tab.texts(css(".gap, .restored"))
+    == ["1 frame omitted, which Node says are also in this error's cause."]
+}

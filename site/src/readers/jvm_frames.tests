@@ -17,3 +17,7 @@ test "any JVM language's file is a place, with or without a line" {
   place = each("core.clj", "Shop.java:-1", "<generated>", "Unknown Source:2", ":7")
   expect read_frame("at a.Shop.buy({place})")?.place == place
 }
+
+test "a frame that breaks off inside its jar isn't taken for a whole one" {
+  expect read_frame("at a.Shop.main(Shop.java:12) ~[shop.j") is none
+}

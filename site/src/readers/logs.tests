@@ -17,6 +17,7 @@ test "what a log puts before every line is taken off" {
     "2027-01-08T03:12:44Z stderr F ",
     "api | 2027-01-08T03:12:44Z ",
     "Jan 08 03:12:44 web api[71]: ",
+    "Jan 08 03:12:44 [main]: ",
   )
   expect indents_and_texts("{prefix}E: a | b\n{prefix.trim()}\n{prefix}\tat a.f(A.java:1)")
     == [(0, "E: a | b"), (4, "at a.f(A.java:1)")]

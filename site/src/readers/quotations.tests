@@ -101,3 +101,20 @@ test "a quotation reads the same in an entry of one line" {
   expect found.stacks == alone.stacks and found.verdict() == :likely
   expect found.errors[1].message == alone.errors[1].message
 }
+
+test "a quotation that broke off isn't closed by the next one's ending" {
+  found = find_traces(bad_gateway.replace("<body>", "[truncated]\nand at [Source: <body>"))[0]
+  expect found.errors[1].is_cut() and found.verdict() != :likely
+}
+
+test "the line that closes one quotation may open another" {
+  found = only_trace(bad_gateway.replace("</head>", "; line: 1, column: 1] and at [Source: <p>"))
+  expect found.stacks == only_trace(bad_gateway).stacks and found.verdict() == :likely
+}
+
+test "an error that's named inside a quotation isn't the heading" {
+  found = only_trace(
+    "failed a.TopError: x\nbad at [Source: a.QuotedError: y; line: 1, column: 2]\n\tat a.A.main(A.java:1)"
+  )
+  expect outline(found) == ["outermost TopError: main"]
+}
