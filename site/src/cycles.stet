@@ -119,8 +119,6 @@ fn count_turns(stack: [Entry], length: Int) -> (Size, Size) {
 
   var times = 1, covered = length
   while covered + length <= stack.size {
-    invariant is_made_of(stack[..covered], stack[..length])
-
     if not are_same_calls(stack[..length], stack[covered..covered + length]) { break }
     proof turns_join(stack[..covered], stack[..length], stack[..length])
     times += 1

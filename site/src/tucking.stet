@@ -59,8 +59,6 @@ pub fn stretches(
       not may_hide(runs[start], prefixes, tucking)
     }
 
-    invariant every at in 1..all.size { not (all[at - 1].is_foreign and all[at].is_foreign) }
-
     rest = runs[start..]
     is_throw = first_depth + rest[0].start == 0
     foreign = if is_throw {

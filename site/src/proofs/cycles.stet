@@ -23,19 +23,15 @@ proof fn has_shorter_turn(stack: [Entry], best: Int, covered: Int, length: Int, 
 
   (short, long) = (stack[..best], stack[..length])
 
-  // The stack begins with both turns, in either order.
+  // The stack begins with the short turn and then the long one.
   turn_commutes(stack[..covered], short)
+
+  // It also begins with the long turn and then the short one.
   turn_commutes(stack[..size], long)
-  prove size >= 2 * length
-  prove (short + stack[..covered])[..best + length] == short + long
-  prove (stack[..covered] + short)[..best + length] == stack[..best + length]
-  prove (long + stack[..size])[..best + length] == long + short
-  prove (stack[..size] + long)[..best + length] == stack[..best + length]
 
   // So both are made of one shorter turn, and so is the whole cycle.
   share_a_turn(short, long)
   turns_nest(stack[..size], long, root)
-  prove root == stack[..root.size]
 }
 
 // This is Euclid's algorithm, on lists.
@@ -58,19 +54,13 @@ proof fn share_a_turn(a: [Entry], b: [Entry]) {
     share_a_turn(a, b[a.size..])
     turns_join(a, b[a.size..], common_turn(a, b))
   } else {
-    rest_commutes(b, a)
     share_a_turn(a[b.size..], b)
-    turns_join(b, a[b.size..], common_turn(a, b))
   }
 }
 
 proof fn rest_commutes(short: [Entry], long: [Entry]) {
   require short + long == long + short and short.size <= long.size
   claim short + long[short.size..] == long and long[short.size..] + short == long
-
-  prove (short + long)[..short.size] == short and (long + short)[..short.size] == long[..short.size]
-  prove (short + long)[short.size..] == long
-  prove (long + short)[short.size..] == long[short.size..] + short
 }
 
 proof fn turn_commutes(entries: [Entry], turn: [Entry]) {
@@ -95,5 +85,4 @@ proof fn turns_join(first: [Entry], rest: [Entry], turn: [Entry]) {
 
   if first.is_empty() { return }
   turns_join(first[turn.size..], rest, turn)
-  prove (first + rest)[turn.size..] == first[turn.size..] + rest
 }

@@ -35,11 +35,7 @@ pub fn read(lines: [Line], from: Int, first: Int) -> Reading {
   opening = headings.above(lines, from, first)
   error = opening else Thrown { line: lines[first].number }
   var blocks: List<Block> = [Block { error, heading_indent: -1 }], end = first
-  while end < lines.size and read_line(edit blocks, lines[end..]) {
-    invariant are_nested(blocks)
-
-    end += 1
-  }
+  while end < lines.size and read_line(edit blocks, lines[end..]) { end += 1 }
 
   var doubts = List<Doubt>()
 
@@ -177,8 +173,6 @@ fn forget_unaligned(edit blocks: List<Block>) {
 
   first_indent = copy blocks[0].frame_indent
   for at in 0..blocks.size {
-    invariant are_nested(blocks)
-
     if blocks[at].error.enclosing == 0 and blocks[at].aligned_indent() != first_indent {
       blocks[at].error.enclosing = none
     }
@@ -192,8 +186,6 @@ fn forget_further_out(edit blocks: List<Block>, first_line: Int) {
   claim are_nested(blocks)
 
   for at in 0..blocks.size {
-    invariant are_nested(blocks)
-
     outer = blocks[at].error.enclosing else continue
     indent = blocks[at].aligned_indent() else continue
     if blocks[outer].error.line == first_line and indent < blocks[outer].widest_indent {

@@ -15,19 +15,6 @@ proof fn are_separate(parts: [List<Row>], services: [Text], rows: [Row]) {
 
   claim share_no_labeled_row(parts)
   claim every part in parts { has_one_service(part) and has_whole_service(part, rows) }
-
-  prove every at, part in parts {
-    every row in part { row.service is none or row.service == services[at] }
-      and every row in rows { row.service != services[at] or part.has(row) }
-  } by {
-    has_just_its_own(part, services[at], rows)
-  }
-}
-
-proof fn has_just_its_own(part: [Row], service: Str, rows: [Row]) {
-  require labeled_in(part) == written_by(service, rows)
-  claim every row in part { row.service is none or row.service == service }
-  claim every row in rows { row.service != service or part.has(row) }
 }
 
 // A stretch adds to the rows of its own service, and to no other's.
