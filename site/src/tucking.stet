@@ -10,7 +10,11 @@ pub type Tucking = nothing | libraries | all_others
 pub data Stretch { key start: Int, runs: List<Run>, is_foreign: Bool }
 
 // One frame would take as much room tucked away as it does in full.
-pub fn Stretch.is_tucked(self) -> Bool { @is_foreign and @runs.size > 1 }
+pub fn Stretch.is_tucked(self) -> Bool {
+  claim result == (@is_foreign and @runs is [_, _, ..])
+
+  @is_foreign and @runs.size > 1
+}
 
 // The packages that the frames are in, in the order that they first come.
 pub fn Stretch.packages(self) -> List<Text> {
