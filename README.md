@@ -28,20 +28,26 @@ It's written in Stet, whose pages are experimental. These need Node 22.15 or lat
 
 The files named here are in site/src.
 
-**Unfolding a cycle gives back exactly the original frames, in order** (cycles.stet). This is proved for every stack. That cycles are found is only tested.
+**Unfolding a cycle gives back exactly the original frames, in order** (cycles.stet). This is proved for every stack, and so is the folding itself. Going outward from the throw, wherever a row begins with a turn of up to 200 frames that repeats, that row is a cycle. It's the one that takes in the most frames, by its shortest turn, and it never has a gap in it.
 
-**Restored frames come only from the enclosing error, and match the stated count** (restoring.stet). It's proved that an error gets either exactly that many frames from the end of its enclosing error's stack, or none and a gap that gives the count. Working out which error encloses which is only tested, as is restoring whenever that's possible. Those tests use a real JVM's output, and generated trees of errors.
+**Restored frames come only from the enclosing error, and match the stated count** (restoring.stet). It's proved that an error gets exactly that many frames from the end of its enclosing error's stack, whenever that stack ends in enough frames and neither error has a cut in it. In every other case it gets none, and a gap that gives the count.
 
-**A trace that was cut short is never said to show the original cause for certain** (traces.stet). A trace that's cut between two errors looks just like a whole one, so the page is never certain, and its verdict has no such case. At best it says "Likely original cause". It's proved that it reaches that verdict exactly when the reader has reported no doubt and no cut, and no `... 42 more` is left unrestored. Otherwise it says "Deepest cause shown", and why. Noticing the signs of a cut is only tested, in part by cutting traces at every byte or line.
+Only a JVM's traces have such counts. Its reader is proved never to put a cause of the chain under a suppressed error (readers/jvm.stet). The rest of working out which error encloses which, and which are suppressed, is only tested. Those tests use a real JVM's output, and generated trees of errors that lose their start, their end or their indentation.
 
-**Each service's lines are read as if the others' weren't there** (readers/services.stet), so frames are never restored from another service. A service is the label in a Compose log, the pod and container in a log of several pods, or the host, program and process number in a syslog. This is only tested, in part on generated mixes of logs.
+**A trace that was cut short is never said to show the original cause for certain** (traces.stet). A trace that's cut between two errors looks just like a whole one, so the page is never certain, and its verdict has no such case. At best it says "Likely original cause". It's proved that it reaches that verdict exactly when the reader has reported no doubt and no cut, and no `... 42 more` is left unrestored. Otherwise it says "Deepest cause shown", with just the reasons that apply. Noticing the signs of a cut is only tested, in part by cutting traces at every byte or line.
 
-Two more things are proved, taking it as given which frames a prefix covers. That matching is only tested.
+**Each service's lines are read as if the others' weren't there** (readers/services.stet, finding.stet), so frames are never restored from another service. A service is the label in a Compose log, the pod and container in a log of several pods, or the host, program and process number in a syslog. It's proved that each labeled line goes to its own service alone, once and in order, and that the traces found are just those that the services give when each is read by itself. Reading the labels, and choosing where a line with no label goes, are only tested, in part on generated mixes of logs.
 
+These are proved too:
+
+- Every error is listed once: in the chain, from the deepest cause to the outermost, or else after it, in the order printed. An error's printed and restored rows make up its whole stack, and its frame numbers and counts agree with that stack (traces.stet).
+- A prefix covers a name or a path exactly when it's all of it, or its first whole parts. A frame is the team's exactly when one of their prefixes covers it. Tidying a typed prefix and finding a frame's name or path, which is what sets installed packages apart, are only tested (ownership.stet).
 - The highlighted frame is the team's innermost one, in the deepest error of the chain that has any. If the chain has a frame of the team's, one is found (ownership.stet).
-- Tucking away other people's frames loses and reorders nothing, and never hides a cycle, a gap or a frame of the team's (tucking.stet).
+- Tucking away other people's frames loses and reorders nothing, and never hides the throw, a cycle, a gap or a frame of the team's. Any two or more in a row that may be hidden are tucked together. The guess at which frames are a library's is only tested (tucking.stet).
 
-Reading the text (readers/), and all that the page draws and says (views/), are only tested. The .NET tests use traces that were written by hand.
+The proofs are about calls that return, so they don't rule out a panic. The rest of reading the text (readers/), and all that the page draws and says (views/, summary.stet, wording.stet), are only tested. The .NET tests use traces that were written by hand.
+
+The compiler checks that no code makes a request, follows a link or loads an address, and that only team.stet uses the browser's storage (package.stet, at the top). That it saves nothing but prefixes is tested.
 
 ## What you might notice
 
@@ -61,6 +67,9 @@ Reading the text (readers/), and all that the page draws and says (views/), are 
 - Node's `... 5 lines matching cause stack trace ...` stays a gap, since those frames are in the cause and not in the enclosing error.
 - The frames after Node's `Emitted 'error' event at:` follow the error's own, under a row with those words. They count as its frames, and may hold the nearest.
 - Nothing is restored from or to an error that has a cut in it. But if someone has deleted whole frames and left no mark, the page can't tell.
+- If a JVM's trace has lost indentation, even one tab a line, nothing is restored from its first `Suppressed:` on. The signs are a `Suppressed:` at the margin, or frames that are no further in than their `Suppressed:` or `Caused by:`.
+- The first line may have lost the word `Suppressed:`, so nothing is restored from its error to one that's further out. But if a paste begins inside the tabs of a suppressed error's last frame, or after that word with all indentation lost, the page can't tell.
+- A gap takes one frame number, however many frames it stands for.
 - Between a heading and its first frame, a line that begins `at [` is part of the message, and no sign of a cut.
 - A parser's quotation is all message, and none of it is a sign of a cut. It runs from `at [Source:`, anywhere in a line, to the end of the first line that has `line: N, column: N]`. That has to come before the error's first frame, its count of more, or another `at [Source:`, or else the lines are read like any others. So a JVM error's quotation may show another runtime's frames, but not a JVM's.
 - A message line may begin with a level, such as `FATAL:` or `ERROR:`. After Python's last error, such a line is taken for the log's next entry, unless the cause's message has it too, or it has Postgres's two spaces after the colon.
