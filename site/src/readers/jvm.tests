@@ -110,6 +110,25 @@ test "nor does one that begins after that word, or inside the margin" {
   expect outline(found).last() == "cause Low: low ?" and found.verdict() != :likely
 }
 
+test "a cut under a suppressed error may have taken the heading of a cause" {
+  found = only_trace("""
+    {start}\tSuppressed: a.Other
+    \t\t... 1 more
+    [truncated]
+    Caused by: a.Low
+    \tat a.A.low(A.java:3)
+    \t... 2 more
+    """)
+  expect outline(found)[2] == "cause Low: low ?"
+}
+
+test "so may a cut in a heading or a message" {
+  whole = "{start}Caused by: a.Low: y\n\tat a.A.low(A.java:3)\n\t... 2 more"
+  message = each(": x", ": y")
+  found = only_trace(whole.replace(message, message + each("\n[...]", "[truncated]ava:7)")))
+  expect found.restored_count(1) == 0 and found.verdict() == :doubtful([:cut, :unrestored])
+}
+
 test "a cause whose frames were cut off doesn't take those of the next trace" {
   found = find_traces("{start}Caused by: a.Low: y\n{each("", "12:00 ERROR again\n")}{start}")
   expect found.map(one => one.verdict()) == [:doubtful([:no_end]), :likely]
