@@ -32,9 +32,11 @@ pub spec fn is_faithful(errors: [Thrown], stacks: [List<Entry>], at: Int) -> Boo
   }
 }
 
-// The enclosing error comes first, its stack ends in enough frames, and neither error has a cut.
+// The enclosing error comes first, its stack ends in enough frames, and there's no cut in either
+// error or between them.
 spec fn can_supply(errors: [Thrown], stacks: [List<Entry>], enclosing: Size, at: Int) -> Bool {
-  if enclosing >= at or has_cut(errors[enclosing]) or has_cut(errors[at]) { return false }
+  is_unbroken = every between in enclosing..=at { not has_cut(errors[between]) }
+  if enclosing >= at or not is_unbroken { return false }
   (stack, count) = (stacks[enclosing], errors[at].omitted)
   count <= stack.size and every entry in stack[stack.size - count..] { entry is :call(_) }
 }

@@ -243,3 +243,16 @@ test "wherever a paste begins, what's restored is what the error had" (
     if not (is_in_margin and is_last_frame) { expect_true_restoring(text, stacks) }
   }
 }
+
+test "whatever a marked cut has taken, what's restored is what the error had" (
+  error: Throwable,
+  kept: u16,
+  lost: u8,
+) {
+  (whole, stacks) = printed(error)
+  from = Int(kept) % whole.size
+  rest = whole.last_bytes(max(whole.size - from - lost, 0))
+  for mark in ["[truncated]", "\n[...]\n"] {
+    expect_true_restoring("{whole.first_bytes(from)}{mark}{rest}", stacks)
+  }
+}
