@@ -30,7 +30,7 @@ The files named here are in site/src.
 
 **Unfolding a cycle gives back exactly the original frames, in order** (cycles.stet). This is proved for every stack, and so is the folding itself. Going outward from the throw, wherever a row begins with a turn of up to 200 frames that repeats, that row is a cycle. It's the one that takes in the most frames, by its shortest turn, and it never has a gap in it.
 
-**Restored frames come only from the enclosing error, and match the stated count** (restoring.stet). It's proved that an error gets exactly that many frames from the end of its enclosing error's stack, whenever that stack ends in enough frames and neither error has a cut in it. In every other case it gets none, and a gap that gives the count.
+**Restored frames come only from the enclosing error, and match the stated count** (restoring.stet). It's proved that an error gets exactly that many frames from the end of its enclosing error's stack, whenever that stack ends in enough frames and there's no cut in either error or in one between them. In every other case it gets none, and a gap that gives the count.
 
 Only a JVM's traces have such counts. Its reader is proved never to put a cause of the chain under a suppressed error (readers/jvm.stet). The rest of working out which error encloses which, and which are suppressed, is only tested. Those tests use a real JVM's output, and generated trees of errors that lose their start, their end or their indentation.
 
@@ -66,11 +66,11 @@ The compiler checks that no code makes a request, follows a link or loads an add
 - Suppressed errors are shown after the chain, and are never the original cause or the home of the nearest frame.
 - Node's `... 5 lines matching cause stack trace ...` stays a gap, since those frames are in the cause and not in the enclosing error.
 - The frames after Node's `Emitted 'error' event at:` follow the error's own, under a row with those words. They count as its frames, and may hold the nearest.
-- Nothing is restored from or to an error that has a cut in it. But if someone has deleted whole frames and left no mark, the page can't tell.
+- Nothing is restored from, to or across an error that has a cut in it. A mark such as `[truncated]` in its message counts, since the frames below may be another error's. But if someone has deleted whole frames and left no mark, the page can't tell.
 - If a JVM's trace has lost indentation, even one tab a line, nothing is restored from its first `Suppressed:` on. The signs are a `Suppressed:` at the margin, or frames that are no further in than their `Suppressed:` or `Caused by:`.
 - The first line may have lost the word `Suppressed:`, so nothing is restored from its error to one that's further out. But if a paste begins inside the tabs of a suppressed error's last frame, or after that word with all indentation lost, the page can't tell.
 - A gap takes one frame number, however many frames it stands for.
-- Between a heading and its first frame, a line that begins `at [` is part of the message, and no sign of a cut.
+- Between a heading and its first frame, a line that begins `at [` is part of the message, and no sign of a cut, unless it begins `at [truncated` or `at [snip]`.
 - A parser's quotation is all message, and none of it is a sign of a cut. It runs from `at [Source:`, anywhere in a line, to the end of the first line that has `line: N, column: N]`. That has to come before the error's first frame, its count of more, or another `at [Source:`, or else the lines are read like any others. So a JVM error's quotation may show another runtime's frames, but not a JVM's.
 - A message line may begin with a level, such as `FATAL:` or `ERROR:`. After Python's last error, such a line is taken for the log's next entry, unless the cause's message has it too, or it has Postgres's two spaces after the colon.
 - What a .NET driver prints between an inner error's last frame and its `--- End of inner exception stack trace ---` goes at the end of that error's message, unless it marks a cut.

@@ -16,6 +16,8 @@ pub data Thrown {
   // The error's type, or "" if the text doesn't give it.
   kind: Text = "",
   message: Text = "",
+  // Whether a JVM's heading or message has the mark of a cut. What follows may be another error's.
+  is_message_cut: Bool = false,
   // The line of the pasted text that names it, counting from 1.
   line: Int = 1,
   link: Link = :outermost,
@@ -28,7 +30,7 @@ pub data Thrown {
   omitted: Size = 0,
 }
 
-pub fn Thrown.is_cut(self) -> Bool { @printed.any(entry => entry.is_cut()) }
+pub fn Thrown.is_cut(self) -> Bool { @is_message_cut or @printed.any(entry => entry.is_cut()) }
 
 // The error's type without its package.
 pub fn Thrown.title(self) -> Str {

@@ -14,8 +14,15 @@ pub fn whole_stacks(errors: [Thrown]) -> List<List<Entry>> {
     }
   }
 
-  var stacks = List<List<Entry>>()
-  for error in errors { stacks.push(error.printed + left_out(error, errors, stacks)) }
+  // A cut may have taken a heading with it, so what follows it may belong to another error.
+  var stacks = List<List<Entry>>(), last_cut = -1
+  for at, error in errors {
+    invariant -1 <= last_cut < at and (last_cut == -1 or has_cut(errors[last_cut]))
+    invariant every later in last_cut + 1..at { not has_cut(errors[later]) }
+
+    if error.is_cut() { last_cut = at }
+    stacks.push(error.printed + left_out(error, stacks, last_cut))
+  }
 
   stacks
 }
@@ -42,16 +49,14 @@ spec fn can_supply(errors: [Thrown], stacks: [List<Entry>], enclosing: Size, at:
 }
 
 pub spec fn has_cut(error: Thrown) -> Bool {
-  any entry in error.printed { entry is :gap(:cut(_)) }
+  error.is_message_cut or any entry in error.printed { entry is :gap(:cut(_)) }
 }
 
 // `stacks` has the whole stacks of the errors before this one.
-fn left_out(error: Thrown, errors: [Thrown], stacks: [List<Entry>]) -> List<Entry> {
+fn left_out(error: Thrown, stacks: [List<Entry>], last_cut: Int) -> List<Entry> {
   if error.omitted == 0 { return [] }
-  if error.enclosing is some(enclosing) and enclosing < stacks.size {
-    // A cut may have taken a heading with it, so what follows it may belong to another error.
-    is_cut = error.is_cut() or errors[enclosing].is_cut()
-    if not is_cut and last_calls(stacks[enclosing], error.omitted) is some(tail) { return tail }
+  if error.enclosing is some(enclosing) and last_cut < enclosing < stacks.size {
+    if last_calls(stacks[enclosing], error.omitted) is some(tail) { return tail }
   }
 
   [:gap(:unrestored(error.omitted))]

@@ -33,7 +33,9 @@ pub fn read(lines: [Line], from: Int, first: Int) -> Reading {
   }
 
   opening = headings.above(lines, from, first)
-  error = opening else Thrown { line: lines[first].number }
+  var error = opening else Thrown { line: lines[first].number }
+  error.is_message_cut =
+    lines[from..first].any(line => line.number >= error.line and line.marks_cut())
   var blocks: List<Block> = [Block { error, heading_indent: -1 }], end = first
   while end < lines.size and read_line(edit blocks, lines[end..]) { end += 1 }
 
@@ -44,7 +46,7 @@ pub fn read(lines: [Line], from: Int, first: Int) -> Reading {
     forget_unaligned(edit blocks)
   }
 
-  forget_further_out(edit blocks, first_line: lines[0].number)
+  forget_further_out(edit blocks, first_line: error.line)
 
   // Until an error is suppressed, each encloses the next, however they're indented.
   branch = blocks.find_where(block => block.error.link == :suppressed)
@@ -76,7 +78,7 @@ fn read_line(edit blocks: List<Block>, lines: [Line]) -> Bool {
   claim are_nested(blocks)
 
   line = lines[0]
-  if line.own_words().contains("[CIRCULAR REFERENCE:") { return true }
+  if line.own_words().contains("[CIRCULAR REFERENCE:") and not line.marks_cut() { return true }
   if read_link(line.text) is some((link, heading)) {
     blocks.push(open_block(blocks, link, heading, line))
     return true
@@ -102,7 +104,15 @@ fn open_block(blocks: [Block], link: Link, heading: Str, line: Line) -> Block {
   enclosing = blocks.find_last_where(block => block.heading_indent <= deepest_indent)
     else panic("the first block encloses every other")
   is_aside = link == :suppressed or (blocks[enclosing].error.is_aside and line.indent > 0)
-  error = Thrown { ..headings.read(heading, line.number), link, enclosing, is_aside }
+  is_message_cut = line.marks_cut()
+  error = Thrown {
+    ..headings.read(heading, line.number),
+    link,
+    enclosing,
+    is_aside,
+    is_message_cut,
+  }
+
   Block { error, heading_indent: line.indent }
 }
 

@@ -125,7 +125,9 @@ test "a cut under a suppressed error may have taken the heading of a cause" {
 test "so may a cut in a heading or a message" {
   whole = "{start}Caused by: a.Low: y\n\tat a.A.low(A.java:3)\n\t... 2 more"
   message = each(": x", ": y")
-  found = only_trace(whole.replace(message, message + each("\n[...]", "[truncated]ava:7)")))
+  found = only_trace(
+    whole.replace(message, message + each("\n[...]", "[truncated]ava:7)", "\n\tat [truncated]"))
+  )
   expect found.restored_count(1) == 0 and found.verdict() == :doubtful([:cut, :unrestored])
 }
 
