@@ -110,6 +110,16 @@ test "nor does one that begins after that word, or inside the margin" {
   expect outline(found).last() == "cause Low: low ?" and found.verdict() != :likely
 }
 
+test "nor one that begins inside the tabs of a suppressed error's last frame" {
+  found = only_trace("""
+    \tat java.lang.Thread.run(Thread.java:1)
+    Caused by: a.Low
+    \tat a.A.low(A.java:2)
+    \t... 1 more
+    """)
+  expect outline(found)[1] == "cause Low: low ?"
+}
+
 test "a cut under a suppressed error may have taken the heading of a cause" {
   found = only_trace("""
     {start}\tSuppressed: a.Other
