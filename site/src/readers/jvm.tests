@@ -246,13 +246,7 @@ test "wherever a paste begins, what's restored is what the error had" (
   whole = if is_indented { shifted(plain, :indented) } else { plain }
   from = Int(lost) % whole.size
   for at in from..min(from + 40, whole.size) {
-    text = whole.last_bytes(whole.size - at)
-
-    // A stack's last frame that has lost some of its tabs is, to the letter, an outer error's.
-    is_in_margin = at > 0 and whole[at - 1] == '\t' and whole[at] == '\t'
-    is_last_frame =
-      text.lines() is [first, second, ..] and first.contains("\tat ") and second.contains("a.E")
-    if not (is_in_margin and is_last_frame) { expect_true_restoring(text, stacks) }
+    expect_true_restoring(whole.last_bytes(whole.size - at), stacks)
   }
 }
 
