@@ -32,7 +32,7 @@ The files named here are in site/src.
 
 **Restored frames come only from the enclosing error, and match the stated count** (restoring.stet). It's proved that an error gets exactly that many frames from the end of its enclosing error's stack, whenever that stack ends in enough frames and there's no cut in either error or in one between them. In every other case it gets none, and a gap that gives the count.
 
-Only a JVM's traces have such counts. Its reader is proved never to put a cause of the chain under a suppressed error (readers/jvm.stet). The rest of working out which error encloses which, and which are suppressed, is only tested. Those tests use a real JVM's output, and generated trees of errors that lose their start, their end or their indentation.
+Only a JVM's traces have such counts. Its reader is proved never to put a cause of the chain under a suppressed error (readers/jvm.stet). The rest of working out which error encloses which, and which are suppressed, is only tested. Those tests use a real JVM's output, and generated trees of errors that lose their start, their end, a marked stretch or their indentation.
 
 **A trace that was cut short is never said to show the original cause for certain** (traces.stet). A trace that's cut between two errors looks just like a whole one, so the page is never certain, and its verdict has no such case. At best it says "Likely original cause". It's proved that it reaches that verdict exactly when the reader has reported no doubt and no cut, and no `... 42 more` is left unrestored. Otherwise it says "Deepest cause shown", with just the reasons that apply. Noticing the signs of a cut is only tested, in part by cutting traces at every byte or line.
 
@@ -68,7 +68,7 @@ The compiler checks that no code makes a request, follows a link or loads an add
 - The frames after Node's `Emitted 'error' event at:` follow the error's own, under a row with those words. They count as its frames, and may hold the nearest.
 - Nothing is restored from, to or across an error that has a cut in it. A mark such as `[truncated]` in its message counts, since the frames below may be another error's. But if someone has deleted whole frames and left no mark, the page can't tell.
 - If a JVM's trace has lost indentation, even one tab a line, nothing is restored from its first `Suppressed:` on. The signs are a `Suppressed:` at the margin, or frames that are no further in than their `Suppressed:` or `Caused by:`.
-- The first line may have lost the word `Suppressed:`, so nothing is restored from its error to one that's further out. But if a paste begins inside the tabs of a suppressed error's last frame, or after that word with all indentation lost, the page can't tell.
+- The first line, or one after a cut, may have lost its tabs or the word `Suppressed:`, so nothing is restored from its error to one that's further out. Nor is anything restored from a lone frame with no heading, which may have lost some of its tabs. But if a paste begins just after that word, and has lost all its indentation too, the page can't tell.
 - A gap takes one frame number, however many frames it stands for.
 - Between a heading and its first frame, a line that begins `at [` is part of the message, and no sign of a cut, unless it begins `at [truncated` or `at [snip]`.
 - A parser's quotation is all message, and none of it is a sign of a cut. It runs from `at [Source:`, anywhere in a line, to the end of the first line that has `line: N, column: N]`. That has to come before the error's first frame, its count of more, or another `at [Source:`, or else the lines are read like any others. So a JVM error's quotation may show another runtime's frames, but not a JVM's.

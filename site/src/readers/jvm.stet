@@ -181,7 +181,8 @@ fn forget_unaligned(edit blocks: List<Block>) {
   proved require are_nested(blocks)
   claim are_nested(blocks)
 
-  first_indent = copy blocks[0].frame_indent
+  // The first may have lost some of its margin, so it takes a second to show where they line up.
+  first_indent = if blocks[0].error.printed.size > 1 { copy blocks[0].frame_indent } else { none }
   for at in 0..blocks.size {
     if blocks[at].error.enclosing == 0 and blocks[at].aligned_indent() != first_indent {
       blocks[at].error.enclosing = none
@@ -189,8 +190,8 @@ fn forget_unaligned(edit blocks: List<Block>) {
   }
 }
 
-// The first line may have lost its margin, and even the word "Suppressed". So its error doesn't
-// enclose what's further out than its frames.
+// The first line, or one after a cut, may have lost its margin, and even the word "Suppressed". So
+// its error doesn't enclose what's further out than its frames.
 fn forget_further_out(edit blocks: List<Block>, first_line: Int) {
   proved require are_nested(blocks)
   claim are_nested(blocks)
@@ -198,9 +199,9 @@ fn forget_further_out(edit blocks: List<Block>, first_line: Int) {
   for at in 0..blocks.size {
     outer = blocks[at].error.enclosing else continue
     indent = blocks[at].aligned_indent() else continue
-    if blocks[outer].error.line == first_line and indent < blocks[outer].widest_indent {
-      blocks[at].error.enclosing = none
-    }
+    follows_cut = outer > 0 and blocks[outer - 1].error.is_cut()
+    is_unsure = blocks[outer].error.line == first_line or follows_cut
+    if is_unsure and indent < blocks[outer].widest_indent { blocks[at].error.enclosing = none }
   }
 }
 

@@ -60,8 +60,10 @@ test "a cut start is always noticed" {
 }
 
 test "frames with no heading are restored from only if they line up with the cause" {
-  expect outline(only_trace(sale_from_line(3)))[1]
+  expect outline(only_trace(sale_from_line(2)))[1]
     == "cause IllegalArgumentException: load buy serve main"
+  expect outline(only_trace(sale_from_line(3)))[1]
+    == "cause IllegalArgumentException: load buy serve ?"
 
   of_suppressed =
     "\t\tat a.A.close(A.java:1)\nCaused by: a.Low\n\tat a.A.low(A.java:2)\n\t... 1 more"
@@ -118,6 +120,18 @@ test "nor one that begins inside the tabs of a suppressed error's last frame" {
     \t... 1 more
     """)
   expect outline(found)[1] == "cause Low: low ?"
+}
+
+test "a heading after a cut may have lost some of its tabs too" {
+  found = only_trace("""
+    {start}[...]
+    Caused by: a.Other
+    \t\tat java.lang.Thread.run(Thread.java:1)
+    Caused by: a.Low
+    \tat a.A.low(A.java:2)
+    \t... 1 more
+    """)
+  expect outline(found)[2] == "cause Low: low ?"
 }
 
 test "a cut under a suppressed error may have taken the heading of a cause" {
@@ -180,7 +194,7 @@ fn print(
     other -= 1
   }
 
-  text.add("{margin}{caption}a.E: {stacks.size}\n")
+  text.add("{margin}{caption}a.Bad: {stacks.size}\n")
   for method in error.stack[..own] { text.add("{margin}\tat a.A.{method.name}(A.java:1)\n") }
   if own < error.stack.size { text.add("{margin}\t... {error.stack.size - own} more\n") }
   stacks.push(error.stack.map(method => method.name).join(" "))
