@@ -170,6 +170,19 @@ test "a circular reference isn't another cause" {
   expect only_trace("{start}Caused by: [CIRCULAR REFERENCE: a.Top: x]").errors.size == 1
 }
 
+// OpenJDK 17 prints each error once, so a cause that close() also wrapped is only referred to.
+test "a reference to an error outside the chain is the deepest cause shown" {
+  found = only_trace("""
+    {start}\tSuppressed: java.lang.IllegalStateException: close
+    \t\t... 1 more
+    \tCaused by: java.io.IOException: low
+    \t\t... 1 more
+    Caused by: [CIRCULAR REFERENCE: java.io.IOException: low]
+    """)
+  expect found.chain().map(at => found.errors[at].headline()) == ["IOException: low", "Top: x"]
+  expect found.verdict() == :doubtful([:unprinted_cause])
+}
+
 test "a stack that stops at the JVM's limit isn't taken to be cut" {
   depth = each(1023, 1024)
   found = only_trace("java.lang.StackOverflowError" + "\n\tat a.A.f(A.java:1)".repeat(depth))
