@@ -225,6 +225,16 @@ test "any tree of errors that the JVM prints is read back in full" (error: Throw
   expect outline(only_trace(text)).map(line => "{line.cut_text(": ").1 else ""}") == stacks
 }
 
+test "whichever error a last cause refers to, that error is in the chain once" (
+  error: Throwable,
+  choice: u8,
+) {
+  (text, stacks) = printed(error)
+  message = "{Int(choice) % stacks.size}"
+  found = only_trace("{text}Caused by: [CIRCULAR REFERENCE: a.Bad: {message}]")
+  expect found.chain().count(at => found.errors[at].message == message) == 1
+}
+
 // Returns what the JVM prints, where each error's message is its position among the stacks.
 fn printed(error: Throwable) -> (Text, List<Text>) {
   var text = "", stacks = List<Text>()
