@@ -64,6 +64,7 @@ The compiler checks that no code makes a request, follows a link or loads an add
 - In a line that's split, a message's own `#012` can't be told from a break, so `order #0123` becomes the lines `order` and `3`.
 - A prefix covers whole parts of a name, so `com.acme` doesn't cover `com.acmetools`. A folder doesn't cover the packages installed in it. Mark one of those by its own name, such as `@acme`.
 - Suppressed errors are shown after the chain, and are never the original cause or the home of the nearest frame.
+- If a JVM's cause is a `[CIRCULAR REFERENCE: …]` to an error outside the chain, it's shown as the deepest cause, with no frames, and doubted. Its frames and its own causes stay where they were printed, among the suppressed errors.
 - Node's `... 5 lines matching cause stack trace ...` stays a gap, since those frames are in the cause and not in the enclosing error.
 - The frames after Node's `Emitted 'error' event at:` follow the error's own, under a row with those words. They count as its frames, and may hold the nearest.
 - Nothing is restored from, to or across an error that has a cut in it. A mark such as `[truncated]` in its message counts, since the frames below may be another error's. But if someone has deleted whole frames and left no mark, the page can't tell.

@@ -9,6 +9,9 @@ import ./lines { Line }
 const frame_limit = 1024
 const thread_starts: List<Text> = [".main", "Thread.run", "CoroutineScheduler$Worker.run"]
 
+// The JVM prints each error once. Wherever it comes again, there's just its heading after this.
+const reference_mark = "[CIRCULAR REFERENCE:"
+
 // An error, with the indentation that shows which other error encloses it.
 type Block {
   error: Thrown,
@@ -16,6 +19,7 @@ type Block {
   // That of the stack's first line, and the greatest that any of its lines has.
   frame_indent: Int? = none,
   widest_indent: Int = 0,
+  is_reference: Bool = false,
 }
 
 pub fn recognizes(line: Line) -> Bool {
@@ -55,7 +59,11 @@ pub fn read(lines: [Line], from: Int, first: Int) -> Reading {
     forget_from(edit blocks, suppressed)
   }
 
-  if not is_complete(blocks[blocks.size - 1].error) { doubts.push(:no_end) }
+  last = blocks[blocks.size - 1]
+  if not is_complete(last.error) {
+    doubts.push(if last.is_reference { :unprinted_cause } else { :no_end })
+  }
+
   Reading { layout: :jvm, errors: blocks.map(block => block.error), doubts, start: first, end }
 }
 
@@ -78,11 +86,14 @@ fn read_line(edit blocks: List<Block>, lines: [Line]) -> Bool {
   claim are_nested(blocks)
 
   line = lines[0]
-  if line.own_words().contains("[CIRCULAR REFERENCE:") and not line.marks_cut() { return true }
   if read_link(line.text) is some((link, heading)) {
-    blocks.push(open_block(blocks, link, heading, line))
+    opened = open_block(blocks, link, heading, line)
+    if not adds_nothing(opened, blocks) { blocks.push(opened) }
     return true
   }
+
+  // An older JVM doesn't say how a reference is linked.
+  if line.own_words().contains(reference_mark) and not line.marks_cut() { return true }
 
   edit block = blocks[blocks.size - 1]
   is_quotation = line.own_words().is_empty()
@@ -105,15 +116,24 @@ fn open_block(blocks: [Block], link: Link, heading: Str, line: Line) -> Block {
     else panic("the first block encloses every other")
   is_aside = link == :suppressed or (blocks[enclosing].error.is_aside and line.indent > 0)
   is_message_cut = line.marks_cut()
+  referred = heading.trim_suffix("]").strip_prefix(reference_mark)
   error = Thrown {
-    ..headings.read(heading, line.number),
+    ..headings.read((referred else heading).trim(), line.number),
     link,
     enclosing,
     is_aside,
     is_message_cut,
   }
 
-  Block { error, heading_indent: line.indent }
+  Block { error, heading_indent: line.indent, is_reference: referred is not none }
+}
+
+// A reference only matters if it leads the chain on to an error that was printed outside it.
+fn adds_nothing(block: Block, earlier: [Block]) -> Bool {
+  if not block.is_reference or block.error.is_cut() { return false }
+  if block.error.is_aside { return true }
+  named = earlier.filter(other => other.error.headline() == block.error.headline())
+  not named.is_empty() and named.all(other => not other.error.is_aside)
 }
 
 fn add_to_stack(edit error: Thrown, line: Line) -> Bool {

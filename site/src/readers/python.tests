@@ -75,3 +75,15 @@ test "a repeated line stands for that many more frames" {
   expect outline(only_trace(recursion("9999999999 more times")))
     == ["outermost RecursionError: ? f f f"]
 }
+
+// Python 3.11 printed this.
+test "a line of source may begin with a bar" {
+  found = only_trace("""
+    Traceback (most recent call last):
+      File "/srv/a.py", line 3, in build
+        | parser
+          ^^^^^^
+    NameError: name 'parser' is not defined
+    """)
+  expect outline(found) == ["outermost NameError: build"]
+}
