@@ -87,3 +87,22 @@ test "a line of source may begin with a bar" {
     """)
   expect outline(found) == ["outermost NameError: build"]
 }
+
+table Token | text: Str {
+  name      | "total"
+  bar       | "|"
+  plus      | "+"
+  minus     | "-"
+  dots      | "..."
+  level     | " ERROR "
+  error     | "KeyError: "
+  at        | "at "
+}
+
+test "whatever a line of source has in it, only its frame's code changes" (tokens: List<Token>) {
+  code: Text = "{tokens.map(token => token.text).join("")} x".trim()
+  margin = each("", "  | ", "api | ")
+  found = only_trace(margin + chained.replace("prices[sku]", code).replace("\n", "\n{margin}"))
+  expect outline(found) == outline(only_trace(chained)) and found.verdict() == :likely
+  expect found.stacks[2][0].frame()?.code == code
+}
