@@ -2,6 +2,7 @@
 import ./groups
 import ./headings
 import ./lines { Line }
+import ./python
 import ./quotations
 import ./times
 
@@ -32,7 +33,7 @@ pub fn read_lines(text: Str) -> List<Line> {
   }
 
   groups.mark(edit lines)
-  for edit line in lines { remove_gutter(edit line) }
+  remove_gutters(edit lines)
   lines.retain(line => not line.text.is_empty())
 
   // A quotation in a box can only be found now that the box is gone.
@@ -96,6 +97,16 @@ pub fn without_stamp(line: Str) -> Str {
   rest = line.cut_in(ascii_set(" \t")).1 else ""
   logged = rest.strip_prefix("stdout F") else rest.strip_prefix("stderr F") else return rest
   logged.trim_prefix(" ")
+}
+
+// What's indented under a frame of Python's is its source, even if it begins with a bar.
+fn remove_gutters(edit lines: List<Line>) {
+  var frame_indent: Int? = none
+  for edit line in lines {
+    if frame_indent is some(indent) and line.indent > indent { continue }
+    frame_indent = if python.is_frame(line) { line.indent } else { none }
+    remove_gutter(edit line)
+  }
 }
 
 // Python draws a box around a group of errors, and a rule between its members.

@@ -9,9 +9,9 @@ import ./paths
 // A count of repeats that would make a stack deeper than this is left as a note.
 const deepest_stack = 100_000
 
-pub fn recognizes(line: Line) -> Bool {
-  is_banner(line) or is_link(line) or read_frame(line.text) is not none
-}
+pub fn recognizes(line: Line) -> Bool { is_banner(line) or is_link(line) or is_frame(line) }
+
+pub fn is_frame(line: Line) -> Bool { read_frame(line.text) is not none }
 
 pub fn read(lines: [Line], from: Int, first: Int) -> Reading {
   var errors = List<Thrown>(), doubts = List<Doubt>(), end = first
