@@ -61,6 +61,17 @@ test "an empty or circular cause is no cause" {
   ).errors.size == 1
 }
 
+test "a cause that refers to itself keeps its name" {
+  found = only_trace(with_properties("[cause]: <ref *1> TypeError: low\n      at f (/a.js:1:1)"))
+  expect found.errors[1].headline() == "TypeError: low"
+}
+
+test "a Map whose key takes several lines doesn't hide the cause" {
+  map = "seen: Map(1) \{\n    \{\n      id: 1\n    } => 2\n  },"
+  found = only_trace(with_properties("{map}\n  [cause]: TypeError: low\n      at f (/a.js:1:1)"))
+  expect outline(found)[1] == "cause TypeError: f" and found.verdict() == :likely
+}
+
 test "errors in other properties are beside the chain" {
   members = "[errors]: [\n    URIError: a\n        at a (/a.js:1:1),\n    EvalError: b\n        at b (/a.js:1:1)\n  ],"
   found = only_trace(with_properties("{members}\n  cause: RangeError: c\n      at c (/a.js:1:1)"))

@@ -76,6 +76,11 @@ test "a repeated line stands for that many more frames" {
     == ["outermost RecursionError: ? f f f"]
 }
 
+test "an error's class may have been defined in a function" {
+  found = only_trace(chained.replace("KeyError", "price.<locals>.Unknown"))
+  expect outline(found)[2] == "cause Unknown: price load" and found.verdict() == :likely
+}
+
 // Python 3.11 printed this.
 test "a line of source may begin with a bar" {
   found = only_trace("""
