@@ -72,6 +72,32 @@ test "a Map whose key takes several lines doesn't hide the cause" {
   expect outline(found)[1] == "cause TypeError: f" and found.verdict() == :likely
 }
 
+type Value = number | cycle | list(List<Value>) | object(List<Value>) | map(List<(Value, Value)>)
+
+// This follows util.inspect, for values that are too long for one line.
+fn inspected(value: Value) -> Text {
+  match value {
+    :number => "1"
+    :cycle => bracketed("<ref *2> \{", ["self: [Circular *2]"], "}")
+    :list(items) => bracketed("[", items.map(inspected), "]")
+    :object(items) => bracketed("\{", items.map(item => "cause: {inspected(item)}"), "}")
+    :map(pairs) =>
+      bracketed("Map(2) \{", pairs.map(pair => "{inspected(pair.0)} => {inspected(pair.1)}"), "}")
+  }
+}
+
+fn bracketed(opening: Str, items: [Text], closing: Str) -> Text {
+  "{opening}\n  {items.join(",\n").replace("\n", "\n  ")}\n{closing}"
+}
+
+test "whatever else an error holds, its cause is read the same" (value: Value, mark: u8?) {
+  property = "data: {inspected(value).replace("\n", "\n  ")},"
+  heading = "{mark.map(number => "<ref *{number}> ") else ""}TypeError: low"
+  found = only_trace(with_properties("{property}\n  [cause]: {heading}\n      at f (/a.js:1:1)"))
+  expect outline(found) == ["outermost Error: serve", "cause TypeError: f"]
+  expect found.verdict() == :likely
+}
+
 test "errors in other properties are beside the chain" {
   members = "[errors]: [\n    URIError: a\n        at a (/a.js:1:1),\n    EvalError: b\n        at b (/a.js:1:1)\n  ],"
   found = only_trace(with_properties("{members}\n  cause: RangeError: c\n      at c (/a.js:1:1)"))
