@@ -135,8 +135,10 @@ pub fn find_in(line: Line) -> Thrown? {
   }
 }
 
+// Python names a class that's defined in a function as "pay.<locals>.Declined".
 fn is_name(text: Str) -> Bool {
-  not text.is_empty() and text.bytes.all(byte => byte >= 128 or name_bytes.has(byte))
+  name = text.replace(".<locals>.", ".")
+  not name.is_empty() and name.bytes.all(byte => byte >= 128 or name_bytes.has(byte))
 }
 
 fn is_capitalized(name: Str) -> Bool {

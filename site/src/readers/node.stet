@@ -66,7 +66,7 @@ fn Reader.read_property(edit self, lines: [Line]) {
   } else if lines.get(@at + 1) is some(next) and recognizes(next) {
     @read_inner(lines, :member, bracket.error)
   } else {
-    if line.text is "}" | "}," | "]" | "]," { _ = @open.pop() }
+    if closes(line) { _ = @open.pop() }
     if opens(line) { @open.push(Bracket { ..bracket, is_own: false }) }
     @at += 1
   }
@@ -89,10 +89,12 @@ fn Reader.deepest(self) -> Size {
   @errors.find_last_where(error => not error.is_aside) else panic("the first error is in the chain")
 }
 
-// Reads what follows a property's name. Node puts an error that has no stack in square brackets.
+// Reads what follows a property's name. Node puts an error that has no stack in square brackets,
+// and "<ref *1>" before one that refers to itself.
 fn read_heading(line: Line) -> Thrown {
   var value: Str = line.text
   if not headings.is_heading(line) { value = value.cut_text(": ").1 else value }
+  if value.starts_with("<ref *") { value = value.cut_text("> ").1 else value }
   if value.strip_prefix("[") is some(inside) { value = inside.cut_last(']').0 }
   headings.read(value, line.number)
 }
@@ -115,6 +117,9 @@ fn is_cause(line: Line) -> Bool {
 }
 
 fn opens(line: Line) -> Bool { line.text.ends_with("\{") or line.text.ends_with("[") }
+
+// A Map's key ends on the line where its value begins.
+fn closes(line: Line) -> Bool { line.text.cut_text(" => ").0 is "}" | "}," | "]" | "]," }
 
 // With no brace to close it, a whole stack ends at V8's limit, in Node itself, or at an await.
 fn is_complete(error: Thrown) -> Bool {
