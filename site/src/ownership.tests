@@ -1,5 +1,5 @@
 import ./errors { Thrown }
-import ./helpers { stack_of, trace_of }
+import ./helpers { only_trace, stack_of, trace_of }
 
 expect tidy_prefix(" com.acme.* ") == "com.acme"
 expect tidy_prefix(`C:\shop\src\`) == "C:/shop/src"
@@ -28,4 +28,18 @@ test "the nearest frame is the innermost of the deepest cause that has one" {
   expect nearest(found, ["c", "b", "s"]) == Spot { error: 0, depth: 1 }
   expect nearest(found, ["s"]) is none
   expect nearest(found, []) is none
+}
+
+fn nearest_of_node(frame: Str, typed: Str) -> Spot? {
+  nearest(only_trace("Error: x\n    at {frame}\n    at node:main:1:1"), [tidy_prefix(typed)])
+}
+
+test "a folder covers its frames, whichever way Node prints them" {
+  (frame, typed) = each(
+    (`C:\Program Files (x86)\shop\a.js:1:2`, `C:\Program Files (x86)\shop`),
+    ("file:///srv/my%20shop/a.mjs:1:2", "/srv/my shop"),
+    ("file:///C:/shop/a.mjs:1:2", `C:\shop`),
+    ("file:///srv/shop/a.mjs:1:2", "file:///srv/shop"),
+  )
+  expect nearest_of_node(frame, typed) == Spot { error: 0, depth: 0 }
 }
