@@ -43,3 +43,25 @@ test "a folder covers its frames, whichever way Node prints them" {
   )
   expect nearest_of_node(frame, typed) == Spot { error: 0, depth: 0 }
 }
+
+table Folder | text: Str   | in_url: Str {
+  plain      | "shop"      | "shop"
+  dotted     | "shop.v2"   | "shop.v2"
+  bracketed  | "shop (v2)" | "shop%20(v2)"
+  accented   | "café"      | "caf%C3%A9"
+  percent    | "50%25"     | "50%2525"
+}
+
+test "any folder covers its frames, as a path or as a URL" (inner: List<Folder>, on_windows: Bool) {
+  folders = [Folder.plain] + inner
+  (drive, separator) = if on_windows { ("C:", "\\") } else { ("", "/") }
+  path = drive + folders.map(folder => "{separator}{folder.text}").join("")
+  url = "file://{if on_windows { "/C:" } else { "" }}/{folders.map(one => one.in_url).join("/")}"
+  for place in ["{path}{separator}a.js:1:2", "{url}/a.js:1:2"] {
+    for frame in [place, "async {place}", "buy ({place})"] {
+      for typed in [path, url] {
+        expect nearest_of_node(frame, typed) == Spot { error: 0, depth: 0 }
+      }
+    }
+  }
+}
