@@ -1,5 +1,6 @@
 // Which frames are the team's, and which of those is nearest to the original failure.
 import ./frames { Entry, Frame }
+import ./readers/paths { plain_path }
 import ./traces { Trace }
 
 // A place in a trace: the position of an error, and a depth in its stack, where 0 is the throw.
@@ -12,9 +13,7 @@ pub fn Spot.frame_in(self, found: Trace) -> Frame? {
 }
 
 // Tidies a prefix as someone might type it, so that "com.acme.*" is "com.acme".
-pub fn tidy_prefix(typed: Str) -> Text {
-  typed.trim().replace("\\", "/").trim_end_chars(ascii_set("./*"))
-}
+pub fn tidy_prefix(typed: Str) -> Text { plain_path(typed.trim()).trim_end_chars(ascii_set("./*")) }
 
 // A prefix covers whole parts of a name, so "com.acme" doesn't cover "com.acmetools.Saw".
 pub fn covers(prefix: Str, address: Str) -> Bool {

@@ -15,7 +15,7 @@ pub fn read_frame(text: Str) -> Frame? {
   if call.strip_prefix("async ") is some(place) { return frame_at("async <anonymous>", place) }
 
   // This is a named frame that has lost its closing bracket.
-  if call.contains(" (") { return none }
+  if call.contains(" (") and call.count("(") > call.count(")") { return none }
   frame_at("<anonymous>", call)
 }
 

@@ -5,12 +5,19 @@ const package_folders: List<Text> = ["node_modules/", "site-packages/", "dist-pa
 // An installed package's address starts at its own name, so that "/srv/app" doesn't cover all that
 // is in "/srv/app/node_modules".
 pub fn address_of(path: Str) -> Text {
-  plain = path.trim_prefix("file://").replace("\\", "/")
+  plain = plain_path(path)
   for folder in package_folders {
     if plain.cut_last_text(folder).1 is some(inside) { return inside }
   }
 
   plain
+}
+
+// Spells a path in one way, whether it's Windows's or a URL such as "file:///C:/my%20shop".
+pub fn plain_path(path: Str) -> Text {
+  encoded = path.strip_prefix("file://") else return path.replace("\\", "/")
+  local = if encoded.bytes is ['/', _, ':', ..] { encoded.trim_prefix("/") } else { encoded }
+  local.percent_decode_lenient().utf8_lossy().replace("\\", "/")
 }
 
 expect address_of("file:///srv/app/main.js") == "/srv/app/main.js"
