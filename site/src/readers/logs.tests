@@ -28,6 +28,11 @@ test "a trace is taken out of a JSON entry" {
   expect indents_and_texts(entry) == [(0, `E: "C:\new"`), (4, "at f")]
 }
 
+test "a JSON entry may give any character by its number" {
+  entry = `{"stack":"E: \u0022caf\u00e9\u0022 \ud83d\ude00\n   at Acme.Shop\u002BTill.Open()"}`
+  expect indents_and_texts(entry) == [(0, `E: "café" 😀`), (3, "at Acme.Shop+Till.Open()")]
+}
+
 test "a string that's never closed was cut" {
   expect read_lines(`{"stack":"E\n\tat f`)[2].marks_cut()
 }
