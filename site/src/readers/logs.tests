@@ -33,6 +33,23 @@ test "a JSON entry may give any character by its number" {
   expect indents_and_texts(entry) == [(0, `E: "café" 😀`), (3, "at Acme.Shop+Till.Open()")]
 }
 
+test "any message reads the same when a JSON entry has escaped all of it" (message: Text) {
+  var escaped = ""
+  for letter in message.chars {
+    code = Int(u32(letter))
+    units: List<Int> = if code < 0x10000 {
+      [code]
+    } else {
+      [0xd800 + (code - 0x10000) / 0x400, 0xdc00 + code % 0x400]
+    }
+
+    for unit in units { escaped.add("\\u{unit.hex(4)}") }
+  }
+
+  expect indents_and_texts("\{\"stack\":\"E: {escaped}\\n\\tat f\"}")
+    == indents_and_texts("E: {message}\n\tat f")
+}
+
 test "a string that's never closed was cut" {
   expect read_lines(`{"stack":"E\n\tat f`)[2].marks_cut()
 }
