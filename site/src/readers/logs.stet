@@ -1,4 +1,5 @@
 // Takes off what a log has put around a trace, so that the readers see it as it was printed.
+import json
 import ./groups
 import ./headings
 import ./lines { Line }
@@ -9,11 +10,11 @@ import ./times
 const escaped_frames: List<Text> = [`\n\tat `, `\n    at `, `\n   at `, `\n  File `]
 const color_bytes = ascii_set("0123456789;")
 
-// The last two are where `unquoted` sets escaped quotes and backslashes aside.
-const escapes: List<(Text, Text)> = [
-  (`\n`, "\n"), (`\r`, ""), (`\t`, "\t"), (`\/`, "/"), (`\u003c`, "<"), (`\u003C`, "<"),
-  (`\u003e`, ">"), (`\u003E`, ">"), (`\u0027`, "'"), ("\u{2}", "\""), ("\u{1}", "\\"),
-]
+const short_escapes: List<(Text, Text)> = [(`\n`, "\n"), (`\r`, ""), (`\t`, "\t"), (`\/`, "/")]
+
+// These stand for escaped backslashes and quotes, so that the quotes that remain are the real ones.
+const backslash_mark = "\u{1}"
+const quote_mark = "\u{2}"
 
 // A trace in a quoted string gives several lines that have the same number.
 pub fn read_lines(text: Str) -> List<Line> {
@@ -54,8 +55,7 @@ fn plain_lines(raws: [Str]) -> List<Line> {
 fn unquoted(line: Str) -> Text? {
   if not has_escaped_frame(line) or Line.of(0, without_stamp(line)).quotes_input() { return none }
 
-  // Escaped backslashes and quotes are set aside, so that the quotes that remain are the real ones.
-  marked = line.replace(`\\`, "\u{1}").replace(`\"`, "\u{2}")
+  marked = line.replace(`\\`, backslash_mark).replace(`\"`, quote_mark)
   pieces = marked.split_text("\"")
 
   // An error's message may quote another service's trace, and is still just a message.
@@ -71,9 +71,23 @@ fn unquoted(line: Str) -> Text? {
 fn has_escaped_frame(text: Str) -> Bool { escaped_frames.any(frame => text.contains(frame)) }
 
 fn unescaped(text: Str) -> Text {
-  var plain: Text = text
-  for (escape, meaning) in escapes { plain = plain.replace(escape, meaning) }
-  plain
+  var plain = text.replace(quote_mark, "\"")
+  for (escape, meaning) in short_escapes { plain = plain.replace(escape, meaning) }
+  without_styling(plain.split_text(backslash_mark).map(part => with_characters(part)).join("\\"))
+}
+
+// Reads each escape such as "\u00e9". An emoji takes two of them, and a broken one stays as it is.
+fn with_characters(text: Str) -> Text {
+  var plain = "", rest = text
+  while rest.cut_text(`\u`) is (before, some(after)) {
+    is_pair = after.first_bytes(4).parse_digits(16) is some(0xd800..=0xdbff)
+    digits = after.first_bytes(if is_pair { 10 } else { 4 })
+    escape = "\\u{digits}"
+    plain.add(before + (json.try_decode<Text>("\"{escape}\"") else escape))
+    rest = after.trim_prefix(digits)
+  }
+
+  plain + rest
 }
 
 // Takes out a terminal's colors, and a web page's hard spaces.

@@ -46,8 +46,8 @@ test "any message reads the same when a JSON entry has escaped all of it" (messa
     for unit in units { escaped.add("\\u{unit.hex(4)}") }
   }
 
-  expect indents_and_texts("\{\"stack\":\"E: {escaped}\\n\\tat f\"}")
-    == indents_and_texts("E: {message}\n\tat f")
+  expect unquoted("\{\"stack\":\"E: {escaped}\\n\\tat f\"}")
+    == without_styling("E: {message}\n\tat f")
 }
 
 test "a string that's never closed was cut" {
