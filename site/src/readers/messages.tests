@@ -119,6 +119,14 @@ test "more lines in a message change nothing but that message" (remarks: List<Re
   }
 }
 
+test "a message may quote an escaped trace without double quotes" {
+  quoted = `upstream said E\n\tat com.acme.Remote.get(Remote.java:1)`
+  expect outline(only_trace(chains[0].replace("#", quoted)))[1] == "cause Low: f main"
+
+  reply = `{'trace': 'Traceback (most recent call last):\n  File "b.py", line 2, in g\nOSError'}`
+  expect only_trace("{traceback}ValueError: {reply}").errors[0].message == reply
+}
+
 test "a parser's position is a cut if it comes among the frames, or if none follows" {
   text = each("{unparsed.lines()[..7].join("\n")}\n at [Sou", unparsed.cut_text("rce:").0)
   expect only_trace(text).verdict() == :doubtful([:no_end, :cut])
