@@ -127,6 +127,16 @@ test "a message may quote an escaped trace without double quotes" {
   expect only_trace("{traceback}ValueError: {reply}").errors[0].message == reply
 }
 
+test "any trace that's escaped in any heading changes nothing but that message" {
+  chain = each(chains)
+  quote = each("", "'", "\"")
+  message = "got {quote}{each(chains).replace("\n", `\n`).replace("\t", `\t`)}{quote}"
+  (short, long) = (only_trace(chain), only_trace(chain.replace("#", message)))
+  expect long.stacks == short.stacks and long.verdict() == short.verdict()
+  expect long.errors.map(error => error.message)
+    == short.errors.map(error => error.message.replace("#", message))
+}
+
 test "a parser's position is a cut if it comes among the frames, or if none follows" {
   text = each("{unparsed.lines()[..7].join("\n")}\n at [Sou", unparsed.cut_text("rce:").0)
   expect only_trace(text).verdict() == :doubtful([:no_end, :cut])
