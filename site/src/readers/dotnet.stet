@@ -34,10 +34,10 @@ pub fn read(lines: [Line], from: Int, first: Int) -> Reading {
 fn read_headings(lines: [Line], from: Int, first: Int) -> List<Thrown> {
   opening = headings.above(lines, from, first)
   var errors: List<Thrown> = [opening else Thrown { line: lines[first].number }]
-  errors[0].message = errors[0].message.cut_text(arrow).0.trim()
+  errors[0].message = split_at_arrows(errors[0].message)[0].trim()
   for line in lines[from..first] {
     if line.number < (opening?.line else 0) { continue }
-    parts = line.text.split_text(arrow)
+    parts = split_at_arrows(line.text)
     if errors.size > 1 and not parts[0].is_empty() {
       headings.add_to_message(edit errors[errors.size - 1], Line.of(line.number, parts[0]))
     }
@@ -46,6 +46,20 @@ fn read_headings(lines: [Line], from: Int, first: Int) -> List<Thrown> {
   }
 
   errors
+}
+
+// An arrow after an escaped line break is in a trace that the message quotes.
+fn split_at_arrows(text: Str) -> List<Text> {
+  var parts = List<Text>()
+  for part in text.split_text(arrow) {
+    if parts.last() is some(previous) and previous.ends_with(`\n `) {
+      parts[parts.size - 1].add(arrow + part)
+    } else {
+      parts.push(part)
+    }
+  }
+
+  parts
 }
 
 // Any details after an inner error's frames are added to its message.
@@ -85,6 +99,8 @@ fn details_in(lines: [Line]) -> [Line]? {
   end = try lines.find_where(line => layouts.recognizes(line) or opens_inner(line))
   if lines[end].text == end_of_inner { lines[..end] } else { none }
 }
+
+pub fn begins_inner(line: Line) -> Bool { line.text.starts_with(arrow) and opens_inner(line) }
 
 fn opens_inner(line: Line) -> Bool {
   line.text.cut_text(arrow).1 is some(rest) and headings.is_heading(Line.of(line.number, rest))

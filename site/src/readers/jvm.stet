@@ -158,7 +158,7 @@ fn read_link(text: Str) -> (Link, Str)? {
 }
 
 // Other runtimes' loggers say "Caused by:" too, but not before a qualified name.
-fn is_java_link(line: Line) -> Bool {
+pub fn is_java_link(line: Line) -> Bool {
   read_link(line.text) is some((_, heading)) and headings.read(heading, 0).kind.has('.')
 }
 

@@ -1,7 +1,10 @@
 // Takes off what a log has put around a trace, so that the readers see it as it was printed.
 import json
+import ./dotnet
 import ./groups
 import ./headings
+import ./jvm
+import ./layouts
 import ./lines { Line }
 import ./python
 import ./quotations
@@ -19,12 +22,13 @@ const quote_mark = "\u{2}"
 // A trace in a quoted string gives several lines that have the same number.
 pub fn read_lines(text: Str) -> List<Line> {
   raws = text.lines()
+  plain = plain_lines(raws)
   var lines = List<Line>()
-  for line in plain_lines(raws) {
+  for at, line in plain {
     // A trace that's only in the later lines of a quotation is left there.
     raw = raws[line.number - 1]
     entry: Str = if line.more_lines > 0 and has_escaped_frame(raw) { line.text } else { raw }
-    if unquoted(entry) is some(traces) {
+    if unquoted(entry) is some(traces) and not heads_stack(plain, at) {
       for part in plain_lines(traces.lines()) {
         lines.push(Line { ..part, number: line.number, more_lines: line.more_lines })
       }
@@ -59,13 +63,24 @@ fn unquoted(line: Str) -> Text? {
   pieces = marked.split_text("\"")
 
   // An error's message may quote another service's trace, and is still just a message.
-  is_message =
-    not has_escaped_frame(pieces[0]) and headings.find_in(Line.of(0, pieces[0])) is not none
-  if is_message { return none }
+  if not has_escaped_frame(pieces[0]) and has_heading(pieces[0]) { return none }
   var traces = pieces.filter(piece => has_escaped_frame(piece))
   is_left_open = pieces.size % 2 == 0 and has_escaped_frame(pieces[pieces.size - 1])
   if is_left_open { traces.push("[truncated]") }
   unescaped(traces.join("\n"))
+}
+
+// Whether the line names an error whose stack is on lines of its own. Then any trace that's escaped
+// in it, even with no quotes, is only part of its message.
+fn heads_stack(lines: [Line], at: Int) -> Bool {
+  has_stack_below =
+    lines.get(at + 1) is some(next) and (layouts.is_frame(next) or dotnet.begins_inner(next))
+  (has_stack_below or python.ends_traceback(lines, at)) and has_heading(lines[at].text.cut('"').0)
+}
+
+fn has_heading(text: Str) -> Bool {
+  line = Line.of(0, without_stamp(text))
+  headings.find_in(line) is not none or jvm.is_java_link(line) or dotnet.begins_inner(line)
 }
 
 fn has_escaped_frame(text: Str) -> Bool { escaped_frames.any(frame => text.contains(frame)) }

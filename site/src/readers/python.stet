@@ -105,6 +105,12 @@ fn repeat_last(edit stack: List<Entry>, count: Size, line: Line) {
   }
 }
 
+// Whether this is where a traceback names its error: under its frames, or above a link.
+pub fn ends_traceback(lines: [Line], at: Int) -> Bool {
+  top = lines[..at].find_last_where(line => line.indent <= lines[at].indent) else -1
+  lines[top + 1..at].any(is_frame) or (lines.get(at + 1) is some(next) and is_link(next))
+}
+
 // A traceback's last line names the error.
 fn is_last_line(line: Line) -> Bool {
   has_name = line.text.get(0) != '.' and not headings.read(line.text, 0).kind.is_empty()
