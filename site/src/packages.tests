@@ -20,3 +20,9 @@ test "code that's in no package is suggested by its class or its file" {
   expect prefixes_of(Frame { name: "Main.run", address: "Main.run" }) == ["Main"]
   expect prefixes_of(Frame { name: "run", address: "main.py" }) == ["main.py"]
 }
+
+test "a frame in a module that was loaded from a data: URL doesn't hold up the page" {
+  address = "data:text/javascript;base64,{"AAAA/".repeat(500)}"
+  offered = prefixes_of(Frame { name: "run", address })
+  expect offered.sum(prefix => prefix.size) <= 30 * address.size
+}
