@@ -74,6 +74,9 @@ pub fn home_of(frame: Frame) -> Text? {
 }
 
 fn parents(address: Str, separator: Str) -> List<Text> {
+  // However long an address is, it's only copied a few times.
+  claim result.size <= 30
+
   parts = address.split_text(separator)
   all = List.filled_by(parts.size, count => parts[..count].join(separator))
   all.filter(prefix => not prefix.is_empty() and not domains.has(prefix))
