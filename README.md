@@ -62,7 +62,7 @@ The compiler checks that no code makes a request, follows a link or loads an add
 - After an ISO time, `web kernel:` looks just like `request failed:`. So a line with no process number is a syslog's only if its host has a number, a frame or an escape such as `#011` somewhere in the paste, or it's among lines of such a host. A number isn't enough if the paste also has frames straight after an ISO time, as a container's log does.
 - In a syslog line, `#011` in the indentation is a tab, and `#015` at the end is dropped. If a `#012` is followed by an indented frame or `... 42 more`, every `#012` in that line is a line break. The parts all have that line's number, and Python's last message ends with them. Elsewhere these characters stay as written.
 - In a line that's split, a message's own `#012` can't be told from a break, so `order #0123` becomes the lines `order` and `3`.
-- A prefix covers whole parts of a name, so `com.acme` doesn't cover `com.acmetools`. A folder doesn't cover the packages installed in it. Mark one of those by its own name, such as `@acme`. A `file://` URL counts as the path that it stands for.
+- A prefix covers whole parts of a name, so `com.acme` doesn't cover `com.acmetools`. A folder doesn't cover the packages installed in it. Mark one of those by its own name, such as `@acme`. A `file://` URL counts as the path that it stands for. A suggested prefix has at most 20 parts.
 - Suppressed errors are shown after the chain, and are never the original cause or the home of the nearest frame.
 - If a JVM's cause is a `[CIRCULAR REFERENCE: …]` to an error outside the chain, it's shown as the deepest cause, with no frames, and doubted. Its frames and its own causes stay where they were printed, among the suppressed errors.
 - Node's `... 5 lines matching cause stack trace ...` stays a gap, since those frames are in the cause and not in the enclosing error.

@@ -3,6 +3,9 @@ import ./frames { Frame }
 import ./ownership { covers }
 import ./traces { Trace }
 
+// No longer prefix is suggested. A module's data: URL may have thousands of slashes in it.
+const most_parts = 20
+
 const domains: List<Text> = ["com", "org", "net", "io", "dev", "de", "uk"]
 
 const library_packages: List<Text> = [
@@ -78,6 +81,6 @@ fn parents(address: Str, separator: Str) -> List<Text> {
   claim result.size <= 30
 
   parts = address.split_text(separator)
-  all = List.filled_by(parts.size, count => parts[..count].join(separator))
+  all = List.filled_by(min(parts.size, most_parts + 1), count => parts[..count].join(separator))
   all.filter(prefix => not prefix.is_empty() and not domains.has(prefix))
 }
