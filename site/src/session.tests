@@ -52,6 +52,16 @@ test "half-typed text can be had back after trying an example" {
   expect tab.value("Stack trace") == "my notes"
 }
 
+test "Undo doesn't lose what has been typed since" {
+  tab = untangled(order)
+  tab.click("New trace")
+  tab.type("Stack trace", "my notes")
+  tab.click("Undo")
+  expect cause(tab) == ["IOException"]
+  tab.click("Undo")
+  expect tab.value("Stack trace") == "my notes"
+}
+
 test "a dropped file is read, even if it isn't all UTF-8" {
   set_time_limit(120s)
   tab = open_tab("/")
