@@ -62,6 +62,27 @@ test "Undo doesn't lose what has been typed since" {
   expect tab.value("Stack trace") == "my notes"
 }
 
+type Replacing = example | paste | new_trace | undo
+
+test "however typed text is replaced, it can be had back" {
+  tab = untangled(order)
+  tab.click("New trace")
+  typed = java_stack("a.A.main")
+  tab.type("Stack trace", typed)
+  way = each(Replacing.all)
+  if way is :paste | :new_trace { tab.click("Untangle") }
+  match way {
+    :example => tab.click("Python example")
+    :paste => tab.paste("Edit text", order)
+    :new_trace => tab.click("New trace")
+    :undo => tab.click("Undo")
+  }
+
+  tab.click("Undo")
+  tab.click("Edit text")
+  expect tab.value("Stack trace") == typed
+}
+
 test "a dropped file is read, even if it isn't all UTF-8" {
   set_time_limit(120s)
   tab = open_tab("/")
