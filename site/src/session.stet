@@ -35,12 +35,14 @@ pub fn edit_text() { @is_editing = true }
 pub action start_over(other: Text) {
   restart if running
 
-  previous = replace(edit @draft, other)
-  read_draft()
-  if previous.is_blank() or previous == other { return }
-  if await toasts.show_with_button("The earlier text was put away.", "Undo") {
-    @draft = previous
+  // Undo may itself put away something that was typed in the meantime.
+  var next = other
+  loop {
+    previous = replace(edit @draft, next)
     read_draft()
+    if previous.is_blank() or previous == other { return }
+    if not await toasts.show_with_button("The earlier text was put away.", "Undo") { return }
+    next = previous
   }
 }
 
