@@ -73,10 +73,13 @@ The compiler checks that no code makes a request, follows a link or loads an add
 - A gap takes one frame number, however many frames it stands for.
 - Between a heading and its first frame, a line that begins `at [` is part of the message, and no sign of a cut, unless it begins `at [truncated` or `at [snip]`.
 - A parser's quotation is all message, and none of it is a sign of a cut. It runs from `at [Source:`, anywhere in a line, to the end of the first line that has `line: N, column: N]`. That has to come before the error's first frame, its count of more, or another `at [Source:`, or else the lines are read like any others. So a JVM error's quotation may show another runtime's frames, but not a JVM's.
+- A later line of a message that begins with an error's name, such as `TypeError: bad`, looks just like the start of another trace, and is read as one. In the first error printed by a JVM or Node, it takes the real heading's place, with no warning. Elsewhere it breaks the chain, which is then doubted.
+- A trace that a heading quotes with `\n` for its line breaks stays in the message, if it's in double quotes or the error's own stack is next to that line.
 - A message line may begin with a level, such as `FATAL:` or `ERROR:`. After Python's last error, such a line is taken for the log's next entry, unless the cause's message has it too, or it has Postgres's two spaces after the colon.
 - What a .NET driver prints between an inner error's last frame and its `--- End of inner exception stack trace ---` goes at the end of that error's message, unless it marks a cut.
 - A whole trace may be doubted, as when its thread starts somewhere unusual or its deepest error has no stack.
 - A group of errors, such as an `ExceptionGroup`, and Logback's `Wrapped by:` aren't joined into one chain. Their parts are shown separately, and the page says that the cause may be missing. That goes for every member of a group, but not for an unrelated trace after it.
+- Python's `[Previous line repeated N more times]` is written out, up to 100,000 frames an error. A log with a thousand errors that deep takes over 1 GB of memory.
 - A cycle isn't folded if one turn has over 200 frames. Printed and restored frames are folded separately.
 
 ## Stet's parts
