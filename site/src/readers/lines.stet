@@ -51,7 +51,9 @@ pub fn Line.marks_cut(self) -> Bool {
 // But "at [truncated]" is a frame that was cut.
 pub fn Line.quotes_input(self) -> Bool {
   @text.starts_with("at [")
-    and not cut_phrases.any(phrase => @text.first_bytes(20).lower_ascii().starts_with("at {phrase}"))
+    and not cut_phrases.any(
+      phrase => @text.first_bytes(20).lower_ascii().starts_with("at {phrase}")
+    )
 }
 
 // Whether the line begins an entry of a log, which has its level near the start.
