@@ -45,3 +45,17 @@ test "each member of a group is doubted, on the page and in the summary" {
       == "Deepest cause shown: {headline}\nThe original cause may be missing. {reason}"
   }
 }
+
+test "a guess at an error's name is owned up to, on the page and in the summary" {
+  tab = untangled(order.replace("pipe", "pipe\njava.net.SocketException: reset"))
+  reason = "A message names another error, and the frames may be that error's."
+  expect tab.texts(css("#cause h2, #cause .answer, #cause li"))
+    == ["Deepest cause shown", "IOException", reason]
+  expect tab.texts(css(".restored h4")) == ["2 frames restored from ServletException"]
+  tab.click("Copy summary")
+  expect tab.copied() == """
+    Deepest cause shown: IOException: Broken pipe
+      which caused ServletException: request failed
+    The original cause may be missing. {reason}
+    """
+}
