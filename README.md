@@ -73,7 +73,9 @@ The compiler checks that no code makes a request, follows a link or loads an add
 - A gap takes one frame number, however many frames it stands for.
 - Between a heading and its first frame, a line that begins `at [` is part of the message, and no sign of a cut, unless it begins `at [truncated` or `at [snip]`.
 - A parser's quotation is all message, and none of it is a sign of a cut. It runs from `at [Source:`, anywhere in a line, to the end of the first line that has `line: N, column: N]`. That has to come before the error's first frame, its count of more, or another `at [Source:`, or else the lines are read like any others. So a JVM error's quotation may show another runtime's frames, but not a JVM's.
-- A later line of a message that begins with an error's name, such as `TypeError: bad`, looks just like the start of another trace, and is read as one. In the first error printed by a JVM or Node, it takes the real heading's place, with no warning. Elsewhere it breaks the chain, which is then doubted.
+- A later line of a message that begins with an error's name, such as `TypeError: bad`, looks just like the start of another trace. For the JVM, Node and .NET, the first heading wins. If it has a colon after its name, such lines are its message, so long as its stack follows within 200 lines, with no blank line or log entry between. If one of them is no further in than the heading, the text could as well be two errors, and the trace is doubted.
+- Otherwise such a line begins another trace, and may take the real heading's place with no warning. That goes for a line that only repeats the heading, for a heading that's inside a log's entry, as in `03:12:44 ERROR RangeError: …`, and for Python's messages. It goes too for a first heading such as `AccessDenied:`, which is only known for one when it's right above its frames.
+- For that rule, a log's entry is a line that has a level, begins with a time that the frames don't have, or holds a whole escaped trace. A first heading may follow a runtime's words or a label, as in `Uncaught TypeError: …` or `Job failed: TypeError: …`. After other words, it's only a mention.
 - A trace that a heading quotes with `\n` for its line breaks stays in the message, if it's in double quotes or the error's own stack is next to that line.
 - A message line may begin with a level, such as `FATAL:` or `ERROR:`. After Python's last error, such a line is taken for the log's next entry, unless the cause's message has it too, or it has Postgres's two spaces after the colon.
 - What a .NET driver prints between an inner error's last frame and its `--- End of inner exception stack trace ---` goes at the end of that error's message, unless it marks a cut.

@@ -18,6 +18,8 @@ pub data Thrown {
   message: Text = "",
   // Whether a JVM's heading or message has the mark of a cut. What follows may be another error's.
   is_message_cut: Bool = false,
+  // Whether a line of the message could as well be the heading of another error.
+  is_name_guessed: Bool = false,
   // The line of the pasted text that names it, counting from 1.
   line: Int = 1,
   link: Link = :outermost,

@@ -64,6 +64,7 @@ fn common_doubts(reading: Reading, lines: [Line]) -> List<Doubt> {
   with_neighbors = lines[max(min(heading, reading.start) - 1, 0)..min(reading.end + 1, lines.size)]
   if with_neighbors.any(line => line.marks_cut()) { doubts.push(:cut) }
   if involves_group(reading, lines) { doubts.push(:grouped) }
+  if reading.errors.any(error => error.is_name_guessed) { doubts.push(:guessed_name) }
   doubts
 }
 

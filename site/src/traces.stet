@@ -20,6 +20,7 @@ pub table Doubt   | reason: Str {
   unprinted_cause | "The deepest error has no stack, and any cause of its own may be hidden."
   interrupted     | "The next trace has no start, so it may be the rest of this one."
   grouped         | "A group of several errors is involved, and any of them could have come first."
+  guessed_name    | "A message names another error, and the frames may be that error's."
 }
 
 // There is no case for certainty, on purpose. A trace that's cut between two of its errors is, to

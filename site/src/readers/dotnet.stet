@@ -6,8 +6,9 @@ import ../traces { Doubt, Reading }
 import ./headings
 import ./layouts
 import ./lines { Line }
+import ./names
 
-const arrow = "---> "
+pub const arrow = "---> "
 const end_of_inner = "--- End of inner exception stack trace ---"
 
 pub fn recognizes(line: Line) -> Bool {
@@ -32,20 +33,35 @@ pub fn read(lines: [Line], from: Int, first: Int) -> Reading {
 
 // An arrow comes before each inner heading, on a new line or, in .NET Framework, on the same one.
 fn read_headings(lines: [Line], from: Int, first: Int) -> List<Thrown> {
-  opening = headings.above(lines, from, first)
+  opening = names.heading_above(lines, from, first)
   var errors: List<Thrown> = [opening else Thrown { line: lines[first].number }]
   errors[0].message = split_at_arrows(errors[0].message)[0].trim()
+  var inner_indent = 0
   for line in lines[from..first] {
     if line.number < (opening?.line else 0) { continue }
     parts = split_at_arrows(line.text)
     if errors.size > 1 and not parts[0].is_empty() {
-      headings.add_to_message(edit errors[errors.size - 1], Line.of(line.number, parts[0]))
+      words = Line { ..Line.of(line.number, parts[0]), indent: line.indent }
+      names.add_to_message(edit errors[errors.size - 1], inner_indent, words)
     }
 
+    if parts.size > 1 { inner_indent = line.indent }
     for heading in parts[1..] { errors.push(headings.read(heading.trim(), line.number)) }
   }
 
   errors
+}
+
+// Returns the heading after the line's last arrow, and after the number that a group's member has.
+pub fn inner_heading(line: Line) -> Text? {
+  [_, .., last] = split_at_arrows(line.text) else return none
+  heading = if last.starts_with("(Inner Exception #") {
+    try last.cut_text(") ").1
+  } else {
+    last[..]
+  }
+
+  if headings.names_error(heading) { heading } else { none }
 }
 
 // An arrow after an escaped line break is in a trace that the message quotes.

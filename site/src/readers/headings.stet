@@ -36,7 +36,7 @@ pub fn read(text: Str, line: Int) -> Thrown {
 }
 
 // Whether a line, which may be anything, begins by naming an error.
-fn names_error(text: Str) -> Bool {
+pub fn names_error(text: Str) -> Bool {
   kind = read(text, 0).kind
   is_class = kind.cut_last('.').1 is some(last) and is_capitalized(last)
   is_class or has_error_ending(kind)
@@ -114,11 +114,14 @@ pub fn add_to_message(edit error: Thrown, line: Line) {
 pub fn find_in(line: Line) -> Thrown? {
   claim if result is some(error) { stands_alone(error) }
 
+  read(try text_in(line), line.number)
+}
+
+// Returns the text of that heading, from its name to the end of the line.
+pub fn text_in(line: Line) -> Str? {
   if line.quotes_input() { return none }
-  if names_error(line.text) { return read(line.text, line.number) }
-  if line.text.starts_with(uncaught) and line.text.cut_text("\" ").1 is some(rest) {
-    return read(rest, line.number)
-  }
+  if names_error(line.text) { return line.text }
+  if line.text.starts_with(uncaught) and line.text.cut_text("\" ").1 is some(rest) { return rest }
 
   var rest: Str = line.text
   loop {
@@ -129,9 +132,7 @@ pub fn find_in(line: Line) -> Thrown? {
     word = rest.cut(' ').0.trim_suffix(":")
 
     // A message's last line may well end in the plain word, as in "Internal Server Error".
-    if has_error_ending(word) and not error_endings.has(rest) and names_error(rest) {
-      return read(rest, line.number)
-    }
+    if has_error_ending(word) and not error_endings.has(rest) and names_error(rest) { return rest }
   }
 }
 

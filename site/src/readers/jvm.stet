@@ -4,6 +4,7 @@ import ../traces { Doubt, Reading }
 import ./headings
 import ./jvm_frames { read_entry, read_frame }
 import ./lines { Line }
+import ./names
 
 // The JVM keeps no more frames than this, so a deeper stack never shows its thread's start.
 const frame_limit = 1024
@@ -20,6 +21,8 @@ type Block {
   frame_indent: Int? = none,
   widest_indent: Int = 0,
   is_reference: Bool = false,
+  // Whether all that comes before its stack is message, though some of it looks like a heading.
+  names_another: Bool = false,
 }
 
 pub fn recognizes(line: Line) -> Bool {
@@ -36,7 +39,7 @@ pub fn read(lines: [Line], from: Int, first: Int) -> Reading {
     }
   }
 
-  opening = headings.above(lines, from, first)
+  opening = names.heading_above(lines, from, first)
   var error = opening else Thrown { line: lines[first].number }
   error.is_message_cut =
     lines[from..first].any(line => line.number >= error.line and line.marks_cut())
@@ -87,7 +90,7 @@ fn read_line(edit blocks: List<Block>, lines: [Line]) -> Bool {
 
   line = lines[0]
   if read_link(line.text) is some((link, heading)) {
-    opened = open_block(blocks, link, heading, line)
+    opened = open_block(blocks, link, heading, lines)
     if not adds_nothing(opened, blocks) { blocks.push(opened) }
     return true
   }
@@ -97,19 +100,24 @@ fn read_line(edit blocks: List<Block>, lines: [Line]) -> Bool {
 
   edit block = blocks[blocks.size - 1]
   is_quotation = line.own_words().is_empty()
-  is_message =
-    block.frame_indent is none and (is_quotation or headings.is_message(lines, recognizes))
+  is_message = block.frame_indent is none
+    and (is_quotation or block.names_another or headings.is_message(lines, recognizes))
   if not (is_message and line.quotes_input()) and add_to_stack(edit block.error, line) {
     if block.frame_indent is none { block.frame_indent = line.indent }
     block.widest_indent = max(block.widest_indent, line.indent)
     return true
   }
 
-  if is_message { headings.add_to_message(edit block.error, line) }
+  if is_message {
+    names.add_to_message(edit block.error, block.heading_indent, line)
+  }
+
   is_message
 }
 
-fn open_block(blocks: [Block], link: Link, heading: Str, line: Line) -> Block {
+fn open_block(blocks: [Block], link: Link, heading: Str, lines: [Line]) -> Block {
+  line = lines[0]
+
   // A cause is level with the error that it caused, and a suppressed error is further in.
   deepest_indent = if link == :cause { line.indent } else { line.indent - 1 }
   enclosing = blocks.find_last_where(block => block.heading_indent <= deepest_indent)
@@ -125,7 +133,10 @@ fn open_block(blocks: [Block], link: Link, heading: Str, line: Line) -> Block {
     is_message_cut,
   }
 
-  Block { error, heading_indent: line.indent, is_reference: referred is not none }
+  // A parser's quotation that's left open shows that the trace was cut before the next heading.
+  names_another = names.message_under(heading, lines[1..], recognizes) is some(message)
+    and not message.any(later => later.quotes_input() and not later.text.has(']'))
+  Block { error, heading_indent: line.indent, is_reference: referred is not none, names_another }
 }
 
 // A reference only matters if it leads the chain on to an error that was printed outside it.

@@ -156,8 +156,14 @@ test "so may a cut in a heading or a message" {
 }
 
 test "a cause whose frames were cut off doesn't take those of the next trace" {
-  found = find_traces("{start}Caused by: a.Low: y\n{each("", "12:00 ERROR again\n")}{start}")
+  found = find_traces("{start}Caused by: a.Low: y\n{each("\n", "12:00 ERROR again\n")}{start}")
   expect found.map(one => one.verdict()) == [:doubtful([:no_end]), :likely]
+}
+
+test "if nothing parts them, it takes those frames, and is doubted for it" {
+  found = only_trace("{start}Caused by: a.Low: y\n{start}")
+  expect outline(found)[1] == "cause Low: top main"
+  expect found.verdict() == :doubtful([:guessed_name])
 }
 
 test "frames that a logger filtered out are a gap, and no reason for doubt" {

@@ -21,6 +21,10 @@ pub data Line {
   indent: Int,
   text: Text,
   is_in_group: Bool = false,
+  // Whether a blank line is above it, or the edge of an entry that has a whole trace in it.
+  follows_break: Bool = false,
+  // Whether a time was taken off it, in a log that puts none before its frames.
+  is_stamped_entry: Bool = false,
   // If the text ends in a parser's quotation, these are its size and how many lines it runs on for.
   quoted_size: Int = 0,
   more_lines: Int = 0,

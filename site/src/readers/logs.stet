@@ -23,7 +23,7 @@ const quote_mark = "\u{2}"
 pub fn read_lines(text: Str) -> List<Line> {
   raws = text.lines()
   plain = plain_lines(raws)
-  var lines = List<Line>()
+  var lines = List<Line>(), follows_entry = false
   for at, line in plain {
     // A trace that's only in the later lines of a quotation is left there.
     raw = raws[line.number - 1]
@@ -32,8 +32,11 @@ pub fn read_lines(text: Str) -> List<Line> {
       for part in plain_lines(traces.lines()) {
         lines.push(Line { ..part, number: line.number, more_lines: line.more_lines })
       }
+
+      follows_entry = true
     } else {
-      lines.push(line)
+      lines.push(Line { ..line, follows_break: line.follows_break or follows_entry })
+      follows_entry = false
     }
   }
 
@@ -46,9 +49,16 @@ pub fn read_lines(text: Str) -> List<Line> {
 }
 
 fn plain_lines(raws: [Str]) -> List<Line> {
+  has_stamped_frames =
+    raws.any(raw => has_stamp(raw) and layouts.is_frame(Line.of(0, without_stamp(raw))))
   var lines = List<Line>()
   for index, raw in raws {
-    line = Line.of(index + 1, without_stamp(raw))
+    line = Line {
+      ..Line.of(index + 1, without_stamp(raw)),
+      follows_break: lines.last()?.number != index,
+      is_stamped_entry: not has_stamped_frames and has_stamp(raw),
+    }
+
     if not line.text.is_empty() { lines.push(line) }
   }
 
@@ -67,7 +77,7 @@ fn unquoted(line: Str) -> Text? {
   var traces = pieces.filter(piece => has_escaped_frame(piece))
   is_left_open = pieces.size % 2 == 0 and has_escaped_frame(pieces[pieces.size - 1])
   if is_left_open { traces.push("[truncated]") }
-  unescaped(traces.join("\n"))
+  unescaped(traces.join("\n\n"))
 }
 
 // Whether the line names an error whose stack is on lines of its own. Then any trace that's escaped
@@ -128,10 +138,14 @@ pub fn without_stamp(line: Str) -> Str {
   logged.trim_prefix(" ")
 }
 
+fn has_stamp(line: Str) -> Bool { without_stamp(line).size < line.size }
+
 // What's indented under a frame of Python's is its source, even if it begins with a bar.
 fn remove_gutters(edit lines: List<Line>) {
-  var frame_indent: Int? = none
+  var frame_indent: Int? = none, follows_blank = false
   for edit line in lines {
+    if follows_blank { line.follows_break = true }
+    follows_blank = line.text == "|"
     if frame_indent is some(indent) and line.indent > indent { continue }
     frame_indent = if python.is_frame(line) { line.indent } else { none }
     remove_gutter(edit line)
@@ -143,6 +157,10 @@ fn remove_gutter(edit line: Line) {
   if line.text.starts_with("+-") {
     line.text = ""
   } else if line.text.strip_prefix("|") is some(inside) {
-    line = Line { ..Line.of(line.number, inside), is_in_group: line.is_in_group }
+    line = Line {
+      ..Line.of(line.number, inside),
+      is_in_group: line.is_in_group,
+      follows_break: line.follows_break,
+    }
   }
 }

@@ -5,8 +5,10 @@ fn indents_and_texts(text: Str) -> List<(Int, Text)> {
 }
 
 test "lines keep their numbers and their indentation" {
-  expect lines_in(read_rows("a\r\n\r\n\t\u{a0} b \n"))
-    == [Line { number: 1, indent: 0, text: "a" }, Line { number: 3, indent: 6, text: "b" }]
+  expect lines_in(read_rows("a\r\n\r\n\t\u{a0} b \n")) == [
+    Line { number: 1, indent: 0, text: "a", follows_break: true },
+    Line { number: 3, indent: 6, text: "b", follows_break: true },
+  ]
 }
 
 test "what a log puts before every line is taken off" {

@@ -3,6 +3,7 @@ import ../errors { Link, Thrown }
 import ../traces { Reading }
 import ./headings
 import ./lines { Line }
+import ./names
 import ./node_frames { is_emitted, read_entry, read_frame }
 
 // By default, V8 keeps no more frames than this.
@@ -21,7 +22,7 @@ type Reader { errors: List<Thrown>, open: List<Bracket> = [], at: Int }
 pub fn recognizes(line: Line) -> Bool { read_frame(line.text) is not none or is_emitted(line) }
 
 pub fn read(lines: [Line], from: Int, first: Int) -> Reading {
-  opening = headings.above(lines, from, first)
+  opening = names.heading_above(lines, from, first)
   var reader = Reader { errors: [opening else Thrown { line: lines[first].number }], at: first }
   reader.read_stack(lines, 0)
   while reader.at < lines.size and reader.goes_on_to(lines[reader.at]) {
@@ -63,7 +64,7 @@ fn Reader.read_property(edit self, lines: [Line]) {
   bracket = copy (@open.last() else Bracket { error: @deepest(), is_own: true })
   if @open.is_empty() or (bracket.is_own and is_cause(line)) {
     @read_inner(lines, :cause, bracket.error)
-  } else if lines.get(@at + 1) is some(next) and recognizes(next) {
+  } else if begins_member(lines[@at..]) {
     @read_inner(lines, :member, bracket.error)
   } else {
     if closes(line) { _ = @open.pop() }
@@ -75,12 +76,9 @@ fn Reader.read_property(edit self, lines: [Line]) {
 fn Reader.read_inner(edit self, lines: [Line], link: Link, enclosing: Size) {
   is_aside = link == :member or @errors[enclosing].is_aside
   var error = Thrown { ..read_heading(lines[@at]), link, enclosing, is_aside }
-  @at += 1
-  for line in lines[@at..][..message_size(lines[@at..])] {
-    headings.add_to_message(edit error, line)
-    @at += 1
-  }
-
+  message = message_under(lines[@at..])
+  for line in message { names.add_to_message(edit error, lines[@at].indent, line) }
+  @at += 1 + message.size
   @errors.push(error)
   @read_stack(lines, @errors.size - 1)
 }
@@ -89,24 +87,46 @@ fn Reader.deepest(self) -> Size {
   @errors.find_last_where(error => not error.is_aside) else panic("the first error is in the chain")
 }
 
-// Reads what follows a property's name. Node puts an error that has no stack in square brackets,
-// and "<ref *1>" before one that refers to itself.
-fn read_heading(line: Line) -> Thrown {
+// Returns what follows a property's name. Node puts "<ref *1>" before one that refers to itself.
+fn value_in(line: Line) -> Str {
   var value: Str = line.text
   if not headings.is_heading(line) { value = value.cut_text(": ").1 else value }
   if value.starts_with("<ref *") { value = value.cut_text("> ").1 else value }
+  value
+}
+
+// Node puts an error that has no stack in square brackets.
+fn read_heading(line: Line) -> Thrown {
+  var value = value_in(line)
   if value.strip_prefix("[") is some(inside) { value = inside.cut_last(']').0 }
   headings.read(value, line.number)
 }
 
-// Returns how many of the lines after a heading are the rest of its message.
-fn message_size(lines: [Line]) -> Int {
-  for at, line in lines[..min(lines.size, headings.longest_message)] {
-    if recognizes(line) { return at }
+// Whether the first of the lines is the heading of an error that has a stack.
+fn begins_member(lines: [Line]) -> Bool {
+  if lines.get(1) is some(next) and recognizes(next) { return true }
+
+  // A property may have a name such as "lastError", and any value.
+  line = lines[0]
+  is_value = opens(line) or line.text.ends_with(",") or line.text.ends_with(" +")
+  not is_value and headings.names_error(value_in(line)) and not message_under(lines).is_empty()
+}
+
+// Returns the rest of the message whose heading is the first of the lines.
+fn message_under(lines: [Line]) -> [Line] {
+  (heading, below) = (lines[0], lines[1..])
+  if names.message_under(value_in(heading), below, recognizes) is some(message) {
+    has_left =
+      message.any(line => is_cause(line) or (closes(line) and line.indent < heading.indent))
+    if not has_left { return message }
+  }
+
+  for at, line in below.first_items(headings.longest_message) {
+    if recognizes(line) { return below[..at] }
     if headings.ends_message(line) or is_cause(line) or headings.find_in(line) is not none { break }
   }
 
-  0
+  []
 }
 
 fn is_cause(line: Line) -> Bool {

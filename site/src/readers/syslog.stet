@@ -36,13 +36,13 @@ pub fn Entry.is_certain(self, has_timed_frames: Bool) -> Bool {
     or (@message.contains(`\n`) and logs.read_lines(@message).any(layouts.is_frame))
 }
 
-// Returns the message as its program printed it. If that's several lines, the last is ended too,
-// since the next entry is no part of an error's message.
+// Returns the message as its program printed it. If that's several lines, blank ones set it apart,
+// since no message runs on from one such entry to another.
 pub fn Entry.printed(self) -> Text {
   if not @has_escapes or not @message.has('#') { return @message }
   parts = @message.split_text("#012").map(part => unescaped(part))
   if parts[1..].any(part => is_indented_frame(part)) {
-    parts.join("\n") + "\n"
+    "\n" + parts.join("\n") + "\n"
   } else {
     unescaped(@message)
   }

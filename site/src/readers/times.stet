@@ -2,6 +2,7 @@
 
 const iso_pattern = "2027-01-08T03:12:44"
 const zone_patterns: List<Text> = ["Z", "+01:00", "-05:00", "+0100", "-0500"]
+const time_starts: List<Text> = ["2027-01-08", "2027/01/08", "03:12"]
 const digits = ascii_set("0123456789")
 
 // Returns what follows a time such as "2027-01-08T03:12:44.12+01:00", and its space.
@@ -18,6 +19,12 @@ pub fn after_iso(line: Str) -> Str? {
 pub fn after_older(line: Str) -> Str? {
   if line.bytes is not [_, _, _, ' ', _, _, ' ', _, _, ':', _, _, ':', ..] { return none }
   (try line.cut(':').1).cut(' ').1
+}
+
+// Whether the line begins with a date or a time of day, which may be in brackets.
+pub fn begins(line: Str) -> Bool {
+  after_older(line) is not none
+    or time_starts.any(pattern => begins_like(line.trim_prefix("["), pattern))
 }
 
 // Whether the text starts with the pattern, but for which digits they have.

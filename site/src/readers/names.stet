@@ -1,0 +1,92 @@
+// Keeps an error's name when a later line of its message begins with another error's. The text
+// can't always settle which of them the frames belong to, so the first heading wins.
+import ../errors { Thrown }
+import ./dotnet
+import ./headings { names_error }
+import ./lines { Line }
+import ./times
+
+// Only a logger begins a line with one of these. Those in lower case are .NET's.
+const logger_labels: List<Text> = ["SEVERE:", "trce:", "dbug:", "info:", "warn:", "fail:", "crit:"]
+
+const runtime_words: List<Text> = ["Uncaught ", "Unhandled "]
+
+// A heading's text, from its name on.
+type Heading { text: Text, has_colon: Bool }
+
+fn Heading.of(text: Str) -> Heading {
+  Heading { text, has_colon: text.has(':') and not headings.read(text, 0).kind.is_empty() }
+}
+
+// Whether the heading's message, having come this far, may go on to this line.
+fn Heading.takes(self, line: Line) -> Bool {
+  if line.follows_break or line.is_stamped_entry { return false }
+  if names_error(line.text) { return @has_colon and line.text != @text }
+  not headings.is_heading(line) and not is_logged(line)
+}
+
+// Returns the lines between a heading and its stack, if they're its message and name another error.
+pub fn message_under(heading: Str, below: [Line], is_stack: fn(Line) -> Bool) -> [Line]? {
+  owner = Heading.of(heading)
+  nearby = below.first_items(headings.longest_message)
+  end = try nearby.find_where(line => is_stack(line) or not owner.takes(line))
+  if not is_stack(below[end]) or below[end].follows_break { return none }
+  if below[..end].any(line => names_error(line.text)) { below[..end] } else { none }
+}
+
+// Finds the heading of the frames that begin at `first_frame`, looking back as far as `from`.
+pub fn heading_above(lines: [Line], from: Int, first_frame: Int) -> Thrown? {
+  claim if result is some(error) { headings.stands_alone(error) }
+
+  top = max(from, first_frame - headings.longest_message)
+  start = if lines[first_frame].follows_break { none } else { winner_in(lines[top..first_frame]) }
+  at = top + (start else return headings.above(lines, from, first_frame))
+
+  // If the winner is one of .NET's inner errors, the outermost is further up.
+  var error = try (headings.find_in(lines[at]) else headings.above(lines, from, at + 1))
+  for line in lines[at + 1..first_frame] { add_to_message(edit error, lines[at].indent, line) }
+  error
+}
+
+// Adds a line to the message of an error whose heading has this indentation.
+pub fn add_to_message(edit error: Thrown, heading_indent: Int, line: Line) {
+  if line.indent <= heading_indent and names_error(line.text) { error.is_name_guessed = true }
+  headings.add_to_message(edit error, line)
+}
+
+// Finds the heading whose message runs to the end of these lines, if that names another error.
+fn winner_in(lines: [Line]) -> Int? {
+  var start = 0, outer: Heading? = none, inner: Heading? = none, has_name = false
+  for at, line in lines {
+    if (inner else outer) is some(owner) and owner.takes(line) and line.text != outer?.text {
+      if names_error(line.text) { has_name = true }
+    } else {
+      (start, outer, inner, has_name) = (at, heading_in(line), none, false)
+    }
+
+    if outer is not none or line.text.starts_with(dotnet.arrow) {
+      if dotnet.inner_heading(line) is some(text) { inner = Heading.of(text) }
+    }
+  }
+
+  if has_name { start } else { none }
+}
+
+// Returns the line's heading, unless it's only the log that mentions an error there.
+fn heading_in(line: Line) -> Heading? {
+  if line.is_stamped_entry { return none }
+  text = try headings.text_in(line)
+  if headings.is_heading(line) { return Heading.of(text) }
+
+  words = Line.of(0, line.text.trim_suffix(text))
+  if words.is_log_entry() or is_logged(words) or words.text.has('"') { return none }
+  is_label = words.text.ends_with(":") or line.has_label(runtime_words)
+  if is_label { Heading.of(text) } else { none }
+}
+
+fn is_logged(line: Line) -> Bool {
+  headings.ends_message(line)
+    or line.has_label(logger_labels)
+    or times.begins(line.text)
+    or (line.text.starts_with(`{"`) and line.text.contains(`"level":`))
+}
