@@ -83,6 +83,20 @@ test "nor is it if an editor has taken off just one tab" {
   expect found.verdict() == :doubtful([:flattened, :unrestored])
 }
 
+test "a frame that an editor has indented with spaces doesn't stop the restoring" {
+  found = only_trace("""
+    Exception in thread "main" java.lang.RuntimeException: repo failed
+    \tat com.acme.App.repo(App.java:5)
+            at com.acme.App.plain(App.java:7)
+    \tat com.acme.App.main(App.java:8)
+    Caused by: java.lang.ArithmeticException: / by zero
+    \tat com.acme.App.db(App.java:4)
+    \t... 3 more
+    """)
+  expect outline(found)[1] == "cause ArithmeticException: db repo plain main"
+  expect found.restored_count(1) == 3 and found.verdict() == :likely
+}
+
 test "a cut mark at the margin isn't taken for lost indentation" {
   found = only_trace(sale.replace("full\n", "full\n[...]\n"))
   expect [1, 2, 3, 4].map(at => found.restored_count(at)) == [1, 3, 4, 0]
