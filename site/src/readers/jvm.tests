@@ -294,6 +294,19 @@ test "whatever happens to a paste's margin or its end, what's restored is what t
   expect_true_restoring(text, stacks)
 }
 
+test "however the first error's middle frames are indented, the trace reads the same" (
+  error: Throwable,
+  first_width: u8,
+  other_widths: List<u8>,
+) {
+  widths = [first_width] + other_widths
+  (whole, _) =
+    printed(Throwable { ..error, stack: error.stack + [Method.g].repeat(widths.size + 1) })
+  var lines: List<Text> = whole.lines().map(line => "{line}")
+  for at, width in widths { lines[2 + at] = " ".repeat(width) + lines[2 + at].trim() }
+  expect only_trace(lines.join("\n")) == only_trace(whole)
+}
+
 test "wherever a paste begins, what's restored is what the error had" (
   error: Throwable,
   is_indented: Bool,
