@@ -69,7 +69,7 @@ The compiler checks that no code makes a request, follows a link or loads an add
 - The frames after Node's `Emitted 'error' event at:` follow the error's own, under a row with those words. They count as its frames, and may hold the nearest.
 - Nothing is restored from, to or across an error that has a cut in it. A mark such as `[truncated]` in its message counts, since the frames below may be another error's. But if someone has deleted whole frames and left no mark, the page can't tell.
 - If a JVM's trace has lost indentation, even one tab a line, nothing is restored from its first `Suppressed:` on. The signs are a `Suppressed:` at the margin, or frames that are no further in than their `Suppressed:` or `Caused by:`.
-- The first line, or one after a cut, may have lost its tabs or the word `Suppressed:`, so nothing is restored from its error to one that's further out. Nor is anything restored from a lone frame with no heading, which may have lost some of its tabs. But if a paste begins just after that word, and has lost all its indentation too, the page can't tell.
+- The first line, or one after a cut, may have lost its tabs or the word `Suppressed:`, so nothing is restored from its error to one that's further out. If the first error's first and last frames line up with its cause's, those between may have any indentation. Nor is anything restored from a lone frame with no heading, which may have lost some of its tabs. But if a paste begins just after that word, and has lost all its indentation too, the page can't tell.
 - A gap takes one frame number, however many frames it stands for.
 - Between a heading and its first frame, a line that begins `at [` is part of the message, and no sign of a cut, unless it begins `at [truncated` or `at [snip]`.
 - A parser's quotation is all message, and none of it is a sign of a cut. It runs from `at [Source:`, anywhere in a line, to the end of the first line that has `line: N, column: N]`. That has to come before the error's first frame, its count of more, or another `at [Source:`, or else the lines are read like any others. So a JVM error's quotation may show another runtime's frames, but not a JVM's.

@@ -17,8 +17,9 @@ const reference_mark = "[CIRCULAR REFERENCE:"
 type Block {
   error: Thrown,
   heading_indent: Int,
-  // That of the stack's first line, and the greatest that any of its lines has.
+  // Those of the stack's first and last lines, and the greatest that any of its lines has.
   frame_indent: Int? = none,
+  last_indent: Int? = none,
   widest_indent: Int = 0,
   is_reference: Bool = false,
   // Whether all that comes before its stack is message, though some of it looks like a heading.
@@ -104,6 +105,7 @@ fn read_line(edit blocks: List<Block>, lines: [Line]) -> Bool {
     and (is_quotation or block.names_another or headings.is_message(lines, recognizes))
   if not (is_message and line.quotes_input()) and add_to_stack(edit block.error, line) {
     if block.frame_indent is none { block.frame_indent = line.indent }
+    block.last_indent = line.indent
     block.widest_indent = max(block.widest_indent, line.indent)
     return true
   }
@@ -231,7 +233,10 @@ fn forget_further_out(edit blocks: List<Block>, first_line: Int) {
     outer = blocks[at].error.enclosing else continue
     indent = blocks[at].aligned_indent() else continue
     follows_cut = outer > 0 and blocks[outer - 1].error.is_cut()
-    is_unsure = blocks[outer].error.line == first_line or follows_cut
+
+    // A suppressed error's last frame would be further in, so any odd frame above is an editor's.
+    lines_up = blocks[outer].frame_indent == indent and blocks[outer].last_indent == indent
+    is_unsure = (blocks[outer].error.line == first_line and not lines_up) or follows_cut
     if is_unsure and indent < blocks[outer].widest_indent { blocks[at].error.enclosing = none }
   }
 }
