@@ -1,5 +1,5 @@
 import ../finding { find_traces }
-import ../helpers { only_trace, outline }
+import ../helpers { nearest_in, only_trace, outline }
 
 const chained = """
   Traceback (most recent call last):
@@ -110,4 +110,28 @@ test "whatever a line of source has in it, only its frame's code changes" (token
   found = only_trace(margin + chained.replace("prices[sku]", code).replace("\n", "\n{margin}"))
   expect outline(found) == outline(only_trace(chained)) and found.verdict() == :likely
   expect found.stacks[2][0].frame()?.code == code
+}
+
+const charge = """
+  2027-01-08 11:51:39,962 ERROR charge failed
+  Traceback (most recent call last):
+    File "/srv/app/pay.py", line 4, in f
+      1/0
+  ZeroDivisionError: division by zero
+  """
+
+const log_stack = """
+  Stack (most recent call last):
+    File "/srv/app/pay.py", line 7, in <module>
+      f()
+    File "/srv/app/pay.py", line 6, in f
+      logging.exception("charge failed", stack_info=True)
+  """
+
+test "the stack that says where the log was written is left out" {
+  found = only_trace("{charge}\n{log_stack}")
+  expect outline(found) == ["outermost ZeroDivisionError: f"] and found.verdict() == :likely
+  expect found.errors[0].message == "division by zero"
+  expect found.stacks[0][0].frame()?.place == "/srv/app/pay.py:4"
+  expect nearest_in(found) == "f: Frame 1 of ZeroDivisionError."
 }
