@@ -135,3 +135,46 @@ test "the stack that says where the log was written is left out" {
   expect found.stacks[0][0].frame()?.place == "/srv/app/pay.py:4"
   expect nearest_in(found) == "f: Frame 1 of ZeroDivisionError."
 }
+
+table Logged | text: Str {
+  plain      | "  File \"a.py\", line 1, in g\n    g()"
+  no_source  | "  File \"<stdin>\", line 1, in <module>"
+  carets     | "  File \"a.py\", line 1, in g\n    g() + 1\n    ^^^"
+  repeated   | "  File \"a.py\", line 1, in g\n  [Previous line repeated 9 more times]"
+  cut_words  | "  File \"a.py\", line 1, in g\n    log.exception(\"[truncated]\", stack_info=True)"
+}
+
+test "wherever the log was written, the traces are those of the log without that stack" (
+  calls: List<Logged>,
+) {
+  stack = "Stack (most recent call last):" + calls.map(call => "\n{call.text}").join("")
+  for traceback in [charge, chained, "{charge}\nand more"] {
+    for margin in ["", "api | "] {
+      for rest in ["", "\nINFO: going on", "\n{chained}", "\na.Next\n\tat a.A.main(A.java:1)"] {
+        blank = "\n".repeat(stack.count("\n"))
+        (logged, bare) = ("{traceback}\n{stack}{rest}", "{traceback}\n{blank}{rest}")
+        expect find_traces(margin + logged.replace("\n", "\n{margin}")) == find_traces(bare)
+      }
+    }
+  }
+}
+
+test "a mark of a cut in or after that stack is still a cut" {
+  marked = each(
+    "{log_stack}\n[truncated]",
+    log_stack.replace("    f()", each("  ...", "    ...", "    f([truncated]")),
+    log_stack.replace("<module>", "<mod[truncated]"),
+  )
+  expect find_traces("{charge}\n{marked}")[0].verdict() is :doubtful(doubts) and doubts.has(:cut)
+}
+
+test "such a stack is a trace with no start anywhere else" {
+  text = each(
+    log_stack,
+    "{charge}\n\n{log_stack}",
+    "{charge}\n12:00 WARNING slow\n{log_stack}",
+    chained.replace("KeyError: 'a'", "KeyError: 'a'\n{log_stack}"),
+  )
+  found = find_traces(text)
+  expect found[found.size - 1].verdict() is :doubtful(doubts) and doubts.has(:no_start)
+}
