@@ -45,7 +45,10 @@ fn read_all(lines: [Line]) -> List<Reading> {
       readings[readings.size - 1].doubts.push(:interrupted)
     }
 
-    readings.push(Reading { ..reading, doubts: reading.doubts + common_doubts(reading, lines) })
+    // A line that was skipped says nothing about the next trace either.
+    top = if readings.last() is some(previous) and previous.skipped > 0 { from } else { 0 }
+    doubts = reading.doubts + common_doubts(reading, lines, top)
+    readings.push(Reading { ..reading, doubts })
     from = reading.end
   }
 
@@ -57,12 +60,13 @@ fn may_continue(reading: Reading, previous: Reading) -> Bool {
   reading.layout == previous.layout and reading.doubts.has(:no_start)
 }
 
-// Returns the reasons for doubt that are the same in every layout.
-fn common_doubts(reading: Reading, lines: [Line]) -> List<Doubt> {
+// Returns the reasons for doubt that are the same in every layout. No line above `top` counts.
+fn common_doubts(reading: Reading, lines: [Line], top: Int) -> List<Doubt> {
   var doubts = List<Doubt>()
   heading = lines.partition_point(line => line.number < reading.errors[0].line)
-  with_neighbors = lines[max(min(heading, reading.start) - 1, 0)..min(reading.end + 1, lines.size)]
-  if with_neighbors.any(line => line.marks_cut()) { doubts.push(:cut) }
+  from_neighbor = lines[max(min(heading, reading.start) - 1, top)..reading.end - reading.skipped]
+  is_cut_after = lines.get(reading.end) is some(next) and next.marks_cut()
+  if is_cut_after or from_neighbor.any(line => line.marks_cut()) { doubts.push(:cut) }
   if involves_group(reading, lines) { doubts.push(:grouped) }
   if reading.errors.any(error => error.is_name_guessed) { doubts.push(:guessed_name) }
   doubts

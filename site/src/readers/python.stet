@@ -25,11 +25,12 @@ pub fn read(lines: [Line], from: Int, first: Int) -> Reading {
     error = read_error(lines, edit end, cause_message: error.message)
   }
 
+  skipped = if error.kind.is_empty() { 0 } else { log_stack_size(lines[end..]) }
   errors.push(error)
   if errors.any(one => one.kind.is_empty()) { doubts.push(:no_end) }
   errors.reverse()
   for at in 1..errors.size { errors[at].enclosing = at - 1 }
-  Reading { layout: :python, errors, doubts, start: first, end }
+  Reading { layout: :python, errors, doubts, start: first, end: end + skipped, skipped }
 }
 
 fn read_error(lines: [Line], edit at: Int, cause_message: Str) -> Thrown {
@@ -121,9 +122,27 @@ fn is_last_line(line: Line) -> Bool {
 fn continues_message(lines: [Line], at: Int, cause_message: Str) -> Bool {
   line = lines[at]
   if recognizes(line) or headings.is_heading(line) { return false }
+  if log_stack_size(lines[at..]) > 0 { return false }
   is_entry = line.is_log_entry() and not is_from_database(line, cause_message)
   (line.number <= lines[at - 1].last_number() + 1 and not is_entry) or leads_to_link(lines[at..])
 }
+
+// With stack_info=True, a logger adds its own stack straight under the last message. Returns how
+// many of these lines that takes, up to any cut.
+fn log_stack_size(lines: [Line]) -> Int {
+  banner = lines.first() else return 0
+  if banner.text != "Stack (most recent call last):" or banner.follows_break { return 0 }
+  var size = 1
+  while lines.get(size) is some(line) and (is_frame(line) or repeat_count(line) is not none) {
+    size += 1 + source_under(line, lines[size + 1..]).size
+  }
+
+  if leads_to_link(lines[size..]) { return 0 }
+  lines[..size].find_where(line => line.marks_cut() and not is_call(line)) else size
+}
+
+// Whether this is a whole line of source, such as `log.error("[truncated]")`.
+fn is_call(line: Line) -> Bool { line.text.bytes is ['a'..='z' | 'A'..='Z' | '_', .., ')'] }
 
 // Postgres puts just two spaces after its level, and a wrapper often repeats its cause's words.
 fn is_from_database(line: Line, cause_message: Str) -> Bool {
