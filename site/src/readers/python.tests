@@ -178,3 +178,16 @@ test "such a stack is a trace with no start anywhere else" {
   found = find_traces(text)
   expect found[found.size - 1].verdict() is :doubtful(doubts) and doubts.has(:no_start)
 }
+
+const wire = """
+  Traceback (most recent call last):
+    File "/srv/app/wire.py", line 2, in f
+      raise struct.error("ERROR in header")
+  """
+
+test "an error with a lower-case name keeps it when its message has a level" {
+  found = only_trace("{wire}\nstruct.error: ERROR in header")
+  error = found.errors[0]
+  expect error.kind == "struct.error" and error.line == 4 and error.message == "ERROR in header"
+  expect found.verdict() == :likely
+}
