@@ -191,3 +191,48 @@ test "an error with a lower-case name keeps it when its message has a level" {
   expect error.kind == "struct.error" and error.line == 4 and error.message == "ERROR in header"
   expect found.verdict() == :likely
 }
+
+table Word | text: Str {
+  plain    | "header"
+  level    | "ERROR"
+  label    | "FATAL:"
+  bar      | "|"
+  cut      | "[truncated]"
+  escaped  | `\n  File "b.py", line 2, in g`
+}
+
+test "whatever its message says, an error that ends in error reads as one that ends in Error" (
+  words: List<Word>,
+) {
+  message = words.map(word => " {word.text}").join("")
+  flattened = "Traceback (most recent call last):\nFile \"a.py\", line 1, in f"
+  for frames in [wire, flattened] {
+    for margin in ["", "2027-01-08T03:12:44Z "] {
+      for rest in ["", "\n\n{chained.lines()[8..].join("\n")}"] {
+        text = margin + "{frames}\n#:{message}{rest}".replace("\n", "\n{margin}")
+        usual = only_trace(text.replace("#", "KeyError"))
+        for name in ["struct.error", "socket.gaierror", "error"] {
+          found = only_trace(text.replace("#", name))
+          deepest = found.errors[found.deepest()]
+          expect deepest == Thrown { ..usual.errors[usual.deepest()], kind: name }
+          expect found.stacks == usual.stacks and found.verdict() == usual.verdict()
+        }
+      }
+    }
+  }
+}
+
+test "the log's own line under a traceback's frames isn't its error" {
+  line = each(
+    "2027-01-08 03:12:44 db.error: ERROR lost",
+    "2027-01-08T03:12:44Z db.error: ERROR lost",
+    "db.errors: ERROR lost",
+    "\ndb.error: ERROR lost",
+  )
+  expect only_trace("{wire}\n{line}").verdict() == :doubtful([:no_end])
+}
+
+test "with no indentation, a line of source may still begin like such an error" {
+  found = only_trace("File \"a.py\", line 1, in f\nerror: str = f()\nKeyError: 1")
+  expect outline(found) == ["outermost KeyError: f"]
+}
