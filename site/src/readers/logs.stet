@@ -83,6 +83,7 @@ fn unquoted(line: Str) -> Text? {
 // Whether the line names an error whose stack is on lines of its own. Then any trace that's escaped
 // in it, even with no quotes, is only part of its message.
 fn heads_stack(lines: [Line], at: Int) -> Bool {
+  if python.has_lower_case_name(lines[at]) and python.ends_traceback(lines, at) { return true }
   has_stack_below =
     lines.get(at + 1) is some(next) and (layouts.is_frame(next) or dotnet.begins_inner(next))
   (has_stack_below or python.ends_traceback(lines, at)) and has_heading(lines[at].text.cut('"').0)

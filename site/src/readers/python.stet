@@ -36,7 +36,7 @@ pub fn read(lines: [Line], from: Int, first: Int) -> Reading {
 fn read_error(lines: [Line], edit at: Int, cause_message: Str) -> Thrown {
   if at < lines.size and is_banner(lines[at]) { at += 1 }
   printed = read_stack(lines, edit at).reversed()
-  if at == lines.size or not is_last_line(lines[at]) {
+  if at == lines.size or not is_last_line(lines[at], printed) {
     return Thrown { printed, line: lines[max(at - 1, 0)].number }
   }
 
@@ -59,7 +59,8 @@ fn read_stack(lines: [Line], edit at: Int) -> List<Entry> {
       at += source.size
     } else if repeat_count(line) is some(count) {
       repeat_last(edit stack, count, line)
-    } else if line.marks_cut() and not is_last_line(line) or line.text.starts_with("File \"") {
+    } else if line.marks_cut() and not is_last_line(line, stack)
+        or line.text.starts_with("File \"") {
       stack.push(:gap(:cut(line.text)))
     } else {
       break
@@ -83,12 +84,19 @@ fn read_frame(text: Str) -> Frame? {
 fn source_under(frame: Line, below: [Line]) -> [Line] {
   for at, line in below {
     // Where the indentation is lost, only the look of a line tells it from the error's heading.
-    looks_like_source = if at == 0 { not headings.is_heading(line) } else { is_carets(line) }
+    looks_like_source = if at == 0 { not begins_with_heading(below) } else { is_carets(line) }
     is_under = line.indent > frame.indent or (line.indent == frame.indent and looks_like_source)
     if not is_under or recognizes(line) or repeat_count(line) is not none { return below[..at] }
   }
 
   below
+}
+
+// Source may begin with "error:" too, but then the traceback goes on under it.
+fn begins_with_heading(lines: [Line]) -> Bool {
+  if not has_lower_case_name(lines[0]) { return headings.is_heading(lines[0]) }
+  next = lines.get(1) else return true
+  not (is_frame(next) or is_carets(next) or headings.is_heading(next))
 }
 
 fn repeat_count(line: Line) -> Size? {
@@ -109,13 +117,28 @@ fn repeat_last(edit stack: List<Entry>, count: Size, line: Line) {
 // Whether this is where a traceback names its error: under its frames, or above a link.
 pub fn ends_traceback(lines: [Line], at: Int) -> Bool {
   top = lines[..at].find_last_where(line => line.indent <= lines[at].indent) else -1
-  lines[top + 1..at].any(is_frame) or (lines.get(at + 1) is some(next) and is_link(next))
+  if lines[top + 1..at].any(is_frame) { return true }
+
+  // Where the indentation is lost, only a line of source and its carets may come between.
+  for frame in max(at - 3, 0)..at {
+    if not is_frame(lines[frame]) { continue }
+    if frame + 1 + source_under(lines[frame], lines[frame + 1..]).size == at { return true }
+  }
+
+  lines.get(at + 1) is some(next) and is_link(next)
 }
 
-// A traceback's last line names the error.
-fn is_last_line(line: Line) -> Bool {
+// A traceback's last line names the error. `stack` has the frames above it.
+fn is_last_line(line: Line, stack: [Entry]) -> Bool {
+  if not stack.is_empty() and has_lower_case_name(line) { return true }
   has_name = line.text.get(0) != '.' and not headings.read(line.text, 0).kind.is_empty()
   headings.is_heading(line) or (has_name and not line.is_log_entry())
+}
+
+// Straight under a traceback's frames, a line such as "struct.error: …" is its heading.
+pub fn has_lower_case_name(line: Line) -> Bool {
+  if line.follows_break or line.is_stamped_entry { return false }
+  line.text.has(':') and headings.read(line.text, 0).kind.ends_with("error")
 }
 
 // Nothing marks the end of the last message, so a blank line is taken to end it.
