@@ -120,3 +120,16 @@ test "details that break off don't swallow the next trace" {
   expect found[0].verdict() == :doubtful([:no_end])
   expect outline(found[1]) == outline(find_traces(next)[0]) and found[1].verdict() == :likely
 }
+
+test "a compiled expression's frame is no cut" {
+  found = only_trace("""
+    System.InvalidOperationException: Sequence contains no elements
+       at System.Linq.ThrowHelper.ThrowNoElementsException()
+       at lambda_method5(Closure)
+       at Acme.Shop.Rules.Run() in /src/Rules.cs:line 21
+    """)
+  expect outline(found)
+    == ["outermost InvalidOperationException: ThrowNoElementsException lambda_method5 Run"]
+  expect found.verdict() == :likely
+  expect nearest_in(found) == "Rules.Run: Frame 3 of InvalidOperationException."
+}
