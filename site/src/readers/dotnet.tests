@@ -133,3 +133,24 @@ test "a compiled expression's frame is no cut" {
   expect found.verdict() == :likely
   expect nearest_in(found) == "Rules.Run: Frame 3 of InvalidOperationException."
 }
+
+test "it's a frame with any number or none, wherever it is in a stack" (number: u32?) {
+  name = "lambda_method{number.map(digits => "{digits}") else ""}"
+  for parameters in ["(Closure)", "(Closure )", "(Closure, Object)"] {
+    for place in ["\n   at Acme.Disk", "\n   at Acme.Shop.Load", "\n   {end_of_inner}"] {
+      found = only_trace(wrapped.replace_first(place, "\n   at {name}{parameters}{place}"))
+      expect found.stacks[2].has(:call(Frame { name, parameters, address: name }))
+      expect found.frame_count(2) == 3 and found.errors[2].message == "low"
+      expect found.verdict() == :likely
+    }
+  }
+}
+
+test "it's still a cut if it breaks off, or is among a JVM's frames" {
+  frame = "at lambda_method5(Closure)"
+  text = each(
+    "{wrapped}\n   {frame.first_bytes(each(1..frame.size))}",
+    "a.TopError: x\n\tat a.A.f(A.java:1)\n\t{frame}\n\tat a.A.main(A.java:2)",
+  )
+  expect only_trace(text).verdict() == :doubtful([:cut])
+}
