@@ -5,7 +5,7 @@ import ../frames { Entry, Frame }
 import ../traces { Doubt, Reading }
 import ./headings
 import ./layouts
-import ./lines { Line }
+import ./lines { Line, is_number }
 import ./names
 
 pub const arrow = "---> "
@@ -126,7 +126,14 @@ fn opens_inner(line: Line) -> Bool {
 fn read_frame(text: Str) -> Frame? {
   (name, rest) = (try text.strip_prefix("at ")).trim_suffix("<---").cut('(')
   (parameters, some(after)) = (try rest).cut(')') else return none
-  if name.has(' ') or not (parameters.is_empty() or parameters.has(' ')) { return none }
+  has_parameters = parameters.is_empty() or parameters.has(' ') or is_lambda(name, parameters)
+  if name.has(' ') or not has_parameters { return none }
   place = after.trim_prefix(" in ").replace(":line ", ":")
   Frame { name, parameters: "({parameters})", place, address: name }
+}
+
+// A compiled expression's parameter has no name, as in "lambda_method5(Closure)".
+fn is_lambda(name: Str, parameters: Str) -> Bool {
+  number = name.strip_prefix("lambda_method") else return false
+  parameters == "Closure" and (number.is_empty() or is_number(number))
 }
