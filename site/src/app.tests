@@ -260,3 +260,23 @@ test "Node's matching lines stay a gap, and an error in a property is shown apar
   expect tab.texts(css(".gap, .restored"))
     == ["1 frame omitted, which Node says are also in this error's cause."]
 }
+
+test "the frames after Node's matching lines are numbered as if those were there" {
+  tab = untangled("""
+    Error: repo failed
+        at repo (/srv/lib/c.js:2:49)
+        at a (/srv/lib/c.js:3:15)
+        ... 6 lines matching cause stack trace ...
+        at start (/srv/app/main.js:5:3)
+        at node:internal/main/run_main_module:36:49 \{
+      [cause]: TypeError: bad id
+          at db (/srv/lib/c.js:1:22)
+    }
+    """)
+  tab.click("Mark /srv/app")
+  tab.click("Show other people's frames")
+  expect tab.texts(css("#error-0 .frame .gutter")) == ["1", "2", "9", "10"]
+  expect tab.texts(css("#error-0 .count")) == ["4 frames"] and tab.count(css("#error-0 .gap")) == 1
+  expect tab.texts(css("#nearest .answer, #nearest small"))
+    == ["start", "Frame 9 of Error. No deeper cause shows a frame of yours."]
+}
