@@ -137,13 +137,11 @@ pub fn Trace.frame_count(self, at: Int) -> Int {
   @stacks[at].count(entry => entry.is_call())
 }
 
-// The number that's shown for each depth of a stack. A gap takes one number, and an "Emitted" row
-// takes none, since it stands for no frames.
+// The number that's shown for each depth of a stack. Node's matching lines take as many numbers as
+// they state, any other gap takes one, and an "Emitted" row takes none.
 pub fn Trace.frame_numbers(self, at: Int) -> List<Int> {
   claim result.size == @stacks[at].size
-  claim every depth, shown in result {
-    shown == @stacks[at][..depth + 1].count(entry => entry is :call(_) | :gap(_))
-  }
+  claim every depth, shown in result { shown == @stacks[at][..depth + 1].sum(numbers_taken) }
 
   var numbers = List<Int>(), number = 0
   for entry in @stacks[at] {
@@ -152,6 +150,14 @@ pub fn Trace.frame_numbers(self, at: Int) -> List<Int> {
   }
 
   numbers
+}
+
+spec fn numbers_taken(entry: Entry) -> Int {
+  match entry {
+    :gap(:shared_with_cause(count)) => count
+    :call(_) | :gap(_) => 1
+    :emitted(_) => 0
+  }
 }
 
 // This is the count that the text stated, or 0 if a gap stands in place of those frames.
