@@ -70,7 +70,7 @@ The compiler checks that no code makes a request, follows a link or loads an add
 - Nothing is restored from, to or across an error that has a cut in it. A mark such as `[truncated]` in its message counts, since the frames below may be another error's. But if someone has deleted whole frames and left no mark, the page can't tell.
 - If a JVM's trace has lost indentation, even one tab a line, nothing is restored from its first `Suppressed:` on. The signs are a `Suppressed:` at the margin, or frames that are no further in than their `Suppressed:` or `Caused by:`.
 - The first line, or one after a cut, may have lost its tabs or the word `Suppressed:`, so nothing is restored from its error to one that's further out. If the first error's first and last frames line up with its cause's, those between may have any indentation. Nor is anything restored from a lone frame with no heading, which may have lost some of its tabs. But if a paste begins just after that word, and has lost all its indentation too, the page can't tell.
-- A gap takes one frame number, however many frames it stands for.
+- Node's `... 5 lines matching cause stack trace ...` takes as many frame numbers as it states. Any other gap takes one, however many frames it stands for.
 - Between a heading and its first frame, a line that begins `at [` is part of the message, and no sign of a cut, unless it begins `at [truncated` or `at [snip]`.
 - A parser's quotation is all message, and none of it is a sign of a cut. It runs from `at [Source:`, anywhere in a line, to the end of the first line that has `line: N, column: N]`. That has to come before the error's first frame, its count of more, or another `at [Source:`, or else the lines are read like any others. So a JVM error's quotation may show another runtime's frames, but not a JVM's.
 - A later line of a message that begins with an error's name, such as `TypeError: bad`, looks just like the start of another trace. For the JVM, Node and .NET, the first heading wins. If it has a colon after its name, such lines are its message, so long as its stack follows within 200 lines, with no blank line or log entry between. If one of them is no further in than the heading, the text could as well be two errors, and the trace is doubted.

@@ -138,14 +138,20 @@ pub fn Trace.frame_count(self, at: Int) -> Int {
 }
 
 // The number that's shown for each depth of a stack. Node's matching lines take as many numbers as
-// they state, any other gap takes one, and an "Emitted" row takes none.
-pub fn Trace.frame_numbers(self, at: Int) -> List<Int> {
+// they state, any other gap takes one, and an "Emitted" row takes none. The text may state counts
+// whose sum is too much for an Int.
+pub fn Trace.frame_numbers(self, at: Int) -> List<i128> {
   claim result.size == @stacks[at].size
   claim every depth, shown in result { shown == @stacks[at][..depth + 1].sum(numbers_taken) }
 
-  var numbers = List<Int>(), number = 0
+  var numbers = List<i128>(), number = i128(0)
   for entry in @stacks[at] {
-    if entry is not :emitted(_) { number += 1 }
+    if entry is :gap(:shared_with_cause(count)) {
+      number += count
+    } else if entry is not :emitted(_) {
+      number += 1
+    }
+
     numbers.push(number)
   }
 

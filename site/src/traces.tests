@@ -22,14 +22,24 @@ test "gaps aren't counted as frames" {
   expect [0, 1, 2].map(at => found.restored_count(at)) == [0, 2, 0]
 }
 
-test "a gap takes one number, an Emitted row takes none, and restored frames count on" {
+test "matching lines take their count, an Emitted row takes no number, and restored frames count on" {
   rows: List<Entry> = [:gap(:shared_with_cause(5)), :emitted("at:")]
   found = trace_of([
     Thrown { printed: stack_of("abc") },
     Thrown { enclosing: 0, printed: stack_of("x") + rows + stack_of("y"), omitted: 2 },
   ])
-  expect found.frame_numbers(1) == [1, 2, 2, 3, 4, 5]
+  expect found.frame_numbers(1) == [1, 6, 6, 7, 8, 9]
   expect found.left_out(0) == [] and found.left_out(1) == stack_of("bc")
+}
+
+test "any other gap takes one number" {
+  gap = Entry.gap(each(:unrestored(5), :filtered("… 5 skipped"), :cut("…")))
+  expect trace_of([Thrown { printed: [gap] + stack_of("a") }]).frame_numbers(0) == [1, 2]
+}
+
+test "the largest counts that the text can state still add up" {
+  printed = [Entry.gap(:shared_with_cause(1 << 56))].repeat(256)
+  expect trace_of([Thrown { printed }]).frame_numbers(0).last() == i128(1) << 64
 }
 
 test "the verdict gives every reason for doubt" {

@@ -8,7 +8,7 @@ import ../team
 import ../tucking { Stretch }
 import ../wording
 
-pub view RunRow(run: Run, depth: Int, numbers: [Int], nearest: Int?) {
+pub view RunRow(run: Run, depth: Int, numbers: [i128], nearest: Int?) {
   has_nearest = nearest is some(at) and depth <= at < depth + run.size()
 
   <div
@@ -38,7 +38,7 @@ pub view TuckRow(stretch: Stretch, edit is_open: Bool) {
   </button>
 }
 
-view Cycle(run: Run, depth: Int, numbers: [Int], nearest: Int?) {
+view Cycle(run: Run, depth: Int, numbers: [i128], nearest: Int?) {
   var is_open = false
   live frames = run.turn.filter_map(entry => entry.frame())
   live hides_nearest = nearest is not none and not @is_open
@@ -68,7 +68,7 @@ view Cycle(run: Run, depth: Int, numbers: [Int], nearest: Int?) {
   </div>
 }
 
-view Row(entry: Entry, number: Int, is_nearest: Bool) {
+view Row(entry: Entry, number: i128, is_nearest: Bool) {
   match entry {
     :gap(gap) => <p class="gap">
       <span class="gutter"><Icon name={icons.scissors}/></span>{wording.gap_note(gap)}

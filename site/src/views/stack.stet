@@ -5,7 +5,13 @@ import ../team
 import ../tucking { Stretch, Tucking, stretches }
 import ./rows { RunRow, TuckRow }
 
-pub view Stack(entries: [Entry], first_depth: Int, numbers: [Int], nearest: Int?, tucked: Tucking) {
+pub view Stack(
+  entries: [Entry],
+  first_depth: Int,
+  numbers: [i128],
+  nearest: Int?,
+  tucked: Tucking,
+) {
   live runs = fold(entries)
   live all = stretches(@runs, first_depth, team.prefixes, tucked)
 
@@ -14,7 +20,7 @@ pub view Stack(entries: [Entry], first_depth: Int, numbers: [Int], nearest: Int?
   }
 }
 
-view StretchRows(stretch: Stretch, first_depth: Int, numbers: [Int], nearest: Int?) {
+view StretchRows(stretch: Stretch, first_depth: Int, numbers: [i128], nearest: Int?) {
   var is_open = false
 
   if stretch.is_tucked() { <TuckRow stretch={stretch} is_open={edit @is_open}/> }
