@@ -1,3 +1,4 @@
+import ../helpers { only_trace, outline }
 import ./logs { read_lines }
 
 // Returns the heading of frames that would follow the text.
@@ -36,4 +37,14 @@ test "an error that a message quotes, or that an earlier entry names, isn't the 
 test "a database's ERROR in a message doesn't begin another entry of the log" {
   expect heading_of("a.DuplicateKey:\n; ERROR: taken; nested exception is a.SqlError: x")?.0
     == "a.DuplicateKey"
+}
+
+// This takes longer than a test may, if the rest of the line is searched again at each Error.
+test "a log entry of 1 MB with the word Error all through it doesn't stall the reading" {
+  rows = [`{"id":7,"why":"Internal Server Error on shard 3"}`[..]].repeat(20_000).join(",")
+  found = only_trace(
+    "2027-01-08 03:12:44 ERROR bulk write failed {rows}\n\tat com.acme.App.main(App.java:9)"
+  )
+  expect outline(found) == ["outermost Unnamed error: main"]
+  expect found.verdict() == :doubtful([:no_start])
 }
