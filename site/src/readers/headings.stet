@@ -27,17 +27,21 @@ pub fn read(text: Str, line: Int) -> Thrown {
   claim stands_alone(result)
 
   (before, message) = text.cut_text(": ")
-  (kind, code) = before.trim_suffix(":").cut(' ')
+  (kind, code) = read_type(before) else return Thrown { message: text, line }
+  Thrown { kind, message: "{code} {(message else "").trim()}".trim(), line }
+}
 
-  // Node and .NET may put a code after the type, as in "Error [ERR_HTTP_HEADERS_SENT]: …".
+// Reads what's before a heading's message. Node and .NET may put a code after the type, as in
+// "Error [ERR_HTTP_HEADERS_SENT]: …".
+fn read_type(before: Str) -> (Str, Str)? {
+  (kind, code) = before.trim_suffix(":").cut(' ')
   has_other_words = code is some(words) and not is_bracketed(words)
-  if not is_name(kind) or has_other_words { return Thrown { message: text, line } }
-  Thrown { kind, message: "{code else ""} {(message else "").trim()}".trim(), line }
+  if not is_name(kind) or has_other_words { none } else { (kind, code else "") }
 }
 
 // Whether a line, which may be anything, begins by naming an error.
 pub fn names_error(text: Str) -> Bool {
-  kind = read(text, 0).kind
+  (kind, _) = read_type(text.cut_text(": ").0) else return false
   is_class = kind.cut_last('.').1 is some(last) and is_capitalized(last)
   is_class or has_error_ending(kind)
 }
@@ -123,16 +127,18 @@ pub fn text_in(line: Line) -> Str? {
   if names_error(line.text) { return line.text }
   if line.text.starts_with(uncaught) and line.text.cut_text("\" ").1 is some(rest) { return rest }
 
-  var rest: Str = line.text
+  // `clause` is the rest up to its first ": ", which is too slow to find again for every word.
+  var rest: Str = line.text, clause = rest.cut_text(": ").0
   loop {
     // An arrow marks one of .NET's inner errors, which never opens a trace.
     if rest.starts_with("--->") { return none }
     rest = try rest.cut(' ').1
     if rest.size < line.quoted_size { return none }
-    word = rest.cut(' ').0.trim_suffix(":")
+    clause = clause.cut(' ').1 else rest.cut_text(": ").0
+    (kind, _) = read_type(clause) else continue
 
     // A message's last line may well end in the plain word, as in "Internal Server Error".
-    if has_error_ending(word) and not error_endings.has(rest) and names_error(rest) { return rest }
+    if has_error_ending(kind) and not error_endings.has(rest) { return rest }
   }
 }
 
