@@ -39,8 +39,8 @@ pub fn heading_above(lines: [Line], from: Int, first_frame: Int) -> Thrown? {
   claim if result is some(error) { headings.stands_alone(error) }
 
   top = max(from, first_frame - headings.longest_message)
-  start = if lines[first_frame].follows_break { none } else { winner_in(lines[top..first_frame]) }
-  at = top + (start else return headings.above(lines, from, first_frame))
+  winner = winner_in(lines[top..first_frame], lines[first_frame])
+  at = top + (winner else return headings.above(lines, from, first_frame))
 
   // If the winner is one of .NET's inner errors, the outermost is further up.
   var error = try (headings.find_in(lines[at]) else headings.above(lines, from, at + 1))
@@ -54,8 +54,12 @@ pub fn add_to_message(edit error: Thrown, heading_indent: Int, line: Line) {
   headings.add_to_message(edit error, line)
 }
 
-// Finds the heading whose message runs to the end of these lines, if that names another error.
-fn winner_in(lines: [Line]) -> Int? {
+// Finds the heading whose message names another error, and runs on to the frame under these lines.
+fn winner_in(lines: [Line], frame: Line) -> Int? {
+  if frame.follows_break { return none }
+
+  // After one of .NET's arrows, the message goes on as that inner error's.
+  has_arrows = dotnet.recognizes(frame)
   var start = 0, outer: Heading? = none, inner: Heading? = none, has_name = false
   for at, line in lines {
     if (inner else outer) is some(owner) and owner.takes(line) and line.text != outer?.text {
@@ -64,7 +68,7 @@ fn winner_in(lines: [Line]) -> Int? {
       (start, outer, inner, has_name) = (at, heading_in(line), none, false)
     }
 
-    if outer is not none or line.text.starts_with(dotnet.arrow) {
+    if has_arrows and (outer is not none or line.text.starts_with(dotnet.arrow)) {
       if dotnet.inner_heading(line) is some(text) { inner = Heading.of(text) }
     }
   }
@@ -72,9 +76,9 @@ fn winner_in(lines: [Line]) -> Int? {
   if has_name { start } else { none }
 }
 
-// Returns the line's heading, unless it's only the log that mentions an error there.
+// Returns the line's heading, unless it has no message or is only the log's mention of an error.
 fn heading_in(line: Line) -> Heading? {
-  if line.is_stamped_entry { return none }
+  if not line.text.has(':') or line.is_stamped_entry or times.begins(line.text) { return none }
   text = try headings.text_in(line)
   if headings.is_heading(line) { return Heading.of(text) }
 

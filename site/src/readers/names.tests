@@ -204,6 +204,7 @@ test "nothing that the log says, or that has ended, takes the next trace's name"
     `{"msg":"retry failed: a.TopError: x"}`,
     "a.TopError: x\n2027-01-08T03:12:44Z job started",
     "b.NextError: z\na.TopError: x",
+    " ---> A.LowException: y",
     "{jvm_top}Caused by: b.NextError: z",
     "{jvm_top}Caused by: [CIRCULAR REFERENCE: a.Top: x]",
     in_json("{jvm_top}Caused by: a.Low: y"),
@@ -233,6 +234,11 @@ test "a heading that's logged before its trace is no part of the message" {
 test "a property of Node's that's named like an error doesn't take the next one's" {
   property = each("lastError: null,", "lastError: \{", "lastError: 'a' +")
   expect keeps_next("{node_top} \{\n  {property}\n  b.NextError: z{node_stack}\n}")
+}
+
+test "an error in a property of Node's keeps its name above a plain message too" {
+  found = only_trace("{node_top} \{\n  original: RangeError: two\n  lines{node_stack}\n}")
+  expect outline(found)[1] == "member RangeError: g" and found.errors[1].message == "two\nlines"
 }
 
 test "Python's heading is still the last one above its link" {
