@@ -36,7 +36,7 @@ pub fn read(text: Str, line: Int) -> Thrown {
 fn read_type(before: Str) -> (Str, Str)? {
   (kind, code) = before.trim_suffix(":").cut(' ')
   has_other_words = code is some(words) and not is_bracketed(words)
-  if not is_name(kind) or has_other_words { none } else { (kind, code else "") }
+  if has_other_words or not is_name(kind) { none } else { (kind, code else "") }
 }
 
 // Whether a line, which may be anything, begins by naming an error.
