@@ -38,6 +38,8 @@ Only a JVM's traces have such counts. Its reader is proved never to put a cause 
 
 **Each service's lines are read as if the others' weren't there** (readers/services.stet, finding.stet), so frames are never restored from another service. A service is the label in a Compose log, the pod and container in a log of several pods, or the host, program and process number in a syslog. It's proved that each labeled line goes to its own service alone, once and in order, and that the traces found are just those that the services give when each is read by itself. Reading the labels, and choosing where a line with no label goes, are only tested, in part on generated mixes of logs.
 
+**No line of a message takes the place of its error's name, and where the page has to guess, it says so** (readers/names.stet), within the limits below. This is only tested, on generated messages under each kind of heading, alone and in logs.
+
 These are proved too:
 
 - Every error is listed once: in the chain, from the deepest cause to the outermost, or else after it, in the order printed. An error's printed and restored rows make up its whole stack, and its frame numbers and counts agree with that stack (traces.stet).
@@ -74,7 +76,7 @@ The compiler checks that no code makes a request, follows a link or loads an add
 - Between a heading and its first frame, a line that begins `at [` is part of the message, and no sign of a cut, unless it begins `at [truncated` or `at [snip]`.
 - A parser's quotation is all message, and none of it is a sign of a cut. It runs from `at [Source:`, anywhere in a line, to the end of the first line that has `line: N, column: N]`. That has to come before the error's first frame, its count of more, or another `at [Source:`, or else the lines are read like any others. So a JVM error's quotation may show another runtime's frames, but not a JVM's.
 - A later line of a message that begins with an error's name, such as `TypeError: bad`, looks just like the start of another trace. For the JVM, Node and .NET, the first heading wins. If it has a colon after its name, such lines are its message, so long as its stack follows within 200 lines, with no blank line or log entry between. If one of them is no further in than the heading, the text could as well be two errors, and the trace is doubted.
-- Otherwise such a line begins another trace, and may take the real heading's place with no warning. That goes for a line that only repeats the heading, for a heading that's inside a log's entry, as in `03:12:44 ERROR RangeError: …`, and for Python's messages. It goes too for a first heading such as `AccessDenied:`, which is only known for one when it's right above its frames.
+- Otherwise such a line begins another trace, and may take the real heading's place with no warning. That goes for a line that only repeats the heading, for a heading that's inside a log's entry, as in `03:12:44 ERROR RangeError: …`, and for Python's messages. It goes too for a first heading such as `AccessDenied:`, which is only known for one when it's right above its frames. Under a JVM's cause, a mark of a cut or a parser's quotation that's left open ends the message, and the trace is doubted as cut.
 - For that rule, a log's entry is a line that has a level, begins with a time that the frames don't have, or holds a whole escaped trace. A first heading may follow a runtime's words or a label, as in `Uncaught TypeError: …` or `Job failed: TypeError: …`. After other words, it's only a mention.
 - A trace that a heading quotes with `\n` for its line breaks stays in the message, if it's in double quotes or the error's own stack is next to that line.
 - A message line may begin with a level, such as `FATAL:` or `ERROR:`. After Python's last error, such a line is taken for the log's next entry, unless the cause's message has it too, or it has Postgres's two spaces after the colon.
