@@ -4,6 +4,8 @@ Paste a stack trace, and the page sets out its errors in the order they happened
 
 It reads traces from the JVM, Python, Node.js and .NET, alone or inside Docker Compose, Kubernetes, syslog or JSON logs. Paste anywhere on the page, or drop a file of up to 10 MB. **Copy summary** gives you a few lines for an incident channel. The trace is never sent or saved, and your prefixes are kept in the browser.
 
+A log with several traces opens on a list of its failures, which says what's failing, how often, where and since when.
+
 It's written in Stet, whose pages are experimental. These need Node 22.15 or later, and some tests need Chromium.
 
     stet run --watch    # serves it at http://127.0.0.1:8080
@@ -23,6 +25,28 @@ It's written in Stet, whose pages are experimental. These need Node 22.15 or lat
 | Syslog | `Jan  8 03:12:44 web java[71]: java.io.IOException: Broken pipe` |
 | Syslog, with ISO times | `2027-01-08T03:12:44.120000+00:00 web java[71]: #011at com.acme.Api.get(Api.java:4)` |
 | JSON | `{"stack":"java.io.IOException: Broken pipe\n\tat com.acme.Api.get(Api.java:4)"}` |
+
+## Failures
+
+Two traces are the same failure exactly when they have all of these in common:
+
+- the runtime, and the full names of the errors in the chain of causes, in order
+- the deepest error's innermost frame, printed or restored, or the lack of one
+- the team's nearest frame, or the lack of one
+- the reasons for doubt, or the lack of any.
+
+Frames are compared by name and place, line included. So every trace is in exactly one failure, and a failure that has a doubted trace is never called likely. Any change of prefixes regroups at once, and a trace that's open stays open.
+
+A row shows its failure's first trace, with the number of traces and of different messages, the earliest and latest time, and each service's count. The list starts as **Most frequent** for each new text. **Earliest** puts failures with no time last. In both, ties go to the failure whose first trace comes first. Opening a failure goes through its traces alone, in pasted order. From the list, **Copy summary** gives the first ten failures, and counts the others.
+
+### A trace's time is a guess
+
+It's the first date and time on the pasted line where the trace begins, outside the trace's own text. Failing that, it's the first on the nearest earlier line of its service that has one, after the line where that service's previous trace ends. Otherwise it has none.
+
+- The forms are `2027-01-08 03:12:44`, the same with a `T`, and `Jan  8 03:12:44`. A time of day alone, a count of seconds and any other form aren't read.
+- Fractions of a second and zones are ignored, so services that log in different zones are compared wrongly.
+- If any trace's time has no year, all are shown and compared without one. January then comes before the December that it followed.
+- The earlier line may be about something else, and much older. Any date in it counts, even one that it only mentions.
 
 ## The rules
 
@@ -54,7 +78,7 @@ The compiler checks that no code makes a request, follows a link or loads an add
 ## What you might notice
 
 - Every stack has its innermost call first, even Python's.
-- Traces are listed in the order in which they begin, with their line numbers as pasted.
+- A failure's traces are listed in the order in which they begin, with their line numbers as pasted.
 - Lines that are mixed under one label, or under none, can't be told apart.
 - In a labeled log, lines with no label go with the line above, unless they make a trace of their own. A mark of a cut that has no label counts against every service.
 - A first line that has lost its label goes with the service whose trace carries on from it, and whose label has whatever is left of a Compose or pod label there. If two services lack a start and it fits both, neither gets it.
