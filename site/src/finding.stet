@@ -1,38 +1,51 @@
 // Finds the traces in pasted text.
-import ./readers/labels { Row, has_one_service, lines_in, read_rows }
+import ./readers/dating
+import ./readers/labels { Row, has_one_service, lines_in, read_rows, service_of }
 import ./readers/layouts
 import ./readers/lines { Line }
 import ./readers/services
+import ./sightings { Sighting, align_years }
 import ./traces { Doubt, Reading, Trace }
 
 const group_kinds: List<Text> = ["ExceptionGroup", "AggregateError", "AggregateException"]
 
-// Returns the traces in the order in which they begin.
-pub fn find_traces(text: Str) -> List<Trace> { read_apart(services.separate(read_rows(text))) }
+pub fn find_traces(text: Str) -> List<Trace> { find_sightings(text).map(one => one.trace) }
 
-fn read_apart(parts: [List<Row>]) -> List<Trace> {
+// Returns the traces in the order in which they begin, each with its time and its service.
+pub fn find_sightings(text: Str) -> List<Sighting> {
+  var found = read_apart(services.separate(read_rows(text)), text.lines())
+  align_years(edit found)
+  found
+}
+
+fn read_apart(parts: [List<Row>], pasted: [Str]) -> List<Sighting> {
   proved require every rows in parts { has_one_service(rows) }
 
   // The traces are just those that the services give when each is read by itself.
-  claim is_permutation(result, parts.flat_map(read_service).map(one => one.1))
+  claim is_permutation(result, parts.flat_map(rows => read_service(rows, pasted)).map(one => one.1))
 
-  var found = parts.flat_map(read_service)
+  var found = parts.flat_map(rows => read_service(rows, pasted))
   found.sort_by(((beginning, _)) => beginning)
   found.map(one => one.1)
 }
 
 // Returns one service's traces, each with the number of the pasted line where it begins.
-fn read_service(rows: [Row]) -> List<(Int, Trace)> {
+fn read_service(rows: [Row], pasted: [Str]) -> List<(Int, Sighting)> {
   proved require has_one_service(rows)
 
   // The readers count just this service's lines, so the pasted numbers are put back afterward.
   lines = lines_in(rows)
-  var found = List<(Int, Trace)>()
-  for unnumbered in take read_all(lines) {
+  readings = read_all(lines)
+  times = dating.times_of(readings, lines, rows, pasted)
+  service = service_of(rows)
+  var found = List<(Int, Sighting)>()
+  for at, unnumbered in take readings {
     var reading = unnumbered
     beginning = rows[layouts.first_number(reading, lines) - 1].number
     for edit error in reading.errors { error.line = rows[error.line - 1].number }
-    if Trace.of(reading) is some(made) { found.push((beginning, made)) }
+    if Trace.of(reading) is some(made) {
+      found.push((beginning, Sighting { trace: made, time: times[at], service }))
+    }
   }
 
   found

@@ -27,6 +27,16 @@ pub spec fn has_one_service(rows: [Row]) -> Bool {
   }
 }
 
+// The service that wrote these rows, as its label writes it but without a pod's brackets.
+pub fn service_of(rows: [Row]) -> Text? {
+  label = try rows.first_where(row => row.service is not none)?.service
+  if label.starts_with("[") and label.trim_prefix("[").cut(']') is (pod, some(sender)) {
+    return pod + sender
+  }
+
+  label.trim()
+}
+
 pub fn lines_in(rows: [Row]) -> List<Line> {
   // This is how rows reach the readers, so no reader ever sees two services at once.
   proved require has_one_service(rows)

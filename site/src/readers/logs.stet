@@ -69,7 +69,7 @@ fn plain_lines(raws: [Str]) -> List<Line> {
 fn unquoted(line: Str) -> Text? {
   if not has_escaped_frame(line) or Line.of(0, without_stamp(line)).quotes_input() { return none }
 
-  marked = line.replace(`\\`, backslash_mark).replace(`\"`, quote_mark)
+  marked = with_marks(line)
   pieces = marked.split_text("\"")
 
   // An error's message may quote another service's trace, and is still just a message.
@@ -78,6 +78,36 @@ fn unquoted(line: Str) -> Text? {
   is_left_open = pieces.size % 2 == 0 and has_escaped_frame(pieces[pieces.size - 1])
   if is_left_open { traces.push("[truncated]") }
   unescaped(traces.join("\n\n"))
+}
+
+fn with_marks(line: Str) -> Text { line.replace(`\\`, backslash_mark).replace(`\"`, quote_mark) }
+
+// Returns what the log itself wrote on a pasted line. `traces` is what was read from it as traces.
+pub fn without_traces(line: Str, traces: Str) -> Text {
+  own = traces.lines()
+  if line.trim_end().strip_suffix(own[0]) is some(before) { return before }
+
+  // Otherwise the line was split, at a syslog's breaks or at those in its strings.
+  is_escaped = has_escaped_frame(line)
+  marked = with_marks(line)
+  pieces: List<Str> = if is_escaped { marked.split_text("\"") } else { [line] }
+  var words = "", passed = 0
+  for piece in pieces {
+    holds_trace = not is_escaped or has_escaped_frame(piece)
+    plain: Text = if is_escaped and holds_trace { unescaped(piece) } else { piece }
+    var rest: Str = plain
+    while holds_trace
+        and passed < own.size
+        and rest.cut_text(own[passed]) is (before, some(after)) {
+      words.add("{before}\n")
+      rest = after
+      passed += 1
+    }
+
+    words.add("{rest}\n")
+  }
+
+  words
 }
 
 // Whether the line names an error whose stack is on lines of its own. Then any trace that's escaped

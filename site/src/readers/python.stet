@@ -9,6 +9,8 @@ import ./paths
 // A count of repeats that would make a stack deeper than this is left as a note.
 const deepest_stack = 100_000
 
+pub const banner = "Traceback (most recent call last):"
+
 pub fn recognizes(line: Line) -> Bool { is_banner(line) or is_link(line) or is_frame(line) }
 
 pub fn is_frame(line: Line) -> Bool { read_frame(line.text) is not none }
@@ -153,8 +155,8 @@ fn continues_message(lines: [Line], at: Int, cause_message: Str) -> Bool {
 // With stack_info=True, a logger adds its own stack straight under the last message. Returns how
 // many of these lines that takes, up to any cut.
 fn log_stack_size(lines: [Line]) -> Int {
-  banner = lines.first() else return 0
-  if banner.text != "Stack (most recent call last):" or banner.follows_break { return 0 }
+  first = lines.first() else return 0
+  if first.text != "Stack (most recent call last):" or first.follows_break { return 0 }
   var size = 1
   while lines.get(size) is some(line) and (is_frame(line) or repeat_count(line) is not none) {
     size += 1 + source_under(line, lines[size + 1..]).size
@@ -184,7 +186,7 @@ fn leads_to_link(lines: [Line]) -> Bool {
   false
 }
 
-fn is_banner(line: Line) -> Bool { line.text.ends_with("Traceback (most recent call last):") }
+pub fn is_banner(line: Line) -> Bool { line.text.ends_with(banner) }
 
 fn is_carets(line: Line) -> Bool { line.text.bytes.all(byte => byte is '^' | '~') }
 
