@@ -56,3 +56,39 @@ pub const two_pods = """
   [pod/api-b/api] 2027-01-08T03:11:00.5Z java.io.IOException: closed
   [pod/api-b/api] 2027-01-08T03:11:00.5Z \tat com.acme.App.main(App.java:9)
   """
+
+// The first two are one failure. The third has another wrapper, and the last is cut.
+pub const orders = """
+  java.lang.IllegalStateException: order 1
+  \tat com.acme.Pay.charge(Pay.java:4)
+  \tat com.acme.App.main(App.java:9)
+  Caused by: java.io.IOException: closed
+  \tat org.lib.Net.send(Net.java:9)
+  \t... 2 more
+
+  java.lang.IllegalStateException: order 2
+  \tat com.acme.Pay.charge(Pay.java:4)
+  \tat com.acme.App.main(App.java:9)
+  \tSuppressed: java.sql.SQLException: no rollback
+  \t\tat org.lib.Db.close(Db.java:2)
+  \t\t... 2 more
+  Caused by: java.io.IOException: closed
+  \tat org.lib.Net.send(Net.java:9)
+  \tat com.acme.Pay.charge(Pay.java:4)
+  \t... 1 more
+
+  java.lang.RuntimeException: order 3
+  \tat com.acme.Pay.charge(Pay.java:4)
+  \tat com.acme.App.main(App.java:9)
+  Caused by: java.io.IOException: closed
+  \tat org.lib.Net.send(Net.java:9)
+  \t... 2 more
+
+  java.lang.IllegalStateException: order 4
+  \tat com.acme.Pay.charge(Pay.java:4)
+  \tat com.acme.App.main(App.java:9)
+  Caused by: java.io.IOException: closed
+  \tat org.lib.Net.send(Net.java:9)
+  \tat com.acme.Pay.charge(Pay.java:4)
+  [truncated]
+  """

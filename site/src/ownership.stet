@@ -59,6 +59,16 @@ pub fn nearest(found: Trace, prefixes: [Text]) -> Spot? {
   none
 }
 
+pub fn nearest_frame(found: Trace, prefixes: [Text]) -> Frame? {
+  claim if nearest(found, prefixes) is some(spot) {
+    result is some(frame) and found.stacks[spot.error][spot.depth] == :call(frame)
+  } else {
+    result is none
+  }
+
+  (try nearest(found, prefixes)).frame_in(found)
+}
+
 spec fn is_nearest(spot: Spot, found: Trace, prefixes: [Text]) -> Bool {
   if not 0 <= spot.error < found.errors.size or found.errors[spot.error].is_aside { return false }
   stack = found.stacks[spot.error]

@@ -15,7 +15,7 @@ pub fn summarize(found: Trace, prefixes: [Text]) -> Text {
     lines.push("{wording.missing_warning} {doubts.map(doubt => doubt.reason).join(" ")}")
   }
 
-  if ownership.nearest(found, prefixes) is some(spot) and spot.frame_in(found) is some(frame) {
+  if ownership.nearest_frame(found, prefixes) is some(frame) {
     lines.push("Our nearest frame: {frame.name} {frame.place}".trim())
   }
 
