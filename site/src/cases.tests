@@ -92,3 +92,8 @@ pub const orders = """
   \tat com.acme.Pay.charge(Pay.java:4)
   [truncated]
   """
+
+// Each of these traces is a failure of its own.
+pub fn numbered(count: Int) -> Text {
+  List.filled_by(count, at => "java.io.IOException: closed\n\tat com.acme.App.main(App.java:{at + 1})").join("\n")
+}

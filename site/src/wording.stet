@@ -1,5 +1,6 @@
 // The sentences that say what was found.
 import ./errors { Link }
+import ./failures { Failure }
 import ./frames { Frame, Gap }
 import ./ownership { Spot }
 import ./traces { Trace, Verdict }
@@ -34,6 +35,29 @@ pub fn gap_note(gap: Gap) -> Text {
 }
 
 pub fn frames(count: Int) -> Text { count.with_noun("frame", "frames") }
+
+pub fn traces(count: Int) -> Text { count.with_noun("trace", "traces") }
+
+pub fn list_heading(failures: [Failure]) -> Text {
+  count = failures.sum(failure => failure.positions.size)
+  "{traces(count)}, {failures.size.with_noun("failure", "failures")}"
+}
+
+pub fn messages(failure: Failure) -> Text? {
+  if failure.messages > 1 { "{failure.messages.with_commas()} different messages" } else { none }
+}
+
+pub fn times(failure: Failure) -> Text? {
+  (earliest, latest) = (try failure.earliest, try failure.latest)
+  if earliest == latest { earliest.text() } else { "{earliest.text()} to {latest.text()}" }
+}
+
+pub fn services(failure: Failure) -> Text? {
+  if failure.shares.all(share => share.service is none) { return none }
+  failure.shares
+    .map(share => "{share.service else "no label"} ({share.traces.with_commas()})")
+    .join(", ")
+}
 
 // An anonymous function is better known by its file.
 pub fn frame_title(frame: Frame) -> Str {
