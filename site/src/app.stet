@@ -2,8 +2,9 @@ import icons { Icon }
 import uploads
 import widgets/toasts
 import ./session
-import ./summary { summarize }
+import ./summary { summarize, summarize_list }
 import ./team
+import ./views/failure_list { FailureList }
 import ./views/paste_box { PasteBox }
 import ./views/picker { Picker }
 import ./views/reader { Reader }
@@ -16,8 +17,10 @@ view Page() {
     >
       <Bar/>
       if session.shown is some(found) {
-        if session.traces.size > 1 { <Picker/> }
+        if session.sightings.size > 1 { <Picker/> }
         <Reader found={found} key={(session.chosen, session.text)}/>
+      } else if session.shows_list {
+        <FailureList key={session.text}/>
       } else {
         <PasteBox/>
       }
@@ -29,9 +32,9 @@ view Page() {
 view Bar() {
   <header id="top" class="bar">
     <h1><Icon name={icons.layers}/>"Stack Trace Reader"</h1>
-    if session.shown is some(found) {
+    if not session.is_editing {
       <div class="row">
-        <button class="ghost" on.click={copy_summary(summarize(found, team.prefixes))}>
+        <button class="ghost" on.click={copy_summary(summary_of_screen())}>
           <Icon name={icons.clipboard_copy}/>"Copy summary"
         </button>
         <button class="ghost" on.click={session.edit_text()}>
@@ -41,6 +44,12 @@ view Bar() {
       </div>
     }
   </header>
+}
+
+fn summary_of_screen() -> Text {
+  found =
+    session.shown else return summarize_list(session.failures, session.sightings, team.prefixes)
+  summarize(found, team.prefixes)
 }
 
 action copy_summary(summary: Text) {

@@ -95,5 +95,10 @@ pub const orders = """
 
 // Each of these traces is a failure of its own.
 pub fn numbered(count: Int) -> Text {
-  List.filled_by(count, at => "java.io.IOException: closed\n\tat com.acme.App.main(App.java:{at + 1})").join("\n")
+  List
+    .filled_by(
+      count,
+      at => "java.io.IOException: closed\n\tat com.acme.App.main(App.java:{at + 1})",
+    )
+    .join("\n")
 }

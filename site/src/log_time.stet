@@ -19,7 +19,8 @@ pub fn LogTime.is_possible(self) -> Bool {
     and @second <= 60
 }
 
-// A number that's greater for a later time. Only compare two that both have a year, or both lack one.
+// A number that's greater for a later time. Only compare two that both have a year, or both lack
+// one.
 pub fn LogTime.rank(self) -> Int {
   days = (Int(@year else 0) * 100 + @month) * 100 + @day
   ((days * 100 + @hour) * 100 + @minute) * 100 + @second

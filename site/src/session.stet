@@ -1,6 +1,8 @@
 // The text that's being read. It's never saved, since a trace may have secrets in it.
 import widgets/toasts
-import ./finding { find_traces }
+import ./failures { Failure, Order, failures_in, in_order }
+import ./finding { find_sightings, find_traces }
+import ./team
 import ./traces { Trace }
 
 const largest_file_mb = 10
@@ -11,23 +13,55 @@ pub var text = ""
 
 pub var is_editing = true
 
-// The position of the trace that's shown.
+// The position of the trace that was last opened, which keeps it open however they're regrouped.
 pub var chosen = 0
+var is_open = false
 
-pub live traces = find_traces(@text)
-pub live shown: Trace? = if @is_editing { none } else { @traces.get(@chosen) }
-pub live is_refused = @draft == @text and @traces.is_empty() and not @text.is_blank()
+pub var order = Order.most_frequent
+
+pub live sightings = find_sightings(@text)
+live grouped = failures_in(@sightings, team.prefixes)
+pub live failures = in_order(@grouped, @order)
+pub live chosen_failure: Failure? = @grouped.first_where(one => one.positions.has(@chosen))
+
+pub live shows_list = not @is_editing and not @is_open and @sightings.size > 1
+
+pub live shown: Trace? = if @is_editing or @shows_list {
+  none
+} else {
+  @sightings.get(@chosen)?.trace
+}
+
+pub live is_refused = @draft == @text and @sightings.is_empty() and not @text.is_blank()
 
 pub fn set_draft(typed: Str) { @draft = typed }
 
 pub fn read_draft() {
-  if @text != @draft { @chosen = 0 }
+  if @text != @draft { (@chosen, @is_open, @order) = (0, false, :most_frequent) }
   @text = @draft
-  @is_editing = @traces.is_empty()
+  @is_editing = @sightings.is_empty()
   Window.scroll_to("top")
 }
 
 pub fn choose(at: Int) { @chosen = at }
+
+pub fn open(at: Int) {
+  (@chosen, @is_open) = (at, true)
+  Window.scroll_to("top")
+}
+
+// Goes back to the row of the trace that was open, which may be far down a long list.
+pub action show_list() {
+  restart if running
+
+  @is_open = false
+  first = @chosen_failure?.first() else return
+  await next_draw()
+  Window.reveal_row("failures", "{first}")
+  Window.focus("failure-{first}")
+}
+
+pub fn set_order(wanted: Order) { @order = wanted }
 
 pub fn edit_text() { @is_editing = true }
 

@@ -100,18 +100,21 @@ test "an empty file leaves the screen as it is" {
   expect tab.has_text(css(".toast"), "Nothing could be read")
 }
 
-test "each trace of a log can be chosen, and new text starts from its first" {
-  tab = untangled("{order}\n12:00 ERROR again\n{java_stack("a.A.main")}")
+test "each trace of a failure can be chosen, and new text starts from its first" {
+  set_time_limit(120s)
+  again = order.replace("Broken pipe", "Reset")
+  tab = untangled("{order}\n12:00 ERROR again\n{java_stack("a.A.main")}\n{again}")
+  tab.click("IOException")
   expect tab.texts(css("#picker option"))
-    == ["Line 5 · IOException: Broken pipe", "Line 10 · DeepError"]
-  expect cause(tab) == ["IOException"] and tab.is_disabled("Previous trace")
+    == ["Line 5 · IOException: Broken pipe", "Line 16 · IOException: Reset"]
+  expect tab.texts(css("#cause .message")) == ["Broken pipe"] and tab.is_disabled("Previous trace")
   if each(true, false) {
     tab.click("Next trace")
   } else {
-    tab.type("This text has 2 traces", "Line 10 · DeepError")
+    tab.type("This failure has 2 traces", "Line 16 · IOException: Reset")
   }
 
-  expect cause(tab) == ["DeepError"] and tab.is_disabled("Next trace")
+  expect tab.texts(css("#cause .message")) == ["Reset"] and tab.is_disabled("Next trace")
   tab.paste("Edit text", order)
   expect cause(tab) == ["IOException"] and tab.count(css("#picker")) == 0
 }

@@ -24,6 +24,7 @@ test "the summary of a cut trace says that the cause may be missing" {
 }
 
 test "each member of a group is doubted, on the page and in the summary" {
+  set_time_limit(120s)
   tab = untangled("""
     [AggregateError: All promises were rejected] \{
       [errors]: [
@@ -37,12 +38,14 @@ test "each member of a group is doubted, on the page and in the summary" {
     }
     """)
   reason = "A group of several errors is involved, and any of them could have come first."
-  for at, headline in ["Error: a", "TypeError: b"] {
-    if at > 0 { tab.click("Next trace") }
+  for headline in ["Error: a", "TypeError: b"] {
+    expect tab.texts(css("#failures .badge")) == ["Doubted", "Doubted"]
+    tab.click(headline.cut(':').0)
     expect tab.texts(css("#cause h2, #cause li")) == ["Deepest cause shown", reason]
     tab.click("Copy summary")
     expect tab.copied()
       == "Deepest cause shown: {headline}\nThe original cause may be missing. {reason}"
+    tab.click("All failures")
   }
 }
 

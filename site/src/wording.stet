@@ -14,6 +14,11 @@ pub table cause_label(verdict: Verdict) -> Str {
   :doubtful(_) => "Deepest cause shown"
 }
 
+pub table verdict_word(verdict: Verdict) -> Str {
+  :likely      => "Likely"
+  :doubtful(_) => "Doubted"
+}
+
 // Leads from an error to the one that encloses it.
 pub table link_phrase(link: Link) -> Str {
   :outermost  => "was reported"

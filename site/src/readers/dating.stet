@@ -78,8 +78,7 @@ fn opening_of(reading: Reading, lines: [Line], from: Int) -> (Int, Text) {
   }
 
   // A name such as "AccessDenied", or one after .NET's arrow, is only known from the reading.
-  named = reading.errors.first_where(error => error.line == number and not error.kind.is_empty())
-  if named is some(error) {
+  if reading.errors.first_where(one => one.line == number and one.kind != "") is some(error) {
     for at in top..end {
       if lines[at].text.cut_text(error.kind).1 is some(rest) { return (at, error.kind + rest) }
     }

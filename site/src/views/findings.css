@@ -15,5 +15,5 @@
 .found .eyebrow { color: var(--ours) }
 
 .foot { display: flex; flex-wrap: wrap; align-items: end; gap: 0.5rem 1rem; margin-top: auto }
-.foot small { flex: 1 1 14rem }
+.foot small { flex: 1 1 14rem; overflow-wrap: anywhere }
 .foot button { max-width: 100%; height: auto; white-space: normal; overflow-wrap: anywhere }

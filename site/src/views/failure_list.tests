@@ -1,0 +1,158 @@
+import test_tabs { BrowserTab, becomes_true, css, open_tab }
+import ../cases
+
+with test_tabs
+
+// The text is pasted, since a long one is slow to lay out in the box.
+fn pasted(text: Str, prefixes: Str = `"com.acme","/srv/app"`) -> BrowserTab {
+  tab = open_tab("/")
+  tab.store(:local, "team", "\{\"prefixes\":[{prefixes}]}")
+  tab.paste("Stack trace", text)
+  tab
+}
+
+fn heading(tab: BrowserTab) -> Text { tab.texts(css("main > header h2")).join("") }
+
+fn rows(tab: BrowserTab) -> List<Text> {
+  parts = ".count, .row-link, .badge, .words, small, .frame > *, .times, .services"
+  List.filled_by(tab.count(css(".row-link")), at => {
+    tab.texts(css("tr[aria-rowindex='{at + 2}'] :is({parts})")).join(" | ")
+  })
+}
+
+// Returns the open trace's line, time and service.
+fn opened(tab: BrowserTab) -> List<Text> { tab.texts(css(".seen span, article .line")) }
+
+const incident_rows: List<Text> = [
+  "2 traces | ConnectException | Likely | refused by db-1 | 2 different messages | Pay.charge | Pay.java:4 | 2027-01-08 03:12:45 to 2027-01-08 03:12:50 | api-1 (1), api-2 (1)",
+  "1 trace | FileNotFoundException | Likely | db.conf | Conf.load | Conf.java:3 | 2027-01-08 03:12:40 | api-1 (1)",
+  "1 trace | ConnectException | Likely | refused by db-1 | Stock.count | Stock.java:7 | 2027-01-08 03:13:02 | api-2 (1)",
+]
+
+test "a log opens on its failures, each of which opens on its own traces" {
+  set_time_limit(120s)
+  tab = pasted(cases.incident)
+  expect heading(tab) == "4 traces, 3 failures" and rows(tab) == incident_rows
+  tab.click("Earliest")
+  by_time = [incident_rows[1], incident_rows[0], incident_rows[2]]
+  expect rows(tab) == by_time
+
+  tab.click(css("#failure-1"))
+  expect opened(tab) == ["2027-01-08 03:12:50", "api-1", "Line 7"]
+  expect tab.is_disabled("Previous trace")
+  tab.click("Next trace")
+  expect opened(tab) == ["2027-01-08 03:12:45", "api-2", "Line 11"]
+  expect tab.is_disabled("Next trace")
+  tab.click("All failures")
+  expect rows(tab) == by_time and tab.attribute("Earliest", "aria-pressed") == "true"
+
+  tab.click(css("#failure-1"))
+  expect opened(tab)[2] == "Line 7"
+  tab.paste("Edit text", "{cases.incident}\n")
+  expect rows(tab) == incident_rows
+}
+
+test "a row says whether its failure is doubted, and has no times or services that it lacks" {
+  set_time_limit(120s)
+  tab = pasted(cases.orders)
+  for order in ["Most frequent", "Earliest"] {
+    tab.click(order)
+    expect rows(tab) == [
+      "2 traces | IOException | Likely | closed | Pay.charge | Pay.java:4",
+      "1 trace | IOException | Likely | closed | Pay.charge | Pay.java:4",
+      "1 trace | IOException | Doubted | closed | Pay.charge | Pay.java:4",
+    ]
+  }
+
+  expect tab.texts(css("thead th")) == ["Traces", "Error", "Nearest frame"]
+  tab.click(css("#failure-3"))
+  expect tab.is_visible("Deepest cause shown") and opened(tab) == ["Line 29", "Line 26"]
+}
+
+test "the list's summary has its failures in the order shown, and an open trace's has just that" {
+  set_time_limit(120s)
+  tab = pasted(cases.incident)
+  tab.click("Copy summary")
+  summary = """
+    4 traces, 3 failures
+
+    2 traces · 2 different messages · 2027-01-08 03:12:45 to 2027-01-08 03:12:50 · api-1 (1), api-2 (1)
+    Likely original cause: ConnectException: refused by db-1
+    Our nearest frame: com.acme.Pay.charge Pay.java:4
+
+    1 trace · 2027-01-08 03:12:40 · api-1 (1)
+    Likely original cause: FileNotFoundException: db.conf
+    Our nearest frame: com.acme.Conf.load Conf.java:3
+
+    1 trace · 2027-01-08 03:13:02 · api-2 (1)
+    Likely original cause: ConnectException: refused by db-1
+    Our nearest frame: com.acme.Stock.count Stock.java:7
+    """
+  expect tab.copied() == summary
+
+  parts = summary.split_text("\n\n")
+  tab.click("Earliest")
+  tab.click("Copy summary")
+  expect tab.copied() == [parts[0], parts[2], parts[1], parts[3]].join("\n\n")
+  tab.click("FileNotFoundException")
+  tab.click("Copy summary")
+  expect tab.copied() == parts[2].cut('\n').1
+}
+
+test "a text with one trace has no list, and one with a single failure has" {
+  set_time_limit(120s)
+  tab = pasted("2027-01-08 03:12:44 ERROR failed\n{cases.numbered(1)}")
+  expect tab.count(css("#failures, .picker")) == 0 and opened(tab) == ["Line 2"]
+  tab.click("Copy summary")
+  expect tab.copied()
+    == "Likely original cause: IOException: closed\nOur nearest frame: com.acme.App.main App.java:1"
+  tab.paste("Edit text", cases.two_pods)
+  expect heading(tab) == "2 traces, 1 failure" and tab.count(css("#failures")) == 1
+}
+
+test "the keyboard changes the order, opens a failure, and comes back to its row" {
+  set_time_limit(120s)
+  tab = pasted(cases.incident)
+  tab.focus("Most frequent")
+  for key in ["tab", "space"] { tab.press(key) }
+  while not tab.is_focused(css("#failure-1")) { tab.press("tab") }
+  tab.press("enter")
+  expect tab.is_focused("All failures")
+  for key in ["tab", "tab", "enter"] { tab.press(key) }
+  expect opened(tab)[2] == "Line 11"
+  for key in ["shift+tab", "enter"] { tab.press(key) }
+  expect opened(tab)[2] == "Line 7"
+  for key in ["shift+tab", "shift+tab", "enter"] { tab.press(key) }
+  expect becomes_true(1s, () => tab.is_focused(css("#failure-1")))
+  expect rows(tab)[1] == incident_rows[0]
+}
+
+test "each of 2,000 failures can be reached, and going back returns to its row" {
+  set_time_limit(120s)
+  tab = pasted(cases.numbered(2000))
+  expect heading(tab) == "2,000 traces, 2,000 failures"
+  tab.focus(css("#failure-0"))
+  for _ in 0..40 { tab.press("tab") }
+  expect tab.is_focused(css("#failure-40"))
+  tab.scroll_by(css("html"), 0.0, 1000000.0)
+  expect becomes_true(1s, () => tab.count(css("#failure-1999")) == 1)
+  tab.click(css("#failure-1999"))
+  expect tab.texts(css("#nearest p")) == ["App.main", "App.java:2000"]
+  expect tab.bounding_box(css("#cause")).y > 0.0
+  tab.click("All failures")
+  expect becomes_true(1s, () => tab.count(css("#failure-1999:focus")) == 1)
+}
+
+test "the list and an open failure fit a phone, however long their words are" {
+  set_time_limit(120s)
+  long = "Long".repeat(30)
+  tab = pasted(cases.incident.replace("api", long).replace("Conn", long).replace("Pay", long))
+  tab.resize(360, 740)
+  for box in tab.bounding_boxes(css(".row-link, .words, .frame > *, .times span, .services")) {
+    expect box.x >= 0.0 and box.x + box.width <= 360.0
+  }
+
+  expect not tab.overflows_horizontally(css("html"))
+  tab.click(css("#failure-1"))
+  expect not tab.overflows_horizontally(css("html"))
+}
