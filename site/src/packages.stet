@@ -33,9 +33,9 @@ pub fn is_library(frame: Frame) -> Bool {
 }
 
 // Returns the prefixes that a team might mark, with the likeliest first.
-pub fn suggestions(found: Trace) -> List<Suggestion> {
+pub fn suggestions(traces: [Trace]) -> List<Suggestion> {
   var all = Map<Text, Suggestion>()
-  for frame in different_frames(found) {
+  for frame in different_frames(traces) {
     for prefix in prefixes_of(frame) {
       edit suggestion = all.get_or_insert(prefix, Suggestion { prefix })
       suggestion.frames += 1
@@ -56,8 +56,17 @@ pub fn suggestions(found: Trace) -> List<Suggestion> {
     .sorted_by(one => (one.is_library, -one.frames))
 }
 
-fn different_frames(found: Trace) -> Set<Frame> {
-  Set.of(found.errors.flat_map(error => error.printed.filter_map(entry => entry.frame())))
+fn different_frames(traces: [Trace]) -> Set<Frame> {
+  var frames = Set<Frame>()
+  for found in traces {
+    for error in found.errors {
+      for entry in error.printed {
+        if entry is :call(frame) { frames.add(frame) }
+      }
+    }
+  }
+
+  frames
 }
 
 // Returns the packages or folders that a frame is in, from the widest to the narrowest. One that's

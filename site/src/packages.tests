@@ -2,7 +2,7 @@ import ./helpers { only_trace }
 import ./samples { Sample }
 
 fn likely_prefixes(text: Str) -> List<Text> {
-  suggestions(only_trace(text))
+  suggestions([only_trace(text)])
     .filter(one => not one.is_library)
     .map(one => "{one.prefix} {one.frames}")
 }

@@ -2,6 +2,7 @@
 import widgets/toasts
 import ./failures { Failure, Order, failures_in, in_order }
 import ./finding { find_sightings, find_traces }
+import ./packages
 import ./team
 import ./traces { Trace }
 
@@ -20,6 +21,7 @@ var is_open = false
 pub var order = Order.most_frequent
 
 pub live sightings = find_sightings(@text)
+pub live suggestions = packages.suggestions(@sightings.map(one => one.trace))
 live grouped = failures_in(@sightings, team.prefixes)
 pub live failures = in_order(@grouped, @order)
 pub live chosen_failure: Failure? = @grouped.first_where(one => one.positions.has(@chosen))

@@ -6,6 +6,7 @@ import ../ownership
 import ../session
 import ../team
 import ../wording
+import ./team_panel { TeamPanel }
 
 // A row of the table, which is known by the position of its failure's first trace.
 data Listed { first: Int, traces: Int, messages: Text?, times: Text?, services: Text? }
@@ -17,6 +18,7 @@ pub view FailureList() {
   live table = data_table.table(@rows, row => "{row.first}", @columns, is_paged: false)
 
   <main>
+    <TeamPanel suggestions={session.suggestions} is_strip={true}/>
     <header>
       <h2 aria-live="polite">{wording.list_heading(session.failures)}</h2>
       <div class="segmented" role="group" aria-label="Order">
@@ -96,11 +98,11 @@ fn listed(failure: Failure) -> Listed {
 
 fn columns_for(rows: [Listed]) -> List<data_table.Column> {
   var all: List<data_table.Column> = [
-    column("traces", "Traces", width: 132),
+    column("traces", "Traces", width: 116),
     column("error", "Error"),
     column("nearest", "Nearest frame"),
   ]
-  if rows.any(row => row.times is not none) { all.push(column("times", "Times", width: 190)) }
+  if rows.any(row => row.times is not none) { all.push(column("times", "Times", width: 176)) }
   if rows.any(row => row.services is not none) { all.push(column("services", "Services")) }
   all
 }

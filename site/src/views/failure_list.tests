@@ -52,6 +52,46 @@ test "a log opens on its failures, each of which opens on its own traces" {
   expect rows(tab) == incident_rows
 }
 
+test "a prefix that's marked or removed in the list regroups it at once" {
+  set_time_limit(120s)
+  tab = pasted(cases.incident, prefixes: "")
+  expect heading(tab) == "4 traces, 2 failures"
+  expect rows(tab)[0]
+    == "3 traces | ConnectException | Likely | refused by db-1 | 2 different messages | 2027-01-08 03:12:45 to 2027-01-08 03:13:02 | api-2 (2), api-1 (1)"
+
+  // The first trace has no frame of org.lib.
+  expect tab.texts(css(".offer")) == ["com.acme", "org.lib"]
+  tab.click("Mark com.acme")
+  expect heading(tab) == "4 traces, 3 failures" and rows(tab) == incident_rows
+  expect tab.stored_keys(:local).filter_map(key => tab.stored(:local, key))
+    == [`{"prefixes":["com.acme"]}`]
+  tab.click(css(".chip-remove"))
+  expect heading(tab) == "4 traces, 2 failures"
+}
+
+test "an open trace stays open, among the traces of its new failure" {
+  set_time_limit(120s)
+  tab = pasted(cases.incident, prefixes: "")
+  tab.click("ConnectException")
+  tab.click("Next trace")
+  tab.click("Next trace")
+  tab.click("Mark com.acme")
+  expect opened(tab) == ["2027-01-08 03:13:02", "api-2", "Line 17"]
+  expect tab.is_disabled("Previous trace") and tab.is_disabled("Next trace")
+  expect tab.texts(css("#picker option")) == ["Line 17 · ConnectException: refused by db-1"]
+
+  tab.click(css(".chip-remove"))
+  expect tab.count(css("#picker option")) == 3
+    and tab.count(css("#picker [value='3']:checked")) == 1
+  tab.click("Previous trace")
+  expect opened(tab)[2] == "Line 11"
+}
+
+test "nothing that's done at random breaks the list" {
+  set_time_limit(120s)
+  pasted("{cases.incident}\n{cases.orders}", prefixes: "").run_random_steps(40)
+}
+
 test "a row says whether its failure is doubted, and has no times or services that it lacks" {
   set_time_limit(120s)
   tab = pasted(cases.orders)
@@ -115,8 +155,9 @@ test "the keyboard changes the order, opens a failure, and comes back to its row
   tab = pasted(cases.incident)
   tab.focus("Most frequent")
   for key in ["tab", "space"] { tab.press(key) }
-  while not tab.is_focused(css("#failure-1")) { tab.press("tab") }
-  tab.press("enter")
+
+  // The table itself takes the focus before its rows do.
+  for key in ["tab", "tab", "tab", "enter"] { tab.press(key) }
   expect tab.is_focused("All failures")
   for key in ["tab", "tab", "enter"] { tab.press(key) }
   expect opened(tab)[2] == "Line 11"

@@ -22,7 +22,7 @@ pub view Reader(found: Trace) {
   var shows_all = false
   var marked_line: Int? = none
 
-  live suggestions = packages.suggestions(found)
+  live suggestions = packages.suggestions([found])
   live nearest = ownership.nearest(found, team.prefixes)
   live tucked: Tucking = if @shows_all {
     :nothing

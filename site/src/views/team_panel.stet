@@ -6,13 +6,13 @@ import ../team
 
 const most_offered = 5
 
-pub view TeamPanel(suggestions: [Suggestion]) {
+pub view TeamPanel(suggestions: [Suggestion], is_strip: Bool = false) {
   var search = ""
   live chosen = team.prefixes.map(prefix => option(prefix))
   live options = choices(@search, suggestions).map(prefix => option(prefix))
   live offered = suggestions.filter(one => one.is_worth_offering(team.prefixes))
 
-  <section class="stack" tabindex="-1">
+  <section class="stack" class.strip={is_strip} tabindex="-1">
     <h2 class="eyebrow"><Icon name={icons.users}/>"Your team's code"</h2>
     <MultiSelect
       aria-label="Your team's prefixes"
@@ -23,7 +23,7 @@ pub view TeamPanel(suggestions: [Suggestion]) {
       on.search={@search = value}
       on.change={team.set_prefixes(value.map(one => one.value))}
     />
-    <div>
+    <div class="offers">
       for one in @offered[..min(@offered.size, most_offered)] {
         <button
           class="plain offer mono"
