@@ -184,6 +184,21 @@ test "each of 2,000 failures can be reached, and going back returns to its row" 
   expect becomes_true(1s, () => tab.count(css("#failure-1999:focus")) == 1)
 }
 
+test "a log of 20,000 traces is counted, ordered, opened and regrouped" {
+  set_time_limit(300s)
+  tab = pasted("{cases.incident}\n".repeat(5000))
+  expect heading(tab) == "20,000 traces, 3 failures"
+  expect tab.texts(css(".count")) == ["10,000 traces", "5,000 traces", "5,000 traces"]
+  tab.click("Earliest")
+  expect tab.texts(css(".services"))
+    == ["api-1 (5,000)", "api-1 (5,000), api-2 (5,000)", "api-2 (5,000)"]
+  tab.click(css("#failure-1"))
+  expect tab.texts(css("#picker-label")) == ["This failure has 10,000 traces"]
+  tab.click(css(".picker > button:first-child"))
+  tab.click(css(".chip:first-of-type .chip-remove"))
+  expect tab.texts(css(".count")) == ["5,000 traces", "15,000 traces"]
+}
+
 test "the list and an open failure fit a phone, however long their words are" {
   set_time_limit(120s)
   long = "Long".repeat(30)

@@ -14,25 +14,23 @@ pub view Picker() {
       <Icon name={icons.arrow_left}/>"All failures"
     </button>
     <label id="picker-label" for="picker">"This failure has {wording.traces(positions.size)}"</label>
-    <div class="steps">
-      <Menu positions={positions}/>
-      <button
-        class="icon"
-        aria-label="Previous trace"
-        disabled={place == 0}
-        on.click={session.choose(positions[place - 1])}
-      >
-        <Icon name={icons.chevron_left}/>
-      </button>
-      <button
-        class="icon"
-        aria-label="Next trace"
-        disabled={place == positions.size - 1}
-        on.click={session.choose(positions[place + 1])}
-      >
-        <Icon name={icons.chevron_right}/>
-      </button>
-    </div>
+    <Menu positions={positions}/>
+    <button
+      class="icon"
+      aria-label="Previous trace"
+      disabled={place == 0}
+      on.click={session.choose(positions[place - 1])}
+    >
+      <Icon name={icons.chevron_left}/>
+    </button>
+    <button
+      class="icon"
+      aria-label="Next trace"
+      disabled={place == positions.size - 1}
+      on.click={session.choose(positions[place + 1])}
+    >
+      <Icon name={icons.chevron_right}/>
+    </button>
     <p class="seen muted" aria-live="polite">
       if seen.time is some(time) { <span><Icon name={icons.clock}/>{time.text()}</span> }
       if seen.service is some(service) { <span><Icon name={icons.server}/>{service}</span> }
