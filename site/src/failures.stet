@@ -26,6 +26,7 @@ pub fn Failure.first(self) -> Int { @positions[0] }
 
 pub fn failures_in(sightings: [Sighting], prefixes: [Text]) -> List<Failure> {
   claim grouping.is_grouping(result.map(failure => failure.positions), sightings, prefixes)
+  claim every failure in result { has_true_figures(failure, sightings) }
 
   // A failure is called what its first trace is, so that's never likely if another is doubted.
   claim every failure in result {
@@ -35,24 +36,21 @@ pub fn failures_in(sightings: [Sighting], prefixes: [Text]) -> List<Failure> {
     }
   }
 
-  grouping.group(sightings, prefixes).map(positions => failure_of(positions, sightings))
+  groups = grouping.group(sightings, prefixes)
+  found = groups.map(positions => failure_of(positions, sightings))
+  prove found.map(failure => failure.positions) == groups
+  prove every failure in found {
+    every at in failure.positions {
+      grouping.is_same_failure(sightings[at].trace, sightings[failure.positions[0]].trace, prefixes)
+    }
+  }
+
+  found
 }
 
 fn failure_of(positions: [Int], sightings: [Sighting]) -> Failure {
   claim result.positions == positions
-  claim result.shares.sum(share => share.traces) == positions.size
-
-  // Every time is between the earliest and the latest, and those are times of its own traces.
-  claim every at in positions {
-    if sightings[at].time is some(time) {
-      result.earliest is some(earliest)
-        and result.latest is some(latest)
-        and earliest.rank() <= time.rank() <= latest.rank()
-    }
-  }
-
-  claim any at in positions { sightings[at].time == result.earliest }
-  claim any at in positions { sightings[at].time == result.latest }
+  claim has_true_figures(result, sightings)
 
   times = positions.filter_map(at => sightings[at].time)
   Failure {
@@ -64,15 +62,51 @@ fn failure_of(positions: [Int], sightings: [Sighting]) -> Failure {
   }
 }
 
+spec fn has_true_figures(failure: Failure, sightings: [Sighting]) -> Bool {
+  // Every time is between the earliest and the latest, and those are times of its own traces.
+  spans_all = every at in failure.positions {
+    if sightings[at].time is some(time) {
+      failure.earliest is some(earliest)
+        and failure.latest is some(latest)
+        and earliest.rank() <= time.rank() <= latest.rank()
+    }
+  }
+
+  has_earliest = any at in failure.positions { sightings[at].time == failure.earliest }
+  has_latest = any at in failure.positions { sightings[at].time == failure.latest }
+  services = failure.positions.map(at => sightings[at].service)
+  spans_all and has_earliest and has_latest and are_shares_of(services, failure.shares)
+}
+
+spec fn are_shares_of(services: [Text?], shares: [Share]) -> Bool {
+  are_counted = every share in shares {
+    share.traces > 0 and share.traces == services.count(one => one == share.service)
+  }
+
+  have_all = every service in services {
+    any share in shares { share.service == service }
+  }
+
+  are_counted and have_all and shares.sum(share => share.traces) == services.size
+}
+
 fn deepest_message(found: Trace) -> Text { found.errors[found.deepest()].message }
 
 // The most frequent service comes first, with ties as they first appear, and no label last.
 fn shares_of(services: [Text?]) -> List<Share> {
-  claim every share in result { share.traces == services.count(one => one == share.service) }
-  claim result.sum(share => share.traces) == services.size
+  claim are_shares_of(services, result)
 
   var counts = Map<Text?, Int>()
-  for service in services { counts.get_or_insert(service, 0) += 1 }
+  for at, service in services {
+    invariant counts.values().sum() == at and every _, count in counts { count > 0 }
+    invariant every earlier in services[..at] { counts.has(earlier) }
+    invariant every name: Text? {
+      (counts.get(name) else 0) == services[..at].count(one => one == name)
+    }
+
+    counts.get_or_insert(service, 0) += 1
+  }
+
   counts
     .map((service, traces) => Share { service, traces })
     .sorted_by(share => (share.service is none, -share.traces))

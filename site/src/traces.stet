@@ -98,21 +98,12 @@ pub fn Trace.deepest(self) -> Int {
 }
 
 pub fn Trace.verdict(self) -> Verdict {
-  spec has_cut = any error in @errors { restoring.has_cut(error) }
-  spec lacks_frames = any stack in @stacks {
-    any entry in stack { entry is :gap(:unrestored(_)) }
-  }
-
-  claim (result is :likely) == (@doubts.is_empty() and not has_cut and not lacks_frames)
+  claim (result is :likely) == (@doubts.is_empty() and not @has_cut() and not @lacks_frames())
+  claim (result is :likely) == every reason: Doubt { not @is_doubted_for(reason) }
 
   // It gives every reason that there is, and no other.
   claim if result is :doubtful(reasons) {
-    every reason: Doubt {
-      reasons.has(reason)
-        == (@doubts.has(reason)
-          or (reason == :cut and has_cut)
-          or (reason == :unrestored and lacks_frames))
-    }
+    every reason: Doubt { reasons.has(reason) == @is_doubted_for(reason) }
   }
 
   var doubts = copy @doubts
@@ -122,6 +113,22 @@ pub fn Trace.verdict(self) -> Verdict {
   }
 
   if doubts.is_empty() { :likely } else { :doubtful(doubts) }
+}
+
+pub spec fn Trace.is_doubted_for(self, reason: Doubt) -> Bool {
+  @doubts.has(reason)
+    or (reason == :cut and @has_cut())
+    or (reason == :unrestored and @lacks_frames())
+}
+
+spec fn Trace.has_cut(self) -> Bool {
+  any error in @errors { restoring.has_cut(error) }
+}
+
+spec fn Trace.lacks_frames(self) -> Bool {
+  any stack in @stacks {
+    any entry in stack { entry is :gap(:unrestored(_)) }
+  }
 }
 
 // What stands in place of an error's "... 12 more": those frames, or else a gap.

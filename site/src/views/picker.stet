@@ -13,7 +13,9 @@ pub view Picker() {
     <button autofocus on.click={session.show_list()}>
       <Icon name={icons.arrow_left}/>"All failures"
     </button>
-    <label id="picker-label" for="picker">"This failure has {wording.traces(positions.size)}"</label>
+    <label id="picker-label" for="picker">
+      "This failure has {wording.traces(positions.size)}"
+    </label>
     <Menu positions={positions}/>
     <button
       class="icon"
@@ -39,7 +41,12 @@ pub view Picker() {
 }
 
 view Menu(positions: [Int]) {
-  <select id="picker" aria-labelledby="picker-label" value={session.chosen} on.change={session.choose(value)}>
+  <select
+    id="picker"
+    aria-labelledby="picker-label"
+    value={session.chosen}
+    on.change={session.choose(value)}
+  >
     for at in positions {
       <option value="{at}">{describe(session.sightings[at].trace)}</option>
     }
