@@ -24,3 +24,6 @@ h2 { margin: 0; font-size: 1.375rem; letter-spacing: -0.015em }
 
 .frame { display: grid }
 .frame strong { color: var(--ours) }
+
+/* It lies over the row's link, so that it can be scrolled. */
+.boxed { position: relative; z-index: 1; max-height: 7.5rem; overflow-y: auto }

@@ -8,6 +8,9 @@ import ../team
 import ../wording
 import ./team_panel { TeamPanel }
 
+// A longer list of services scrolls in a box.
+const longest_unboxed = 160
+
 // A row of the table, which is known by the position of its failure's first trace.
 data Listed { first: Int, traces: Int, messages: Text?, times: Text?, services: Text? }
 Listed is fields.Fields
@@ -37,7 +40,7 @@ pub view FailureList() {
             "error" => <ErrorCell row={row}/>
             "nearest" => <NearestCell first={row.first}/>
             "times" => if row.times is some(times) { <TimesCell times={times}/> }
-            else => if row.services is some(services) { <span class="services">{services}</span> }
+            else => if row.services is some(services) { <ServicesCell services={services}/> }
           }
         }
       </data_table.Table>
@@ -84,6 +87,16 @@ view TimesCell(times: Str) {
     <span>{earliest}</span>
     if latest is some(time) { " to " <span>{time}</span> }
   </span>
+}
+
+// A job that's a new process at each run has hundreds, which would push the other rows out of
+// sight.
+view ServicesCell(services: Str) {
+  if services.size > longest_unboxed {
+    <div class="services boxed" role="region" aria-label="Services" tabindex="0">{services}</div>
+  } else {
+    <span class="services">{services}</span>
+  }
 }
 
 fn listed(failure: Failure) -> Listed {

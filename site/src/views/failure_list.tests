@@ -105,7 +105,9 @@ test "a row says whether its failure is doubted, and has no times or services th
   }
 
   expect tab.texts(css("thead th")) == ["Traces", "Error", "Nearest frame"]
-  tab.click(css("#failure-3"))
+  tab.point_at(css("tr:has(#failure-3)"), 20.0, 20.0)
+  tab.pointer_down()
+  tab.pointer_up()
   expect tab.is_visible("Deepest cause shown") and opened(tab) == ["Line 29", "Line 26"]
 }
 
@@ -197,6 +199,15 @@ test "a log of 20,000 traces is counted, ordered, opened and regrouped" {
   tab.click(css(".picker > button:first-child"))
   tab.click(css(".chip:first-of-type .chip-remove"))
   expect tab.texts(css(".count")) == ["5,000 traces", "15,000 traces"]
+}
+
+test "a failure with hundreds of services has them all, and leaves the next row in sight" {
+  set_time_limit(120s)
+  runs = List.filled_by(150, at => cases.two_processes.replace("[7", "[{at + 1}"))
+  tab = pasted("{runs.join("\n")}\n{cases.numbered(1)}")
+  expect tab.texts(css(".services"))[0].count("(1)") == 300
+  tab.resize(each(360, 1280), 800)
+  expect tab.bounding_box(css("#failure-300")).y < 800.0
 }
 
 test "the list and an open failure fit a phone, however long their words are" {
