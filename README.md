@@ -35,9 +35,9 @@ Two traces are the same failure exactly when they have all of these in common:
 - the team's nearest frame, or the lack of one
 - the reasons for doubt, or the lack of any.
 
-Frames are compared by name and place, line included. So every trace is in exactly one failure, and a failure that has a doubted trace is never called likely. Any change of prefixes regroups at once, and a trace that's open stays open.
+Frames are compared by name and place, line included. The innermost frame is the first that the stack shows, even if a gap comes before it. Any change of prefixes regroups at once, and a trace that's open stays open.
 
-A row shows its failure's first trace, with the number of traces and of different messages, the earliest and latest time, and each service's count. The list starts as **Most frequent** for each new text. **Earliest** puts failures with no time last. In both, ties go to the failure whose first trace comes first. Opening a failure goes through its traces alone, in pasted order. From the list, **Copy summary** gives the first ten failures, and counts the others.
+A row shows its failure's first trace, with the number of traces and of different messages, the earliest and latest time, and each service's count. Messages are compared whole, though a row shows three lines at most. Services with equal counts go by their first trace in that failure. The list starts as **Most frequent** for each new text. **Earliest** puts failures with no time last. In both, ties go to the failure whose first trace comes first. Opening a failure goes through its traces alone, in pasted order. From the list, **Copy summary** gives the first ten failures, and counts the others.
 
 ### A trace's time is a guess
 
@@ -46,6 +46,10 @@ It's the first date and time on the pasted line where the trace begins, outside 
 - The forms are `2027-01-08 03:12:44`, the same with a `T`, and `Jan  8 03:12:44`. A time of day alone, a count of seconds and any other form aren't read.
 - Fractions of a second and zones are ignored, so services that log in different zones are compared wrongly.
 - If any trace's time has no year, all are shown and compared without one. January then comes before the December that it followed.
+- A day or a time that can't be, such as `2027-02-30`, is passed over. The `8` of `Jan  8` may have a zero or just one space before it.
+- In a JSON entry, the first date outside its traces wins, whichever field has it. That may be a `message` that repeats the error's words.
+- A line that's read as part of a trace gives no time to the next one. That goes for a log's line with no level, straight under Python's last message.
+- In a labeled log, a trace with no label takes no time from a labeled line.
 - The earlier line may be about something else, and much older. Any date in it counts, even one that it only mentions.
 
 ## The rules
@@ -64,8 +68,14 @@ Only a JVM's traces have such counts. Its reader is proved never to put a cause 
 
 **No line of a message takes the place of its error's name, and where the page has to guess, it says so** (readers/names.stet), within the limits below. This is only tested, on generated messages under each kind of heading, alone and in logs.
 
+**Every trace is in exactly one failure, two traces share one exactly when the rule above says so, and the counts add up** (grouping.stet, failures.stet). This is proved for any traces and prefixes, and so is that a failure's traces are in pasted order.
+
+**A failure that has a doubted trace is never called likely** (failures.stet). It's proved that a failure's traces are all likely or all doubted. That the list and its summary use the first one's verdict is only tested.
+
 These are proved too:
 
+- A failure's earliest and latest times are those of its own traces, and take in all the others. Each of its services is listed once, with its true count, and the counts add up. Finding a trace's time and service, saying which of two times is earlier, the order of services and the count of messages are only tested (failures.stet).
+- Each order of the list has every failure once, and puts them as described above (failures.stet).
 - Every error is listed once: in the chain, from the deepest cause to the outermost, or else after it, in the order printed. An error's printed and restored rows make up its whole stack, and its frame numbers and counts agree with that stack (traces.stet).
 - A prefix covers a name or a path exactly when it's all of it, or its first whole parts. A frame is the team's exactly when one of their prefixes covers it. Tidying a typed prefix and finding a frame's name or path, which is what sets installed packages apart, are only tested (ownership.stet).
 - The highlighted frame is the team's innermost one, in the deepest error of the chain that has any. If the chain has a frame of the team's, one is found (ownership.stet).
@@ -110,13 +120,14 @@ The compiler checks that no code makes a request, follows a link or loads an add
 - A whole trace may be doubted, as when its thread starts somewhere unusual or its deepest error has no stack.
 - A group of errors, such as an `ExceptionGroup`, and Logback's `Wrapped by:` aren't joined into one chain. Their parts are shown separately, and the page says that the cause may be missing. That goes for every member of a group, but not for an unrelated trace after it.
 - Python's `[Previous line repeated N more times]` is written out, up to 100,000 frames an error. A log with a thousand errors that deep takes over 1 GB of memory.
+- A failure's menu has all its traces, so one with over 50,000 takes a few seconds to open.
 - A cycle isn't folded if one turn has over 200 frames. Printed and restored frames are folded separately.
 
 ## Stet's parts
 
-The page uses the look, icons, tabs, toasts, the combobox's MultiSelect, uploads and code_view. It leaves these:
+The page uses the look, icons, tabs, toasts, the combobox's MultiSelect, uploads and code_view, and data_table for the list of failures. It leaves these:
 
-- **data_table,** since a stack has one order that mustn't be sorted, and its rows are of several kinds with no common columns.
+- **data_table** for stacks, since a stack has one order that mustn't be sorted, and its rows are of several kinds with no common columns.
 - **tree_view,** since frames aren't selected, and the rows that open sit among each error's heading and message.
 - **panes,** since the page scrolls as one document, and its sidebar has nothing that needs resizing.
 - **CodeField** for the paste box, since a trace is pasted and not written, and has no language to color or indent.
