@@ -1,4 +1,5 @@
 // Where Python's last message ends, in a log whose lines are stamped.
+import json
 import ../cases
 import ../failures { failures_in }
 import ../finding { find_sightings, find_traces }
@@ -118,4 +119,115 @@ test "a traceback that's cut short above a stamped line is doubted" {
     == ["outermost Unnamed error: run", "outermost KeyError: run"]
   expect found.map(one => one.trace.verdict()) == [:doubtful([:no_end]), :likely]
   expect found.map(one => one.time?.text() else "none") == ["none", "2027-01-08 03:40:02"]
+}
+
+// What a log puts before every line. Each time here is 01:00:00.
+table Margin | text: Str {
+  bare       | ""
+  indented   | "    "
+  compose    | "api-1  | "
+  timed      | "2027-01-08T01:00:00.5Z "
+  both       | "api-1  | 2027-01-08T01:00:00.5Z "
+  log_file   | "2027-01-08T01:00:00.5Z stderr F "
+  by_pod     | "[pod/api-a/api] "
+  timed_pod  | "[pod/api-a/api] 2027-01-08T01:00:00.5Z "
+  syslog     | "Jan  8 01:00:00 web app[71]: "
+  iso_syslog | "2027-01-08T01:00:00+00:00 web app[71]: "
+  thread     | "Jan 08 01:00:00 [main]: "
+}
+
+// Each of these has its time of day at a "#".
+table Stamped | gives_time: Bool | text: Str {
+  spaced      | true             | "2027-01-08 # job failed"
+  celery      | true             | "[2027-01-08 #,005: INFO/MainProcess] Task pay[b2] received"
+  iso         | true             | "2027-01-08T#Z job failed"
+  iso_word    | true             | "2027-01-08T#.120+01:00 retrying"
+  iso_padded  | true             | "2027-01-08T#Z    job failed"
+  iso_boxed   | true             | "[2027-01-08T#Z] job failed"
+  older       | true             | "Jan  8 # job failed"
+  older_boxed | true             | "[Jan 8 #] job failed"
+  thread      | true             | "Jan 08 # [main]: job failed"
+  django      | false            | `[08/Jan/2027 #] "GET / HTTP/1.1" 500 145`
+  colon       | false            | "08/Jan/2027:# job failed"
+  flask       | false            | `127.0.0.1 - - [08/Jan/2027 #] "GET / HTTP/1.1" 500 -`
+  gunicorn    | false            | `::1 - ann [08/Jan/2027:# +0000] "GET / HTTP/1.1" 500 0`
+}
+
+table Unstamped | text: Str {
+  plain         | "and more"
+  level         | "FATAL:  no entry"
+  day           | "2026-12-01    1.5"
+  clock         | "10:00:00 sharp"
+  impossible    | "2026-02-30 10:00:00 is no date"
+  further_in    | "due 01/Dec/2026 10:00:00"
+  two_words     | "due at [01/Dec/2026 10:00:00]"
+  four_words    | "it was due at [01/Dec/2026 10:00:00]"
+  no_bracket    | "was due at 01/Dec/2026 10:00:00"
+  indented      | "  01/Dec/2026 10:00:00 row 7"
+}
+
+// A traceback with more lines to its message, and what the log says from there to the next one.
+data Job { message: List<Unstamped>, entry: Stamped, later: List<(Unstamped, Stamped?)> }
+
+test "in any log, each traceback has just its own message, and the time of the line above" (
+  jobs: List<Job>,
+) {
+  var log = List<Text>(), messages = List<Text>(), times = List<Text>(), time = "none"
+  for job in jobs.first_items(4) {
+    own = job.message.first_items(4)
+    messages.push("'id'" + own.map(line => "\n{line.text.trim()}").join(""))
+    times.push(replace(edit time, "none"))
+    log.push(traceback + own.map(line => "\n{line.text}").join(""))
+    for (words, entry) in [(Unstamped.plain, some(job.entry))] + job.later.first_items(4) {
+      clock = "03:{log.size.zero_pad(2)}:44"
+      log.push((entry?.text else words.text).replace("#", clock))
+      if entry?.gives_time == true { time = clock }
+    }
+  }
+
+  for margin in Margin.all {
+    found = find_sightings(behind(margin.text, log.join("\n")))
+    expect found.map(one => one.trace.errors[0].message) == messages
+    expect found.all(one => one.trace.verdict() == :likely)
+    is_timed = margin.text.contains("01:00:00")
+    for at, one in found {
+      clock = one.time.map(logged => copy logged.text().last_bytes(8)) else "none"
+      expect clock == if is_timed { "01:00:00" } else { times[at] }
+    }
+  }
+}
+
+test "a message that a link follows keeps its stamped lines, however long it is" {
+  own = each(Stamped.all).text.replace("#", "03:12:44") + "\nand more".repeat(each(0, 250))
+  text = bad_rows.replace("2026-12-01 10:00:00    1.5", own)
+  found = only_trace(behind("2027-01-08T01:00:00.5Z ", text))
+  expect found.errors[1].message == "bad rows\n{own}" and found.verdict() == :likely
+}
+
+test "a time is only set aside if this trace's own frames have it" {
+  entry = "2027-01-08T03:12:44Z job failed"
+  timed = behind("2027-01-08T01:00:00Z ", "{traceback}\nand more")
+  expect last_messages("{timed}\n{traceback}\n{entry}\n{timed}")
+    == ["'id'\nand more", "'id'", "'id'\nand more"]
+  expect last_messages("{timed}\nJan 08 03:12:44 [main]: job failed") == ["'id'\nand more"]
+  expect last_messages("{behind(Margin.syslog.text, traceback)}\n{entry}") == ["'id'"]
+}
+
+test "a log may stamp just the first line of each entry" {
+  margin = each(Margin.all.filter(one => one.text.contains("01:00:00"))).text
+  expect last_messages("{margin}{traceback}\nand more\n{margin}job failed\nagain")
+    == ["'id'\nand more"]
+}
+
+test "a stamped line ends the message even in a parser's quotation" {
+  entry = each(Stamped.all).text.replace("#", "03:12:44")
+  own = each("'id' at [Source: a", "'id'\nat [Source: a\nb")
+  text = "{frames}\nKeyError: {own}\n{entry}\nc; line: 1, column: 2]\nand more"
+  expect last_messages(behind(each(Margin.all).text, text)) == [own]
+}
+
+test "a stamped line gives the message nothing, even if it has a trace in a string" {
+  entry = each(Stamped.all).text.replace("#", "03:12:44")
+  text = "{traceback}\n{entry} {json.encode("job failed\n{traceback}")}"
+  expect last_messages(behind(each(Margin.all).text, text)) == ["'id'", "'id'"]
 }
