@@ -48,9 +48,24 @@ It's the first date and time on the pasted line where the trace begins, outside 
 - If any trace's time has no year, all are shown and compared without one. January then comes before the December that it followed.
 - A day or a time that can't be, such as `2027-02-30`, is passed over. The `8` of `Jan  8` may have a zero or just one space before it.
 - In a JSON entry, the first date outside its traces wins, whichever field has it. That may be a `message` that repeats the error's words.
-- A line that's read as part of a trace gives no time to the next one. That goes for a log's line with no level, straight under Python's last message.
+- A line that's read as part of a trace gives no time to the next one. That goes for a log's line that joins Python's last message, as below.
 - In a labeled log, a trace with no label takes no time from a labeled line.
 - The earlier line may be about something else, and much older. Any date in it counts, even one that it only mentions.
+
+### Where Python's last message ends
+
+Nothing in a traceback marks it. So the message ends at a blank line, at another error or trace, at a line with a known level near its start, such as `ERROR`, or at a stamped line. That line and those after it are the log's, and may give the next trace its time.
+
+- A line is stamped if it begins with a date and time, perhaps after `[`. The forms are the three above, and also `08/Jan/2027 03:12:44` and `08/Jan/2027:03:12:44`, which give no trace a time.
+- It's stamped too if one of those last two forms comes after its first three words and a `[`, as in an access log.
+- A service's label, and a time that the trace's frames have too, are set aside first. So if a log has a time on just the first line of each entry, that's a stamp, even in a pod's or a syslog's label.
+- A date further into a line doesn't make it stamped. Nor does one that can't be, or one that's indented further than the error's name.
+- A message that's followed by "During handling…" or "The above exception…" keeps its stamped lines.
+
+The rule has its limits:
+
+- A message's own line that begins with a date and time ends it early. That date may then be taken for the next trace's time, or in a JSON entry for its own. A mark of a cut that's below that line is taken for the log's.
+- A log's line with neither a stamp nor a known level still joins the message. That goes for a JSON log's next entry too, if no time comes before it. Another service's line ends nothing, stamped or not.
 
 ## The rules
 
@@ -67,6 +82,8 @@ Only a JVM's traces have such counts. Its reader is proved never to put a cause 
 **Each service's lines are read as if the others' weren't there** (readers/services.stet, finding.stet), so frames are never restored from another service. A service is the label in a Compose log, the pod and container in a log of several pods, or the host, program and process number in a syslog. It's proved that each labeled line goes to its own service alone, once and in order, and that the traces found are just those that the services give when each is read by itself. Reading the labels, and choosing where a line with no label goes, are only tested, in part on generated mixes of logs.
 
 **No line of a message takes the place of its error's name, and where the page has to guess, it says so** (readers/names.stet), within the limits below. This is only tested, on generated messages under each kind of heading, alone and in logs.
+
+**A stamped line after a Python trace's last error is never part of its message, and nor is any line after that one** (readers/python.stet). This is only tested, on generated logs with each form of stamp, behind each kind of label.
 
 **Every trace is in exactly one failure, two traces share one exactly when the rule above says so, and the counts add up** (grouping.stet, failures.stet). This is proved for any traces and prefixes, and so is that a failure's traces are in pasted order.
 
@@ -108,7 +125,7 @@ The compiler checks that no code makes a request, follows a link or loads an add
 - The first line, or one after a cut, may have lost its tabs or the word `Suppressed:`, so nothing is restored from its error to one that's further out. If the first error's first and last frames line up with its cause's, those between may have any indentation. Nor is anything restored from a lone frame with no heading, which may have lost some of its tabs. But if a paste begins just after that word, and has lost all its indentation too, the page can't tell.
 - Node's `... 5 lines matching cause stack trace ...` takes as many frame numbers as it states. Any other gap takes one, however many frames it stands for.
 - Between a heading and its first frame, a line that begins `at [` is part of the message, and no sign of a cut, unless it begins `at [truncated` or `at [snip]`.
-- A parser's quotation is all message, and none of it is a sign of a cut. It runs from `at [Source:`, anywhere in a line, to the end of the first line that has `line: N, column: N]`. That has to come before the error's first frame, its count of more, or another `at [Source:`, or else the lines are read like any others. So a JVM error's quotation may show another runtime's frames, but not a JVM's.
+- A parser's quotation is all message, and none of it is a sign of a cut. It runs from `at [Source:`, anywhere in a line, to the end of the first line that has `line: N, column: N]`. That has to come before the error's first frame, its count of more, or another `at [Source:`, or else the lines are read like any others. So a JVM error's quotation may show another runtime's frames, but not a JVM's. A stamped line ends Python's last message even in a quotation, and the rest of the quotation is passed over.
 - A later line of a message that begins with an error's name, such as `TypeError: bad`, looks just like the start of another trace. For the JVM, Node and .NET, the first heading wins. If it has a colon after its name, such lines are its message, so long as its stack follows within 200 lines, with no blank line or log entry between. If one of them is no further in than the heading, the text could as well be two errors, and the trace is doubted.
 - Otherwise such a line begins another trace, and may take the real heading's place with no warning. That goes for a line that only repeats the heading, for a heading that's inside a log's entry, as in `03:12:44 ERROR RangeError: …`, and for Python's messages. It goes too for a first heading such as `AccessDenied:`, which is only known for one when it's right above its frames. Under a JVM's cause, a mark of a cut or a parser's quotation that's left open ends the message, and the trace is doubted as cut.
 - For that rule, a log's entry is a line that has a level, begins with a time that the frames don't have, or holds a whole escaped trace. A first heading may follow a runtime's words or a label, as in `Uncaught TypeError: …` or `Job failed: TypeError: …`. After other words, it's only a mention.

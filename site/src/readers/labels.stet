@@ -16,6 +16,8 @@ pub data Row {
   service: Text? = none,
   // What's left of the label, if the paste begins inside it.
   label_end: Text = "",
+  // Whether a time was taken off with the label.
+  is_timed: Bool = false,
 }
 
 // Every row that has a label has the same one.
@@ -41,7 +43,7 @@ pub fn lines_in(rows: [Row]) -> List<Line> {
   // This is how rows reach the readers, so no reader ever sees two services at once.
   proved require has_one_service(rows)
 
-  logs.read_lines(rows.map(row => row.text).join("\n"))
+  logs.read_lines(rows.map(row => row.text).join("\n"), timed: rows.map(row => row.is_timed))
 }
 
 pub fn read_rows(text: Str) -> List<Row> {
@@ -81,7 +83,8 @@ fn read_row(number: Int, line: Str, is_log: Bool) -> Row {
   (label, text) = parts else return Row { number, text: line }
 
   // A number before the bar is only a viewer's count of the lines.
-  Row { number, text, service: if is_number(label) { none } else { some(label) } }
+  service = if is_number(label) { none } else { some(label) }
+  Row { number, text, service, is_timed: pods.has_time(line) }
 }
 
 // Takes off a syslog's labels, which may be inside a container's.
@@ -103,7 +106,10 @@ fn read_senders(rows: [Row]) -> List<Row> {
       if is_syslog and entries[row.number - 1] is some(entry) {
         service = "{row.service else ""} {entry.sender}"
         printed = entry.printed()
-        for text in printed.split('\n') { read.push(Row { number: row.number, text, service }) }
+        is_timed = times.is_stamped(row.text)
+        for text in printed.split('\n') {
+          read.push(Row { number: row.number, text, service, is_timed })
+        }
       } else {
         read.push(row)
       }

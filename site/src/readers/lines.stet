@@ -15,6 +15,15 @@ const cut_phrases: List<Text> = [
   "<snip>", "[snip]",
 ]
 
+// A date and time that was taken off the start of a line.
+pub type Stamp =
+  // It was in a pod's or a syslog's label.
+  | in_label
+  | iso
+  | older
+  // It was before the string in which this is the first line.
+  | before_string
+
 // `number` counts the lines of the pasted text from 1, and `text` is trimmed.
 pub data Line {
   number: Int,
@@ -25,9 +34,12 @@ pub data Line {
   follows_break: Bool = false,
   // Whether a time was taken off it, in a log that puts none before its frames.
   is_stamped_entry: Bool = false,
+  stamps: List<Stamp> = [],
   // If the text ends in a parser's quotation, these are its size and how many lines it runs on for.
   quoted_size: Int = 0,
   more_lines: Int = 0,
+  // What the quotation has joined to this line: one Line for each later line of `text`.
+  joined: List<Line> = [],
 }
 
 pub fn Line.of(number: Int, raw: Str) -> Line {

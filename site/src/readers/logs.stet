@@ -5,7 +5,7 @@ import ./groups
 import ./headings
 import ./jvm
 import ./layouts
-import ./lines { Line }
+import ./lines { Line, Stamp }
 import ./python
 import ./quotations
 import ./times
@@ -19,17 +19,24 @@ const short_escapes: List<(Text, Text)> = [(`\n`, "\n"), (`\r`, ""), (`\t`, "\t"
 const backslash_mark = "\u{1}"
 const quote_mark = "\u{2}"
 
-// A trace in a quoted string gives several lines that have the same number.
-pub fn read_lines(text: Str) -> List<Line> {
+// A trace in a quoted string gives several lines that have the same number. `timed` says which
+// lines had a time in the label that has been taken off them.
+pub fn read_lines(text: Str, timed: [Bool] = []) -> List<Line> {
   raws = text.lines()
-  plain = plain_lines(raws)
+  plain = plain_lines(raws, timed)
   var lines = List<Line>(), follows_entry = false
   for at, line in plain {
     // A trace that's only in the later lines of a quotation is left there.
     raw = raws[line.number - 1]
     entry: Str = if line.more_lines > 0 and has_escaped_frame(raw) { line.text } else { raw }
     if unquoted(entry) is some(traces) and not heads_stack(plain, at) {
-      for part in plain_lines(traces.lines()) {
+      var parts = plain_lines(traces.lines(), [])
+      if edit parts.get(0) is some(first) {
+        first.stamps.extend(line.stamps)
+        if times.is_stamped(line.own_words()) { first.stamps.push(:before_string) }
+      }
+
+      for part in take parts {
         lines.push(Line { ..part, number: line.number, more_lines: line.more_lines })
       }
 
@@ -48,7 +55,7 @@ pub fn read_lines(text: Str) -> List<Line> {
   quotations.join(lines)
 }
 
-fn plain_lines(raws: [Str]) -> List<Line> {
+fn plain_lines(raws: [Str], timed: [Bool]) -> List<Line> {
   has_stamped_frames =
     raws.any(raw => has_stamp(raw) and layouts.is_frame(Line.of(0, without_stamp(raw))))
   var lines = List<Line>()
@@ -57,6 +64,7 @@ fn plain_lines(raws: [Str]) -> List<Line> {
       ..Line.of(index + 1, without_stamp(raw)),
       follows_break: lines.last()?.number != index,
       is_stamped_entry: not has_stamped_frames and has_stamp(raw),
+      stamps: stamps_of(raw, has_timed_label: timed.get(index) == true),
     }
 
     if not line.text.is_empty() { lines.push(line) }
@@ -171,6 +179,16 @@ pub fn without_stamp(line: Str) -> Str {
 
 fn has_stamp(line: Str) -> Bool { without_stamp(line).size < line.size }
 
+fn stamps_of(raw: Str, has_timed_label: Bool) -> List<Stamp> {
+  var stamps = List<Stamp>()
+  if has_timed_label { stamps.push(:in_label) }
+  if has_stamp(raw) and times.is_stamped(raw) {
+    stamps.push(if raw[0].is_digit() { :iso } else { :older })
+  }
+
+  stamps
+}
+
 // What's indented under a frame of Python's is its source, even if it begins with a bar.
 fn remove_gutters(edit lines: List<Line>) {
   var frame_indent: Int? = none, follows_blank = false
@@ -192,6 +210,7 @@ fn remove_gutter(edit line: Line) {
       ..Line.of(line.number, inside),
       is_in_group: line.is_in_group,
       follows_break: line.follows_break,
+      stamps: line.stamps,
     }
   }
 }

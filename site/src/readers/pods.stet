@@ -13,6 +13,11 @@ pub fn cut_label(line: Str) -> (Str, Str)? {
   (label, without_time(entry else ""))
 }
 
+// Whether the line has a label, and a time that comes off with it.
+pub fn has_time(line: Str) -> Bool {
+  cut_label(line) is not none and times.after_iso(line.cut(' ').1 else "") is not none
+}
+
 // If the first line begins inside a label or its time, returns what's left of the label, and the
 // entry.
 pub fn cut_broken_label(pasted: [Text]) -> (Str, Str)? {

@@ -5,6 +5,7 @@ import ../traces { Doubt, Reading }
 import ./headings
 import ./lines { Line, is_number }
 import ./paths
+import ./times
 
 // A count of repeats that would make a stack deeper than this is left as a note.
 const deepest_stack = 100_000
@@ -42,14 +43,39 @@ fn read_error(lines: [Line], edit at: Int, cause_message: Str) -> Thrown {
     return Thrown { printed, line: lines[max(at - 1, 0)].number }
   }
 
-  var error = Thrown { ..headings.read(lines[at].text, lines[at].number), printed }
-  at += 1
-  while at < lines.size and continues_message(lines, at, cause_message) {
-    headings.add_to_message(edit error, lines[at])
-    at += 1
+  var end = at + 1
+  while end < lines.size and continues_message(lines, end, cause_message) { end += 1 }
+  is_linked = lines.get(end) is some(next) and is_link(next)
+  own: List<Line> = if is_linked { lines[at..end] } else { until_stamped(lines[at..end]) }
+  at += own.size
+
+  var error = Thrown { ..headings.read(own[0].text, own[0].number), printed }
+  for line in own[1..] { headings.add_to_message(edit error, line) }
+  error
+}
+
+// Returns the heading and the lines of its message that are above any stamped line.
+fn until_stamped(message: [Line]) -> List<Line> {
+  heading = message[0]
+  var own = List<Line>()
+  for at, line in message {
+    if at > 0 and is_stamped(line, heading) { break }
+    if line.joined.find_where(later => is_stamped(later, heading)) is some(last) {
+      own.push(Line.of(line.number, line.text.split_text("\n")[..=last].join("\n")))
+      break
+    }
+
+    own.push(line)
   }
 
-  error
+  own
+}
+
+// Whether a line under this heading has a stamp of its own. A time that the log puts before the
+// whole traceback is before its heading too, and doesn't count.
+fn is_stamped(line: Line, heading: Line) -> Bool {
+  line.stamps.any(stamp => not heading.stamps.has(stamp))
+    or (line.indent <= heading.indent and times.is_stamped(line.own_words()))
 }
 
 fn read_stack(lines: [Line], edit at: Int) -> List<Entry> {

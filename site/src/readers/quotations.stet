@@ -15,6 +15,11 @@ pub fn join(take lines: List<Line>) -> List<Line> {
       line.text = lines[at..=end].map(one => one.text).join("\n")
       line.quoted_size = line.text.size - line.text.cut_text(opening).0.size
       line.more_lines = lines[end].last_number() - line.number
+      for later in lines[at + 1..=end] {
+        line.joined.push(Line { ..later, joined: [] })
+        line.joined.extend(later.joined)
+      }
+
       at = end
     }
 

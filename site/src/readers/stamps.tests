@@ -231,3 +231,10 @@ test "a stamped line gives the message nothing, even if it has a trace in a stri
   text = "{traceback}\n{entry} {json.encode("job failed\n{traceback}")}"
   expect last_messages(behind(each(Margin.all).text, text)) == ["'id'", "'id'"]
 }
+
+test "a mark of a cut counts in the message and on the line under it, but not further down" {
+  entry = each(Stamped.all).text.replace("#", "03:12:44")
+  marked = each("{traceback}[truncated]\n#", "{traceback}\n...\n#", "{traceback}\n# [truncated]")
+  expect only_trace(marked.replace("#", entry)).verdict() == :doubtful([:cut])
+  expect only_trace("{traceback}\n{entry}\n{entry} [truncated]").verdict() == :likely
+}

@@ -5,6 +5,7 @@ const iso_pattern = "2027-01-08T03:12:44"
 const zone_patterns: List<Text> = ["Z", "+01:00", "-05:00", "+0100", "-0500"]
 const time_starts: List<Text> = ["2027-01-08", "2027/01/08", "03:12"]
 const digits = ascii_set("0123456789")
+const blanks = ascii_set(" \t")
 
 // Returns what follows a time such as "2027-01-08T03:12:44.12+01:00", and its space.
 pub fn after_iso(line: Str) -> Str? {
@@ -28,6 +29,45 @@ pub fn begins(line: Str) -> Bool {
     or time_starts.any(pattern => begins_like(line.trim_prefix("["), pattern))
 }
 
+// Whether the line begins with a date and time, perhaps after a bracket, or is an access log's, as
+// in `10.0.0.1 - ann [08/Jan/2027:03:12:44 +0000] "GET /"`.
+pub fn is_stamped(line: Str) -> Bool {
+  start = line.trim_prefix("[").bytes
+  if begins_with_log_time(start) or begins_with_access_time(start) { return true }
+  var rest: [u8] = line.bytes
+  for _ in 0..3 {
+    word_end = rest.find_in(blanks) else return false
+    rest = rest[rest.skip(word_end, blanks)..]
+  }
+
+  rest.strip_prefix("[") is some(inside) and begins_with_access_time(inside)
+}
+
+fn begins_with_log_time(text: [u8]) -> Bool {
+  colon = text.first_items(iso_pattern.size).find(':') else return false
+  found = around(text, colon) else return false
+  is_first = if found.year is none {
+    text.starts_with(month_names[found.month - 1]) and colon <= "Jan  8 03".size
+  } else {
+    colon == "2027-01-08 03".size
+  }
+
+  is_first and found.is_possible()
+}
+
+fn begins_with_access_time(text: [u8]) -> Bool {
+  access_time(text) is some(found) and found.is_possible()
+}
+
+// Reads the "08/Jan/2027 03:12:44" or "08/Jan/2027:03:12:44" that the text begins with.
+fn access_time(text: [u8]) -> LogTime? {
+  if text is not [_, _, '/', _, _, _, '/', _, _, _, _, ' ' | ':', ..] { return none }
+  (hour, minute, second) = try clock_at(text, "08/Jan/2027 03".size)
+  year = u16.of(try text[7..11].parse_digits(10))
+  month = try month_names.find_where(name => text[3..].starts_with(name))
+  LogTime { year, month: u8(month + 1), day: try small_number(text[..2]), hour, minute, second }
+}
+
 // Finds the first time such as "2027-01-08 03:12:44", the same with a T, or "Jan  8 03:12:44".
 pub fn first_in(text: Str) -> LogTime? {
   var from = 0
@@ -41,13 +81,18 @@ pub fn first_in(text: Str) -> LogTime? {
 
 // Reads the date and time whose hour ends at this colon.
 fn around(text: [u8], colon: Int) -> LogTime? {
-  [separator, _, _, _, _, _, ':', _, _] = (try text.slice(colon - 3, colon + 6)) else return none
-  if has_digit_at(text, colon + 6) { return none }
+  separator = try text.get(colon - 3)
+  (hour, minute, second) = try clock_at(text, colon)
   (year, month, day) = try date_ending(text[..colon - 3])
   if separator != ' ' and (separator != 'T' or year is none) { return none }
-  hour = try small_number(text[colon - 2..colon])
-  minute = try small_number(text[colon + 1..colon + 3])
-  LogTime { year, month, day, hour, minute, second: try small_number(text[colon + 4..colon + 6]) }
+  LogTime { year, month, day, hour, minute, second }
+}
+
+// Reads the time of day whose hour ends at this colon.
+fn clock_at(text: [u8], colon: Int) -> (u8, u8, u8)? {
+  clock = try text.slice(colon - 2, colon + 6)
+  if clock is not [_, _, ':', _, _, ':', _, _] or has_digit_at(text, colon + 6) { return none }
+  (try small_number(clock[..2]), try small_number(clock[3..5]), try small_number(clock[6..]))
 }
 
 // Returns the year, month and day of the date that the text ends in.

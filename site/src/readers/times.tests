@@ -47,3 +47,32 @@ test "times read back as written, and rank as the clock has them" (first: u32, s
 
   expect (ranks[0] < ranks[1]) == (first < second)
 }
+
+test "a line is stamped only if its date and time are whole, possible and first" {
+  time = each(
+    "2027-01-08 03:12:44",
+    "2027-01-08T03:12:44",
+    "Jan  8 03:12:44",
+    "Jan 8 03:12:44",
+    "Dec 31 03:12:44",
+    "08/Jan/2027 03:12:44",
+    "31/Dec/2027:03:12:44",
+  )
+  expect is_stamped("{each("", "[")}{time}{each("", ",120] up", " é")}")
+  expect not is_stamped(each("x", "1", "é", "(", "[[", "at ", "Jan ") + time)
+  expect not is_stamped(each("{time}5", time.trim_suffix(":44"), time.replace("03:", "24:")))
+}
+
+test "after three words and a bracket, only an access log's forms are a stamp" {
+  words = each("::1 - - ", "a  b\tc  ", "é é é ")
+  expect is_stamped("{words}[08/Jan/2027{each(" ", ":")}03:12:44")
+  other = each(
+    "",
+    "[2027-01-08 03:12:44]",
+    "[Jan  8 03:12:44]",
+    "[30/Feb/2027 03:12:44]",
+    "[08/Okt/2027 03:12:44]",
+    "[08/Jan/2027T03:12:44]",
+  )
+  expect not is_stamped(words + other)
+}
