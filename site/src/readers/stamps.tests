@@ -245,3 +245,14 @@ test "a log's line that's one word, or begins with a label, doesn't name a cut t
   expect outline(found) == ["outermost Unnamed error: run"]
   expect found.verdict() == :doubtful([:no_end])
 }
+
+test "wherever a traceback stops short of its error's name, no stamped line changes its reading" {
+  kept = bad_rows.lines()[..each(1, 2, 3, 7, 9, 10, 11)].join("\n")
+  words = each("job failed", "retrying", "worker: started", "db.error: lost", "OSError: again")
+  entry = each(Stamped.all).text.replace("#", "03:12:44")
+  for margin in Margin.all {
+    alone = only_trace(behind(margin.text, kept))
+    found = only_trace(behind(margin.text, "{kept}\n{entry.replace("job failed", words)}"))
+    expect outline(found) == outline(alone) and found.verdict() == :doubtful([:no_end])
+  }
+}
