@@ -131,7 +131,7 @@ The compiler checks that no code makes a request, follows a link or loads an add
 - For that rule, a log's entry is a line that has a level, begins with a time that the frames don't have, or holds a whole escaped trace. A first heading may follow a runtime's words or a label, as in `Uncaught TypeError: …` or `Job failed: TypeError: …`. After other words, it's only a mention.
 - A trace that a heading quotes with `\n` for its line breaks stays in the message, if it's in double quotes or the error's own stack is next to that line.
 - A message line may begin with a level, such as `FATAL:` or `ERROR:`. After Python's last error, such a line is taken for the log's next entry, unless the cause's message has it too, or it has Postgres's two spaces after the colon.
-- Straight under a traceback's frames, a name that ends in `error` and has a colon after it, such as `struct.error:`, is the heading, whatever its message says. A line that begins with a time that the frames don't have is still the log's.
+- Straight under a traceback's frames, a name that ends in `error` and has a colon after it, such as `struct.error:`, is the heading, whatever its message says. But a line that begins with a time that the frames don't have is the log's, whatever it says, and the traceback is doubted.
 - Straight under a traceback's last message, `Stack (most recent call last):` and its frames only say where the log was written, and are left out. A mark of a cut among them is still doubted. Anywhere else, those frames are a trace with no start.
 - What a .NET driver prints between an inner error's last frame and its `--- End of inner exception stack trace ---` goes at the end of that error's message, unless it marks a cut.
 - A whole trace may be doubted, as when its thread starts somewhere unusual or its deepest error has no stack.

@@ -53,6 +53,11 @@ pub fn Line.of(number: Int, raw: Str) -> Line {
 
 pub fn Line.last_number(self) -> Int { @number + @more_lines }
 
+// Whether a time was taken off this line that wasn't taken off the other.
+pub fn Line.has_stamp_beyond(self, other: Line) -> Bool {
+  @stamps.any(stamp => not other.stamps.has(stamp))
+}
+
 // The text before any quotation.
 pub fn Line.own_words(self) -> Str { @text.first_bytes(@text.size - @quoted_size) }
 

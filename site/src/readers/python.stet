@@ -37,9 +37,10 @@ pub fn read(lines: [Line], from: Int, first: Int) -> Reading {
 }
 
 fn read_error(lines: [Line], edit at: Int, cause_message: Str) -> Thrown {
+  top = at
   if at < lines.size and is_banner(lines[at]) { at += 1 }
   printed = read_stack(lines, edit at).reversed()
-  if at == lines.size or not is_last_line(lines[at], printed) {
+  if at == lines.size or not is_last_line(lines[at], printed) or has_new_time(lines, top, at) {
     return Thrown { printed, line: lines[max(at - 1, 0)].number }
   }
 
@@ -52,6 +53,14 @@ fn read_error(lines: [Line], edit at: Int, cause_message: Str) -> Thrown {
   var error = Thrown { ..headings.read(own[0].text, own[0].number), printed }
   for line in own[1..] { headings.add_to_message(edit error, line) }
   error
+}
+
+// Whether a time was taken off this line that the traceback above it, from `top` on, doesn't have.
+fn has_new_time(lines: [Line], top: Int, at: Int) -> Bool {
+  frame = lines[top..at].find_last_where(is_frame).map(offset => top + offset)
+
+  // The paste may begin after its first frame's time.
+  frame != 0 and lines[at].has_stamp_beyond(lines[frame else max(at - 1, 0)])
 }
 
 // Returns the heading and the lines of its message that are above any stamped line.
@@ -74,7 +83,7 @@ fn until_stamped(message: [Line]) -> List<Line> {
 // Whether a line under this heading has a stamp of its own. A time that the log puts before the
 // whole traceback is before its heading too, and doesn't count.
 fn is_stamped(line: Line, heading: Line) -> Bool {
-  line.stamps.any(stamp => not heading.stamps.has(stamp))
+  line.has_stamp_beyond(heading)
     or (line.indent <= heading.indent and times.is_stamped(line.own_words()))
 }
 

@@ -256,3 +256,8 @@ test "wherever a traceback stops short of its error's name, no stamped line chan
     expect outline(found) == outline(alone) and found.verdict() == :doubtful([:no_end])
   }
 }
+
+test "a paste that begins after its only frame's time keeps its error" {
+  rest = behind(Margin.timed.text, "KeyError: two\nlines")
+  expect last_messages("  File \"a.py\", line 1, in f\n{rest}") == ["two\nlines"]
+}
