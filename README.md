@@ -39,6 +39,8 @@ Frames are compared by name and place, line included. The innermost frame is the
 
 A row shows its failure's first trace, with the number of traces and of different messages, the earliest and latest time, and each service's count. Messages are compared whole, though a row shows three lines at most. Services with equal counts go by their first trace in that failure. The list starts as **Most frequent** for each new text. **Earliest** puts failures with no time last. In both, ties go to the failure whose first trace comes first. Opening a failure goes through its traces alone, in pasted order. From the list, **Copy summary** gives the first ten failures, and counts the others.
 
+Two more things help to tell rows apart. If the chain has several errors, the row shows the outermost one and the first line of its message, as in "led to IllegalStateException: order 1", on two lines at most. A row with no nearest frame shows the deepest error's innermost frame, if it has one, as in "Thrown in Net.dial". Rows may still look alike if they differ only in an error in the middle of the chain, a package, a reason for doubt, or the innermost frame when they have a nearest one.
+
 ### A trace's time is a guess
 
 It's the first date and time on the pasted line where the trace begins, outside the trace's own text. Failing that, it's the first on the nearest earlier line of its service that has one, after the line where that service's previous trace ends. Otherwise it has none.

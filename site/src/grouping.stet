@@ -118,11 +118,10 @@ fn signature(found: Trace, prefixes: [Text]) -> Signature {
   claim describes(result, found, prefixes)
 
   verdict = found.verdict()
-  innermost = found.stacks[found.deepest()].first_where(entry => entry.is_call())?.frame()
   Signature {
     layout: found.layout,
     kinds: found.errors.filter_map(error => if error.is_aside { none } else { some(error.kind) }),
-    innermost: innermost.map(call_of),
+    innermost: found.innermost_frame().map(call_of),
     nearest: ownership.nearest_frame(found, prefixes).map(call_of),
     doubts: Doubt.all.map(reason => verdict is :doubtful(reasons) and reasons.has(reason)),
   }

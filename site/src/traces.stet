@@ -1,6 +1,6 @@
 // A trace, and how much it can be trusted to say about the original cause.
 import ./errors { Thrown }
-import ./frames { Entry }
+import ./frames { Entry, Frame }
 import ./restoring
 
 pub table Layout | label: Str {
@@ -95,6 +95,11 @@ pub fn Trace.deepest(self) -> Int {
   claim every later in result + 1..@errors.size { @errors[later].is_aside }
 
   @errors.find_last_where(error => not error.is_aside) else panic("the first error is in the chain")
+}
+
+// Where the deepest cause was thrown, as far as its stack shows.
+pub fn Trace.innermost_frame(self) -> Frame? {
+  @stacks[@deepest()].first_where(entry => entry.is_call())?.frame()
 }
 
 pub fn Trace.verdict(self) -> Verdict {

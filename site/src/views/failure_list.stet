@@ -61,6 +61,9 @@ view ErrorCell(row: Listed) {
     </span>
     if not error.message.is_empty() { <p class="mono words">{error.message}</p> }
     if row.messages is some(messages) { <small class="muted">{messages}</small> }
+    if found.chain().size > 1 {
+      <p class="muted outermost">"led to {found.errors[0].headline()}"</p>
+    }
   </div>
 }
 
@@ -73,9 +76,15 @@ view NearestCell(first: Int) {
       <span class="mono">{frame.place}</span>
     </div>
   } else {
-    <span class="frame muted">
-      if team.prefixes.is_empty() { "No prefix is marked" } else { "No frame of yours" }
-    </span>
+    <div class="frame muted">
+      <span>
+        if team.prefixes.is_empty() { "No prefix is marked" } else { "No frame of yours" }
+      </span>
+      if found.innermost_frame() is some(frame) {
+        <span class="thrown">"Thrown in {wording.frame_title(frame)}"</span>
+        <span class="mono">{frame.place}</span>
+      }
+    </div>
   }
 }
 

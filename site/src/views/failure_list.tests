@@ -14,7 +14,7 @@ fn pasted(text: Str, prefixes: Str = `"com.acme","/srv/app"`) -> BrowserTab {
 fn heading(tab: BrowserTab) -> Text { tab.texts(css("main > header h2")).join("") }
 
 fn rows(tab: BrowserTab) -> List<Text> {
-  parts = ".count, .row-link, .badge, .words, small, .frame > *, .times, .services"
+  parts = ".count, .row-link, .badge, .words, small, .outermost, .frame > *, .times, .services"
   List.filled_by(tab.count(css(".row-link")), at => {
     tab.texts(css("tr[aria-rowindex='{at + 2}'] :is({parts})")).join(" | ")
   })
@@ -57,7 +57,7 @@ test "a prefix that's marked or removed in the list regroups it at once" {
   tab = pasted(cases.incident, prefixes: "")
   expect heading(tab) == "4 traces, 2 failures"
   expect rows(tab)[0]
-    == "3 traces | ConnectException | Likely | refused by db-1 | 2 different messages | 2027-01-08 03:12:45 to 2027-01-08 03:13:02 | api-2 (2), api-1 (1)"
+    == "3 traces | ConnectException | Likely | refused by db-1 | 2 different messages | No prefix is marked | Thrown in Net.dial | Net.java:9 | 2027-01-08 03:12:45 to 2027-01-08 03:13:02 | api-2 (2), api-1 (1)"
 
   // The first trace has no frame of org.lib.
   expect tab.texts(css(".offer")) == ["com.acme", "org.lib"]
@@ -98,9 +98,9 @@ test "a row says whether its failure is doubted, and has no times or services th
   for order in ["Most frequent", "Earliest"] {
     tab.click(order)
     expect rows(tab) == [
-      "2 traces | IOException | Likely | closed | Pay.charge | Pay.java:4",
-      "1 trace | IOException | Likely | closed | Pay.charge | Pay.java:4",
-      "1 trace | IOException | Doubted | closed | Pay.charge | Pay.java:4",
+      "2 traces | IOException | Likely | closed | led to IllegalStateException: order 1 | Pay.charge | Pay.java:4",
+      "1 trace | IOException | Likely | closed | led to RuntimeException: order 3 | Pay.charge | Pay.java:4",
+      "1 trace | IOException | Doubted | closed | led to IllegalStateException: order 4 | Pay.charge | Pay.java:4",
     ]
   }
 
@@ -109,6 +109,113 @@ test "a row says whether its failure is doubted, and has no times or services th
   tab.pointer_down()
   tab.pointer_up()
   expect tab.is_visible("Deepest cause shown") and opened(tab) == ["Line 29", "Line 26"]
+}
+
+const lookalikes = """
+  java.lang.IllegalStateException: order 1
+  \tat com.acme.Pay.charge(Pay.java:4)
+  \tat com.acme.App.main(App.java:9)
+  Caused by: java.io.IOException: closed
+  \tat org.lib.Net.send(Net.java:9)
+  \t... 2 more
+
+  java.lang.RuntimeException
+  \tat com.acme.Pay.charge(Pay.java:4)
+  \tat com.acme.App.main(App.java:9)
+  Caused by: java.io.IOException: closed
+  \tat org.lib.Net.send(Net.java:9)
+  \t... 2 more
+
+  java.io.IOException: closed
+  \tat org.lib.Net.dial(Net.java:5)
+  \tat java.base/java.lang.Thread.run(Thread.java:833)
+  """
+
+const closed = "1 trace | IOException | Likely | closed"
+
+test "rows with the same error say what it led to, or where it was thrown" {
+  set_time_limit(120s)
+  tab = pasted(lookalikes)
+  expect heading(tab) == "3 traces, 3 failures"
+  expect rows(tab) == [
+    "{closed} | led to IllegalStateException: order 1 | Pay.charge | Pay.java:4",
+    "{closed} | led to RuntimeException | Pay.charge | Pay.java:4",
+    "{closed} | No frame of yours | Thrown in Net.dial | Net.java:5",
+  ]
+  expect tab.texts(css(".frame strong")) == ["Pay.charge", "Pay.charge"]
+  tab.click("Copy summary")
+  expect tab.copied() == """
+    3 traces, 3 failures
+
+    1 trace
+    Likely original cause: IOException: closed
+      which caused IllegalStateException: order 1
+    Our nearest frame: com.acme.Pay.charge Pay.java:4
+
+    1 trace
+    Likely original cause: IOException: closed
+      which caused RuntimeException
+    Our nearest frame: com.acme.Pay.charge Pay.java:4
+
+    1 trace
+    Likely original cause: IOException: closed
+    """
+}
+
+test "with no prefixes, every row says where its error was thrown, but the summary doesn't" {
+  set_time_limit(120s)
+  tab = pasted(lookalikes, prefixes: "")
+  sent = "No prefix is marked | Thrown in Net.send | Net.java:9"
+  expect rows(tab) == [
+    "{closed} | led to IllegalStateException: order 1 | {sent}",
+    "{closed} | led to RuntimeException | {sent}",
+    "{closed} | No prefix is marked | Thrown in Net.dial | Net.java:5",
+  ]
+  tab.click("Copy summary")
+  expect tab.copied() == """
+    3 traces, 3 failures
+
+    1 trace
+    Likely original cause: IOException: closed
+      which caused IllegalStateException: order 1
+
+    1 trace
+    Likely original cause: IOException: closed
+      which caused RuntimeException
+
+    1 trace
+    Likely original cause: IOException: closed
+    """
+}
+
+test "a row passes over suppressed and middle errors, and its frame may be restored or missing" {
+  set_time_limit(120s)
+  main = "\n\tat a.A.main(A.java:1)"
+  traces: List<Text> = [
+    "a.Lone{main}\n\tSuppressed: a.Aside\n\t\tat a.B.close(B.java:2)\n\t\t... 1 more",
+    "a.Top: two\nlines{main}\nCaused by: a.Middle\n\t... 1 more\nCaused by: a.Low\n\t... 1 more",
+    "a.Top{main}\nCaused by: a.Bare",
+  ]
+  expect rows(pasted(traces.join("\n\n"))) == [
+    "1 trace | Lone | Likely | No frame of yours | Thrown in A.main | A.java:1",
+    "1 trace | Low | Likely | led to Top: two | No frame of yours | Thrown in A.main | A.java:1",
+    "1 trace | Bare | Doubted | led to Top | No frame of yours",
+  ]
+}
+
+test "what an error led to takes two lines at most, and it and the thrown frame fit a phone" {
+  set_time_limit(120s)
+  long = "Long".repeat(30)
+  tab = pasted(lookalikes.replace("order 1", "{long} ".repeat(9)).replace("Net", long))
+  width = each(360, 1280)
+  tab.resize(width, 800)
+  [clamped, one_line] = tab.bounding_boxes(css(".outermost")) else panic("two rows have one")
+  expect (clamped.height / one_line.height).round() == 2.0
+  for box in tab.bounding_boxes(css(".outermost, .frame > *")) {
+    expect box.x >= 0.0 and box.x + box.width <= F64(width)
+  }
+
+  expect not tab.overflows_horizontally(css("html"))
 }
 
 test "the list's summary has its failures in the order shown, and an open trace's has just that" {
