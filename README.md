@@ -104,6 +104,8 @@ The proofs are about calls that return, so they don't rule out a panic. The rest
 
 The compiler checks that no code makes a request, follows a link or loads an address, and that only team.stet uses the browser's storage (package.stet, at the top). That it saves nothing but prefixes is tested.
 
+**One check is waived, and no pasted text goes through the waiver.** The list's table, Stet's data_table, can't be loaded without `markup.attribute_text`, which lets unchecked text into an attribute. The compiler checks that no other code uses it (package.stet). The table is given only numbers and fixed words, and our own views draw the cells. A test pastes marked text into every part of a row, and finds that each cell's `data-label` is just its column's heading, and that the mark is in none of the attributes that it lists (views/failure_list.tests).
+
 ## What you might notice
 
 - Every stack has its innermost call first, even Python's.

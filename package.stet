@@ -5,5 +5,7 @@ limits site
   may connect to self
   nobody may use Http, Nav, Dom.load, Dom.link
   only site/src/team.stet may use Storage
+  // This lets unchecked text into an attribute, so the list gives its table no pasted text.
+  only deps/extra.data_table may use markup.attribute_text
 
 ui site/

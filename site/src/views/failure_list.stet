@@ -11,13 +11,14 @@ import ./team_panel { TeamPanel }
 // A longer list of services scrolls in a box.
 const longest_unboxed = 160
 
-// A row of the table, which is known by the position of its failure's first trace.
-data Listed { first: Int, traces: Int, messages: Text?, times: Text?, services: Text? }
+// A row of the table, by its failure's place in the list and the position of its first trace. It
+// must hold no text, since data_table may put what it's given in attributes, with no check.
+data Listed { place: Int, first: Int }
 Listed is fields.Fields
 
 pub view FailureList() {
-  live rows = session.failures.map(listed)
-  live columns = columns_for(@rows)
+  live rows = listed(session.failures)
+  live columns = columns_for(session.failures)
   live table = data_table.table(@rows, row => "{row.first}", @columns, is_paged: false)
 
   <main>
@@ -35,12 +36,8 @@ pub view FailureList() {
     <div class="panel">
       <data_table.Table id="failures" table={@table} label="Failures" class="in-pane">
         view cell(row, field) {
-          match field {
-            "traces" => <strong class="count">{wording.traces(row.traces)}</strong>
-            "error" => <ErrorCell row={row}/>
-            "nearest" => <NearestCell first={row.first}/>
-            "times" => if row.times is some(times) { <TimesCell times={times}/> }
-            else => if row.services is some(services) { <ServicesCell services={services}/> }
+          if session.failures.get(row.place) is some(failure) {
+            <Cell failure={failure} field={field}/>
           }
         }
       </data_table.Table>
@@ -48,19 +45,29 @@ pub view FailureList() {
   </main>
 }
 
-view ErrorCell(row: Listed) {
-  found = session.sightings.get(row.first)?.trace else return
+view Cell(failure: Failure, field: Str) {
+  match field {
+    "traces" => <strong class="count">{wording.traces(failure.positions.size)}</strong>
+    "error" => <ErrorCell first={failure.first()} messages={wording.messages(failure)}/>
+    "nearest" => <NearestCell first={failure.first()}/>
+    "times" => if wording.times(failure) is some(times) { <TimesCell times={times}/> }
+    else => if wording.services(failure) is some(services) { <ServicesCell services={services}/> }
+  }
+}
+
+view ErrorCell(first: Int, messages: Text?) {
+  found = session.sightings.get(first)?.trace else return
   error = found.errors[found.deepest()]
 
   <div class="error">
-    <button id="failure-{row.first}" class="plain row-link" on.click={session.open(row.first)}>
+    <button id="failure-{first}" class="plain row-link" on.click={session.open(first)}>
       {error.title()}
     </button>
     <span class="badge" class.warning={found.verdict() is :doubtful(_)}>
       {wording.verdict_word(found.verdict())}
     </span>
     if not error.message.is_empty() { <p class="mono words">{error.message}</p> }
-    if row.messages is some(messages) { <small class="muted">{messages}</small> }
+    if messages is some(count) { <small class="muted">{count}</small> }
     if found.chain().size > 1 {
       <p class="muted outermost">"led to {found.errors[0].headline()}"</p>
     }
@@ -108,24 +115,24 @@ view ServicesCell(services: Str) {
   }
 }
 
-fn listed(failure: Failure) -> Listed {
-  Listed {
-    first: failure.first(),
-    traces: failure.positions.size,
-    messages: wording.messages(failure),
-    times: wording.times(failure),
-    services: wording.services(failure),
-  }
+fn listed(failures: [Failure]) -> List<Listed> {
+  List.filled_by(failures.size, place => Listed { place, first: failures[place].first() })
 }
 
-fn columns_for(rows: [Listed]) -> List<data_table.Column> {
+fn columns_for(failures: [Failure]) -> List<data_table.Column> {
   var all: List<data_table.Column> = [
     column("traces", "Traces", width: 116),
     column("error", "Error"),
     column("nearest", "Nearest frame"),
   ]
-  if rows.any(row => row.times is not none) { all.push(column("times", "Times", width: 176)) }
-  if rows.any(row => row.services is not none) { all.push(column("services", "Services")) }
+  if failures.any(one => wording.times(one) is not none) {
+    all.push(column("times", "Times", width: 176))
+  }
+
+  if failures.any(one => wording.services(one) is not none) {
+    all.push(column("services", "Services"))
+  }
+
   all
 }
 

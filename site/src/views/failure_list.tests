@@ -248,6 +248,37 @@ test "the list's summary has its failures in the order shown, and an open trace'
   expect tab.copied() == parts[2].cut('\n').1
 }
 
+// These are the attributes that the table has in Chromium, and others that it might well gain. Only
+// one that HTML doesn't define, such as data-label, needs data_table's waiver.
+const attributes = "data-label data-id data-field data-value aria-label title id class style"
+
+fn count_attributes_with(tab: BrowserTab, text: Str) -> Int {
+  attributes.words().list().sum(name => tab.count(css("#failures [{name}*='{text}']")))
+}
+
+test "no pasted text is in the table's attributes, and a cell's label is just its column's" {
+  set_time_limit(120s)
+  entry = """
+    2027-01-08 03:12:44 ERROR zq
+    zq.Topzq: zq" onclick="zq
+    \tat com.acme.zq.main(zq.java:1)
+    Caused by: zq.Lowzq: <b>zq</b>
+    \tat zq.zq.zq(zq.java:2)
+    \t... 1 more
+    """
+  log = "{entry}\n{entry.replace("com.acme", "zq")}".lines().map(line => "zq-1 | {line}")
+  tab = pasted(log.join("\n"))
+  tab.resize(each(360, 1280), 800)
+  expect tab.texts(css(".words")) == ["<b>zq</b>", "<b>zq</b>"]
+  for label in ["Traces", "Error", "Nearest frame", "Times", "Services"] {
+    expect tab.count(css("#failures [data-label='{label}']")) == 2
+  }
+
+  expect tab.count(css("#failures [data-label]")) == 10
+  expect count_attributes_with(tab, "Nearest") > 0
+  expect count_attributes_with(tab, "zq") == 0 and count_attributes_with(tab, "03:12") == 0
+}
+
 test "a text with one trace has no list, and one with a single failure has" {
   set_time_limit(120s)
   tab = pasted("2027-01-08 03:12:44 ERROR failed\n{cases.numbered(1)}")
