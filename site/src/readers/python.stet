@@ -47,7 +47,7 @@ fn read_error(lines: [Line], edit at: Int, cause_message: Str) -> Thrown {
   var end = at + 1
   while end < lines.size and continues_message(lines, end, cause_message) { end += 1 }
   is_linked = lines.get(end) is some(next) and is_link(next)
-  own: List<Line> = if is_linked { lines[at..end] } else { until_stamped(lines[at..end]) }
+  own: List<Line> = if is_linked { copy lines[at..end] } else { until_stamped(lines[at..end]) }
   at += own.size
 
   var error = Thrown { ..headings.read(own[0].text, own[0].number), printed }
