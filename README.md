@@ -39,7 +39,7 @@ Frames are compared by name and place, line included. The innermost frame is the
 
 A row shows its failure's first trace, with the number of traces and of different messages, the earliest and latest time, and each service's count. Messages are compared whole, though a row shows three lines at most. Services with equal counts go by their first trace in that failure. The list starts as **Most frequent** for each new text. **Earliest** puts failures with no time last. In both, ties go to the failure whose first trace comes first. Opening a failure goes through its traces alone, in pasted order. From the list, **Copy summary** gives the first ten failures, and counts the others.
 
-Two more things help to tell rows apart. If the chain has several errors, the row shows the outermost one and the first line of its message, as in "led to IllegalStateException: order 1", on two lines at most. A row with no nearest frame shows the deepest error's innermost frame, if it has one, as in "Thrown in Net.dial". Rows may still look alike if they differ only in an error in the middle of the chain, a package, a reason for doubt, or the innermost frame when they have a nearest one.
+Two more things help to tell rows apart. If the chain has several errors, the row shows the outermost one and the first line of its message, as in "led to IllegalStateException: order 1", on two lines at most. A row with no nearest frame shows the deepest error's innermost frame, if it has one, as in "Thrown in Net.dial". Rows may still look alike if they differ only in what isn't shown, such as an error in the middle of the chain, or the innermost frame when there's a nearest one.
 
 ### A trace's time is a guess
 
@@ -56,7 +56,7 @@ It's the first date and time on the pasted line where the trace begins, outside 
 
 ### Where Python's last message ends
 
-Nothing in a traceback marks it. So the message ends at a blank line, at another error or trace, at a line with a known level near its start, such as `ERROR`, or at a stamped line. That line and those after it are the log's, and may give the next trace its time.
+Nothing in a traceback marks the end. So the message ends at a blank line, at another error or trace, at a line with a known level near its start, such as `ERROR`, or at a stamped line. That line and those after it are the log's, and may give the next trace its time.
 
 - A line is stamped if it begins with a date and time, perhaps after `[`. The forms are the three above, and also `08/Jan/2027 03:12:44` and `08/Jan/2027:03:12:44`, which give no trace a time.
 - It's stamped too if one of those last two forms comes after its first three words and a `[`, as in an access log.
@@ -66,7 +66,7 @@ Nothing in a traceback marks it. So the message ends at a blank line, at another
 
 The rule has its limits:
 
-- A message's own line that begins with a date and time ends it early. That date may then be taken for the next trace's time, or in a JSON entry for its own. A mark of a cut that's below that line is taken for the log's.
+- A message's own line that begins with a date and time ends it early. That date may then be taken for the next trace's time, or in a JSON entry for its own. A mark of a cut that's below that line is taken for the log's, and so is the end of a string that's left open.
 - A log's line with neither a stamp nor a known level still joins the message. That goes for a JSON log's next entry too, if no time comes before it. Another service's line ends nothing, stamped or not.
 
 ## The rules
