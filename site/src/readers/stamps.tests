@@ -1,10 +1,8 @@
 // Where Python's last message ends, in a log whose lines are stamped.
 import json
-import ../cases
-import ../failures { failures_in }
-import ../finding { find_sightings, find_traces }
+import ../finding { find_sightings }
 import ../helpers { only_trace, outline }
-import ../summary { summarize_list }
+import ./log_helpers { Margin, behind, last_messages, summary_of }
 
 const frames = """
   Traceback (most recent call last):
@@ -29,17 +27,6 @@ const celery_summary = """
   Likely original cause: KeyError: 'id'
   Our nearest frame: run /srv/app/job.py:4
   """
-
-fn summary_of(text: Str) -> Text {
-  sightings = find_sightings(text)
-  summarize_list(failures_in(sightings, cases.team), sightings, cases.team)
-}
-
-fn last_messages(text: Str) -> List<Text> {
-  find_traces(text).map(found => found.errors[0].message)
-}
-
-fn behind(margin: Str, text: Str) -> Text { margin + text.replace("\n", "\n{margin}") }
 
 test "Celery's lines are the log's, and give the next trace its time" {
   expect last_messages(celery) == ["'id'", "'id'"]
@@ -119,21 +106,6 @@ test "a traceback that's cut short above a stamped line is doubted" {
     == ["outermost Unnamed error: run", "outermost KeyError: run"]
   expect found.map(one => one.trace.verdict()) == [:doubtful([:no_end]), :likely]
   expect found.map(one => one.time?.text() else "none") == ["none", "2027-01-08 03:40:02"]
-}
-
-// What a log puts before every line. Each time here is 01:00:00.
-table Margin | text: Str {
-  bare       | ""
-  indented   | "    "
-  compose    | "api-1  | "
-  timed      | "2027-01-08T01:00:00.5Z "
-  both       | "api-1  | 2027-01-08T01:00:00.5Z "
-  log_file   | "2027-01-08T01:00:00.5Z stderr F "
-  by_pod     | "[pod/api-a/api] "
-  timed_pod  | "[pod/api-a/api] 2027-01-08T01:00:00.5Z "
-  syslog     | "Jan  8 01:00:00 web app[71]: "
-  iso_syslog | "2027-01-08T01:00:00+00:00 web app[71]: "
-  thread     | "Jan 08 01:00:00 [main]: "
 }
 
 // Each of these has its time of day at a "#".

@@ -1,0 +1,30 @@
+import ../cases
+import ../failures { failures_in }
+import ../finding { find_sightings, find_traces }
+import ../summary { summarize_list }
+
+// What a log puts before every line. Each time here is 01:00:00.
+pub table Margin | text: Str {
+  bare       | ""
+  indented   | "    "
+  compose    | "api-1  | "
+  timed      | "2027-01-08T01:00:00.5Z "
+  both       | "api-1  | 2027-01-08T01:00:00.5Z "
+  log_file   | "2027-01-08T01:00:00.5Z stderr F "
+  by_pod     | "[pod/api-a/api] "
+  timed_pod  | "[pod/api-a/api] 2027-01-08T01:00:00.5Z "
+  syslog     | "Jan  8 01:00:00 web app[71]: "
+  iso_syslog | "2027-01-08T01:00:00+00:00 web app[71]: "
+  thread     | "Jan 08 01:00:00 [main]: "
+}
+
+pub fn summary_of(text: Str) -> Text {
+  sightings = find_sightings(text)
+  summarize_list(failures_in(sightings, cases.team), sightings, cases.team)
+}
+
+pub fn last_messages(text: Str) -> List<Text> {
+  find_traces(text).map(found => found.errors[0].message)
+}
+
+pub fn behind(margin: Str, text: Str) -> Text { margin + text.replace("\n", "\n{margin}") }
