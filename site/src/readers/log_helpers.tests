@@ -5,17 +5,17 @@ import ../summary { summarize_list }
 
 // What a log puts before every line. Each time here is 01:00:00.
 pub table Margin | text: Str {
-  bare       | ""
-  indented   | "    "
-  compose    | "api-1  | "
-  timed      | "2027-01-08T01:00:00.5Z "
-  both       | "api-1  | 2027-01-08T01:00:00.5Z "
-  log_file   | "2027-01-08T01:00:00.5Z stderr F "
-  by_pod     | "[pod/api-a/api] "
-  timed_pod  | "[pod/api-a/api] 2027-01-08T01:00:00.5Z "
-  syslog     | "Jan  8 01:00:00 web app[71]: "
-  iso_syslog | "2027-01-08T01:00:00+00:00 web app[71]: "
-  thread     | "Jan 08 01:00:00 [main]: "
+  bare           | ""
+  indented       | "    "
+  compose        | "api-1  | "
+  timed          | "2027-01-08T01:00:00.5Z "
+  both           | "api-1  | 2027-01-08T01:00:00.5Z "
+  log_file       | "2027-01-08T01:00:00.5Z stderr F "
+  by_pod         | "[pod/api-a/api] "
+  timed_pod      | "[pod/api-a/api] 2027-01-08T01:00:00.5Z "
+  syslog         | "Jan  8 01:00:00 web app[71]: "
+  iso_syslog     | "2027-01-08T01:00:00+00:00 web app[71]: "
+  thread         | "Jan 08 01:00:00 [main]: "
 }
 
 pub fn summary_of(text: Str) -> Text {
