@@ -67,7 +67,24 @@ Nothing in a traceback marks the end. So the message ends at a blank line, at an
 The rule has its limits:
 
 - A message's own line that begins with a date and time ends it early. That date may then be taken for the next trace's time, or in a JSON entry for its own. A mark of a cut that's below that line is taken for the log's, and so is the end of a string that's left open.
-- A log's line with neither a stamp nor a known level still joins the message. That goes for a JSON log's next entry too, if no time comes before it. Another service's line ends nothing, stamped or not.
+- A log's line with neither a stamp nor a known level still joins the message. That goes for a JSON entry under a bare traceback too, if no time comes before the entry. Another service's line ends nothing, stamped or not.
+
+### A traceback in a string ends at its closing quote
+
+In JSON, logfmt and any other log, a Python traceback that's in a double-quoted string ends where that closes. Inside the string, its message ends as above, though not at a blank line.
+
+- Its last message has nothing from beyond the quote. The lines after it are the log's, and may give the next trace its time.
+- If the string closes before the error is named, the error is unnamed and doubted.
+- A mark of a cut on the very next line counts against it. Marks further on are the log's.
+- A later string that carries it on, with more frames, "During handling…" or "The above exception…", is joined to it. Lines outside a string never are.
+- The log's lines may come before a string with one of those two phrases, if they could have been the message's. They're passed over. Words above the phrase in its own string may name an error that had no name yet, but add nothing to an earlier string's message.
+- Before a string with more frames, there may only be marks of a cut, which show as gaps, or lines that are indented like source. Otherwise they're two traces, and both are doubted.
+
+This rule has its limits too:
+
+- A string is only read if it has a frame after a `\n`. So one that holds just "During handling…" joins nothing, and the tracebacks on either side of it are two traces.
+- A string that's left open has no end, so it's read like a bare traceback, and doubted as cut. If a line has a quote with no partner, any text that a quote follows is taken for a string.
+- If a parser's quotation begins in the string and closes on a later line, the lines up to there are passed over, and give no trace a time.
 
 ## The rules
 
@@ -86,6 +103,8 @@ Only a JVM's traces have such counts. Its reader is proved never to put a cause 
 **No line of a message takes the place of its error's name, and where the page has to guess, it says so** (readers/names.stet), within the limits below. This is only tested, on generated messages under each kind of heading, alone and in logs.
 
 **A stamped line after a Python trace's last error is never part of its message, and nor is any line after that one** (readers/python.stet). This is only tested, on generated logs with each form of stamp, behind each kind of label.
+
+**Nothing beyond a traceback's closing quote is ever part of its last message. If its string closes before its error is named, it's doubted, whatever line follows, unless a later string carries it on** (readers/python.stet, readers/logs.stet). This is only tested, in part on generated logs in several formats and behind each kind of label, where each traceback must read just as it does alone.
 
 **Every trace is in exactly one failure, two traces share one exactly when the rule above says so, and the counts add up** (grouping.stet, failures.stet). This is proved for any traces and prefixes, and so is that a failure's traces are in pasted order.
 

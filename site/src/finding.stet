@@ -77,9 +77,10 @@ fn may_continue(reading: Reading, previous: Reading) -> Bool {
 fn common_doubts(reading: Reading, lines: [Line], top: Int) -> List<Doubt> {
   var doubts = List<Doubt>()
   heading = lines.partition_point(line => line.number < reading.errors[0].line)
-  from_neighbor = lines[max(min(heading, reading.start) - 1, top)..reading.end - reading.skipped]
+  above = lines[max(min(heading, reading.start) - 1, top)..reading.start]
+  is_cut_above = above.any(line => line.marks_cut())
   is_cut_after = lines.get(reading.end) is some(next) and next.marks_cut()
-  if is_cut_after or from_neighbor.any(line => line.marks_cut()) { doubts.push(:cut) }
+  if is_cut_above or layouts.has_mark(reading, lines) or is_cut_after { doubts.push(:cut) }
   if involves_group(reading, lines) { doubts.push(:grouped) }
   if reading.errors.any(error => error.is_name_guessed) { doubts.push(:guessed_name) }
   doubts

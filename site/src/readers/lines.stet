@@ -24,6 +24,9 @@ pub type Stamp =
   // It was before the string in which this is the first line.
   | before_string
 
+// A double-quoted string that has a trace in it, known by its line and its position there.
+pub data LogString { number: Int, position: Int, is_closed: Bool }
+
 // `number` counts the lines of the pasted text from 1, and `text` is trimmed.
 pub data Line {
   number: Int,
@@ -35,6 +38,8 @@ pub data Line {
   // Whether a time was taken off it, in a log that puts none before its frames.
   is_stamped_entry: Bool = false,
   stamps: List<Stamp> = [],
+  // The string that it was taken out of.
+  string: LogString? = none,
   // If the text ends in a parser's quotation, these are its size and how many lines it runs on for.
   quoted_size: Int = 0,
   more_lines: Int = 0,
@@ -57,6 +62,13 @@ pub fn Line.last_number(self) -> Int { @number + @more_lines }
 pub fn Line.has_stamp_beyond(self, other: Line) -> Bool {
   @stamps.any(stamp => not other.stamps.has(stamp))
 }
+
+// Whether an earlier line is in a string that closes before this one.
+pub fn Line.is_past_quote(self, earlier: Line) -> Bool {
+  earlier.is_in_closed_string() and @string != earlier.string
+}
+
+pub fn Line.is_in_closed_string(self) -> Bool { @string?.is_closed == true }
 
 // The text before any quotation.
 pub fn Line.own_words(self) -> Str { @text.first_bytes(@text.size - @quoted_size) }

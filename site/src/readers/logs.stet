@@ -5,7 +5,7 @@ import ./groups
 import ./headings
 import ./jvm
 import ./layouts
-import ./lines { Line, Stamp }
+import ./lines { Line, LogString, Stamp }
 import ./python
 import ./quotations
 import ./times
@@ -19,18 +19,21 @@ const short_escapes: List<(Text, Text)> = [(`\n`, "\n"), (`\r`, ""), (`\t`, "\t"
 const backslash_mark = "\u{1}"
 const quote_mark = "\u{2}"
 
+// A part of a line that has a trace in it, with its escapes read.
+type Piece { text: Text, string: LogString? }
+
 // A trace in a quoted string gives several lines that have the same number. `timed` says which
 // lines had a time in the label that has been taken off them.
 pub fn read_lines(text: Str, timed: [Bool] = []) -> List<Line> {
   raws = text.lines()
-  plain = plain_lines(raws, timed)
+  plain = plain_lines(raws, timed: timed)
   var lines = List<Line>(), follows_entry = false
   for at, line in plain {
     // A trace that's only in the later lines of a quotation is left there.
     raw = raws[line.number - 1]
     entry: Str = if line.more_lines > 0 and has_escaped_frame(raw) { line.text } else { raw }
-    if unquoted(entry) is some(traces) and not heads_stack(plain, at) {
-      var parts = plain_lines(traces.lines(), [])
+    if unquoted(entry, line.number) is some(pieces) and not heads_stack(plain, at) {
+      var parts = lines_of(pieces)
       if edit parts.get(0) is some(first) {
         first.stamps.extend(line.stamps)
         if times.is_stamped(line.own_words()) { first.stamps.push(:before_string) }
@@ -55,7 +58,14 @@ pub fn read_lines(text: Str, timed: [Bool] = []) -> List<Line> {
   quotations.join(lines)
 }
 
-fn plain_lines(raws: [Str], timed: [Bool]) -> List<Line> {
+// A blank line sets each piece apart from the next.
+fn lines_of(pieces: [Piece]) -> List<Line> {
+  var strings = List<LogString?>()
+  for piece in pieces { strings.grow_by(piece.text.count("\n") + 2, piece.string) }
+  plain_lines(pieces.map(piece => piece.text).join("\n\n").lines(), strings: strings)
+}
+
+fn plain_lines(raws: [Str], timed: [Bool] = [], strings: [LogString?] = []) -> List<Line> {
   has_stamped_frames =
     raws.any(raw => has_stamp(raw) and layouts.is_frame(Line.of(0, without_stamp(raw))))
   var lines = List<Line>()
@@ -65,6 +75,7 @@ fn plain_lines(raws: [Str], timed: [Bool]) -> List<Line> {
       follows_break: lines.last()?.number != index,
       is_stamped_entry: not has_stamped_frames and has_stamp(raw),
       stamps: stamps_of(raw, has_timed_label: timed.get(index) == true),
+      string: strings.get(index) else none,
     }
 
     if not line.text.is_empty() { lines.push(line) }
@@ -74,7 +85,7 @@ fn plain_lines(raws: [Str], timed: [Bool]) -> List<Line> {
 }
 
 // Returns any traces that are in the line's strings, as in a JSON log.
-fn unquoted(line: Str) -> Text? {
+fn unquoted(line: Str, number: Int) -> List<Piece>? {
   if not has_escaped_frame(line) or Line.of(0, without_stamp(line)).quotes_input() { return none }
 
   marked = with_marks(line)
@@ -82,10 +93,19 @@ fn unquoted(line: Str) -> Text? {
 
   // An error's message may quote another service's trace, and is still just a message.
   if not has_escaped_frame(pieces[0]) and has_heading(pieces[0]) { return none }
-  var traces = pieces.filter(piece => has_escaped_frame(piece))
-  is_left_open = pieces.size % 2 == 0 and has_escaped_frame(pieces[pieces.size - 1])
-  if is_left_open { traces.push("[truncated]") }
-  unescaped(traces.join("\n\n"))
+  var traces = List<Piece>()
+  for position, piece in pieces {
+    if not has_escaped_frame(piece) { continue }
+
+    // If a quote lacks its partner, any piece may be a string, as when the paste begins in one.
+    is_string = position % 2 == 1 or pieces.size % 2 == 0
+    is_closed = position < pieces.size - 1
+    string = if is_string { some(LogString { number, position, is_closed }) } else { none }
+    traces.push(Piece { text: unescaped(piece), string })
+    if is_string and not is_closed { traces.push(Piece { text: "[truncated]", string }) }
+  }
+
+  traces
 }
 
 fn with_marks(line: Str) -> Text { line.replace(`\\`, backslash_mark).replace(`\"`, quote_mark) }
@@ -211,6 +231,7 @@ fn remove_gutter(edit line: Line) {
       is_in_group: line.is_in_group,
       follows_break: line.follows_break,
       stamps: line.stamps,
+      string: line.string,
     }
   }
 }

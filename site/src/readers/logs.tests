@@ -48,8 +48,8 @@ test "any message reads the same when a JSON entry has escaped all of it" (messa
     for unit in units { escaped.add("\\u{unit.hex(4)}") }
   }
 
-  expect unquoted("\{\"stack\":\"E: {escaped}\\n\\tat f\"}")
-    == without_styling("E: {message}\n\tat f")
+  expect unquoted("\{\"stack\":\"E: {escaped}\\n\\tat f\"}", 1)?.map(piece => piece.text)
+    == [without_styling("E: {message}\n\tat f")]
 }
 
 test "a string that's never closed was cut" {

@@ -17,15 +17,16 @@ pub fn recognizes(line: Line) -> Bool { is_banner(line) or is_link(line) or is_f
 pub fn is_frame(line: Line) -> Bool { read_frame(line.text) is not none }
 
 pub fn read(lines: [Line], from: Int, first: Int) -> Reading {
-  var errors = List<Thrown>(), doubts = List<Doubt>(), end = first
+  var errors = List<Thrown>(), doubts = List<Doubt>(), end = first, last = first
   if not is_banner(lines[first]) { doubts.push(:no_start) }
 
-  var error = read_error(lines, edit end, cause_message: "")
+  var error = read_error(lines, edit end, edit last, cause_message: "")
   if is_link(lines[first]) and headings.above(lines, from, first) is some(above) { error = above }
-  while end < lines.size and read_link(lines[end].text) is some(link) {
+  while link_at(lines, end, lines[last]) is some(link) {
     errors.push(Thrown { ..error, link })
+    last = end
     end += 1
-    error = read_error(lines, edit end, cause_message: error.message)
+    error = read_error(lines, edit end, edit last, cause_message: error.message)
   }
 
   skipped = if error.kind.is_empty() { 0 } else { log_stack_size(lines[end..]) }
@@ -36,23 +37,67 @@ pub fn read(lines: [Line], from: Int, first: Int) -> Reading {
   Reading { layout: :python, errors, doubts, start: first, end: end + skipped, skipped }
 }
 
-fn read_error(lines: [Line], edit at: Int, cause_message: Str) -> Thrown {
-  top = at
-  if at < lines.size and is_banner(lines[at]) { at += 1 }
-  printed = read_stack(lines, edit at).reversed()
-  if at == lines.size or not is_last_line(lines[at], printed) or has_new_time(lines, top, at) {
-    return Thrown { printed, line: lines[max(at - 1, 0)].number }
+// `last` is the position of the traceback's latest banner, frame or link.
+fn read_error(lines: [Line], edit at: Int, edit last: Int, cause_message: Str) -> Thrown {
+  (top, opening) = (at, last)
+  printed = read_stack(lines, edit at, edit last).reversed()
+  has_heading =
+    at < lines.size and is_last_line(lines[at], printed) and not has_new_time(lines, top, at)
+  end = if has_heading { message_end(lines, at, cause_message) } else { at }
+  is_linked = link_at(lines, end, lines[last]) is not none
+
+  // Beyond its closing quote, only the string that has the link can name an error.
+  is_with_link = is_linked and lines[at].string == lines[end].string
+  if not has_heading or (lines[at].is_past_quote(lines[last]) and not is_with_link) {
+    quote = last + size_to_quote(lines[last..at])
+    if quote < at and not is_linked {
+      // Nothing has carried the traceback on, so what was read beyond the quote is the log's.
+      (at, last) = (top, opening)
+      return read_error(lines[..quote], edit at, edit last, cause_message)
+    }
+
+    if is_linked { at = end }
+    return Thrown { printed, line: lines[max(quote - 1, 0)].number }
   }
 
-  var end = at + 1
-  while end < lines.size and continues_message(lines, end, cause_message) { end += 1 }
-  is_linked = lines.get(end) is some(next) and is_link(next)
-  own: List<Line> = if is_linked { copy lines[at..end] } else { until_stamped(lines[at..end]) }
-  at += own.size
+  (heading, is_quoted) = (lines[at], lines[last].is_in_closed_string())
+  own = until(lines[at..end], line => {
+    (is_quoted and line.is_past_quote(heading)) or (not is_linked and is_stamped(line, heading))
+  })
+
+  at = if is_linked { end } else { at + own.size }
 
   var error = Thrown { ..headings.read(own[0].text, own[0].number), printed }
   for line in own[1..] { headings.add_to_message(edit error, line) }
   error
+}
+
+// Once a traceback's string has closed, only a string can carry it on.
+fn may_follow(line: Line, earlier: Line) -> Bool {
+  line.string is not none or not earlier.is_in_closed_string()
+}
+
+fn link_at(lines: [Line], at: Int, last: Line) -> Link? {
+  line = try lines.get(at)
+  if may_follow(line, last) { read_link(line.text) } else { none }
+}
+
+// How many of these lines come before any quote that closes the first one's string.
+fn size_to_quote(lines: [Line]) -> Int {
+  lines.find_where(line => line.is_past_quote(lines[0])) else lines.size
+}
+
+// Whether a traceback's lines have the mark of a cut. Of the log's lines between two of its
+// strings, only the first counts.
+pub fn has_mark(lines: [Line]) -> Bool {
+  var is_quoted = false
+  for at, line in lines {
+    if line.string is not none and recognizes(line) { is_quoted = line.is_in_closed_string() }
+    is_logs = is_quoted and line.string is none and lines[at - 1].string is none
+    if not is_logs and line.marks_cut() { return true }
+  }
+
+  false
 }
 
 // Whether a time was taken off this line that the traceback above it, from `top` on, doesn't have.
@@ -63,13 +108,12 @@ fn has_new_time(lines: [Line], top: Int, at: Int) -> Bool {
   frame != 0 and lines[at].has_stamp_beyond(lines[frame else max(at - 1, 0)])
 }
 
-// Returns the heading and the lines of its message that are above any stamped line.
-fn until_stamped(message: [Line]) -> List<Line> {
-  heading = message[0]
+// Returns the heading, and the lines of its message that are above any that ends it.
+fn until(message: [Line], ends: fn(Line) -> Bool) -> List<Line> {
   var own = List<Line>()
   for at, line in message {
-    if at > 0 and is_stamped(line, heading) { break }
-    if line.joined.find_where(later => is_stamped(later, heading)) is some(last) {
+    if at > 0 and ends(line) { break }
+    if line.joined.find_where(ends) is some(last) {
       own.push(Line.of(line.number, line.text.split_text("\n")[..=last].join("\n")))
       break
     }
@@ -87,12 +131,20 @@ fn is_stamped(line: Line, heading: Line) -> Bool {
     or (line.indent <= heading.indent and times.is_stamped(line.own_words()))
 }
 
-fn read_stack(lines: [Line], edit at: Int) -> List<Entry> {
+fn read_stack(lines: [Line], edit at: Int, edit last: Int) -> List<Entry> {
+  if at < lines.size and is_banner(lines[at]) and may_follow(lines[at], lines[last]) {
+    last = at
+    at += 1
+  }
+
   var stack = List<Entry>()
   while lines.get(at) is some(line) {
     if read_frame(line.text) is some(frame) {
+      if not may_follow(line, lines[last]) { break }
       source = source_under(line, lines[at + 1..])
-      stack.push(:call(Frame { ..frame, code: source.first()?.text else "" }))
+      code = source.first_where(under => may_follow(under, line))?.text else ""
+      stack.push(:call(Frame { ..frame, code }))
+      last = at
       at += source.size
     } else if repeat_count(line) is some(count) {
       repeat_last(edit stack, count, line)
@@ -178,13 +230,21 @@ pub fn has_lower_case_name(line: Line) -> Bool {
   line.text.has(':') and headings.read(line.text, 0).kind.ends_with("error")
 }
 
+// Returns how far the message under this heading could run, whatever quotes or stamps are in it.
+fn message_end(lines: [Line], heading: Int, cause_message: Str) -> Int {
+  var end = heading + 1
+  while end < lines.size and continues_message(lines, end, cause_message) { end += 1 }
+  end
+}
+
 // Nothing marks the end of the last message, so a blank line is taken to end it.
 fn continues_message(lines: [Line], at: Int, cause_message: Str) -> Bool {
   line = lines[at]
   if recognizes(line) or headings.is_heading(line) { return false }
   if log_stack_size(lines[at..]) > 0 { return false }
   is_entry = line.is_log_entry() and not is_from_database(line, cause_message)
-  (line.number <= lines[at - 1].last_number() + 1 and not is_entry) or leads_to_link(lines[at..])
+  is_next = line.number <= lines[at - 1].last_number() + 1
+  (is_next and not is_entry) or link_ahead(lines[at..]) is not none
 }
 
 // With stack_info=True, a logger adds its own stack straight under the last message. Returns how
@@ -194,10 +254,12 @@ fn log_stack_size(lines: [Line]) -> Int {
   if first.text != "Stack (most recent call last):" or first.follows_break { return 0 }
   var size = 1
   while lines.get(size) is some(line) and (is_frame(line) or repeat_count(line) is not none) {
-    size += 1 + source_under(line, lines[size + 1..]).size
+    if not may_follow(line, first) { break }
+    source = source_under(line, lines[size + 1..])
+    size += size_to_quote(lines[size..=size + source.size])
   }
 
-  if leads_to_link(lines[size..]) { return 0 }
+  if link_ahead(lines[size..]) is some(link) and may_follow(link, first) { return 0 }
   lines[..size].find_where(line => line.marks_cut() and not is_call(line)) else size
 }
 
@@ -211,14 +273,15 @@ fn is_from_database(line: Line, cause_message: Str) -> Bool {
   is_postgres or (line.begins_with_level() and cause_message.contains("\n{line.text}"))
 }
 
-// Whether these lines are the rest of a message, since a link follows before anything else begins.
-fn leads_to_link(lines: [Line]) -> Bool {
+// Finds a link that follows before anything else begins, which makes these lines a message's.
+fn link_ahead(lines: [Line]) -> read Line? {
   for line in lines.first_items(headings.longest_message) {
-    if recognizes(line) { return is_link(line) }
-    if headings.is_heading(line) or (line.is_log_entry() and not line.begins_with_level()) { break }
+    if is_link(line) { return line }
+    if recognizes(line) or headings.is_heading(line) { break }
+    if line.is_log_entry() and not line.begins_with_level() { break }
   }
 
-  false
+  none
 }
 
 pub fn is_banner(line: Line) -> Bool { line.text.ends_with(banner) }
