@@ -328,3 +328,9 @@ test "a paste may begin inside the string" {
 test "an escaped traceback that's in no string has no closing quote" {
   expect last_messages(log_of([`user="ann" TRACE`, "job 2"])) == ["'id'\njob 2"]
 }
+
+test "a string that closes inside the word File has no error by that name" {
+  found = only_trace(log_of([`{"m":"FRAMES\n  Fil"}`]))
+  expect outline(found) == ["outermost Unnamed error: ? run"]
+  expect found.verdict() == :doubtful([:no_end, :cut])
+}
