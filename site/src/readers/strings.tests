@@ -1,4 +1,5 @@
 // Where a Python traceback ends, in a log that has it in a quoted string.
+import json
 import ../errors { Thrown }
 import ../finding { find_sightings, find_traces }
 import ../helpers { only_trace, outline }
@@ -333,4 +334,26 @@ test "a string that closes inside the word File has no error by that name" {
   found = only_trace(log_of([`{"m":"FRAMES\n  Fil"}`]))
   expect outline(found) == ["outermost Unnamed error: ? run"]
   expect found.verdict() == :doubtful([:no_end, :cut])
+}
+
+test "wherever a string closes short of its last error's name, that error is unnamed and doubted" {
+  frames = """
+    Traceback (most recent call last):
+      File "a.py", line 9, in load
+        price(sku)
+        ~~~~~^^^^^
+      File "a.py", line 4, in price
+      [Previous line repeated 2 more times]
+      File "a.py", line 2, in look_up
+
+    """
+  before = each("", "{frames}KeyError: 'id'\n\n{during}\n\n")
+
+  // A string isn't read at all until it has a frame.
+  least = if before.is_empty() { frames.cut('"').0.size } else { 0 }
+  for size in least..=frames.size {
+    string = json.encode(before + frames.first_bytes(size))
+    found = only_trace("\{\"m\":{string}}\nworker: started")
+    expect found.errors[0].kind == "" and found.verdict() != :likely
+  }
 }
