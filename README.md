@@ -74,7 +74,7 @@ The rule has its limits:
 In JSON, logfmt and any other log, a Python traceback that's in a double-quoted string ends where that closes. Inside the string, its message ends as above, though not at a blank line.
 
 - Its last message has nothing from beyond the quote. The lines after it are the log's, and may give the next trace its time.
-- If the string closes before the error is named, the error is unnamed and doubted.
+- If the string closes before the error is named, the error is unnamed and doubted. That goes for one that closes inside the word `File`, or inside `Traceback` after a cause, too.
 - A mark of a cut on the very next line counts against it. Marks further on are the log's.
 - A later string that carries it on, with more frames, "During handling…" or "The above exception…", is joined to it. Lines outside a string never are.
 - The log's lines may come before a string with one of those two phrases, if they could have been the message's. They're passed over. Words above the phrase in its own string may name an error that had no name yet, but add nothing to an earlier string's message.
@@ -83,6 +83,7 @@ In JSON, logfmt and any other log, a Python traceback that's in a double-quoted 
 This rule has its limits too:
 
 - A string is only read if it has a frame after a `\n`. So one that holds just "During handling…" joins nothing, and the tracebacks on either side of it are two traces.
+- A string that closes inside the error's name or message, or inside "During handling…", looks whole.
 - A string that's left open has no end, so it's read like a bare traceback, and doubted as cut. If a line has a quote with no partner, any text that a quote follows is taken for a string.
 - If a parser's quotation begins in the string and closes on a later line, the lines up to there are passed over, and give no trace a time.
 

@@ -149,7 +149,8 @@ fn read_stack(lines: [Line], edit at: Int, edit last: Int) -> List<Entry> {
     } else if repeat_count(line) is some(count) {
       repeat_last(edit stack, count, line)
     } else if line.marks_cut() and not is_last_line(line, stack)
-        or line.text.starts_with("File \"") {
+        or line.text.starts_with("File \"")
+        or is_shortened(line, lines[last]) {
       stack.push(:gap(:cut(line.text)))
     } else {
       break
@@ -159,6 +160,16 @@ fn read_stack(lines: [Line], edit at: Int, edit last: Int) -> List<Entry> {
   }
 
   stack
+}
+
+// A logger may shorten a string and still close it. The start of "File" or "Traceback" is no name.
+fn is_shortened(line: Line, last: Line) -> Bool {
+  if not last.is_in_closed_string() { return false }
+  if is_link(last) {
+    line.breaks_off(banner)
+  } else {
+    line.indent > 0 and line.breaks_off("File \"")
+  }
 }
 
 // Reads `File "shop.py", line 12, in buy`. A syntax error's place has no function.
