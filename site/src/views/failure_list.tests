@@ -361,3 +361,20 @@ test "the list and an open failure fit a phone, however long their words are" {
   tab.click(css("#failure-1"))
   expect not tab.overflows_horizontally(css("html"))
 }
+
+test "a JSON log's failure has one message, and an open trace has none of the log's entries" {
+  set_time_limit(120s)
+  error =
+    `Traceback (most recent call last):\n  File \"/srv/app/job.py\", line 4, in run\nKeyError: 'id'`
+  entries = List.filled_by(200, at => {
+    time = "\{\"time\":\"2027-01-08T03:{(at / 10).zero_pad(2)}:{(at % 10).zero_pad(2)}Z\""
+    "{time},\"exc_info\":\"{error}\"}\n" + "{time},\"message\":\"job {at}\"}\n".repeat(10)
+  })
+
+  tab = pasted(entries.join(""))
+  expect rows(tab) == [
+    "200 traces | KeyError | Likely | 'id' | run | /srv/app/job.py:4 | 2027-01-08 03:00:00 to 2027-01-08 03:19:09",
+  ]
+  tab.click("KeyError")
+  expect tab.texts(css("article .message")) == ["'id'"]
+}
