@@ -162,6 +162,7 @@ The compiler checks that no code makes a request, follows a link or loads an add
 - A group of errors, such as an `ExceptionGroup`, and Logback's `Wrapped by:` aren't joined into one chain. Their parts are shown separately, and the page says that the cause may be missing. That goes for every member of a group, but not for an unrelated trace after it.
 - Python's `[Previous line repeated N more times]` is written out, up to 100,000 frames an error. A log with a thousand errors that deep takes over 1 GB of memory.
 - A failure's menu has all its traces, so one with over 50,000 takes a few seconds to open.
+- A log that has thousands of traces on one line, such as a JSON array with no line breaks, is slow to read, and at 10 MB may never finish.
 - A cycle isn't folded if one turn has over 200 frames. Printed and restored frames are folded separately.
 
 ## Stet's parts
