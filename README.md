@@ -87,6 +87,18 @@ This rule has its limits too:
 - A string that's left open has no end, so it's read like a bare traceback, and doubted as cut. If a line has a quote with no partner, any text that a quote follows is taken for a string.
 - If a parser's quotation begins in the string and closes on a later line, the lines up to there are passed over, and give no trace a time.
 
+## Cycles
+
+Two frames match if they have the same name, parameters and file, whatever their line, their column, or the source that Python prints. A cycle is a turn of up to 200 frames that comes several times in a row, and it takes one row, such as "2 frames × 5".
+
+- Identical turns make a cycle if there are at least two.
+- Turns that only match make one if there are at least five, since fewer are often just overloads that call each other. Its row also says "Lines vary".
+- A cycle whose lines vary never takes in the very top row of an error's stack, so the line that threw stays in sight. One of identical turns may. The top row is a restored frame if the error printed none.
+- Going outward, the page picks the cycle of either kind that takes in the most frames, by its shortest turn. So six calls that alternate between two lines, below the top row, are "1 frame × 6" and not "2 frames × 3".
+- Printed and restored frames are folded separately.
+
+Files are compared as they're printed, and so are words in a file's place, such as `Native Method`. Node's `Promise.all (index 2)` has no file, so it matches whatever its index.
+
 ## The rules
 
 The files named here are in site/src.
@@ -163,7 +175,7 @@ The compiler checks that no code makes a request, follows a link or loads an add
 - Python's `[Previous line repeated N more times]` is written out, up to 100,000 frames an error. A log with a thousand errors that deep takes over 1 GB of memory.
 - A failure's menu has all its traces, so one with over 50,000 takes a few seconds to open.
 - A log that has thousands of traces on one line, such as a JSON array with no line breaks, is slow to read, and at 10 MB may never finish.
-- A cycle isn't folded if one turn has over 200 frames. Printed and restored frames are folded separately.
+- A cycle isn't folded if one turn has over 200 frames.
 
 ## Stet's parts
 
