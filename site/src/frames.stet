@@ -6,6 +6,8 @@ pub data Frame {
   parameters: Text = "",
   // The file and line, or whatever the runtime printed in their place.
   place: Text = "",
+  // The place without its line and column. Only the reader knows which numbers those are.
+  file: Text = "",
   // What a team's prefixes are compared with: a qualified name, or the path of a file.
   address: Text = "",
   // The line of source, which only Python prints.
@@ -39,6 +41,12 @@ pub fn Frame.short_name(self) -> Str {
   class = @name.cut_last('.').0.trim_suffix(".")
   (package, some(_)) = class.cut_last('.') else return @name
   @name.trim_prefix("{package}.")
+}
+
+// Returns the file of a place that may end in a line, but has no column.
+pub fn file_in(place: Str) -> Str {
+  (file, some(line)) = place.cut_last(':') else return place
+  if line.to_int() is none { place } else { file }
 }
 
 pub fn Entry.frame(self) -> Frame? {

@@ -1,7 +1,7 @@
 // Reads a .NET exception. All the headings come first, from the outermost in, and then all the
 // stacks, from the innermost out.
 import ../errors { Thrown }
-import ../frames { Entry, Frame }
+import ../frames { Entry, Frame, file_in }
 import ../traces { Doubt, Reading }
 import ./headings
 import ./layouts
@@ -129,7 +129,7 @@ fn read_frame(text: Str) -> Frame? {
   has_parameters = parameters.is_empty() or parameters.has(' ') or is_lambda(name, parameters)
   if name.has(' ') or not has_parameters { return none }
   place = after.trim_prefix(" in ").replace(":line ", ":")
-  Frame { name, parameters: "({parameters})", place, address: name }
+  Frame { name, parameters: "({parameters})", place, file: file_in(place), address: name }
 }
 
 // A compiled expression's parameter has no name, as in "lambda_method5(Closure)".

@@ -24,6 +24,7 @@ test "each stack goes to its own heading" {
     name: "Acme.Disk.Read",
     parameters: "(Int32 size)",
     place: `C:\src\Disk.cs:3`,
+    file: `C:\src\Disk.cs`,
     address: "Acme.Disk.Read",
   })
 

@@ -1,5 +1,5 @@
 // Reads the lines of a JVM stack, such as "at com.acme.Shop.buy(Shop.java:12) ~[shop.jar:1.0]".
-import ../frames { Entry, Frame }
+import ../frames { Entry, Frame, file_in }
 import ./lines { Line }
 
 pub fn read_frame(text: Str) -> Frame? {
@@ -9,7 +9,7 @@ pub fn read_frame(text: Str) -> Frame? {
   if not qualified.has('.') or not is_place(place) { return none }
   if not jar.is_empty() and not jar.ends_with("]") { return none }
   name = without_module(qualified)
-  Frame { name, place, address: name.cut('/').0 }
+  Frame { name, place, file: file_in(place), address: name.cut('/').0 }
 }
 
 // Reads a frame, or a line that stands for missing ones.

@@ -2,7 +2,7 @@ fn name_in(text: Str) -> Text? { read_frame(text).map(frame => frame.name) }
 
 test "a frame loses its module, its class loader and its jar" {
   expect read_frame("at a.Shop.buy(Shop.kt:12) ~[shop.jar!/:1.0]")
-    == Frame { name: "a.Shop.buy", place: "Shop.kt:12", address: "a.Shop.buy" }
+    == Frame { name: "a.Shop.buy", place: "Shop.kt:12", file: "Shop.kt", address: "a.Shop.buy" }
   expect name_in("at java.base/java.lang.Object.wait(Native Method)") == "java.lang.Object.wait"
   expect name_in("at app//a.Shop.<init>(Unknown Source)") == "a.Shop.<init>"
   expect name_in("at shop@1.2/a.Shop$$Lambda/0x01.run(Unknown Source)") == "a.Shop$$Lambda/0x01.run"

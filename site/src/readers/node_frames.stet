@@ -38,9 +38,10 @@ pub fn read_entry(line: Line) -> Entry? {
 }
 
 fn frame_at(name: Str, place: Str) -> Frame? {
-  if place is "<anonymous>" | "native" or place.starts_with("index ") {
-    return Frame { name, place }
-  }
+  if place is "<anonymous>" | "native" { return Frame { name, place, file: place } }
+
+  // This says which promise of several failed, and names no file.
+  if place.starts_with("index ") { return Frame { name, place } }
 
   (rest, column) = place.cut_last(':')
   (path, line) = rest.cut_last(':')
@@ -48,11 +49,15 @@ fn frame_at(name: Str, place: Str) -> Frame? {
   // A time of day ends in two numbers as well.
   is_path = path.has('.') or path.has('/') or path.get(0) is not some('0'..='9')
   if not is_path or not is_number(try line) or not is_number(try column) { return none }
-  Frame { name, place, address: paths.address_of(path) }
+  Frame { name, place, file: path, address: paths.address_of(path) }
 }
 
-expect read_frame("at async /srv/a.js:1:2,")
-  == Frame { name: "async <anonymous>", place: "/srv/a.js:1:2", address: "/srv/a.js" }
+expect read_frame("at async /srv/a.js:1:2,") == Frame {
+  name: "async <anonymous>",
+  place: "/srv/a.js:1:2",
+  file: "/srv/a.js",
+  address: "/srv/a.js",
+}
 
 expect read_frame(`at new A (C:\a (old)\a.js:1:2) {`)?.address == "C:/a (old)/a.js"
 expect read_frame("at async Promise.all (index 0)")?.name == "async Promise.all"

@@ -177,7 +177,8 @@ fn read_frame(text: Str) -> Frame? {
   (path, rest) = (try text.strip_prefix("File \"")).cut_text("\", line ")
   (number, name) = (try rest).cut_text(", in ")
   if not is_number(number) { return none }
-  Frame { name: name else "<source>", place: "{path}:{number}", address: paths.address_of(path) }
+  place = "{path}:{number}"
+  Frame { name: name else "<source>", place, file: path, address: paths.address_of(path) }
 }
 
 // Returns the lines of source under a frame, and the carets that point into them.

@@ -45,6 +45,7 @@ test "the errors and their frames are put in the same order as the JVM's" {
   expect found.stacks[2][0] == :call(Frame {
     name: "price",
     place: "/srv/a.py:4",
+    file: "/srv/a.py",
     address: "/srv/a.py",
     code: "prices[sku]",
   })
