@@ -147,7 +147,7 @@ test "Python's two kinds of link read differently, and its source is shown" {
   expect tab.texts(css("article h3, .connector"))
     == ["JSONDecodeError", "which caused", "SettingsError", "and handling that raised", "KeyError"]
   expect tab.texts(css("#error-0 .source"))[0] == `print(folder["owner"])`
-  expect tab.texts(css(".cycle strong")) == ["1 frame × 40"]
+  expect tab.texts(css(".cycle strong, .varies")) == ["1 frame × 41", "Lines vary"]
 }
 
 const address_in_use = """

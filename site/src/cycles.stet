@@ -1,27 +1,50 @@
 // Folds recursion. However the cycles are chosen, unfolding them gives back the same stack.
-import ./frames { Entry }
+import ./frames { Entry, Frame }
 
 part proofs/cycles
 
 // The search for a cycle stops at this many frames a turn, which keeps it quick on a deep stack.
 const longest_turn = 200
 
+// Fewer turns than this, if their lines vary, are often just overloads that call each other.
+const fewest_varied_turns = 5
+
 // One turn of entries, repeated. An entry that isn't in a cycle is a run by itself, of one turn.
-pub data Run { key start: Int, turn: List<Entry>, times: Size }
+pub data Run {
+  key start: Int,
+  turn: List<Entry>,
+  times: Size,
+  // The frames of all the turns, unless those are identical.
+  varied: List<Entry> = [],
+}
 
 pub fn Run.is_cycle(self) -> Bool { @times > 1 }
 
-pub fn Run.size(self) -> Int {
-  claim result == repeated(@turn, @times).size
+pub fn Run.lines_vary(self) -> Bool { not @varied.is_empty() }
 
-  @turn.size * @times
+pub fn Run.size(self) -> Int {
+  claim result == entries_of(self).size
+
+  if @lines_vary() { @varied.size } else { @turn.size * @times }
 }
 
 spec fn repeated(turn: [Entry], times: Int) -> [Entry] {
   if times <= 0 { [] } else { repeated(turn, times - 1) + turn }
 }
 
-spec fn unfolded(runs: [Run]) -> [Entry] { runs.flat_map(run => repeated(run.turn, run.times)) }
+spec fn entries_of(run: Run) -> [Entry] {
+  if run.varied.is_empty() { repeated(run.turn, run.times) } else { run.varied }
+}
+
+spec fn unfolded(runs: [Run]) -> [Entry] { runs.flat_map(run => entries_of(run)) }
+
+// Two frames match if they're equal once they're cut down to this.
+spec fn without_line(entry: Entry) -> Entry {
+  :call(frame) = entry else return entry
+  :call(Frame { name: frame.name, parameters: frame.parameters, file: frame.file })
+}
+
+spec fn without_lines(entries: [Entry]) -> [Entry] { entries.map(entry => without_line(entry)) }
 
 // The first `length` entries are all frames, and come again straight away.
 spec fn comes_twice(stack: [Entry], length: Int) -> Bool {
@@ -30,7 +53,7 @@ spec fn comes_twice(stack: [Entry], length: Int) -> Bool {
     and every entry in stack[..length] { entry is :call(_) }
 }
 
-// The first `size` entries are two or more whole turns, of `length` frames each.
+// The first `size` entries are two or more identical turns, of `length` frames each.
 spec fn begins_cycle(stack: [Entry], length: Int, size: Int) -> Bool {
   comes_twice(stack, length)
     and length < size <= stack.size
@@ -44,16 +67,22 @@ spec fn is_made_of(entries: [Entry], turn: [Entry]) -> Bool {
     and is_made_of(entries[turn.size..], turn)
 }
 
-// No cycle at the top of the stack has more frames than this run, or as many in shorter turns. The
-// 200 is README.md's, so that a change to the code's limit is noticed.
-spec fn folds_most(run: Run, stack: [Entry]) -> Bool {
-  is_unbeaten(stack, run.turn.size, repeated(run.turn, run.times).size, 200)
+// The first `size` entries are a cycle of either kind. The 5 here and the 200 below are
+// README.md's, so that a change to the code's limits is noticed.
+spec fn may_fold(stack: [Entry], may_vary: Bool, length: Int, size: Int) -> Bool {
+  begins_cycle(stack, length, size)
+    or (may_vary and size >= 5 * length and begins_cycle(without_lines(stack), length, size))
 }
 
-spec fn is_unbeaten(stack: [Entry], length: Int, size: Int, longest: Int) -> Bool {
+// No cycle at the top of the stack has more frames than this run, or as many in shorter turns.
+spec fn folds_most(run: Run, stack: [Entry], may_vary: Bool) -> Bool {
+  is_unbeaten(stack, may_vary, run.turn.size, entries_of(run).size, 200)
+}
+
+spec fn is_unbeaten(stack: [Entry], may_vary: Bool, length: Int, size: Int, longest: Int) -> Bool {
   every other_length in 1..=longest {
     every other_size in 0..=stack.size {
-      if begins_cycle(stack, other_length, other_size) {
+      if may_fold(stack, may_vary, other_length, other_size) {
         other_size < size or (other_size == size and other_length >= length)
       }
     }
@@ -61,8 +90,9 @@ spec fn is_unbeaten(stack: [Entry], length: Int, size: Int, longest: Int) -> Boo
 }
 
 pub fn Run.unfold(self) -> List<Entry> {
-  claim result == repeated(@turn, @times)
+  claim result == entries_of(self)
 
+  if @lines_vary() { return @varied }
   var entries = List<Entry>()
   for done in 0..@times {
     invariant entries == repeated(@turn, done)
@@ -73,7 +103,8 @@ pub fn Run.unfold(self) -> List<Entry> {
   entries
 }
 
-pub fn fold(stack: [Entry]) -> List<Run> {
+// `first_depth` is how deep in their error's stack these entries begin.
+pub fn fold(stack: [Entry], first_depth: Int) -> List<Run> {
   claim unfolded(result) == stack
 
   // The page numbers a run's frames, and finds the nearest among them, by where it says it starts.
@@ -88,9 +119,21 @@ pub fn fold(stack: [Entry]) -> List<Run> {
     }
   }
 
+  // Frames with different names, parameters or files never match: each turn is like the one shown.
+  claim every run in result {
+    without_lines(entries_of(run)) == repeated(without_lines(run.turn), run.times)
+  }
+
+  // A run says that its lines vary just when they do. That takes five turns, and not the top row.
+  claim every run in result {
+    run.lines_vary() == (entries_of(run) != repeated(run.turn, run.times))
+      and (not run.lines_vary() or (run.times >= 5 and first_depth + run.start != 0))
+  }
+
   // Wherever a run begins, it takes in the whole of any cycle that begins there.
   claim every run in result {
-    0 <= run.start < stack.size and folds_most(run, stack[run.start..])
+    0 <= run.start < stack.size
+      and folds_most(run, stack[run.start..], first_depth + run.start != 0)
   }
 
   var runs = List<Run>(), start = 0
@@ -99,17 +142,62 @@ pub fn fold(stack: [Entry]) -> List<Run> {
     invariant 0 <= start <= stack.size and unfolded(runs) == stack[..start]
 
     rest = stack[start..]
-    length = best_turn_length(rest)
-    (times, covered) = count_turns(rest, length)
-    runs.push(Run { start, turn: rest[..length], times })
+
+    // The line that threw stays in sight.
+    may_vary = first_depth + start != 0
+    length = best_turn_length(rest, may_vary)
+    (times, covered) = count_turns(rest, length, may_vary)
+    is_identical = count_identical_turns(rest, length).1 == covered
+    varied: [Entry] = if is_identical { [] } else { rest[..covered] }
+    runs.push(Run { start, turn: rest[..length], times, varied })
     start += covered
   }
 
   runs
 }
 
-// Returns how often the first `length` entries come in a row, and how many entries that covers.
-fn count_turns(stack: [Entry], length: Int) -> (Size, Size) {
+// Returns how many turns of `length` entries may be folded, and how many entries that covers.
+fn count_turns(stack: [Entry], length: Int, may_vary: Bool) -> (Size, Size) {
+  require 1 <= length <= stack.size
+
+  if may_vary {
+    (times, covered) = count_matching_turns(stack, length)
+
+    // Turns that don't even match can't be identical.
+    if times == 1 or times >= fewest_varied_turns { return (times, covered) }
+  }
+
+  count_identical_turns(stack, length)
+}
+
+fn count_matching_turns(stack: [Entry], length: Int) -> (Size, Size) {
+  require 1 <= length <= stack.size
+
+  var times = 1, covered = length
+  while covered + length <= stack.size {
+    if not are_matching_calls(stack[..length], stack[covered..covered + length]) { break }
+    times += 1
+    covered += length
+  }
+
+  (times, covered)
+}
+
+fn are_matching_calls(a: [Entry], b: [Entry]) -> Bool {
+  require a.size == b.size
+
+  for at, entry in a {
+    :call(one) = entry else return false
+    :call(other) = b[at] else return false
+    if one.name != other.name or one.parameters != other.parameters or one.file != other.file {
+      return false
+    }
+  }
+
+  true
+}
+
+fn count_identical_turns(stack: [Entry], length: Int) -> (Size, Size) {
   require 1 <= length <= stack.size
   claim length <= result.1 <= stack.size
   claim repeated(stack[..length], result.0) == stack[..result.1]
@@ -136,33 +224,32 @@ fn count_turns(stack: [Entry], length: Int) -> (Size, Size) {
 fn are_same_calls(a: [Entry], b: [Entry]) -> Bool { a == b and a.all(entry => entry.is_call()) }
 
 // Returns the shortest turn of those that fold the most entries, or 1 if nothing repeats.
-fn best_turn_length(stack: [Entry]) -> Int {
+fn best_turn_length(stack: [Entry], may_vary: Bool) -> Int {
   require stack.size > 0
   claim 1 <= result <= stack.size
-  claim result == 1 or comes_twice(stack, result)
   claim any size in 0..=stack.size {
-    (size == 0 or begins_cycle(stack, result, size))
-      and is_unbeaten(stack, result, size, longest_turn)
+    ((size == 0 and result == 1) or may_fold(stack, may_vary, result, size))
+      and is_unbeaten(stack, may_vary, result, size, longest_turn)
   }
 
   var best = 1, most_covered = 0
   for length in 1..min(longest_turn, stack.size / 2) + 1 {
-    invariant most_covered == 0 or (best < length and begins_cycle(stack, best, most_covered))
-    invariant is_unbeaten(stack, best, most_covered, length - 1)
+    invariant most_covered == 0 or (best < length and may_fold(stack, may_vary, best, most_covered))
+    invariant is_unbeaten(stack, may_vary, best, most_covered, length - 1)
 
     // A turn that fits twice in the best cycle so far would only find that cycle again.
     if length * 2 <= most_covered {
-      proof may_skip(stack, best, most_covered, length)
+      proof may_skip(stack, may_vary, best, most_covered, length)
       continue
     }
 
-    (times, covered) = count_turns(stack, length)
+    (times, covered) = count_turns(stack, length, may_vary)
     if times > 1 and covered > most_covered {
       best = length
       most_covered = covered
     }
   }
 
-  prove is_unbeaten(stack, best, most_covered, longest_turn)
+  prove is_unbeaten(stack, may_vary, best, most_covered, longest_turn)
   best
 }

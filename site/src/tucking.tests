@@ -3,7 +3,7 @@ import ./helpers { stack_of }
 
 // Returns the size of each stretch, where the team's frames are "o".
 fn sizes(letters: Str, first_depth: Int, tucking: Tucking) -> List<Int> {
-  stretches(fold(stack_of(letters)), first_depth, ["o"], tucking)
+  stretches(fold(stack_of(letters), first_depth), first_depth, ["o"], tucking)
     .map(stretch => Int(stretch.runs.size))
 }
 

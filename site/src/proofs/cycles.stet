@@ -2,13 +2,14 @@
 part of cycles
 
 // Any cycle of such a turn is also a cycle of a shorter turn, which has already been tried.
-proof fn may_skip(stack: [Entry], best: Int, covered: Int, length: Int) {
-  require begins_cycle(stack, best, covered) and is_unbeaten(stack, best, covered, length - 1)
+proof fn may_skip(stack: [Entry], may_vary: Bool, best: Int, covered: Int, length: Int) {
+  require may_fold(stack, may_vary, best, covered)
+    and is_unbeaten(stack, may_vary, best, covered, length - 1)
   require best < length and 2 * length <= covered
-  claim is_unbeaten(stack, best, covered, length)
+  claim is_unbeaten(stack, may_vary, best, covered, length)
 
   prove every size in 0..=stack.size {
-    if begins_cycle(stack, length, size) { size <= covered }
+    if may_fold(stack, may_vary, length, size) { size <= covered }
   } by {
     has_shorter_turn(stack, best, covered, length, size)
   }

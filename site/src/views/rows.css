@@ -28,6 +28,8 @@
 /* The row stays in reach, so that a thousand frames can be folded again from anywhere among them. */
 .cycle > .fold { position: sticky; top: 0; z-index: 1; min-height: 2.5rem; background: var(--cycle-wash); color: var(--cycle) }
 .cycle .gutter { color: var(--cycle) }
+.turns { display: flex; align-items: baseline; gap: 0 0.75rem }
+.varies { font-size: 0.75rem; font-weight: 400 }
 
 .ours { box-shadow: inset 3px 0 var(--ours-edge) }
 .frame.ours { background: var(--ours-wash) }
@@ -41,4 +43,5 @@
   .gutter { min-width: 1.75rem }
   .place { flex-basis: 100% }
   .fold small { display: none }
+  .turns { flex-direction: column }
 }

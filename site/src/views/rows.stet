@@ -53,7 +53,10 @@ view Cycle(run: Run, depth: Int, numbers: [i128], nearest: Int?) {
     >
       <span class="gutter"><Icon name={icons.chevron_right}/></span>
       <Icon name={icons.repeat}/>
-      <strong>"{wording.frames(run.turn.size)} × {run.times.with_commas()}"</strong>
+      <span class="turns">
+        <strong>"{wording.frames(run.turn.size)} × {run.times.with_commas()}"</strong>
+        if run.lines_vary() { <span class="varies">"Lines vary"</span> }
+      </span>
       <span class="mono names">{@frames.map(frame => "{frame.short_name()}").join(" ← ")}</span>
       if @hides_nearest { <span class="pointer">"Nearest inside"</span> }
       <small>"{if @is_open { "Fold" } else { "Unfold" }} {wording.frames(run.size())}"</small>

@@ -12,7 +12,7 @@ pub view Stack(
   nearest: Int?,
   tucked: Tucking,
 ) {
-  live runs = fold(entries)
+  live runs = fold(entries, first_depth)
   live all = stretches(@runs, first_depth, team.prefixes, tucked)
 
   for stretch in @all {
