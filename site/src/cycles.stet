@@ -175,7 +175,7 @@ fn count_matching_turns(stack: [Entry], length: Int) -> (Size, Size) {
 
   var times = 1, covered = length
   while covered + length <= stack.size {
-    if not are_matching_calls(stack[..length], stack[covered..covered + length]) { break }
+    if not matches_first_turn(stack, length, covered) { break }
     times += 1
     covered += length
   }
@@ -183,12 +183,12 @@ fn count_matching_turns(stack: [Entry], length: Int) -> (Size, Size) {
   (times, covered)
 }
 
-fn are_matching_calls(a: [Entry], b: [Entry]) -> Bool {
-  require a.size == b.size
+fn matches_first_turn(stack: [Entry], length: Int, start: Int) -> Bool {
+  require 0 <= length <= start <= stack.size - length
 
-  for at, entry in a {
-    :call(one) = entry else return false
-    :call(other) = b[at] else return false
+  for at in 0..length {
+    :call(one) = stack[at] else return false
+    :call(other) = stack[start + at] else return false
     if one.name != other.name or one.parameters != other.parameters or one.file != other.file {
       return false
     }
