@@ -25,10 +25,13 @@ pub fn Run.lines_vary(self) -> Bool { not @varied.is_empty() }
 pub fn Run.size(self) -> Int {
   claim result == entries_of(self).size
 
+  prove repeated(@turn, @times).size == @turn.size * @times
   if @lines_vary() { @varied.size } else { @turn.size * @times }
 }
 
 spec fn repeated(turn: [Entry], times: Int) -> [Entry] {
+  claim times < 0 or result.size == turn.size * times
+
   if times <= 0 { [] } else { repeated(turn, times - 1) + turn }
 }
 
@@ -149,6 +152,8 @@ pub fn fold(stack: [Entry], first_depth: Int) -> List<Run> {
     (times, covered) = count_turns(rest, length, may_vary)
     is_identical = count_identical_turns(rest, length).1 == covered
     varied: [Entry] = if is_identical { [] } else { rest[..covered] }
+    proof repeats_are_cycle(rest, length, times, covered)
+    prove is_identical == (rest[..covered] == repeated(rest[..length], times))
     runs.push(Run { start, turn: rest[..length], times, varied })
     start += covered
   }
@@ -159,6 +164,18 @@ pub fn fold(stack: [Entry], first_depth: Int) -> List<Run> {
 // Returns how many turns of `length` entries may be folded, and how many entries that covers.
 fn count_turns(stack: [Entry], length: Int, may_vary: Bool) -> (Size, Size) {
   require 1 <= length <= stack.size
+  claim result.0 >= 1 and length <= result.1 <= stack.size
+  claim repeated(without_lines(stack[..length]), result.0) == without_lines(stack[..result.1])
+  claim if result.0 > 1 { may_fold(stack, may_vary, length, result.1) } else { result.1 == length }
+  claim every size in result.1 + 1..=stack.size { not may_fold(stack, may_vary, length, size) }
+  claim result.1 == result.0 * length
+  claim repeated(stack[..length], result.0) == stack[..result.1] or (may_vary and result.0 >= 5)
+
+  prove every size in 0..=stack.size {
+    if begins_cycle(stack, length, size) { begins_cycle(without_lines(stack), length, size) }
+  } by {
+    identical_turns_match(stack, length, size)
+  }
 
   if may_vary {
     (times, covered) = count_matching_turns(stack, length)
@@ -167,17 +184,30 @@ fn count_turns(stack: [Entry], length: Int, may_vary: Bool) -> (Size, Size) {
     if times == 1 or times >= fewest_varied_turns { return (times, covered) }
   }
 
-  count_identical_turns(stack, length)
+  (times, covered) = count_identical_turns(stack, length)
+  proof repeats_match(stack[..length], times)
+  (times, covered)
 }
 
 fn count_matching_turns(stack: [Entry], length: Int) -> (Size, Size) {
   require 1 <= length <= stack.size
 
+  spec calls = without_lines(stack)
+  claim length <= result.1 <= stack.size and result.1 == result.0 * length
+  claim repeated(calls[..length], result.0) == calls[..result.1]
+  claim if result.0 > 1 { begins_cycle(calls, length, result.1) }
+  claim every size in result.1 + 1..=stack.size { not begins_cycle(calls, length, size) }
+
   var times = 1, covered = length
   while covered + length <= stack.size {
     if not matches_first_turn(stack, length, covered) { break }
+    proof turns_join(calls[..covered], calls[..length], calls[..length])
     times += 1
     covered += length
+  }
+
+  prove every size in covered + 1..=stack.size { not begins_cycle(calls, length, size) } by {
+    turns_join(calls[..covered], calls[covered..size], calls[..length])
   }
 
   (times, covered)
@@ -185,6 +215,11 @@ fn count_matching_turns(stack: [Entry], length: Int) -> (Size, Size) {
 
 fn matches_first_turn(stack: [Entry], length: Int, start: Int) -> Bool {
   require 0 <= length <= start <= stack.size - length
+
+  spec calls = without_lines(stack)
+  claim result
+    == (calls[..length] == calls[start..start + length]
+      and every entry in calls[..length] { entry is :call(_) })
 
   for at in 0..length {
     :call(one) = stack[at] else return false
@@ -199,7 +234,7 @@ fn matches_first_turn(stack: [Entry], length: Int, start: Int) -> Bool {
 
 fn count_identical_turns(stack: [Entry], length: Int) -> (Size, Size) {
   require 1 <= length <= stack.size
-  claim length <= result.1 <= stack.size
+  claim length <= result.1 <= stack.size and result.1 == result.0 * length
   claim repeated(stack[..length], result.0) == stack[..result.1]
   claim (result.0 > 1) == comes_twice(stack, length)
   claim if result.0 > 1 { begins_cycle(stack, length, result.1) }

@@ -11,8 +11,36 @@ proof fn may_skip(stack: [Entry], may_vary: Bool, best: Int, covered: Int, lengt
   prove every size in 0..=stack.size {
     if may_fold(stack, may_vary, length, size) { size <= covered }
   } by {
-    has_shorter_turn(stack, best, covered, length, size)
+    was_tried(stack, may_vary, best, covered, length, size)
   }
+}
+
+proof fn was_tried(
+  stack: [Entry],
+  may_vary: Bool,
+  best: Int,
+  covered: Int,
+  length: Int,
+  size: Int,
+) {
+  require may_fold(stack, may_vary, best, covered) and may_fold(stack, may_vary, length, size)
+  require is_unbeaten(stack, may_vary, best, covered, length - 1)
+  require best < length and 2 * length <= covered
+  claim size <= covered
+
+  if size <= covered { return }
+  if begins_cycle(stack, best, covered) and begins_cycle(stack, length, size) {
+    has_shorter_turn(stack, best, covered, length, size)
+    prove may_fold(stack, may_vary, common_turn(stack[..best], stack[..length]).size, size)
+    return
+  }
+
+  // One of the two has five turns, so a cycle that's no smaller has five of the shorter turn.
+  if begins_cycle(stack, best, covered) { identical_turns_match(stack, best, covered) }
+  if begins_cycle(stack, length, size) { identical_turns_match(stack, length, size) }
+  calls = without_lines(stack)
+  has_shorter_turn(calls, best, covered, length, size)
+  prove may_fold(stack, may_vary, common_turn(calls[..best], calls[..length]).size, size)
 }
 
 proof fn has_shorter_turn(stack: [Entry], best: Int, covered: Int, length: Int, size: Int) {
@@ -86,4 +114,42 @@ proof fn turns_join(first: [Entry], rest: [Entry], turn: [Entry]) {
 
   if first.is_empty() { return }
   turns_join(first[turn.size..], rest, turn)
+}
+
+proof fn identical_turns_match(stack: [Entry], length: Int, size: Int) {
+  require begins_cycle(stack, length, size)
+  claim begins_cycle(without_lines(stack), length, size)
+
+  parts_match(stack[..size], stack[..length])
+}
+
+proof fn parts_match(entries: [Entry], turn: [Entry]) {
+  require is_made_of(entries, turn)
+  claim is_made_of(without_lines(entries), without_lines(turn))
+
+  if not entries.is_empty() { parts_match(entries[turn.size..], turn) }
+}
+
+proof fn repeats_match(turn: [Entry], times: Int) {
+  claim without_lines(repeated(turn, times)) == repeated(without_lines(turn), times)
+
+  if times > 0 { repeats_match(turn, times - 1) }
+}
+
+proof fn repeats_are_cycle(stack: [Entry], length: Int, times: Int, size: Int) {
+  require 1 <= length <= size <= stack.size
+  claim if repeated(stack[..length], times) == stack[..size] {
+    is_made_of(stack[..size], stack[..length])
+  }
+
+  repeats_are_made_of(stack[..length], times)
+}
+
+proof fn repeats_are_made_of(turn: [Entry], times: Int) {
+  require turn.size > 0
+  claim is_made_of(repeated(turn, times), turn)
+
+  if times <= 0 { return }
+  repeats_are_made_of(turn, times - 1)
+  turns_join(repeated(turn, times - 1), turn, turn)
 }
