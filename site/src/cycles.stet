@@ -25,7 +25,6 @@ pub fn Run.lines_vary(self) -> Bool { not @varied.is_empty() }
 pub fn Run.size(self) -> Int {
   claim result == entries_of(self).size
 
-  prove repeated(@turn, @times).size == @turn.size * @times
   if @lines_vary() { @varied.size } else { @turn.size * @times }
 }
 

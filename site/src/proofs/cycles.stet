@@ -31,7 +31,6 @@ proof fn was_tried(
   if size <= covered { return }
   if begins_cycle(stack, best, covered) and begins_cycle(stack, length, size) {
     has_shorter_turn(stack, best, covered, length, size)
-    prove may_fold(stack, may_vary, common_turn(stack[..best], stack[..length]).size, size)
     return
   }
 
@@ -40,7 +39,6 @@ proof fn was_tried(
   if begins_cycle(stack, length, size) { identical_turns_match(stack, length, size) }
   calls = without_lines(stack)
   has_shorter_turn(calls, best, covered, length, size)
-  prove may_fold(stack, may_vary, common_turn(calls[..best], calls[..length]).size, size)
 }
 
 proof fn has_shorter_turn(stack: [Entry], best: Int, covered: Int, length: Int, size: Int) {
