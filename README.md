@@ -103,7 +103,9 @@ Files are compared as they're printed, and so are words in a file's place, such 
 
 The files named here are in site/src.
 
-**Unfolding a cycle gives back exactly the original frames, in order** (cycles.stet). This is proved for every stack, and so is the folding itself. Going outward from the throw, wherever a row begins with a turn of up to 200 frames that repeats, that row is a cycle. It's the one that takes in the most frames, by its shortest turn, and it never has a gap in it.
+**Unfolding a cycle gives back exactly the original frames, in order** (cycles.stet). This is proved for every stack, and so is the folding itself. Going outward from the throw, wherever a row begins with a cycle of either kind, as "Cycles" gives them, that row is a cycle. It's the one that takes in the most frames, by its shortest turn, and it never has a gap in it.
+
+**Frames with different names, parameters or files never match in a cycle, and a stack with no five matching turns in a row folds only its identical turns** (cycles.stet). This is proved too. So is that a cycle's lines are said to vary exactly when its turns aren't identical, and that such a cycle never takes in the top row. Telling a frame's file from its line and column (readers/, frames.stet), and telling the folding where the top row is (views/), are only tested.
 
 **Restored frames come only from the enclosing error, and match the stated count** (restoring.stet). It's proved that an error gets exactly that many frames from the end of its enclosing error's stack, whenever that stack ends in enough frames and there's no cut in either error or in one between them. In every other case it gets none, and a gap that gives the count.
 

@@ -1,4 +1,5 @@
-// Why the search for a cycle loses nothing by skipping the turns that fit twice in its best so far.
+// Why the search for a cycle loses nothing by skipping the turns that fit twice in its best so far,
+// and why identical turns are matching turns too.
 part of cycles
 
 // Any cycle of such a turn is also a cycle of a shorter turn, which has already been tried.
