@@ -101,15 +101,17 @@ Files are compared as they're printed, and so are words in a file's place, such 
 
 ## The rules
 
+The proofs start from the errors and frames that the page has read. Reading them is only tested: where each trace begins and ends, what each error is called, which frames are its own, and which error caused which (readers/). So a misread trace may get the wrong cause and still be called likely, and a trace that's missed is in no count. All that the page draws and says is only tested too (views/, summary.stet, wording.stet), and no proof rules out a panic. The .NET tests use traces that were written by hand.
+
 The files named here are in site/src.
 
-**Unfolding a cycle gives back exactly the original frames, in order** (cycles.stet). This is proved for every stack, and so is the folding itself. Going outward from the throw, wherever a row begins with a cycle of either kind, as "Cycles" gives them, that row is a cycle. It's the one that takes in the most frames, by its shortest turn, and it never has a gap in it.
+**Unfolding a cycle gives back exactly the original frames, in order** (cycles.stet). This is proved for every stack. So is the choice of cycles: wherever one could begin a row, the page folds the one that takes in the most frames, by its shortest turn. No cycle has a gap in it.
 
 **Frames with different names, parameters or files never match in a cycle, and a stack with no five matching turns in a row folds only its identical turns** (cycles.stet). This is proved too. So is that a cycle's lines are said to vary exactly when its turns aren't identical, and that such a cycle never takes in the top row. Telling a frame's file from its line and column (readers/, frames.stet), and telling the folding where the top row is (views/), are only tested.
 
 **Restored frames come only from the enclosing error, and match the stated count** (restoring.stet). It's proved that an error gets exactly that many frames from the end of its enclosing error's stack, whenever that stack ends in enough frames and there's no cut in either error or in one between them. In every other case it gets none, and a gap that gives the count.
 
-Only a JVM's traces have such counts. Its reader is proved never to put a cause of the chain under a suppressed error (readers/jvm.stet). The rest of working out which error encloses which, and which are suppressed, is only tested. Those tests use a real JVM's output, and generated trees of errors that lose their start, their end, a marked stretch or their indentation.
+Only a JVM's traces have such counts. It's proved that a cause in the chain is never enclosed by an error that was read as suppressed (readers/jvm.stet). The tests of which error encloses which, and which are suppressed, use a real JVM's output, and generated trees of errors that lose their start, their end, a marked stretch or their indentation.
 
 **A trace that was cut short is never said to show the original cause for certain** (traces.stet). A trace that's cut between two errors looks just like a whole one, so the page is never certain, and its verdict has no such case. At best it says "Likely original cause". It's proved that it reaches that verdict exactly when the reader has reported no doubt and no cut, and no `... 42 more` is left unrestored. Otherwise it says "Deepest cause shown", with just the reasons that apply. Noticing the signs of a cut is only tested, in part by cutting traces at every byte or line.
 
@@ -121,20 +123,17 @@ Only a JVM's traces have such counts. Its reader is proved never to put a cause 
 
 **Nothing beyond a traceback's closing quote is ever part of its last message. If its string closes before its error is named, it's doubted, whatever line follows, unless a later string carries it on** (readers/python.stet, readers/logs.stet). This is only tested, in part on generated logs in several formats and behind each kind of label, where each traceback must read just as it does alone.
 
-**Every trace is in exactly one failure, two traces share one exactly when the rule above says so, and the counts add up** (grouping.stet, failures.stet). This is proved for any traces and prefixes, and so is that a failure's traces are in pasted order.
+**Every trace that's found is in exactly one failure, two traces share one exactly when "Failures" says so, and the counts add up** (grouping.stet, failures.stet). This is proved for any traces and prefixes, and so is that a failure's traces are in pasted order.
 
 **A failure that has a doubted trace is never called likely** (failures.stet). It's proved that a failure's traces are all likely or all doubted. That the list and its summary use the first one's verdict is only tested.
 
 These are proved too:
 
-- A failure's earliest and latest times are those of its own traces, and take in all the others. Each of its services is listed once, with its true count, and the counts add up. Finding a trace's time and service, saying which of two times is earlier, the order of services and the count of messages are only tested (failures.stet).
-- Each order of the list has every failure once, and puts them as described above (failures.stet).
+- A failure's earliest and latest times are those of its own traces, and take in all the others. Each of its services is listed once, with its true count, and the counts add up. Each order of the list has every failure once, and puts them as "Failures" says. Finding a trace's time and service, saying which of two times is earlier, the order of services and the count of messages are only tested (failures.stet).
 - Every error is listed once: in the chain, from the deepest cause to the outermost, or else after it, in the order printed. An error's printed and restored rows make up its whole stack, and its frame numbers and counts agree with that stack (traces.stet).
 - A prefix covers a name or a path exactly when it's all of it, or its first whole parts. A frame is the team's exactly when one of their prefixes covers it. Tidying a typed prefix and finding a frame's name or path, which is what sets installed packages apart, are only tested (ownership.stet).
 - The highlighted frame is the team's innermost one, in the deepest error of the chain that has any. If the chain has a frame of the team's, one is found (ownership.stet).
 - Tucking away other people's frames loses and reorders nothing, and never hides the throw, a cycle, a gap or a frame of the team's. Any two or more in a row that may be hidden are tucked together. The guess at which frames are a library's is only tested (tucking.stet).
-
-The proofs are about calls that return, so they don't rule out a panic. The rest of reading the text (readers/), and all that the page draws and says (views/, summary.stet, wording.stet), are only tested. The .NET tests use traces that were written by hand.
 
 The compiler checks that no code makes a request, follows a link or loads an address, and that only team.stet uses the browser's storage (package.stet, at the top). That it saves nothing but prefixes is tested.
 
