@@ -138,3 +138,113 @@ README.md doesn't name these, but they may be as you want them.
 - **A JSON entry with a cause in a field of its own gives two likely failures,** as with `err.stack` and `err.cause.stack`. One calls the wrapper the original cause.
 - **Docker's own JSON log file gives "No stack trace was found".** It has an entry for each line, as in `{"log":"\tat com.acme.Api.get(Api.java:4)\n","stream":"stderr"}`.
 - **A child process's trace in a Node error's message takes that error's heading away.** When `execSync` runs a Python script that fails, the `Error: Command failed` is listed as "Unnamed error".
+
+## 2027-01-08, a second look, at ee1a2d7
+
+I went where the review above didn't, in the released page in Chromium, with the same prefixes. Its seven bugs aren't repeated here.
+
+- About 90 real outputs of Java 17, Node 22 and Python 3.11, from libraries such as requests, Flask, pydantic and the JDK's XML parsers. And about 90 texts written by hand, mostly loggers' formats and .NET.
+- A bare Python traceback, cut at every byte from its first frame on.
+- 200 generated JVM chains with cycles and suppressed errors. With everything unfolded, every frame, its number and the nearest frame were as expected.
+- Suggested prefixes, two tabs, pasting twice, files in other encodings, and 15 large inputs of up to 9 MB, such as a chain of 2,000 causes and 20,000 different failures. None took over 5 s to read.
+
+Nothing panicked, and I found no fault in a proved rule. The inputs below are shortened, or written by hand.
+
+### Bugs, worst first
+
+**1. A log's entry is dropped, trace and all, if its own words mention an error.** The lines are in the shape of winston's simple format.
+
+```
+error: Database Error: timeout {"stack":"TypeError: cart is null\n    at total (/srv/app/cart.js:8:5)\n    at run (node:internal/x:1:1)"}
+error: Database Error: timeout {"stack":"TypeError: cart is null\n    at total (/srv/app/cart.js:8:5)\n    at run (node:internal/x:1:1)"}
+error: export failed {"stack":"RangeError: too big\n    at write (/srv/app/export.js:3:9)\n    at run (node:internal/x:1:1)"}
+```
+
+That's three traces and two failures, with the `TypeError` first. The page shows just the `RangeError`, with no list and no warning. The first line alone gives "No stack trace was found", though it's read if it says `Database failed:`. So does `2027-01-08 03:12:44 ERROR caught TypeError: cart is null stack="…"`. README.md keeps a quoted trace in its heading's message, but these lines head no stack, so their traces are nowhere.
+
+**2. A Python traceback in single quotes is called a likely error named "File".** `logging.error({"event": "failed", "exception": traceback.format_exc()})` prints this shape.
+
+```
+{'event': 'failed', 'exception': 'Traceback (most recent call last):\n  File "/srv/app/a.py", line 4, in save\n    x()\nValueError: bad'}
+```
+
+The cause is `ValueError`, in `save`. If such strings aren't to be read, the page should find no trace, or doubt it. It says "Likely original cause: File", with no frames, and that none of the prefixes matches. `exception='Traceback …'` does the same.
+
+**3. A bare Python traceback that's cut inside the word `File` is called likely.**
+
+```
+Traceback (most recent call last):
+  File "/srv/app/main.py", line 9, in <module>
+    save(order)
+  Fil
+```
+
+It stops before its error is named, on a line that's indented like a frame, so it should be unnamed and doubted. README.md says so of the same cut in a string. The page says "Likely original cause: Fil" and "Nothing looks cut off", and gives `<module>` as the nearest frame, with no warning that a nearer one may be missing. Every cut from `F` to `File ` does this.
+
+**4. A log's line under "During handling…" makes the wrapper a likely original cause.** Another thread, or stdout, can write one there.
+
+```
+Traceback (most recent call last):
+  File "/srv/app/a.py", line 4, in load
+KeyError: 'x'
+
+During handling of the above exception, another exception occurred:
+
+2027-01-08 03:12:44 INFO GET /health 200
+Traceback (most recent call last):
+  File "/srv/app/a.py", line 6, in save
+RuntimeError: save failed
+```
+
+This is one chain, whose cause is the `KeyError`. If it has to be split, both parts should be doubted, as they are when the log's line is above "During handling…". The page lists two failures. The `KeyError` is doubted and "led to Unnamed error", and the `RuntimeError` is "Likely".
+
+**5. A logger's label takes the error's name, and different errors become one failure.** `console.error("Database Error:", err)` prints this shape.
+
+```
+Database Error: TypeError: cart is null
+    at total (/srv/app/cart.js:8:5)
+    at run (node:internal/x:1:1)
+Database Error: RangeError: too big
+    at total (/srv/app/cart.js:8:5)
+    at run (node:internal/x:1:1)
+```
+
+These are a `TypeError` and a `RangeError`, as the page says with the label `Database failed:`. README.md says that a heading may follow a label, and that "where the page has to guess, it says so". The page shows "2 traces, 1 failure", a likely `Error`. It also gives likely errors named `uncaughtException`, `handleError` and `lastError`, for the labels `uncaughtException:` and `Error in handleError:`, and for `console.error("failed", { lastError: err, user: 7 })`.
+
+**6. The JDK's error for bad XML isn't recognized.** It prints a semicolon after its name.
+
+```
+org.xml.sax.SAXParseException; lineNumber: 1; columnNumber: 1; Premature end of file.
+	at com.acme.Feed.parse(Feed.java:3)
+	at com.acme.Main.main(Main.java:5)
+```
+
+This is a whole trace of a `SAXParseException`. The page shows "Unnamed error", leaves out the message, and says that the start seems to be missing. After `Caused by:` or `Exception in thread "main"`, it says "Likely original cause: Unnamed error". Under the line `2027-01-08 03:12:44 ERROR caught TimeoutException`, it says "Likely original cause: TimeoutException".
+
+**7. For a relative path, the page offers a prefix that can't be marked.** With no prefix marked, paste this.
+
+```
+Traceback (most recent call last):
+  File "./main.py", line 4, in save
+    x()
+KeyError: 1
+```
+
+The button says ". is ours". Pressing it should make `save` the nearest frame, as typing `./main.py` does. Nothing happens, and nothing says why. Typing `.` or `./` does nothing either. Node frames in `../src` and `../lib` give ".. is ours", which is just as dead.
+
+### For the owner to decide
+
+README.md names these gaps, or their kind.
+
+- **A stray word inside or after a Python stack becomes a likely error.** A traceback that stops after a frame, with the shell's `Killed` under it, gives "Likely original cause: Killed". In a container's log file, `stdout F Ready` among the `stderr F` frames gives "Ready", and the real `KeyError` is lost, though the lines say which stream they're from.
+- **A message's second line can replace a name that doesn't end in `Error`.** `Declined: card expired`, then `Reason: too old` and Node's frames, gives "Likely original cause: Reason".
+
+README.md doesn't name these.
+
+- **Other ways of writing a cause make the wrapper a likely original cause,** in a failure of its own. I saw it with `Cause:`, `Caused By:`, `Caused by` with no colon, and Commons Lang's `[wrapped]`.
+- **An error with no frames is in no count.** The JVM stops printing the stack of one that's thrown often. A log with one full `NullPointerException` and two bare ones shows just one trace.
+- **An inner .NET error with no `--- End of inner exception stack trace ---` takes its wrapper's frames.** The trace is doubted. As I remember it, that's how a `SqlException` prints a timeout, but there's no .NET here to check.
+- **.NET's `Stack overflow.` report is read as a JVM's.** `at Acme.Tree.Walk(Int32)` gets the place `Int32`, and `at Acme.Program.Main()` is shown as a cut.
+- **Pasting the same text twice takes away Undo.** Paste one trace, and then press Ctrl+V twice with another, and the first can't be had back. A paste after **New trace** does the same, even if it has no trace in it.
+- **Some files and entries give "No stack trace was found":** a UTF-16 file, a JSON entry whose stack is an array of lines, and a trace with `ESC[K` at the ends of its lines.
+- **Edit text is slow on a long log.** It froze the tab for 7 s with 300,000 lines, and 12 s with 500,000, though each was read in about a second.
