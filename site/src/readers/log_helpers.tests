@@ -1,6 +1,7 @@
 import ../cases
-import ../failures { failures_in }
+import ../failures { failures_in, in_order }
 import ../finding { find_sightings, find_traces }
+import ../ownership
 import ../summary { summarize_list }
 
 // What a log puts before every line. Each time here is 01:00:00.
@@ -21,6 +22,17 @@ pub table Margin | text: Str {
 pub fn summary_of(text: Str) -> Text {
   sightings = find_sightings(text)
   summarize_list(failures_in(sightings, cases.team), sightings, cases.team)
+}
+
+// Returns a line for each row of the list, such as "2 likely TypeError at total".
+pub fn rows_of(text: Str) -> List<Text> {
+  (sightings, team) = (find_sightings(text), cases.team + ["Acme"])
+  in_order(failures_in(sightings, team), :most_frequent).map(failure => {
+    found = sightings[failure.first()].trace
+    verdict = if found.verdict() == :likely { "likely" } else { "doubted" }
+    frame = ownership.nearest_frame(found, team)?.name else "no frame of ours"
+    "{failure.positions.size} {verdict} {found.errors[found.deepest()].title()} at {frame}"
+  })
 }
 
 pub fn last_messages(text: Str) -> List<Text> {
