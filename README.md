@@ -87,6 +87,19 @@ This rule has its limits too:
 - A string that's left open has no end, so it's read like a bare traceback, and doubted as cut. If a line has a quote with no partner, any text that a quote follows is taken for a string.
 - If a parser's quotation begins in the string and closes on a later line, the lines up to there are passed over, and give no trace a time.
 
+## A logger's own words
+
+### After a Node error
+
+`console.error("failed", err, { user: 7 })` prints its last argument on the error's last line. Whatever follows the error's closing brace, or a space after its last whole frame, is the log's. A mark of a cut still counts there, and on the line under it. If the words quote a trace, that's read. If they name an error, they may head the frames below, when no line between can.
+
+The text can't always settle this:
+
+- A lone `{` after the last frame opens the error's own properties, though it may be the log's object. A `cause` in it is then taken for the error's.
+- Words after a frame are a cut if more frames come next, or if it's inside the error's braces. But if they name an error, such as `TimeoutError: no reply`, the frames below are that error's. `AccessDenied:` isn't known for a name there.
+- A message's line that's a whole frame with words after it begins a stack, unless the real frames come next.
+- If the words run on to more lines, those are like any others of the log. So one such as `lastError: null` may take the next error's name.
+
 ## Cycles
 
 Two frames match if they have the same name, parameters and file, whatever their line, their column, or the source that Python prints. A cycle is a turn of up to 200 frames that comes several times in a row, and it takes one row, such as "2 frames × 5".
@@ -122,6 +135,8 @@ Only a JVM's traces have such counts. It's proved that a cause in the chain is n
 **A stamped line after a Python trace's last error is never part of its message, and nor is any line after that one** (readers/python.stet). This is only tested, on generated logs with each form of stamp, behind each kind of label.
 
 **Nothing beyond a traceback's closing quote is ever part of its last message. If its string closes before its error is named, it's doubted, whatever line follows, unless a later string carries it on** (readers/python.stet, readers/logs.stet). This is only tested, in part on generated logs in several formats and behind each kind of label, where each traceback must read just as it does alone.
+
+**Words after a Node error's closing brace never hide a trace below it, or make it part of that error** (readers/node.stet). This is only tested, on generated logs behind each kind of label, which must read just as they do without those words.
 
 **Every trace that's found is in exactly one failure, two traces share one exactly when "Failures" says so, and the counts add up** (grouping.stet, failures.stet). This is proved for any traces and prefixes, and so is that a failure's traces are in pasted order.
 

@@ -21,7 +21,7 @@ pub fn is_frame(line: Line) -> Bool { line.has_label(frame_starts) and recognize
 pub fn read_next(lines: [Line], from: Int) -> Reading? {
   for at in from..lines.size {
     if jvm.recognizes(lines[at]) { return jvm.read(lines, from, at) }
-    if node.recognizes(lines[at]) { return node.read(lines, from, at) }
+    if node.begins_stack(lines[at..]) { return node.read(lines, from, at) }
     if dotnet.recognizes(lines[at]) { return dotnet.read(lines, from, at) }
     if python.recognizes(lines[at]) { return python.read(lines, from, at) }
   }
@@ -32,7 +32,11 @@ pub fn read_next(lines: [Line], from: Int) -> Reading? {
 // Whether the trace's own lines have the mark of a cut.
 pub fn has_mark(reading: Reading, lines: [Line]) -> Bool {
   own = lines[reading.start..reading.end - reading.skipped]
-  if reading.layout == :python { python.has_mark(own) } else { own.any(line => line.marks_cut()) }
+  match reading.layout {
+    :python => python.has_mark(own)
+    :node => own.any(node.marks_cut)
+    :jvm | :dotnet => own.any(line => line.marks_cut())
+  }
 }
 
 // The number of the line where the trace begins, which in Python isn't that of a heading.

@@ -6,6 +6,7 @@ import ./headings
 import ./jvm
 import ./layouts
 import ./lines { Line, LogString, Stamp }
+import ./node_frames
 import ./python
 import ./quotations
 import ./times
@@ -32,7 +33,9 @@ pub fn read_lines(text: Str, timed: [Bool] = []) -> List<Line> {
     // A trace that's only in the later lines of a quotation is left there.
     raw = raws[line.number - 1]
     entry: Str = if line.more_lines > 0 and has_escaped_frame(raw) { line.text } else { raw }
-    if unquoted(entry, line.number) is some(pieces) and not heads_stack(plain, at) {
+    words = if has_escaped_frame(entry) { words_after_error(line) } else { none }
+    if unquoted(words else entry, line.number) is some(pieces) and not heads_stack(plain, at) {
+      if words is not none { lines.push(line) }
       var parts = lines_of(pieces)
       if edit parts.get(0) is some(first) {
         first.stamps.extend(line.stamps)
@@ -56,6 +59,12 @@ pub fn read_lines(text: Str, timed: [Bool] = []) -> List<Line> {
 
   // A quotation in a box can only be found now that the box is gone.
   quotations.join(lines)
+}
+
+// If the line may end one of Node's errors, returns the part of it that's the log's.
+fn words_after_error(line: Line) -> Text? {
+  (own, words) = try node_frames.cut_words(line)
+  if has_escaped_frame(own) { none } else { words.text }
 }
 
 // A blank line sets each piece apart from the next.

@@ -1,10 +1,12 @@
 // Reads an error as Node prints it, where a cause is one of the properties in braces after a stack.
 import ../errors { Link, Thrown }
+import ../frames { Frame }
 import ../traces { Reading }
 import ./headings
+import ./layouts
 import ./lines { Line }
 import ./names
-import ./node_frames { is_emitted, read_entry, read_frame }
+import ./node_frames { cut_words, is_emitted, read_entry, read_frame }
 
 // By default, V8 keeps no more frames than this.
 const frame_limit = 10
@@ -19,10 +21,23 @@ type Bracket { error: Size, is_own: Bool }
 
 type Reader { errors: List<Thrown>, open: List<Bracket> = [], at: Int }
 
-pub fn recognizes(line: Line) -> Bool { read_frame(line.text) is not none or is_emitted(line) }
+pub fn recognizes(line: Line) -> Bool { is_whole(line) or has_frame_and_words(line) }
+
+// Whether a stack begins at the first of the lines. A frame with words after it is only a message's
+// line if the real frames come next.
+pub fn begins_stack(lines: [Line]) -> Bool {
+  is_whole(lines[0])
+    or last_frame(lines) is not none
+    or (lines.size > 1 and lines[..2].all(has_frame_and_words))
+}
+
+// Whether the line has the mark of a cut, which may be all of the words after an error.
+pub fn marks_cut(line: Line) -> Bool {
+  line.marks_cut() or (cut_words(line) is some((_, words)) and words.marks_cut())
+}
 
 pub fn read(lines: [Line], from: Int, first: Int) -> Reading {
-  opening = names.heading_above(lines, from, first)
+  opening = names.heading_above(lines, from, first) else heading_in_words(lines, from, first)
   var reader = Reader { errors: [opening else Thrown { line: lines[first].number }], at: first }
   reader.read_stack(lines, 0)
   while reader.at < lines.size and reader.goes_on_to(lines[reader.at]) {
@@ -41,10 +56,38 @@ pub fn read(lines: [Line], from: Int, first: Int) -> Reading {
   reading
 }
 
+// console.error(one, other) prints the other's heading on the last line of the first.
+fn heading_in_words(lines: [Line], from: Int, first: Int) -> Thrown? {
+  if first - from >= headings.longest_message { return none }
+  (_, words) = try cut_words(try lines.get(from - 1))
+  if headings.find_in(words) is none { return none }
+  names.heading_above([words] + lines[from..=first], 0, first - from + 1)
+}
+
+// Reads the first of the lines, if it has a stack's last frame and then the log's words.
+fn last_frame(lines: [Line]) -> Frame? {
+  (own, words) = try cut_words(lines[0])
+  goes_on = lines.get(1) is some(next)
+    and (layouts.is_frame(next) or (read_entry(next) is some(entry) and not entry.is_cut()))
+  if goes_on and headings.find_in(words) is none { none } else { read_frame(own) }
+}
+
+fn is_whole(line: Line) -> Bool { read_frame(line.text) is not none or is_emitted(line) }
+
+fn has_frame_and_words(line: Line) -> Bool { cut_words(line) is some((own, _)) and own != "}" }
+
 // Adds the entries that come next to the error at this position.
 fn Reader.read_stack(edit self, lines: [Line], position: Size) {
   var error = position
-  while @at < lines.size and read_entry(lines[@at]) is some(entry) {
+  while @at < lines.size {
+    if @open.is_empty() and last_frame(lines[@at..]) is some(frame) {
+      @errors[error].printed.push(:call(frame))
+      @at += 1
+      return
+    }
+
+    entry = read_entry(lines[@at]) else break
+
     // It's the outermost error that was emitted, even if a flat cause was printed first.
     if entry is :emitted(_) and @open.is_empty() { error = 0 }
     @errors[error].printed.push(entry)
@@ -64,10 +107,14 @@ fn Reader.read_property(edit self, lines: [Line]) {
   bracket = copy (@open.last() else Bracket { error: @deepest(), is_own: true })
   if @open.is_empty() or (bracket.is_own and is_cause(line)) {
     @read_inner(lines, :cause, bracket.error)
+  } else if @open.size == 1 and cut_words(line) is some(("}", _)) {
+    // The rest of the line is the log's, even if it opens a bracket.
+    @open.clear()
+    @at += 1
   } else if begins_member(lines[@at..]) {
     @read_inner(lines, :member, bracket.error)
   } else {
-    if closes(line) { _ = @open.pop() }
+    if closes(line) or (bracket.is_own and line.text.starts_with("}")) { _ = @open.pop() }
     if opens(line) { @open.push(Bracket { ..bracket, is_own: false }) }
     @at += 1
   }
@@ -104,7 +151,7 @@ fn read_heading(line: Line) -> Thrown {
 
 // Whether the first of the lines is the heading of an error that has a stack.
 fn begins_member(lines: [Line]) -> Bool {
-  if lines.get(1) is some(next) and recognizes(next) { return true }
+  if lines.get(1) is some(next) and is_whole(next) { return true }
 
   // A property may have a name such as "lastError", and any value.
   line = lines[0]
@@ -116,17 +163,21 @@ fn begins_member(lines: [Line]) -> Bool {
 fn message_under(lines: [Line]) -> [Line] {
   (heading, below) = (lines[0], lines[1..])
   if names.message_under(value_in(heading), below, recognizes) is some(message) {
-    has_left =
-      message.any(line => is_cause(line) or (closes(line) and line.indent < heading.indent))
-    if not has_left { return message }
+    if not message.any(line => has_left(line, heading)) { return message }
   }
 
   for at, line in below.first_items(headings.longest_message) {
     if recognizes(line) { return below[..at] }
-    if headings.ends_message(line) or is_cause(line) or headings.find_in(line) is not none { break }
+    if headings.ends_message(line) or has_left(line, heading) { break }
+    if headings.find_in(line) is not none { break }
   }
 
   []
+}
+
+// Whether the line is beyond the error that has this heading.
+fn has_left(line: Line, heading: Line) -> Bool {
+  is_cause(line) or (line.indent < heading.indent and (closes(line) or line.text.starts_with("}")))
 }
 
 fn is_cause(line: Line) -> Bool {

@@ -19,6 +19,34 @@ pub fn read_frame(text: Str) -> Frame? {
   frame_at("<anonymous>", call)
 }
 
+// If the line goes on after a closing brace or a whole frame, returns that and the words after it.
+pub fn cut_words(line: Line) -> (Str, Line)? {
+  own = if line.text.starts_with("}") { "}" } else { try leading_frame(line.text) }
+  words = line.text.trim_prefix(own)
+  opens_properties = own != "}" and words == " \{"
+  if words.is_empty() or opens_properties { none } else { (own, Line.of(line.number, words)) }
+}
+
+// The words may end like a frame too, so it's the first place that ends this one.
+fn leading_frame(text: Str) -> Str? {
+  var rest = try text.strip_prefix("at "), previous: Str = ""
+  while rest.cut(' ') is (word, some(after)) {
+    if ends_frame(previous, word) {
+      frame = text.first_bytes(text.size - after.size - 1)
+      return if read_frame(frame) is none { none } else { frame }
+    }
+
+    (previous, rest) = (word, after)
+  }
+
+  none
+}
+
+fn ends_frame(previous: Str, word: Str) -> Bool {
+  if word is "(<anonymous>)" | "(native)" or previous == "(index" { return true }
+  word.has(':') and frame_at("", word.trim_prefix("(").trim_suffix(")")) is not none
+}
+
 pub fn is_emitted(line: Line) -> Bool {
   line.text.starts_with(emitted) and line.text.ends_with(" at:")
 }

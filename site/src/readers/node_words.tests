@@ -41,6 +41,7 @@ table Ending | text: Str {
   property   | "\n    at f (/a.js:1:1) \{\n  code: 'X'\n}#"
   nested     | "\n    at f (/a.js:1:1) \{\n  seen: Map(1) \{\n    \{\n      a: 1\n    } => 2\n  }\n}#"
   cause      | "\n    at f (/a.js:1:1) \{\n  [cause]: URIError: y\n      at g (/a.js:2:1)\n}#"
+  inner      | "\n    at f (/a.js:1:1) \{\n  [cause]: URIError: y\n      at g (/a.js:2:1) \{\n    a: 1\n  } more\n}#"
   text_cause | "\n    at f (/a.js:1:1) \{\n  [cause]: 'y'\n}#"
   flat_cause | "\n    at f (/a.js:1:1)#\ncaused by: URIError: y\n    at run (node:main:2:1)#"
   emitted    | "\n    at f (/a.js:1:1)\nEmitted 'error' event at:\n    at run (node:main:2:1)#"
