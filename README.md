@@ -100,6 +100,20 @@ The text can't always settle this:
 - A message's line that's a whole frame with words after it begins a stack, unless the real frames come next.
 - If the words run on to more lines, those are like any others of the log. So one such as `lastError: null` may take the next error's name.
 
+### A label that looks like a name
+
+For the JVM, Node and .NET, when another error's name comes straight after the colon, these are labels, and that other name is the error's:
+
+- a name that begins with a small letter and has no dot, as in `uncaughtException: TypeError: …`, or in a property of Node's such as `originalError`
+- a bare `Error` or `Exception` after another word, as in `Database Error: TypeError: …`. But `Error` is still the name straight after `Uncaught`, a time, a known level, or a label with its colon.
+
+The text can't always settle this, and neither guess is doubted:
+
+- `request failed Error: TypeError: bad` is a `TypeError`, even if it was an `Error` with that message. So is `dbError: TypeError: bad`, even if the class is called `dbError`.
+- The other name has to end in `Error`, `Exception` or `Throwable`, or be a class with its package. So `Database Error: AccessDenied: no` is an `Error`, and `Config Error: com.acme.Shop` is a `Shop`.
+- Any other label keeps the name, such as `DatabaseError:`, or `Error:` at the start of a line.
+- What the runtime prints after `Exception in thread "main"`, or as a cause, is always the name.
+
 ## Cycles
 
 Two frames match if they have the same name, parameters and file, whatever their line, their column, or the source that Python prints. A cycle is a turn of up to 200 frames that comes several times in a row, and it takes one row, such as "2 frames × 5".

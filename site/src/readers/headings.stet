@@ -1,12 +1,16 @@
 // Reads the line that names an error, such as "java.io.IOException: Broken pipe".
 import ../errors { Thrown }
 import ./lines { Line }
+import ./times
 
 // A message may run to this many lines before its frames begin.
 pub const longest_message = 200
 
 const name_bytes =
   ascii_set_where(c => c is 'a'..='z' | 'A'..='Z' | '0'..='9' | '_' | '.' | '$' | '+' | '`')
+
+const blanks = ascii_set(" \t")
+const separators = ascii_set(" \t-|]")
 
 const uncaught = "Exception in thread \""
 
@@ -47,17 +51,18 @@ pub fn names_error(text: Str) -> Bool {
 }
 
 // Finds the heading of the frames that begin at `first_frame`, looking back as far as `from`.
-pub fn above(lines: [Line], from: Int, first_frame: Int) -> Thrown? {
+// Python begins a line with its heading, so no name there is a logger's label.
+pub fn above(lines: [Line], from: Int, first_frame: Int, has_labels: Bool = true) -> Thrown? {
   claim if result is some(error) { stands_alone(error) }
 
   nearby = lines[max(from, first_frame - longest_message)..first_frame]
   last = try nearby.last()
   entry = nearby[(nearby.find_last_where(line => line.is_log_entry()) else 0)..]
-  if find_in_entry(entry) is some(error) { return error }
+  if find_in_entry(entry, has_labels) is some(error) { return error }
 
   // What looked like an entry may be a message's "ERROR: …", with an indented "Detail: …" under it.
   longer = nearby[(nearby.find_last_where(ends_message) else 0)..]
-  earlier = if longer[0].begins_with_level() { none } else { find_in_entry(longer) }
+  earlier = if longer[0].begins_with_level() { none } else { find_in_entry(longer, has_labels) }
   if last.indent > entry[0].indent {
     earlier else read_any_name(last)
   } else {
@@ -65,14 +70,15 @@ pub fn above(lines: [Line], from: Int, first_frame: Int) -> Thrown? {
   }
 }
 
-fn find_in_entry(entry: [Line]) -> Thrown? {
+fn find_in_entry(entry: [Line], has_labels: Bool) -> Thrown? {
   claim if result is some(found) { stands_alone(found) }
 
   // A message may quote other errors, so a line that begins with one is the better guess.
   position =
     entry.find_last_where(is_heading) else entry.find_last_where(line => find_in(line) is not none)
   at = try position
-  var error = try find_in(entry[at])
+  text = if has_labels { past_labels(entry[at]) } else { text_in(entry[at]) }
+  var error = read(try text, entry[at].number)
   for line in entry[at + 1..] { add_to_message(edit error, line) }
   error
 }
@@ -118,10 +124,41 @@ pub fn add_to_message(edit error: Thrown, line: Line) {
 pub fn find_in(line: Line) -> Thrown? {
   claim if result is some(error) { stands_alone(error) }
 
-  read(try text_in(line), line.number)
+  read(try past_labels(line), line.number)
 }
 
 // Returns the text of that heading, from its name to the end of the line.
+pub fn past_labels(line: Line) -> Str? {
+  var text = try text_in(line)
+  if line.text.starts_with(uncaught) { return text }
+  while text.cut_text(": ") is (name, some(after)) and names_error(after.trim_start()) {
+    if not is_label(name, line.text.first_bytes(line.text.size - text.size), line) { break }
+    text = after.trim_start()
+  }
+
+  text
+}
+
+// Whether a name that another follows is only the end of a label, as in "Database Error:
+// TypeError".
+fn is_label(name: Str, before: Str, line: Line) -> Bool {
+  if name.get(0) is some('a'..='z') { return not name.cut(' ').0.has('.') }
+  words = before.trim_end_chars(separators)
+  if name == "Exception" { return not words.is_empty() or line.is_stamped_entry }
+  name == "Error" and not words.is_empty() and not leads_to_name(last_word(words))
+}
+
+fn leads_to_name(word: Str) -> Bool {
+  is_time = times.begins(word) or times.is_stamped(word)
+  word == "Uncaught" or word.ends_with(":") or is_time or Line.of(0, word).is_log_entry()
+}
+
+fn last_word(text: Str) -> Str {
+  start = (text.bytes.find_last_where(byte => blanks.has(byte)) else -1) + 1
+  text.last_bytes(text.size - start)
+}
+
+// Returns the line from the first word that looks like an error's name, though it may be a label.
 pub fn text_in(line: Line) -> Str? {
   if line.quotes_input() { return none }
   if names_error(line.text) { return line.text }

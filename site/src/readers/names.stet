@@ -79,7 +79,7 @@ fn winner_in(lines: [Line], frame: Line) -> Int? {
 // Returns the line's heading, unless it has no message or is only the log's mention of an error.
 fn heading_in(line: Line) -> Heading? {
   if not line.text.has(':') or line.is_stamped_entry or times.begins(line.text) { return none }
-  text = try headings.text_in(line)
+  text = try headings.past_labels(line)
   if headings.is_heading(line) { return Heading.of(text) }
 
   words = Line.of(0, line.text.trim_suffix(text))

@@ -136,8 +136,13 @@ fn Reader.deepest(self) -> Size {
 
 // Returns what follows a property's name. Node puts "<ref *1>" before one that refers to itself.
 fn value_in(line: Line) -> Str {
-  var value: Str = line.text
-  if not headings.is_heading(line) { value = value.cut_text(": ").1 else value }
+  named = if headings.is_heading(line) {
+    headings.past_labels(line)
+  } else {
+    line.text.cut_text(": ").1
+  }
+
+  var value: Str = named else line.text
   if value.starts_with("<ref *") { value = value.cut_text("> ").1 else value }
   value
 }

@@ -21,7 +21,11 @@ pub fn read(lines: [Line], from: Int, first: Int) -> Reading {
   if not is_banner(lines[first]) { doubts.push(:no_start) }
 
   var error = read_error(lines, edit end, edit last, cause_message: "")
-  if is_link(lines[first]) and headings.above(lines, from, first) is some(above) { error = above }
+  if is_link(lines[first])
+      and headings.above(lines, from, first, has_labels: false) is some(above) {
+    error = above
+  }
+
   while link_at(lines, end, lines[last]) is some(link) {
     errors.push(Thrown { ..error, link })
     last = end
