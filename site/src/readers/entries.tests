@@ -1,6 +1,8 @@
 // A heading or a mention above one of the log's entries, and the stack below that.
-import ../finding { find_sightings }
-import ./log_helpers { last_messages, rows_of }
+import ../errors { Thrown }
+import ../finding { find_sightings, find_traces }
+import ../helpers { only_trace, outline }
+import ./log_helpers { Margin, behind, last_messages, rows_of }
 
 const ticks = "at process.processTicksAndRejections (node:internal/process/task_queues:105:5)"
 
@@ -27,4 +29,105 @@ test "an earlier line of the log doesn't take an error's name" {
     == ["cart is null", "Access Denied", "job failed, last lines:\n2027-01-08 03:15:00 step 1"]
   expect find_sightings(log).map(one => one.time?.text() else "none")
     == ["2027-01-08 03:12:44", "2027-01-08 03:14:00", "none"]
+}
+
+// A line that could head a stack, if one came next.
+table Earlier | text: Str {
+  heading     | "Error: cache is cold"
+  bare        | "java.lang.NullPointerException"
+  uncaught    | "Exception in thread \"main\" a.Old: x"
+  labeled     | "Job failed: TimeoutError: no reply"
+  mention     | "retrying after TimeoutError: no reply"
+  timed       | "2027-01-08 03:10:00 retrying after TimeoutError: no reply"
+  leveled     | "03:10:00 WARN retrying after TimeoutError: no reply"
+}
+
+// An entry's own words go at the "#".
+table Entry | text: Str {
+  dated     | "2027-01-08 03:11:00 #"
+  clock     | "[03:11:00] #"
+  older     | "Jan 8 03:11:00 #"
+  access    | "[08/Jan/2027 03:11:00] #"
+  level     | "WARN #"
+  dotnet    | "warn: #"
+  json      | `{"level":"info","msg":"#"}`
+}
+
+// Any later lines of the words go below the entry.
+fn Entry.saying(self, words: Str) -> Text {
+  first = words.cut('\n').0
+  @text.replace("#", first) + words.trim_prefix(first)
+}
+
+// How the error is named, in the entry or below it.
+table Named   | text: Str {
+  in_entry    | "request failed: TypeError: x"
+  below       | "GET /\nTypeError: x"
+  mention     | "GET /\nand then\nrequest failed TypeError: x\nand more"
+  any_name    | "GET /\nAccessDenied: x"
+  interrupted | "failed: TypeError: x\n2027-01-08 03:12:00 step 1"
+}
+
+table Stack | text: Str {
+  node      | "\n    at total (/srv/app/cart.js:8:5)\n    {ticks}"
+  jvm       | "\n\tat com.acme.App.main(App.java:9)"
+  dotnet    | "\n   at Acme.Program.Main()"
+}
+
+// The last trace's errors, but for where they were pasted.
+fn last_errors(text: Str) -> List<Thrown>? {
+  find_traces(text).last().map(found => found.errors.map(error => Thrown { ..error, line: 1 }))
+}
+
+test "whatever is above an entry that can head a stack, the trace reads as it does without that" (
+  above: List<(Earlier, Entry?)>,
+  entry: Entry,
+  named: Named,
+  stack: Stack,
+  margin: Margin,
+) {
+  var log = ""
+  for (earlier, between) in above.first_items(4) {
+    log.add("{earlier.text}\n")
+    if between is some(line) { log.add("{line.saying("tick")}\n") }
+  }
+
+  own = entry.saying(named.text) + stack.text
+  text = behind(margin.text, log + own)
+  expect last_errors(text) == last_errors(own) and only_trace(text).verdict() == :likely
+}
+
+test "an entry may have just a time that the frames don't have, in any label" {
+  margin = each(Margin.all.filter(one => one.text.contains("01:00:00"))).text
+  own = each("request failed: TypeError: x", "AccessDenied: x") + each(Stack.all).text
+  expect last_errors("{margin}{each(Earlier.all).text}\n{margin}{own}") == last_errors(own)
+}
+
+test "or it may hold a whole escaped trace" {
+  own = each("AccessDenied: x", "failed: TypeError: x") + Stack.jvm.text
+  (label, entry) = each(
+    ("", "\{\"stack\":\"{own.replace("\n", `\n`).replace("\t", `\t`)}\"}"),
+    (Margin.syslog.text, own.replace("\n", "#012").replace("\t", "#011")),
+  )
+  expect last_errors(behind(label, "{each(Earlier.all).text}\n{entry}")) == last_errors(own)
+}
+
+test "a cause with no frames doesn't take an entry's stack either" {
+  (first, stack) = each(
+    ("a.Top: x{Stack.jvm.text}\nCaused by: a.LowError", Stack.jvm),
+    ("Error: x{Stack.node.text}\ncaused by: LowError", Stack.node),
+  )
+  own = each(Entry.all).saying(each(Named.all).text) + stack.text
+  found = find_traces("{first}\n{own}")
+  expect found.size == 2 and outline(found[0])[1] == "cause LowError: "
+  expect found[0].verdict() != :likely and found[1].verdict() == :likely
+  expect last_errors("{first}\n{own}") == last_errors(own)
+}
+
+test "an entry that can't head the stack is still part of the message above it" {
+  entry = each(Entry.all.filter(one => one != :level)).saying("step 1")
+  above = each("", "a.Top: x{Stack.jvm.text}\nCaused by: ")
+  found = only_trace("{above}a.JobError: last lines:\n{entry}\nand more{Stack.jvm.text}")
+  expect found.errors[found.deepest()].message == "last lines:\n{entry}\nand more"
+  expect found.verdict() == :likely
 }
