@@ -114,6 +114,17 @@ The text can't always settle this, and neither guess is doubted:
 - Any other label keeps the name, such as `DatabaseError:`, or `Error:` at the start of a line.
 - What the runtime prints after `Exception in thread "main"`, or as a cause, is always the name.
 
+### A name above one of the log's entries
+
+For the JVM, Node and .NET, a heading or a mention doesn't reach across a log's entry if that entry, or a line below it, could head the stack by itself. An entry is a line that has a level, begins with a time that the frames don't have, or holds a whole escaped trace. A line could head a stack if it names an error anywhere, or if it's right above the frames and begins with any name, such as `AccessDenied:`. That goes for a cause's heading too, which is then left with no frames, and doubted.
+
+The text can't always settle this, and the guess isn't doubted:
+
+- A message may quote a log. If such a line or a later one names an error, or the message's last line is like `Status: failed` or `Done`, that takes the name.
+- If nothing from the entry down could head the stack, the earlier line still does, even if it had no part in it. Only an entry with a level such as `INFO` stops that.
+- With no entry between them, or from inside the last entry, a mention still wins over a name such as `AccessDenied:`.
+- A line that begins with an error's name is only an entry if a time came before that. Nor is one that begins with a level such as `ERROR:` and names no error, since a database's message may.
+
 ## Cycles
 
 Two frames match if they have the same name, parameters and file, whatever their line, their column, or the source that Python prints. A cycle is a turn of up to 200 frames that comes several times in a row, and it takes one row, such as "2 frames × 5".
@@ -145,6 +156,8 @@ Only a JVM's traces have such counts. It's proved that a cause in the chain is n
 **Each service's lines are read as if the others' weren't there** (readers/services.stet, finding.stet), so frames are never restored from another service. A service is the label in a Compose log, the pod and container in a log of several pods, or the host, program and process number in a syslog. It's proved that each labeled line goes to its own service alone, once and in order, and that the traces found are just those that the services give when each is read by itself. Reading the labels, and choosing where a line with no label goes, are only tested, in part on generated mixes of logs.
 
 **No line of a message takes the place of its error's name, and where the page has to guess, it says so** (readers/names.stet), within the limits below. This is only tested, on generated messages under each kind of heading, alone and in logs.
+
+**Nothing above a log's entry changes a trace that the entry, or a line below it, can head** (readers/names.stet). This is only tested, on generated logs with each kind of entry, behind each kind of label.
 
 **A stamped line after a Python trace's last error is never part of its message, and nor is any line after that one** (readers/python.stet). This is only tested, on generated logs with each form of stamp, behind each kind of label.
 
@@ -194,7 +207,7 @@ The compiler checks that no code makes a request, follows a link or loads an add
 - A parser's quotation is all message, and none of it is a sign of a cut. It runs from `at [Source:`, anywhere in a line, to the end of the first line that has `line: N, column: N]`. That has to come before the error's first frame, its count of more, or another `at [Source:`, or else the lines are read like any others. So a JVM error's quotation may show another runtime's frames, but not a JVM's. A stamped line ends Python's last message even in a quotation, and the rest of the quotation is passed over.
 - A later line of a message that begins with an error's name, such as `TypeError: bad`, looks just like the start of another trace. For the JVM, Node and .NET, the first heading wins. If it has a colon after its name, such lines are its message, so long as its stack follows within 200 lines, with no blank line or log entry between. If one of them is no further in than the heading, the text could as well be two errors, and the trace is doubted.
 - Otherwise such a line begins another trace, and may take the real heading's place with no warning. That goes for a line that only repeats the heading, for a heading that's inside a log's entry, as in `03:12:44 ERROR RangeError: …`, and for Python's messages. It goes too for a first heading such as `AccessDenied:`, which is only known for one when it's right above its frames. Under a JVM's cause, a mark of a cut or a parser's quotation that's left open ends the message, and the trace is doubted as cut.
-- For that rule, a log's entry is a line that has a level, begins with a time that the frames don't have, or holds a whole escaped trace. A first heading may follow a runtime's words or a label, as in `Uncaught TypeError: …` or `Job failed: TypeError: …`. After other words, it's only a mention.
+- For that rule, a log's entry is as "A name above one of the log's entries" says. A first heading may follow a runtime's words or a label, as in `Uncaught TypeError: …` or `Job failed: TypeError: …`. After other words, it's only a mention.
 - A trace that a heading quotes with `\n` for its line breaks stays in the message, if it's in double quotes or the error's own stack is next to that line.
 - A message line may begin with a level, such as `FATAL:` or `ERROR:`. After Python's last error, such a line is taken for the log's next entry, unless the cause's message has it too, or it has Postgres's two spaces after the colon.
 - Straight under a traceback's frames, a name that ends in `error` and has a colon after it, such as `struct.error:`, is the heading, whatever its message says. But a line that begins with a time that the frames don't have is the log's, whatever it says, and the traceback is doubted.

@@ -98,7 +98,8 @@ test "whatever is above an entry that can head a stack, the trace reads as it do
 }
 
 test "an entry may have just a time that the frames don't have, in any label" {
-  margin = each(Margin.all.filter(one => one.text.contains("01:00:00"))).text
+  // A Compose label is only known for one if a frame has it too.
+  margin = each(Margin.all.filter(one => one.text.contains("01:00:00") and one != :both)).text
   own = each("request failed: TypeError: x", "AccessDenied: x") + each(Stack.all).text
   expect last_errors("{margin}{each(Earlier.all).text}\n{margin}{own}") == last_errors(own)
 }
@@ -110,6 +111,13 @@ test "or it may hold a whole escaped trace" {
     (Margin.syslog.text, own.replace("\n", "#012").replace("\t", "#011")),
   )
   expect last_errors(behind(label, "{each(Earlier.all).text}\n{entry}")) == last_errors(own)
+}
+
+test "an earlier line doesn't name the error that wraps one of .NET's inner ones" {
+  stacks = "\n   at A.F()\n   --- End of inner exception stack trace ---\n   at A.Main()"
+  own =
+    "03:11:00 failed: A.TopException: x\n ---> A.LowException: y\n  B.QuotedException: z{stacks}"
+  expect last_errors("{each(Earlier.all).text}\n{own}") == last_errors(own)
 }
 
 test "a cause with no frames doesn't take an entry's stack either" {

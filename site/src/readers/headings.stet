@@ -83,6 +83,12 @@ fn find_in_entry(entry: [Line], has_labels: Bool) -> Thrown? {
   error
 }
 
+// Returns the position of the last line that could head the frames under these lines.
+pub fn last_possible(lines: [Line]) -> Int? {
+  if read_any_name(try lines.last()) is not none { return lines.size - 1 }
+  lines.find_last_where(line => text_in(line) is not none)
+}
+
 // Right above the frames, a type may have any name, such as "AccessDenied", even after "ERROR | ".
 fn read_any_name(line: Line) -> Thrown? {
   (before, after) = line.text.cut_text(" | ")
@@ -149,7 +155,7 @@ fn is_label(name: Str, before: Str, line: Line) -> Bool {
 }
 
 fn leads_to_name(word: Str) -> Bool {
-  is_time = times.begins(word) or times.is_stamped(word)
+  is_time = times.begins(word) or times.begins_with_stamp(word)
   word == "Uncaught" or word.ends_with(":") or is_time or Line.of(0, word).is_log_entry()
 }
 

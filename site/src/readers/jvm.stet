@@ -24,6 +24,8 @@ type Block {
   is_reference: Bool = false,
   // Whether all that comes before its stack is message, though some of it looks like a heading.
   names_another: Bool = false,
+  // Whether the log has gone on to another entry before the next stack, which is that entry's.
+  is_overtaken: Bool = false,
 }
 
 pub fn recognizes(line: Line) -> Bool {
@@ -102,7 +104,9 @@ fn read_line(edit blocks: List<Block>, lines: [Line]) -> Bool {
   edit block = blocks[blocks.size - 1]
   is_quotation = line.own_words().is_empty()
   is_message = block.frame_indent is none
-    and (is_quotation or block.names_another or headings.is_message(lines, recognizes))
+    and (is_quotation
+      or (not block.is_overtaken
+        and (block.names_another or headings.is_message(lines, recognizes))))
   if not (is_message and line.quotes_input()) and add_to_stack(edit block.error, line) {
     if block.frame_indent is none { block.frame_indent = line.indent }
     block.last_indent = line.indent
@@ -138,7 +142,14 @@ fn open_block(blocks: [Block], link: Link, heading: Str, lines: [Line]) -> Block
   // A parser's quotation that's left open shows that the trace was cut before the next heading.
   names_another = names.message_under(heading, lines[1..], recognizes) is some(message)
     and not message.any(later => later.quotes_input() and not later.text.has(']'))
-  Block { error, heading_indent: line.indent, is_reference: referred is not none, names_another }
+  is_overtaken = names.has_entry_with_stack(lines[1..], recognizes)
+  Block {
+    error,
+    heading_indent: line.indent,
+    is_reference: referred is not none,
+    names_another,
+    is_overtaken,
+  }
 }
 
 // A reference only matters if it leads the chain on to an error that was printed outside it.

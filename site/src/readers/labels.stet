@@ -43,7 +43,16 @@ pub fn lines_in(rows: [Row]) -> List<Line> {
   // This is how rows reach the readers, so no reader ever sees two services at once.
   proved require has_one_service(rows)
 
-  logs.read_lines(rows.map(row => row.text).join("\n"), timed: rows.map(row => row.is_timed))
+  logs.read_lines(
+    rows.map(row => row.text).join("\n"),
+    timed: rows.map(row => row.is_timed),
+    opening: List.filled_by(rows.size, at => opens_split_line(rows, at)),
+  )
+}
+
+// Whether this is the first of the rows that a syslog's line was split into.
+fn opens_split_line(rows: [Row], at: Int) -> Bool {
+  rows.get(at + 1)?.number == rows[at].number and rows.get(at - 1)?.number != rows[at].number
 }
 
 pub fn read_rows(text: Str) -> List<Row> {

@@ -38,6 +38,8 @@ pub data Line {
   // Whether a time was taken off it, in a log that puts none before its frames.
   is_stamped_entry: Bool = false,
   stamps: List<Stamp> = [],
+  // Whether it has a whole escaped trace in it, or is the first line that was taken out of one.
+  holds_trace: Bool = false,
   // The string that it was taken out of.
   string: LogString? = none,
   // If the text ends in a parser's quotation, these are its size and how many lines it runs on for.

@@ -24,10 +24,11 @@ const quote_mark = "\u{2}"
 type Piece { text: Text, string: LogString? }
 
 // A trace in a quoted string gives several lines that have the same number. `timed` says which
-// lines had a time in the label that has been taken off them.
-pub fn read_lines(text: Str, timed: [Bool] = []) -> List<Line> {
+// lines had a time in the label that has been taken off them, and `opening` which begin a trace
+// that was escaped in one entry.
+pub fn read_lines(text: Str, timed: [Bool] = [], opening: [Bool] = []) -> List<Line> {
   raws = text.lines()
-  plain = plain_lines(raws, timed: timed)
+  plain = plain_lines(raws, opening, timed: timed)
   var lines = List<Line>(), follows_entry = false
   for at, line in plain {
     // A trace that's only in the later lines of a quotation is left there.
@@ -48,7 +49,13 @@ pub fn read_lines(text: Str, timed: [Bool] = []) -> List<Line> {
 
       follows_entry = true
     } else {
-      lines.push(Line { ..line, follows_break: line.follows_break or follows_entry })
+      has_trace = has_escaped_frame(line.own_words()) and not line.quotes_input()
+      lines.push(Line {
+        ..line,
+        follows_break: line.follows_break or follows_entry,
+        holds_trace: line.holds_trace or has_trace,
+      })
+
       follows_entry = false
     }
   }
@@ -69,25 +76,39 @@ fn words_after_error(line: Line) -> Text? {
 
 // A blank line sets each piece apart from the next.
 fn lines_of(pieces: [Piece]) -> List<Line> {
-  var strings = List<LogString?>()
-  for piece in pieces { strings.grow_by(piece.text.count("\n") + 2, piece.string) }
-  plain_lines(pieces.map(piece => piece.text).join("\n\n").lines(), strings: strings)
+  var strings = List<LogString?>(), opening = List<Bool>()
+  for piece in pieces {
+    size = piece.text.count("\n") + 2
+    strings.grow_by(size, piece.string)
+    opening.append(List.filled_by(size, at => at == 0))
+  }
+
+  plain_lines(pieces.map(piece => piece.text).join("\n\n").lines(), opening, strings: strings)
 }
 
-fn plain_lines(raws: [Str], timed: [Bool] = [], strings: [LogString?] = []) -> List<Line> {
+fn plain_lines(
+  raws: [Str],
+  opening: [Bool],
+  timed: [Bool] = [],
+  strings: [LogString?] = [],
+) -> List<Line> {
   has_stamped_frames =
     raws.any(raw => has_stamp(raw) and layouts.is_frame(Line.of(0, without_stamp(raw))))
-  var lines = List<Line>()
+  var lines = List<Line>(), is_opening = false
   for index, raw in raws {
+    is_opening = is_opening or opening.get(index) == true
     line = Line {
       ..Line.of(index + 1, without_stamp(raw)),
       follows_break: lines.last()?.number != index,
       is_stamped_entry: not has_stamped_frames and has_stamp(raw),
       stamps: stamps_of(raw, has_timed_label: timed.get(index) == true),
+      holds_trace: is_opening,
       string: strings.get(index) else none,
     }
 
-    if not line.text.is_empty() { lines.push(line) }
+    if line.text.is_empty() { continue }
+    lines.push(line)
+    is_opening = false
   }
 
   quotations.join(lines)
@@ -240,6 +261,7 @@ fn remove_gutter(edit line: Line) {
       is_in_group: line.is_in_group,
       follows_break: line.follows_break,
       stamps: line.stamps,
+      holds_trace: line.holds_trace,
       string: line.string,
     }
   }

@@ -1,5 +1,6 @@
-// Keeps an error's name when a later line of its message begins with another error's. The text
-// can't always settle which of them the frames belong to, so the first heading wins.
+// Chooses among the headings above a stack, since a line of a message may begin with another
+// error's name. The text can't always settle it, so the first heading since the log's last entry
+// wins.
 import ../errors { Thrown }
 import ./dotnet
 import ./headings { names_error }
@@ -38,14 +39,41 @@ pub fn message_under(heading: Str, below: [Line], is_stack: fn(Line) -> Bool) ->
 pub fn heading_above(lines: [Line], from: Int, first_frame: Int) -> Thrown? {
   claim if result is some(error) { headings.stands_alone(error) }
 
-  top = max(from, first_frame - headings.longest_message)
-  winner = winner_in(lines[top..first_frame], lines[first_frame])
-  at = top + (winner else return headings.above(lines, from, first_frame))
+  frame = lines[first_frame]
+  top = furthest_heading(lines[..first_frame], from, frame)
+  winner = winner_in(lines[top..first_frame], frame)
+  at = top + (winner else return headings.above(lines, top, first_frame))
 
   // If the winner is one of .NET's inner errors, the outermost is further up.
-  var error = try (headings.find_in(lines[at]) else headings.above(lines, from, at + 1))
+  var error = try (headings.find_in(lines[at])
+    else headings.above(lines, furthest_heading(lines[..=at], from, frame), at + 1))
   for line in lines[at + 1..first_frame] { add_to_message(edit error, lines[at].indent, line) }
   error
+}
+
+// Returns how far up these lines a heading may be, if its message runs to their end.
+fn furthest_heading(lines: [Line], from: Int, frame: Line) -> Int {
+  top = max(from, lines.size - headings.longest_message)
+  top + (entry_of(lines[top..], frame) else 0)
+}
+
+// Whether the next stack in these lines belongs to one of the log's entries among them.
+pub fn has_entry_with_stack(lines: [Line], is_stack: fn(Line) -> Bool) -> Bool {
+  end = lines.first_items(headings.longest_message).find_where(is_stack) else return false
+  entry_of(lines[..end], lines[end]) is not none
+}
+
+// Finds the last entry that could head the frame under these lines, itself or by a line below it.
+fn entry_of(lines: [Line], frame: Line) -> Int? {
+  lines[..=try headings.last_possible(lines)].find_last_where(line => is_entry(line, frame))
+}
+
+fn is_entry(line: Line, frame: Line) -> Bool {
+  if line.is_stamped_entry or line.has_stamp_beyond(frame) { return true }
+
+  // After a heading's name, a level or a trace is only part of its message.
+  if headings.is_heading(line) or dotnet.begins_inner(line) { return false }
+  line.holds_trace or is_logged(line) or times.begins_with_stamp(line.text)
 }
 
 // Adds a line to the message of an error whose heading has this indentation.

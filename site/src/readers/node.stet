@@ -123,7 +123,10 @@ fn Reader.read_property(edit self, lines: [Line]) {
 fn Reader.read_inner(edit self, lines: [Line], link: Link, enclosing: Size) {
   is_aside = link == :member or @errors[enclosing].is_aside
   var error = Thrown { ..read_heading(lines[@at]), link, enclosing, is_aside }
-  message = message_under(lines[@at..])
+
+  // In braces, it takes a closing one to get back to the log.
+  is_overtaken = @open.is_empty() and names.has_entry_with_stack(lines[@at + 1..], recognizes)
+  message: [Line] = if is_overtaken { [] } else { message_under(lines[@at..]) }
   for line in message { names.add_to_message(edit error, lines[@at].indent, line) }
   @at += 1 + message.size
   @errors.push(error)

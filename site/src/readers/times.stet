@@ -32,8 +32,7 @@ pub fn begins(line: Str) -> Bool {
 // Whether the line begins with a date and time, perhaps after a bracket, or is an access log's, as
 // in `10.0.0.1 - ann [08/Jan/2027:03:12:44 +0000] "GET /"`.
 pub fn is_stamped(line: Str) -> Bool {
-  start = line.trim_prefix("[").bytes
-  if begins_with_log_time(start) or begins_with_access_time(start) { return true }
+  if begins_with_stamp(line) { return true }
   var rest: [u8] = line.bytes
   for _ in 0..3 {
     word_end = rest.find_in(blanks) else return false
@@ -41,6 +40,11 @@ pub fn is_stamped(line: Str) -> Bool {
   }
 
   rest.strip_prefix("[") is some(inside) and begins_with_access_time(inside)
+}
+
+pub fn begins_with_stamp(line: Str) -> Bool {
+  start = line.trim_prefix("[").bytes
+  begins_with_log_time(start) or begins_with_access_time(start)
 }
 
 fn begins_with_log_time(text: [u8]) -> Bool {
