@@ -114,6 +114,13 @@ The text can't always settle this, and neither guess is doubted:
 - Any other label keeps the name, such as `DatabaseError:`, or `Error:` at the start of a line.
 - What the runtime prints after `Exception in thread "main"`, or as a cause, is always the name.
 
+### An entry that quotes a trace
+
+A line may quote a trace, with `\n` for its line breaks. If the line heads a stack of its own, or names a cause, the trace stays in its message. Otherwise it's read and counted, whatever the line's words mention.
+
+- If a line names an error and then quotes a trace, that stays too when the line is inside another trace: in a message that a stack or a link follows, or indented as a property or Python's source is.
+- Such a line is still taken for the heading of the next frames if they have none, or just one such as `AccessDenied:`. If it begins with its error's name, it may also be the first heading of a message that names another, which is doubted.
+
 ### A name above one of the log's entries
 
 For the JVM, Node and .NET, a heading or a mention doesn't reach across a log's entry if that entry, or a line below it, could head the stack by itself. An entry is a line that has a level, begins with a time that the frames don't have, or holds a whole escaped trace. A line could head a stack if it names an error anywhere, or if it's right above the frames and begins with any name, such as `AccessDenied:`. That goes for a cause's heading too, which is then left with no frames, and doubted.
@@ -165,6 +172,8 @@ Only a JVM's traces have such counts. It's proved that a cause in the chain is n
 
 **Words after a Node error's closing brace never hide a trace below it, or make it part of that error** (readers/node.stet). This is only tested, on generated logs behind each kind of label, which must read just as they do without those words.
 
+**A trace that's quoted in a log's entry is never silently lost for what the entry's words mention: it's either counted, or in an error's message** (readers/logs.stet, readers/strays.stet). This is only tested, on generated logs that must read just as they do with plain words, and with entries put anywhere among other traces.
+
 **Every trace that's found is in exactly one failure, two traces share one exactly when "Failures" says so, and the counts add up** (grouping.stet, failures.stet). This is proved for any traces and prefixes, and so is that a failure's traces are in pasted order.
 
 **A failure that has a doubted trace is never called likely** (failures.stet). It's proved that a failure's traces are all likely or all doubted. That the list and its summary use the first one's verdict is only tested.
@@ -208,7 +217,7 @@ The compiler checks that no code makes a request, follows a link or loads an add
 - A later line of a message that begins with an error's name, such as `TypeError: bad`, looks just like the start of another trace. For the JVM, Node and .NET, the first heading wins. If it has a colon after its name, such lines are its message, so long as its stack follows within 200 lines, with no blank line or log entry between. If one of them is no further in than the heading, the text could as well be two errors, and the trace is doubted.
 - Otherwise such a line begins another trace, and may take the real heading's place with no warning. That goes for a line that only repeats the heading, for a heading that's inside a log's entry, as in `03:12:44 ERROR RangeError: …`, and for Python's messages. It goes too for a first heading such as `AccessDenied:`, which is only known for one when it's right above its frames. Under a JVM's cause, a mark of a cut or a parser's quotation that's left open ends the message, and the trace is doubted as cut.
 - For that rule, a log's entry is as "A name above one of the log's entries" says. A first heading may follow a runtime's words or a label, as in `Uncaught TypeError: …` or `Job failed: TypeError: …`. After other words, it's only a mention.
-- A trace that a heading quotes with `\n` for its line breaks stays in the message, if it's in double quotes or the error's own stack is next to that line.
+- If a trace that a heading quotes isn't in double quotes, it only stays in the message when the error's own stack is next to that line.
 - A message line may begin with a level, such as `FATAL:` or `ERROR:`. After Python's last error, such a line is taken for the log's next entry, unless the cause's message has it too, or it has Postgres's two spaces after the colon.
 - Straight under a traceback's frames, a name that ends in `error` and has a colon after it, such as `struct.error:`, is the heading, whatever its message says. But a line that begins with a time that the frames don't have is the log's, whatever it says, and the traceback is doubted.
 - Straight under a traceback's last message, `Stack (most recent call last):` and its frames only say where the log was written, and are left out. A mark of a cut among them is still doubted. Anywhere else, those frames are a trace with no start.

@@ -99,7 +99,7 @@ fn read_line(edit blocks: List<Block>, lines: [Line]) -> Bool {
   }
 
   // An older JVM doesn't say how a reference is linked.
-  if line.own_words().contains(reference_mark) and not line.marks_cut() { return true }
+  if has_reference(line) and not line.marks_cut() { return true }
 
   edit block = blocks[blocks.size - 1]
   is_quotation = line.own_words().is_empty()
@@ -185,6 +185,8 @@ fn read_link(text: Str) -> (Link, Str)? {
 pub fn is_java_link(line: Line) -> Bool {
   read_link(line.text) is some((_, heading)) and headings.read(heading, 0).kind.has('.')
 }
+
+pub fn has_reference(line: Line) -> Bool { line.own_words().contains(reference_mark) }
 
 fn omitted_count(line: Line) -> Size? {
   line.count_between("... ", " more") else line.count_between("... ", " common frames omitted")

@@ -15,6 +15,8 @@ const cut_phrases: List<Text> = [
   "<snip>", "[snip]",
 ]
 
+const escaped_frames: List<Text> = [`\n\tat `, `\n    at `, `\n   at `, `\n  File `]
+
 // A date and time that was taken off the start of a line.
 pub type Stamp =
   // It was in a pod's or a syslog's label.
@@ -131,6 +133,8 @@ pub fn Line.count_between(self, before: Str, after: Str) -> Size? {
   digits = try (try @text.strip_prefix(before)).strip_suffix(after)
   Size.of(try digits.parse_digits(10))
 }
+
+pub fn has_escaped_frame(text: Str) -> Bool { escaped_frames.any(frame => text.contains(frame)) }
 
 pub fn is_level(word: Str) -> Bool { log_levels.has(word) }
 

@@ -5,13 +5,13 @@ import ./groups
 import ./headings
 import ./jvm
 import ./layouts
-import ./lines { Line, LogString, Stamp }
+import ./lines { Line, LogString, Stamp, has_escaped_frame }
 import ./node_frames
 import ./python
 import ./quotations
+import ./strays
 import ./times
 
-const escaped_frames: List<Text> = [`\n\tat `, `\n    at `, `\n   at `, `\n  File `]
 const color_bytes = ascii_set("0123456789;")
 
 const short_escapes: List<(Text, Text)> = [(`\n`, "\n"), (`\r`, ""), (`\t`, "\t"), (`\/`, "/")]
@@ -29,13 +29,29 @@ type Piece { text: Text, string: LogString? }
 pub fn read_lines(text: Str, timed: [Bool] = [], opening: [Bool] = []) -> List<Line> {
   raws = text.lines()
   plain = plain_lines(raws, opening, timed: timed)
-  var lines = List<Line>(), follows_entry = false
+  var released = Set<Int>()
+  loop {
+    (lines, held) = with_traces_out(plain, raws, released)
+    stray = strays.among(held, lines)
+    if stray.is_empty() { return lines }
+    for number in stray { released.add(number) }
+  }
+}
+
+// Puts the traces that a line quotes in its place, unless it may be a heading and hasn't been
+// released. Also returns the numbers of the lines that were held back for that.
+fn with_traces_out(plain: [Line], raws: [Str], released: Set<Int>) -> (List<Line>, Set<Int>) {
+  var lines = List<Line>(), held = Set<Int>(), follows_entry = false
   for at, line in plain {
     // A trace that's only in the later lines of a quotation is left there.
     raw = raws[line.number - 1]
     entry: Str = if line.more_lines > 0 and has_escaped_frame(raw) { line.text } else { raw }
     words = if has_escaped_frame(entry) { words_after_error(line) } else { none }
-    if unquoted(words else entry, line.number) is some(pieces) and not heads_stack(plain, at) {
+    quoted = unquoted(words else entry, line.number)
+    is_held = quoted is not none
+      and not released.has(line.number)
+      and (names_before_quote(words else entry) or heads_stack(plain, at))
+    if quoted is some(pieces) and not is_held {
       if words is not none { lines.push(line) }
       var parts = lines_of(pieces)
       if edit parts.get(0) is some(first) {
@@ -49,6 +65,7 @@ pub fn read_lines(text: Str, timed: [Bool] = [], opening: [Bool] = []) -> List<L
 
       follows_entry = true
     } else {
+      if quoted is some([_, ..]) { held.add(line.number) }
       has_trace = has_escaped_frame(line.own_words()) and not line.quotes_input()
       lines.push(Line {
         ..line,
@@ -65,7 +82,7 @@ pub fn read_lines(text: Str, timed: [Bool] = [], opening: [Bool] = []) -> List<L
   lines.retain(line => not line.text.is_empty())
 
   // A quotation in a box can only be found now that the box is gone.
-  quotations.join(lines)
+  (quotations.join(lines), held)
 }
 
 // If the line may end one of Node's errors, returns the part of it that's the log's.
@@ -120,9 +137,6 @@ fn unquoted(line: Str, number: Int) -> List<Piece>? {
 
   marked = with_marks(line)
   pieces = marked.split_text("\"")
-
-  // An error's message may quote another service's trace, and is still just a message.
-  if not has_escaped_frame(pieces[0]) and has_heading(pieces[0]) { return none }
   var traces = List<Piece>()
   for position, piece in pieces {
     if not has_escaped_frame(piece) { continue }
@@ -168,6 +182,13 @@ pub fn without_traces(line: Str, traces: Str) -> Text {
   words
 }
 
+// An error's message may quote another service's trace, and is still just a message.
+fn names_before_quote(line: Str) -> Bool {
+  marked = with_marks(line)
+  before = marked.cut('"').0
+  not has_escaped_frame(before) and has_heading(before)
+}
+
 // Whether the line names an error whose stack is on lines of its own. Then any trace that's escaped
 // in it, even with no quotes, is only part of its message.
 fn heads_stack(lines: [Line], at: Int) -> Bool {
@@ -181,8 +202,6 @@ fn has_heading(text: Str) -> Bool {
   line = Line.of(0, without_stamp(text))
   headings.find_in(line) is not none or jvm.is_java_link(line) or dotnet.begins_inner(line)
 }
-
-fn has_escaped_frame(text: Str) -> Bool { escaped_frames.any(frame => text.contains(frame)) }
 
 fn unescaped(text: Str) -> Text {
   var plain = text.replace(quote_mark, "\"")

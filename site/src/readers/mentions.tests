@@ -63,10 +63,12 @@ test "whatever an entry's words mention, the log reads as it does with plain one
   drawn: List<Logged>,
   margin: Margin,
 ) {
-  logged = drawn.first_items(4)
+  // A cut traceback may take the next line for its heading, and then those words are its message.
+  logged = drawn.filter(one => one.above != :cut_python).first_items(4)
   mentioning = logged.map(one => one.text(one.mention.text))
-  plain =
-    logged.map(one => one.text(one.mention.text.replace("Error", "").replace("Exception", "")))
+  plain = logged.map(
+    one => one.text(one.mention.text.replace("Error", " is bad").replace("Exception", ""))
+  )
   expect find_sightings(behind(margin.text, mentioning.join("\n")))
     == find_sightings(behind(margin.text, plain.join("\n")))
 }
@@ -88,6 +90,12 @@ test "a quoted trace is either counted or in an error's message" (
   for at in 0..min(drawn.size, 4) {
     expect found.any(one => one.errors.any(error => error.message.contains("quoted{at}")))
   }
+}
+
+test "a brace that's left open doesn't swallow an entry's traceback" {
+  log = "{Other.unclosed.text}\n{each("failed", Mention.label.text)} {Quoted.python.text}"
+  expect find_traces(log).map(one => one.errors[0].headline())
+    == ["RangeError: x", "KeyError: quoted"]
 }
 
 test "a line that heads a stack keeps what it quotes in its message, however long that is" {
@@ -116,6 +124,6 @@ test "what a property, a line of source or a circular reference quotes doesn't b
 
 test "an entry doesn't head the frames that are in the next one's string" {
   next = `{"StackTrace":"   at A.F()\n   at A.Main()"}`
-  expect rows_of("{entries[each(0, 1)]}\n{next}")
+  expect rows_of("{entries[each(0, 1)]}\nworker ready\n{next}")
     == ["1 likely TypeError at total", "1 doubted Unnamed error at no frame of ours"]
 }

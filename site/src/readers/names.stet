@@ -4,7 +4,7 @@
 import ../errors { Thrown }
 import ./dotnet
 import ./headings { names_error }
-import ./lines { Line }
+import ./lines { Line, has_escaped_frame }
 import ./times
 
 // Only a logger begins a line with one of these. Those in lower case are .NET's.
@@ -110,6 +110,7 @@ fn heading_in(line: Line) -> Heading? {
   text = try headings.past_labels(line)
   if headings.is_heading(line) { return Heading.of(text) }
 
+  if has_escaped_frame(line.own_words()) { return none }
   words = Line.of(0, line.text.trim_suffix(text))
   if words.is_log_entry() or is_logged(words) or words.text.has('"') { return none }
   is_label = words.text.ends_with(":") or line.has_label(runtime_words)

@@ -11,6 +11,9 @@ import ./node_frames { cut_words, is_emitted, read_entry, read_frame }
 // By default, V8 keeps no more frames than this.
 const frame_limit = 10
 
+// How much further in than its heading an outermost error's frames are.
+const frame_indent = 4
+
 const cause_labels: List<Text> = ["[cause]: ", "cause: "]
 
 // Loggers such as pino print a cause after the stack, with no braces.
@@ -19,7 +22,7 @@ const flat_cause_labels: List<Text> = ["Caused by: ", "caused by: "]
 // An open bracket, in the error at this position. It's that error's own, or a property's value.
 type Bracket { error: Size, is_own: Bool }
 
-type Reader { errors: List<Thrown>, open: List<Bracket> = [], at: Int }
+type Reader { errors: List<Thrown>, open: List<Bracket> = [], at: Int, margin: Int }
 
 pub fn recognizes(line: Line) -> Bool { is_whole(line) or has_frame_and_words(line) }
 
@@ -38,7 +41,13 @@ pub fn marks_cut(line: Line) -> Bool {
 
 pub fn read(lines: [Line], from: Int, first: Int) -> Reading {
   opening = names.heading_above(lines, from, first) else heading_in_words(lines, from, first)
-  var reader = Reader { errors: [opening else Thrown { line: lines[first].number }], at: first }
+  margin = max(lines[first].indent - frame_indent, 0)
+  var reader = Reader {
+    errors: [opening else Thrown { line: lines[first].number }],
+    at: first,
+    margin,
+  }
+
   reader.read_stack(lines, 0)
   while reader.at < lines.size and reader.goes_on_to(lines[reader.at]) {
     reader.read_property(lines)
@@ -68,6 +77,7 @@ fn heading_in_words(lines: [Line], from: Int, first: Int) -> Thrown? {
 fn last_frame(lines: [Line]) -> Frame? {
   (own, words) = try cut_words(lines[0])
   goes_on = lines.get(1) is some(next)
+    and not next.is_past_quote(lines[0])
     and (layouts.is_frame(next) or (read_entry(next) is some(entry) and not entry.is_cut()))
   if goes_on and headings.find_in(words) is none { none } else { read_frame(own) }
 }
@@ -99,6 +109,7 @@ fn Reader.read_stack(edit self, lines: [Line], position: Size) {
 
 fn Reader.goes_on_to(self, line: Line) -> Bool {
   if @open.is_empty() { return line.has_label(flat_cause_labels) }
+  if line.holds_trace and line.indent <= @margin { return false }
   line.indent > 0 or not (line.is_log_entry() or headings.is_heading(line))
 }
 

@@ -107,6 +107,11 @@ test "the words may be the heading of another error, or quote its trace" {
   expect outline(found[1]) == ["outermost TypeError: g"] and found[1].verdict() == :likely
 }
 
+test "a frame beyond the closing quote doesn't keep one in a string from being the last" {
+  entry = `{"stack":"TypeError: y\n    at g (node:main:3:1) retrying"}`
+  expect find_traces("{entry}\n  File \"a.py\", line 2, in f")[0] == only_trace(entry)
+}
+
 test "punctuation after the brace hides nothing either" {
   first = "Error: x{Ending.property.text.replace("#", each(", retrying", ".", "\tuser 7"))}"
   found = find_traces("{first}\nfailed TypeError: y\n    at g (node:main:3:1)")
