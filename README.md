@@ -71,7 +71,7 @@ The rule has its limits:
 
 ### A traceback in a string ends at its closing quote
 
-In JSON, logfmt and any other log, a Python traceback that's in a double-quoted string ends where that closes. Inside the string, its message ends as above, though not at a blank line.
+In JSON, logfmt and any other log, a Python traceback that's in a double-quoted string ends where that closes. So does one in a single-quoted string that begins `Traceback (most recent call last):`, as in a logged dictionary, where `\'` is a quote inside it. Inside the string, its message ends as above, though not at a blank line.
 
 - Its last message has nothing from beyond the quote. The lines after it are the log's, and may give the next trace its time.
 - If the string closes before the error is named, the error is unnamed and doubted. That goes for one that closes inside the word `File`, or inside `Traceback` after a cause, too.
@@ -83,6 +83,7 @@ In JSON, logfmt and any other log, a Python traceback that's in a double-quoted 
 This rule has its limits too:
 
 - A string is only read if it has a frame after a `\n`. So one that holds just "During handling…" joins nothing, and the tracebacks on either side of it are two traces.
+- A single-quoted string that begins in any other way isn't known for one. Its traceback is usually cut at its first frame, and then it's unnamed and doubted.
 - A string that closes inside the error's name or message, or inside "During handling…", looks whole.
 - A string that's left open has no end, so it's read like a bare traceback, and doubted as cut. If a line has a quote with no partner, any text that a quote follows is taken for a string.
 - If a parser's quotation begins in the string and closes on a later line, the lines up to there are passed over, and give no trace a time.
@@ -170,6 +171,8 @@ Only a JVM's traces have such counts. It's proved that a cause in the chain is n
 
 **Nothing beyond a traceback's closing quote is ever part of its last message. If its string closes before its error is named, it's doubted, whatever line follows, unless a later string carries it on** (readers/python.stet, readers/logs.stet). This is only tested, in part on generated logs in several formats and behind each kind of label, where each traceback must read just as it does alone.
 
+**A traceback in single quotes that begins with its banner reads just as it does in double quotes** (readers/logs.stet). This is only tested, on generated tracebacks in several formats and behind each kind of label.
+
 **Words after a Node error's closing brace never hide a trace below it, or make it part of that error** (readers/node.stet). This is only tested, on generated logs behind each kind of label, which must read just as they do without those words.
 
 **A trace that's quoted in a log's entry is never silently lost for what the entry's words mention: it's either counted, or in an error's message** (readers/logs.stet, readers/strays.stet). This is only tested, on generated logs that must read just as they do with plain words, and with entries put anywhere among other traces.
@@ -217,7 +220,7 @@ The compiler checks that no code makes a request, follows a link or loads an add
 - A later line of a message that begins with an error's name, such as `TypeError: bad`, looks just like the start of another trace. For the JVM, Node and .NET, the first heading wins. If it has a colon after its name, such lines are its message, so long as its stack follows within 200 lines, with no blank line or log entry between. If one of them is no further in than the heading, the text could as well be two errors, and the trace is doubted.
 - Otherwise such a line begins another trace, and may take the real heading's place with no warning. That goes for a line that only repeats the heading, for a heading that's inside a log's entry, as in `03:12:44 ERROR RangeError: …`, and for Python's messages. It goes too for a first heading such as `AccessDenied:`, which is only known for one when it's right above its frames. Under a JVM's cause, a mark of a cut or a parser's quotation that's left open ends the message, and the trace is doubted as cut.
 - For that rule, a log's entry is as "A name above one of the log's entries" says. A first heading may follow a runtime's words or a label, as in `Uncaught TypeError: …` or `Job failed: TypeError: …`. After other words, it's only a mention.
-- If a trace that a heading quotes isn't in double quotes, it only stays in the message when the error's own stack is next to that line.
+- If a trace that a heading quotes isn't in a string that the page knows, it only stays in the message when the error's own stack is next to that line.
 - A message line may begin with a level, such as `FATAL:` or `ERROR:`. After Python's last error, such a line is taken for the log's next entry, unless the cause's message has it too, or it has Postgres's two spaces after the colon.
 - Straight under a traceback's frames, a name that ends in `error` and has a colon after it, such as `struct.error:`, is the heading, whatever its message says. But a line that begins with a time that the frames don't have is the log's, whatever it says, and the traceback is doubted.
 - Straight under a traceback's last message, `Stack (most recent call last):` and its frames only say where the log was written, and are left out. A mark of a cut among them is still doubted. Anywhere else, those frames are a trace with no start.

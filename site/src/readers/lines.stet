@@ -26,7 +26,7 @@ pub type Stamp =
   // It was before the string in which this is the first line.
   | before_string
 
-// A double-quoted string that has a trace in it, known by its line and its position there.
+// A quoted string that has a trace in it, known by its line and its position there.
 pub data LogString { number: Int, position: Int, is_closed: Bool }
 
 // `number` counts the lines of the pasted text from 1, and `text` is trimmed.

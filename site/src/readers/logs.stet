@@ -145,19 +145,60 @@ fn unquoted(line: Str, number: Int) -> List<Piece>? {
     is_string = position % 2 == 1 or pieces.size % 2 == 0
     is_closed = position < pieces.size - 1
     string = if is_string { some(LogString { number, position, is_closed }) } else { none }
-    traces.push(Piece { text: unescaped(piece), string })
+    var text = unescaped(piece)
+
+    // Outside a string, it's a frame's own quote that has ended this piece. So File is no name.
+    if not is_string and text.trim_end().ends_with("\n  File") { text = "{text.trim_end()} \"" }
+    traces.push(Piece { text, string })
     if is_string and not is_closed { traces.push(Piece { text: "[truncated]", string }) }
   }
 
   traces
 }
 
-fn with_marks(line: Str) -> Text { line.replace(`\\`, backslash_mark).replace(`\"`, quote_mark) }
+fn with_marks(line: Str) -> Text {
+  with_double_quotes(line.replace(`\\`, backslash_mark).replace(`\"`, quote_mark))
+}
+
+// Rewrites each traceback that's in single quotes, as in a logged dictionary, to be in double ones.
+fn with_double_quotes(marked: Str) -> Text {
+  var written = "", rest = marked, quotes = 0
+  while rest.cut('\'') is (before, some(after)) {
+    written.add(before)
+    quotes += before.count("\"")
+    size = if before.ends_with("\\") { none } else { traceback_size(after, quotes % 2 == 1) }
+    if size is some(end) {
+      written.add("\"" + after.first_bytes(end).replace("\"", quote_mark).replace(`\'`, "'"))
+      if end == after.size { return written }
+      written.add("\"")
+      rest = after.last_bytes(after.size - end - 1)
+    } else {
+      written.add("'")
+      rest = after
+    }
+  }
+
+  written + rest
+}
+
+// If a traceback follows a single quote, returns how far its string runs.
+fn traceback_size(text: Str, follows_open_quote: Bool) -> Int? {
+  if not text.starts_with(python.banner) { return none }
+  var size = 0
+  while size < text.size and (text[size] != '\'' or text[size - 1] == '\\') { size += 1 }
+  inside = text.first_bytes(size)
+
+  // In a double-quoted string, the quotes around a frame's path would be escaped.
+  is_own_string = not follows_open_quote or inside.contains(`\n  File "`)
+  if is_own_string and has_escaped_frame(inside) { size } else { none }
+}
 
 // Returns what the log itself wrote on a pasted line. `traces` is what was read from it as traces.
 pub fn without_traces(line: Str, traces: Str) -> Text {
   own = traces.lines()
-  if line.trim_end().strip_suffix(own[0]) is some(before) { return before }
+  if line.trim_end().strip_suffix(own[0]) is some(before) and not has_escaped_frame(before) {
+    return before
+  }
 
   // Otherwise the line was split, at a syslog's breaks or at those in its strings.
   is_escaped = has_escaped_frame(line)

@@ -106,3 +106,10 @@ test "single quotes inside a double-quoted string are only part of its text" {
     `got 'Traceback (most recent call last):\n  File \"a.py\", line 1, in f\nKeyError: x' today`
   expect last_messages("\{\"m\":\"{inner}\"}\nworker ready") == ["x' today"]
 }
+
+test "a date in a string that's left open isn't the entry's time" {
+  parts: List<Part> = [:dated, :frame]
+  log = "{Logged { parts: [], format: :stray, is_open: true }.text("'")}\n"
+    + Logged { parts, format: :twice, is_open: true }.text("'")
+  expect find_sightings(log.replace("\n", "\nworker ready\n")).all(one => one.time is none)
+}
