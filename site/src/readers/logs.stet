@@ -12,6 +12,7 @@ import ./quotations
 import ./strays
 import ./times
 
+const cut_mark = "[truncated]"
 const color_bytes = ascii_set("0123456789;")
 
 const short_escapes: List<(Text, Text)> = [(`\n`, "\n"), (`\r`, ""), (`\t`, "\t"), (`\/`, "/")]
@@ -137,7 +138,7 @@ fn unquoted(line: Str, number: Int) -> List<Piece>? {
 
   marked = with_marks(line)
   pieces = marked.split_text("\"")
-  var traces = List<Piece>()
+  var traces = List<Piece>(), has_traceback = false
   for position, piece in pieces {
     if not has_escaped_frame(piece) { continue }
 
@@ -146,15 +147,25 @@ fn unquoted(line: Str, number: Int) -> List<Piece>? {
     is_closed = position < pieces.size - 1
     string = if is_string { some(LogString { number, position, is_closed }) } else { none }
     var text = unescaped(piece)
+    if not is_log_stack(piece) {
+      has_traceback = has_traceback or piece.contains(`\n  File `)
+    } else if has_traceback {
+      is_cut = not is_closed or text.lines().any(one => python.cuts_log_stack(Line.of(0, one)))
+      if is_cut { traces.push(Piece { text: cut_mark, string }) }
+      continue
+    }
 
     // Outside a string, it's a frame's own quote that has ended this piece. So File is no name.
     if not is_string and text.trim_end().ends_with("\n  File") { text = "{text.trim_end()} \"" }
     traces.push(Piece { text, string })
-    if is_string and not is_closed { traces.push(Piece { text: "[truncated]", string }) }
+    if is_string and not is_closed { traces.push(Piece { text: cut_mark, string }) }
   }
 
   traces
 }
+
+// With stack_info=True, a logger adds a string that only says where the entry was written.
+fn is_log_stack(string: Str) -> Bool { string.starts_with(python.log_stack_banner) }
 
 fn with_marks(line: Str) -> Text {
   with_double_quotes(line.replace(`\\`, backslash_mark).replace(`\"`, quote_mark))
@@ -183,7 +194,7 @@ fn with_double_quotes(marked: Str) -> Text {
 
 // If a traceback follows a single quote, returns how far its string runs.
 fn traceback_size(text: Str, follows_open_quote: Bool) -> Int? {
-  if not text.starts_with(python.banner) { return none }
+  if not text.starts_with(python.banner) and not is_log_stack(text) { return none }
   var size = 0
   while size < text.size and (text[size] != '\'' or text[size - 1] == '\\') { size += 1 }
   inside = text.first_bytes(size)
@@ -208,16 +219,16 @@ pub fn without_traces(line: Str, traces: Str) -> Text {
   for piece in pieces {
     holds_trace = not is_escaped or has_escaped_frame(piece)
     plain: Text = if is_escaped and holds_trace { unescaped(piece) } else { piece }
-    var rest: Str = plain
+    var rest: Str = plain, outside = ""
     while holds_trace
         and passed < own.size
         and rest.cut_text(own[passed]) is (before, some(after)) {
-      words.add("{before}\n")
+      outside.add("{before}\n")
       rest = after
       passed += 1
     }
 
-    words.add("{rest}\n")
+    if not is_log_stack(piece) { words.add("{outside}{rest}\n") }
   }
 
   words

@@ -11,6 +11,7 @@ import ./times
 const deepest_stack = 100_000
 
 pub const banner = "Traceback (most recent call last):"
+pub const log_stack_banner = "Stack (most recent call last):"
 
 pub fn recognizes(line: Line) -> Bool { is_banner(line) or is_link(line) or is_frame(line) }
 
@@ -267,7 +268,7 @@ fn continues_message(lines: [Line], at: Int, cause_message: Str) -> Bool {
 // many of these lines that takes, up to any cut.
 fn log_stack_size(lines: [Line]) -> Int {
   first = lines.first() else return 0
-  if first.text != "Stack (most recent call last):" or first.follows_break { return 0 }
+  if first.text != log_stack_banner or first.follows_break { return 0 }
   var size = 1
   while lines.get(size) is some(line) and (is_frame(line) or repeat_count(line) is not none) {
     if not may_follow(line, first) { break }
@@ -276,8 +277,10 @@ fn log_stack_size(lines: [Line]) -> Int {
   }
 
   if link_ahead(lines[size..]) is some(link) and may_follow(link, first) { return 0 }
-  lines[..size].find_where(line => line.marks_cut() and not is_call(line)) else size
+  lines[..size].find_where(cuts_log_stack) else size
 }
+
+pub fn cuts_log_stack(line: Line) -> Bool { line.marks_cut() and not is_call(line) }
 
 // Whether this is a whole line of source, such as `log.error("[truncated]")`.
 fn is_call(line: Line) -> Bool { line.text.bytes is ['a'..='z' | 'A'..='Z' | '_', .., ')'] }
