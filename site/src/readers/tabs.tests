@@ -1,5 +1,7 @@
 // Entries whose parts have tabs between them, as AWS Lambda's do.
+import ../finding { find_sightings }
 import ../helpers { nearest_in, only_trace }
+import ./log_helpers { Margin, behind }
 
 const id = "c6af9ac6-7b61-11e6-9a41-93e812345678"
 
@@ -12,4 +14,36 @@ test "Lambda's error has its name" {
   found = only_trace("2027-01-08T03:12:40.120Z\t{id}\tERROR\tTypeError: bad{frames}")
   expect found.errors[0].headline() == "TypeError: bad" and found.verdict() == :likely
   expect nearest_in(found) == "go: Frame 1 of TypeError."
+}
+
+// The parts of an entry have a "~" after each.
+table Start | text: Str {
+  lambda    | "2027-01-08T03:12:40.120Z~{id}~ERROR~"
+  no_id     | "2027-01-08T03:12:40.120Z~undefined~WARN~"
+  spaced    | "2027-01-08 03:12:40~ERROR~"
+  level     | "[ERROR]~2027-01-08T03:12:40.120Z~{id}~"
+  untimed   | "{id}~INFO~"
+  colon     | "INFO:~"
+}
+
+table Said | text: Str {
+  words    | "going on"
+  mention  | "retrying after TimeoutError: no reply"
+  error    | "TypeError: a\tb{frames}"
+  bare     | "Error: TypeError: x{frames}"
+  labeled  | "Database Error: RangeError: x\nand more{frames}"
+  any_name | "failed\nAccessDenied: x{frames}"
+  unnamed  | "failed{frames}"
+  unclosed | "Error: x{frames} \{\n  code: 1"
+  quoted   | `caught URIError: x {"stack":"TypeError: y\n    at f (node:a:1:1)"}`
+  python   | "failed\nTraceback (most recent call last):\n  File \"a.py\", line 1, in f\nKeyError: x"
+}
+
+test "a log reads the same with tabs between its entries' parts as with spaces" (
+  entries: List<(Start, Said)>,
+  margin: Margin,
+) {
+  log = entries.first_items(4).map(((start, said)) => start.text + said.text).join("\n")
+  found = find_sightings(behind(margin.text, log.replace("~", "\t")))
+  expect found == find_sightings(behind(margin.text, log.replace("~", " ")))
 }
