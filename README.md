@@ -24,6 +24,7 @@ It's written in Stet, whose pages are experimental. These need Node 22.15 or lat
 | A container's log file | `2027-01-08T03:12:44.123456789Z stderr F java.io.IOException: Broken pipe` |
 | Syslog | `Jan  8 03:12:44 web java[71]: java.io.IOException: Broken pipe` |
 | Syslog, with ISO times | `2027-01-08T03:12:44.120000+00:00 web java[71]: #011at com.acme.Api.get(Api.java:4)` |
+| AWS Lambda, with tabs or spaces | `2027-01-08T03:12:44.120Z  c6af9ac6-7b61-11e6-9a41-93e812345678  ERROR  TypeError: bad` |
 | JSON | `{"stack":"java.io.IOException: Broken pipe\n\tat com.acme.Api.get(Api.java:4)"}` |
 
 ## Failures

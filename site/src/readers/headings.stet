@@ -1,6 +1,6 @@
 // Reads the line that names an error, such as "java.io.IOException: Broken pipe".
 import ../errors { Thrown }
-import ./lines { Line }
+import ./lines { Line, blanks }
 import ./times
 
 // A message may run to this many lines before its frames begin.
@@ -9,7 +9,6 @@ pub const longest_message = 200
 const name_bytes =
   ascii_set_where(c => c is 'a'..='z' | 'A'..='Z' | '0'..='9' | '_' | '.' | '$' | '+' | '`')
 
-const blanks = ascii_set(" \t")
 const separators = ascii_set(" \t-|]")
 
 const uncaught = "Exception in thread \""
@@ -175,9 +174,9 @@ pub fn text_in(line: Line) -> Str? {
   loop {
     // An arrow marks one of .NET's inner errors, which never opens a trace.
     if rest.starts_with("--->") { return none }
-    rest = try rest.cut(' ').1
+    rest = try rest.cut_in(blanks).1
     if rest.size < line.quoted_size { return none }
-    clause = clause.cut(' ').1 else rest.cut_text(": ").0
+    clause = clause.cut_in(blanks).1 else rest.cut_text(": ").0
     (kind, _) = read_type(clause) else continue
 
     // A message's last line may well end in the plain word, as in "Internal Server Error".

@@ -2,6 +2,8 @@
 
 const tab_width = 4
 
+pub const blanks = ascii_set(" \t")
+
 const log_levels: List<Text> = [
   "TRACE", "DEBUG", "INFO", "WARN", "WARNING", "ERROR", "SEVERE", "FATAL", "CRITICAL",
 ]
@@ -97,14 +99,14 @@ pub fn Line.quotes_input(self) -> Bool {
 pub fn Line.is_log_entry(self) -> Bool {
   if @text.get(0) is not some('0'..='9' | 'A'..='Z' | 'a'..='z' | '[') { return false }
   if @quotes_input() { return false }
-  @own_words().first_bytes(60).split_in(ascii_set(" []:|")).any(word => log_levels.has(word))
+  @own_words().first_bytes(60).split_in(ascii_set(" \t[]:|")).any(word => log_levels.has(word))
 }
 
 // A line of a message may begin with "FATAL:" or "ERROR |", just as some logs begin an entry. But
 // "ERROR:root:" is always Python's logger.
 pub fn Line.begins_with_level(self) -> Bool {
   if @first_cell() is some(cell) and log_levels.has(cell) { return true }
-  (level, some(rest)) = @text.cut(' ').0.cut(':') else return false
+  (level, some(rest)) = @text.cut_in(blanks).0.cut(':') else return false
   log_levels.has(level) and not rest.has(':')
 }
 

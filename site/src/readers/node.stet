@@ -109,8 +109,8 @@ fn Reader.read_stack(edit self, lines: [Line], position: Size) {
 
 fn Reader.goes_on_to(self, line: Line) -> Bool {
   if @open.is_empty() { return line.has_label(flat_cause_labels) }
-  if line.holds_trace and line.indent <= @margin { return false }
-  line.indent > 0 or not (line.is_log_entry() or headings.is_heading(line))
+  line.indent > @margin
+    or not (line.is_log_entry() or line.holds_trace or headings.is_heading(line))
 }
 
 fn Reader.read_property(edit self, lines: [Line]) {

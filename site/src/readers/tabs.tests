@@ -1,6 +1,8 @@
 // Entries whose parts have tabs between them, as AWS Lambda's do.
+import ../errors { Thrown }
 import ../finding { find_sightings }
 import ../helpers { nearest_in, only_trace }
+import ../traces { Trace }
 import ./log_helpers { Margin, behind }
 
 const id = "c6af9ac6-7b61-11e6-9a41-93e812345678"
@@ -44,6 +46,28 @@ test "a log reads the same with tabs between its entries' parts as with spaces" 
   margin: Margin,
 ) {
   log = entries.first_items(4).map(((start, said)) => start.text + said.text).join("\n")
-  found = find_sightings(behind(margin.text, log.replace("~", "\t")))
-  expect found == find_sightings(behind(margin.text, log.replace("~", " ")))
+  tabbed = find_sightings(behind(margin.text, log.replace("~", "\t")))
+  spaced = find_sightings(behind(margin.text, log.replace("~", " ")))
+  expect tabbed.size == spaced.size
+  for at, one in tabbed {
+    other = spaced[at]
+    expect errors_in(one.trace) == errors_in(other.trace)
+    expect one.trace.verdict() == other.trace.verdict()
+    expect one.time == other.time and one.service == other.service
+  }
+}
+
+// An entry that's read as part of a message keeps its tabs there.
+fn errors_in(found: Trace) -> List<Thrown> {
+  found.errors.map(error => Thrown { ..error, message: error.message.replace("\t", " ") })
+}
+
+test "a tab in a message stays a tab" {
+  expect only_trace("{id}\tERROR\tTypeError: a\tb{frames}").errors[0].message == "a\tb"
+}
+
+test "an entry ends a brace that's left open, even if the whole log is indented" {
+  log = "Error: x{frames} \{\n  code: 1\n{id}\tERROR\tTypeError: y{frames}"
+  found = find_sightings(behind(each(Margin.bare, Margin.indented).text, log))
+  expect found.map(one => one.trace.verdict()) == [:doubtful([:no_end]), :likely]
 }
