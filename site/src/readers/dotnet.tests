@@ -155,3 +155,17 @@ test "it's still a cut if it breaks off, or is among a JVM's frames" {
   )
   expect only_trace(text).verdict() == :doubtful([:cut])
 }
+
+const event = """
+  Exception Info: System.NullReferenceException
+     at Acme.Shop.Rules.Run()
+     at Acme.Shop.Program.Main(System.String[])
+  """
+
+test "the event log's frames are whole, though their parameters have no names" {
+  found = only_trace(event)
+  expect outline(found) == ["outermost NullReferenceException: Run Main"]
+  expect found.verdict() == :likely
+  expect nearest_in(found) == "Rules.Run: Frame 1 of NullReferenceException."
+  expect only_trace(event.trim_suffix("ing[])")).verdict() == :doubtful([:cut])
+}
