@@ -169,3 +169,59 @@ test "the event log's frames are whole, though their parameters have no names" {
   expect nearest_in(found) == "Rules.Run: Frame 1 of NullReferenceException."
   expect only_trace(event.trim_suffix("ing[])")).verdict() == :doubtful([:cut])
 }
+
+table Method  | text: Str {
+  plain       | "Acme.Shop.Buy"
+  constructor | "Acme.Shop..ctor"
+  setter      | "Acme.Shop.set_Price"
+  lambda      | "Acme.Shop+<>c.<Buy>b__0_0"
+}
+
+table Parameter | text: Str {
+  number        | "Int32"
+  nested        | "State"
+  qualified     | "Acme.Order"
+  array         | "System.String[]"
+  shared        | "System.__Canon"
+  generic       | "System.Collections.Generic.List`1<Acme.order>"
+  by_reference  | "Int32 ByRef"
+}
+
+test "a stack reads the same whether or not its parameters have names" (
+  calls: List<(Method, List<Parameter>)>,
+  is_top_level: Bool,
+) {
+  var text = "Exception Info: System.NullReferenceException"
+  for (method, parameters) in calls.first_items(4) {
+    text.add(
+      "\n   at {method.text}({parameters.first_items(2).map(one => "{one.text}#").join(", ")})"
+    )
+  }
+
+  text.add("\n   at Acme.Program.{if is_top_level { "<Main>$" } else { "Main" }}(System.String[]#)")
+  (bare, named) = (only_trace(text.replace("#", "")), only_trace(text.replace("#", " x")))
+  expect bare.layout == :dotnet and bare.verdict() == :likely and outline(bare) == outline(named)
+  expect bare.stacks[0]
+      .filter_map(entry => entry.frame())
+      .map(frame => Frame { ..frame, parameters: "" })
+    == named.stacks[0]
+      .filter_map(entry => entry.frame())
+      .map(frame => Frame { ..frame, parameters: "" })
+}
+
+test "such a frame is a cut wherever it breaks off" {
+  frame = "at Acme.Shop.Program.Main(System.String[])"
+  expect only_trace(event.replace(frame, frame.first_bytes(each(1..frame.size)))).verdict()
+    == :doubtful([:cut])
+}
+
+test "a JVM's frame with no line isn't taken for one" {
+  place = each("Shop.java", "Shop.kt", "SourceFile", "Unknown", "Unknown Source", "<generated>")
+  method = each("buy", "<init>")
+  found =
+    only_trace("a.Top: x\n\tat a.Shop.{method}({place}){each("", "\n\tat a.A.main(A.java:1)")}")
+  expect found.layout == :jvm and found.stacks[0][0].frame()?.place == place
+  expect only_trace(
+    "a.Top: x\n\tat a.b.A({each("SourceFile", "Screen.kt", "Native Method")})"
+  ).layout == :jvm
+}
