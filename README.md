@@ -226,6 +226,7 @@ The compiler checks that no code makes a request, follows a link or loads an add
 - Straight under a traceback's frames, a name that ends in `error` and has a colon after it, such as `struct.error:`, is the heading, whatever its message says. But a line that begins with a time that the frames don't have is the log's, whatever it says, and the traceback is doubted.
 - Straight under a traceback's last message, `Stack (most recent call last):` and its frames only say where the log was written, and are left out. So is a string that begins with those words, in either kind of quote, after a traceback on the same line. A mark of a cut among them is still doubted, and so is such a string that's left open. Anywhere else, as on the next line of indented JSON, those frames are a trace with no start.
 - What a .NET driver prints between an inner error's last frame and its `--- End of inner exception stack trace ---` goes at the end of that error's message, unless it marks a cut.
+- A .NET frame's parameters need no names, as in the Windows event log's `Main(System.String[])`. With just one, it looks like a JVM's frame that has no line. A stack that begins with such frames goes by its next frame, or if it has no other, is .NET's when a method begins with a capital. A frame with a space in its method's name, as a generic one has in the event log, is still a cut, and each `Exception Info:` there is a trace of its own.
 - A whole trace may be doubted, as when its thread starts somewhere unusual or its deepest error has no stack.
 - A group of errors, such as an `ExceptionGroup`, and Logback's `Wrapped by:` aren't joined into one chain. Their parts are shown separately, and the page says that the cause may be missing. That goes for every member of a group, but not for an unrelated trace after it.
 - Python's `[Previous line repeated N more times]` is written out, up to 100,000 frames an error. A log with a thousand errors that deep takes over 1 GB of memory.

@@ -4,6 +4,7 @@ import ../errors { Thrown }
 import ../frames { Entry, Frame, file_in }
 import ../traces { Doubt, Reading }
 import ./headings
+import ./jvm
 import ./layouts
 import ./lines { Line, is_number }
 import ./names
@@ -13,6 +14,25 @@ const end_of_inner = "--- End of inner exception stack trace ---"
 
 pub fn recognizes(line: Line) -> Bool {
   line.text == end_of_inner or read_frame(line.text) is not none
+}
+
+// A frame such as "at Shop.Buy(Order)" looks just like a JVM's that has no line. Whether the lines
+// begin with such frames, and the next frame or a method's capital letter shows them to be .NET's.
+pub fn owns_stack(lines: [Line]) -> Bool {
+  size = lines.find_where(line => method_with_bare_type(line) is none) else lines.size
+  if size == 0 { return false }
+  if lines.get(size) is some(next) and (jvm.recognizes(next) or recognizes(next)) {
+    return not jvm.recognizes(next)
+  }
+
+  lines[..size].filter_map(method_with_bare_type)
+    .any(method => method.trim_prefix("<").get(0) is some('A'..='Z'))
+}
+
+fn method_with_bare_type(line: Line) -> Text? {
+  frame = try read_frame(line.text)
+  if not is_bare_type(frame.parameters.trim_chars(ascii_set("()"))) { return none }
+  try frame.name.cut_last('.').1
 }
 
 pub fn read(lines: [Line], from: Int, first: Int) -> Reading {
@@ -126,10 +146,20 @@ fn opens_inner(line: Line) -> Bool {
 fn read_frame(text: Str) -> Frame? {
   (name, rest) = (try text.strip_prefix("at ")).trim_suffix("<---").cut('(')
   (parameters, some(after)) = (try rest).cut(')') else return none
-  has_parameters = parameters.is_empty() or parameters.has(' ') or is_lambda(name, parameters)
+  is_unnamed = name.has('.') and is_bare_type(parameters) and not after.ends_with("]")
+  has_parameters =
+    parameters.is_empty() or parameters.has(' ') or is_unnamed or is_lambda(name, parameters)
   if name.has(' ') or not has_parameters { return none }
   place = after.trim_prefix(" in ").replace(":line ", ":")
   Frame { name, parameters: "({parameters})", place, file: file_in(place), address: name }
+}
+
+// The event log gives just a parameter's type, such as "System.String[]". A JVM has a file there,
+// whose ending is in small letters, or "SourceFile" if that's been hidden.
+fn is_bare_type(text: Str) -> Bool {
+  if text.has(' ') or text.has(':') or text == "SourceFile" { return false }
+  qualified = text.cut_in(ascii_set("<[")).0
+  (qualified.cut_last('.').1 else qualified).get(0) is some('A'..='Z' | '_')
 }
 
 // A compiled expression's parameter has no name, as in "lambda_method5(Closure)".

@@ -20,7 +20,7 @@ pub fn read_entry(line: Line) -> Entry? {
   none
 }
 
-// What .NET has in the brackets is parameters, which are empty or have a space in them.
+// What .NET has in the brackets is parameters, which are usually empty or have a space in them.
 fn is_place(text: Str) -> Bool {
   file = text.cut(':').0
   not text.is_empty() and (not file.has(' ') or file is "Native Method" | "Unknown Source")

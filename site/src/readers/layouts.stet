@@ -20,7 +20,10 @@ pub fn is_frame(line: Line) -> Bool { line.has_label(frame_starts) and recognize
 
 pub fn read_next(lines: [Line], from: Int) -> Reading? {
   for at in from..lines.size {
-    if jvm.recognizes(lines[at]) { return jvm.read(lines, from, at) }
+    if jvm.recognizes(lines[at]) and not dotnet.owns_stack(lines[at..]) {
+      return jvm.read(lines, from, at)
+    }
+
     if node.begins_stack(lines[at..]) { return node.read(lines, from, at) }
     if dotnet.recognizes(lines[at]) { return dotnet.read(lines, from, at) }
     if python.recognizes(lines[at]) { return python.read(lines, from, at) }
