@@ -136,7 +136,9 @@ pub fn Line.count_between(self, before: Str, after: Str) -> Size? {
   Size.of(try digits.parse_digits(10))
 }
 
-pub fn has_escaped_frame(text: Str) -> Bool { escaped_frames.any(frame => text.contains(frame)) }
+pub fn has_escaped_frame(text: Str) -> Bool {
+  text.has('\\') and escaped_frames.any(frame => text.contains(frame))
+}
 
 pub fn is_level(word: Str) -> Bool { log_levels.has(word) }
 
