@@ -378,3 +378,28 @@ test "a JSON log's failure has one message, and an open trace has none of the lo
   tab.click("KeyError")
   expect tab.texts(css("article .message")) == ["'id'"]
 }
+
+const worded_log = [
+  "Error: cache is cold",
+  "2027-01-08 03:12:44 Database Error: TypeError: cart is null",
+  "    at total (/srv/app/cart.js:8:5) \{",
+  "  code: 'NULL'",
+  `} { user: 7 }`,
+  "2027-01-08T03:12:45.120Z\tc6af9ac6\tERROR\tTypeError: cart is null",
+  "    at total (/srv/app/cart.js:8:5)",
+  "    at run (node:internal/x:1:1) retrying",
+  `error: Save Error: lost {'exc': 'Traceback (most recent call last):\n  File "/srv/app/a.py", line 4, in save\nKeyError: \'id\'', 'stack': 'Stack (most recent call last):\n  File "/srv/app/a.py", line 9, in run'}`,
+  "Exception Info: System.NullReferenceException",
+  "   at Acme.Shop.Program.Main(System.String[])",
+].join("\n")
+
+test "a logger's own words hide no row, and name none" {
+  set_time_limit(120s)
+  tab = pasted(worded_log, prefixes: `"Acme","/srv/app"`)
+  expect heading(tab) == "4 traces, 3 failures"
+  expect rows(tab) == [
+    "2 traces | TypeError | Likely | cart is null | total | /srv/app/cart.js:8:5 | 2027-01-08 03:12:44 to 2027-01-08 03:12:45",
+    "1 trace | KeyError | Likely | 'id' | save | /srv/app/a.py:4",
+    "1 trace | NullReferenceException | Likely | Program.Main | ",
+  ]
+}
