@@ -98,7 +98,7 @@ This rule has its limits too:
 The text can't always settle this:
 
 - A lone `{` after the last frame opens the error's own properties, though it may be the log's object. A `cause` in it is then taken for the error's.
-- Words after a frame are a cut if more frames come next, or if it's inside the error's braces. But if they name an error, such as `TimeoutError: no reply`, the frames below are that error's. `AccessDenied:` isn't known for a name there.
+- Inside the error's braces, words after a frame are a cut. They are too if more frames come next, unless they name an error, such as `TimeoutError: no reply`, which then gets those frames. `AccessDenied:` isn't known for a name there.
 - A message's line that's a whole frame with words after it begins a stack, unless the real frames come next.
 - If the words run on to more lines, those are like any others of the log. So one such as `lastError: null` may take the next error's name.
 
@@ -109,7 +109,7 @@ For the JVM, Node and .NET, when another error's name comes straight after the c
 - a name that begins with a small letter and has no dot, as in `uncaughtException: TypeError: …`, or in a property of Node's such as `originalError`
 - a bare `Error` or `Exception` after another word, as in `Database Error: TypeError: …`. But `Error` is still the name straight after `Uncaught`, a time, a known level, or a label with its colon.
 
-The text can't always settle this, and neither guess is doubted:
+The text can't always settle this, and the guess isn't doubted:
 
 - `request failed Error: TypeError: bad` is a `TypeError`, even if it was an `Error` with that message. So is `dbError: TypeError: bad`, even if the class is called `dbError`.
 - The other name has to end in `Error`, `Exception` or `Throwable`, or be a class with its package. So `Database Error: AccessDenied: no` is an `Error`, and `Config Error: com.acme.Shop` is a `Shop`.
@@ -121,7 +121,7 @@ The text can't always settle this, and neither guess is doubted:
 A line may quote a trace, with `\n` for its line breaks. If the line heads a stack of its own, or names a cause, the trace stays in its message. Otherwise it's read and counted, whatever the line's words mention.
 
 - If a line names an error and then quotes a trace, that stays too when the line is inside another trace: in a message that a stack or a link follows, or indented as a property or Python's source is.
-- Such a line is still taken for the heading of the next frames if they have none, or just one such as `AccessDenied:`. If it begins with its error's name, it may also be the first heading of a message that names another, which is doubted.
+- Such a line is still taken for the heading of the next frames if they have none, or only a name such as `AccessDenied:`. If it begins with its error's name, it may also be the first heading of a message that names another, which is doubted.
 
 ### A name above one of the log's entries
 
@@ -166,7 +166,7 @@ Only a JVM's traces have such counts. It's proved that a cause in the chain is n
 
 **No line of a message takes the place of its error's name, and where the page has to guess, it says so** (readers/names.stet), within the limits below. This is only tested, on generated messages under each kind of heading, alone and in logs.
 
-**Nothing above a log's entry changes a trace that the entry, or a line below it, can head** (readers/names.stet). This is only tested, on generated logs with each kind of entry, behind each kind of label.
+**No heading or mention above a log's entry is given a stack that the entry, or a line below it, could head** (readers/names.stet), within the limits above. This is only tested, on generated logs with each kind of entry, behind each kind of label.
 
 **A stamped line after a Python trace's last error is never part of its message, and nor is any line after that one** (readers/python.stet). This is only tested, on generated logs with each form of stamp, behind each kind of label.
 
