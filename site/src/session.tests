@@ -91,6 +91,21 @@ test "a dropped file is read, even if it isn't all UTF-8" {
   expect cause(tab) == ["IOException"]
 }
 
+test "a dropped file may have a byte order mark, and Windows's line endings" {
+  set_time_limit(120s)
+  lines = [
+    "\u{feff}TypeError: cart is null",
+    "    at total (/srv/app/cart.js:8:5)",
+    "    at run (node:internal/x:1:1)",
+  ]
+  tab = open_tab("/")
+  tab.add_file("app.log", "text/plain", lines.map(line => "{line}\r\n").join("").bytes)
+  tab.drop_files(css(".drop-zone"), ["app.log"])
+  expect tab.texts(css("#cause h2, #cause p"))
+    == ["Likely original cause", "TypeError", "cart is null"]
+  expect tab.texts(css("article .count, article .line")) == ["2 frames", "Line 1"]
+}
+
 test "an empty file leaves the screen as it is" {
   set_time_limit(120s)
   tab = untangled(order)

@@ -25,6 +25,12 @@ test "nor does one that begins with a small letter" {
   expect rows_of("{label} TypeError: cart is null{cart}") == ["1 likely TypeError at total"]
 }
 
+test "one word is the name if it begins with a capital, and not if it doesn't" {
+  log = "DatabaseError: TypeError: cart is null{cart}\ndbError: TypeError: cart is null{cart}"
+  expect rows_of(log) == ["1 likely DatabaseError at total", "1 likely TypeError at total"]
+  expect last_messages(log) == ["TypeError: cart is null", "cart is null"]
+}
+
 test "Error is still the name at the start, or after Uncaught, a label or a level" {
   start =
     each("Error:", "Uncaught Error:", "Job failed: Error:", "2027-01-08 03:12:44 ERROR Error:")

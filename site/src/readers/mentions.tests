@@ -1,7 +1,7 @@
 // An entry that quotes a trace, and whose own words mention an error.
 import ../finding { find_sightings, find_traces }
 import ../helpers { only_trace }
-import ./log_helpers { Margin, behind, rows_of }
+import ./log_helpers { Margin, behind, last_messages, rows_of }
 
 const cart =
   `"TypeError: cart is null\n    at total (/srv/app/cart.js:8:5)\n    at run (node:internal/x:1:1)"`
@@ -19,6 +19,20 @@ test "an entry's trace is counted though its words mention an error" {
 
 test "and so it is when the entry is alone" {
   expect rows_of(entries[each(0, 1)]) == ["1 likely TypeError at total"]
+}
+
+test "of two entries that quote a trace, just the one that heads a stack keeps it" {
+  got = `got "URIError: bad\n    at parse (/srv/app/url.js:2:1)"`
+  log = [
+    `2027-01-08 03:12:40 ERROR caught TypeError: no cart stack="TypeError: no cart\n    at total (/srv/app/cart.js:8:5)\n    at run (node:internal/x:1:1)"`,
+    "2027-01-08 03:12:41 ERROR RangeError: {got}",
+    "    at send (/srv/app/api.js:3:9)",
+    "    at run (node:internal/x:1:1)",
+  ].join("\n")
+  expect rows_of(log) == ["1 likely TypeError at total", "1 likely RangeError at send"]
+  expect last_messages(log) == ["no cart", got]
+  expect find_sightings(log).map(one => one.time?.text() else "none")
+    == ["2027-01-08 03:12:40", "2027-01-08 03:12:41"]
 }
 
 table Mention | text: Str {

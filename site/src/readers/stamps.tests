@@ -2,7 +2,7 @@
 import json
 import ../finding { find_sightings }
 import ../helpers { only_trace, outline }
-import ./log_helpers { Margin, behind, last_messages, summary_of }
+import ./log_helpers { Margin, behind, last_messages, rows_of, summary_of }
 
 const frames = """
   Traceback (most recent call last):
@@ -232,4 +232,16 @@ test "wherever a traceback stops short of its error's name, no stamped line chan
 test "a paste that begins after its only frame's time keeps its error" {
   rest = behind(Margin.timed.text, "KeyError: two\nlines")
   expect last_messages("  File \"a.py\", line 1, in f\n{rest}") == ["two\nlines"]
+}
+
+test "a level in capitals ends the message, but one in small letters doesn't" {
+  log = """
+    Traceback (most recent call last):
+      File "/srv/app/a.py", line 4, in save
+    KeyError: 'id'
+    warn: cache is cold
+    WARN cache is cold
+    """
+  expect rows_of(log) == ["1 likely KeyError at save"]
+  expect last_messages(log) == ["'id'\nwarn: cache is cold"]
 }

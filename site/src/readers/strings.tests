@@ -5,7 +5,7 @@ import ../finding { find_sightings, find_traces }
 import ../helpers { only_trace, outline }
 import ../summary { summarize }
 import ../traces { Trace }
-import ./log_helpers { Margin, behind, last_messages, summary_of }
+import ./log_helpers { Margin, behind, last_messages, rows_of, summary_of }
 
 const escaped_frames =
   `Traceback (most recent call last):\n  File \"/srv/app/job.py\", line 4, in run\n    rows[\"id\"]`
@@ -287,6 +287,21 @@ test "a traceback that's split between two strings is read whole, if the later o
   logs = ["", between].map(edge => Format.json.entry(first + edge + rest).replace("LINK", link))
   found = only_trace(log_of([logs[1], "worker: started"]))
   expect reads_like(found, only_trace(log_of([logs[0]]))) and found.verdict() == :likely
+}
+
+test "the log's words part a traceback from a string with more frames, but a mark is a gap" {
+  log = log_of([
+    `{"m":"Traceback (most recent call last):\n  File \"/srv/app/a.py\", line 9, in run"}`,
+    "worker ready",
+    `{"m":"\n  File \"/srv/app/a.py\", line 4, in save\nKeyError: 'id'"}`,
+  ])
+  expect rows_of(log) == ["1 doubted Unnamed error at run", "1 doubted KeyError at save"]
+  expect find_traces(log).flat_map(outline)
+    == ["outermost Unnamed error: run", "outermost KeyError: save"]
+
+  found = only_trace(log.replace("worker ready", "[truncated]"))
+  expect outline(found) == ["outermost KeyError: save ? run"]
+  expect found.verdict() == :doubtful([:cut])
 }
 
 test "the log's lines between a traceback and its link are no part of it" (between: List<Logged>) {

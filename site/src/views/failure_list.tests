@@ -403,3 +403,26 @@ test "a logger's own words hide no row, and name none" {
     "1 trace | NullReferenceException | Likely | Program.Main | ",
   ]
 }
+
+const three_ways = [
+  `api-1  | 2027-01-08 03:12:44 ERROR {'exc': 'Traceback (most recent call last):\n  File "/srv/app/a.py", line 4, in save\nKeyError: \'id\''}`,
+  "api-2  | 2027-01-08 03:12:45 ERROR save failed",
+  "api-2  | Traceback (most recent call last):",
+  `api-1  | {"exc":"Traceback (most recent call last):\n  File \"/srv/app/a.py\", line 4, in save\nKeyError: 'id'","time":"2027-01-08T03:12:46Z"}`,
+  `api-2  |   File "/srv/app/a.py", line 4, in save`,
+  "api-2  | KeyError: 'id'",
+].join("\n")
+
+test "a traceback is one failure, whether it's bare or in either kind of quote" {
+  set_time_limit(120s)
+  tab = pasted(three_ways)
+  expect heading(tab) == "3 traces, 1 failure"
+  expect rows(tab) == [
+    "3 traces | KeyError | Likely | 'id' | save | /srv/app/a.py:4 | 2027-01-08 03:12:44 to 2027-01-08 03:12:46 | api-1 (2), api-2 (1)",
+  ]
+
+  // Each time is an element of its own, so that the line only breaks between them.
+  expect tab.texts(css(".times span")) == ["2027-01-08 03:12:44", "2027-01-08 03:12:46"]
+  tab.click("KeyError")
+  expect tab.texts(css("#picker option")) == [1, 6, 4].map(line => "Line {line} · KeyError: 'id'")
+}
