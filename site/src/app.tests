@@ -1,4 +1,5 @@
 import test_tabs { BrowserTab, becomes_true, css, open_tab, role, wait }
+import ./log_helpers { behind }
 import ./page_helpers { java_stack, order, untangled }
 import ./samples { Sample }
 
@@ -180,7 +181,7 @@ test "a trace in a syslog or a pod's log is shown as it is alone" {
     order.replace("pipe", "pipe\n at [Source: \"<html>\n\"[truncated 8 chars]; line: 1, column: 2]")
   (label, tab_mark) =
     each(("2027-01-08T03:12:44+01:00 web java[71]: ", "#011"), ("[pod/api-0/api] ", "\t"))
-  tab = untangled(label + quoting.replace("\n", "\n{label}").replace("\t", tab_mark))
+  tab = untangled(behind(label, quoting).replace("\t", tab_mark))
   tab.click("Mark com.acme")
   expect tab.texts(css("#cause h2, #cause .answer")) == ["Likely original cause", "IOException"]
   expect tab.has_text(css("#error-1 .message"), "[truncated 8 chars]; line: 1, column: 2]")

@@ -3,6 +3,7 @@ import ./errors { Thrown }
 import ./finding { find_sightings }
 import ./frames { Entry }
 import ./helpers { stack_of, trace_of }
+import ./log_helpers { behind }
 import ./traces { Reading }
 
 fn groups_in(text: Str, prefixes: [Text] = cases.team) -> List<List<Int>> {
@@ -54,7 +55,7 @@ test "no other difference does" {
     wrapped.replace(": x", ": w").replace(": z", ": two\nlines"),
     wrapped.replace("Filter.java:1", "Filter.java:2"),
     wrapped.replace("App.java:9", "App.java:8"),
-    "api | 2027-01-08 03:12:44 ERROR failed\napi | " + wrapped.replace("\n", "\napi | "),
+    behind("api | ", "2027-01-08 03:12:44 ERROR failed\n{wrapped}"),
   )
   expect groups_in("{wrapped}\n\n{other}") == [[0, 1]]
 }

@@ -1,6 +1,7 @@
 import json
 import ./cases
 import ./finding { find_sightings }
+import ./log_helpers { behind }
 
 const logged = "2027-01-08 03:12:44"
 const closed = "java.io.IOException: closed\n\tat com.acme.App.main(App.java:9)"
@@ -68,7 +69,7 @@ test "the nearest line above that has a time gives its first" {
 }
 
 test "a line of another service, or of none, doesn't give a time" {
-  api = "api | {closed.replace("\n", "\napi | ")}"
+  api = behind("api | ", closed)
   expect times_in("jobs | {logged} INFO up\n{api}") == ["none"]
   expect times_in("{api}\napi | {logged} INFO up\n{closed}") == ["none", "none"]
   expect services_in("{api}\n{closed}") == ["api", "none"]
@@ -86,7 +87,7 @@ test "a label gives its time and its service" {
     ("Okt  8 03:12:44 web java[71]: ", "none", "web java[71]"),
     ("17 | ", "none", "none"),
   )
-  text = label + each(Dated.java, :python, :node).written().replace("\n", "\n{label}")
+  text = behind(label, each(Dated.java, :python, :node).written())
   expect times_in(text) == [time] and services_in(text) == [service]
 }
 
@@ -97,7 +98,7 @@ test "a syslog's line that's split has just its label's time" {
 }
 
 test "a first line that has lost its label is its service's" {
-  text = "pi-1 | {logged} ERROR {closed.replace("\n", "\napi-1 | ")}"
+  text = behind("api-1 | ", "{logged} ERROR {closed}").trim_prefix("a")
   expect times_in(text) == [logged] and services_in(text) == ["api-1"]
 }
 

@@ -2,7 +2,7 @@
 import ../errors { Thrown }
 import ../finding { find_sightings, find_traces }
 import ../helpers { only_trace, outline }
-import ./log_helpers { Margin, behind, last_messages, rows_of }
+import ../log_helpers { Margin, behind, last_messages, rows_of }
 
 const ticks = "at process.processTicksAndRejections (node:internal/process/task_queues:105:5)"
 

@@ -1,4 +1,5 @@
 import ../finding { find_traces }
+import ../log_helpers { behind }
 
 // Returns each trace's deepest error, with a "?" if it's doubted for a group.
 fn causes_in(text: Str) -> List<Text> {
@@ -39,18 +40,16 @@ const link = "\n\nThe above exception was the direct cause of the following exce
 const node_stack = "\n    at node:main:1:1"
 const dotnet_end = "\n   --- End of inner exception stack trace ---\n   at A.G()"
 
-fn with_margin(margin: Str, text: Str) -> Text { "{margin}{text.replace("\n", "\n{margin}")}" }
-
 // The groups that these print have no stacks, so only their members are traces.
 fn in_python(member: Member) -> Text {
   match member {
-    :plain => with_margin("| ", "{traceback}PlainError: x")
-    :caused => with_margin("| ", "{traceback}LowError: x{link}{traceback}TopError: y")
+    :plain => behind("| ", "{traceback}PlainError: x")
+    :caused => behind("| ", "{traceback}LowError: x{link}{traceback}TopError: y")
     :group(members) => {
       var text = "| ExceptionGroup: many"
       for at, inner in members {
         text.add("\n{if at == 0 { "+-" } else { "  " }}+---------------- {at + 1} ----------------")
-        text.add("\n{with_margin("  ", in_python(inner))}")
+        text.add("\n{behind("  ", in_python(inner))}")
       }
 
       "{text}\n  +------------------------------------"
@@ -64,7 +63,7 @@ fn in_node(member: Member) -> Text {
     :caused =>
       "TopError: y{node_stack} \{\n  ids: [\n    1\n  ],\n  [cause]: LowError: x{node_stack}\n}"
     :group(members) => {
-      list = with_margin("    ", members.map(in_node).join(",\n"))
+      list = behind("    ", members.map(in_node).join(",\n"))
       "[AggregateError: many] \{\n  [errors]: [\n{list}\n  ]\n}"
     }
   }

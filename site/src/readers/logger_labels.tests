@@ -1,6 +1,6 @@
 // A logger's label that looks like an error's name, such as "Database Error:".
 import ../helpers { only_trace, outline }
-import ./log_helpers { Margin, behind, last_messages, rows_of }
+import ../log_helpers { Margin, behind, last_messages, rows_of }
 
 const cart = "\n    at total (/srv/app/cart.js:8:5)\n    at run (node:internal/x:1:1)"
 

@@ -1,7 +1,7 @@
 // An entry that quotes a trace, and whose own words mention an error.
 import ../finding { find_sightings, find_traces }
 import ../helpers { only_trace }
-import ./log_helpers { Margin, behind, last_messages, rows_of }
+import ../log_helpers { Margin, behind, last_messages, rows_of }
 
 const cart =
   `"TypeError: cart is null\n    at total (/srv/app/cart.js:8:5)\n    at run (node:internal/x:1:1)"`

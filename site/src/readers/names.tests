@@ -1,6 +1,7 @@
 // Messages that have a line which begins with another error's name.
 import ../finding { find_traces }
 import ../helpers { nearest_in, only_trace, outline }
+import ../log_helpers { behind }
 import ../traces { Trace }
 
 const guess = "A message names another error, and the frames may be that error's."
@@ -132,8 +133,7 @@ fn in_json(text: Str) -> Text {
 }
 
 fn in_logs(text: Str) -> List<Text> {
-  labeled =
-    ["", "api | ", "2027-01-08T03:12:44Z "].map(label => "{label}{text.replace("\n", "\n{label}")}")
+  labeled = ["", "api | ", "2027-01-08T03:12:44Z "].map(label => behind(label, text))
 
   // Only a stack with its usual margin is looked for in a JSON entry.
   has_usual_margin = ["\t", "   ", "    "].any(margin => text.contains("\n{margin}at "))

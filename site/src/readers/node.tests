@@ -1,5 +1,6 @@
 import ../finding { find_traces }
 import ../helpers { nearest_in, only_trace, outline }
+import ../log_helpers { behind }
 
 const nested = """
   TypeError: top
@@ -87,7 +88,7 @@ fn inspected(value: Value) -> Text {
 }
 
 fn bracketed(opening: Str, items: [Text], closing: Str) -> Text {
-  "{opening}\n  {items.join(",\n").replace("\n", "\n  ")}\n{closing}"
+  "{opening}\n{behind("  ", items.join(",\n"))}\n{closing}"
 }
 
 test "whatever else an error holds, its cause is read the same" (value: Value, mark: u8?) {

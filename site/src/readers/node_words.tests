@@ -1,7 +1,7 @@
 // What a logger prints after a Node error, on its last line.
 import ../finding { find_traces }
 import ../helpers { only_trace, outline }
-import ./log_helpers { Margin, behind, rows_of }
+import ../log_helpers { Margin, behind, rows_of }
 
 const requests = """
   request failed Error: ENOENT: no such file

@@ -1,5 +1,6 @@
 import ../finding { find_traces }
 import ../helpers { nearest_in, only_trace, outline }
+import ../log_helpers { behind }
 
 const chained = """
   Traceback (most recent call last):
@@ -108,7 +109,7 @@ table Token | text: Str {
 test "whatever a line of source has in it, only its frame's code changes" (tokens: List<Token>) {
   code: Text = "{tokens.map(token => token.text).join("")} x".trim()
   margin = each("", "  | ", "api | ")
-  found = only_trace(margin + chained.replace("prices[sku]", code).replace("\n", "\n{margin}"))
+  found = only_trace(behind(margin, chained.replace("prices[sku]", code)))
   expect outline(found) == outline(only_trace(chained)) and found.verdict() == :likely
   expect found.stacks[2][0].frame()?.code == code
 }
@@ -154,7 +155,7 @@ test "wherever the log was written, the traces are those of the log without that
       for rest in ["", "\nINFO: going on", "\n{chained}", "\na.Next\n\tat a.A.main(A.java:1)"] {
         blank = "\n".repeat(stack.count("\n"))
         (logged, bare) = ("{traceback}\n{stack}{rest}", "{traceback}\n{blank}{rest}")
-        expect find_traces(margin + logged.replace("\n", "\n{margin}")) == find_traces(bare)
+        expect find_traces(behind(margin, logged)) == find_traces(bare)
       }
     }
   }
@@ -210,7 +211,7 @@ test "whatever its message says, an error that ends in error reads as one that e
   for frames in [wire, flattened] {
     for margin in ["", "2027-01-08T03:12:44Z "] {
       for rest in ["", "\n\n{chained.lines()[8..].join("\n")}"] {
-        text = margin + "{frames}\n#:{message}{rest}".replace("\n", "\n{margin}")
+        text = behind(margin, "{frames}\n#:{message}{rest}")
         usual = only_trace(text.replace("#", "KeyError"))
         for name in ["struct.error", "socket.gaierror", "error"] {
           found = only_trace(text.replace("#", name))

@@ -1,5 +1,6 @@
 import ../finding { find_traces }
 import ../helpers { nearest_in, only_trace, outline }
+import ../log_helpers { behind }
 
 const bad_gateway = """
   com.acme.orders.OrderException: Could not read order
@@ -78,13 +79,13 @@ test "a quotation reads the same in any log, even if its last line has lost its 
     "[pod/api-0/api] 2027-01-08T03:12:44Z ",
     "2027-01-08T03:12:44Z web java[71]: ",
   )
-  text = label + bad_gateway.replace("\n", "\n{label}")
+  text = behind(label, bad_gateway)
   expect find_traces(each(text, text.replace("{label}<body>", "<body>")))
     == find_traces(bad_gateway)
 }
 
 test "a quotation's last line is no cut in another service, if it has lost its label" {
-  api = "api | {bad_gateway.replace("\n", "\napi | ")}".replace("api | <body>", "<body>")
+  api = behind("api | ", bad_gateway).replace("api | <body>", "<body>")
   found = find_traces("jobs | a.Late\n{api}\njobs | \tat a.A.main(A.java:1)")
   expect found.map(one => one.verdict()) == [:likely, :likely]
 }

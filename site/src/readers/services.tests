@@ -1,6 +1,7 @@
 import ../errors { Thrown }
 import ../finding { find_traces }
 import ../helpers { nearest_in, only_trace, outline }
+import ../log_helpers { behind }
 
 const together = """
   api-1     | com.acme.ApiException: failed
@@ -134,7 +135,8 @@ test "a trace in any layout may lose its first label" {
   story = each(Story.java, :python, :node, :dotnet, :json)
   labeling =
     each(Labeling.compose, :by_pod, :timed_pod, :syslog(:older, :by_host), :syslog(:utc, :by_host))
-  found = only_trace(story.text.replace("\n", "\n{label(labeling, :one, 0)}"))
+  prefix = label(labeling, :one, 0)
+  found = only_trace(behind(prefix, story.text).trim_prefix(prefix))
   expect found.errors == only_trace(story.text).errors and found.verdict() == :likely
 }
 
@@ -261,7 +263,7 @@ test "a time alone doesn't make a service of the words that follow it" {
   prefix = "{each("", "api-1 | ")}{stamp(:utc, 0)} {each("", "stderr F ")}"
   story = each(Story.java, :python, :node, :dotnet, :lookalike)
   other = each("", "{label(:syslog(:utc, :by_host), :one, 0)}tick")
-  found = find_traces(story.text.lines().map(line => "{prefix}{line}\n").join("") + other)
+  found = find_traces("{behind(prefix, story.text)}\n{other}")
   expect found == find_traces(story.text)
 }
 
@@ -272,7 +274,7 @@ test "a log that stops at any byte reads as its trace does when it stops there" 
   for story in [Story.python, :lookalike] {
     rows = story.text.lines()
     for at in (if story == :python { 2 } else { 3 })..rows.size {
-      logged = rows[..at].map(row => "{prefix}{row}\n").join("")
+      logged = behind(prefix, rows[..at].join("\n")) + "\n"
       last = label(labeling, :one, 1) + rows[at]
       for size in 0..=last.size {
         alone = "{rows[..at].join("\n")}\n{rows[at].first_bytes(max(size - prefix.size, 0))}"
@@ -313,7 +315,7 @@ test "a pod's first line may lose any part of its label and its time" {
   prefix = label(each(Labeling.by_pod, :timed_pod), :one, 0)
   story = each(Story.java, :python, :node, :dotnet, :headless)
   for size in 0..prefix.size {
-    text = prefix.last_bytes(size) + story.text.replace("\n", "\n{prefix}")
+    text = prefix.last_bytes(size) + behind(prefix, story.text).trim_prefix(prefix)
     expect find_traces(text) == find_traces(story.text)
   }
 }

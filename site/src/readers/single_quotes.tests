@@ -1,6 +1,6 @@
 // A Python traceback in single quotes, as a logged dictionary has it.
 import ../finding { find_sightings, find_traces }
-import ./log_helpers { Margin, behind, last_messages, rows_of }
+import ../log_helpers { Margin, behind, last_messages, rows_of }
 
 const saves = [
   `{'event': "can't save", 'exception': 'Traceback (most recent call last):\n  File "/srv/app/a.py", line 4, in save\n    rows["id"]\nKeyError: \'id\'', 'user': 7}`,

@@ -1,7 +1,7 @@
 // The string in which Python's stack_info says where an entry was written.
 import ../finding { find_sightings, find_traces }
 import ../helpers { only_trace }
-import ./log_helpers { Margin, behind, summary_of }
+import ../log_helpers { Margin, behind, summary_of }
 
 const entry = `{"time": "2027-01-08T03:00:01Z", "exc_info": "Traceback (most recent call last):\n  File \"/srv/app/job.py\", line 12, in run\nKeyError: 'id'", "stack_info": "Stack (most recent call last):\n  File \"/srv/app/job.py\", line 18, in <module>"}`
 

@@ -2,7 +2,7 @@
 import json
 import ../finding { find_sightings }
 import ../helpers { only_trace, outline }
-import ./log_helpers { Margin, behind, last_messages, rows_of, summary_of }
+import ../log_helpers { Margin, behind, last_messages, rows_of, summary_of }
 
 const frames = """
   Traceback (most recent call last):

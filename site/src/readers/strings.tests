@@ -3,9 +3,9 @@ import json
 import ../errors { Thrown }
 import ../finding { find_sightings, find_traces }
 import ../helpers { only_trace, outline }
+import ../log_helpers { Margin, behind, last_messages, rows_of, summary_of }
 import ../summary { summarize }
 import ../traces { Trace }
-import ./log_helpers { Margin, behind, last_messages, rows_of, summary_of }
 
 const escaped_frames =
   `Traceback (most recent call last):\n  File \"/srv/app/job.py\", line 4, in run\n    rows[\"id\"]`

@@ -1,6 +1,7 @@
 import ../errors { Thrown }
 import ../finding { find_traces }
 import ../helpers { nearest_in, only_trace, outline }
+import ../log_helpers { behind }
 import ../samples { Sample }
 
 const refused = """
@@ -22,11 +23,9 @@ const broken_pipe = """
   \t... 2 more
   """
 
-fn under(label: Str, text: Str) -> Text { text.lines().map(line => "{label}{line}").join("\n") }
-
 test "a syslog may have ISO times" {
   time = "2027-01-08T03:12:44{each(".120000+00:00", "-0500", "Z")}"
-  found = only_trace(under("{time} web python3[71]: ", refused))
+  found = only_trace(behind("{time} web python3[71]: ", refused))
   expect outline(found)
     == ["outermost RuntimeError: start", "cause ConnectionRefusedError: connect"]
   expect found.errors.map(error => error.line) == [7, 3] and found.verdict() == :likely
@@ -40,7 +39,7 @@ test "a level in the host's place doesn't make a syslog line" {
 
 test "a line with no process number leaves a trace alone, whichever host wrote it" {
   time = each("Jan  8 03:12:44", "2027-01-08T03:12:44Z")
-  var rows: List<Text> = broken_pipe.lines().map(line => "{time} web java[71]: {line}")
+  var rows = behind("{time} web java[71]: ", broken_pipe).lines().map(line => Text(line))
   rows.insert(3, "{time} {each("web", "db")} kernel: java[72]: segfault")
   found = only_trace(rows.join("\n"))
   expect found.stacks == only_trace(broken_pipe).stacks and found.verdict() == :likely
@@ -67,7 +66,7 @@ const api_outline: List<Text> = [
 
 test "#011 in the indentation is a tab, and #015 at the end is dropped" {
   end = each("", "#015")
-  found = only_trace(under(java, broken_pipe.replace("\t", "#011").replace("\n", "{end}\n") + end))
+  found = only_trace(behind(java, broken_pipe.replace("\t", "#011").replace("\n", "{end}\n") + end))
   expect outline(found) == api_outline and found.verdict() == :likely
   expect found.errors.map(error => error.line) == [1, 4]
   expect found.errors[1].message == "Broken pipe" and found.restored_count(1) == 2
@@ -110,7 +109,7 @@ test "a message ends with the line that was split" {
 
 test "elsewhere those characters stay as written" {
   message = each("no order #0123 or #0117", "bay #015 is shut", "order #012 at noon")
-  found = only_trace(under(java, """
+  found = only_trace(behind(java, """
     com.acme.OrderException: {message}
     \tat com.acme.Api.get(Api.java:4)
     \tat java.lang.Thread.run(Thread.java:840)
@@ -193,16 +192,16 @@ test "an escape shows that a line with no process number is a syslog's" {
 
 test "a syslog of either form may be inside a Compose log" {
   label = each(Label.all)
-  expect find_traces(under("relay | {label.text}", broken_pipe.replace("\t", each("\t", "#011"))))
+  expect find_traces(behind("relay | {label.text}", broken_pipe.replace("\t", each("\t", "#011"))))
     == find_traces(broken_pipe)
 }
 
 test "with the older time, processes are kept apart after a relay's name or a level" {
   before = "Jan  8 03:12:44 {each("web relay:", "ERROR")}"
-  var rows: List<Text> = broken_pipe.lines().map(line => "{before} api[71]: {line}")
+  var rows = behind("{before} api[71]: ", broken_pipe).lines().map(line => Text(line))
   rows.insert(
     3,
-    under("{before} api[72]: ", "a.Late\n\tat a.A.f(A.java:1)\n\tat a.A.main(A.java:2)"),
+    behind("{before} api[72]: ", "a.Late\n\tat a.A.f(A.java:1)\n\tat a.A.main(A.java:2)"),
   )
   expect find_traces(rows.join("\n")).map(one => outline(one))
     == [api_outline, ["outermost Late: f main"]]

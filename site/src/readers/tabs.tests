@@ -2,8 +2,8 @@
 import ../errors { Thrown }
 import ../finding { find_sightings }
 import ../helpers { nearest_in, only_trace }
+import ../log_helpers { Margin, behind }
 import ../traces { Trace }
-import ./log_helpers { Margin, behind }
 
 const id = "c6af9ac6-7b61-11e6-9a41-93e812345678"
 

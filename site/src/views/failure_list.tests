@@ -1,5 +1,6 @@
 import test_tabs { BrowserTab, becomes_true, css, open_tab }
 import ../cases
+import ../log_helpers { behind }
 
 with test_tabs
 
@@ -266,8 +267,7 @@ test "no pasted text is in the table's attributes, and a cell's label is just it
     \tat zq.zq.zq(zq.java:2)
     \t... 1 more
     """
-  log = "{entry}\n{entry.replace("com.acme", "zq")}".lines().map(line => "zq-1 | {line}")
-  tab = pasted(log.join("\n"))
+  tab = pasted(behind("zq-1 | ", "{entry}\n{entry.replace("com.acme", "zq")}"))
   tab.resize(each(360, 1280), 800)
   expect tab.texts(css(".words")) == ["<b>zq</b>", "<b>zq</b>"]
   for label in ["Traces", "Error", "Nearest frame", "Times", "Services"] {

@@ -1,8 +1,8 @@
-import ../cases
-import ../failures { failures_in, in_order }
-import ../finding { find_sightings, find_traces }
-import ../ownership
-import ../summary { summarize_list }
+import ./cases
+import ./failures { failures_in, in_order }
+import ./finding { find_sightings, find_traces }
+import ./ownership
+import ./summary { summarize_list }
 
 // What a log puts before every line. Each time here is 01:00:00.
 pub table Margin | text: Str {
@@ -39,4 +39,5 @@ pub fn last_messages(text: Str) -> List<Text> {
   find_traces(text).map(found => found.errors[0].message)
 }
 
+// Puts the margin before each line of the text.
 pub fn behind(margin: Str, text: Str) -> Text { margin + text.replace("\n", "\n{margin}") }
