@@ -41,3 +41,17 @@ pub fn last_messages(text: Str) -> List<Text> {
 
 // Puts the margin before each line of the text.
 pub fn behind(margin: Str, text: Str) -> Text { margin + text.replace("\n", "\n{margin}") }
+
+// Writes the text on one line, as a logger does, but leaves its quotes as they are.
+pub fn escaped(text: Str) -> Text {
+  text.replace("\\", `\\`).replace("\n", `\n`).replace("\t", `\t`)
+}
+
+pub fn in_quotes(text: Str, quote: Str = "\"") -> Text {
+  quote + escaped(text).replace(quote, "\\{quote}") + quote
+}
+
+pub fn in_json(text: Str) -> Text { "\{\"stack\":{in_quotes(text)}}" }
+
+// Writes the text on one line, as a syslog does.
+pub fn syslog_escaped(text: Str) -> Text { text.replace("\n", "#012").replace("\t", "#011") }

@@ -1,7 +1,7 @@
 import json
 import ./cases
 import ./finding { find_sightings }
-import ./log_helpers { behind }
+import ./log_helpers { behind, syslog_escaped }
 
 const logged = "2027-01-08 03:12:44"
 const closed = "java.io.IOException: closed\n\tat com.acme.App.main(App.java:9)"
@@ -92,7 +92,7 @@ test "a label gives its time and its service" {
 }
 
 test "a syslog's line that's split has just its label's time" {
-  entry = Dated.java.written().replace("\n", "#012").replace("\t", "#011")
+  entry = syslog_escaped(Dated.java.written())
   expect times_in("Jan  8 03:12:44 web java[71]: {entry}") == ["Jan 8 03:12:44"]
   expect times_in("Okt  8 03:12:44 web java[71]: {entry}") == ["none"]
 }

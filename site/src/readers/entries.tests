@@ -2,7 +2,7 @@
 import ../errors { Thrown }
 import ../finding { find_sightings, find_traces }
 import ../helpers { only_trace, outline }
-import ../log_helpers { Margin, behind, last_messages, rows_of }
+import ../log_helpers { Margin, behind, in_json, last_messages, rows_of, syslog_escaped }
 
 const ticks = "at process.processTicksAndRejections (node:internal/process/task_queues:105:5)"
 
@@ -106,10 +106,7 @@ test "an entry may have just a time that the frames don't have, in any label" {
 
 test "or it may hold a whole escaped trace" {
   own = each("AccessDenied: x", "failed: TypeError: x") + Stack.jvm.text
-  (label, entry) = each(
-    ("", "\{\"stack\":\"{own.replace("\n", `\n`).replace("\t", `\t`)}\"}"),
-    (Margin.syslog.text, own.replace("\n", "#012").replace("\t", "#011")),
-  )
+  (label, entry) = each(("", in_json(own)), (Margin.syslog.text, syslog_escaped(own)))
   expect last_errors(behind(label, "{each(Earlier.all).text}\n{entry}")) == last_errors(own)
 }
 

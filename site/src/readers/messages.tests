@@ -1,6 +1,7 @@
 // Messages of several lines, in every layout.
 import ../finding { find_traces }
 import ../helpers { nearest_in, only_trace, outline }
+import ../log_helpers { escaped }
 
 const unparsed = """
   com.acme.orders.OrderException: Could not read order
@@ -130,7 +131,7 @@ test "a message may quote an escaped trace without double quotes" {
 test "any trace that's escaped in any heading changes nothing but that message" {
   chain = each(chains)
   quote = each("", "'", "\"")
-  message = "got {quote}{each(chains).replace("\n", `\n`).replace("\t", `\t`)}{quote}"
+  message = "got {quote}{escaped(each(chains))}{quote}"
   (short, long) = (only_trace(chain), only_trace(chain.replace("#", message)))
   expect long.stacks == short.stacks and long.verdict() == short.verdict()
   expect long.errors.map(error => error.message)

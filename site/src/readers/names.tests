@@ -1,7 +1,7 @@
 // Messages that have a line which begins with another error's name.
 import ../finding { find_traces }
 import ../helpers { nearest_in, only_trace, outline }
-import ../log_helpers { behind }
+import ../log_helpers { behind, in_json }
 import ../traces { Trace }
 
 const guess = "A message names another error, and the frames may be that error's."
@@ -126,10 +126,6 @@ table Remark | text: Str                    | is_name: Bool {
   named      | "b.QuotedError: z"           | true
   bare       | "TypeError"                  | true
   with_level | "b.SqlException: ERROR: dup" | true
-}
-
-fn in_json(text: Str) -> Text {
-  "\{\"stack\":\"{text.replace("\"", `\"`).replace("\n", `\n`).replace("\t", `\t`)}\"}"
 }
 
 fn in_logs(text: Str) -> List<Text> {

@@ -1,6 +1,6 @@
 import ../finding { find_traces }
 import ../helpers { nearest_in, only_trace, outline }
-import ../log_helpers { behind }
+import ../log_helpers { behind, in_json }
 
 const bad_gateway = """
   com.acme.orders.OrderException: Could not read order
@@ -91,12 +91,8 @@ test "a quotation's last line is no cut in another service, if it has lost its l
 }
 
 test "a quotation reads the same in an entry of one line" {
-  escaped = bad_gateway.replace("\"", `\"`).replace("\n", `\n`).replace("\t", `\t`)
   found = only_trace(
-    each(
-      "\{\"stack\":\"{escaped}\"}",
-      "Jan  8 03:12:44 web java[71]: {bad_gateway.replace("\n", "#012")}",
-    )
+    each(in_json(bad_gateway), "Jan  8 03:12:44 web java[71]: {bad_gateway.replace("\n", "#012")}")
   )
   alone = only_trace(bad_gateway)
   expect found.stacks == alone.stacks and found.verdict() == :likely

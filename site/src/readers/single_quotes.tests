@@ -1,6 +1,6 @@
 // A Python traceback in single quotes, as a logged dictionary has it.
 import ../finding { find_sightings, find_traces }
-import ../log_helpers { Margin, behind, last_messages, rows_of }
+import ../log_helpers { Margin, behind, in_quotes, last_messages, rows_of }
 
 const saves = [
   `{'event': "can't save", 'exception': 'Traceback (most recent call last):\n  File "/srv/app/a.py", line 4, in save\n    rows["id"]\nKeyError: \'id\'', 'user': 7}`,
@@ -44,15 +44,11 @@ table Format | text: Str {
   heading    | "a.RemoteError: got $\n\tat a.A.main(A.java:1)"
 }
 
-fn quoted(text: Str, quote: Str) -> Text {
-  quote + text.replace("\\", `\\`).replace("\n", `\n`).replace(quote, "\\{quote}") + quote
-}
-
 data Logged { parts: List<Part>, format: Format, is_open: Bool }
 
 fn Logged.text(self, quote: Str, opening: Str = banner) -> Text {
   printed = opening + Part.frame.text + @parts.first_items(6).map(part => part.text).join("")
-  string = quoted(printed, quote)
+  string = in_quotes(printed, quote: quote)
   if not @is_open or @format == :heading { return @format.text.replace("$", string) }
   @format.text.cut('$').0 + string.trim_suffix(quote)
 }

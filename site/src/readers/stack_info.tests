@@ -1,7 +1,7 @@
 // The string in which Python's stack_info says where an entry was written.
 import ../finding { find_sightings, find_traces }
 import ../helpers { only_trace }
-import ../log_helpers { Margin, behind, summary_of }
+import ../log_helpers { Margin, behind, in_quotes, summary_of }
 
 const entry = `{"time": "2027-01-08T03:00:01Z", "exc_info": "Traceback (most recent call last):\n  File \"/srv/app/job.py\", line 12, in run\nKeyError: 'id'", "stack_info": "Stack (most recent call last):\n  File \"/srv/app/job.py\", line 18, in <module>"}`
 
@@ -42,12 +42,10 @@ table Format | quote: Str | text: Str {
   dictionary | "'"        | `{'exc_info': $, 'stack_info': #, 'time': '2027-01-08T03:00:01Z'}`
 }
 
-fn Format.string(self, text: Str) -> Text {
-  @quote + text.replace("\n", `\n`).replace(@quote, "\\{@quote}") + @quote
-}
-
 fn Format.entry(self, traceback: Str, stack: Str) -> Text {
-  @text.replace("$", @string(traceback)).replace("#", @string(stack))
+  @text
+    .replace("$", in_quotes(traceback, quote: @quote))
+    .replace("#", in_quotes(stack, quote: @quote))
 }
 
 fn stack_of(calls: [Call]) -> Text {
@@ -85,8 +83,7 @@ test "a mark of a cut in that string is still doubted, and so is one that's left
 }
 
 test "with no traceback before it on its line, such a string is a trace with no start" {
-  (traceback, stack) =
-    (Format.json.string(Traceback.whole.text), Format.json.string(stack_of([:plain])))
+  (traceback, stack) = (in_quotes(Traceback.whole.text), in_quotes(stack_of([:plain])))
   text =
     each(stack, "{stack} {traceback}", "{traceback}\n{stack}", `"E\n    at f (a.js:1:1)" ` + stack)
   expect find_traces(text)
