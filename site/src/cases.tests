@@ -1,6 +1,7 @@
 // Logs that several files of tests read.
 
-pub const team: List<Text> = ["com.acme", "/srv/app"]
+// The team's prefixes for the JVM, for .NET, and for Python and Node.
+pub const team: List<Text> = ["com.acme", "Acme", "/srv/app"]
 
 // Two services fail at once, and their lines are mixed.
 pub const incident = """

@@ -1,11 +1,5 @@
 import ./cases
-import ./finding { find_sightings }
-import ./summary { summarize_list }
-
-fn summary_of(text: Str, order: Order = :most_frequent, prefixes: [Text] = cases.team) -> Text {
-  found = find_sightings(text)
-  summarize_list(in_order(failures_in(found, prefixes), order), found, prefixes)
-}
+import ./log_helpers { summary_of }
 
 // Returns the heading, each failure's own line and any last line.
 fn outline_of(
@@ -95,7 +89,7 @@ fn Logged.text(self) -> Text {
   "{label}{time}ERROR a.LowError: x\n{label}{@message}\n{label}\tat a.A.main(A.java:{@place})\n"
 }
 
-// Works out a failure's line from the ticket's words, with none of the page's code.
+// Works out a failure's line from the rules in README.md, with none of the page's code.
 fn model_line(own: [Logged]) -> Text {
   var line = if own.size == 1 { "1 trace" } else { "{own.size} traces" }
   messages = [0, 1, 2].count(message => own.any(one => one.message == message))

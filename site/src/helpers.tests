@@ -1,8 +1,9 @@
-import ./finding { find_traces }
+import ./cases
 import ./errors { Thrown }
-import ./traces { Doubt, Reading, Trace }
+import ./finding { find_traces }
 import ./frames { Entry, Frame }
 import ./ownership
+import ./traces { Doubt, Reading, Trace }
 import ./wording
 
 // Returns a stack with a frame for each letter.
@@ -20,6 +21,11 @@ pub fn only_trace(text: Str) -> Trace {
   found[0]
 }
 
+// Returns the trace's errors as they'd be wherever it was pasted.
+pub fn unnumbered(found: Trace) -> List<Thrown> {
+  found.errors.map(error => Thrown { ..error, line: 1 })
+}
+
 // Returns a line for each error, with the last part of each frame's name, and "?" for other rows.
 pub fn outline(found: Trace) -> List<Text> {
   List.filled_by(found.errors.size, at => {
@@ -30,7 +36,7 @@ pub fn outline(found: Trace) -> List<Text> {
 
 // Returns what the page says of the team's nearest frame.
 pub fn nearest_in(found: Trace) -> Text? {
-  spot = try ownership.nearest(found, ["com.acme", "Acme", "/srv/app"])
+  spot = try ownership.nearest(found, cases.team)
   frame = try spot.frame_in(found)
   "{wording.frame_title(frame)}: {wording.whereabouts(spot, found)}"
 }

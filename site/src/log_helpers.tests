@@ -1,5 +1,5 @@
 import ./cases
-import ./failures { failures_in, in_order }
+import ./failures { Order, failures_in, in_order }
 import ./finding { find_sightings, find_traces }
 import ./ownership
 import ./summary { summarize_list }
@@ -19,18 +19,18 @@ pub table Margin | text: Str {
   thread         | "Jan 08 01:00:00 [main]: "
 }
 
-pub fn summary_of(text: Str) -> Text {
+pub fn summary_of(text: Str, order: Order = :most_frequent, prefixes: [Text] = cases.team) -> Text {
   sightings = find_sightings(text)
-  summarize_list(failures_in(sightings, cases.team), sightings, cases.team)
+  summarize_list(in_order(failures_in(sightings, prefixes), order), sightings, prefixes)
 }
 
 // Returns a line for each row of the list, such as "2 likely TypeError at total".
 pub fn rows_of(text: Str) -> List<Text> {
-  (sightings, team) = (find_sightings(text), cases.team + ["Acme"])
-  in_order(failures_in(sightings, team), :most_frequent).map(failure => {
+  sightings = find_sightings(text)
+  in_order(failures_in(sightings, cases.team), :most_frequent).map(failure => {
     found = sightings[failure.first()].trace
     verdict = if found.verdict() == :likely { "likely" } else { "doubted" }
-    frame = ownership.nearest_frame(found, team)?.name else "no frame of ours"
+    frame = ownership.nearest_frame(found, cases.team)?.name else "no frame of ours"
     "{failure.positions.size} {verdict} {found.errors[found.deepest()].title()} at {frame}"
   })
 }

@@ -1,7 +1,6 @@
 // A heading or a mention above one of the log's entries, and the stack below that.
-import ../errors { Thrown }
 import ../finding { find_sightings, find_traces }
-import ../helpers { only_trace, outline }
+import ../helpers { only_trace, outline, unnumbered }
 import ../log_helpers { Margin, behind, in_json, last_messages, rows_of, syslog_escaped }
 
 const ticks = "at process.processTicksAndRejections (node:internal/process/task_queues:105:5)"
@@ -74,9 +73,9 @@ table Stack | text: Str {
   dotnet    | "\n   at Acme.Program.Main()"
 }
 
-// The last trace's errors, but for where they were pasted.
-fn last_errors(text: Str) -> List<Thrown>? {
-  find_traces(text).last().map(found => found.errors.map(error => Thrown { ..error, line: 1 }))
+// Whether the log's last trace reads just as its own text does alone.
+fn ends_with_trace(log: Str, own: Str) -> Bool {
+  find_traces(log).last().map(unnumbered) == unnumbered(only_trace(own))
 }
 
 test "whatever is above an entry that can head a stack, the trace reads as it does without that" (
@@ -94,27 +93,27 @@ test "whatever is above an entry that can head a stack, the trace reads as it do
 
   own = entry.saying(named.text) + stack.text
   text = behind(margin.text, log + own)
-  expect last_errors(text) == last_errors(own) and only_trace(text).verdict() == :likely
+  expect ends_with_trace(text, own) and only_trace(text).verdict() == :likely
 }
 
 test "an entry may have just a time that the frames don't have, in any label" {
   // A Compose label is only known for one if a frame has it too.
   margin = each(Margin.all.filter(one => one.text.contains("01:00:00") and one != :both)).text
   own = each("request failed: TypeError: x", "AccessDenied: x") + each(Stack.all).text
-  expect last_errors("{margin}{each(Earlier.all).text}\n{margin}{own}") == last_errors(own)
+  expect ends_with_trace("{margin}{each(Earlier.all).text}\n{margin}{own}", own)
 }
 
 test "or it may hold a whole escaped trace" {
   own = each("AccessDenied: x", "failed: TypeError: x") + Stack.jvm.text
   (label, entry) = each(("", in_json(own)), (Margin.syslog.text, syslog_escaped(own)))
-  expect last_errors(behind(label, "{each(Earlier.all).text}\n{entry}")) == last_errors(own)
+  expect ends_with_trace(behind(label, "{each(Earlier.all).text}\n{entry}"), own)
 }
 
 test "an earlier line doesn't name the error that wraps one of .NET's inner ones" {
   stacks = "\n   at A.F()\n   --- End of inner exception stack trace ---\n   at A.Main()"
   own =
     "03:11:00 failed: A.TopException: x\n ---> A.LowException: y\n  B.QuotedException: z{stacks}"
-  expect last_errors("{each(Earlier.all).text}\n{own}") == last_errors(own)
+  expect ends_with_trace("{each(Earlier.all).text}\n{own}", own)
 }
 
 test "a cause with no frames doesn't take an entry's stack either" {
@@ -126,7 +125,7 @@ test "a cause with no frames doesn't take an entry's stack either" {
   found = find_traces("{first}\n{own}")
   expect found.size == 2 and outline(found[0])[1] == "cause LowError: "
   expect found[0].verdict() != :likely and found[1].verdict() == :likely
-  expect last_errors("{first}\n{own}") == last_errors(own)
+  expect ends_with_trace("{first}\n{own}", own)
 }
 
 test "an entry that can't head the stack is still part of the message above it" {

@@ -1,8 +1,8 @@
 // Where a Python traceback ends, in a log that has it in a quoted string.
 import json
-import ../errors { Thrown }
+import ../cases
 import ../finding { find_sightings, find_traces }
-import ../helpers { only_trace, outline }
+import ../helpers { only_trace, outline, unnumbered }
 import ../log_helpers { Margin, behind, last_messages, rows_of, summary_of }
 import ../summary { summarize }
 import ../traces { Trace }
@@ -91,7 +91,7 @@ test "a message keeps its own lines, and takes nothing from a later string or a 
 
 test "the log's next line doesn't name the error of a traceback whose string has closed" {
   found = only_trace(log_of([`{"level":"ERROR","exc_info":"FRAMES"}`, "worker: started"]))
-  expect summarize(found, ["/srv/app"]) == """
+  expect summarize(found, cases.team) == """
     Deepest cause shown: Unnamed error
     The original cause may be missing. The trace stops with no sign of a proper ending.
     Our nearest frame: run /srv/app/job.py:4
@@ -184,12 +184,6 @@ test "a traceback alone in a string is doubted just if that closes before its er
   expect found.verdict() == if held.message is none { :doubtful([:no_end]) } else { :likely }
 }
 
-// Whether they're the same, but for where they were pasted.
-fn reads_like(found: Trace, other: Trace) -> Bool {
-  found.errors.map(error => Thrown { ..error, line: 1 })
-    == other.errors.map(error => Thrown { ..error, line: 1 })
-}
-
 data Job { held: Held, format: Format, later: List<Logged> }
 
 test "in any log, a traceback in a string reads as it does alone, and has its entry's time" (
@@ -209,7 +203,7 @@ test "in any log, a traceback in a string reads as it does alone, and has its en
   expect found.size == jobs.size
   for at, one in found {
     own = alone(jobs[at].held)
-    expect reads_like(one.trace, own) and one.trace.verdict() == own.verdict()
+    expect unnumbered(one.trace) == unnumbered(own) and one.trace.verdict() == own.verdict()
     clock = if margin.text.contains("01:00:00") { "01:00:00" } else { "03:0{at}:44" }
     expect one.time is some(time) and time.text().ends_with(clock)
   }
@@ -229,7 +223,7 @@ test "nothing that's outside a string carries a traceback on from its closing qu
   )
   for held in Held.all {
     found = find_traces(log_of([Format.json.entry(held.text), later]))[0]
-    expect reads_like(found, alone(held))
+    expect unnumbered(found) == unnumbered(alone(held))
     expect held.message is not none or found.verdict() != :likely
   }
 }
@@ -244,7 +238,7 @@ test "a later string that has a trace of its own gives nothing, in the same entr
   between = each(`","other":"`, "\"}\n\{\"exc_info\":\"")
   for held in Held.all {
     found = find_traces(log_of([Format.json.entry(held.text + between + later)]))
-    expect found.size == 2 and reads_like(found[0], alone(held))
+    expect found.size == 2 and unnumbered(found[0]) == unnumbered(alone(held))
     expect found[0].verdict() == alone(held).verdict()
   }
 }
@@ -286,7 +280,8 @@ test "a traceback that's split between two strings is read whole, if the later o
   between = each(`","more":"`, "\"}\n\{\"m\":\"")
   logs = ["", between].map(edge => Format.json.entry(first + edge + rest).replace("LINK", link))
   found = only_trace(log_of([logs[1], "worker: started"]))
-  expect reads_like(found, only_trace(log_of([logs[0]]))) and found.verdict() == :likely
+  expect unnumbered(found) == unnumbered(only_trace(log_of([logs[0]])))
+  expect found.verdict() == :likely
 }
 
 test "the log's words part a traceback from a string with more frames, but a mark is a gap" {

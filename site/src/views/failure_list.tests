@@ -1,13 +1,17 @@
 import test_tabs { BrowserTab, becomes_true, css, open_tab }
 import ../cases
-import ../log_helpers { behind }
+import ../log_helpers { behind, in_quotes }
 
 with test_tabs
 
 // The text is pasted, since a long one is slow to lay out in the box.
-fn pasted(text: Str, prefixes: Str = `"com.acme","/srv/app"`) -> BrowserTab {
+fn pasted(text: Str, prefixes: [Text] = cases.team) -> BrowserTab {
   tab = open_tab("/")
-  tab.store(:local, "team", "\{\"prefixes\":[{prefixes}]}")
+  tab.store(
+    :local,
+    "team",
+    "\{\"prefixes\":[{prefixes.map(prefix => in_quotes(prefix)).join(",")}]}",
+  )
   tab.paste("Stack trace", text)
   tab
 }
@@ -55,7 +59,7 @@ test "a log opens on its failures, each of which opens on its own traces" {
 
 test "a prefix that's marked or removed in the list regroups it at once" {
   set_time_limit(120s)
-  tab = pasted(cases.incident, prefixes: "")
+  tab = pasted(cases.incident, prefixes: [])
   expect heading(tab) == "4 traces, 2 failures"
   expect rows(tab)[0]
     == "3 traces | ConnectException | Likely | refused by db-1 | 2 different messages | No prefix is marked | Thrown in Net.dial | Net.java:9 | 2027-01-08 03:12:45 to 2027-01-08 03:13:02 | api-2 (2), api-1 (1)"
@@ -72,7 +76,7 @@ test "a prefix that's marked or removed in the list regroups it at once" {
 
 test "an open trace stays open, among the traces of its new failure" {
   set_time_limit(120s)
-  tab = pasted(cases.incident, prefixes: "")
+  tab = pasted(cases.incident, prefixes: [])
   tab.click("ConnectException")
   tab.click("Next trace")
   tab.click("Next trace")
@@ -90,7 +94,7 @@ test "an open trace stays open, among the traces of its new failure" {
 
 test "nothing that's done at random breaks the list" {
   set_time_limit(120s)
-  pasted("{cases.incident}\n{cases.orders}", prefixes: "").run_random_steps(40)
+  pasted("{cases.incident}\n{cases.orders}", prefixes: []).run_random_steps(40)
 }
 
 test "a row says whether its failure is doubted, and has no times or services that it lacks" {
@@ -165,7 +169,7 @@ test "rows with the same error say what it led to, or where it was thrown" {
 
 test "with no prefixes, every row says where its error was thrown, but the summary doesn't" {
   set_time_limit(120s)
-  tab = pasted(lookalikes, prefixes: "")
+  tab = pasted(lookalikes, prefixes: [])
   sent = "No prefix is marked | Thrown in Net.send | Net.java:9"
   expect rows(tab) == [
     "{closed} | led to IllegalStateException: order 1 | {sent}",
@@ -395,7 +399,7 @@ const worded_log = [
 
 test "a logger's own words hide no row, and name none" {
   set_time_limit(120s)
-  tab = pasted(worded_log, prefixes: `"Acme","/srv/app"`)
+  tab = pasted(worded_log)
   expect heading(tab) == "4 traces, 3 failures"
   expect rows(tab) == [
     "2 traces | TypeError | Likely | cart is null | total | /srv/app/cart.js:8:5 | 2027-01-08 03:12:44 to 2027-01-08 03:12:45",

@@ -1,4 +1,5 @@
 import test_tabs { BrowserTab, css, open_tab }
+import ../cases
 import ../page_helpers { untangled }
 
 with test_tabs
@@ -6,7 +7,7 @@ with test_tabs
 fn marked(text: Str) -> BrowserTab {
   tab = open_tab("/")
   tab.paste("Stack trace", text)
-  for prefix in ["com.acme", "Acme", "/srv/app"] {
+  for prefix in cases.team {
     tab.type("Your team's prefixes", prefix)
     tab.press("enter")
   }
