@@ -39,6 +39,34 @@ pub const python_jobs = """
   KeyError: 'id'
   """
 
+// Three errors, with each of Python's two links.
+pub const python_chain = """
+  Traceback (most recent call last):
+    File "/srv/a.py", line 9, in load
+      price(sku)
+    File "/srv/a.py", line 4, in price
+      prices[sku]
+      ~~~~~~^^^^^
+  KeyError: 'a'
+
+  The above exception was the direct cause of the following exception:
+
+  Traceback (most recent call last):
+    File "<frozen runpy>", line 7, in run
+    File "/srv/a.py", line 11, in load
+      raise ValueError(reason) from e
+  ValueError: two
+
+  lines
+
+  During handling of the above exception, another exception occurred:
+
+  Traceback (most recent call last):
+    File "/srv/a.py", line 20, in <module>
+      sleep(9)
+  KeyboardInterrupt
+  """
+
 pub const json_entries = [
   `{"stack":"TypeError: expired 2026-12-01 10:00:00\n    at check (/srv/app/a.js:1:2)","time":"2027-01-08T03:12:44.120Z"}`,
   `{"time":"2027-01-08T03:12:41.007Z","stack":"TypeError: expired 2026-12-01 10:00:00\n    at check (/srv/app/a.js:1:2)"}`,

@@ -1,4 +1,4 @@
-// An entry that quotes a trace, and whose own words mention an error.
+// Which lines keep a trace that they quote, and which have it read, whatever their words mention.
 import ../finding { find_sightings, find_traces }
 import ../helpers { only_trace }
 import ../log_helpers { Margin, behind, last_messages, rows_of }

@@ -1,4 +1,4 @@
-// Where Python's last message ends, in a log whose lines are stamped.
+// Where Python's last message ends, in a log whose lines have stamps or levels.
 import json
 import ../finding { find_sightings }
 import ../helpers { only_trace, outline }
