@@ -9,6 +9,8 @@ pub const missing_warning = "The original cause may be missing."
 
 pub const likely_caveat = "Nothing looks cut off, though some cuts leave no mark."
 
+pub const between_times = " to "
+
 pub table cause_label(verdict: Verdict) -> Str {
   :likely      => "Likely original cause"
   :doubtful(_) => "Deepest cause shown"
@@ -52,9 +54,20 @@ pub fn messages(failure: Failure) -> Text? {
   if failure.messages > 1 { "{failure.messages.with_commas()} different messages" } else { none }
 }
 
-pub fn times(failure: Failure) -> Text? {
+// A failure's earliest time, and its latest unless that's the same.
+pub data TimeSpan { earliest: Text, latest: Text? }
+
+pub fn time_span(failure: Failure) -> TimeSpan? {
   (earliest, latest) = (try failure.earliest, try failure.latest)
-  if earliest == latest { earliest.text() } else { "{earliest.text()} to {latest.text()}" }
+  TimeSpan {
+    earliest: earliest.text(),
+    latest: if earliest == latest { none } else { latest.text() },
+  }
+}
+
+pub fn times(failure: Failure) -> Text? {
+  span = try time_span(failure)
+  if span.latest is some(latest) { span.earliest + between_times + latest } else { span.earliest }
 }
 
 pub fn services(failure: Failure) -> Text? {

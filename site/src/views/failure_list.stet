@@ -50,7 +50,7 @@ view Cell(failure: Failure, field: Str) {
     "traces" => <strong class="count">{wording.traces(failure.positions.size)}</strong>
     "error" => <ErrorCell first={failure.first()} messages={wording.messages(failure)}/>
     "nearest" => <NearestCell first={failure.first()}/>
-    "times" => if wording.times(failure) is some(times) { <TimesCell times={times}/> }
+    "times" => if wording.time_span(failure) is some(span) { <TimesCell span={span}/> }
     else => if wording.services(failure) is some(services) { <ServicesCell services={services}/> }
   }
 }
@@ -96,12 +96,10 @@ view NearestCell(first: Int) {
 }
 
 // The line only breaks between the two times.
-view TimesCell(times: Str) {
-  (earliest, latest) = times.cut_text(" to ")
-
+view TimesCell(span: wording.TimeSpan) {
   <span class="times">
-    <span>{earliest}</span>
-    if latest is some(time) { " to " <span>{time}</span> }
+    <span>{span.earliest}</span>
+    if span.latest is some(latest) { {wording.between_times} <span>{latest}</span> }
   </span>
 }
 
@@ -125,7 +123,7 @@ fn columns_for(failures: [Failure]) -> List<data_table.Column> {
     column("error", "Error"),
     column("nearest", "Nearest frame"),
   ]
-  if failures.any(one => wording.times(one) is not none) {
+  if failures.any(one => wording.time_span(one) is not none) {
     all.push(column("times", "Times", width: 176))
   }
 
