@@ -1,6 +1,7 @@
 // Guesses when each of a service's traces was logged.
 import ../log_time { LogTime }
 import ../traces { Reading }
+import ./decoration { without_styling }
 import ./headings
 import ./labels { Row }
 import ./layouts
@@ -28,7 +29,7 @@ pub fn times_of(readings: [Reading], lines: [Line], rows: [Row], pasted: [Str]) 
 
   // One line may hold thousands of traces, so it's searched just once for them all.
   for together in extents.chunks_by(extent => extent.first) {
-    line = logs.without_styling(pasted[together[0].first - 1])
+    line = without_styling(pasted[together[0].first - 1])
     on_line = times.first_in(logs.without_traces(line, together.map(one => one.own).join("\n")))
     for extent in together {
       found.push(on_line else time_above(extent, previous_end, rows, pasted))
@@ -45,7 +46,7 @@ fn time_above(extent: Extent, previous_end: Int, rows: [Row], pasted: [Str]) -> 
     if row.number <= previous_end { break }
     if row.number == searched { continue }
     searched = row.number
-    if times.first_in(logs.without_styling(pasted[searched - 1])) is some(time) { return time }
+    if times.first_in(without_styling(pasted[searched - 1])) is some(time) { return time }
   }
 
   none

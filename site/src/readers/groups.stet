@@ -1,14 +1,17 @@
 // Marks the lines that are inside a group of errors, whose members are read as separate traces.
 import ./headings
 import ./lines { Line }
+import ./python
 
 const rule = "+----------------"
 
-// The lines must still have Python's box around them.
-pub fn mark(edit lines: List<Line>) {
+// Marks them, and then takes away Python's box, which only the marking needs.
+pub fn mark_and_unbox(edit lines: List<Line>) {
   mark_boxes(edit lines)
   mark_lists(edit lines)
   mark_numbered(edit lines)
+  remove_gutters(edit lines)
+  lines.retain(line => not line.text.is_empty())
 }
 
 // Python draws a box around a group, and a rule around each member. Other text may have a bar down
@@ -60,5 +63,33 @@ fn mark_numbered(edit lines: List<Line>) {
     if line.text.starts_with("---> (Inner Exception #") { is_member = true }
     if is_member { line.is_in_group = true }
     if line.text.starts_with("at ") or line.text.ends_with("<---") { is_member = false }
+  }
+}
+
+// What's indented under a frame of Python's is its source, even if it begins with a bar.
+fn remove_gutters(edit lines: List<Line>) {
+  var frame_indent: Int? = none, follows_blank = false
+  for edit line in lines {
+    if follows_blank { line.follows_break = true }
+    follows_blank = line.text == "|"
+    if frame_indent is some(indent) and line.indent > indent { continue }
+    frame_indent = if python.is_frame(line) { line.indent } else { none }
+    remove_gutter(edit line)
+  }
+}
+
+// Python draws a box around a group of errors, and a rule between its members.
+fn remove_gutter(edit line: Line) {
+  if line.text.starts_with("+-") {
+    line.text = ""
+  } else if line.text.strip_prefix("|") is some(inside) {
+    line = Line {
+      ..Line.of(line.number, inside),
+      is_in_group: line.is_in_group,
+      follows_break: line.follows_break,
+      lost_stamps: line.lost_stamps,
+      holds_trace: line.holds_trace,
+      string: line.string,
+    }
   }
 }

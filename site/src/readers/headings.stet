@@ -149,12 +149,12 @@ pub fn past_labels(line: Line) -> Str? {
 fn is_label(name: Str, before: Str, line: Line) -> Bool {
   if name.get(0) is some('a'..='z') { return not name.cut(' ').0.has('.') }
   words = before.trim_end_chars(separators)
-  if name == "Exception" { return not words.is_empty() or line.is_stamped_entry }
+  if name == "Exception" { return not words.is_empty() or line.has_own_preamble }
   name == "Error" and not words.is_empty() and not leads_to_name(last_word(words))
 }
 
 fn leads_to_name(word: Str) -> Bool {
-  is_time = times.begins(word) or times.begins_with_stamp(word)
+  is_time = times.begins_like_time(word) or times.begins_with_stamp(word)
   word == "Uncaught" or word.ends_with(":") or is_time or Line.of(0, word).is_log_entry()
 }
 

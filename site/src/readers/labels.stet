@@ -1,4 +1,5 @@
 // Reads the labels by which Compose, kubectl or a syslog says which service wrote each line.
+import ./decoration { without_preamble, without_styling }
 import ./layouts
 import ./lines { Line, is_number }
 import ./logs
@@ -56,7 +57,7 @@ fn opens_split_line(rows: [Row], at: Int) -> Bool {
 }
 
 pub fn read_rows(text: Str) -> List<Row> {
-  var pasted = text.trim_end().lines().map(line => logs.without_styling(line))
+  var pasted = text.trim_end().lines().map(line => without_styling(line))
   if ends_inside_label(pasted) { _ = pasted.pop() }
   var rows = read_senders(read_containers(pasted))
   first = pasted.find_where(line => not line.is_blank()) else return rows
@@ -129,7 +130,7 @@ fn read_senders(rows: [Row]) -> List<Row> {
 }
 
 fn is_timed_frame(line: Str) -> Bool {
-  times.after_iso(line) is not none and layouts.is_frame(Line.of(0, logs.without_stamp(line)))
+  times.after_iso(line) is not none and layouts.is_frame(Line.of(0, without_preamble(line)))
 }
 
 fn labels_of_traces(pasted: [Text]) -> Set<Text> {

@@ -19,10 +19,11 @@ const cut_phrases: List<Text> = [
 
 const escaped_frames: List<Text> = [`\n\tat `, `\n    at `, `\n   at `, `\n  File `]
 
-// A date and time that was taken off the start of a line.
+// Where a date and time was, before it was taken off the start of a line.
 pub type Stamp =
   // It was in a pod's or a syslog's label.
   | in_label
+  // It was in the line's preamble, in one of these two forms.
   | iso
   | older
   // It was before the string in which this is the first line.
@@ -39,9 +40,9 @@ pub data Line {
   is_in_group: Bool = false,
   // Whether a blank line is above it, or the edge of an entry that has a whole trace in it.
   follows_break: Bool = false,
-  // Whether a time was taken off it, in a log that puts none before its frames.
-  is_stamped_entry: Bool = false,
-  stamps: List<Stamp> = [],
+  // Whether a preamble was taken off it, in a log that puts none before its frames.
+  has_own_preamble: Bool = false,
+  lost_stamps: List<Stamp> = [],
   // Whether it has a whole escaped trace in it, or is the first line that was taken out of one.
   holds_trace: Bool = false,
   // The string that it was taken out of.
@@ -64,9 +65,9 @@ pub fn Line.of(number: Int, raw: Str) -> Line {
 
 pub fn Line.last_number(self) -> Int { @number + @more_lines }
 
-// Whether a time was taken off this line that wasn't taken off the other.
+// Whether a stamp was taken off this line that wasn't taken off the other.
 pub fn Line.has_stamp_beyond(self, other: Line) -> Bool {
-  @stamps.any(stamp => not other.stamps.has(stamp))
+  @lost_stamps.any(stamp => not other.lost_stamps.has(stamp))
 }
 
 // Whether an earlier line is in a string that closes before this one.

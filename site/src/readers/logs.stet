@@ -1,11 +1,12 @@
 // Takes off what a log has put around a trace, so that the readers see it as it was printed.
 import json
+import ./decoration { has_preamble, without_preamble, without_styling }
 import ./dotnet
 import ./groups
 import ./headings
 import ./jvm
 import ./layouts
-import ./lines { Line, LogString, Stamp, has_escaped_frame }
+import ./lines { Line, LogString, has_escaped_frame }
 import ./node_frames
 import ./python
 import ./quotations
@@ -13,7 +14,6 @@ import ./strays
 import ./times
 
 const cut_mark = "[truncated]"
-const color_bytes = ascii_set("0123456789;")
 
 const short_escapes: List<(Text, Text)> = [(`\n`, "\n"), (`\r`, ""), (`\t`, "\t"), (`\/`, "/")]
 
@@ -56,8 +56,8 @@ fn with_traces_out(plain: [Line], raws: [Str], released: Set<Int>) -> (List<Line
       if words is not none { lines.push(line) }
       var parts = lines_of(pieces)
       if edit parts.get(0) is some(first) {
-        first.stamps.extend(line.stamps)
-        if times.is_stamped(line.own_words()) { first.stamps.push(:before_string) }
+        first.lost_stamps.extend(line.lost_stamps)
+        if times.is_stamped(line.own_words()) { first.lost_stamps.push(:before_string) }
       }
 
       for part in take parts {
@@ -78,9 +78,7 @@ fn with_traces_out(plain: [Line], raws: [Str], released: Set<Int>) -> (List<Line
     }
   }
 
-  groups.mark(edit lines)
-  remove_gutters(edit lines)
-  lines.retain(line => not line.text.is_empty())
+  groups.mark_and_unbox(edit lines)
 
   // A quotation in a box can only be found now that the box is gone.
   (quotations.join(lines), held)
@@ -110,16 +108,16 @@ fn plain_lines(
   timed: [Bool] = [],
   strings: [LogString?] = [],
 ) -> List<Line> {
-  has_stamped_frames =
-    raws.any(raw => has_stamp(raw) and layouts.is_frame(Line.of(0, without_stamp(raw))))
+  frames_have_preambles =
+    raws.any(raw => has_preamble(raw) and layouts.is_frame(Line.of(0, without_preamble(raw))))
   var lines = List<Line>(), is_opening = false
   for index, raw in raws {
     is_opening = is_opening or opening.get(index) == true
     line = Line {
-      ..Line.of(index + 1, without_stamp(raw)),
+      ..Line.of(index + 1, without_preamble(raw)),
       follows_break: lines.last()?.number != index,
-      is_stamped_entry: not has_stamped_frames and has_stamp(raw),
-      stamps: stamps_of(raw, has_timed_label: timed.get(index) == true),
+      has_own_preamble: not frames_have_preambles and has_preamble(raw),
+      lost_stamps: decoration.lost_stamps(raw, has_timed_label: timed.get(index) == true),
       holds_trace: is_opening,
       string: strings.get(index) else none,
     }
@@ -134,7 +132,9 @@ fn plain_lines(
 
 // Returns any traces that are in the line's strings, as in a JSON log.
 fn unquoted(line: Str, number: Int) -> List<Piece>? {
-  if not has_escaped_frame(line) or Line.of(0, without_stamp(line)).quotes_input() { return none }
+  if not has_escaped_frame(line) or Line.of(0, without_preamble(line)).quotes_input() {
+    return none
+  }
 
   marked = with_marks(line)
   pieces = marked.split_text("\"")
@@ -251,7 +251,7 @@ fn heads_stack(lines: [Line], at: Int) -> Bool {
 }
 
 fn has_heading(text: Str) -> Bool {
-  line = Line.of(0, without_stamp(text))
+  line = Line.of(0, without_preamble(text))
   headings.find_in(line) is not none or jvm.is_java_link(line) or dotnet.begins_inner(line)
 }
 
@@ -273,67 +273,4 @@ fn with_characters(text: Str) -> Text {
   }
 
   plain + rest
-}
-
-// Takes out a terminal's colors, and a web page's hard spaces.
-pub fn without_styling(line: Str) -> Text {
-  parts = line.trim_suffix("\u{1b}").split_text("\u{1b}[")
-  var plain: Text = parts[0]
-  for part in parts[1..] {
-    plain.add(part.trim_start_chars(color_bytes).trim_prefix("m"))
-  }
-
-  plain.replace("\u{a0}", " ")
-}
-
-// Kubernetes writes "2027-01-08T03:12:44Z stderr F ", and some loggers "Jan 08 03:12:44 [main]: ".
-pub fn without_stamp(line: Str) -> Str {
-  if times.after_older(line) is not none and line.cut_text("]:").1 is some(entry) {
-    return entry.trim_prefix(" ")
-  }
-
-  if line.bytes is not [_, _, _, _, '-', _, _, '-', _, _, 'T', ..] { return line }
-  rest = line.cut_in(ascii_set(" \t")).1 else ""
-  logged = rest.strip_prefix("stdout F") else rest.strip_prefix("stderr F") else return rest
-  logged.trim_prefix(" ")
-}
-
-fn has_stamp(line: Str) -> Bool { without_stamp(line).size < line.size }
-
-fn stamps_of(raw: Str, has_timed_label: Bool) -> List<Stamp> {
-  var stamps = List<Stamp>()
-  if has_timed_label { stamps.push(:in_label) }
-  if has_stamp(raw) and times.is_stamped(raw) {
-    stamps.push(if raw[0].is_digit() { :iso } else { :older })
-  }
-
-  stamps
-}
-
-// What's indented under a frame of Python's is its source, even if it begins with a bar.
-fn remove_gutters(edit lines: List<Line>) {
-  var frame_indent: Int? = none, follows_blank = false
-  for edit line in lines {
-    if follows_blank { line.follows_break = true }
-    follows_blank = line.text == "|"
-    if frame_indent is some(indent) and line.indent > indent { continue }
-    frame_indent = if python.is_frame(line) { line.indent } else { none }
-    remove_gutter(edit line)
-  }
-}
-
-// Python draws a box around a group of errors, and a rule between its members.
-fn remove_gutter(edit line: Line) {
-  if line.text.starts_with("+-") {
-    line.text = ""
-  } else if line.text.strip_prefix("|") is some(inside) {
-    line = Line {
-      ..Line.of(line.number, inside),
-      is_in_group: line.is_in_group,
-      follows_break: line.follows_break,
-      stamps: line.stamps,
-      holds_trace: line.holds_trace,
-      string: line.string,
-    }
-  }
 }

@@ -21,7 +21,7 @@ fn Heading.of(text: Str) -> Heading {
 
 // Whether the heading's message, having come this far, may go on to this line.
 fn Heading.takes(self, line: Line) -> Bool {
-  if line.follows_break or line.is_stamped_entry { return false }
+  if line.follows_break or line.has_own_preamble { return false }
   if names_error(line.text) { return @has_colon and line.text != @text }
   not headings.is_heading(line) and not is_logged(line)
 }
@@ -69,7 +69,7 @@ fn entry_of(lines: [Line], frame: Line) -> Int? {
 }
 
 fn is_entry(line: Line, frame: Line) -> Bool {
-  if line.is_stamped_entry or line.has_stamp_beyond(frame) { return true }
+  if line.has_own_preamble or line.has_stamp_beyond(frame) { return true }
 
   // After a heading's name, a level or a trace is only part of its message.
   if headings.is_heading(line) or dotnet.begins_inner(line) { return false }
@@ -106,7 +106,10 @@ fn winner_in(lines: [Line], frame: Line) -> Int? {
 
 // Returns the line's heading, unless it has no message or is only the log's mention of an error.
 fn heading_in(line: Line) -> Heading? {
-  if not line.text.has(':') or line.is_stamped_entry or times.begins(line.text) { return none }
+  if not line.text.has(':') or line.has_own_preamble or times.begins_like_time(line.text) {
+    return none
+  }
+
   text = try headings.past_labels(line)
   if headings.is_heading(line) { return Heading.of(text) }
 
@@ -120,6 +123,6 @@ fn heading_in(line: Line) -> Heading? {
 fn is_logged(line: Line) -> Bool {
   headings.ends_message(line)
     or line.has_label(logger_labels)
-    or times.begins(line.text)
+    or times.begins_like_time(line.text)
     or (line.text.starts_with(`{"`) and line.text.contains(`"level":`))
 }

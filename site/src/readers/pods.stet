@@ -1,6 +1,6 @@
 // Reads what kubectl puts before each line in the log of several pods: "[pod/api-7d9f/api] ", and
 // perhaps a time.
-import ./logs
+import ./decoration { without_preamble }
 import ./times
 
 const path_bytes =
@@ -41,5 +41,5 @@ fn is_label_end(word: Str) -> Bool {
 }
 
 fn without_time(entry: Str) -> Str {
-  if times.after_iso(entry) is none { entry } else { logs.without_stamp(entry) }
+  if times.after_iso(entry) is none { entry } else { without_preamble(entry) }
 }

@@ -243,7 +243,7 @@ fn is_last_line(line: Line, stack: [Entry]) -> Bool {
 
 // Straight under a traceback's frames, a line such as "struct.error: …" is its heading.
 pub fn has_lower_case_name(line: Line) -> Bool {
-  if line.follows_break or line.is_stamped_entry { return false }
+  if line.follows_break or line.has_own_preamble { return false }
   line.text.has(':') and headings.read(line.text, 0).kind.ends_with("error")
 }
 

@@ -23,8 +23,9 @@ pub fn after_older(line: Str) -> Str? {
   (try line.cut(':').1).cut(' ').1
 }
 
-// Whether the line begins with a date or a time of day, which may be in brackets.
-pub fn begins(line: Str) -> Bool {
+// Whether the line begins with what looks like a date or a time of day, which may be in brackets.
+// That's a weaker sign than a stamp, which has both, and has to be possible.
+pub fn begins_like_time(line: Str) -> Bool {
   after_older(line) is not none
     or time_starts.any(pattern => begins_like(line.trim_prefix("["), pattern))
 }
@@ -42,6 +43,7 @@ pub fn is_stamped(line: Str) -> Bool {
   rest.strip_prefix("[") is some(inside) and begins_with_access_time(inside)
 }
 
+// This leaves out an access log's line, whose stamp comes after three words.
 pub fn begins_with_stamp(line: Str) -> Bool {
   start = line.trim_prefix("[").bytes
   begins_with_log_time(start) or begins_with_access_time(start)
