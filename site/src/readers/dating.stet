@@ -6,8 +6,8 @@ import ./headings
 import ./labels { Row }
 import ./layouts
 import ./lines { Line }
-import ./logs
 import ./python
+import ./strings
 import ./times
 
 // Where a trace is. `first` and `last` are the numbers of pasted lines.
@@ -30,7 +30,7 @@ pub fn times_of(readings: [Reading], lines: [Line], rows: [Row], pasted: [Str]) 
   // One line may hold thousands of traces, so it's searched just once for them all.
   for together in extents.chunks_by(extent => extent.first) {
     line = without_styling(pasted[together[0].first - 1])
-    on_line = times.first_in(logs.without_traces(line, together.map(one => one.own).join("\n")))
+    on_line = times.first_in(strings.without_traces(line, together.map(one => one.own).join("\n")))
     for extent in together {
       found.push(on_line else time_above(extent, previous_end, rows, pasted))
       previous_end = extent.last

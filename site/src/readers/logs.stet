@@ -1,6 +1,5 @@
 // Takes off what a log has put around a trace, so that the readers see it as it was printed.
-import json
-import ./decoration { has_preamble, without_preamble, without_styling }
+import ./decoration { has_preamble, without_preamble }
 import ./dotnet
 import ./groups
 import ./headings
@@ -11,18 +10,8 @@ import ./node_frames
 import ./python
 import ./quotations
 import ./strays
+import ./strings { Excerpt }
 import ./times
-
-const cut_mark = "[truncated]"
-
-const short_escapes: List<(Text, Text)> = [(`\n`, "\n"), (`\r`, ""), (`\t`, "\t"), (`\/`, "/")]
-
-// These stand for escaped backslashes and quotes, so that the quotes that remain are the real ones.
-const backslash_mark = "\u{1}"
-const quote_mark = "\u{2}"
-
-// A part of a line that has a trace in it, with its escapes read.
-type Piece { text: Text, string: LogString? }
 
 // A trace in a quoted string gives several lines that have the same number. `timed` says which
 // lines had a time in the label that has been taken off them, and `opening` which begin a trace
@@ -48,13 +37,13 @@ fn with_traces_out(plain: [Line], raws: [Str], released: Set<Int>) -> (List<Line
     raw = raws[line.number - 1]
     entry: Str = if line.more_lines > 0 and has_escaped_frame(raw) { line.text } else { raw }
     words = if has_escaped_frame(entry) { words_after_error(line) } else { none }
-    quoted = unquoted(words else entry, line.number)
+    quoted = strings.traces_in(words else entry, line.number)
     is_held = quoted is not none
       and not released.has(line.number)
       and (names_before_quote(words else entry) or heads_stack(plain, at))
-    if quoted is some(pieces) and not is_held {
+    if quoted is some(excerpts) and not is_held {
       if words is not none { lines.push(line) }
-      var parts = lines_of(pieces)
+      var parts = lines_of(excerpts)
       if edit parts.get(0) is some(first) {
         first.lost_stamps.extend(line.lost_stamps)
         if times.is_stamped(line.own_words()) { first.lost_stamps.push(:before_string) }
@@ -90,23 +79,23 @@ fn words_after_error(line: Line) -> Text? {
   if has_escaped_frame(own) { none } else { words.text }
 }
 
-// A blank line sets each piece apart from the next.
-fn lines_of(pieces: [Piece]) -> List<Line> {
-  var strings = List<LogString?>(), opening = List<Bool>()
-  for piece in pieces {
-    size = piece.text.count("\n") + 2
-    strings.grow_by(size, piece.string)
+// A blank line sets each excerpt apart from the next.
+fn lines_of(excerpts: [Excerpt]) -> List<Line> {
+  var homes = List<LogString?>(), opening = List<Bool>()
+  for excerpt in excerpts {
+    size = excerpt.text.count("\n") + 2
+    homes.grow_by(size, excerpt.string)
     opening.append(List.filled_by(size, at => at == 0))
   }
 
-  plain_lines(pieces.map(piece => piece.text).join("\n\n").lines(), opening, strings: strings)
+  plain_lines(excerpts.map(excerpt => excerpt.text).join("\n\n").lines(), opening, homes: homes)
 }
 
 fn plain_lines(
   raws: [Str],
   opening: [Bool],
   timed: [Bool] = [],
-  strings: [LogString?] = [],
+  homes: [LogString?] = [],
 ) -> List<Line> {
   frames_have_preambles =
     raws.any(raw => has_preamble(raw) and layouts.is_frame(Line.of(0, without_preamble(raw))))
@@ -119,7 +108,7 @@ fn plain_lines(
       has_own_preamble: not frames_have_preambles and has_preamble(raw),
       lost_stamps: decoration.lost_stamps(raw, has_timed_label: timed.get(index) == true),
       holds_trace: is_opening,
-      string: strings.get(index) else none,
+      string: homes.get(index) else none,
     }
 
     if line.text.is_empty() { continue }
@@ -130,114 +119,9 @@ fn plain_lines(
   quotations.join(lines)
 }
 
-// Returns any traces that are in the line's strings, as in a JSON log.
-fn unquoted(line: Str, number: Int) -> List<Piece>? {
-  if not has_escaped_frame(line) or Line.of(0, without_preamble(line)).quotes_input() {
-    return none
-  }
-
-  marked = with_marks(line)
-  pieces = marked.split_text("\"")
-  var traces = List<Piece>(), has_traceback = false
-  for position, piece in pieces {
-    if not has_escaped_frame(piece) { continue }
-
-    // If a quote lacks its partner, any piece may be a string, as when the paste begins in one.
-    is_string = position % 2 == 1 or pieces.size % 2 == 0
-    is_closed = position < pieces.size - 1
-    string = if is_string { some(LogString { number, position, is_closed }) } else { none }
-    var text = unescaped(piece)
-    if not is_log_stack(piece) {
-      has_traceback = has_traceback or piece.contains(`\n  File `)
-    } else if has_traceback {
-      is_cut = not is_closed or text.lines().any(one => python.cuts_log_stack(Line.of(0, one)))
-      if is_cut { traces.push(Piece { text: cut_mark, string }) }
-      continue
-    }
-
-    // Outside a string, it's a frame's own quote that has ended this piece. So File is no name.
-    if not is_string and text.trim_end().ends_with("\n  File") { text = "{text.trim_end()} \"" }
-    traces.push(Piece { text, string })
-    if is_string and not is_closed { traces.push(Piece { text: cut_mark, string }) }
-  }
-
-  traces
-}
-
-// With stack_info=True, a logger adds a string that only says where the entry was written.
-fn is_log_stack(string: Str) -> Bool { string.starts_with(python.log_stack_banner) }
-
-fn with_marks(line: Str) -> Text {
-  with_double_quotes(line.replace(`\\`, backslash_mark).replace(`\"`, quote_mark))
-}
-
-// Rewrites each traceback that's in single quotes, as in a logged dictionary, to be in double ones.
-fn with_double_quotes(marked: Str) -> Text {
-  var written = "", rest = marked, quotes = 0
-  while rest.cut('\'') is (before, some(after)) {
-    written.add(before)
-    quotes += before.count("\"")
-    size = if before.ends_with("\\") { none } else { traceback_size(after, quotes % 2 == 1) }
-    if size is some(end) {
-      written.add("\"" + after.first_bytes(end).replace("\"", quote_mark).replace(`\'`, "'"))
-      if end == after.size { return written }
-      written.add("\"")
-      rest = after.last_bytes(after.size - end - 1)
-    } else {
-      written.add("'")
-      rest = after
-    }
-  }
-
-  written + rest
-}
-
-// If a traceback follows a single quote, returns how far its string runs.
-fn traceback_size(text: Str, follows_open_quote: Bool) -> Int? {
-  if not text.starts_with(python.banner) and not is_log_stack(text) { return none }
-  var size = 0
-  while size < text.size and (text[size] != '\'' or text[size - 1] == '\\') { size += 1 }
-  inside = text.first_bytes(size)
-
-  // In a double-quoted string, the quotes around a frame's path would be escaped.
-  is_own_string = not follows_open_quote or inside.contains(`\n  File "`)
-  if is_own_string and has_escaped_frame(inside) { size } else { none }
-}
-
-// Returns what the log itself wrote on a pasted line. `traces` is what was read from it as traces.
-pub fn without_traces(line: Str, traces: Str) -> Text {
-  own = traces.lines()
-  if line.trim_end().strip_suffix(own[0]) is some(before) and not has_escaped_frame(before) {
-    return before
-  }
-
-  // Otherwise the line was split, at a syslog's breaks or at those in its strings.
-  is_escaped = has_escaped_frame(line)
-  marked = with_marks(line)
-  pieces: List<Str> = if is_escaped { marked.split_text("\"") } else { [line] }
-  var words = "", passed = 0
-  for piece in pieces {
-    holds_trace = not is_escaped or has_escaped_frame(piece)
-    plain: Text = if is_escaped and holds_trace { unescaped(piece) } else { piece }
-    var rest: Str = plain, outside = ""
-    while holds_trace
-        and passed < own.size
-        and rest.cut_text(own[passed]) is (before, some(after)) {
-      outside.add("{before}\n")
-      rest = after
-      passed += 1
-    }
-
-    if not is_log_stack(piece) { words.add("{outside}{rest}\n") }
-  }
-
-  words
-}
-
 // An error's message may quote another service's trace, and is still just a message.
 fn names_before_quote(line: Str) -> Bool {
-  marked = with_marks(line)
-  before = marked.cut('"').0
+  before = strings.before_first(line)
   not has_escaped_frame(before) and has_heading(before)
 }
 
@@ -253,24 +137,4 @@ fn heads_stack(lines: [Line], at: Int) -> Bool {
 fn has_heading(text: Str) -> Bool {
   line = Line.of(0, without_preamble(text))
   headings.find_in(line) is not none or jvm.is_java_link(line) or dotnet.begins_inner(line)
-}
-
-fn unescaped(text: Str) -> Text {
-  var plain = text.replace(quote_mark, "\"")
-  for (escape, meaning) in short_escapes { plain = plain.replace(escape, meaning) }
-  without_styling(plain.split_text(backslash_mark).map(part => with_characters(part)).join("\\"))
-}
-
-// Reads each escape such as "\u00e9". An emoji takes two of them, and a broken one stays as it is.
-fn with_characters(text: Str) -> Text {
-  var plain = "", rest = text
-  while rest.cut_text(`\u`) is (before, some(after)) {
-    is_pair = after.first_bytes(4).parse_digits(16) is some(0xd800..=0xdbff)
-    digits = after.first_bytes(if is_pair { 10 } else { 4 })
-    escape = "\\u{digits}"
-    plain.add(before + (json.try_decode<Text>("\"{escape}\"") else escape))
-    rest = after.trim_prefix(digits)
-  }
-
-  plain + rest
 }

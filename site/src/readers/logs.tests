@@ -1,3 +1,4 @@
+import ./decoration { without_styling }
 import ./labels { lines_in, read_rows }
 
 fn indents_and_texts(text: Str) -> List<(Int, Text)> {
@@ -48,7 +49,8 @@ test "any message reads the same when a JSON entry has escaped all of it" (messa
     for unit in units { escaped.add("\\u{unit.hex(4)}") }
   }
 
-  expect unquoted("\{\"stack\":\"E: {escaped}\\n\\tat f\"}", 1)?.map(piece => piece.text)
+  expect strings.traces_in("\{\"stack\":\"E: {escaped}\\n\\tat f\"}", 1)
+      ?.map(excerpt => excerpt.text)
     == [without_styling("E: {message}\n\tat f")]
 }
 
