@@ -1,15 +1,11 @@
-// Takes off what a log has put around a trace, so that the readers see it as it was printed.
+// Makes the readers' Lines of one service's text, so that they see each trace as it was printed.
+// The readers have a say in that, since only they can tell whether a line is part of an error.
 import ./decoration { has_preamble, without_preamble }
-import ./dotnet
 import ./groups
-import ./headings
-import ./jvm
 import ./layouts
 import ./lines { Line, LogString, has_escaped_frame }
-import ./node_frames
-import ./python
 import ./quotations
-import ./strays
+import ./quoted_traces
 import ./strings { Excerpt }
 import ./times
 
@@ -19,43 +15,31 @@ import ./times
 pub fn read_lines(text: Str, timed: [Bool] = [], opening: [Bool] = []) -> List<Line> {
   raws = text.lines()
   plain = plain_lines(raws, opening, timed: timed)
+
+  // Taking out one line's traces changes how the lines around it are read, and may make a stray of
+  // another. So this goes on until there are none. It ends because each round releases at least one
+  // more line, and a line that's been released is never held again.
   var released = Set<Int>()
   loop {
     (lines, held) = with_traces_out(plain, raws, released)
-    stray = strays.among(held, lines)
-    if stray.is_empty() { return lines }
-    for number in stray { released.add(number) }
+    strays = quoted_traces.strays_among(held, lines)
+    if strays.is_empty() { return lines }
+    for number in strays { released.add(number) }
   }
 }
 
-// Puts the traces that a line quotes in its place, unless it may be a heading and hasn't been
-// released. Also returns the numbers of the lines that were held back for that.
+// Puts the traces that each line quotes in its place. Also returns the numbers of the lines that
+// hold theirs back for now.
 fn with_traces_out(plain: [Line], raws: [Str], released: Set<Int>) -> (List<Line>, Set<Int>) {
   var lines = List<Line>(), held = Set<Int>(), follows_entry = false
   for at, line in plain {
-    // A trace that's only in the later lines of a quotation is left there.
-    raw = raws[line.number - 1]
-    entry: Str = if line.more_lines > 0 and has_escaped_frame(raw) { line.text } else { raw }
-    words = if has_escaped_frame(entry) { words_after_error(line) } else { none }
-    quoted = strings.traces_in(words else entry, line.number)
-    is_held = quoted is not none
-      and not released.has(line.number)
-      and (names_before_quote(words else entry) or heads_stack(plain, at))
-    if quoted is some(excerpts) and not is_held {
-      if words is not none { lines.push(line) }
-      var parts = lines_of(excerpts)
-      if edit parts.get(0) is some(first) {
-        first.lost_stamps.extend(line.lost_stamps)
-        if times.is_stamped(line.own_words()) { first.lost_stamps.push(:before_string) }
-      }
-
-      for part in take parts {
-        lines.push(Line { ..part, number: line.number, more_lines: line.more_lines })
-      }
-
+    quoting = quoted_traces.quoting_of(plain, at, raws[line.number - 1], released)
+    if quoting is :taken_out(excerpts, keeps_line) {
+      if keeps_line { lines.push(line) }
+      add_excerpts(edit lines, excerpts, line)
       follows_entry = true
     } else {
-      if quoted is some([_, ..]) { held.add(line.number) }
+      if quoting is :held { held.add(line.number) }
       has_trace = has_escaped_frame(line.own_words()) and not line.quotes_input()
       lines.push(Line {
         ..line,
@@ -73,10 +57,17 @@ fn with_traces_out(plain: [Line], raws: [Str], released: Set<Int>) -> (List<Line
   (quotations.join(lines), held)
 }
 
-// If the line may end one of Node's errors, returns the part of it that's the log's.
-fn words_after_error(line: Line) -> Text? {
-  (own, words) = try node_frames.cut_words(line)
-  if has_escaped_frame(own) { none } else { words.text }
+// The new lines all have their entry's number, and the first has its stamps.
+fn add_excerpts(edit lines: List<Line>, excerpts: [Excerpt], entry: Line) {
+  var parts = lines_of(excerpts)
+  if edit parts.get(0) is some(first) {
+    first.lost_stamps.extend(entry.lost_stamps)
+    if times.is_stamped(entry.own_words()) { first.lost_stamps.push(:before_string) }
+  }
+
+  for part in take parts {
+    lines.push(Line { ..part, number: entry.number, more_lines: entry.more_lines })
+  }
 }
 
 // A blank line sets each excerpt apart from the next.
@@ -91,6 +82,8 @@ fn lines_of(excerpts: [Excerpt]) -> List<Line> {
   plain_lines(excerpts.map(excerpt => excerpt.text).join("\n\n").lines(), opening, homes: homes)
 }
 
+// Reads each line that isn't blank, with its strings still in it. `homes` has the string that each
+// was itself taken out of.
 fn plain_lines(
   raws: [Str],
   opening: [Bool],
@@ -117,24 +110,4 @@ fn plain_lines(
   }
 
   quotations.join(lines)
-}
-
-// An error's message may quote another service's trace, and is still just a message.
-fn names_before_quote(line: Str) -> Bool {
-  before = strings.before_first(line)
-  not has_escaped_frame(before) and has_heading(before)
-}
-
-// Whether the line names an error whose stack is on lines of its own. Then any trace that's escaped
-// in it, even with no quotes, is only part of its message.
-fn heads_stack(lines: [Line], at: Int) -> Bool {
-  if python.has_lower_case_name(lines[at]) and python.ends_traceback(lines, at) { return true }
-  has_stack_below =
-    lines.get(at + 1) is some(next) and (layouts.is_frame(next) or dotnet.begins_inner(next))
-  (has_stack_below or python.ends_traceback(lines, at)) and has_heading(lines[at].text.cut('"').0)
-}
-
-fn has_heading(text: Str) -> Bool {
-  line = Line.of(0, without_preamble(text))
-  headings.find_in(line) is not none or jvm.is_java_link(line) or dotnet.begins_inner(line)
 }

@@ -1,5 +1,6 @@
 import ./decoration { without_styling }
 import ./labels { lines_in, read_rows }
+import ./strings
 
 fn indents_and_texts(text: Str) -> List<(Int, Text)> {
   lines_in(read_rows(text)).map(line => (line.indent, line.text))
