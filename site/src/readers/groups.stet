@@ -1,6 +1,6 @@
 // Marks the lines that are inside a group of errors, whose members are read as separate traces.
-import ./headings
 import ./lines { Line }
+import ./log_entries
 import ./python
 
 const rule = "+----------------"
@@ -51,8 +51,7 @@ fn mark_lists(edit lines: List<Line>) {
 }
 
 fn is_outside(line: Line, margin: Int) -> Bool {
-  line.indent < margin
-    or (line.indent == margin and line.is_log_entry() and not headings.is_heading(line))
+  line.indent < margin or (line.indent == margin and log_entries.ends_group(line))
 }
 
 // .NET numbers each member, and ends it with an arrow. Only the lines to its first frame are

@@ -1,6 +1,7 @@
 // Reads the line that names an error, such as "java.io.IOException: Broken pipe".
 import ../errors { Thrown }
 import ./lines { Line, blanks }
+import ./log_entries
 import ./times
 
 // A message may run to this many lines before its frames begin.
@@ -17,8 +18,6 @@ const uncaught = "Exception in thread \""
 const link_labels: List<Text> = [
   "Caused by:", "caused by:", "[cause]:", "cause:", "Suppressed:", "Wrapped by:",
 ]
-
-const routine_levels: List<Text> = ["TRACE:", "DEBUG:", "INFO:"]
 
 const error_endings: List<Text> = ["Exception", "Error", "Throwable"]
 
@@ -56,11 +55,11 @@ pub fn above(lines: [Line], from: Int, first_frame: Int, has_labels: Bool = true
 
   nearby = lines[max(from, first_frame - longest_message)..first_frame]
   last = try nearby.last()
-  entry = nearby[(nearby.find_last_where(line => line.is_log_entry()) else 0)..]
+  entry = nearby[(nearby.find_last_where(line => line.has_level()) else 0)..]
   if find_in_entry(entry, has_labels) is some(error) { return error }
 
   // What looked like an entry may be a message's "ERROR: …", with an indented "Detail: …" under it.
-  longer = nearby[(nearby.find_last_where(ends_message) else 0)..]
+  longer = nearby[(nearby.find_last_where(log_entries.ends_message) else 0)..]
   earlier = if longer[0].begins_with_level() { none } else { find_in_entry(longer, has_labels) }
   if last.indent > entry[0].indent {
     earlier else read_any_name(last)
@@ -108,16 +107,10 @@ pub fn is_heading(line: Line) -> Bool { names_error(line.text) or line.text.star
 pub fn is_message(lines: [Line], is_stack: fn(Line) -> Bool) -> Bool {
   for line in lines[..min(lines.size, longest_message)] {
     if is_stack(line) { return true }
-    if is_heading(line) or ends_message(line) { break }
+    if is_heading(line) or log_entries.ends_message(line) { break }
   }
 
   false
-}
-
-// Whether the line begins an entry of the log, and couldn't be a database's words in a message.
-pub fn ends_message(line: Line) -> Bool {
-  if not line.begins_with_level() { return line.is_log_entry() }
-  line.has_label(routine_levels) or find_in(line) is not none
 }
 
 pub fn add_to_message(edit error: Thrown, line: Line) {
@@ -155,7 +148,7 @@ fn is_label(name: Str, before: Str, line: Line) -> Bool {
 
 fn leads_to_name(word: Str) -> Bool {
   is_time = times.begins_like_time(word) or times.begins_with_stamp(word)
-  word == "Uncaught" or word.ends_with(":") or is_time or Line.of(0, word).is_log_entry()
+  word == "Uncaught" or word.ends_with(":") or is_time or Line.of(0, word).has_level()
 }
 
 fn last_word(text: Str) -> Str {

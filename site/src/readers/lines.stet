@@ -96,8 +96,9 @@ pub fn Line.quotes_input(self) -> Bool {
     )
 }
 
-// Whether the line begins an entry of a log, which has its level near the start.
-pub fn Line.is_log_entry(self) -> Bool {
+// Whether a level such as ERROR is near the start. That's only a sign that the line is the log's,
+// which log_entries.stet weighs.
+pub fn Line.has_level(self) -> Bool {
   if @text.get(0) is not some('0'..='9' | 'A'..='Z' | 'a'..='z' | '[') { return false }
   if @quotes_input() { return false }
   @own_words().first_bytes(60).split_in(ascii_set(" \t[]:|")).any(word => log_levels.has(word))

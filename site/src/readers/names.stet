@@ -5,10 +5,8 @@ import ../errors { Thrown }
 import ./dotnet
 import ./headings { names_error }
 import ./lines { Line, has_escaped_frame }
+import ./log_entries
 import ./times
-
-// Only a logger begins a line with one of these. Those in lower case are .NET's.
-const logger_labels: List<Text> = ["SEVERE:", "trce:", "dbug:", "info:", "warn:", "fail:", "crit:"]
 
 const runtime_words: List<Text> = ["Uncaught ", "Unhandled "]
 
@@ -23,7 +21,7 @@ fn Heading.of(text: Str) -> Heading {
 fn Heading.takes(self, line: Line) -> Bool {
   if line.follows_break or line.has_own_preamble { return false }
   if names_error(line.text) { return @has_colon and line.text != @text }
-  not headings.is_heading(line) and not is_logged(line)
+  not headings.is_heading(line) and not log_entries.looks_logged(line)
 }
 
 // Returns the lines between a heading and its stack, if they're its message and name another error.
@@ -65,15 +63,9 @@ pub fn has_entry_with_stack(lines: [Line], is_stack: fn(Line) -> Bool) -> Bool {
 
 // Finds the last entry that could head the frame under these lines, itself or by a line below it.
 fn entry_of(lines: [Line], frame: Line) -> Int? {
-  lines[..=try headings.last_possible(lines)].find_last_where(line => is_entry(line, frame))
-}
-
-fn is_entry(line: Line, frame: Line) -> Bool {
-  if line.has_own_preamble or line.has_stamp_beyond(frame) { return true }
-
-  // After a heading's name, a level or a trace is only part of its message.
-  if headings.is_heading(line) or dotnet.begins_inner(line) { return false }
-  line.holds_trace or is_logged(line) or times.begins_with_stamp(line.text)
+  lines[..=try headings.last_possible(lines)].find_last_where(
+    line => log_entries.is_entry(line, frame)
+  )
 }
 
 // Adds a line to the message of an error whose heading has this indentation.
@@ -115,14 +107,7 @@ fn heading_in(line: Line) -> Heading? {
 
   if has_escaped_frame(line.own_words()) { return none }
   words = Line.of(0, line.text.trim_suffix(text))
-  if words.is_log_entry() or is_logged(words) or words.text.has('"') { return none }
+  if words.has_level() or log_entries.looks_logged(words) or words.text.has('"') { return none }
   is_label = words.text.ends_with(":") or line.has_label(runtime_words)
   if is_label { Heading.of(text) } else { none }
-}
-
-fn is_logged(line: Line) -> Bool {
-  headings.ends_message(line)
-    or line.has_label(logger_labels)
-    or times.begins_like_time(line.text)
-    or (line.text.starts_with(`{"`) and line.text.contains(`"level":`))
 }

@@ -5,6 +5,7 @@ import ../traces { Reading }
 import ./headings
 import ./layouts
 import ./lines { Line }
+import ./log_entries
 import ./names
 import ./node_frames { cut_words, is_emitted, read_entry, read_frame }
 
@@ -109,8 +110,7 @@ fn Reader.read_stack(edit self, lines: [Line], position: Size) {
 
 fn Reader.goes_on_to(self, line: Line) -> Bool {
   if @open.is_empty() { return line.has_label(flat_cause_labels) }
-  line.indent > @margin
-    or not (line.is_log_entry() or line.holds_trace or headings.is_heading(line))
+  line.indent > @margin or not (log_entries.ends_properties(line) or headings.is_heading(line))
 }
 
 fn Reader.read_property(edit self, lines: [Line]) {
@@ -187,7 +187,7 @@ fn message_under(lines: [Line]) -> [Line] {
 
   for at, line in below.first_items(headings.longest_message) {
     if recognizes(line) { return below[..at] }
-    if headings.ends_message(line) or has_left(line, heading) { break }
+    if log_entries.ends_message(line) or has_left(line, heading) { break }
     if headings.find_in(line) is not none { break }
   }
 

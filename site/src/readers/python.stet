@@ -4,8 +4,8 @@ import ../frames { Entry, Frame }
 import ../traces { Doubt, Reading }
 import ./headings
 import ./lines { Line, is_number }
+import ./log_entries
 import ./paths
-import ./times
 
 // A count of repeats that would make a stack deeper than this is left as a note.
 const deepest_stack = 100_000
@@ -67,7 +67,8 @@ fn read_error(lines: [Line], edit at: Int, edit last: Int, cause_message: Str) -
 
   (heading, is_quoted) = (lines[at], lines[last].is_in_closed_string())
   own = until(lines[at..end], line => {
-    (is_quoted and line.is_past_quote(heading)) or (not is_linked and is_stamped(line, heading))
+    (is_quoted and line.is_past_quote(heading))
+      or (not is_linked and log_entries.has_own_stamp(line, heading))
   })
 
   at = if is_linked { end } else { at + own.size }
@@ -127,13 +128,6 @@ fn until(message: [Line], ends: fn(Line) -> Bool) -> List<Line> {
   }
 
   own
-}
-
-// Whether a line under this heading has a stamp of its own. A time that the log puts before the
-// whole traceback is before its heading too, and doesn't count.
-fn is_stamped(line: Line, heading: Line) -> Bool {
-  line.has_stamp_beyond(heading)
-    or (line.indent <= heading.indent and times.is_stamped(line.own_words()))
 }
 
 fn read_stack(lines: [Line], edit at: Int, edit last: Int) -> List<Entry> {
@@ -238,7 +232,7 @@ pub fn ends_traceback(lines: [Line], at: Int) -> Bool {
 fn is_last_line(line: Line, stack: [Entry]) -> Bool {
   if not stack.is_empty() and has_lower_case_name(line) { return true }
   has_name = line.text.get(0) != '.' and not headings.read(line.text, 0).kind.is_empty()
-  headings.is_heading(line) or (has_name and not line.is_log_entry())
+  headings.is_heading(line) or (has_name and not line.has_level())
 }
 
 // Straight under a traceback's frames, a line such as "struct.error: …" is its heading.
@@ -259,9 +253,9 @@ fn continues_message(lines: [Line], at: Int, cause_message: Str) -> Bool {
   line = lines[at]
   if recognizes(line) or headings.is_heading(line) { return false }
   if log_stack_size(lines[at..]) > 0 { return false }
-  is_entry = line.is_log_entry() and not is_from_database(line, cause_message)
+  is_logged = log_entries.ends_python_message(line, cause_message)
   is_next = line.number <= lines[at - 1].last_number() + 1
-  (is_next and not is_entry) or link_ahead(lines[at..]) is not none
+  (is_next and not is_logged) or link_ahead(lines[at..]) is not none
 }
 
 // With stack_info=True, a logger adds its own stack straight under the last message. Returns how
@@ -285,19 +279,12 @@ pub fn cuts_log_stack(line: Line) -> Bool { line.marks_cut() and not is_call(lin
 // Whether this is a whole line of source, such as `log.error("[truncated]")`.
 fn is_call(line: Line) -> Bool { line.text.bytes is ['a'..='z' | 'A'..='Z' | '_', .., ')'] }
 
-// Postgres puts just two spaces after its level, and a wrapper often repeats its cause's words.
-fn is_from_database(line: Line, cause_message: Str) -> Bool {
-  (level, words) = line.text.cut_text(":  ")
-  is_postgres = level is "FATAL" | "ERROR" and words is some(rest) and not rest.starts_with(" ")
-  is_postgres or (line.begins_with_level() and cause_message.contains("\n{line.text}"))
-}
-
 // Finds a link that follows before anything else begins, which makes these lines a message's.
 fn link_ahead(lines: [Line]) -> read Line? {
   for line in lines.first_items(headings.longest_message) {
     if is_link(line) { return line }
     if recognizes(line) or headings.is_heading(line) { break }
-    if line.is_log_entry() and not line.begins_with_level() { break }
+    if log_entries.parts_from_link(line) { break }
   }
 
   none
