@@ -15,7 +15,7 @@ const separators = ascii_set(" \t-|]")
 const uncaught = "Exception in thread \""
 
 // Logback's "Wrapped by:" comes after its cause, and the others after the error that encloses them.
-const link_labels: List<Text> = [
+const link_starts: List<Text> = [
   "Caused by:", "caused by:", "[cause]:", "cause:", "Suppressed:", "Wrapped by:",
 ]
 
@@ -49,18 +49,18 @@ pub fn names_error(text: Str) -> Bool {
 }
 
 // Finds the heading of the frames that begin at `first_frame`, looking back as far as `from`.
-// Python begins a line with its heading, so no name there is a logger's label.
-pub fn above(lines: [Line], from: Int, first_frame: Int, has_labels: Bool = true) -> Thrown? {
+// Python begins a line with its heading, so no name there is a logger's tag.
+pub fn above(lines: [Line], from: Int, first_frame: Int, has_tags: Bool = true) -> Thrown? {
   claim if result is some(error) { stands_alone(error) }
 
   nearby = lines[max(from, first_frame - longest_message)..first_frame]
   last = try nearby.last()
   entry = nearby[(nearby.find_last_where(line => line.has_level()) else 0)..]
-  if find_in_entry(entry, has_labels) is some(error) { return error }
+  if find_in_entry(entry, has_tags) is some(error) { return error }
 
   // What looked like an entry may be a message's "ERROR: …", with an indented "Detail: …" under it.
   longer = nearby[(nearby.find_last_where(log_entries.ends_message) else 0)..]
-  earlier = if longer[0].begins_with_level() { none } else { find_in_entry(longer, has_labels) }
+  earlier = if longer[0].begins_with_level() { none } else { find_in_entry(longer, has_tags) }
   if last.indent > entry[0].indent {
     earlier else read_any_name(last)
   } else {
@@ -68,14 +68,14 @@ pub fn above(lines: [Line], from: Int, first_frame: Int, has_labels: Bool = true
   }
 }
 
-fn find_in_entry(entry: [Line], has_labels: Bool) -> Thrown? {
+fn find_in_entry(entry: [Line], has_tags: Bool) -> Thrown? {
   claim if result is some(found) { stands_alone(found) }
 
   // A message may quote other errors, so a line that begins with one is the better guess.
   position =
     entry.find_last_where(is_heading) else entry.find_last_where(line => find_in(line) is not none)
   at = try position
-  text = if has_labels { past_labels(entry[at]) } else { text_in(entry[at]) }
+  text = if has_tags { past_tags(entry[at]) } else { text_in(entry[at]) }
   var error = read(try text, entry[at].number)
   for line in entry[at + 1..] { add_to_message(edit error, line) }
   error
@@ -98,7 +98,7 @@ fn read_any_name(line: Line) -> Thrown? {
 // Whether the heading that was found in these lines is missing, or follows on from another error.
 pub fn lacks_start(opening: Thrown?, lines: [Line]) -> Bool {
   number = opening?.line else return true
-  lines.any(line => line.number == number and line.has_label(link_labels))
+  lines.any(line => line.number == number and line.starts_with_any(link_starts))
 }
 
 pub fn is_heading(line: Line) -> Bool { names_error(line.text) or line.text.starts_with(uncaught) }
@@ -122,24 +122,24 @@ pub fn add_to_message(edit error: Thrown, line: Line) {
 pub fn find_in(line: Line) -> Thrown? {
   claim if result is some(error) { stands_alone(error) }
 
-  read(try past_labels(line), line.number)
+  read(try past_tags(line), line.number)
 }
 
 // Returns the text of that heading, from its name to the end of the line.
-pub fn past_labels(line: Line) -> Str? {
+pub fn past_tags(line: Line) -> Str? {
   var text = try text_in(line)
   if line.text.starts_with(uncaught) { return text }
   while text.cut_text(": ") is (name, some(after)) and names_error(after.trim_start()) {
-    if not is_label(name, line.text.first_bytes(line.text.size - text.size), line) { break }
+    if not is_tag(name, line.text.first_bytes(line.text.size - text.size), line) { break }
     text = after.trim_start()
   }
 
   text
 }
 
-// Whether a name that another follows is only the end of a label, as in "Database Error:
-// TypeError".
-fn is_label(name: Str, before: Str, line: Line) -> Bool {
+// A tag is a logger's own words and their colon, as in "Job failed: TypeError". Whether a name that
+// another follows is only the end of one, as in "Database Error: TypeError".
+fn is_tag(name: Str, before: Str, line: Line) -> Bool {
   if name.get(0) is some('a'..='z') { return not name.cut(' ').0.has('.') }
   words = before.trim_end_chars(separators)
   if name == "Exception" { return not words.is_empty() or line.has_own_preamble }
@@ -156,7 +156,7 @@ fn last_word(text: Str) -> Str {
   text.last_bytes(text.size - start)
 }
 
-// Returns the line from the first word that looks like an error's name, though it may be a label.
+// Returns the line from the first word that looks like an error's name, though it may be a tag.
 pub fn text_in(line: Line) -> Str? {
   if line.quotes_input() { return none }
   if names_error(line.text) { return line.text }

@@ -35,7 +35,7 @@ table Earlier | text: Str {
   heading     | "Error: cache is cold"
   bare        | "java.lang.NullPointerException"
   uncaught    | "Exception in thread \"main\" a.Old: x"
-  labeled     | "Job failed: TimeoutError: no reply"
+  tagged      | "Job failed: TimeoutError: no reply"
   mention     | "retrying after TimeoutError: no reply"
   timed       | "2027-01-08 03:10:00 retrying after TimeoutError: no reply"
   leveled     | "03:10:00 WARN retrying after TimeoutError: no reply"

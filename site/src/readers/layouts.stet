@@ -16,7 +16,7 @@ pub fn recognizes(line: Line) -> Bool {
 }
 
 // Whether the line is a frame in any layout, or a count that stands for frames.
-pub fn is_frame(line: Line) -> Bool { line.has_label(frame_starts) and recognizes(line) }
+pub fn is_frame(line: Line) -> Bool { line.starts_with_any(frame_starts) and recognizes(line) }
 
 pub fn read_next(lines: [Line], from: Int) -> Reading? {
   for at in from..lines.size {

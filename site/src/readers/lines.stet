@@ -118,8 +118,8 @@ fn Line.first_cell(self) -> Str? {
   cell.trim_end()
 }
 
-pub fn Line.has_label(self, labels: [Text]) -> Bool {
-  labels.any(label => @text.starts_with(label))
+pub fn Line.starts_with_any(self, starts: [Text]) -> Bool {
+  starts.any(start => @text.starts_with(start))
 }
 
 // Whether the line is a fixed phrase with its end missing.

@@ -22,14 +22,14 @@ pub fn parts_from_link(line: Line) -> Bool { line.has_level() and not line.begin
 // doesn't, but it does if it names an error that the stack could belong to.
 pub fn ends_message(line: Line) -> Bool {
   if not line.begins_with_level() { return line.has_level() }
-  line.has_label(routine_levels) or headings.find_in(line) is not none
+  line.starts_with_any(routine_levels) or headings.find_in(line) is not none
 }
 
 // Whether the line's text has any sign of a logger. This is for messages that name another error,
 // where the text could as well be two traces, so a small sign is enough to part them.
 pub fn looks_logged(line: Line) -> Bool {
   ends_message(line)
-    or line.has_label(logger_levels)
+    or line.starts_with_any(logger_levels)
     or times.begins_like_time(line.text)
     or (line.text.starts_with(`{"`) and line.text.contains(`"level":`))
 }

@@ -102,12 +102,12 @@ fn heading_in(line: Line) -> Heading? {
     return none
   }
 
-  text = try headings.past_labels(line)
+  text = try headings.past_tags(line)
   if headings.is_heading(line) { return Heading.of(text) }
 
   if has_escaped_frame(line.own_words()) { return none }
   words = Line.of(0, line.text.trim_suffix(text))
   if words.has_level() or log_entries.looks_logged(words) or words.text.has('"') { return none }
-  is_label = words.text.ends_with(":") or line.has_label(runtime_words)
-  if is_label { Heading.of(text) } else { none }
+  is_tag = words.text.ends_with(":") or line.starts_with_any(runtime_words)
+  if is_tag { Heading.of(text) } else { none }
 }

@@ -15,10 +15,10 @@ const frame_limit = 10
 // How much further in than its heading an outermost error's frames are.
 const frame_indent = 4
 
-const cause_labels: List<Text> = ["[cause]: ", "cause: "]
+const cause_starts: List<Text> = ["[cause]: ", "cause: "]
 
 // Loggers such as pino print a cause after the stack, with no braces.
-const flat_cause_labels: List<Text> = ["Caused by: ", "caused by: "]
+const flat_cause_starts: List<Text> = ["Caused by: ", "caused by: "]
 
 // An open bracket, in the error at this position. It's that error's own, or a property's value.
 type Bracket { error: Size, is_own: Bool }
@@ -109,7 +109,7 @@ fn Reader.read_stack(edit self, lines: [Line], position: Size) {
 }
 
 fn Reader.goes_on_to(self, line: Line) -> Bool {
-  if @open.is_empty() { return line.has_label(flat_cause_labels) }
+  if @open.is_empty() { return line.starts_with_any(flat_cause_starts) }
   line.indent > @margin or not (log_entries.ends_properties(line) or headings.is_heading(line))
 }
 
@@ -151,7 +151,7 @@ fn Reader.deepest(self) -> Size {
 // Returns what follows a property's name. Node puts "<ref *1>" before one that refers to itself.
 fn value_in(line: Line) -> Str {
   named = if headings.is_heading(line) {
-    headings.past_labels(line)
+    headings.past_tags(line)
   } else {
     line.text.cut_text(": ").1
   }
@@ -201,7 +201,7 @@ fn has_left(line: Line, heading: Line) -> Bool {
 
 fn is_cause(line: Line) -> Bool {
   value = (line.text.cut_text(": ").1 else "").trim_suffix(",")
-  line.has_label(cause_labels)
+  line.starts_with_any(cause_starts)
     and value is not "undefined" | "null"
     and not value.starts_with("[Circular")
 }

@@ -58,7 +58,7 @@ pub fn read_entry(line: Line) -> Entry? {
     return :gap(:shared_with_cause(count))
   }
 
-  if line.has_label(filter_notes) { return :gap(:filtered(line.text)) }
+  if line.starts_with_any(filter_notes) { return :gap(:filtered(line.text)) }
   if is_emitted(line) { return :emitted(line.text) }
   if line.text.starts_with(emitted) or line.breaks_off(emitted) { return :gap(:cut(line.text)) }
   if line.marks_cut() or line.begins_like_frame() { return :gap(:cut(line.text)) }

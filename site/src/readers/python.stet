@@ -22,8 +22,7 @@ pub fn read(lines: [Line], from: Int, first: Int) -> Reading {
   if not is_banner(lines[first]) { doubts.push(:no_start) }
 
   var error = read_error(lines, edit end, edit last, cause_message: "")
-  if is_link(lines[first])
-      and headings.above(lines, from, first, has_labels: false) is some(above) {
+  if is_link(lines[first]) and headings.above(lines, from, first, has_tags: false) is some(above) {
     error = above
   }
 

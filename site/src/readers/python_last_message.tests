@@ -211,7 +211,7 @@ test "a mark of a cut counts in the message and on the line under it, but not fu
   expect only_trace("{traceback}\n{entry}\n{entry} [truncated]").verdict() == :likely
 }
 
-test "a log's line that's one word, or begins with a label, doesn't name a cut traceback's error" {
+test "a log's line that's one word, or begins with a tag, doesn't name a cut traceback's error" {
   words = each("retrying", "worker: started")
   found = only_trace("{frames}\n2027-01-08T03:40:02Z {words}")
   expect outline(found) == ["outermost Unnamed error: run"]

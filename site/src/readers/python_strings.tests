@@ -162,7 +162,7 @@ table Logged | text: Str {
   logfmt     | `level=info msg="job 2"`
   words      | "worker ready"
   one_word   | "retrying"
-  labeled    | "worker: started"
+  tagged     | "worker: started"
   lower_case | "db.error: lost"
   indented   | "        job 2"
   carets     | "  ^^^"

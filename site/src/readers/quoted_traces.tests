@@ -36,11 +36,11 @@ test "of two entries that quote a trace, just the one that heads a stack keeps i
 }
 
 table Mention | text: Str {
-  label       | "error: Database Error: timeout"
+  tag         | "error: Database Error: timeout"
   timed       | "2027-01-08 03:12:44 ERROR caught TypeError: cart is null"
   bare        | "2027-01-08T03:12:44Z saw a.TimeoutException"
-  after_label | "error: TimeoutError: no reply"
-  two_labels  | "Database Error: TimeoutError: no reply"
+  after_tag   | "error: TimeoutError: no reply"
+  two_tags    | "Database Error: TimeoutError: no reply"
 }
 
 // Each of these has the word "quoted" in it.
@@ -107,7 +107,7 @@ test "a quoted trace is either counted or in an error's message" (
 }
 
 test "a brace that's left open doesn't swallow an entry's traceback" {
-  log = "{Other.unclosed.text}\n{each("failed", Mention.label.text)} {Quoted.python.text}"
+  log = "{Other.unclosed.text}\n{each("failed", Mention.tag.text)} {Quoted.python.text}"
   expect find_traces(log).map(one => one.errors[0].headline())
     == ["RangeError: x", "KeyError: quoted"]
 }

@@ -33,7 +33,7 @@ table Said | text: Str {
   mention  | "retrying after TimeoutError: no reply"
   error    | "TypeError: a\tb{frames}"
   bare     | "Error: TypeError: x{frames}"
-  labeled  | "Database Error: RangeError: x\nand more{frames}"
+  tagged   | "Database Error: RangeError: x\nand more{frames}"
   any_name | "failed\nAccessDenied: x{frames}"
   unnamed  | "failed{frames}"
   unclosed | "Error: x{frames} \{\n  code: 1"
