@@ -75,7 +75,7 @@ fn opening_of(reading: Reading, lines: [Line], from: Int) -> (Int, Text) {
   end = from + lines[from..reading.start].partition_point(line => line.number <= number)
   for at in top..end {
     if headings.is_heading(lines[at]) { return (at, lines[at].text) }
-    if headings.text_in(lines[at]) is some(heading) { return (at, heading) }
+    if headings.from_first_name(lines[at]) is some(heading) { return (at, heading) }
   }
 
   // A name such as "AccessDenied", or one after .NET's arrow, is only known from the reading.

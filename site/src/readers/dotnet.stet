@@ -3,11 +3,12 @@
 import ../errors { Thrown }
 import ../frames { Entry, Frame, file_in }
 import ../traces { Doubt, Reading }
+import ./choosing
 import ./headings
 import ./jvm
 import ./layouts
 import ./lines { Line, is_number }
-import ./names
+import ./messages
 
 pub const arrow = "---> "
 const end_of_inner = "--- End of inner exception stack trace ---"
@@ -53,7 +54,7 @@ pub fn read(lines: [Line], from: Int, first: Int) -> Reading {
 
 // An arrow comes before each inner heading, on a new line or, in .NET Framework, on the same one.
 fn read_headings(lines: [Line], from: Int, first: Int) -> List<Thrown> {
-  opening = names.heading_above(lines, from, first)
+  opening = choosing.for_stack(lines, from, first)
   var errors: List<Thrown> = [opening else Thrown { line: lines[first].number }]
   errors[0].message = split_at_arrows(errors[0].message)[0].trim()
   var inner_indent = 0
@@ -62,7 +63,7 @@ fn read_headings(lines: [Line], from: Int, first: Int) -> List<Thrown> {
     parts = split_at_arrows(line.text)
     if errors.size > 1 and not parts[0].is_empty() {
       words = Line { ..Line.of(line.number, parts[0]), indent: line.indent }
-      names.add_to_message(edit errors[errors.size - 1], inner_indent, words)
+      messages.add_line_noting_guess(edit errors[errors.size - 1], inner_indent, words)
     }
 
     if parts.size > 1 { inner_indent = line.indent }
@@ -116,7 +117,7 @@ fn read_stacks(lines: [Line], edit at: Int, edit errors: List<Thrown>) -> List<L
         if detail.marks_cut() {
           stack.push(:gap(:cut(detail.text)))
         } else {
-          headings.add_to_message(edit errors[inner], detail)
+          messages.add_line(edit errors[inner], detail)
         }
       }
 

@@ -1,10 +1,11 @@
 // Reads a trace from Java, Kotlin or Scala, as the JVM, Logback or Log4j prints it.
 import ../errors { Link, Thrown }
 import ../traces { Doubt, Reading }
+import ./choosing
 import ./headings
 import ./jvm_frames { read_entry, read_frame }
 import ./lines { Line }
-import ./names
+import ./messages
 
 // The JVM keeps no more frames than this, so a deeper stack never shows its thread's start.
 const frame_limit = 1024
@@ -23,7 +24,7 @@ type Block {
   widest_indent: Int = 0,
   is_reference: Bool = false,
   // Whether all that comes before its stack is message, though some of it looks like a heading.
-  names_another: Bool = false,
+  has_rival: Bool = false,
   // Whether the log has gone on to another entry before the next stack, which is that entry's.
   is_overtaken: Bool = false,
 }
@@ -42,7 +43,7 @@ pub fn read(lines: [Line], from: Int, first: Int) -> Reading {
     }
   }
 
-  opening = names.heading_above(lines, from, first)
+  opening = choosing.for_stack(lines, from, first)
   var error = opening else Thrown { line: lines[first].number }
   error.is_message_cut =
     lines[from..first].any(line => line.number >= error.line and line.marks_cut())
@@ -51,7 +52,7 @@ pub fn read(lines: [Line], from: Int, first: Int) -> Reading {
 
   var doubts = List<Doubt>()
 
-  if headings.lacks_start(opening, lines[from..first]) {
+  if choosing.lacks_start(opening, lines[from..first]) {
     doubts.push(:no_start)
     forget_unaligned(edit blocks)
   }
@@ -106,7 +107,7 @@ fn read_line(edit blocks: List<Block>, lines: [Line]) -> Bool {
   is_message = block.frame_indent is none
     and (is_quotation
       or (not block.is_overtaken
-        and (block.names_another or headings.is_message(lines, recognizes))))
+        and (block.has_rival or messages.runs_to_stack(lines, recognizes))))
   if not (is_message and line.quotes_input()) and add_to_stack(edit block.error, line) {
     if block.frame_indent is none { block.frame_indent = line.indent }
     block.last_indent = line.indent
@@ -115,7 +116,7 @@ fn read_line(edit blocks: List<Block>, lines: [Line]) -> Bool {
   }
 
   if is_message {
-    names.add_to_message(edit block.error, block.heading_indent, line)
+    messages.add_line_noting_guess(edit block.error, block.heading_indent, line)
   }
 
   is_message
@@ -140,14 +141,14 @@ fn open_block(blocks: [Block], link: Link, heading: Str, lines: [Line]) -> Block
   }
 
   // A parser's quotation that's left open shows that the trace was cut before the next heading.
-  names_another = names.message_under(heading, lines[1..], recognizes) is some(message)
+  has_rival = messages.with_rival(heading, lines[1..], recognizes) is some(message)
     and not message.any(later => later.quotes_input() and not later.text.has(']'))
-  is_overtaken = names.has_entry_with_stack(lines[1..], recognizes)
+  is_overtaken = choosing.has_entry_with_stack(lines[1..], recognizes)
   Block {
     error,
     heading_indent: line.indent,
     is_reference: referred is not none,
-    names_another,
+    has_rival,
     is_overtaken,
   }
 }

@@ -22,7 +22,7 @@ pub fn parts_from_link(line: Line) -> Bool { line.has_level() and not line.begin
 // doesn't, but it does if it names an error that the stack could belong to.
 pub fn ends_message(line: Line) -> Bool {
   if not line.begins_with_level() { return line.has_level() }
-  line.starts_with_any(routine_levels) or headings.find_in(line) is not none
+  line.starts_with_any(routine_levels) or headings.mentions_error(line)
 }
 
 // Whether the line's text has any sign of a logger. This is for messages that name another error,

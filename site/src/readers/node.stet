@@ -2,11 +2,12 @@
 import ../errors { Link, Thrown }
 import ../frames { Frame }
 import ../traces { Reading }
+import ./choosing
 import ./headings
 import ./layouts
 import ./lines { Line }
 import ./log_entries
-import ./names
+import ./messages { longest_message }
 import ./node_frames { cut_words, is_emitted, read_entry, read_frame }
 
 // By default, V8 keeps no more frames than this.
@@ -41,7 +42,7 @@ pub fn marks_cut(line: Line) -> Bool {
 }
 
 pub fn read(lines: [Line], from: Int, first: Int) -> Reading {
-  opening = names.heading_above(lines, from, first) else heading_in_words(lines, from, first)
+  opening = choosing.for_stack(lines, from, first) else heading_in_words(lines, from, first)
   margin = max(lines[first].indent - frame_indent, 0)
   var reader = Reader {
     errors: [opening else Thrown { line: lines[first].number }],
@@ -57,7 +58,7 @@ pub fn read(lines: [Line], from: Int, first: Int) -> Reading {
   var reading = Reading { layout: :node, errors: reader.errors, start: first, end: reader.at }
   deepest = reader.errors[reader.deepest()]
   has_braces = lines[reader.at - 1].text.starts_with("}")
-  if headings.lacks_start(opening, lines[from..first]) { reading.doubts.push(:no_start) }
+  if choosing.lacks_start(opening, lines[from..first]) { reading.doubts.push(:no_start) }
   if not reader.open.is_empty() or not (has_braces or is_complete(deepest)) {
     reading.doubts.push(:no_end)
   }
@@ -68,10 +69,10 @@ pub fn read(lines: [Line], from: Int, first: Int) -> Reading {
 
 // console.error(one, other) prints the other's heading on the last line of the first.
 fn heading_in_words(lines: [Line], from: Int, first: Int) -> Thrown? {
-  if first - from >= headings.longest_message { return none }
+  if first - from >= longest_message { return none }
   (_, words) = try cut_words(try lines.get(from - 1))
-  if headings.find_in(words) is none { return none }
-  names.heading_above([words] + lines[from..=first], 0, first - from + 1)
+  if not headings.mentions_error(words) { return none }
+  choosing.for_stack([words] + lines[from..=first], 0, first - from + 1)
 }
 
 // Reads the first of the lines, if it has a stack's last frame and then the log's words.
@@ -80,7 +81,7 @@ fn last_frame(lines: [Line]) -> Frame? {
   goes_on = lines.get(1) is some(next)
     and not next.is_past_quote(lines[0])
     and (layouts.is_frame(next) or (read_entry(next) is some(entry) and not entry.is_cut()))
-  if goes_on and headings.find_in(words) is none { none } else { read_frame(own) }
+  if goes_on and not headings.mentions_error(words) { none } else { read_frame(own) }
 }
 
 fn is_whole(line: Line) -> Bool { read_frame(line.text) is not none or is_emitted(line) }
@@ -136,9 +137,12 @@ fn Reader.read_inner(edit self, lines: [Line], link: Link, enclosing: Size) {
   var error = Thrown { ..read_heading(lines[@at]), link, enclosing, is_aside }
 
   // In braces, it takes a closing one to get back to the log.
-  is_overtaken = @open.is_empty() and names.has_entry_with_stack(lines[@at + 1..], recognizes)
-  message: [Line] = if is_overtaken { [] } else { message_under(lines[@at..]) }
-  for line in message { names.add_to_message(edit error, lines[@at].indent, line) }
+  is_overtaken = @open.is_empty() and choosing.has_entry_with_stack(lines[@at + 1..], recognizes)
+  message: [Line] = if is_overtaken { [] } else { inner_message(lines[@at..]) }
+  for line in message {
+    messages.add_line_noting_guess(edit error, lines[@at].indent, line)
+  }
+
   @at += 1 + message.size
   @errors.push(error)
   @read_stack(lines, @errors.size - 1)
@@ -151,7 +155,7 @@ fn Reader.deepest(self) -> Size {
 // Returns what follows a property's name. Node puts "<ref *1>" before one that refers to itself.
 fn value_in(line: Line) -> Str {
   named = if headings.is_heading(line) {
-    headings.past_tags(line)
+    headings.from_name_after_tags(line)
   } else {
     line.text.cut_text(": ").1
   }
@@ -175,20 +179,20 @@ fn begins_member(lines: [Line]) -> Bool {
   // A property may have a name such as "lastError", and any value.
   line = lines[0]
   is_value = opens(line) or line.text.ends_with(",") or line.text.ends_with(" +")
-  not is_value and headings.names_error(value_in(line)) and not message_under(lines).is_empty()
+  not is_value and headings.names_error(value_in(line)) and not inner_message(lines).is_empty()
 }
 
-// Returns the rest of the message whose heading is the first of the lines.
-fn message_under(lines: [Line]) -> [Line] {
+// Returns the rest of a cause's or a member's message, whose heading is the first of the lines.
+fn inner_message(lines: [Line]) -> [Line] {
   (heading, below) = (lines[0], lines[1..])
-  if names.message_under(value_in(heading), below, recognizes) is some(message) {
+  if messages.with_rival(value_in(heading), below, recognizes) is some(message) {
     if not message.any(line => has_left(line, heading)) { return message }
   }
 
-  for at, line in below.first_items(headings.longest_message) {
+  for at, line in below.first_items(longest_message) {
     if recognizes(line) { return below[..at] }
     if log_entries.ends_message(line) or has_left(line, heading) { break }
-    if headings.find_in(line) is not none { break }
+    if headings.mentions_error(line) { break }
   }
 
   []

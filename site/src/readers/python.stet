@@ -2,9 +2,11 @@
 import ../errors { Link, Thrown }
 import ../frames { Entry, Frame }
 import ../traces { Doubt, Reading }
+import ./choosing
 import ./headings
 import ./lines { Line, is_number }
 import ./log_entries
+import ./messages { longest_message }
 import ./paths
 
 // A count of repeats that would make a stack deeper than this is left as a note.
@@ -22,7 +24,7 @@ pub fn read(lines: [Line], from: Int, first: Int) -> Reading {
   if not is_banner(lines[first]) { doubts.push(:no_start) }
 
   var error = read_error(lines, edit end, edit last, cause_message: "")
-  if is_link(lines[first]) and headings.above(lines, from, first, has_tags: false) is some(above) {
+  if is_link(lines[first]) and choosing.for_link(lines, from, first) is some(above) {
     error = above
   }
 
@@ -73,7 +75,7 @@ fn read_error(lines: [Line], edit at: Int, edit last: Int, cause_message: Str) -
   at = if is_linked { end } else { at + own.size }
 
   var error = Thrown { ..headings.read(own[0].text, own[0].number), printed }
-  for line in own[1..] { headings.add_to_message(edit error, line) }
+  for line in own[1..] { messages.add_line(edit error, line) }
   error
 }
 
@@ -280,7 +282,7 @@ fn is_call(line: Line) -> Bool { line.text.bytes is ['a'..='z' | 'A'..='Z' | '_'
 
 // Finds a link that follows before anything else begins, which makes these lines a message's.
 fn link_ahead(lines: [Line]) -> read Line? {
-  for line in lines.first_items(headings.longest_message) {
+  for line in lines.first_items(longest_message) {
     if is_link(line) { return line }
     if recognizes(line) or headings.is_heading(line) { break }
     if log_entries.parts_from_link(line) { break }

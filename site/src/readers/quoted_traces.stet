@@ -57,7 +57,7 @@ fn heads_stack(lines: [Line], at: Int) -> Bool {
 
 fn has_heading(text: Str) -> Bool {
   line = Line.of(0, without_preamble(text))
-  headings.find_in(line) is not none or jvm.is_java_link(line) or dotnet.begins_inner(line)
+  headings.mentions_error(line) or jvm.is_java_link(line) or dotnet.begins_inner(line)
 }
 
 // Runs the readers, and returns those of the held lines' numbers that are no part of any error.

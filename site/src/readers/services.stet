@@ -3,6 +3,7 @@ import ./headings
 import ./labels { Row, has_one_service, lines_in }
 import ./layouts
 import ./lines { Line }
+import ./messages { longest_message }
 import ./quotations
 
 part proofs/services
@@ -133,7 +134,9 @@ fn only_marks_cut(lines: [Line]) -> Bool {
   not lines.is_empty()
     and not quotations.closes(lines[lines.size - 1].text)
     and lines.all(
-      line => line.marks_cut() and headings.find_in(line) is none and not layouts.recognizes(line)
+      line => line.marks_cut()
+        and not headings.mentions_error(line)
+        and not layouts.recognizes(line)
     )
 }
 
@@ -162,14 +165,14 @@ fn owner_of(opening: [Row], services: [List<Row>]) -> Int? {
   claim if result is some(owner) { 0 <= owner < services.size }
 
   first = try opening.first_where(row => not row.text.is_blank())
-  above = opening.last_items(headings.longest_message)
+  above = opening.last_items(longest_message)
   var able = List<Int>(), in_need = List<Int>()
   for at, rows in services {
     if not rows.any(row => row.service is some(name) and name.contains(first.label_end)) {
       continue
     }
 
-    below = rows.first_items(headings.longest_message)
+    below = rows.first_items(longest_message)
     alone = lines_in(below)
     if not alone.any(layouts.recognizes) or not is_one_trace(above, below) { continue }
     able.push(at)

@@ -83,7 +83,7 @@ fn read_unnumbered(text: Str) -> Entry? {
 
   // Other loggers follow their time with "ERROR a.Declined: no" or "Uncaught TypeError: no".
   words = Line.of(0, "{sender}:")
-  if words.has_level() or headings.find_in(words) is not none { return none }
+  if words.has_level() or headings.mentions_error(words) { return none }
   Entry { sender, message: message.trim_prefix(" ") }
 }
 

@@ -1,8 +1,46 @@
-// Messages that have a line which begins with another error's name.
+// Which line heads a stack, above all when a message's line begins with another error's name.
 import ../finding { find_traces }
 import ../helpers { nearest_in, only_trace, outline }
 import ../log_helpers { behind, in_json }
 import ../traces { Trace }
+import ./logs { read_lines }
+
+// Returns the heading of frames that would follow the text.
+fn heading_of(text: Str) -> (Text, Text)? {
+  last_heading(read_lines(text)).map(error => (error.kind, error.message))
+}
+
+test "a heading has a type, and may have a code and a message" {
+  expect heading_of("java.lang.StackOverflowError") == some(("java.lang.StackOverflowError", ""))
+  expect heading_of("a.Declined: no: funds") == some(("a.Declined", "no: funds"))
+  expect heading_of("Error [ERR_X]: late") == some(("Error", "[ERR_X] late"))
+  expect heading_of("AccessDenied: go away") == some(("AccessDenied", "go away"))
+}
+
+test "a heading is found after a logger's words" {
+  expect heading_of(`Exception in thread "pool 1" a.Declined: no`) == some(("a.Declined", "no"))
+  expect heading_of("03:12:44 ERROR Uncaught TypeError: x is 1") == some(("TypeError", "x is 1"))
+}
+
+test "a message may have several lines" {
+  expect heading_of("INFO up\na.SqlError: bad\n  Detail: key\n500 Server Error")
+    == some(("a.SqlError", "bad\nDetail: key\n500 Server Error"))
+}
+
+test "other lines aren't headings" {
+  expect heading_of(each("", "ERROR: it broke", "INFO see com.acme.Shop", "Main.java:12)")) is none
+}
+
+test "an error that a message quotes, or that an earlier entry names, isn't the heading" {
+  expect heading_of("a.BadSql:\n### Cause: a.SqlError: x")
+    == some(("a.BadSql", "### Cause: a.SqlError: x"))
+  expect heading_of("WARN retrying after a.TimeoutException: slow\nINFO done") is none
+}
+
+test "a database's ERROR in a message doesn't begin another entry of the log" {
+  expect heading_of("a.DuplicateKey:\n; ERROR: taken; nested exception is a.SqlError: x")?.0
+    == "a.DuplicateKey"
+}
 
 const guess = "A message names another error, and the frames may be that error's."
 
