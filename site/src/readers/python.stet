@@ -15,68 +15,107 @@ const deepest_stack = 100_000
 pub const banner = "Traceback (most recent call last):"
 pub const log_stack_banner = "Stack (most recent call last):"
 
+// The frames of one error, as they're printed. `top` and `end` are the positions of their first
+// line and of the one after them. `last` is that of the traceback's latest banner, frame or link so
+// far, whose string, if it's in one, says what may come next.
+type Stack { entries: List<Entry>, top: Int, last: Int, end: Int }
+
+// One error of a chain. `end` is the position of the link under it, or of whatever else follows.
+type Section { error: Thrown, link: Link?, end: Int }
+
 pub fn recognizes(line: Line) -> Bool { is_banner(line) or is_link(line) or is_frame(line) }
 
 pub fn is_frame(line: Line) -> Bool { read_frame(line.text) is not none }
 
 pub fn read(lines: [Line], from: Int, first: Int) -> Reading {
-  var errors = List<Thrown>(), doubts = List<Doubt>(), end = first, last = first
-  if not is_banner(lines[first]) { doubts.push(:no_start) }
-
-  var error = read_error(lines, edit end, edit last, cause_message: "")
+  var section = read_section(lines, first, first, "")
   if is_link(lines[first]) and choosing.for_link(lines, from, first) is some(above) {
-    error = above
+    section.error = above
   }
 
-  while link_at(lines, end, lines[last]) is some(link) {
-    errors.push(Thrown { ..error, link })
-    last = end
-    end += 1
-    error = read_error(lines, edit end, edit last, cause_message: error.message)
+  var errors = List<Thrown>()
+  while section.link is some(link) {
+    errors.push(Thrown { ..section.error, link })
+    section = read_section(lines, section.end + 1, section.end, section.error.message)
   }
 
-  skipped = if error.kind.is_empty() { 0 } else { log_stack_size(lines[end..]) }
-  errors.push(error)
-  if errors.any(one => one.kind.is_empty()) { doubts.push(:no_end) }
+  end = section.end
+  skipped = if section.error.kind.is_empty() { 0 } else { log_stack_size(lines[end..]) }
+  errors.push(take section.error)
   errors.reverse()
   for at in 1..errors.size { errors[at].enclosing = at - 1 }
+
+  var doubts = List<Doubt>()
+  if not is_banner(lines[first]) { doubts.push(:no_start) }
+  if errors.any(error => error.kind.is_empty()) { doubts.push(:no_end) }
   Reading { layout: :python, errors, doubts, start: first, end: end + skipped, skipped }
 }
 
-// `last` is the position of the traceback's latest banner, frame or link.
-fn read_error(lines: [Line], edit at: Int, edit last: Int, cause_message: Str) -> Thrown {
-  (top, opening) = (at, last)
-  printed = read_stack(lines, edit at, edit last).reversed()
-  has_heading =
-    at < lines.size and is_last_line(lines[at], printed) and not has_new_time(lines, top, at)
-  end = if has_heading { message_end(lines, at, cause_message) } else { at }
-  is_linked = link_at(lines, end, lines[last]) is not none
+// Reads the error that begins at `top`. `opening` is the link above it, or the trace's first line.
+fn read_section(lines: [Line], top: Int, opening: Int, cause_message: Str) -> Section {
+  stack = read_stack(lines, top, opening)
+  quote = stack.end_at_quote(lines)
+  is_past_quote = quote < stack.end
+  section = read_under(lines, stack, cause_message)
+  if not is_past_quote or section.link is not none { return section }
 
-  // Beyond its closing quote, only the string that has the link can name an error.
-  is_with_link = is_linked and lines[at].string == lines[end].string
-  if not has_heading or (lines[at].is_past_quote(lines[last]) and not is_with_link) {
-    quote = last + size_to_quote(lines[last..at])
-    if quote < at and not is_linked {
-      // Nothing has carried the traceback on, so what was read beyond the quote is the log's.
-      (at, last) = (top, opening)
-      return read_error(lines[..quote], edit at, edit last, cause_message)
-    }
+  // The stack ran on beyond its closing quote, in case a later string carried it on. None has, so
+  // those lines are the log's. Without them, what looked like source may be the heading after all.
+  quoted = lines[..quote]
+  read_under(quoted, read_stack(quoted, top, opening), cause_message)
+}
 
-    if is_linked { at = end }
-    return Thrown { printed, line: lines[max(quote - 1, 0)].number }
+// Returns where the stack ends, or where the string of its last frame closes if that's sooner.
+fn Stack.end_at_quote(self, lines: [Line]) -> Int { @last + size_to_quote(lines[@last..@end]) }
+
+// Reads the heading, the message and the link that are under a stack. Any of them may be missing.
+fn read_under(lines: [Line], take stack: Stack, cause_message: Str) -> Section {
+  // The message could run as far as `reach`, so that's where a link would be.
+  last = lines[stack.last]
+  reach = if has_heading(lines, stack) {
+    message_end(lines, stack.end, cause_message)
+  } else {
+    stack.end
   }
 
-  (heading, is_quoted) = (lines[at], lines[last].is_in_closed_string())
-  own = until(lines[at..end], line => {
-    (is_quoted and line.is_past_quote(heading))
-      or (not is_linked and log_entries.has_own_stamp(line, heading))
-  })
+  link = link_at(lines, reach, last)
+  own = own_message(lines[stack.end..reach], last, link)
+  var error = error_in(own)
+    else Thrown { line: lines[max(stack.end_at_quote(lines) - 1, 0)].number }
 
-  at = if is_linked { end } else { at + own.size }
+  // Any of the log's lines that are above a link are passed over.
+  end = if link is none { stack.end + own.size } else { reach }
+  error.printed = take stack.entries
+  error.printed.reverse()
+  Section { error, link: if link is some(line) { read_link(line.text) } else { none }, end }
+}
 
-  var error = Thrown { ..headings.read(own[0].text, own[0].number), printed }
-  for line in own[1..] { messages.add_line(edit error, line) }
+fn error_in(message: [Line]) -> Thrown? {
+  heading = try message.first()
+  var error = headings.read(heading.text, heading.number)
+  for line in message[1..] { messages.add_line(edit error, line) }
   error
+}
+
+fn has_heading(lines: [Line], stack: Stack) -> Bool {
+  lines.get(stack.end) is some(line)
+    and is_last_line(line, stack.entries)
+    and not has_new_time(lines, stack)
+}
+
+// Returns those of the lines that are the error's heading and its message. The others are the
+// log's, since they're beyond a closing quote, or since one is stamped and no link follows.
+fn own_message(lines: [Line], last: Line, link: read Line?) -> List<Line> {
+  heading = lines.first() else return []
+
+  // Beyond its closing quote, only the string that has the link can name an error.
+  is_with_link = link is some(line) and line.string == heading.string
+  if heading.is_past_quote(last) and not is_with_link { return [] }
+
+  until(lines, line => {
+    (last.is_in_closed_string() and line.is_past_quote(heading))
+      or (link is none and log_entries.has_own_stamp(line, heading))
+  })
 }
 
 // Once a traceback's string has closed, only a string can carry it on.
@@ -84,9 +123,9 @@ fn may_follow(line: Line, earlier: Line) -> Bool {
   line.string is not none or not earlier.is_in_closed_string()
 }
 
-fn link_at(lines: [Line], at: Int, last: Line) -> Link? {
+fn link_at(lines: [Line], at: Int, last: Line) -> read Line? {
   line = try lines.get(at)
-  if may_follow(line, last) { read_link(line.text) } else { none }
+  if is_link(line) and may_follow(line, last) { line } else { none }
 }
 
 // How many of these lines come before any quote that closes the first one's string.
@@ -107,12 +146,12 @@ pub fn has_mark(lines: [Line]) -> Bool {
   false
 }
 
-// Whether a time was taken off this line that the traceback above it, from `top` on, doesn't have.
-fn has_new_time(lines: [Line], top: Int, at: Int) -> Bool {
-  frame = lines[top..at].find_last_where(is_frame).map(offset => top + offset)
+// Whether a stamp was taken off the line under the stack that the traceback doesn't have.
+fn has_new_time(lines: [Line], stack: Stack) -> Bool {
+  frame = lines[stack.top..stack.end].find_last_where(is_frame).map(offset => stack.top + offset)
 
   // The paste may begin after its first frame's time.
-  frame != 0 and lines[at].has_stamp_beyond(lines[frame else max(at - 1, 0)])
+  frame != 0 and lines[stack.end].has_stamp_beyond(lines[frame else max(stack.end - 1, 0)])
 }
 
 // Returns the heading, and the lines of its message that are above any that ends it.
@@ -131,27 +170,28 @@ fn until(message: [Line], ends: fn(Line) -> Bool) -> List<Line> {
   own
 }
 
-fn read_stack(lines: [Line], edit at: Int, edit last: Int) -> List<Entry> {
+fn read_stack(lines: [Line], top: Int, opening: Int) -> Stack {
+  var at = top, last = opening
   if at < lines.size and is_banner(lines[at]) and may_follow(lines[at], lines[last]) {
     last = at
     at += 1
   }
 
-  var stack = List<Entry>()
+  var entries = List<Entry>()
   while lines.get(at) is some(line) {
     if read_frame(line.text) is some(frame) {
       if not may_follow(line, lines[last]) { break }
       source = source_under(line, lines[at + 1..])
       code = source.first_where(under => may_follow(under, line))?.text else ""
-      stack.push(:call(Frame { ..frame, code }))
+      entries.push(:call(Frame { ..frame, code }))
       last = at
       at += source.size
     } else if repeat_count(line) is some(count) {
-      repeat_last(edit stack, count, line)
-    } else if line.marks_cut() and not is_last_line(line, stack)
+      repeat_last(edit entries, count, line)
+    } else if line.marks_cut() and not is_last_line(line, entries)
         or line.text.starts_with("File \"")
         or is_shortened(line, lines[last]) {
-      stack.push(:gap(:cut(line.text)))
+      entries.push(:gap(:cut(line.text)))
     } else {
       break
     }
@@ -159,7 +199,7 @@ fn read_stack(lines: [Line], edit at: Int, edit last: Int) -> List<Entry> {
     at += 1
   }
 
-  stack
+  Stack { entries, top, last, end: at }
 }
 
 // A logger may shorten a string and still close it. The start of "File" or "Traceback" is no name.
