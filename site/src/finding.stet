@@ -58,8 +58,7 @@ fn read_all(lines: [Line]) -> List<Reading> {
       readings[readings.size - 1].doubts.push(:interrupted)
     }
 
-    // A line that was skipped says nothing about the next trace either.
-    top = if readings.last() is some(previous) and previous.skipped > 0 { from } else { 0 }
+    top = readings.last()?.marks_count_from else 0
     doubts = reading.doubts + common_doubts(reading, lines, top)
     readings.push(Reading { ..reading, doubts })
     from = reading.end
@@ -73,14 +72,15 @@ fn may_continue(reading: Reading, previous: Reading) -> Bool {
   reading.layout == previous.layout and reading.doubts.has(:no_start)
 }
 
-// Returns the reasons for doubt that are the same in every layout. No line above `top` counts.
+// Returns the reasons for doubt that are the same in every layout. The reader has looked for marks
+// of a cut in the trace's own lines, so this looks around them, as far up as `top`.
 fn common_doubts(reading: Reading, lines: [Line], top: Int) -> List<Doubt> {
   var doubts = List<Doubt>()
   heading = lines.partition_point(line => line.number < reading.errors[0].line)
   above = lines[max(min(heading, reading.start) - 1, top)..reading.start]
   is_cut_above = above.any(line => line.marks_cut())
   is_cut_after = lines.get(reading.end) is some(next) and next.marks_cut()
-  if is_cut_above or layouts.has_mark(reading, lines) or is_cut_after { doubts.push(:cut) }
+  if (is_cut_above or is_cut_after) and not reading.doubts.has(:cut) { doubts.push(:cut) }
   if involves_group(reading, lines) { doubts.push(:grouped) }
   if reading.errors.any(error => error.is_name_guessed) { doubts.push(:guessed_name) }
   doubts

@@ -35,8 +35,8 @@ pub data Reading {
   // The positions of the line by which the trace was recognized, and of the first line after it.
   start: Int = 0,
   end: Int = 0,
-  // How many of the lines before `end` only say where the log was written.
-  skipped: Int = 0,
+  // No mark of a cut that's above this position counts against the next trace.
+  marks_count_from: Int = 0,
 }
 
 pub type Trace {

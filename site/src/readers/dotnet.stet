@@ -49,6 +49,7 @@ pub fn read(lines: [Line], from: Int, first: Int) -> Reading {
   var doubts = List<Doubt>()
   if errors[0].kind.is_empty() { doubts.push(:no_start) }
   if errors[0].printed.is_empty() { doubts.push(:no_end) }
+  if lines[first..end].any(line => line.marks_cut()) { doubts.push(:cut) }
   Reading { layout: :dotnet, errors, doubts, start: first, end }
 }
 

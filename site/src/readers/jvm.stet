@@ -71,6 +71,7 @@ pub fn read(lines: [Line], from: Int, first: Int) -> Reading {
     doubts.push(if last.is_reference { :unprinted_cause } else { :no_end })
   }
 
+  if lines[first..end].any(line => line.marks_cut()) { doubts.push(:cut) }
   Reading { layout: :jvm, errors: blocks.map(block => block.error), doubts, start: first, end }
 }
 

@@ -32,16 +32,6 @@ pub fn read_next(lines: [Line], from: Int) -> Reading? {
   none
 }
 
-// Whether the trace's own lines have the mark of a cut.
-pub fn has_mark(reading: Reading, lines: [Line]) -> Bool {
-  own = lines[reading.start..reading.end - reading.skipped]
-  match reading.layout {
-    :python => python.has_mark(own)
-    :node => own.any(node.marks_cut)
-    :jvm | :dotnet => own.any(line => line.marks_cut())
-  }
-}
-
 // The number of the line where the trace begins, which in Python isn't that of a heading.
 pub fn first_number(reading: Reading, lines: [Line]) -> Int {
   (reading.errors.map(error => error.line) + [lines[reading.start].number]).sorted()[0]

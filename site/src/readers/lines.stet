@@ -84,8 +84,12 @@ pub fn Line.own_words(self) -> Str { @text.first_bytes(@text.size - @quoted_size
 pub fn Line.marks_cut(self) -> Bool {
   if @quotes_input() { return false }
   lower = @own_words().lower_ascii()
-  cut_lines.has(lower) or cut_phrases.any(phrase => lower.contains(phrase))
+  if cut_lines.has(lower) { return true }
+  has_cut_word(lower) and cut_phrases.any(phrase => lower.contains(phrase))
 }
+
+// Every line of a trace is asked about, and this spares most of them the search for each phrase.
+fn has_cut_word(lower: Str) -> Bool { lower.contains("truncated") or lower.contains("snip") }
 
 // A parser's message goes on with "at [Source: …]". That quotes its input, which may be anything.
 // But "at [truncated]" is a frame that was cut.

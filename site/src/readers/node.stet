@@ -37,7 +37,7 @@ pub fn begins_stack(lines: [Line]) -> Bool {
 }
 
 // Whether the line has the mark of a cut, which may be all of the words after an error.
-pub fn marks_cut(line: Line) -> Bool {
+fn marks_cut(line: Line) -> Bool {
   line.marks_cut() or (cut_words(line) is some((_, words)) and words.marks_cut())
 }
 
@@ -64,6 +64,7 @@ pub fn read(lines: [Line], from: Int, first: Int) -> Reading {
   }
 
   if deepest.printed.is_empty() { reading.doubts.push(:unprinted_cause) }
+  if lines[first..reader.at].any(marks_cut) { reading.doubts.push(:cut) }
   reading
 }
 

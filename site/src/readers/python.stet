@@ -40,7 +40,6 @@ pub fn read(lines: [Line], from: Int, first: Int) -> Reading {
   }
 
   end = section.end
-  skipped = if section.error.kind.is_empty() { 0 } else { log_stack_size(lines[end..]) }
   errors.push(take section.error)
   errors.reverse()
   for at in 1..errors.size { errors[at].enclosing = at - 1 }
@@ -48,7 +47,17 @@ pub fn read(lines: [Line], from: Int, first: Int) -> Reading {
   var doubts = List<Doubt>()
   if not is_banner(lines[first]) { doubts.push(:no_start) }
   if errors.any(error => error.kind.is_empty()) { doubts.push(:no_end) }
-  Reading { layout: :python, errors, doubts, start: first, end: end + skipped, skipped }
+  if has_mark(lines[first..end]) { doubts.push(:cut) }
+  past_log_stack(Reading { layout: :python, errors, doubts, start: first, end }, lines)
+}
+
+// Takes in any stack that says where the log was written, so that it isn't read as a trace. Its
+// source may look like the mark of a cut, as in `log.error("[truncated]")`, which counts against
+// neither this trace nor the next.
+fn past_log_stack(take reading: Reading, lines: [Line]) -> Reading {
+  if reading.errors[0].kind.is_empty() { return reading }
+  end = reading.end + log_stack_size(lines[reading.end..])
+  if end == reading.end { reading } else { Reading { ..reading, end, marks_count_from: end } }
 }
 
 // Reads the error that begins at `top`. `opening` is the link above it, or the trace's first line.
@@ -135,7 +144,7 @@ fn size_to_quote(lines: [Line]) -> Int {
 
 // Whether a traceback's lines have the mark of a cut. Of the log's lines between two of its
 // strings, only the first counts.
-pub fn has_mark(lines: [Line]) -> Bool {
+fn has_mark(lines: [Line]) -> Bool {
   var is_quoted = false
   for at, line in lines {
     if line.string is not none and recognizes(line) { is_quoted = line.is_in_closed_string() }
