@@ -19,6 +19,42 @@ test "the errors are shown deepest first, with their omitted frames restored" {
   expect tab.texts(css(".restored .gutter")) == ["3", "4"]
 }
 
+test "README.md's example runs just as it says" {
+  tab = open_tab("/")
+  tab.paste(
+    "Stack trace",
+    """
+      java.lang.IllegalStateException: checkout failed
+          at com.acme.Cart.pay(Cart.java:31)
+          at com.acme.App.main(App.java:9)
+      Caused by: java.io.IOException: Broken pipe
+          at org.db.Socket.write(Socket.java:88)
+          at com.acme.Store.save(Store.java:12)
+          ... 2 more
+      """,
+  )
+  expect tab.texts(css("#nearest .answer")) == ["Which code is yours?"]
+  tab.click("com.acme is ours")
+  expect tab.texts(css("#cause :is(h2, p, small)")) == [
+    "Likely original cause",
+    "IOException",
+    "Broken pipe",
+    "Nothing looks cut off, though some cuts leave no mark.",
+  ]
+  expect tab.texts(css("#nearest :is(h2, p, small)"))
+    == ["Your nearest frame", "Store.save", "Store.java:12", "Frame 2 of IOException."]
+  expect tab.texts(css("article h3, .connector"))
+    == ["IOException", "which caused", "IllegalStateException"]
+  expect tab.texts(css(".restored h4, .restored .name"))
+    == ["2 frames restored from IllegalStateException", "com.acme.Cart.pay", "com.acme.App.main"]
+  tab.click("Copy summary")
+  expect tab.copied() == """
+    Likely original cause: IOException: Broken pipe
+      which caused IllegalStateException: checkout failed
+    Our nearest frame: com.acme.Store.save Store.java:12
+    """
+}
+
 test "a trace that's cut short isn't said to show the original cause" {
   tab = untangled(order.cut_text("Store.java").0)
   expect tab.texts(css("#cause h2, #cause strong"))
