@@ -43,7 +43,7 @@ fn words_after_error(line: Line) -> Text? {
 // An error's message may quote another service's trace, and is still just a message.
 fn names_before_quote(line: Str) -> Bool {
   before = strings.before_first(line)
-  not has_escaped_frame(before) and has_heading(before)
+  not has_escaped_frame(before) and names_any_error(before)
 }
 
 // Whether the line names an error whose stack is on lines of its own. Then any trace that's escaped
@@ -52,10 +52,12 @@ fn heads_stack(lines: [Line], at: Int) -> Bool {
   if python.has_lower_case_name(lines[at]) and python.ends_traceback(lines, at) { return true }
   has_stack_below =
     lines.get(at + 1) is some(next) and (layouts.is_frame(next) or dotnet.begins_inner(next))
-  (has_stack_below or python.ends_traceback(lines, at)) and has_heading(lines[at].text.cut('"').0)
+  (has_stack_below or python.ends_traceback(lines, at))
+    and names_any_error(lines[at].text.cut('"').0)
 }
 
-fn has_heading(text: Str) -> Bool {
+// Whether the text mentions an error, or begins a JVM's cause or one of .NET's inner errors.
+fn names_any_error(text: Str) -> Bool {
   line = Line.of(0, without_preamble(text))
   headings.mentions_error(line) or jvm.is_java_link(line) or dotnet.begins_inner(line)
 }
