@@ -314,8 +314,8 @@ Limits:
 ## Limits of the page itself
 
 - Pasting the same text twice takes away **Undo**, so the text before it can't be had back. So does a paste after **New trace**, even one that has no trace in it.
-- Thousands of traces on one line, as in a JSON array with no line breaks, hang the tab. 1,600 took about 25 seconds, and 10 MB of them may never finish.
-- 10 MB of lines that join a Python message take about 20 seconds to read.
+- Thousands of traces on one line, as in a JSON array with no line breaks, hang the tab, and 10 MB of them may never finish.
+- 10 MB of lines that join a Python message may take 20 seconds to read.
 - **Edit text** freezes the tab for about 7 seconds on a log of 300,000 lines.
 - A failure's menu has all its traces, so one with over 50,000 takes a few seconds to open.
 - A thousand Python errors that each repeat a line 100,000 times take over 1 GB of memory.
